@@ -1,0 +1,38 @@
+# Notes
+
+## Open questions
+
+- **What becomes of a released share?** The brief doesn't say. Here its pieces become spare, and the grower may put them on the board as a new offer. They aren't added to the other shares, since those are fixed, and their owners may have been and gone.
+- **What is a "later request"?** Here a closed offer refuses requests, and a latecomer asks for its leftovers. So "differ by at most one piece" is about the shares of one offer, as they were fixed.
+
+## Rules that always hold
+
+Everyone who is signed in can be both a grower and a neighbor.
+
+**Dividing**
+- The shares never add up to more than the pile, and nobody gets more than they asked for.
+- Two people who both wanted more differ by at most one piece, and the odd piece goes to whoever asked first.
+- No piece is left over while someone still wants one.
+- However much the others ask for, I get an even split of the pile, or all that I asked for if that's less.
+
+**Offers**
+- Nobody posts an offer in my name, and nobody else edits mine.
+- Only the grower can close an offer. Staff can't, and nor can an admin.
+- Closing fixes the shares that the grower was looking at, and no others.
+- Once an offer is closed, its pile, its requests and its shares never change, and it's never reopened or deleted.
+- Only its grower or staff can withdraw an offer, and only while it's open.
+
+**Requests**
+- Only I can make, change or cancel my request.
+- I have at most one request for an offer, and none for my own.
+
+**Pickups**
+- Only the grower ticks off a pickup. Only the grower or its owner releases a share.
+- A share that has been collected can't be released.
+- No piece is promised twice: the shares that are held and the leftovers that are offered again never exceed the pile.
+
+**Who sees what**
+- A visitor sees nothing but the welcome page.
+- Everyone who is signed in sees each offer, who asked for how many, their shares, and whether those were collected.
+- The pickup address is seen only by the grower and by neighbors who hold a fixed share of at least one piece. Staff don't see it.
+- Only staff see email addresses.
