@@ -1,0 +1,46 @@
+// The first screen, which has a card for each offer that's taking requests.
+import time
+import ../../src/board { Card }
+import ./layout { Shell }
+import ./listing_parts { Picture, WhenAndWhere }
+
+view BoardScreen() at "/" in Shell {
+  live shown = await Server.board.list()
+
+  <main class="flow">
+    <header>
+      <hgroup>
+        <h1>"Going spare"</h1>
+        <p>
+          "Ask for the most you can use. Small requests are filled, and the rest is split evenly."
+        </p>
+      </hgroup>
+    </header>
+    if @shown.cards.is_empty() {
+      <div class="empty">
+        <Picture crop={:other}/>
+        <h2>"Nothing is going spare just now"</h2>
+        <p>"If your garden has got ahead of you, be the first to post."</p>
+      </div>
+    }
+    <ul class="cards">
+      for card in @shown.cards { <OfferCard card={card} today={@shown.today}/> }
+    </ul>
+  </main>
+}
+
+view OfferCard(card: Card, today: time.Date) {
+  <li class="card offer-card">
+    <div class="crate crop-{card.listing.crop.name}">
+      <p class="pile"><strong>{card.listing.pile}</strong>" to share"</p>
+      <div class="heap">
+        for i in 0..min(card.listing.pile, 3) key i { <Picture crop={card.listing.crop}/> }
+      </div>
+    </div>
+    <hgroup>
+      <h2>{card.listing.produce}</h2>
+      <p>"From {card.grower}"</p>
+    </hgroup>
+    <WhenAndWhere listing={card.listing} today={today}/>
+  </li>
+}

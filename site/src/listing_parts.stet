@@ -1,0 +1,22 @@
+// The parts of a listing that several screens show.
+import icons { Icon }
+import time
+import ../../share/listing { Crop, Listing }
+import ../../share/wording
+
+pub view Picture(crop: Crop, ...img) {
+  <img class="picture" src="/crops/{crop.name}.svg" alt="" .../>
+}
+
+pub view WhenAndWhere(listing: Listing, today: time.Date) {
+  <ul class="facts">
+    <li>
+      <Icon name={icons.calendar}/>
+      <span>
+        {wording.day_from(listing.day, today)}
+        if not listing.hours.is_blank() { " · {listing.hours}" }
+      </span>
+    </li>
+    <li><Icon name={icons.map_pin}/><span>{listing.area}</span></li>
+  </ul>
+}
