@@ -36,3 +36,9 @@ Everyone who is signed in can be both a grower and a neighbor.
 - Everyone who is signed in sees each offer, who asked for how many, their shares, and whether those were collected.
 - The pickup address is seen only by the grower and by neighbors who hold a fixed share of at least one piece. Staff don't see it.
 - Only staff see email addresses.
+
+## Other rules
+
+- A pile or a request is 1 to 999 pieces. Small things are counted by the bag or the bunch.
+- A pickup day is from today to 90 days ahead, by the server's time zone.
+- An open offer leaves the board when its pickup day ends.

@@ -41,3 +41,7 @@ pub data Listing {
   hours: Hours = "",
   area: Area,
 }
+
+// Exactly where to come. This isn't in the Listing, since it's only for those who get a share.
+pub type Address = Text
+  where not it.is_blank() and it.char_count() <= 300, "Say where to come, in up to 300 characters."

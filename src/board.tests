@@ -1,6 +1,7 @@
-import test_tabs { open_tab }
-import server/scenarios { anonymous }
-import ./account { join_by_form }
+import test_tabs { css, open_tab }
+import server/scenarios { anonymous, wait }
+import ./account { join_by_form, joined }
+import ./fixtures { march, post, zucchini }
 import ./main { play }
 
 test "a newcomer finds an empty board, and signing out clears every tab" with scenarios, test_tabs {
@@ -19,5 +20,44 @@ test "a newcomer finds an empty board, and signing out clears every tab" with sc
 test "a visitor can't read the board" with scenarios {
   play(() => {
     expect anonymous().send(Server.board.list()) fails e and e.kind is :signed_out
+  })
+}
+
+test "the board shows the soonest pickup first, and can be searched" with scenarios, test_tabs {
+  play(() => {
+    _ = post(joined("Gus"), zucchini(10))
+    _ = post(joined("Hal"), Listing {
+      produce: "Pears",
+      pile: 25,
+      day: march(2),
+      hours: "At noon",
+      area: "Mill Lane",
+    })
+
+    tab = joined("Ann").open_tab("/")
+    expect tab.texts(css(".offer-card h2")) == ["Pears", "Zucchini"]
+    expect tab.texts(css(".offer-card hgroup p")) == ["From Hal", "From Gus"]
+    expect tab.texts(css(".pile strong")) == ["25", "10"]
+    expect tab.texts(css(".facts li"))
+      == ["Tomorrow, Mar 2 · At noon", "Mill Lane", "Saturday, Mar 6", "Elm Street"]
+
+    for search in ["zucc", "gus elm"] {
+      tab.type("Search", search)
+      expect tab.texts(css(".offer-card h2")) == ["Zucchini"]
+    }
+
+    tab.type("Search", "gus pears")
+    expect tab.is_visible("Nothing on the board matches that.")
+  })
+}
+
+test "an offer stays on the board until its pickup day ends" with scenarios {
+  play(() => {
+    gus = joined("Gus")
+    _ = post(gus, Listing { ..zucchini(10), day: march(1) })
+    wait(14h)
+    expect gus.send(Server.board.list()).cards.size == 1
+    wait(1h)
+    expect gus.send(Server.board.list()).cards.is_empty()
   })
 }

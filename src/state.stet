@@ -2,8 +2,10 @@
 // synced to a log on disk before the reply is sent.
 import time
 import server/members
+import server/private_rows { Private }
 import server/saved_state
 import server/store
+import ../share/listing { Address }
 import ./offer { Offer }
 import ./offer_rules
 import ./roles { Role }
@@ -18,10 +20,14 @@ pub OfferIndexes is store.Indexes<Text, Offer> {
   fn add_keys(edit self, _id: Text, offer: Offer) { @open_until.add(offer.listing.day) }
 }
 
+pub data PickupSpot { address: Address }
+
 pub type State {
   // By user id. Show these to others, and not email addresses.
   pub names: store.Table<Text, UserName> = store.Table(),
   pub offers: store.Table<Text, Offer, store.InMemory, OfferIndexes> = store.Table(),  // by id
+  // By offer id. Each is owned by the offer's grower.
+  pub addresses: store.Table<Text, Private<PickupSpot>> = store.Table(),
 }
 
 pub State is store.Tables
@@ -47,7 +53,7 @@ pub State is saved_state.Stored {
   // This runs after every change, and nothing is saved if a rule is broken. Each `proved require`
   // also proves that no mutation ever breaks its rule.
   fn rules(before: State, after: State, edit tx: saved_state.Tx) {
-    State { names, offers } = after
+    State { names, offers, addresses } = after
 
     only_own_name = names.all_changes(before.names, (member_id, _, _) => member_id == tx.user_id)
     tx.guard_rule(
@@ -61,5 +67,12 @@ pub State is saved_state.Stored {
 
     kept_own_listings = tx.keeps_rule("only its grower posts or edits an offer", own_listings)
     proved require kept_own_listings
+
+    own_addresses = addresses.all_changes(before.addresses, (id, _, now) => {
+      now?.owner == tx.user_id and offers.get(id)?.grower_id == tx.user_id
+    })
+
+    kept_own_addresses = tx.keeps_rule("only its grower sets an offer's address", own_addresses)
+    proved require kept_own_addresses
   }
 }

@@ -40,3 +40,10 @@ test "an offer never changes hands, and is never deleted" {
   expect not may_change(posted(), each("gus", "ann"), offer => { offer.grower_id = "ann" })
   expect not is_allowed(holding(posted()), "gus", db => db.offers.remove("1"))
 }
+
+test "only its grower sets an offer's address" {
+  spot = PickupSpot { address: "2 Mill Lane" }
+  expect is_allowed(holding(posted()), "gus", db => db.addresses.put("1", Private("gus", spot)))
+  forged = Private(each("ann", "gus"), spot)
+  expect not is_allowed(holding(posted()), "ann", :admin, db => db.addresses.put("1", forged))
+}

@@ -1,3 +1,5 @@
+input[type=search] { max-width: 22rem }
+
 .cards {
   display: grid;
   grid-template-columns: repeat(auto-fill, minmax(min(17rem, 100%), 1fr));

@@ -1,11 +1,14 @@
 // The first screen, which has a card for each offer that's taking requests.
+import icons { Icon }
+import text_search
 import time
 import ../../src/board { Card }
 import ./layout { Shell }
 import ./listing_parts { Picture, WhenAndWhere }
 
-view BoardScreen() at "/" in Shell {
+view BoardScreen(edit search: Text = "") at "/" in Shell {
   live shown = await Server.board.list()
+  live found = @shown.cards.filter(card => matches(card, @search))
 
   <main class="flow">
     <header>
@@ -15,6 +18,7 @@ view BoardScreen() at "/" in Shell {
           "Ask for the most you can use. Small requests are filled, and the rest is split evenly."
         </p>
       </hgroup>
+      <a class="button primary" href="/post"><Icon name={icons.plus}/>"Post a glut"</a>
     </header>
     if @shown.cards.is_empty() {
       <div class="empty">
@@ -22,11 +26,24 @@ view BoardScreen() at "/" in Shell {
         <h2>"Nothing is going spare just now"</h2>
         <p>"If your garden has got ahead of you, be the first to post."</p>
       </div>
+    } else {
+      <input
+        type="search"
+        aria-label="Search"
+        placeholder="Search by produce, grower or street"
+        value={edit @search}
+      />
+      if @found.is_empty() { <p class="empty">"Nothing on the board matches that."</p> }
     }
     <ul class="cards">
-      for card in @shown.cards { <OfferCard card={card} today={@shown.today}/> }
+      for card in @found { <OfferCard card={card} today={@shown.today}/> }
     </ul>
   </main>
+}
+
+fn matches(card: Card, search: Str) -> Bool {
+  about = "{card.listing.produce} {card.grower} {card.listing.area}"
+  search.words().list().all(word => text_search.contains(about, word))
 }
 
 view OfferCard(card: Card, today: time.Date) {

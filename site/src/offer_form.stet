@@ -1,0 +1,101 @@
+// The screen on which a grower posts an offer.
+import editing { Draft }
+import router
+import ../../share/listing { Crop }
+import ../../src/growing { Details }
+import ./layout { Field, NarrowShell }
+import ./listing_parts { Picture }
+
+view PostScreen() at "/post" in NarrowShell {
+  var draft = Draft<Details>.blank()
+
+  <title>"Post a glut"</title>
+  <h1>"What have you got too much of?"</h1>
+  <form
+    class="card"
+    edits={edit @draft}
+    key={1}
+    on.submit={
+      _ = await Server.growing.post(form)
+      router.push("/")
+    }
+  >
+    <PileFields draft={edit @draft}/>
+    <PickupFields draft={edit @draft}/>
+    <footer>
+      <button type="button" on.click={router.push("/")}>"Cancel"</button>
+      <button class="primary">"Post to the board"</button>
+    </footer>
+  </form>
+}
+
+view PileFields(edit draft: Draft<Details>) {
+  <h2>"The pile"</h2>
+  <div class="pair">
+    <Field
+      label="Produce"
+      value={edit @draft.listing.produce}
+      placeholder="Zucchini, or bunches of kale"
+      required
+    />
+    <Field
+      label="How many"
+      value={edit @draft.listing.pile}
+      inputmode="numeric"
+      placeholder="Pieces, bunches or bags"
+      required
+    />
+  </div>
+  <fieldset class="crops">
+    <legend>"Picture"</legend>
+    for crop in Crop.all {
+      <label class="crop-{crop.name}" title={crop.label}>
+        <input
+          type="radio"
+          class="sr-only"
+          aria-label={crop.label}
+          value={crop}
+          checked={edit @draft.listing.crop}
+        />
+        <Picture crop={crop}/>
+      </label>
+    }
+  </fieldset>
+  <div>
+    <label>
+      "Note (optional)"
+      <textarea
+        value={edit @draft.listing.note}
+        placeholder="Picked this morning. The big ones are best stuffed."
+      ></textarea>
+    </label>
+  </div>
+}
+
+view PickupFields(edit draft: Draft<Details>) {
+  <h2>"The pickup"</h2>
+  <div class="pair">
+    <Field label="Pickup day" type="date" value={edit @draft.listing.day} required/>
+    <Field label="Hours (optional)" value={edit @draft.listing.hours} placeholder="4 to 7 pm"/>
+  </div>
+  <Field
+    label="Street or area"
+    value={edit @draft.listing.area}
+    placeholder="Everyone on the board sees this"
+    required
+  />
+  <div>
+    <label>
+      "Pickup address"
+      <textarea
+        value={edit @draft.address}
+        aria-describedby="address-hint"
+        placeholder="14 Elm Street, in the crate on the porch"
+        required
+      ></textarea>
+    </label>
+    <small id="address-hint" class="muted">
+      "Only neighbors who get a share see this, once you close the offer."
+    </small>
+  </div>
+}
