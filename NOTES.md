@@ -41,4 +41,5 @@ Everyone who is signed in can be both a grower and a neighbor.
 
 - A pile or a request is 1 to 999 pieces. Small things are counted by the bag or the bunch.
 - A pickup day is from today to 90 days ahead, by the server's time zone.
-- An open offer leaves the board when its pickup day ends.
+- An open offer leaves the board and stops taking requests when its pickup day ends.
+- A request may be larger than the pile. Changing it keeps its place in line, and canceling it gives that up.

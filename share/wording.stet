@@ -1,4 +1,4 @@
-// How days are written.
+// How days and counts are written.
 import time
 import zone
 
@@ -14,3 +14,5 @@ pub fn day_from(date: time.Date, today: time.Date) -> Text {
     else => if date.year == today.year { day(date) } else { "{day(date)}, {date.year}" }
   }
 }
+
+pub fn pieces(count: Int) -> Text { count.with_noun("piece", "pieces") }

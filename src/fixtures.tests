@@ -1,8 +1,13 @@
 // What the tests share. A scene starts on Monday, March 1, 2027.
+import calls { ExportCall, Seen }
+import test_tabs { BrowserTab, css }
 import time
 import server/scenarios { TestClient }
 import ../share/listing { Count, Listing }
+import ./account { joined }
+import ./asking
 import ./growing { Details }
+import ./offer_page { OfferPage }
 
 pub fn march(day: Int) -> time.Date { time.Date.of(2027, 3, day) else panic("not a day in March") }
 
@@ -15,4 +20,32 @@ pub const porch = "14 Elm Street, on the porch"
 
 pub fn post(grower: TestClient, listing: Listing) -> Text {
   grower.send(Server.growing.post(Details { listing, address: porch }))
+}
+
+pub fn look(person: TestClient, id: Str) -> OfferPage { person.send(Server.offer_page.get(id)) }
+
+pub fn asking_for(seen: OfferPage, wanted: Count) -> ExportCall<()> {
+  Server.asking.ask(Seen.of(seen.terms), wanted)
+}
+
+pub fn ask(neighbor: TestClient, id: Str, wanted: Count) {
+  neighbor.send(asking_for(look(neighbor, id), wanted))
+}
+
+// Each row of the division on the screen, as in "Ann: 4 of 50".
+pub fn division(tab: BrowserTab) -> List<Text> {
+  (names, amounts) = (tab.texts(css(".who")), tab.texts(css(".gets")))
+  List.filled_by(names.size, i => "{names[i]}: {amounts[i]}")
+}
+
+pub data Street { id: Text, gus: TestClient, ann: TestClient, bo: TestClient, cy: TestClient }
+
+// Gus has 11 zucchini. Ann asks for 50, Bo for 2 and Cy for 6, so they're due 5, 2 and 4.
+pub fn busy_street() -> Street {
+  (gus, ann, bo, cy) = (joined("Gus"), joined("Ann"), joined("Bo"), joined("Cy"))
+  id = post(gus, zucchini(11))
+  ask(ann, id, 50)
+  ask(bo, id, 2)
+  ask(cy, id, 6)
+  Street { id, gus, ann, bo, cy }
 }

@@ -1,4 +1,42 @@
-// An offer as it's saved.
-import ../share/listing { Listing }
+// An offer as it's saved, and the steps that it can take. access.stet says who may take them.
+import ../share/dealing
+import ../share/listing { Count, Listing }
 
-pub data Offer { grower_id: Text, listing: Listing }
+pub data Request { neighbor_id: Text, wanted: Count }
+
+pub data Offer {
+  grower_id: Text,
+  listing: Listing,
+  requests: List<Request> = [],  // in the order that they were made
+}
+
+pub fn Offer.place_of(self, neighbor_id: Str) -> Size? {
+  @requests.find_where(request => request.neighbor_id == neighbor_id)
+}
+
+pub fn Offer.wants(self) -> List<Size> {
+  claim result.size == @requests.size
+  claim every place in 0..result.size { result[place] == @requests[place].wanted }
+
+  @requests.map(request => Size(request.wanted))
+}
+
+// What each request would get if the offer were closed now.
+pub fn Offer.preview(self) -> List<Size> {
+  claim dealing.is_fair(@listing.pile, @wants(), result)
+
+  dealing.deal(@listing.pile, @wants())
+}
+
+// Someone who has already asked keeps their place in line.
+pub fn Offer.ask(edit self, neighbor_id: Str, wanted: Count) {
+  if @place_of(neighbor_id) is some(place) {
+    @requests[place].wanted = wanted
+  } else {
+    @requests.push(Request { neighbor_id, wanted })
+  }
+}
+
+pub fn Offer.cancel(edit self, neighbor_id: Str) {
+  @requests.retain(request => request.neighbor_id != neighbor_id)
+}

@@ -1,6 +1,6 @@
 // How an offer may change, whichever mutation changes it. `State.rules` holds every change to
 // these. `was` is none for an offer that's being posted, and `now` for one that's being deleted.
-import ./offer { Offer }
+import ./offer { Offer, Request }
 
 // An offer never changes hands and is never deleted.
 pub fn only_grower_lists(was: Offer?, now: Offer?, user_id: Str) -> Bool {
@@ -8,4 +8,25 @@ pub fn only_grower_lists(was: Offer?, now: Offer?, user_id: Str) -> Bool {
   before = was else return after.grower_id == user_id
   after.grower_id == before.grower_id
     and (after.listing == before.listing or user_id == before.grower_id)
+}
+
+// Everyone else's requests stay as they were, in the same order.
+pub fn only_own_request_changes(was: Offer?, now: Offer?, user_id: Str) -> Bool {
+  requests_of_others(now, user_id) == requests_of_others(was, user_id)
+}
+
+fn requests_of_others(saved: Offer?, user_id: Str) -> List<Request> {
+  offer = saved else return []
+  offer.requests.filter(request => request.neighbor_id != user_id)
+}
+
+// A second place in line would get a second share, and a grower's would take from the neighbors'.
+pub fn joins_line_once(was: Offer?, now: Offer?, user_id: Str) -> Bool {
+  places = places_held(now, user_id)
+  places <= places_held(was, user_id) or (places == 1 and now?.grower_id != user_id)
+}
+
+fn places_held(saved: Offer?, user_id: Str) -> Int {
+  offer = saved else return 0
+  offer.requests.count(request => request.neighbor_id == user_id)
 }

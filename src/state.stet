@@ -68,6 +68,20 @@ pub State is saved_state.Stored {
     kept_own_listings = tx.keeps_rule("only its grower posts or edits an offer", own_listings)
     proved require kept_own_listings
 
+    own_requests = offers.all_changes(before.offers, (_, was, now) => {
+      offer_rules.only_own_request_changes(was, now, tx.user_id)
+    })
+
+    kept_own_requests = tx.keeps_rule("nobody changes someone else's request", own_requests)
+    proved require kept_own_requests
+
+    one_place = offers.all_changes(before.offers, (_, was, now) => {
+      offer_rules.joins_line_once(was, now, tx.user_id)
+    })
+
+    kept_one_place = tx.keeps_rule("nobody asks twice, or for their own produce", one_place)
+    proved require kept_one_place
+
     own_addresses = addresses.all_changes(before.addresses, (id, _, now) => {
       now?.owner == tx.user_id and offers.get(id)?.grower_id == tx.user_id
     })

@@ -1,6 +1,7 @@
 // These tests break each rule in `State.rules` on purpose. The mutations never do, so nothing else
 // would notice if a rule were weakened or removed.
 import ./fixtures { zucchini }
+import ./offer { Request }
 
 fn is_allowed(before: State, user_id: Str, role: Role = :member, change: fn(edit State)) -> Bool {
   var after = copy before, tx = saved_state.fake_tx(user_id, Moment.epoch(), role.rank())
@@ -46,4 +47,28 @@ test "only its grower sets an offer's address" {
   expect is_allowed(holding(posted()), "gus", db => db.addresses.put("1", Private("gus", spot)))
   forged = Private(each("ann", "gus"), spot)
   expect not is_allowed(holding(posted()), "ann", :admin, db => db.addresses.put("1", forged))
+}
+
+// Of Gus's ten, Ann is due seven and Bo three.
+fn asked_for() -> Offer {
+  var offer = posted()
+  offer.ask("ann", 50)
+  offer.ask("bo", 3)
+  offer
+}
+
+test "nobody changes someone else's request" {
+  expect may_change(asked_for(), "ann", offer => offer.ask("ann", 1))
+  meddler = each("bo", "gus")
+  expect not may_change(asked_for(), meddler, :admin, offer => offer.ask("ann", 1))
+  expect not may_change(asked_for(), meddler, :admin, offer => offer.cancel("ann"))
+  expect not may_change(asked_for(), meddler, :admin, offer => offer.ask("cy", 1))
+  expect not may_change(asked_for(), "gus", offer => offer.requests.reverse())
+}
+
+test "nobody asks twice, or for their own produce" {
+  again = Request { neighbor_id: "ann", wanted: 1 }
+  expect may_change(posted(), "ann", offer => offer.requests.push(again))
+  expect not may_change(asked_for(), "ann", offer => offer.requests.push(again))
+  expect not may_change(asked_for(), "gus", offer => offer.ask("gus", 1))
 }

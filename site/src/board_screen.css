@@ -18,6 +18,11 @@ input[type=search] { max-width: 22rem }
   overflow: hidden;
 }
 
+/* The title's link covers the whole card. */
+.offer-card h2 a { color: inherit; text-decoration: none }
+.offer-card h2 a::after { content: ""; position: absolute; inset: 0 }
+.offer-card:hover { border-color: var(--primary) }
+
 .crate {
   display: flex;
   align-items: center;

@@ -55,7 +55,7 @@ view OfferCard(card: Card, today: time.Date) {
       </div>
     </div>
     <hgroup>
-      <h2>{card.listing.produce}</h2>
+      <h2><a href="/offers/{card.id}">{card.listing.produce}</a></h2>
       <p>"From {card.grower}"</p>
     </hgroup>
     <WhenAndWhere listing={card.listing} today={today}/>

@@ -3,6 +3,7 @@ import icons { Icon }
 import time
 import ../../share/listing { Crop, Listing }
 import ../../share/wording
+import ../../src/offer_page { Status }
 
 pub view Picture(crop: Crop, ...img) {
   <img class="picture" src="/crops/{crop.name}.svg" alt="" .../>
@@ -19,4 +20,11 @@ pub view WhenAndWhere(listing: Listing, today: time.Date) {
     </li>
     <li><Icon name={icons.map_pin}/><span>{listing.area}</span></li>
   </ul>
+}
+
+pub view StatusBadge(status: Status) {
+  match status {
+    :open => <span class="badge success">"Taking requests"</span>
+    :overdue => <span class="badge warning">"Pickup day passed"</span>
+  }
 }

@@ -16,8 +16,8 @@ view PostScreen() at "/post" in NarrowShell {
     edits={edit @draft}
     key={1}
     on.submit={
-      _ = await Server.growing.post(form)
-      router.push("/")
+      id = await Server.growing.post(form)
+      router.replace("/offers/{id}")
     }
   >
     <PileFields draft={edit @draft}/>

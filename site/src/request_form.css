@@ -1,0 +1,1 @@
+.forecast { padding: .6rem .8rem; border-radius: var(--radius); background: var(--crop-tint) }

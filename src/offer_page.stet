@@ -1,0 +1,71 @@
+// One offer, as its screen shows it to one person.
+import time
+import server/backend { Now, ServerZone, User }
+import ../share/listing { Listing }
+import ./access
+import ./account
+import ./offer { Offer }
+import ./pickup_day
+import ./state { State }
+
+// An offer is overdue if its pickup day ended while it was still open.
+pub type Status = open | overdue
+
+// What one neighbor asked for, and what they get.
+pub data Portion { key neighbor_id: Text, name: Text, wanted: Size, pieces: Size, is_mine: Bool }
+
+// What a neighbor agrees to when they ask.
+pub data Terms { id: Text, produce: Text, day: time.Date, hours: Text, area: Text }
+
+pub fn Terms.new(id: Str, offer: Offer) -> Terms {
+  Listing { produce, day, hours, area, .. } = offer.listing
+  Terms { id, produce, day, hours, area }
+}
+
+pub data OfferPage {
+  key id: Text,
+  listing: Listing,
+  grower: Text,
+  is_mine: Bool,
+  status: Status,
+  today: time.Date,
+  terms: Terms,
+  portions: List<Portion>,
+}
+
+export query get(user: User, db: State, now: Now, zone: ServerZone, id: Text) -> OfferPage {
+  describe(db, user, id, access.offer(db, user, id, :read), pickup_day.today(now, zone))
+}
+
+fn describe(db: State, user: User, id: Str, offer: Offer, today: time.Date) -> OfferPage {
+  OfferPage {
+    id,
+    listing: offer.listing,
+    grower: account.name_of(db, offer.grower_id),
+    is_mine: access.is_grower(user, offer),
+    status: status_of(offer, today),
+    today,
+    terms: Terms(id, offer),
+    portions: portions_of(db, user, offer),
+  }
+}
+
+fn status_of(offer: Offer, today: time.Date) -> Status {
+  if offer.listing.day < today { :overdue } else { :open }
+}
+
+fn portions_of(db: State, user: User, offer: Offer) -> List<Portion> {
+  pieces = offer.preview()
+  var portions = List<Portion>()
+  for place, request in offer.requests {
+    portions.push(Portion {
+      neighbor_id: request.neighbor_id,
+      name: account.name_of(db, request.neighbor_id),
+      wanted: request.wanted,
+      pieces: pieces[place],
+      is_mine: request.neighbor_id == user.id,
+    })
+  }
+
+  portions
+}
