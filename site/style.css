@@ -5,12 +5,14 @@
 :root {
   --background: light-dark(#faf7ee, #171812);
   --radius: .75rem;
+  --spacing: 4.5px;
   --font-size: 1rem;
   --font-heading: "Iowan Old Style", Charter, "Palatino Linotype", Georgia, serif;
 }
 
 h1 { font-size: clamp(1.75rem, 5vw, 2.3rem) }
-h2 { font-size: 1.35rem }
+h2 { font: 700 1.4rem/1.25 var(--font-heading) }
+form.card { max-width: none }
 main { overflow-wrap: anywhere }
 .brand { font: 700 1.2rem var(--font-heading) }
 .brand img { width: 1.75rem }

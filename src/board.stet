@@ -1,22 +1,41 @@
 // The board, which lists the offers that are taking requests.
 import time
 import server/backend { Now, ServerZone, User }
+import ../share/dealing
 import ../share/listing { Listing }
 import ./access
 import ./account
+import ./offer { Offer }
 import ./pickup_day
 import ./state { State }
 
-pub data Card { key id: Text, listing: Listing, grower: Text }
+// What an offer holds for the person who's looking, as things stand.
+pub type Prospect = own_offer | asked(pieces: Size, wanted: Size) | could_get(pieces: Size)
+
+pub data Card { key id: Text, listing: Listing, grower: Text, askers: Size, prospect: Prospect }
 pub data Board { today: time.Date, cards: List<Card> }
 
-export query list(_user: User, db: State, now: Now, zone: ServerZone) -> Board {
+export query list(user: User, db: State, now: Now, zone: ServerZone) -> Board {
   today = pickup_day.today(now, zone)
   cards = access.board(db, today).map(((id, offer)) => Card {
     id,
     listing: offer.listing,
     grower: account.name_of(db, offer.grower_id),
+    askers: offer.requests.size,
+    prospect: prospect_of(user, offer),
   })
 
   Board { today, cards }
+}
+
+fn prospect_of(user: User, offer: Offer) -> Prospect {
+  if access.is_grower(user, offer) { return :own_offer }
+  if offer.place_of(user.id) is some(place) {
+    return :asked(offer.preview()[place], offer.requests[place].wanted)
+  }
+
+  // The most that a newcomer can get is what they'd be dealt if they asked for the whole pile.
+  var wants = offer.wants()
+  wants.push(offer.listing.pile)
+  :could_get(dealing.deal(offer.listing.pile, wants)[wants.size - 1])
 }

@@ -1,4 +1,4 @@
-input[type=search] { max-width: 22rem }
+input[type=search] { width: min(24rem, 100%) }
 
 .cards {
   display: grid;
@@ -22,6 +22,7 @@ input[type=search] { max-width: 22rem }
 .offer-card h2 a { color: inherit; text-decoration: none }
 .offer-card h2 a::after { content: ""; position: absolute; inset: 0 }
 .offer-card:hover { border-color: var(--primary) }
+.offer-card footer { justify-content: space-between; margin-top: auto; padding-top: .25rem }
 
 .crate {
   display: flex;

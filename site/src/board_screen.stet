@@ -59,5 +59,16 @@ view OfferCard(card: Card, today: time.Date) {
       <p>"From {card.grower}"</p>
     </hgroup>
     <WhenAndWhere listing={card.listing} today={today}/>
+    <footer class="row">
+      <small class="askers muted">
+        if card.askers == 0 { "No requests" } else { "{card.askers} asking" }
+      </small>
+      match card.prospect {
+        :own_offer => <span class="badge">"Your offer"</span>
+        :asked(pieces, wanted) => <span class="badge hue-1">"You'd get {pieces} of {wanted}"</span>
+        :could_get(0) => <span class="badge warning">"All spoken for"</span>
+        :could_get(pieces) => <span class="badge success">"You could get {pieces}"</span>
+      }
+    </footer>
   </li>
 }

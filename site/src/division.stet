@@ -1,21 +1,82 @@
-// Who gets what.
+// Who gets what, drawn piece by piece. The deal can be replayed, so that anyone can see why.
+import avatar { Avatar }
+import icons { Icon }
+import ../../share/dealing
+import ../../share/listing { Crop }
 import ../../src/offer_page { OfferPage, Portion }
+import ./listing_parts { Picture }
+
+// More pieces than this are hard to count, so then every row has a bar instead.
+const most_drawn = 24
 
 pub view Division(offer: OfferPage) {
+  var replayed: Size? = none  // how many pieces a replay has dealt so far
+  live wants = offer.portions.map(portion => portion.wanted)
+  live final = offer.portions.map(portion => portion.pieces)
+  live shown = if @replayed is some(count) { dealing.deal(count, @wants) } else { @final }
+
+  // A large pile goes several pieces at a time, so that no replay takes over eight seconds.
+  action replay() {
+    restart if running
+
+    total = @final.sum()
+    steps = min(total, 32)
+    for step in 0..steps {
+      @replayed = Size(total * step / steps)
+      await sleep(250ms)
+    }
+
+    @replayed = none
+  }
+
   <section class="stack">
-    <h2>"If it closed now"</h2>
+    <header class="row">
+      <h2>"If it closed now"</h2>
+      if not offer.portions.is_empty() {
+        <button class="ghost small end" on.click={replay()}>
+          <Icon name={icons.play}/>"Watch the deal"
+        </button>
+      }
+    </header>
+    <dl class="stats">
+      <div><dt>"Asked for"</dt><dd>{@wants.sum()}</dd></div>
+      <div><dt>"Dealt"</dt><dd>{@shown.sum()}</dd></div>
+      <div><dt>"Still in the pile"</dt><dd>{offer.listing.pile - @shown.sum()}</dd></div>
+    </dl>
     if offer.portions.is_empty() { <p class="empty">"Nobody has asked yet."</p> }
     <ol class="portions">
-      for portion in offer.portions { <PortionRow portion={portion}/> }
+      for place, portion in offer.portions {
+        <PortionRow
+          portion={portion}
+          pieces={@shown[place]}
+          largest={@final.max() else 0}
+          crop={offer.listing.crop}
+        />
+      }
     </ol>
+    <small class="muted">
+      "Pieces are dealt one at a time, in the order that people asked, skipping anyone who has enough."
+    </small>
   </section>
 }
 
-view PortionRow(portion: Portion) {
+view PortionRow(portion: Portion, pieces: Size, largest: Size, crop: Crop) {
   <li class.mine={portion.is_mine}>
+    <Avatar name={portion.name}/>
     <p class="who">
       {portion.name} if portion.is_mine { " (you)" }
     </p>
-    <p class="gets"><strong>{portion.pieces}</strong>" of {portion.wanted}"</p>
+    <p class="gets"><strong>{pieces}</strong>" of {portion.wanted}"</p>
+    <div class="drawing" aria-hidden="true">
+      if largest <= most_drawn {
+        for i in 0..pieces key i { <Picture crop={crop}/> }
+        for i in pieces..min(portion.wanted, most_drawn) key i { <span class="unmet"></span> }
+        if portion.wanted > most_drawn {
+          <small class="muted">"+{portion.wanted - most_drawn}"</small>
+        }
+      } else {
+        <span class="bar" style.width="{100 * pieces / largest}%"></span>
+      }
+    </div>
   </li>
 }

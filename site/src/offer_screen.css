@@ -3,6 +3,7 @@
   align-items: center;
   justify-content: space-between;
   gap: 1rem;
+  margin-bottom: .75rem;
   padding: clamp(1rem, 3vw, 1.75rem) clamp(1rem, 3vw, 2.25rem);
   border-radius: calc(var(--radius) * 1.5);
   background: var(--crop-tint);
@@ -10,6 +11,7 @@
   --picture-size: clamp(4rem, 14vw, 10rem);
 }
 
+.banner :global(.badge) { background: var(--card) }
 .note { max-width: 42rem; font: italic 1.1rem/1.45 var(--font-heading); white-space: pre-line }
 .sides { display: grid; grid-template-columns: minmax(0, 1fr); gap: 2rem; align-items: start }
 
