@@ -29,8 +29,9 @@ main { overflow-wrap: anywhere }
 .empty { --picture-size: 5rem }
 
 .facts { display: grid; gap: .3rem; padding: 0; list-style: none }
-.facts li { display: flex; gap: .5rem; margin: 0 }
-.facts svg { flex: none; margin-top: .25em; color: var(--muted-foreground) }
+.facts li, .address { display: flex; gap: .5rem; margin: 0 }
+.address { white-space: pre-line }
+:is(.facts, .address) svg { flex: none; margin-top: .25em; color: var(--muted-foreground) }
 
 .sign-in { width: 100%; max-width: 24rem; margin-inline: auto }
 .signed-out { visibility: hidden }

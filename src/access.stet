@@ -3,7 +3,8 @@
 import calls
 import time
 import server/backend { User }
-import ./offer { Offer }
+import server/private_rows
+import ./offer { Offer, Stage }
 import ./state { State }
 
 // The offers that every member may ask for, with their ids. The soonest pickup comes first.
@@ -11,17 +12,30 @@ pub fn board(db: State, today: time.Date) -> List<(Text, Offer)> {
   db.offers.all_by(it => it.open_until).from(today).to_list()
 }
 
-pub type Action = read | ask
+pub type Action = read | ask | close
 
 // Returns why `user` may not do this to the offer, or none if they may.
 fn refusal(user: User, saved: Offer, action: Action) -> Str? {
-  refusal_by_person(action, is_grower: is_grower(user, saved))
+  claim if action is :close {
+    (result is none) == (saved.grower_id == user.id and saved.stage is :open)
+  }
+
+  if refusal_by_person(action, is_grower(user, saved)) is some(reason) { return reason }
+  refusal_by_stage(action, saved.stage)
 }
 
 table refusal_by_person(action: Action, is_grower: Bool) -> Str? {
-  :read | _     => none
-  :ask  | false => none
-  :ask  | true  => "You can't ask for your own produce."
+  :read  | _     => none
+  :ask   | false => none
+  :ask   | true  => "You can't ask for your own produce."
+  _      | true  => none
+  :close | false => "Only the grower can close an offer."
+}
+
+table refusal_by_stage(action: Action, stage: Stage) -> Str? {
+  :read | _       => none
+  _     | :open   => none
+  _     | :closed => "This offer has been closed, and its shares are fixed."
 }
 
 pub fn is_grower(user: User, saved: Offer) -> Bool { saved.grower_id == user.id }
@@ -31,4 +45,22 @@ pub fn offer(db: State, user: User, id: Str, action: Action) -> Offer {
   saved = db.offers.get(id) else fail calls.not_found("There's no such offer.")
   if refusal(user, saved, action) is some(reason) { fail calls.forbidden(reason) }
   saved
+}
+
+// Returns the offer's pickup address, if this person may know it.
+pub fn address(db: State, user_id: Str, id: Str) -> Text? {
+  claim if result is not none {
+    db.offers.row(id) is some(row)
+      and (row.grower_id == user_id
+        or (any place in 0..row.shares.size {
+          row.requests[place].neighbor_id == user_id and row.shares[place].pieces > 0
+        }))
+  }
+
+  saved = try db.offers.get(id)
+  has_share = saved.share_of(user_id) is some(share) and share.pieces > 0
+  if saved.grower_id != user_id and not has_share { return none }
+
+  stored = try db.addresses.get(id)
+  Text((try stored.read(private_rows.read_as(saved.grower_id))).address)
 }

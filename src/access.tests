@@ -2,6 +2,9 @@ import server/access_test { Customer }
 import server/scenarios { anonymous }
 import server/two_worlds
 import ./account { joined, signed_in }
+import ./board
+import ./fixtures { ask, closing, look, post, zucchini }
+import ./growing { Details }
 import ./main { play }
 import ./people { invited }
 
@@ -19,8 +22,7 @@ test "each route keeps users apart" with scenarios {
 }
 
 // The test above lets a `:shared` route send anything. This one plays a scene twice, changing only
-// a secret, and fails if any route then sends an outsider something different. Copy it for each
-// thing that your app hides, such as a private title or a bid.
+// a secret, and fails if any route then sends an outsider something different.
 test "only staff can tell what a member's email address is" with scenarios {
   set_time_limit(5m)
   two_worlds.run(play, worlds => {
@@ -31,6 +33,30 @@ test "only staff can tell what a member's email address is" with scenarios {
       () => admin.post_call(Server.people.invite("Ann", "ann@example.com", :member)),
       () => admin.post_call(Server.people.invite("Ann", "amy@example.com", :member)),
     )
+  })
+}
+
+test "nobody without a share can tell what a pickup address is" with scenarios {
+  set_time_limit(5m)
+  two_worlds.run(play, worlds => {
+    (gus, ann, unlucky, admin) = (joined("gus"), joined("ann"), joined("bo"), signed_in("admin"))
+    _ = worlds.secretly_either(
+      owner: gus,
+      outsiders: [copy unlucky, admin, anonymous()],
+      () => gus.post_call(Server.growing.post(Details {
+        listing: zucchini(1),
+        address: "1 Ash Way",
+      })),
+      () => gus.post_call(Server.growing.post(Details {
+        listing: zucchini(1),
+        address: "2 Oak Row",
+      })),
+    )
+
+    id = copy gus.send(Server.board.list()).cards[0].id
+    ask(ann, id, 1)
+    ask(unlucky, id, 1)
+    gus.send(closing(look(gus, id)))
   })
 }
 
@@ -47,6 +73,11 @@ fn set_up_users(name: Str) -> Customer {
   expect signed_out.post("/_calls/sign_out", "").status() == 204
   ((clerk, _), (leaver, leaver_id)) =
     (invited("clerk-{name}", :staff), invited("left-{name}", :staff))
+
+  id = post(user, zucchini(5))
+  ask(leaver, id, 2)
+  user.send(closing(look(user, id)))
+
   Customer {
     people: [user],
     staff: [copy admin, copy clerk],  // They may see every user's data.

@@ -49,3 +49,16 @@ pub fn busy_street() -> Street {
   ask(cy, id, 6)
   Street { id, gus, ann, bo, cy }
 }
+
+pub fn closing(seen: OfferPage) -> ExportCall<()> { Server.growing.close(Seen.of(seen.deal)) }
+
+// The same street, once Gus has closed the offer.
+pub fn closed_street() -> Street {
+  street = busy_street()
+  street.gus.send(closing(look(street.gus, street.id)))
+  street
+}
+
+pub fn shares(person: TestClient, id: Str) -> List<Size> {
+  look(person, id).portions.map(portion => portion.pieces)
+}

@@ -1,8 +1,13 @@
+import tasks
 import test_tabs { BrowserTab, css }
 import server/scenarios { kill, start, wait }
-import ./account { joined }
+import ./account { joined, signed_in }
+import ./asking
 import ./board
-import ./fixtures { march, porch, post, zucchini }
+import ./fixtures {
+  Street, ask, asking_for, busy_street, closed_street, closing, division, look, march, porch, post,
+  shares, zucchini,
+}
 import ./main { play }
 
 with scenarios
@@ -72,5 +77,100 @@ test "today is the day in the server's time zone" {
     wait(20h)  // It's now Tuesday in UTC, but still Monday evening here.
     _ = post(gus, Listing { ..zucchini(5), day: march(1) })
     expect gus.send(Server.board.list()).cards.size == 1
+  })
+}
+
+// ## Closing
+
+test "closing fixes the previewed shares, and tells each neighbor where to come" with test_tabs {
+  play(() => {
+    Street { id, gus, cy, .. } = busy_street()
+    (tab, neighbors) = (gus.open_tab("/offers/{id}"), cy.open_tab("/offers/{id}"))
+    expect tab.is_visible("Closing now gives 11 pieces to 3 neighbors.")
+    expect not neighbors.is_visible("Close the offer") and not neighbors.is_visible(porch)
+
+    tab.click("Close the offer")
+    tab.click("Not yet")
+    expect look(gus, id).status is :open
+    tab.click("Close the offer")
+    tab.set_network(each(:ok, :lost_reply(1)))
+    tab.click("Fix the shares")
+    wait(45s)
+    expect tab.is_visible("Shares fixed")
+    expect division(tab) == ["Ann: 5 of 50", "Bo: 2 of 2", "Cy: 4 of 6"]
+    expect neighbors.is_visible("Your share is 4 pieces") and neighbors.is_visible(porch)
+    expect cy.send(Server.board.list()).cards.is_empty()
+  })
+}
+
+test "a request that comes while the grower is deciding stops the closing" with test_tabs {
+  play(() => {
+    Street { id, gus, .. } = busy_street()
+    (tab, outdated) = (gus.open_tab("/offers/{id}"), look(gus, id))
+    tab.click("Close the offer")
+    ask(joined("Di"), id, 9)
+    wait(10s)
+    tab.click("Fix the shares")
+    expect tab.has_text(css("body"), "this has changed since you opened it")
+    expect gus.send(closing(outdated)) fails e
+      and e.message == "The shares have just changed. Look them over, and close again."
+    expect look(gus, id).status is :open
+
+    tab.click("Close the offer")
+    tab.click("Fix the shares")
+    expect look(gus, id).status is :closed and shares(gus, id) == [3, 2, 3, 3]
+  })
+}
+
+test "only the grower can close" {
+  play(() => {
+    Street { id, gus, ann, .. } = busy_street()
+    for person in [ann, signed_in("admin")] {
+      expect person.send(closing(look(gus, id))) fails e
+        and e.message == "Only the grower can close an offer."
+    }
+  })
+}
+
+test "an offer can't be closed with no requests, or for a day that has passed" {
+  play(() => {
+    Street { id, gus, .. } = busy_street()
+    expect gus.send(closing(look(gus, post(gus, zucchini(3))))) fails e
+      and e.message.starts_with("Nobody is asking")
+    wait(144h)
+    expect gus.send(closing(look(gus, id))) fails e
+      and e.message.starts_with("The pickup day has passed")
+  })
+}
+
+test "nothing that comes later changes a fixed share, and nor does a restart" {
+  play(() => {
+    Street { id, gus, ann, bo, .. } = closed_street()
+    too_late = "This offer has been closed, and its shares are fixed."
+    expect ask(joined("Di"), id, 9) fails e and e.message == too_late
+    expect ask(bo, id, 9) fails e and e.message == too_late
+    expect ann.send(Server.asking.cancel(id)) fails e and e.message == too_late
+    expect gus.send(closing(look(gus, id))) fails e and e.message == too_late
+    kill()
+    start([])
+    expect look(gus, id).status is :closed and shares(gus, id) == [5, 2, 4]
+  })
+}
+
+test "if a request races the closing, exactly one of them wins" {
+  play(() => {
+    Street { id, gus, .. } = busy_street()
+    (di, seen) = (joined("Di"), look(gus, id))
+    replies = simulate(only: [], () => tasks.map_index(2, i => {
+      if i == 0 { gus.post_call(closing(seen)) } else { di.post_call(asking_for(seen, 9)) }
+    }))
+
+    (has_closed, has_asked) = (replies[0].status() == 200, replies[1].status() == 200)
+    expect has_closed != has_asked and has_closed == (look(gus, id).status is :closed)
+    if has_closed {
+      expect shares(gus, id) == [5, 2, 4]
+    } else {
+      expect shares(gus, id) == [3, 2, 3, 3]
+    }
   })
 }

@@ -4,11 +4,17 @@ import ../share/listing { Count, Listing }
 
 pub data Request { neighbor_id: Text, wanted: Count }
 
+pub data Share { pieces: Size }
+
+pub type Stage = open | closed
+
 pub data Offer {
   grower_id: Text,
   listing: Listing,
+  stage: Stage = :open,
   requests: List<Request> = [],  // in the order that they were made
-}
+  shares: List<Share> = [],      // one for each request, from when the offer is closed
+} where shares.size == (if stage is :closed { requests.size } else { 0 })
 
 pub fn Offer.place_of(self, neighbor_id: Str) -> Size? {
   @requests.find_where(request => request.neighbor_id == neighbor_id)
@@ -28,8 +34,23 @@ pub fn Offer.preview(self) -> List<Size> {
   dealing.deal(@listing.pile, @wants())
 }
 
+pub fn Offer.fixed_pieces(self) -> List<Size> {
+  claim result.size == @shares.size
+  claim every place in 0..result.size { result[place] == @shares[place].pieces }
+
+  @shares.map(share => share.pieces)
+}
+
+pub fn Offer.share_of(self, neighbor_id: Str) -> Share? { @shares.get(try @place_of(neighbor_id)) }
+
 // Someone who has already asked keeps their place in line.
 pub fn Offer.ask(edit self, neighbor_id: Str, wanted: Count) {
+  require @stage is :open
+  claim @requests.has(Request { neighbor_id, wanted })
+  claim every place in 0..(old @requests).size {
+    @requests[place].neighbor_id == (old @requests)[place].neighbor_id
+  }
+
   if @place_of(neighbor_id) is some(place) {
     @requests[place].wanted = wanted
   } else {
@@ -38,5 +59,13 @@ pub fn Offer.ask(edit self, neighbor_id: Str, wanted: Count) {
 }
 
 pub fn Offer.cancel(edit self, neighbor_id: Str) {
+  require @stage is :open
+
   @requests.retain(request => request.neighbor_id != neighbor_id)
+}
+
+pub fn Offer.closed(self) -> Offer {
+  claim dealing.is_fair(@listing.pile, @wants(), result.fixed_pieces())
+
+  Offer { ..self, stage: :closed, shares: @preview().map(pieces => Share { pieces }) }
 }

@@ -9,7 +9,7 @@ import ./pickup_day
 import ./state { State }
 
 // An offer is overdue if its pickup day ended while it was still open.
-pub type Status = open | overdue
+pub type Status = open | overdue | closed
 
 // What one neighbor asked for, and what they get.
 pub data Portion { key neighbor_id: Text, name: Text, wanted: Size, pieces: Size, is_mine: Bool }
@@ -22,6 +22,14 @@ pub fn Terms.new(id: Str, offer: Offer) -> Terms {
   Terms { id, produce, day, hours, area }
 }
 
+// What a grower agrees to when they close.
+pub data Deal { id: Text, neighbor_ids: List<Text>, pieces: List<Size> }
+
+pub fn Deal.new(id: Str, offer: Offer) -> Deal {
+  neighbor_ids = offer.requests.map(request => request.neighbor_id)
+  Deal { id, neighbor_ids, pieces: offer.preview() }
+}
+
 pub data OfferPage {
   key id: Text,
   listing: Listing,
@@ -31,6 +39,8 @@ pub data OfferPage {
   today: time.Date,
   terms: Terms,
   portions: List<Portion>,
+  deal: Deal,
+  address: Text?,
 }
 
 export query get(user: User, db: State, now: Now, zone: ServerZone, id: Text) -> OfferPage {
@@ -47,15 +57,20 @@ fn describe(db: State, user: User, id: Str, offer: Offer, today: time.Date) -> O
     today,
     terms: Terms(id, offer),
     portions: portions_of(db, user, offer),
+    deal: Deal(id, offer),
+    address: access.address(db, user.id, id),
   }
 }
 
 fn status_of(offer: Offer, today: time.Date) -> Status {
-  if offer.listing.day < today { :overdue } else { :open }
+  match offer.stage {
+    :open => if offer.listing.day < today { :overdue } else { :open }
+    :closed => :closed
+  }
 }
 
 fn portions_of(db: State, user: User, offer: Offer) -> List<Portion> {
-  pieces = offer.preview()
+  pieces = if offer.stage is :closed { offer.fixed_pieces() } else { offer.preview() }
   var portions = List<Portion>()
   for place, request in offer.requests {
     portions.push(Portion {

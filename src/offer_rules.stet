@@ -30,3 +30,23 @@ fn places_held(saved: Offer?, user_id: Str) -> Int {
   offer = saved else return 0
   offer.requests.count(request => request.neighbor_id == user_id)
 }
+
+pub fn only_grower_closes(was: Offer?, now: Offer?, user_id: Str) -> Bool {
+  now?.stage != :closed or was?.stage == :closed or was?.grower_id == user_id
+}
+
+pub fn closes_with_the_deal(was: Offer?, now: Offer?) -> Bool {
+  after = now else return true
+  after.stage != :closed or was?.stage == :closed or after.fixed_pieces() == after.preview()
+}
+
+pub fn stays_fixed(was: Offer?, now: Offer?) -> Bool {
+  before = was else return true
+  if before.stage is :open { return true }
+
+  after = now else return false
+  after.stage == before.stage
+    and after.listing.pile == before.listing.pile
+    and after.requests == before.requests
+    and after.fixed_pieces() == before.fixed_pieces()
+}

@@ -17,7 +17,9 @@ pub type UserName = Text
 pub data OfferIndexes { open_until: store.Index<time.Date> }
 
 pub OfferIndexes is store.Indexes<Text, Offer> {
-  fn add_keys(edit self, _id: Text, offer: Offer) { @open_until.add(offer.listing.day) }
+  fn add_keys(edit self, _id: Text, offer: Offer) {
+    if offer.stage is :open { @open_until.add(offer.listing.day) }
+  }
 }
 
 pub data PickupSpot { address: Address }
@@ -81,6 +83,25 @@ pub State is saved_state.Stored {
 
     kept_one_place = tx.keeps_rule("nobody asks twice, or for their own produce", one_place)
     proved require kept_one_place
+
+    own_closing = offers.all_changes(before.offers, (_, was, now) => {
+      offer_rules.only_grower_closes(was, now, tx.user_id)
+    })
+
+    kept_own_closing = tx.keeps_rule("only its grower closes an offer", own_closing)
+    proved require kept_own_closing
+
+    fair_deal = offers.all_changes(before.offers, (_, was, now) => {
+      offer_rules.closes_with_the_deal(was, now)
+    })
+
+    kept_fair_deal = tx.keeps_rule("closing fixes the shares as they are dealt", fair_deal)
+    proved require kept_fair_deal
+
+    fixed_shares =
+      offers.all_changes(before.offers, (_, was, now) => { offer_rules.stays_fixed(was, now) })
+    kept_fixed_shares = tx.keeps_rule("a fixed share never changes", fixed_shares)
+    proved require kept_fixed_shares
 
     own_addresses = addresses.all_changes(before.addresses, (id, _, now) => {
       now?.owner == tx.user_id and offers.get(id)?.grower_id == tx.user_id

@@ -1,7 +1,7 @@
 // These tests break each rule in `State.rules` on purpose. The mutations never do, so nothing else
 // would notice if a rule were weakened or removed.
 import ./fixtures { zucchini }
-import ./offer { Request }
+import ./offer { Request, Share }
 
 fn is_allowed(before: State, user_id: Str, role: Role = :member, change: fn(edit State)) -> Bool {
   var after = copy before, tx = saved_state.fake_tx(user_id, Moment.epoch(), role.rank())
@@ -71,4 +71,27 @@ test "nobody asks twice, or for their own produce" {
   expect may_change(posted(), "ann", offer => offer.requests.push(again))
   expect not may_change(asked_for(), "ann", offer => offer.requests.push(again))
   expect not may_change(asked_for(), "gus", offer => offer.ask("gus", 1))
+}
+
+test "only its grower closes an offer" {
+  expect may_change(asked_for(), "gus", offer => { offer = offer.closed() })
+  expect not may_change(asked_for(), "ann", :admin, offer => { offer = offer.closed() })
+}
+
+fn closed_with(anns: Size, bos: Size) -> Offer {
+  Offer { ..asked_for(), stage: :closed, shares: [Share { pieces: anns }, Share { pieces: bos }] }
+}
+
+test "closing fixes the shares as they are dealt" {
+  (anns, bos) = (each(0..=10), each(0..=5))
+  expect may_change(asked_for(), "gus", offer => { offer = closed_with(anns, bos) })
+    == (anns == 7 and bos == 3)
+}
+
+test "a fixed share never changes" {
+  closed = asked_for().closed()
+  expect not may_change(closed, "gus", offer => { offer = closed_with(6, 3) })
+  expect not may_change(closed, "gus", offer => { offer = asked_for() })
+  expect not may_change(closed, "gus", offer => { offer.listing.pile = 11 })
+  expect not may_change(closed, "ann", offer => { offer.requests[0].wanted = 1 })
 }

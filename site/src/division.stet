@@ -31,7 +31,9 @@ pub view Division(offer: OfferPage) {
 
   <section class="stack">
     <header class="row">
-      <h2>"If it closed now"</h2>
+      <h2>
+        if offer.status is :open | :overdue { "If it closed now" } else { "The shares" }
+      </h2>
       if not offer.portions.is_empty() {
         <button class="ghost small end" on.click={replay()}>
           <Icon name={icons.play}/>"Watch the deal"

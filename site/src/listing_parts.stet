@@ -26,5 +26,10 @@ pub view StatusBadge(status: Status) {
   match status {
     :open => <span class="badge success">"Taking requests"</span>
     :overdue => <span class="badge warning">"Pickup day passed"</span>
+    :closed => <span class="badge hue-1">"Shares fixed"</span>
   }
+}
+
+pub view PickupAddress(address: Str) {
+  <p class="address"><Icon name={icons.house}/><span>{address}</span></p>
 }

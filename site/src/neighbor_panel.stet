@@ -1,6 +1,8 @@
 // What a neighbor can do about an offer, at each of its stages.
+import ../../share/wording
 import ../../src/asking
-import ../../src/offer_page { OfferPage }
+import ../../src/offer_page { OfferPage, Portion }
+import ./listing_parts { PickupAddress }
 import ./request_form { RequestForm }
 
 pub view NeighborPanel(offer: OfferPage) {
@@ -12,10 +14,27 @@ pub view NeighborPanel(offer: OfferPage) {
       <h2>"The pickup day has passed"</h2>
       <p>"This offer is on hold until {offer.grower} chooses a new day or withdraws it."</p>
     }
+    :closed => if @mine is some(portion) {
+      <MyShare offer={offer} portion={portion}/>
+    } else {
+      <h2>"This one has been shared out"</h2>
+      <a href="/">"See what else is going spare"</a>
+    }
   }
-  if @mine is not none {
+  if @mine is not none and offer.status is :open | :overdue {
     <button class="ghost" on.click={await Server.asking.cancel(offer.id)}>
       "Cancel my request"
     </button>
+  }
+}
+
+view MyShare(offer: OfferPage, portion: Portion) {
+  if portion.pieces == 0 {
+    <h2>"None for you this time"</h2>
+    <p>"The pile ran out before your turn."</p>
+  } else {
+    <h2>"Your share is {wording.pieces(portion.pieces)}"</h2>
+    <p>"Collect it on {wording.day(offer.listing.day)}, from:"</p>
+    if offer.address is some(address) { <PickupAddress address={address}/> }
   }
 }

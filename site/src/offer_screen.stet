@@ -1,6 +1,7 @@
 // One offer: what it is, who gets what, and what the reader can do next.
 import ../../src/offer_page { OfferPage }
 import ./division { Division }
+import ./grower_panel { GrowerPanel }
 import ./layout { Shell }
 import ./listing_parts { Picture, StatusBadge, WhenAndWhere }
 import ./neighbor_panel { NeighborPanel }
@@ -13,7 +14,7 @@ view OfferScreen(id: Text) at "/offers/{id}" in Shell {
     <Banner offer={@offer}/>
     <div class="sides">
       <aside class="card stack">
-        if not @offer.is_mine { <NeighborPanel offer={@offer}/> }
+        if @offer.is_mine { <GrowerPanel offer={@offer}/> } else { <NeighborPanel offer={@offer}/> }
       </aside>
       <Division offer={@offer}/>
     </div>

@@ -1,0 +1,54 @@
+// What a grower can do about their offer, at each of its stages.
+import calls
+import widgets/dialog
+import widgets/toasts
+import ../../share/wording
+import ../../src/growing
+import ../../src/offer_page { OfferPage }
+import ./listing_parts { PickupAddress }
+
+pub view GrowerPanel(offer: OfferPage) {
+  match offer.status {
+    :open => <Closing offer={offer}/>
+    :overdue => {
+      <h2>"The pickup day has passed"</h2>
+      <p>"This is off the board until you choose a new day. Any requests are kept."</p>
+    }
+    :closed => <h2>"Hand it out"</h2>
+  }
+  if offer.address is some(address) {
+    <hr/>
+    <PickupAddress address={address}/>
+    <small class="muted">"Only you and those with a fixed share can see this address."</small>
+  }
+}
+
+view Closing(offer: OfferPage) {
+  live decision = calls.deciding_on(offer.deal)
+  live takers = offer.deal.pieces.count(pieces => pieces > 0).with_noun("neighbor", "neighbors")
+  live outcome = "Closing now gives {wording.pieces(offer.deal.pieces.sum())} to {@takers}."
+
+  action close() {
+    skip if running
+
+    detail = "{@outcome} Nobody else can ask, and it can't be reopened."
+    if await dialog.confirm(
+      "Fix these shares?",
+      detail: detail,
+      accept: "Fix the shares",
+      decline: "Not yet",
+    ) {
+      await Server.growing.close(@decision.seen)
+      toasts.show("The shares are fixed.", kind: :success)
+    }
+  }
+
+  if offer.portions.is_empty() {
+    <h2>"It's on the board"</h2>
+    <p>"Requests show here as they come. Close the offer by the pickup day to fix the shares."</p>
+  } else {
+    <h2>"Ready to share it out?"</h2>
+    <p>{@outcome}</p>
+    <button class="primary" on.click={close()}>"Close the offer"</button>
+  }
+}
