@@ -44,3 +44,4 @@ Everyone who is signed in can be both a grower and a neighbor.
 - An open offer leaves the board and stops taking requests when its pickup day ends.
 - A request may be larger than the pile. Changing it keeps its place in line, and canceling it gives that up.
 - An offer can't be closed with no requests, or once its pickup day has passed. The grower can choose a new day first.
+- A share is kept past its pickup day until it's released. The grower may release one early, after a warning, and may undo a tick or a release.

@@ -12,7 +12,7 @@ pub fn board(db: State, today: time.Date) -> List<(Text, Offer)> {
   db.offers.all_by(it => it.open_until).from(today).to_list()
 }
 
-pub type Action = read | ask | close
+pub type Action = read | ask | close | hand_out | give_back
 
 // Returns why `user` may not do this to the offer, or none if they may.
 fn refusal(user: User, saved: Offer, action: Action) -> Str? {
@@ -25,17 +25,20 @@ fn refusal(user: User, saved: Offer, action: Action) -> Str? {
 }
 
 table refusal_by_person(action: Action, is_grower: Bool) -> Str? {
-  :read  | _     => none
-  :ask   | false => none
-  :ask   | true  => "You can't ask for your own produce."
-  _      | true  => none
-  :close | false => "Only the grower can close an offer."
+  :read or :give_back | _     => none
+  :ask                | false => none
+  :ask                | true  => "You can't ask for your own produce."
+  _                   | true  => none
+  :close              | false => "Only the grower can close an offer."
+  :hand_out           | false => "Only the grower can mark pickups."
 }
 
 table refusal_by_stage(action: Action, stage: Stage) -> Str? {
-  :read | _       => none
-  _     | :open   => none
-  _     | :closed => "This offer has been closed, and its shares are fixed."
+  :read                   | _       => none
+  :hand_out or :give_back | :open   => "This offer is still open, so it has no shares yet."
+  :hand_out or :give_back | :closed => none
+  _                       | :open   => none
+  _                       | :closed => "This offer has been closed, and its shares are fixed."
 }
 
 pub fn is_grower(user: User, saved: Offer) -> Bool { saved.grower_id == user.id }
@@ -53,12 +56,12 @@ pub fn address(db: State, user_id: Str, id: Str) -> Text? {
     db.offers.row(id) is some(row)
       and (row.grower_id == user_id
         or (any place in 0..row.shares.size {
-          row.requests[place].neighbor_id == user_id and row.shares[place].pieces > 0
+          row.requests[place].neighbor_id == user_id and row.shares[place].held() > 0
         }))
   }
 
   saved = try db.offers.get(id)
-  has_share = saved.share_of(user_id) is some(share) and share.pieces > 0
+  has_share = saved.share_of(user_id) is some(share) and share.held() > 0
   if saved.grower_id != user_id and not has_share { return none }
 
   stored = try db.addresses.get(id)

@@ -1,5 +1,5 @@
 import server/access_test { Customer }
-import server/scenarios { anonymous }
+import server/scenarios { TestClient, anonymous }
 import server/two_worlds
 import ./account { joined, signed_in }
 import ./board
@@ -7,6 +7,7 @@ import ./fixtures { ask, closing, look, post, zucchini }
 import ./growing { Details }
 import ./main { play }
 import ./people { invited }
+import ./pickups { ShareId }
 
 // This fails if a user can see or change what's another's, or use what's only for staff. It finds
 // each export by itself. What the app is meant to share is listed here.
@@ -74,15 +75,27 @@ fn set_up_users(name: Str) -> Customer {
   ((clerk, _), (leaver, leaver_id)) =
     (invited("clerk-{name}", :staff), invited("left-{name}", :staff))
 
-  id = post(user, zucchini(5))
-  ask(leaver, id, 2)
-  user.send(closing(look(user, id)))
+  (neighbor, neighbor_id) = invited("next-to-{name}")
+  share_some_out(user, neighbor, neighbor_id)
 
   Customer {
-    people: [user],
+    people: [user, neighbor],
     staff: [copy admin, copy clerk],  // They may see every user's data.
     staff_only: ["/_calls/people/*"],
     refused: [(signed_out, "/_calls/account/my_name"), (clerk, only_for_admins)],
     leavers: [(leaver, admin.new_call(Server.people.set_disabled(leaver_id, true)))],
   }
+}
+
+// The test can't make up the calls that need a closed offer, so this shows it one of each.
+fn share_some_out(grower: TestClient, neighbor: TestClient, neighbor_id: Str) {
+  id = post(grower, zucchini(5))
+  ask(neighbor, id, 2)
+  grower.send(closing(look(grower, id)))
+
+  share = ShareId { offer_id: id, neighbor_id }
+  neighbor.send(Server.pickups.give_back(id))
+  grower.send(Server.pickups.release(share))
+  grower.send(Server.pickups.restore(share))
+  grower.send(Server.pickups.set_collected(share, false))
 }

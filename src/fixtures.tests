@@ -8,6 +8,7 @@ import ./account { joined }
 import ./asking
 import ./growing { Details }
 import ./offer_page { OfferPage }
+import ./pickups { ShareId }
 
 pub fn march(day: Int) -> time.Date { time.Date.of(2027, 3, day) else panic("not a day in March") }
 
@@ -61,4 +62,10 @@ pub fn closed_street() -> Street {
 
 pub fn shares(person: TestClient, id: Str) -> List<Size> {
   look(person, id).portions.map(portion => portion.pieces)
+}
+
+pub fn share_id(street: Street, name: Str) -> ShareId {
+  seen = look(street.gus, street.id)
+  portion = seen.portions.first_where(it => it.name == name) else panic("they didn't ask")
+  ShareId { offer_id: street.id, neighbor_id: portion.neighbor_id }
 }

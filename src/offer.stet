@@ -4,7 +4,17 @@ import ../share/listing { Count, Listing }
 
 pub data Request { neighbor_id: Text, wanted: Count }
 
-pub data Share { pieces: Size }
+pub type Pickup = waiting | collected | released
+
+// A released share keeps its `pieces`, so that the deal stays on record and can be restored.
+pub data Share { pieces: Size, pickup: Pickup = :waiting }
+
+// How much of the pile this share takes up.
+pub fn Share.held(self) -> Size {
+  claim result == (if @pickup is :waiting | :collected { @pieces } else { 0 })
+
+  if @pickup is :released { 0 } else { @pieces }
+}
 
 pub type Stage = open | closed
 
@@ -69,3 +79,6 @@ pub fn Offer.closed(self) -> Offer {
 
   Offer { ..self, stage: :closed, shares: @preview().map(pieces => Share { pieces }) }
 }
+
+// The pieces that nobody holds.
+pub fn Offer.spare(self) -> Int { @listing.pile - @shares.sum(share => share.held()) }

@@ -4,15 +4,24 @@ import server/backend { Now, ServerZone, User }
 import ../share/listing { Listing }
 import ./access
 import ./account
-import ./offer { Offer }
+import ./offer { Offer, Pickup }
 import ./pickup_day
 import ./state { State }
 
-// An offer is overdue if its pickup day ended while it was still open.
-pub type Status = open | overdue | closed
+// An offer is overdue if its pickup day ended while it was still open, and finished once no
+// share is waiting to be collected.
+pub type Status = open | overdue | closed | finished
 
-// What one neighbor asked for, and what they get.
-pub data Portion { key neighbor_id: Text, name: Text, wanted: Size, pieces: Size, is_mine: Bool }
+// What one neighbor asked for, and what they get. Only a fixed share with pieces in it has a
+// `pickup`.
+pub data Portion {
+  key neighbor_id: Text,
+  name: Text,
+  wanted: Size,
+  pieces: Size,
+  pickup: Pickup?,
+  is_mine: Bool,
+}
 
 // What a neighbor agrees to when they ask.
 pub data Terms { id: Text, produce: Text, day: time.Date, hours: Text, area: Text }
@@ -40,6 +49,7 @@ pub data OfferPage {
   terms: Terms,
   portions: List<Portion>,
   deal: Deal,
+  spare: Int,
   address: Text?,
 }
 
@@ -58,6 +68,7 @@ fn describe(db: State, user: User, id: Str, offer: Offer, today: time.Date) -> O
     terms: Terms(id, offer),
     portions: portions_of(db, user, offer),
     deal: Deal(id, offer),
+    spare: offer.spare(),
     address: access.address(db, user.id, id),
   }
 }
@@ -65,7 +76,11 @@ fn describe(db: State, user: User, id: Str, offer: Offer, today: time.Date) -> O
 fn status_of(offer: Offer, today: time.Date) -> Status {
   match offer.stage {
     :open => if offer.listing.day < today { :overdue } else { :open }
-    :closed => :closed
+    :closed => if offer.shares.any(share => share.pieces > 0 and share.pickup is :waiting) {
+      :closed
+    } else {
+      :finished
+    }
   }
 }
 
@@ -78,6 +93,7 @@ fn portions_of(db: State, user: User, offer: Offer) -> List<Portion> {
       name: account.name_of(db, request.neighbor_id),
       wanted: request.wanted,
       pieces: pieces[place],
+      pickup: if pieces[place] > 0 { offer.shares.get(place)?.pickup } else { none },
       is_mine: request.neighbor_id == user.id,
     })
   }

@@ -1,6 +1,6 @@
 // How an offer may change, whichever mutation changes it. `State.rules` holds every change to
 // these. `was` is none for an offer that's being posted, and `now` for one that's being deleted.
-import ./offer { Offer, Request }
+import ./offer { Offer, Pickup, Request }
 
 // An offer never changes hands and is never deleted.
 pub fn only_grower_lists(was: Offer?, now: Offer?, user_id: Str) -> Bool {
@@ -49,4 +49,31 @@ pub fn stays_fixed(was: Offer?, now: Offer?) -> Bool {
     and after.listing.pile == before.listing.pile
     and after.requests == before.requests
     and after.fixed_pieces() == before.fixed_pieces()
+}
+
+pub fn pickups_move_properly(was: Offer?, now: Offer?, user_id: Str) -> Bool {
+  before = was else return true
+  after = now else return false
+  every place in 0..after.shares.size {
+    may_move(
+      before.shares.get(place)?.pickup else :waiting,
+      after.shares[place].pickup,
+      by_grower: before.grower_id == user_id,
+      by_owner: after.requests[place].neighbor_id == user_id,
+    )
+  }
+}
+
+fn may_move(from: Pickup, to: Pickup, by_grower: Bool, by_owner: Bool) -> Bool {
+  match (from, to) {
+    (:waiting, :released) => by_grower or by_owner
+    (:collected, :released) => false
+    else => from == to or by_grower
+  }
+}
+
+// Every offer starts within its pile, and no change takes it over.
+pub fn stays_within_pile(was: Offer?, now: Offer?) -> Bool {
+  after = now else return true
+  after.spare() >= 0 or (was is some(before) and before.spare() < 0)
 }

@@ -8,6 +8,7 @@ import ./board
 import ./growing
 import ./offer_page
 import ./people
+import ./pickups
 import ./reset
 import ./state { database }
 
@@ -26,6 +27,7 @@ pub fn add(edit router: backend.Router) {
   growing.add_routes(edit router)
   offer_page.add_routes(edit router)
   people.add_routes(edit router)
+  pickups.add_routes(edit router)
   reset.add_routes(edit router)
   backend.add_sign_out(edit router, database)
   router.background(() => account_mail.send_codes(database))

@@ -103,6 +103,20 @@ pub State is saved_state.Stored {
     kept_fixed_shares = tx.keeps_rule("a fixed share never changes", fixed_shares)
     proved require kept_fixed_shares
 
+    proper_pickups = offers.all_changes(before.offers, (_, was, now) => {
+      offer_rules.pickups_move_properly(was, now, tx.user_id)
+    })
+
+    kept_proper_pickups = tx.keeps_rule("only the right person marks a pickup", proper_pickups)
+    proved require kept_proper_pickups
+
+    within_pile = offers.all_changes(before.offers, (_, was, now) => {
+      offer_rules.stays_within_pile(was, now)
+    })
+
+    kept_within_pile = tx.keeps_rule("no piece is promised twice", within_pile)
+    proved require kept_within_pile
+
     own_addresses = addresses.all_changes(before.addresses, (id, _, now) => {
       now?.owner == tx.user_id and offers.get(id)?.grower_id == tx.user_id
     })

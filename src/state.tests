@@ -1,7 +1,7 @@
 // These tests break each rule in `State.rules` on purpose. The mutations never do, so nothing else
 // would notice if a rule were weakened or removed.
 import ./fixtures { zucchini }
-import ./offer { Request, Share }
+import ./offer { Pickup, Request, Share }
 
 fn is_allowed(before: State, user_id: Str, role: Role = :member, change: fn(edit State)) -> Bool {
   var after = copy before, tx = saved_state.fake_tx(user_id, Moment.epoch(), role.rank())
@@ -94,4 +94,24 @@ test "a fixed share never changes" {
   expect not may_change(closed, "gus", offer => { offer = asked_for() })
   expect not may_change(closed, "gus", offer => { offer.listing.pile = 11 })
   expect not may_change(closed, "ann", offer => { offer.requests[0].wanted = 1 })
+}
+
+fn with_anns_share(pickup: Pickup) -> Offer {
+  var offer = asked_for().closed()
+  offer.shares[0].pickup = pickup
+  offer
+}
+
+fn who_may_move(from: Pickup, to: Pickup) -> List<Text> {
+  everyone: List<Text> = ["gus", "ann", "bo"]
+  everyone.filter(id => may_change(with_anns_share(from), id, :admin, offer => {
+    offer = with_anns_share(to)
+  }))
+}
+
+test "only the right person marks a pickup" {
+  expect who_may_move(:waiting, :collected) == ["gus"]
+  expect who_may_move(:waiting, :released) == ["gus", "ann"]
+  expect who_may_move(each(:collected, :released), :waiting) == ["gus"]
+  expect who_may_move(:collected, :released).is_empty()
 }

@@ -15,10 +15,16 @@
 .gets { color: var(--muted-foreground); white-space: nowrap }
 .gets strong { color: var(--foreground); font: 700 1.4rem var(--font-heading) }
 
+.below { display: flex; flex-wrap: wrap; grid-column: 2 / -1; gap: .25rem 1rem; align-items: center }
+.pickup { justify-content: end; min-width: 6rem }
+.pickup:has(:global(button)) { min-width: 13rem }
+.released .drawing { opacity: .35; filter: grayscale(1) }
+.released .gets strong { text-decoration: line-through }
+
 .drawing {
   display: flex;
   flex-wrap: wrap;
-  grid-column: 2 / -1;
+  flex: 1 1 14rem;
   align-items: center;
   min-height: var(--picture-size);
   --picture-size: 1.9rem;

@@ -5,12 +5,14 @@ import ../../share/dealing
 import ../../share/listing { Crop }
 import ../../src/offer_page { OfferPage, Portion }
 import ./listing_parts { Picture }
+import ./pickup_parts { PickupBadge, PickupControls, PickupTotals }
 
 // More pieces than this are hard to count, so then every row has a bar instead.
 const most_drawn = 24
 
 pub view Division(offer: OfferPage) {
   var replayed: Size? = none  // how many pieces a replay has dealt so far
+  live is_fixed = offer.status is :closed | :finished
   live wants = offer.portions.map(portion => portion.wanted)
   live final = offer.portions.map(portion => portion.pieces)
   live shown = if @replayed is some(count) { dealing.deal(count, @wants) } else { @final }
@@ -32,7 +34,7 @@ pub view Division(offer: OfferPage) {
   <section class="stack">
     <header class="row">
       <h2>
-        if offer.status is :open | :overdue { "If it closed now" } else { "The shares" }
+        if @is_fixed { "The shares" } else { "If it closed now" }
       </h2>
       if not offer.portions.is_empty() {
         <button class="ghost small end" on.click={replay()}>
@@ -40,19 +42,23 @@ pub view Division(offer: OfferPage) {
         </button>
       }
     </header>
-    <dl class="stats">
-      <div><dt>"Asked for"</dt><dd>{@wants.sum()}</dd></div>
-      <div><dt>"Dealt"</dt><dd>{@shown.sum()}</dd></div>
-      <div><dt>"Still in the pile"</dt><dd>{offer.listing.pile - @shown.sum()}</dd></div>
-    </dl>
+    if @is_fixed and @replayed is none {
+      <PickupTotals offer={offer}/>
+    } else {
+      <dl class="stats">
+        <div><dt>"Asked for"</dt><dd>{@wants.sum()}</dd></div>
+        <div><dt>"Dealt"</dt><dd>{@shown.sum()}</dd></div>
+        <div><dt>"Still in the pile"</dt><dd>{offer.listing.pile - @shown.sum()}</dd></div>
+      </dl>
+    }
     if offer.portions.is_empty() { <p class="empty">"Nobody has asked yet."</p> }
     <ol class="portions">
       for place, portion in offer.portions {
         <PortionRow
+          offer={offer}
           portion={portion}
           pieces={@shown[place]}
           largest={@final.max() else 0}
-          crop={offer.listing.crop}
         />
       }
     </ol>
@@ -62,23 +68,36 @@ pub view Division(offer: OfferPage) {
   </section>
 }
 
-view PortionRow(portion: Portion, pieces: Size, largest: Size, crop: Crop) {
-  <li class.mine={portion.is_mine}>
+view PortionRow(offer: OfferPage, portion: Portion, pieces: Size, largest: Size) {
+  <li class.mine={portion.is_mine} class.released={portion.pickup == :released}>
     <Avatar name={portion.name}/>
     <p class="who">
       {portion.name} if portion.is_mine { " (you)" }
     </p>
     <p class="gets"><strong>{pieces}</strong>" of {portion.wanted}"</p>
-    <div class="drawing" aria-hidden="true">
-      if largest <= most_drawn {
-        for i in 0..pieces key i { <Picture crop={crop}/> }
-        for i in pieces..min(portion.wanted, most_drawn) key i { <span class="unmet"></span> }
-        if portion.wanted > most_drawn {
-          <small class="muted">"+{portion.wanted - most_drawn}"</small>
-        }
-      } else {
-        <span class="bar" style.width="{100 * pieces / largest}%"></span>
+    <div class="below">
+      <Drawing crop={offer.listing.crop} pieces={pieces} wanted={portion.wanted} largest={largest}/>
+      if portion.pickup is some(pickup) {
+        <div class="row pickup">
+          if offer.is_mine {
+            <PickupControls offer={offer} portion={portion}/>
+          } else {
+            <PickupBadge pickup={pickup}/>
+          }
+        </div>
       }
     </div>
   </li>
+}
+
+view Drawing(crop: Crop, pieces: Size, wanted: Size, largest: Size) {
+  <div class="drawing" aria-hidden="true">
+    if largest <= most_drawn {
+      for i in 0..pieces key i { <Picture crop={crop}/> }
+      for i in pieces..min(wanted, most_drawn) key i { <span class="unmet"></span> }
+      if wanted > most_drawn { <small class="muted">"+{wanted - most_drawn}"</small> }
+    } else {
+      <span class="bar" style.width="{100 * pieces / largest}%"></span>
+    }
+  </div>
 }

@@ -6,6 +6,7 @@ import ../../share/wording
 import ../../src/growing
 import ../../src/offer_page { OfferPage }
 import ./listing_parts { PickupAddress }
+import ./pickup_parts { pieces_that_are }
 
 pub view GrowerPanel(offer: OfferPage) {
   match offer.status {
@@ -14,7 +15,15 @@ pub view GrowerPanel(offer: OfferPage) {
       <h2>"The pickup day has passed"</h2>
       <p>"This is off the board until you choose a new day. Any requests are kept."</p>
     }
-    :closed => <h2>"Hand it out"</h2>
+    :closed => {
+      waiting = offer.portions.count(portion => portion.pickup == :waiting)
+      <h2>"{waiting.with_noun("pickup", "pickups")} to go"</h2>
+      <p>"Tick off each share as it's collected. If someone doesn't come, release theirs."</p>
+    }
+    :finished => {
+      <h2>"No more pickups"</h2>
+      <p>"Your neighbors took home {wording.pieces(pieces_that_are(:collected, offer))}."</p>
+    }
   }
   if offer.address is some(address) {
     <hr/>

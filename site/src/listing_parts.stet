@@ -27,6 +27,7 @@ pub view StatusBadge(status: Status) {
     :open => <span class="badge success">"Taking requests"</span>
     :overdue => <span class="badge warning">"Pickup day passed"</span>
     :closed => <span class="badge hue-1">"Shares fixed"</span>
+    :finished => <span class="badge">"Finished"</span>
   }
 }
 

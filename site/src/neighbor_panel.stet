@@ -1,7 +1,9 @@
 // What a neighbor can do about an offer, at each of its stages.
+import widgets/dialog
 import ../../share/wording
 import ../../src/asking
 import ../../src/offer_page { OfferPage, Portion }
+import ../../src/pickups
 import ./listing_parts { PickupAddress }
 import ./request_form { RequestForm }
 
@@ -14,7 +16,7 @@ pub view NeighborPanel(offer: OfferPage) {
       <h2>"The pickup day has passed"</h2>
       <p>"This offer is on hold until {offer.grower} chooses a new day or withdraws it."</p>
     }
-    :closed => if @mine is some(portion) {
+    :closed | :finished => if @mine is some(portion) {
       <MyShare offer={offer} portion={portion}/>
     } else {
       <h2>"This one has been shared out"</h2>
@@ -29,12 +31,42 @@ pub view NeighborPanel(offer: OfferPage) {
 }
 
 view MyShare(offer: OfferPage, portion: Portion) {
-  if portion.pieces == 0 {
-    <h2>"None for you this time"</h2>
-    <p>"The pile ran out before your turn."</p>
-  } else {
-    <h2>"Your share is {wording.pieces(portion.pieces)}"</h2>
-    <p>"Collect it on {wording.day(offer.listing.day)}, from:"</p>
-    if offer.address is some(address) { <PickupAddress address={address}/> }
+  action give_back() {
+    skip if running
+
+    detail = "{offer.grower} can then offer it to someone else."
+    if await dialog.confirm(
+      "Give your share back?",
+      detail: detail,
+      accept: "Give it back",
+      decline: "Keep it",
+    ) {
+      await Server.pickups.give_back(offer.id)
+    }
+  }
+
+  match portion.pickup {
+    none => {
+      <h2>"None for you this time"</h2>
+      <p>"The pile ran out before your turn."</p>
+    }
+    some(:waiting) => {
+      <h2>"Your share is {wording.pieces(portion.pieces)}"</h2>
+      if offer.listing.day < offer.today {
+        <p class="warning">"The pickup day has passed, so {offer.grower} may release it soon."</p>
+      } else {
+        <p>"Collect it on {wording.day(offer.listing.day)}, from:"</p>
+      }
+      if offer.address is some(address) { <PickupAddress address={address}/> }
+      <button on.click={give_back()}>"I can't make it"</button>
+    }
+    some(:collected) => {
+      <h2>"You collected {wording.pieces(portion.pieces)}"</h2>
+      <p>"Thanks for helping {offer.grower} out."</p>
+    }
+    some(:released) => {
+      <h2>"Your share was released"</h2>
+      <p>"It's no longer being kept for you."</p>
+    }
   }
 }

@@ -1,0 +1,79 @@
+// A closed offer's pickups: the grower's checklist, and what the neighbors see of it.
+import widgets/dialog
+import ../../src/offer { Pickup }
+import ../../src/offer_page { OfferPage, Portion }
+import ../../src/pickups { ShareId }
+
+pub fn pieces_that_are(pickup: Pickup, offer: OfferPage) -> Int {
+  offer.portions.filter(portion => portion.pickup == pickup).sum(portion => portion.pieces)
+}
+
+pub view PickupTotals(offer: OfferPage) {
+  <dl class="stats">
+    <div><dt>"Collected"</dt><dd>{pieces_that_are(:collected, offer)}</dd></div>
+    <div><dt>"Waiting"</dt><dd>{pieces_that_are(:waiting, offer)}</dd></div>
+    <div><dt>"Spare"</dt><dd>{offer.spare}</dd></div>
+  </dl>
+}
+
+pub view PickupBadge(pickup: Pickup) {
+  match pickup {
+    :waiting => <span class="badge warning">"Waiting"</span>
+    :collected => <span class="badge success">"Collected"</span>
+    :released => <span class="badge">"Released"</span>
+  }
+}
+
+pub view PickupControls(offer: OfferPage, portion: Portion) {
+  live share = ShareId { offer_id: offer.id, neighbor_id: portion.neighbor_id }
+
+  // A tick shows at once, and goes back if the server refuses it.
+  live is_collected = Server.pickups.set_collected.pending_for(@share)?.is_collected
+    else (portion.pickup == :collected)
+
+  action release() {
+    skip if running
+
+    early = if offer.today <= offer.listing.day { "The pickup day isn't over yet. " } else { "" }
+    detail = "{early}Their pieces become spare, and you can offer them again."
+    if await dialog.confirm(
+      "Release {portion.name}'s share?",
+      detail: detail,
+      accept: "Release it",
+      decline: "Keep it",
+    ) {
+      await Server.pickups.release(@share)
+    }
+  }
+
+  if portion.pickup == :released {
+    <PickupBadge pickup={:released}/>
+    if portion.pieces <= offer.spare {
+      <button
+        class="ghost small"
+        aria-label="Restore {portion.name}'s share"
+        on.click={await Server.pickups.restore(@share)}
+      >
+        "Restore"
+      </button>
+    }
+  } else {
+    <label>
+      <input
+        type="checkbox"
+        aria-label="Collected by {portion.name}"
+        checked={@is_collected}
+        on.change={Server.pickups.set_collected(@share, checked)}
+      />
+      "Collected"
+    </label>
+    <button
+      class="ghost small"
+      aria-label="Release {portion.name}'s share"
+      disabled={@is_collected}
+      on.click={release()}
+    >
+      "Release"
+    </button>
+  }
+}

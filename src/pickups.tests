@@ -1,0 +1,136 @@
+import tasks
+import test_tabs { css }
+import server/scenarios { wait }
+import ./account { joined, signed_in }
+import ./fixtures {
+  ask, busy_street, closed_street, closing, look, porch, post, share_id, shares, zucchini,
+}
+import ./main { play }
+
+with scenarios
+
+test "the grower ticks off two pickups and releases the third" with test_tabs {
+  play(() => {
+    street = closed_street()
+    tab = street.gus.open_tab("/offers/{street.id}")
+    expect tab.is_visible("3 pickups to go") and tab.texts(css(".stats dd")) == ["0", "11", "0"]
+
+    tab.click("Collected by Bo")
+    expect tab.is_disabled("Release Bo's share")
+    tab.click("Release Cy's share")
+    expect tab.has_text(css("dialog"), "The pickup day isn't over yet.")
+    tab.click("Release it")
+    expect tab.is_visible("1 pickup to go") and tab.texts(css(".stats dd")) == ["2", "5", "4"]
+
+    cys = street.cy.open_tab("/offers/{street.id}")
+    expect cys.texts(css(".pickup")) == ["Waiting", "Collected", "Released"]
+    expect cys.is_visible("Your share was released") and look(street.cy, street.id).address is none
+
+    tab.click("Collected by Ann")
+    expect tab.is_visible("Finished") and tab.is_visible("Your neighbors took home 7 pieces.")
+    expect street.ann.open_tab("/offers/{street.id}").is_visible("You collected 5 pieces")
+    expect shares(street.gus, street.id) == [5, 2, 4]
+  })
+}
+
+test "a neighbor gives their share back, and the grower can undo that or a tick" with test_tabs {
+  play(() => {
+    street = closed_street()
+    anns = street.ann.open_tab("/offers/{street.id}")
+    anns.click("I can't make it")
+    anns.click("Give it back")
+    expect anns.texts(css(".stats dd")) == ["0", "6", "5"]
+
+    tab = street.gus.open_tab("/offers/{street.id}")
+    tab.click("Restore Ann's share")
+    tab.click("Collected by Ann")
+    tab.click("Collected by Ann")
+    expect tab.texts(css(".stats dd")) == ["0", "11", "0"]
+    expect look(street.ann, street.id).address == porch
+  })
+}
+
+test "a tick goes back if it can't be saved" with test_tabs {
+  play(() => {
+    street = closed_street()
+    tab = street.gus.open_tab("/offers/{street.id}")
+    tab.set_network(:offline)
+    tab.click("Collected by Bo")
+    expect tab.is_checked("Collected by Bo")
+    wait(1m)
+    expect not tab.is_checked("Collected by Bo")
+  })
+}
+
+test "a share outlasts its pickup day, until the grower releases it" with test_tabs {
+  play(() => {
+    street = closed_street()
+    wait(144h)
+    tab = street.bo.open_tab("/offers/{street.id}")
+    expect tab.is_visible("The pickup day has passed, so Gus may release it soon.")
+    street.gus.send(Server.pickups.set_collected(share_id(street, "Bo"), true))
+  })
+}
+
+test "nobody but the grower marks a pickup, even their own" {
+  play(() => {
+    street = closed_street()
+    anns = share_id(street, "Ann")
+    for person in [street.ann, street.bo, signed_in("admin")] {
+      for call in [
+        Server.pickups.set_collected(anns, true),
+        Server.pickups.release(anns),
+        Server.pickups.restore(anns),
+      ] {
+        expect person.send(call) fails e and e.message == "Only the grower can mark pickups."
+      }
+    }
+
+    expect joined("Di").send(Server.pickups.give_back(street.id)) fails e and e.kind is :not_found
+  })
+}
+
+test "there's nothing to pick up before the closing" {
+  play(() => {
+    street = busy_street()
+    expect street.gus.send(Server.pickups.set_collected(share_id(street, "Ann"), true)) fails e
+      and e.message == "This offer is still open, so it has no shares yet."
+    expect street.ann.send(Server.pickups.give_back(street.id)) fails e and e.kind is :forbidden
+  })
+}
+
+test "someone whom the pile didn't reach has no pickup, and no address" with test_tabs {
+  play(() => {
+    (gus, ann, bo) = (joined("Gus"), joined("Ann"), joined("Bo"))
+    id = post(gus, zucchini(1))
+    ask(ann, id, 1)
+    ask(bo, id, 1)
+    gus.send(closing(look(gus, id)))
+    expect bo.open_tab("/offers/{id}").is_visible("None for you this time")
+    expect look(bo, id).address is none
+    expect bo.send(Server.pickups.give_back(id)) fails e and e.kind is :not_found
+    ann.send(Server.pickups.give_back(id))
+    expect look(gus, id).status is :finished
+  })
+}
+
+test "if a tick races a giving back, the share ends up one or the other" {
+  play(() => {
+    street = closed_street()
+    ticking = Server.pickups.set_collected(share_id(street, "Ann"), true)
+    replies = simulate(only: [], () => tasks.map_index(2, i => {
+      if i == 0 {
+        street.gus.post_call(ticking)
+      } else {
+        street.ann.post_call(Server.pickups.give_back(street.id))
+      }
+    }))
+
+    after = look(street.gus, street.id)
+    if replies[0].status() == 200 {
+      expect replies[1].contains("That share has already been collected.") and after.spare == 0
+    } else {
+      expect replies[0].contains("That share has been released.") and after.spare == 5
+    }
+  })
+}
