@@ -45,3 +45,4 @@ Everyone who is signed in can be both a grower and a neighbor.
 - A request may be larger than the pile. Changing it keeps its place in line, and canceling it gives that up.
 - An offer can't be closed with no requests, or once its pickup day has passed. The grower can choose a new day first.
 - A share is kept past its pickup day until it's released. The grower may release one early, after a warning, and may undo a tick or a release.
+- The produce's name can't be edited while anyone is asking for it. The count can until the offer is closed, and the pickup's day, hours and place can even after that.

@@ -5,6 +5,7 @@ import time
 import server/backend { User }
 import server/private_rows
 import ./offer { Offer, Stage }
+import ./roles { Role }
 import ./state { State }
 
 // The offers that every member may ask for, with their ids. The soonest pickup comes first.
@@ -12,7 +13,7 @@ pub fn board(db: State, today: time.Date) -> List<(Text, Offer)> {
   db.offers.all_by(it => it.open_until).from(today).to_list()
 }
 
-pub type Action = read | ask | close | hand_out | give_back
+pub type Action = read | ask | update | withdraw | close | hand_out | give_back
 
 // Returns why `user` may not do this to the offer, or none if they may.
 fn refusal(user: User, saved: Offer, action: Action) -> Str? {
@@ -20,25 +21,36 @@ fn refusal(user: User, saved: Offer, action: Action) -> Str? {
     (result is none) == (saved.grower_id == user.id and saved.stage is :open)
   }
 
-  if refusal_by_person(action, is_grower(user, saved)) is some(reason) { return reason }
+  is_staff = user.role >= Role.staff.rank()
+  if refusal_by_person(action, is_grower(user, saved), is_staff) is some(reason) { return reason }
   refusal_by_stage(action, saved.stage)
 }
 
-table refusal_by_person(action: Action, is_grower: Bool) -> Str? {
-  :read or :give_back | _     => none
-  :ask                | false => none
-  :ask                | true  => "You can't ask for your own produce."
-  _                   | true  => none
-  :close              | false => "Only the grower can close an offer."
-  :hand_out           | false => "Only the grower can mark pickups."
+// In these tables, the first row that matches wins.
+table refusal_by_person(action: Action, is_grower: Bool, is_staff: Bool) -> Str? {
+  :read or :give_back | _     | _     => none
+  :ask                | false | _     => none
+  :ask                | true  | _     => "You can't ask for your own produce."
+  _                   | true  | _     => none
+  :withdraw           | false | true  => none
+  :withdraw           | false | false => "Only the grower or staff can withdraw an offer."
+  :update             | false | _     => "Only the grower can edit an offer."
+  :close              | false | _     => "Only the grower can close an offer."
+  :hand_out           | false | _     => "Only the grower can mark pickups."
 }
 
 table refusal_by_stage(action: Action, stage: Stage) -> Str? {
-  :read                   | _       => none
-  :hand_out or :give_back | :open   => "This offer is still open, so it has no shares yet."
-  :hand_out or :give_back | :closed => none
-  _                       | :open   => none
-  _                       | :closed => "This offer has been closed, and its shares are fixed."
+  :read                   | _          => none
+  _                       | :withdrawn => "This offer has been withdrawn."
+  :update                 | _          => none
+  :hand_out or :give_back | :open      => "This offer is still open, so it has no shares yet."
+  :hand_out or :give_back | :closed    => none
+  _                       | :open      => none
+  _                       | :closed    => "This offer has been closed, and its shares are fixed."
+}
+
+pub fn may(user: User, saved: Offer, action: Action) -> Bool {
+  refusal(user, saved, action) is none
 }
 
 pub fn is_grower(user: User, saved: Offer) -> Bool { saved.grower_id == user.id }

@@ -1,5 +1,5 @@
 // What the tests share. A scene starts on Monday, March 1, 2027.
-import calls { ExportCall, Seen }
+import calls { Edit, ExportCall, Seen }
 import test_tabs { BrowserTab, css }
 import time
 import server/scenarios { TestClient }
@@ -68,4 +68,11 @@ pub fn share_id(street: Street, name: Str) -> ShareId {
   seen = look(street.gus, street.id)
   portion = seen.portions.first_where(it => it.name == name) else panic("they didn't ask")
   ShareId { offer_id: street.id, neighbor_id: portion.neighbor_id }
+}
+
+pub fn revise(grower: TestClient, id: Str, change: fn(edit Details)) {
+  saved = grower.send(Server.growing.details_of(id))
+  var edited = copy saved
+  change(edit edited)
+  _ = grower.send(Server.growing.update(id, Edit.of(saved, edited)))
 }

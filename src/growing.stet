@@ -1,5 +1,5 @@
 // What a grower does with an offer.
-import calls { Seen }
+import calls { Edit, Seen }
 import server/backend { ServerZone, Tx, User }
 import server/private_rows { Private }
 import ../share/listing { Address, Listing }
@@ -25,6 +25,58 @@ export mutation post(
   db.offers.insert(id, Offer { grower_id: user.id, listing: details.listing })
   db.addresses.insert(id, Private(user.id, PickupSpot { address: details.address }))
   id
+}
+
+export query details_of(user: User, db: State, id: Text) -> Details {
+  saved_details(db, user, id, access.offer(db, user, id, :update))
+}
+
+fn saved_details(db: State, user: User, id: Str, offer: Offer) -> Details {
+  address = access.address(db, user.id, id) else panic("every offer has an address")
+  Details { listing: offer.listing, address }
+}
+
+export mutation update(
+  user: User,
+  edit db: State,
+  edit tx: Tx,
+  zone: ServerZone,
+  id: Text,
+  change: Edit<Details>,
+) -> Details {
+  offer = access.offer(db, user, id, :update)
+  saved = saved_details(db, user, id, offer)
+  details = change.over(saved)
+  check_commitments(offer, details.listing)
+  if details.listing.day != offer.listing.day {
+    pickup_day.check(details.listing.day, pickup_day.today(tx.now, zone), "listing.day")
+  }
+
+  db.offers.put(id, Offer { ..offer, listing: details.listing })
+  db.addresses.put(id, Private(user.id, PickupSpot { address: details.address }))
+  details
+}
+
+// Refuses an edit to anything that the neighbors are counting on.
+fn check_commitments(offer: Offer, edited: Listing) {
+  if edited.produce != offer.listing.produce and not offer.requests.is_empty() {
+    fail calls.invalid(
+      "Neighbors have asked for “{offer.listing.produce}”, so it has to stay that.",
+      field: "listing.produce",
+    )
+  }
+
+  if edited.pile != offer.listing.pile and offer.stage is :closed {
+    fail calls.invalid(
+      "The shares are fixed, so the count has to stay {offer.listing.pile}.",
+      field: "listing.pile",
+    )
+  }
+}
+
+export mutation withdraw(user: User, edit db: State, id: Text) {
+  offer = access.offer(db, user, id, :withdraw)
+  db.offers.put(id, Offer { ..offer, stage: :withdrawn })
 }
 
 export mutation close(user: User, edit db: State, edit tx: Tx, zone: ServerZone, seen: Seen<Deal>) {

@@ -6,7 +6,7 @@ import ./asking
 import ./board
 import ./fixtures {
   Street, ask, asking_for, busy_street, closed_street, closing, division, look, march, porch, post,
-  shares, zucchini,
+  revise, shares, zucchini,
 }
 import ./main { play }
 
@@ -171,6 +171,87 @@ test "if a request races the closing, exactly one of them wins" {
       expect shares(gus, id) == [5, 2, 4]
     } else {
       expect shares(gus, id) == [3, 2, 3, 3]
+    }
+  })
+}
+
+// ## Editing and withdrawing
+
+test "a grower revives an overdue offer with a new day and a recount" with test_tabs {
+  play(() => {
+    Street { id, gus, .. } = busy_street()
+    wait(144h)
+    tab = gus.open_tab("/offers/{id}")
+    tab.click("Choose a new day")
+    expect tab.value("Pickup address") == porch
+    tab.type("How many", "20")
+    tab.type("Pickup day", "2027-03-05")
+    tab.click("Save")
+    expect tab.is_visible("That day has passed. Choose today or later.")
+    tab.type("Pickup day", "2027-03-09")
+    tab.click("Save")
+    expect tab.is_visible("Taking requests") and tab.is_visible("Tuesday, Mar 9")
+    expect division(tab) == ["Ann: 12 of 50", "Bo: 2 of 2", "Cy: 6 of 6"]
+  })
+}
+
+test "a closed offer's pickup can move, but its produce and count can't" {
+  play(() => {
+    Street { id, gus, ann, .. } = closed_street()
+    revise(gus, id, details => { details.address = "By the shed" })
+    expect look(ann, id).address == "By the shed"
+    expect revise(gus, id, details => { details.listing.pile = 3 }) fails e
+      and e.message == "The shares are fixed, so the count has to stay 11."
+    expect revise(gus, id, details => { details.listing.produce = "Turnips" }) fails e
+      and e.message == "Neighbors have asked for “Zucchini”, so it has to stay that."
+  })
+}
+
+test "nobody asks for a pickup day that they haven't seen" {
+  play(() => {
+    Street { id, gus, ann, .. } = busy_street()
+    outdated = look(ann, id)
+    revise(gus, id, details => { details.listing.day = march(9) })
+    expect ann.send(asking_for(outdated, 3)) fails e
+      and e.message.starts_with("The grower has changed this offer.")
+  })
+}
+
+test "nobody else can edit an offer, or open its form" {
+  play(() => {
+    id = post(joined("Gus"), zucchini(5))
+    saved = Details { listing: zucchini(5), address: porch }
+    change = Edit.of(saved, Details { ..saved, address: "My place" })
+    for person in [joined("Ann"), signed_in("admin")] {
+      expect person.send(Server.growing.details_of(id)) fails e and e.kind is :forbidden
+      expect person.send(Server.growing.update(id, change)) fails e and e.kind is :forbidden
+    }
+  })
+}
+
+test "the grower or staff withdraw an offer, and that's the end of it" with test_tabs {
+  play(() => {
+    Street { id, gus, ann, .. } = busy_street()
+    by_staff = each(false, true)
+    tab = (if by_staff { signed_in("admin") } else { copy gus }).open_tab("/offers/{id}")
+    tab.click(if by_staff { "Withdraw as staff" } else { "Withdraw the offer" })
+    tab.click("Withdraw it")
+    expect ann.open_tab("/offers/{id}").is_visible("This offer was withdrawn")
+    expect ann.send(Server.board.list()).cards.is_empty()
+    expect ask(ann, id, 1) fails e and e.message == "This offer has been withdrawn."
+    expect gus.send(closing(look(gus, id))) fails e
+      and e.message == "This offer has been withdrawn."
+  })
+}
+
+test "a neighbor can't withdraw an offer, and nobody can once it's closed" {
+  play(() => {
+    Street { id, gus, ann, .. } = busy_street()
+    expect not look(ann, id).may_withdraw
+    expect ann.send(Server.growing.withdraw(id)) fails e and e.kind is :forbidden
+    gus.send(closing(look(gus, id)))
+    for person in [gus, signed_in("admin")] {
+      expect person.send(Server.growing.withdraw(id)) fails e and e.kind is :forbidden
     }
   })
 }

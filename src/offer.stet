@@ -16,7 +16,7 @@ pub fn Share.held(self) -> Size {
   if @pickup is :released { 0 } else { @pieces }
 }
 
-pub type Stage = open | closed
+pub type Stage = open | closed | withdrawn
 
 pub data Offer {
   grower_id: Text,

@@ -10,7 +10,7 @@ import ./state { State }
 
 // An offer is overdue if its pickup day ended while it was still open, and finished once no
 // share is waiting to be collected.
-pub type Status = open | overdue | closed | finished
+pub type Status = open | overdue | closed | finished | withdrawn
 
 // What one neighbor asked for, and what they get. Only a fixed share with pieces in it has a
 // `pickup`.
@@ -44,6 +44,7 @@ pub data OfferPage {
   listing: Listing,
   grower: Text,
   is_mine: Bool,
+  may_withdraw: Bool,
   status: Status,
   today: time.Date,
   terms: Terms,
@@ -63,6 +64,7 @@ fn describe(db: State, user: User, id: Str, offer: Offer, today: time.Date) -> O
     listing: offer.listing,
     grower: account.name_of(db, offer.grower_id),
     is_mine: access.is_grower(user, offer),
+    may_withdraw: access.may(user, offer, :withdraw),
     status: status_of(offer, today),
     today,
     terms: Terms(id, offer),
@@ -81,6 +83,7 @@ fn status_of(offer: Offer, today: time.Date) -> Status {
     } else {
       :finished
     }
+    :withdrawn => :withdrawn
   }
 }
 

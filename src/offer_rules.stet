@@ -35,6 +35,15 @@ pub fn only_grower_closes(was: Offer?, now: Offer?, user_id: Str) -> Bool {
   now?.stage != :closed or was?.stage == :closed or was?.grower_id == user_id
 }
 
+pub fn only_grower_or_staff_withdraw(
+  was: Offer?,
+  now: Offer?,
+  user_id: Str,
+  is_staff: Bool,
+) -> Bool {
+  now?.stage != :withdrawn or was?.stage == :withdrawn or was?.grower_id == user_id or is_staff
+}
+
 pub fn closes_with_the_deal(was: Offer?, now: Offer?) -> Bool {
   after = now else return true
   after.stage != :closed or was?.stage == :closed or after.fixed_pieces() == after.preview()

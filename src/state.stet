@@ -56,12 +56,10 @@ pub State is saved_state.Stored {
   // also proves that no mutation ever breaks its rule.
   fn rules(before: State, after: State, edit tx: saved_state.Tx) {
     State { names, offers, addresses } = after
+    is_staff = tx.role >= Role.staff.rank()
 
     only_own_name = names.all_changes(before.names, (member_id, _, _) => member_id == tx.user_id)
-    tx.guard_rule(
-      "only staff can set someone else's name",
-      only_own_name or tx.role >= Role.staff.rank(),
-    )
+    tx.guard_rule("only staff can set someone else's name", only_own_name or is_staff)
 
     own_listings = offers.all_changes(before.offers, (_, was, now) => {
       offer_rules.only_grower_lists(was, now, tx.user_id)
@@ -116,6 +114,14 @@ pub State is saved_state.Stored {
 
     kept_within_pile = tx.keeps_rule("no piece is promised twice", within_pile)
     proved require kept_within_pile
+
+    own_withdrawal = offers.all_changes(before.offers, (_, was, now) => {
+      offer_rules.only_grower_or_staff_withdraw(was, now, tx.user_id, is_staff)
+    })
+
+    kept_own_withdrawal =
+      tx.keeps_rule("only its grower or staff withdraw an offer", own_withdrawal)
+    proved require kept_own_withdrawal
 
     own_addresses = addresses.all_changes(before.addresses, (id, _, now) => {
       now?.owner == tx.user_id and offers.get(id)?.grower_id == tx.user_id

@@ -115,3 +115,11 @@ test "only the right person marks a pickup" {
   expect who_may_move(each(:collected, :released), :waiting) == ["gus"]
   expect who_may_move(:collected, :released).is_empty()
 }
+
+test "only its grower or staff withdraw an offer, and only while it's open" {
+  withdrawn = Offer { ..asked_for(), stage: :withdrawn }
+  expect may_change(asked_for(), "gus", offer => { offer = withdrawn })
+  expect may_change(asked_for(), "ann", :staff, offer => { offer = withdrawn })
+  expect not may_change(asked_for(), "ann", offer => { offer = withdrawn })
+  expect not may_change(asked_for().closed(), "gus", :admin, offer => { offer = withdrawn })
+}

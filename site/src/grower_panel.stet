@@ -24,7 +24,11 @@ pub view GrowerPanel(offer: OfferPage) {
       <h2>"No more pickups"</h2>
       <p>"Your neighbors took home {wording.pieces(pieces_that_are(:collected, offer))}."</p>
     }
+    :withdrawn => {}
   }
+  <a class="button" class.primary={offer.status is :overdue} href="/offers/{offer.id}/edit">
+    if offer.status is :overdue { "Choose a new day" } else { "Edit the details" }
+  </a>
   if offer.address is some(address) {
     <hr/>
     <PickupAddress address={address}/>

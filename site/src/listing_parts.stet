@@ -28,6 +28,7 @@ pub view StatusBadge(status: Status) {
     :overdue => <span class="badge warning">"Pickup day passed"</span>
     :closed => <span class="badge hue-1">"Shares fixed"</span>
     :finished => <span class="badge">"Finished"</span>
+    :withdrawn => <span class="badge">"Withdrawn"</span>
   }
 }
 

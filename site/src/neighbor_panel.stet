@@ -22,6 +22,7 @@ pub view NeighborPanel(offer: OfferPage) {
       <h2>"This one has been shared out"</h2>
       <a href="/">"See what else is going spare"</a>
     }
+    :withdrawn => {}
   }
   if @mine is not none and offer.status is :open | :overdue {
     <button class="ghost" on.click={await Server.asking.cancel(offer.id)}>

@@ -1,8 +1,9 @@
-// The screen on which a grower posts an offer.
+// The screens on which a grower posts an offer and edits one.
 import editing { Draft }
 import router
 import ../../share/listing { Crop }
 import ../../src/growing { Details }
+import ../../src/offer_page
 import ./layout { Field, NarrowShell }
 import ./listing_parts { Picture }
 
@@ -29,7 +30,36 @@ view PostScreen() at "/post" in NarrowShell {
   </form>
 }
 
-view PileFields(edit draft: Draft<Details>) {
+view EditScreen(id: Text) at "/offers/{id}/edit" in NarrowShell {
+  live details = await Server.growing.details_of(id)
+  live offer = await Server.offer_page.get(id)
+  var draft = Draft.of(@details)
+
+  <title>"Edit your offer"</title>
+  <h1>"Edit your offer"</h1>
+  <form
+    class="card"
+    edits={edit @draft}
+    key={id}
+    on.submit={
+      await Server.growing.update(id, form)
+      router.return_to("/offers/{id}")
+    }
+  >
+    <PileFields
+      draft={edit @draft}
+      is_asked_for={not @offer.portions.is_empty()}
+      is_fixed={@offer.status is :closed | :finished}
+    />
+    <PickupFields draft={edit @draft}/>
+    <footer>
+      <button type="button" on.click={router.return_to("/offers/{id}")}>"Cancel"</button>
+      <button class="primary">"Save"</button>
+    </footer>
+  </form>
+}
+
+view PileFields(edit draft: Draft<Details>, is_asked_for: Bool = false, is_fixed: Bool = false) {
   <h2>"The pile"</h2>
   <div class="pair">
     <Field
@@ -46,6 +76,11 @@ view PileFields(edit draft: Draft<Details>) {
       required
     />
   </div>
+  if is_fixed {
+    <small class="muted">"The shares are fixed, so the produce and the count can't change."</small>
+  } else if is_asked_for {
+    <small class="muted">"Neighbors have asked for this, so the produce can't change."</small>
+  }
   <fieldset class="crops">
     <legend>"Picture"</legend>
     for crop in Crop.all {

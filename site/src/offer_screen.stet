@@ -1,4 +1,6 @@
 // One offer: what it is, who gets what, and what the reader can do next.
+import widgets/dialog
+import ../../src/growing
 import ../../src/offer_page { OfferPage }
 import ./division { Division }
 import ./grower_panel { GrowerPanel }
@@ -12,13 +14,46 @@ view OfferScreen(id: Text) at "/offers/{id}" in Shell {
   <title>"{@offer.listing.produce} from {@offer.grower}"</title>
   <main class="flow crop-{@offer.listing.crop.name}">
     <Banner offer={@offer}/>
-    <div class="sides">
-      <aside class="card stack">
-        if @offer.is_mine { <GrowerPanel offer={@offer}/> } else { <NeighborPanel offer={@offer}/> }
-      </aside>
-      <Division offer={@offer}/>
-    </div>
+    if @offer.status is :withdrawn {
+      <div class="empty">
+        <h2>"This offer was withdrawn"</h2>
+        <a href="/">"See what else is going spare"</a>
+      </div>
+    } else {
+      <div class="sides">
+        <aside class="card stack">
+          if @offer.is_mine {
+            <GrowerPanel offer={@offer}/>
+          } else {
+            <NeighborPanel offer={@offer}/>
+          }
+          if @offer.may_withdraw { <WithdrawButton offer={@offer}/> }
+        </aside>
+        <Division offer={@offer}/>
+      </div>
+    }
   </main>
+}
+
+view WithdrawButton(offer: OfferPage) {
+  action withdraw() {
+    skip if running
+
+    detail = "It leaves the board for good, and nobody gets a share."
+    if await dialog.confirm(
+      "Withdraw this offer?",
+      detail: detail,
+      accept: "Withdraw it",
+      decline: "Keep it",
+      is_destructive: true,
+    ) {
+      await Server.growing.withdraw(offer.id)
+    }
+  }
+
+  <button class="ghost danger" on.click={withdraw()}>
+    if offer.is_mine { "Withdraw the offer" } else { "Withdraw as staff" }
+  </button>
 }
 
 view Banner(offer: OfferPage) {
