@@ -13,7 +13,7 @@ pub fn board(db: State, today: time.Date) -> List<(Text, Offer)> {
   db.offers.all_by(it => it.open_until).from(today).to_list()
 }
 
-pub type Action = read | ask | update | withdraw | close | hand_out | give_back
+pub type Action = read | ask | update | withdraw | close | hand_out | give_back | offer_again
 
 // Returns why `user` may not do this to the offer, or none if they may.
 fn refusal(user: User, saved: Offer, action: Action) -> Str? {
@@ -37,16 +37,17 @@ table refusal_by_person(action: Action, is_grower: Bool, is_staff: Bool) -> Str?
   :update             | false | _     => "Only the grower can edit an offer."
   :close              | false | _     => "Only the grower can close an offer."
   :hand_out           | false | _     => "Only the grower can mark pickups."
+  :offer_again        | false | _     => "Only the grower can offer the leftovers."
 }
 
 table refusal_by_stage(action: Action, stage: Stage) -> Str? {
-  :read                   | _          => none
-  _                       | :withdrawn => "This offer has been withdrawn."
-  :update                 | _          => none
-  :hand_out or :give_back | :open      => "This offer is still open, so it has no shares yet."
-  :hand_out or :give_back | :closed    => none
-  _                       | :open      => none
-  _                       | :closed    => "This offer has been closed, and its shares are fixed."
+  :read                                   | _          => none
+  _                                       | :withdrawn => "This offer has been withdrawn."
+  :update                                 | _          => none
+  :hand_out or :give_back or :offer_again | :open      => "This offer hasn't been closed yet."
+  :hand_out or :give_back or :offer_again | :closed    => none
+  _                                       | :open      => none
+  _                                       | :closed    => "This offer has been closed, and its shares are fixed."
 }
 
 pub fn may(user: User, saved: Offer, action: Action) -> Bool {

@@ -1,10 +1,12 @@
+import calls { Seen }
 import server/access_test { Customer }
 import server/scenarios { TestClient, anonymous }
 import server/two_worlds
 import ./account { joined, signed_in }
 import ./board
-import ./fixtures { ask, closing, look, post, zucchini }
+import ./fixtures { ask, closing, look, march, post, zucchini }
 import ./growing { Details }
+import ./leftovers
 import ./main { play }
 import ./people { invited }
 import ./pickups { ShareId }
@@ -98,4 +100,5 @@ fn share_some_out(grower: TestClient, neighbor: TestClient, neighbor_id: Str) {
   grower.send(Server.pickups.release(share))
   grower.send(Server.pickups.restore(share))
   grower.send(Server.pickups.set_collected(share, false))
+  _ = grower.send(Server.leftovers.offer_again(id, Seen.of(3), march(8)))
 }

@@ -21,9 +21,13 @@ export mutation post(
   details: Details,
 ) -> Text {
   pickup_day.check(details.listing.day, pickup_day.today(tx.now, zone), "listing.day")
+  add_offer(edit db, edit tx, user, details)
+}
+
+pub fn add_offer(edit db: State, edit tx: Tx, grower: User, details: Details) -> Text {
   id = tx.new_id()
-  db.offers.insert(id, Offer { grower_id: user.id, listing: details.listing })
-  db.addresses.insert(id, Private(user.id, PickupSpot { address: details.address }))
+  db.offers.insert(id, Offer { grower_id: grower.id, listing: details.listing })
+  db.addresses.insert(id, Private(grower.id, PickupSpot { address: details.address }))
   id
 }
 
@@ -31,7 +35,7 @@ export query details_of(user: User, db: State, id: Text) -> Details {
   saved_details(db, user, id, access.offer(db, user, id, :update))
 }
 
-fn saved_details(db: State, user: User, id: Str, offer: Offer) -> Details {
+pub fn saved_details(db: State, user: User, id: Str, offer: Offer) -> Details {
   address = access.address(db, user.id, id) else panic("every offer has an address")
   Details { listing: offer.listing, address }
 }

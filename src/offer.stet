@@ -24,7 +24,14 @@ pub data Offer {
   stage: Stage = :open,
   requests: List<Request> = [],  // in the order that they were made
   shares: List<Share> = [],      // one for each request, from when the offer is closed
-} where shares.size == (if stage is :closed { requests.size } else { 0 })
+  offered_again: Size = 0,       // how many spare pieces have gone into later offers
+  leftovers_id: Text? = none,    // the latest of those offers
+}
+  where if stage is :closed {
+    shares.size == requests.size
+  } else {
+    shares.is_empty() and offered_again == 0
+  }
 
 pub fn Offer.place_of(self, neighbor_id: Str) -> Size? {
   @requests.find_where(request => request.neighbor_id == neighbor_id)
@@ -80,5 +87,9 @@ pub fn Offer.closed(self) -> Offer {
   Offer { ..self, stage: :closed, shares: @preview().map(pieces => Share { pieces }) }
 }
 
-// The pieces that nobody holds.
-pub fn Offer.spare(self) -> Int { @listing.pile - @shares.sum(share => share.held()) }
+// The pieces that nobody holds, and that haven't been offered again.
+pub fn Offer.spare(self) -> Int {
+  claim result + @offered_again + @shares.sum(share => share.held()) == @listing.pile
+
+  @listing.pile - @shares.sum(share => share.held()) - @offered_again
+}

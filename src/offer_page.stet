@@ -51,6 +51,8 @@ pub data OfferPage {
   portions: List<Portion>,
   deal: Deal,
   spare: Int,
+  offered_again: Size,
+  leftovers_id: Text?,
   address: Text?,
 }
 
@@ -71,6 +73,8 @@ fn describe(db: State, user: User, id: Str, offer: Offer, today: time.Date) -> O
     portions: portions_of(db, user, offer),
     deal: Deal(id, offer),
     spare: offer.spare(),
+    offered_again: offer.offered_again,
+    leftovers_id: offer.leftovers_id,
     address: access.address(db, user.id, id),
   }
 }

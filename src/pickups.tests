@@ -94,7 +94,7 @@ test "there's nothing to pick up before the closing" {
   play(() => {
     street = busy_street()
     expect street.gus.send(Server.pickups.set_collected(share_id(street, "Ann"), true)) fails e
-      and e.message == "This offer is still open, so it has no shares yet."
+      and e.message == "This offer hasn't been closed yet."
     expect street.ann.send(Server.pickups.give_back(street.id)) fails e and e.kind is :forbidden
   })
 }

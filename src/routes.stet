@@ -6,6 +6,7 @@ import ./account_mail
 import ./asking
 import ./board
 import ./growing
+import ./leftovers
 import ./offer_page
 import ./people
 import ./pickups
@@ -25,6 +26,7 @@ pub fn add(edit router: backend.Router) {
   asking.add_routes(edit router)
   board.add_routes(edit router)
   growing.add_routes(edit router)
+  leftovers.add_routes(edit router)
   offer_page.add_routes(edit router)
   people.add_routes(edit router)
   pickups.add_routes(edit router)

@@ -123,3 +123,11 @@ test "only its grower or staff withdraw an offer, and only while it's open" {
   expect not may_change(asked_for(), "ann", offer => { offer = withdrawn })
   expect not may_change(asked_for().closed(), "gus", :admin, offer => { offer = withdrawn })
 }
+
+test "no piece is promised twice" {
+  released = with_anns_share(:released)
+  expect may_change(released, "gus", offer => { offer.offered_again = 7 })
+  expect not may_change(released, "gus", offer => { offer.offered_again = 8 })
+  passed_on = Offer { ..released, offered_again: 1 }
+  expect not may_change(passed_on, "gus", offer => { offer.shares[0].pickup = :waiting })
+}

@@ -5,6 +5,7 @@ import widgets/toasts
 import ../../share/wording
 import ../../src/growing
 import ../../src/offer_page { OfferPage }
+import ./leftovers_parts { LeftoversForm }
 import ./listing_parts { PickupAddress }
 import ./pickup_parts { pieces_that_are }
 
@@ -26,14 +27,15 @@ pub view GrowerPanel(offer: OfferPage) {
     }
     :withdrawn => {}
   }
-  <a class="button" class.primary={offer.status is :overdue} href="/offers/{offer.id}/edit">
-    if offer.status is :overdue { "Choose a new day" } else { "Edit the details" }
-  </a>
+  if offer.status is :closed | :finished and offer.spare > 0 { <LeftoversForm offer={offer}/> }
   if offer.address is some(address) {
     <hr/>
     <PickupAddress address={address}/>
     <small class="muted">"Only you and those with a fixed share can see this address."</small>
   }
+  <a class="button" class.primary={offer.status is :overdue} href="/offers/{offer.id}/edit">
+    if offer.status is :overdue { "Choose a new day" } else { "Edit the details" }
+  </a>
 }
 
 view Closing(offer: OfferPage) {

@@ -1,0 +1,37 @@
+// A closed offer's spare pieces go back on the board as a new offer, with a deal of its own. That's
+// how a latecomer gets some without anyone's fixed share being touched.
+import calls { Seen }
+import time
+import server/backend { ServerZone, Tx, User }
+import ../share/listing { Count }
+import ./access
+import ./growing
+import ./offer { Offer }
+import ./pickup_day
+import ./state { State }
+
+// Returns the new offer's id.
+export mutation offer_again(
+  user: User,
+  edit db: State,
+  edit tx: Tx,
+  zone: ServerZone,
+  id: Text,
+  seen_spare: Seen<Int>,
+  day: time.Date,
+) -> Text {
+  offer = access.offer(db, user, id, :offer_again)
+  spare = Count.of(offer.spare()) else fail calls.invalid("There's nothing spare to offer.")
+  seen_spare.check_unchanged(
+    spare,
+    message: "You now have {spare} spare. Check that, and try again.",
+  )
+  pickup_day.check(day, pickup_day.today(tx.now, zone), "day")
+
+  var details = growing.saved_details(db, user, id, offer)
+  details.listing.pile = spare
+  details.listing.day = day
+  leftovers_id = growing.add_offer(edit db, edit tx, user, details)
+  db.offers.put(id, Offer { ..offer, offered_again: offer.offered_again + spare, leftovers_id })
+  leftovers_id
+}

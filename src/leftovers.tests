@@ -1,0 +1,91 @@
+import calls { ExportCall }
+import tasks
+import test_tabs { css }
+import server/scenarios
+import ./account { joined }
+import ./board
+import ./fixtures { Street, ask, closed_street, closing, look, march, porch, share_id, shares }
+import ./main { play }
+import ./pickups
+
+with scenarios
+
+fn street_with_four_spare() -> Street {
+  street = closed_street()
+  street.cy.send(Server.pickups.give_back(street.id))
+  street
+}
+
+fn offering(street: Street, spare: Int, day: time.Date = march(8)) -> ExportCall<Text> {
+  Server.leftovers.offer_again(street.id, Seen.of(spare), day)
+}
+
+fn piles_on_board(street: Street) -> List<Count> {
+  street.gus.send(Server.board.list()).cards.map(card => card.listing.pile)
+}
+
+test "a latecomer gets a released share, and the fixed ones stay as they were" with test_tabs {
+  play(() => {
+    street = street_with_four_spare()
+    tab = street.gus.open_tab("/offers/{street.id}")
+    expect tab.is_visible("4 pieces to spare")
+    tab.type("Pickup day for the leftovers", "2027-03-08")
+    tab.click("Offer the leftovers")
+    expect tab.is_visible("4 to share, from Gus") and tab.is_visible("Monday, Mar 8")
+
+    di = joined("Di")
+    late = di.open_tab("/offers/{street.id}")
+    expect late.has_text(css("main"), "4 pieces went back on the board.")
+    expect late.texts(css(".stats dd")) == ["0", "7", "0"]
+    late.click("See the leftovers")
+    id = look(di, street.id).leftovers_id else never
+    expect late.address() == "/offers/{id}"
+
+    ask(di, id, 99)
+    street.gus.send(closing(look(street.gus, id)))
+    expect shares(di, id) == [4] and look(di, id).address == porch
+    expect shares(di, street.id) == [5, 2, 4]
+  })
+}
+
+test "a share can't be restored once its pieces have been offered again" {
+  play(() => {
+    street = street_with_four_spare()
+    _ = street.gus.send(offering(street, 4))
+    expect street.gus.send(Server.pickups.restore(share_id(street, "Cy"))) fails e
+      and e.message.starts_with("Those pieces have been offered again")
+
+    street.bo.send(Server.pickups.give_back(street.id))
+    _ = street.gus.send(offering(street, 2))
+    expect piles_on_board(street) == [4, 2] and look(street.gus, street.id).spare == 0
+  })
+}
+
+test "only the grower offers leftovers, for a day to come and as many as they saw" {
+  play(() => {
+    street = street_with_four_spare()
+    expect street.cy.send(offering(street, 4)) fails e and e.kind is :forbidden
+    expect street.gus.send(offering(street, 9)) fails e
+      and e.message.starts_with("You now have 4 spare.")
+    yesterday = march(1).plus_days(-1) else never
+    expect street.gus.send(offering(street, 4, yesterday)) fails e and e.field == "day"
+  })
+}
+
+test "leftovers that are offered from three devices at once reach the board once" {
+  play(() => {
+    street = street_with_four_spare()
+    _ = simulate(only: [], () => tasks.map_index(3, _ => street.gus.post_call(offering(street, 4))))
+    expect piles_on_board(street) == [4]
+  })
+}
+
+test "leftovers reach the board once, even if the server crashes or its disk fails" {
+  play(() => {
+    street = street_with_four_spare()
+    same_call = street.gus.with_header("idempotency-key", "leftovers")
+    _ = simulate(() => same_call.post_call(offering(street, 4)))
+    _ = same_call.send(offering(street, 4))
+    expect piles_on_board(street) == [4] and look(street.gus, street.id).spare == 0
+  })
+}
