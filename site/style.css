@@ -17,6 +17,15 @@ main { overflow-wrap: anywhere }
 .brand { font: 700 1.2rem var(--font-heading) }
 .brand img { width: 1.75rem }
 
+.to-collect {
+  margin-inline-start: .4em;
+  padding: .05em .5em;
+  border-radius: 1em;
+  background: var(--primary);
+  color: var(--primary-foreground);
+  font-size: .85em;
+}
+
 /* Each crop has a color, and a tint of it to stand its picture on. */
 [class*="crop-"] { --crop-tint: color-mix(in srgb, var(--crop) 20%, var(--card)) }
 .crop-zucchini, .crop-greens, .crop-beans { --crop: #58a244 }

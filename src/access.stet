@@ -13,6 +13,11 @@ pub fn board(db: State, today: time.Date) -> List<(Text, Offer)> {
   db.offers.all_by(it => it.open_until).from(today).to_list()
 }
 
+// The newest offer comes first.
+pub fn asked_for_by(db: State, user: User) -> List<(Text, Offer)> {
+  db.offers.all_with_key(it => it.neighbor, user.id).reversed().to_list()
+}
+
 pub type Action = read | ask | update | withdraw | close | hand_out | give_back | offer_again
 
 // Returns why `user` may not do this to the offer, or none if they may.

@@ -9,6 +9,8 @@ pub type Pickup = waiting | collected | released
 // A released share keeps its `pieces`, so that the deal stays on record and can be restored.
 pub data Share { pieces: Size, pickup: Pickup = :waiting }
 
+pub fn Share.is_waiting(self) -> Bool { @pieces > 0 and @pickup is :waiting }
+
 // How much of the pile this share takes up.
 pub fn Share.held(self) -> Size {
   claim result == (if @pickup is :waiting | :collected { @pieces } else { 0 })

@@ -79,19 +79,15 @@ fn describe(db: State, user: User, id: Str, offer: Offer, today: time.Date) -> O
   }
 }
 
-fn status_of(offer: Offer, today: time.Date) -> Status {
+pub fn status_of(offer: Offer, today: time.Date) -> Status {
   match offer.stage {
     :open => if offer.listing.day < today { :overdue } else { :open }
-    :closed => if offer.shares.any(share => share.pieces > 0 and share.pickup is :waiting) {
-      :closed
-    } else {
-      :finished
-    }
+    :closed => if offer.shares.any(share => share.is_waiting()) { :closed } else { :finished }
     :withdrawn => :withdrawn
   }
 }
 
-fn portions_of(db: State, user: User, offer: Offer) -> List<Portion> {
+pub fn portions_of(db: State, user: User, offer: Offer) -> List<Portion> {
   pieces = if offer.stage is :closed { offer.fixed_pieces() } else { offer.preview() }
   var portions = List<Portion>()
   for place, request in offer.requests {

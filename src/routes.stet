@@ -4,6 +4,7 @@ import server/http
 import ./account
 import ./account_mail
 import ./asking
+import ./basket
 import ./board
 import ./growing
 import ./leftovers
@@ -24,6 +25,7 @@ pub fn config() -> http.Config {
 pub fn add(edit router: backend.Router) {
   account.add_routes(edit router)
   asking.add_routes(edit router)
+  basket.add_routes(edit router)
   board.add_routes(edit router)
   growing.add_routes(edit router)
   leftovers.add_routes(edit router)

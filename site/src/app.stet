@@ -3,6 +3,7 @@
 import calls { CallError }
 import site
 import ./account_screen
+import ./basket_screen
 import ./board_screen
 import ./layout { Layout }
 import ./offer_form

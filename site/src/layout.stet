@@ -6,6 +6,7 @@ import widgets/dialog
 import widgets/menus
 import widgets/toasts
 import ../../src/account
+import ../../src/basket
 import ./sign_in { SignInAgain }
 
 // Goes around every screen.
@@ -27,6 +28,7 @@ pub view VisitorLayout(children: view()) in Layout { <main class="flow narrow">c
 pub view Shell(children: view()) in Layout {
   live name = await Server.account.my_name()
   live is_staff = await Server.account.is_staff()
+  live to_collect = await Server.basket.count_to_collect()
   live section = router.segments().first() else ""
 
   // Shows what the neighbors do as they do it.
@@ -38,6 +40,15 @@ pub view Shell(children: view()) in Layout {
       <nav>
         <a href="/" aria-current={if @section == "" { "page" }}>
           <Icon name={icons.layout_grid}/>"Board"
+        </a>
+        <a href="/basket" aria-current={if @section == "basket" { "page" }}>
+          <Icon name={icons.shopping_basket}/>
+          <span>
+            "My basket"
+            if @to_collect > 0 {
+              <span class="to-collect" title="Ready to collect">{@to_collect}</span>
+            }
+          </span>
         </a>
       </nav>
       <menus.Menu class="ghost icon" aria-label="Your account">

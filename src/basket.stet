@@ -1,0 +1,63 @@
+// Everything that a neighbor has asked for.
+import time
+import server/backend { Now, ServerZone, User }
+import ../share/listing { Listing }
+import ./access
+import ./account
+import ./offer { Offer }
+import ./offer_page { Portion, Status }
+import ./pickup_day
+import ./state { State }
+
+pub data Entry {
+  key id: Text,
+  listing: Listing,
+  grower: Text,
+  status: Status,
+  portion: Portion,
+  address: Text?,
+}
+
+// The first two lists start with the soonest pickup, and `earlier` with the newest offer.
+pub data Basket {
+  today: time.Date,
+  to_collect: List<Entry> = [],
+  asked_for: List<Entry> = [],
+  earlier: List<Entry> = [],
+}
+
+const most_earlier = 20
+
+export query mine(user: User, db: State, now: Now, zone: ServerZone) -> Basket {
+  var basket = Basket { today: pickup_day.today(now, zone) }
+  for (id, offer) in access.asked_for_by(db, user) {
+    entry = describe(db, user, id, offer, basket.today)
+    if entry.portion.pickup == :waiting {
+      basket.to_collect.push(entry)
+    } else if offer.stage is :open {
+      basket.asked_for.push(entry)
+    } else if basket.earlier.size < most_earlier {
+      basket.earlier.push(entry)
+    }
+  }
+
+  basket.to_collect.sort_by(entry => entry.listing.day)
+  basket.asked_for.sort_by(entry => entry.listing.day)
+  basket
+}
+
+export query count_to_collect(user: User, db: State) -> Int {
+  access.asked_for_by(db, user).count(((_, offer)) => offer.share_of(user.id)?.is_waiting() == true)
+}
+
+fn describe(db: State, user: User, id: Str, offer: Offer, today: time.Date) -> Entry {
+  portions = offer_page.portions_of(db, user, offer)
+  Entry {
+    id,
+    listing: offer.listing,
+    grower: account.name_of(db, offer.grower_id),
+    status: offer_page.status_of(offer, today),
+    portion: portions.first_where(portion => portion.is_mine) else panic("they asked for this"),
+    address: access.address(db, user.id, id),
+  }
+}

@@ -1,0 +1,49 @@
+import test_tabs { css }
+import server/scenarios { wait }
+import ./account { joined }
+import ./fixtures { ask, closed_street, march, porch, post, share_id, zucchini }
+import ./growing
+import ./main { play }
+import ./pickups
+
+with scenarios, test_tabs
+
+test "a basket sorts a neighbor's requests by what they have to do next" {
+  play(() => {
+    street = closed_street()
+    for (produce, day) in [("Pears", 2), ("Figs", 9), ("Kale", 5)] {
+      id = post(street.gus, Listing { ..zucchini(3), produce, day: march(day) })
+      ask(street.cy, id, 7)
+      if produce == "Kale" { street.gus.send(Server.growing.withdraw(id)) }
+    }
+
+    wait(48h)
+    tab = street.cy.open_tab("/basket")
+    expect tab.texts(css(".to-collect")) == ["1"] and tab.texts(css(".address")) == [porch]
+    expect tab.texts(css("#to-collect h3")) == ["Zucchini from Gus"]
+    expect tab.texts(css("#asked-for h3")) == ["Pears from Gus", "Figs from Gus"]
+    expect tab.texts(css("#earlier h3")) == ["Kale from Gus"]
+    expect tab.texts(css(".badge"))
+      == ["4 for you", "Pickup day passed", "You'd get 3 of 7", "Withdrawn"]
+  })
+}
+
+test "a share that's collected or released is no longer there to collect" {
+  play(() => {
+    street = closed_street()
+    street.gus.send(Server.pickups.set_collected(share_id(street, "Ann"), true))
+    street.bo.send(Server.pickups.give_back(street.id))
+    (anns, bos) = (street.ann.open_tab("/basket"), street.bo.open_tab("/basket"))
+    expect anns.texts(css("#earlier .badge")) == ["Collected 5"]
+    expect bos.texts(css("#earlier .badge")) == ["Released"]
+    expect anns.count(css(".to-collect")) == 0 and bos.count(css(".to-collect")) == 0
+  })
+}
+
+test "a basket has nobody else's requests" {
+  play(() => {
+    _ = closed_street()
+    tab = joined("Di").open_tab("/basket")
+    expect tab.is_visible("Your basket is empty") and tab.count(css("article")) == 0
+  })
+}
