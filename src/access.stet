@@ -18,6 +18,11 @@ pub fn asked_for_by(db: State, user: User) -> List<(Text, Offer)> {
   db.offers.all_with_key(it => it.neighbor, user.id).reversed().to_list()
 }
 
+// The newest offer comes first.
+pub fn grown_by(db: State, user: User) -> List<(Text, Offer)> {
+  db.offers.all_with_key(it => it.grower, user.id).reversed().to_list()
+}
+
 pub type Action = read | ask | update | withdraw | close | hand_out | give_back | offer_again
 
 // Returns why `user` may not do this to the offer, or none if they may.

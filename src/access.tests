@@ -78,7 +78,7 @@ fn set_up_users(name: Str) -> Customer {
     (invited("clerk-{name}", :staff), invited("left-{name}", :staff))
 
   (neighbor, neighbor_id) = invited("next-to-{name}")
-  share_some_out(user, neighbor, neighbor_id)
+  share_some_out(name, user, neighbor, neighbor_id)
 
   Customer {
     people: [user, neighbor],
@@ -90,8 +90,8 @@ fn set_up_users(name: Str) -> Customer {
 }
 
 // The test can't make up the calls that need a closed offer, so this shows it one of each.
-fn share_some_out(grower: TestClient, neighbor: TestClient, neighbor_id: Str) {
-  id = post(grower, zucchini(5))
+fn share_some_out(name: Str, grower: TestClient, neighbor: TestClient, neighbor_id: Str) {
+  id = grower.send(Server.growing.post(Details { listing: zucchini(5), address: "{name} house" }))
   ask(neighbor, id, 2)
   grower.send(closing(look(grower, id)))
 

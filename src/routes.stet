@@ -6,6 +6,7 @@ import ./account_mail
 import ./asking
 import ./basket
 import ./board
+import ./garden
 import ./growing
 import ./leftovers
 import ./offer_page
@@ -27,6 +28,7 @@ pub fn add(edit router: backend.Router) {
   asking.add_routes(edit router)
   basket.add_routes(edit router)
   board.add_routes(edit router)
+  garden.add_routes(edit router)
   growing.add_routes(edit router)
   leftovers.add_routes(edit router)
   offer_page.add_routes(edit router)

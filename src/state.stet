@@ -14,11 +14,16 @@ import ./roles { Role }
 pub type UserName = Text
   where not it.is_blank() and it.char_count() <= 100, "Enter a name of up to 100 characters."
 
-pub data OfferIndexes { open_until: store.Index<time.Date>, neighbor: store.Index<Text> }
+pub data OfferIndexes {
+  open_until: store.Index<time.Date>,
+  grower: store.Index<Text>,
+  neighbor: store.Index<Text>,
+}
 
 pub OfferIndexes is store.Indexes<Text, Offer> {
   fn add_keys(edit self, _id: Text, offer: Offer) {
     if offer.stage is :open { @open_until.add(offer.listing.day) }
+    @grower.add(offer.grower_id)
     for request in offer.requests { @neighbor.add(request.neighbor_id) }
   }
 }

@@ -5,6 +5,7 @@ import site
 import ./account_screen
 import ./basket_screen
 import ./board_screen
+import ./garden_screen
 import ./layout { Layout }
 import ./offer_form
 import ./offer_screen

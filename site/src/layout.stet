@@ -50,6 +50,9 @@ pub view Shell(children: view()) in Layout {
             }
           </span>
         </a>
+        <a href="/garden" aria-current={if @section == "garden" { "page" }}>
+          <Icon name={icons.sprout}/>"My garden"
+        </a>
       </nav>
       <menus.Menu class="ghost icon" aria-label="Your account">
         view label() { <Avatar name={@name}/> }
