@@ -48,3 +48,4 @@ Everyone who is signed in can be both a grower and a neighbor.
 - The produce's name can't be edited while anyone is asking for it. The count can until the offer is closed, and the pickup's day, hours and place can even after that.
 - Offering the leftovers takes all the spare pieces for good, even if that offer is later withdrawn. A released share can be restored only while enough pieces are spare.
 - A basket lists every request that's still live, and the 20 newest of the rest.
+- A neighbor is emailed when an offer that they asked for is closed or withdrawn, when the grower releases or restores their share, and when a pickup that they may yet make is moved. The mail never has the address.

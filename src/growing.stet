@@ -4,6 +4,7 @@ import server/backend { ServerZone, Tx, User }
 import server/private_rows { Private }
 import ../share/listing { Address, Listing }
 import ./access
+import ./notices
 import ./offer { Offer }
 import ./offer_page { Deal }
 import ./pickup_day
@@ -58,7 +59,15 @@ export mutation update(
 
   db.offers.put(id, Offer { ..offer, listing: details.listing })
   db.addresses.put(id, Private(user.id, PickupSpot { address: details.address }))
+  if has_pickup_moved(saved, details) { notices.tell_of_pickup_change(edit tx, id, offer) }
   details
+}
+
+fn has_pickup_moved(was: Details, now: Details) -> Bool {
+  now.listing.day != was.listing.day
+    or now.listing.hours != was.listing.hours
+    or now.listing.area != was.listing.area
+    or now.address != was.address
 }
 
 // Refuses an edit to anything that the neighbors are counting on.
@@ -78,9 +87,10 @@ fn check_commitments(offer: Offer, edited: Listing) {
   }
 }
 
-export mutation withdraw(user: User, edit db: State, id: Text) {
+export mutation withdraw(user: User, edit db: State, edit tx: Tx, id: Text) {
   offer = access.offer(db, user, id, :withdraw)
   db.offers.put(id, Offer { ..offer, stage: :withdrawn })
+  notices.tell_everyone(edit tx, id, offer)
 }
 
 export mutation close(user: User, edit db: State, edit tx: Tx, zone: ServerZone, seen: Seen<Deal>) {
@@ -99,4 +109,5 @@ export mutation close(user: User, edit db: State, edit tx: Tx, zone: ServerZone,
     message: "The shares have just changed. Look them over, and close again.",
   )
   db.offers.put(id, offer.closed())
+  notices.tell_everyone(edit tx, id, offer)
 }

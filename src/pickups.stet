@@ -1,8 +1,9 @@
 // What becomes of each share once an offer is closed. Each call names the outcome and not a toggle,
 // so it's harmless to repeat from a screen that's out of date.
 import calls
-import server/backend { User }
+import server/backend { Tx, User }
 import ./access
+import ./notices
 import ./offer { Offer }
 import ./state { State }
 
@@ -19,10 +20,13 @@ export mutation set_collected(user: User, edit db: State, share: ShareId, is_col
   db.offers.put(share.offer_id, offer)
 }
 
-export mutation release(user: User, edit db: State, share: ShareId) {
+export mutation release(user: User, edit db: State, edit tx: Tx, share: ShareId) {
   var offer = access.offer(db, user, share.offer_id, :hand_out)
+  if offer.share_of(share.neighbor_id)?.pickup == :released { return }
+
   release_share(edit offer, share.neighbor_id)
   db.offers.put(share.offer_id, offer)
+  notices.tell(edit tx, share.offer_id, share.neighbor_id)
 }
 
 // A neighbor who can't come releases their own share.
@@ -33,7 +37,7 @@ export mutation give_back(user: User, edit db: State, id: Text) {
 }
 
 // Undoes a release, for someone who turns up after all.
-export mutation restore(user: User, edit db: State, share: ShareId) {
+export mutation restore(user: User, edit db: State, edit tx: Tx, share: ShareId) {
   var offer = access.offer(db, user, share.offer_id, :hand_out)
   place = find_share(offer, share.neighbor_id)
   if offer.shares[place].pickup is not :released { return }
@@ -43,6 +47,7 @@ export mutation restore(user: User, edit db: State, share: ShareId) {
 
   offer.shares[place].pickup = :waiting
   db.offers.put(share.offer_id, offer)
+  notices.tell(edit tx, share.offer_id, share.neighbor_id)
 }
 
 fn release_share(edit offer: Offer, neighbor_id: Str) {

@@ -54,7 +54,7 @@ view Closing(offer: OfferPage) {
       decline: "Not yet",
     ) {
       await Server.growing.close(@decision.seen)
-      toasts.show("The shares are fixed.", kind: :success)
+      toasts.show("The shares are fixed, and everyone who asked will get an email.", kind: :success)
     }
   }
 

@@ -39,7 +39,7 @@ view WithdrawButton(offer: OfferPage) {
   action withdraw() {
     skip if running
 
-    detail = "It leaves the board for good, and nobody gets a share."
+    detail = "It leaves the board for good, and anyone who asked is told."
     if await dialog.confirm(
       "Withdraw this offer?",
       detail: detail,

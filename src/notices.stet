@@ -1,0 +1,100 @@
+// The email that tells a neighbor what has become of their request. A job is saved in the same
+// change as the news, so that a crash can't lose it.
+import json { Json }
+import smtp
+import server/backend { Tx }
+import server/jobs
+import server/mail
+import ../share/wording
+import ./account
+import ./mail_settings { Mailer }
+import ./offer { Offer }
+import ./state { database }
+
+// The words are chosen when it's sent, so a mail that was held up never gives old news.
+data Notice { offer_id: Text, neighbor_id: Text, is_pickup_change: Bool = false }
+Notice is Json { is_saved = true }
+
+data Notices {}
+
+Notices is jobs.Queue {
+  name = "notices"
+  Value = Notice
+}
+
+pub fn tell(edit tx: Tx, offer_id: Str, neighbor_id: Str) {
+  Notices {}.add(edit tx, offer_id, Notice { offer_id, neighbor_id })
+}
+
+pub fn tell_everyone(edit tx: Tx, offer_id: Str, offer: Offer) {
+  for request in offer.requests { tell(edit tx, offer_id, request.neighbor_id) }
+}
+
+// This goes only to those who may yet come.
+pub fn tell_of_pickup_change(edit tx: Tx, offer_id: Str, offer: Offer) {
+  for place, request in offer.requests {
+    if offer.stage is :closed and not offer.shares[place].is_waiting() { continue }
+    notice = Notice { offer_id, neighbor_id: request.neighbor_id, is_pickup_change: true }
+    Notices {}.add(edit tx, offer_id, notice)
+  }
+}
+
+// Sends notices until the server stops. account_mail logs what's wrong with the settings.
+pub fn send_all() {
+  (mailer, site_url) = (mail_settings.mailer(), mail_settings.site_url()) catch _ { return }
+  Notices {}.run_calls(database, :one_peer, job => send(mailer, site_url, job.value))
+}
+
+// The pickup address stays out of the mail, and behind the link.
+fn send(mailer: Mailer, site_url: Href, notice: Notice) {
+  member = database.members().get(notice.neighbor_id) else return
+  if member.disabled { return }
+  address = smtp.Address.parse_international(member.name) else return
+  offer = database.state().offers.get(notice.offer_id) else panic("offers are never deleted")
+
+  grower = account.name_of(database.state(), offer.grower_id)
+  link: Href = "{site_url}/offers/{notice.offer_id}"
+  message = smtp.Mail {
+    sender: smtp.Mailbox { name: "Too Many Zucchini", address: mailer.sender },
+    to: [smtp.Mailbox { name: "", address }],
+    subject: on_one_line("{offer.listing.produce} from {grower}"),
+    text: "{news(offer, notice)}\n\nThe details are here:\n{link}\n",
+  }
+
+  with mail.Transport = mailer.relay { jobs.require_sent(mail.try_send("", message)) }
+}
+
+// A subject can't have a line break or any other control character.
+fn on_one_line(text: Str) -> Text {
+  var line = ""
+  for character in text.chars {
+    line.push_char(if character < ' ' or Int(character) == 0x7f { ' ' } else { character })
+  }
+
+  line
+}
+
+fn news(offer: Offer, notice: Notice) -> Text {
+  if offer.stage is :withdrawn {
+    return "This offer has been withdrawn, so there's nothing to collect."
+  }
+
+  lead = if notice.is_pickup_change {
+    "The pickup's time or place has changed. It's"
+  } else {
+    "Pickup is"
+  }
+
+  hours = if offer.listing.hours.is_blank() { "" } else { " ({offer.listing.hours})" }
+  pickup = "{lead} on {wording.day(offer.listing.day)}{hours}."
+  share = offer.share_of(notice.neighbor_id) else return pickup
+  if share.pieces == 0 {
+    return "The pile ran out before your turn, so there's nothing to collect."
+  }
+
+  match share.pickup {
+    :waiting => "Your share is {wording.pieces(share.pieces)}. {pickup}"
+    :collected => "You've collected your share of {wording.pieces(share.pieces)}."
+    :released => "Your share has been released, so it's no longer being kept for you."
+  }
+}

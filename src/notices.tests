@@ -1,0 +1,84 @@
+import server/scenarios { Checkpoint, checkpoint, kill, start, wait }
+import ../share/listing { Listing }
+import ./account { joined }
+import ./fixtures {
+  ask, busy_street, closed_street, closing, look, march, porch, post, revise, share_id, zucchini,
+}
+import ./growing
+import ./main { play }
+import ./pickups
+
+with scenarios
+
+// Lets earlier mail go out first.
+fn quiet_moment() -> Checkpoint {
+  wait(1m)
+  checkpoint()
+}
+
+// The first line of each mail that they've been sent.
+fn news_for(name: Str, since: Checkpoint) -> List<Text> {
+  wait(1m)
+  since.outgoing_calls("MAIL {name}@example.com").map(sent => Text(sent.body.lines()[0]))
+}
+
+test "closing mails each neighbor their share and a link, but not the address" {
+  play(() => {
+    street = busy_street()
+    since = quiet_moment()
+    street.gus.send(closing(look(street.gus, street.id)))
+    expect news_for("Ann", since) == ["Your share is 5 pieces. Pickup is on Saturday, Mar 6."]
+    expect news_for("Bo", since) == ["Your share is 2 pieces. Pickup is on Saturday, Mar 6."]
+
+    body = copy since.outgoing_calls("MAIL Cy@example.com")[0].body
+    expect body.contains("https://app.example/offers/{street.id}") and not body.contains(porch)
+  })
+}
+
+test "a release, a restoring and a new day are mailed to just those whom they affect" {
+  play(() => {
+    street = closed_street()
+    since = quiet_moment()
+    street.gus.send(Server.pickups.set_collected(share_id(street, "Ann"), true))
+    for _ in 0..2 {
+      street.gus.send(Server.pickups.release(share_id(street, "Bo")))
+    }
+
+    revise(street.gus, street.id, details => { details.listing.note = "Bring a bag." })
+    revise(street.gus, street.id, details => { details.listing.day = march(7) })
+
+    expect news_for("Ann", since).is_empty()
+    expect news_for("Bo", since)
+      == ["Your share has been released, so it's no longer being kept for you."]
+    expect news_for("Cy", since)
+      == ["Your share is 4 pieces. The pickup's time or place has changed. It's on Sunday, Mar 7."]
+
+    street.gus.send(Server.pickups.restore(share_id(street, "Bo")))
+    expect news_for("Bo", since).last() == "Your share is 2 pieces. Pickup is on Sunday, Mar 7."
+  })
+}
+
+test "a withdrawal is mailed, even if the server is killed straight after it" {
+  play(() => {
+    street = busy_street()
+    since = quiet_moment()
+    street.gus.send(Server.growing.withdraw(street.id))
+    kill()
+    start([])
+    expect news_for("Cy", since).last()
+      == "This offer has been withdrawn, so there's nothing to collect."
+  })
+}
+
+test "someone who misses out is told, whatever the produce is called" {
+  play(() => {
+    gus = joined("Gus")
+    id = post(gus, Listing { ..zucchini(1), produce: "Äpfel\r\nBcc: eve@example.com" })
+    for name in ["Ann", "Bo"] { ask(joined(name), id, 1) }
+    since = quiet_moment()
+    gus.send(closing(look(gus, id)))
+    expect news_for("Bo", since)
+      == ["The pile ran out before your turn, so there's nothing to collect."]
+    expect news_for("eve", since).is_empty()
+  })
+}
