@@ -74,3 +74,19 @@ test "a card says what the offer holds for whoever is looking" with scenarios, t
     expect newcomer.texts(css(".askers")) == ["3 asking", "1 asking"]
   })
 }
+
+test "a visitor who follows a link sees the idea, and the offer once they've joined"
+    with scenarios, test_tabs {
+  play(() => {
+    tab = open_tab("/offers/{post(joined("Gus"), zucchini(7))}")
+    expect tab.texts(css("figure p")) == [
+      "Rosa asks for 40, gets 4",
+      "Theo asks for 1, gets 1",
+      "June asks for 6, gets 4",
+      "Sam asks for 3, gets 3",
+    ]
+    expect not tab.has_text(css("body"), "Gus")
+    join_by_form(tab, "ann")
+    expect tab.is_visible("7 to share, from Gus")
+  })
+}
