@@ -12,6 +12,7 @@
 
 h1 { font-size: clamp(1.75rem, 5vw, 2.3rem) }
 h2 { font: 700 1.4rem/1.25 var(--font-heading) }
+.stats { display: grid; grid-template-columns: repeat(3, minmax(0, 1fr)); column-gap: 1rem }
 form.card { max-width: none }
 main { overflow-wrap: anywhere }
 .brand { font: 700 1.2rem var(--font-heading) }
@@ -49,3 +50,4 @@ main { overflow-wrap: anywhere }
 .sign-in-again > .row { order: -1 }
 .sign-in-again::backdrop { background: var(--background) }
 fieldset[name=code] { display: contents }
+.sign-in button { width: 100% }

@@ -10,13 +10,13 @@ fn drawn(tab: BrowserTab, shape: Str) -> List<Int> {
   [1, 2, 3].map(row => tab.count(css(".portions > li:nth-child({row}) .drawing {shape}")))
 }
 
-test "each share is drawn in pieces, with a ring for each that's still wanted" {
+test "each share is drawn in pieces, with rings for what's still wanted" {
   play(() => {
     Street { id, gus, .. } = busy_street()
     tab = gus.open_tab("/offers/{id}")
     expect tab.texts(css(".stats dd")) == ["58", "11", "0"]
     expect drawn(tab, "img") == [5, 2, 4]
-    expect drawn(tab, ".unmet") == [19, 0, 2] and tab.texts(css(".drawing small")) == ["+26"]
+    expect drawn(tab, ".unmet") == [6, 0, 2] and tab.texts(css(".drawing small")) == ["+39"]
   })
 }
 

@@ -1,3 +1,4 @@
+section { padding-top: 0; border-top: 0 }
 .entry { display: grid; grid-template-columns: auto minmax(0, 1fr); gap: 1rem; align-items: start; padding: 1rem }
 .entry .stack { --gap: .3rem }
 .entry .row { justify-content: space-between }

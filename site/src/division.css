@@ -10,13 +10,13 @@
   border-bottom: 1px solid var(--border);
 }
 
-.mine { background: color-mix(in srgb, var(--crop) 10%, transparent) }
+.mine { background: color-mix(in srgb, var(--primary) 9%, transparent) }
 .who { font-weight: 600 }
 .gets { color: var(--muted-foreground); white-space: nowrap }
 .gets strong { color: var(--foreground); font: 700 1.4rem var(--font-heading) }
 
 .below { display: flex; flex-wrap: wrap; grid-column: 2 / -1; gap: .25rem 1rem; align-items: center }
-.pickup { justify-content: end; min-width: 6rem }
+.pickup { justify-content: end; min-width: 6rem; margin-inline-start: auto }
 .pickup:has(:global(button)) { min-width: 13rem }
 .released .drawing { opacity: .35; filter: grayscale(1) }
 .released .gets strong { text-decoration: line-through }

@@ -11,6 +11,10 @@ import ./pickup_parts { PickupBadge, PickupControls, PickupTotals }
 // More pieces than this are hard to count, so then every row has a bar instead.
 const most_drawn = 24
 
+// A ring stands for a piece that someone wanted and didn't get. Any more than this are just
+// counted.
+const most_rings = 6
+
 pub view Division(offer: OfferPage) {
   var replayed: Size? = none  // how many pieces a replay has dealt so far
   live is_fixed = offer.status is :closed | :finished
@@ -96,8 +100,9 @@ view Drawing(crop: Crop, pieces: Size, wanted: Size, largest: Size) {
   <div class="drawing" aria-hidden="true">
     if largest <= most_drawn {
       for i in 0..pieces key i { <Picture crop={crop}/> }
-      for i in pieces..min(wanted, most_drawn) key i { <span class="unmet"></span> }
-      if wanted > most_drawn { <small class="muted">"+{wanted - most_drawn}"</small> }
+      unmet = wanted - pieces
+      for i in 0..min(unmet, most_rings) key i { <span class="unmet"></span> }
+      if unmet > most_rings { <small class="muted">"+{unmet - most_rings}"</small> }
     } else {
       <span class="bar" style.width="{100 * pieces / largest}%"></span>
     }

@@ -1,1 +1,1 @@
-.row-link { display: inline-flex; gap: .6rem; align-items: center; --picture-size: 1.75rem }
+.row-link { display: flex; gap: .6rem; align-items: center; --picture-size: 1.75rem }

@@ -20,7 +20,7 @@ view OfferScreen(id: Text) at "/offers/{id}" in Shell {
         <a href="/">"See what else is going spare"</a>
       </div>
     } else {
-      <div class="sides">
+      <div class="sides" class.checklist-first={@offer.is_mine and @offer.status is :closed}>
         <aside class="card stack">
           if @offer.is_mine {
             <GrowerPanel offer={@offer}/>

@@ -12,7 +12,9 @@ pub view Welcome() {
     <hgroup>
       <Picture crop={:zucchini}/>
       <h1>"Too Many Zucchini"</h1>
-      <p>"Share what your garden has too much of. Small requests are filled, and the rest is split evenly."</p>
+      <p>
+        "Share what your garden has too much of. Small requests are filled, and the rest is split evenly."
+      </p>
     </hgroup>
     <div class="way-in"><SignInForm/></div>
     <figure class="crop-zucchini">
