@@ -1,18 +1,23 @@
-// The email that tells a neighbor what has become of their request. A job is saved in the same
-// change as the news, so that a crash can't lose it.
+// The email that tells a neighbor what has become of their request, or reminds a grower to close. A
+// job is saved in the same change as the news, so that a crash can't lose it.
 import json { Json }
 import smtp
 import server/backend { Tx }
 import server/jobs
 import server/mail
 import ../share/wording
+import ./access
 import ./account
 import ./mail_settings { Mailer }
 import ./offer { Offer }
+import ./pickup_day
 import ./state { database }
 
+type Topic = share | pickup_change | time_to_close
+Topic is Json { is_saved = true }
+
 // The words are chosen when it's sent, so a mail that was held up never gives old news.
-data Notice { offer_id: Text, neighbor_id: Text, is_pickup_change: Bool = false }
+data Notice { offer_id: Text, recipient_id: Text, topic: Topic }
 Notice is Json { is_saved = true }
 
 data Notices {}
@@ -23,7 +28,7 @@ Notices is jobs.Queue {
 }
 
 pub fn tell(edit tx: Tx, offer_id: Str, neighbor_id: Str) {
-  Notices {}.add(edit tx, offer_id, Notice { offer_id, neighbor_id })
+  Notices {}.add(edit tx, offer_id, Notice { offer_id, recipient_id: neighbor_id, topic: :share })
 }
 
 pub fn tell_everyone(edit tx: Tx, offer_id: Str, offer: Offer) {
@@ -34,9 +39,26 @@ pub fn tell_everyone(edit tx: Tx, offer_id: Str, offer: Offer) {
 pub fn tell_of_pickup_change(edit tx: Tx, offer_id: Str, offer: Offer) {
   for place, request in offer.requests {
     if offer.stage is :closed and not offer.shares[place].is_waiting() { continue }
-    notice = Notice { offer_id, neighbor_id: request.neighbor_id, is_pickup_change: true }
+    notice = Notice { offer_id, recipient_id: request.neighbor_id, topic: :pickup_change }
     Notices {}.add(edit tx, offer_id, notice)
   }
+}
+
+// Nobody learns where to come until an offer is closed, so a grower who forgets would strand them
+// all. This runs until the server stops.
+pub fn remind_growers() {
+  zone = backend.server_zone() catch _ { return }  // The server doesn't start without a zone.
+  jobs.daily(database, "reminders", zone, (db, tx) => {
+    today = pickup_day.today(tx.now, zone)
+    for (offer_id, offer) in access.board(db, today) {
+      if offer.requests.is_empty() or offer.listing.day.day_number() > today.day_number() + 1 {
+        continue
+      }
+
+      notice = Notice { offer_id, recipient_id: offer.grower_id, topic: :time_to_close }
+      Notices {}.add(edit tx, offer_id, notice)
+    }
+  }, hour: 8)
 }
 
 // Sends notices until the server stops. account_mail logs what's wrong with the settings.
@@ -47,10 +69,11 @@ pub fn send_all() {
 
 // The pickup address stays out of the mail, and behind the link.
 fn send(mailer: Mailer, site_url: Href, notice: Notice) {
-  member = database.members().get(notice.neighbor_id) else return
+  member = database.members().get(notice.recipient_id) else return
   if member.disabled { return }
   address = smtp.Address.parse_international(member.name) else return
   offer = database.state().offers.get(notice.offer_id) else panic("offers are never deleted")
+  if notice.topic is :time_to_close and offer.stage is not :open { return }
 
   grower = account.name_of(database.state(), offer.grower_id)
   link: Href = "{site_url}/offers/{notice.offer_id}"
@@ -79,7 +102,7 @@ fn news(offer: Offer, notice: Notice) -> Text {
     return "This offer has been withdrawn, so there's nothing to collect."
   }
 
-  lead = if notice.is_pickup_change {
+  lead = if notice.topic is :pickup_change {
     "The pickup's time or place has changed. It's"
   } else {
     "Pickup is"
@@ -87,7 +110,11 @@ fn news(offer: Offer, notice: Notice) -> Text {
 
   hours = if offer.listing.hours.is_blank() { "" } else { " ({offer.listing.hours})" }
   pickup = "{lead} on {wording.day(offer.listing.day)}{hours}."
-  share = offer.share_of(notice.neighbor_id) else return pickup
+  if notice.topic is :time_to_close {
+    return "{pickup} Close the offer, so that your neighbors get their shares and your address."
+  }
+
+  share = offer.share_of(notice.recipient_id) else return pickup
   if share.pieces == 0 {
     return "The pile ran out before your turn, so there's nothing to collect."
   }

@@ -82,3 +82,22 @@ test "someone who misses out is told, whatever the produce is called" {
     expect news_for("eve", since).is_empty()
   })
 }
+
+test "a grower whom neighbors are waiting for is reminded until they close" {
+  play(() => {
+    street = busy_street()
+    _ = post(street.gus, zucchini(3))  // Nobody asks for this one.
+    since = quiet_moment()
+    wait(94h)  // until 7 am on the day before the pickup
+    expect news_for("Gus", since).is_empty()
+    wait(1h)
+    expect news_for("Gus", since) == [
+      "Pickup is on Saturday, Mar 6. Close the offer, so that your neighbors get their shares and your address.",
+    ]
+
+    has_closed = each(false, true)
+    if has_closed { street.gus.send(closing(look(street.gus, street.id))) }
+    wait(72h)
+    expect news_for("Gus", since).size == (if has_closed { 1 } else { 2 })
+  })
+}
