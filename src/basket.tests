@@ -1,7 +1,7 @@
 import test_tabs { css }
 import server/scenarios { wait }
 import ./account { joined }
-import ./fixtures { ask, closed_street, march, porch, post, share_id, zucchini }
+import ./fixtures { ask, closed_street, closing, look, march, porch, post, share_id, zucchini }
 import ./growing
 import ./main { play }
 import ./pickups
@@ -45,5 +45,17 @@ test "a basket has nobody else's requests" {
     _ = closed_street()
     tab = joined("Di").open_tab("/basket")
     expect tab.is_visible("Your basket is empty") and tab.count(css("article")) == 0
+  })
+}
+
+test "the share that has to be collected soonest comes first" {
+  play(() => {
+    street = closed_street()
+    id = post(street.gus, Listing { ..zucchini(3), produce: "Figs", day: march(9) })
+    ask(street.cy, id, 7)
+    street.gus.send(closing(look(street.gus, id)))
+    tab = street.cy.open_tab("/basket")
+    expect tab.texts(css("#to-collect h3")) == ["Zucchini from Gus", "Figs from Gus"]
+    expect tab.texts(css(".to-collect")) == ["2"]
   })
 }

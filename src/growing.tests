@@ -122,6 +122,17 @@ test "a request that comes while the grower is deciding stops the closing" with 
   })
 }
 
+test "the grower's summary leaves out unwanted pieces, and neighbors who'd get none"
+    with test_tabs {
+  play(() => {
+    Street { id, gus, .. } = busy_street()
+    revise(gus, id, details => { details.listing.pile = 100 })
+    expect gus.open_tab("/offers/{id}").is_visible("Closing now gives 58 pieces to 3 neighbors.")
+    revise(gus, id, details => { details.listing.pile = 1 })
+    expect gus.open_tab("/offers/{id}").is_visible("Closing now gives 1 piece to 1 neighbor.")
+  })
+}
+
 test "only the grower can close" {
   play(() => {
     Street { id, gus, ann, .. } = busy_street()

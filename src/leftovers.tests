@@ -48,12 +48,13 @@ test "a latecomer gets a released share, and the fixed ones stay as they were" w
   })
 }
 
-test "a share can't be restored once its pieces have been offered again" {
+test "a share can't be restored once its pieces have been offered again" with test_tabs {
   play(() => {
     street = street_with_four_spare()
     _ = street.gus.send(offering(street, 4))
     expect street.gus.send(Server.pickups.restore(share_id(street, "Cy"))) fails e
       and e.message.starts_with("Those pieces have been offered again")
+    expect not street.gus.open_tab("/offers/{street.id}").is_visible("Restore Cy's share")
 
     street.bo.send(Server.pickups.give_back(street.id))
     _ = street.gus.send(offering(street, 2))

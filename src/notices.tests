@@ -58,6 +58,19 @@ test "a release, a restoring and a new day are mailed to just those whom they af
   })
 }
 
+test "any change to when or where is mailed, even while the offer is open" {
+  play(() => {
+    street = busy_street()
+    since = quiet_moment()
+    revise(street.gus, street.id, details => { details.address = "By the shed" })
+    revise(street.gus, street.id, details => { details.listing.area = "Mill Lane" })
+    expect news_for("Bo", since).size == 2
+    revise(street.gus, street.id, details => { details.listing.hours = "at noon" })
+    expect news_for("Bo", since).last()
+      == "The pickup's time or place has changed. It's on Saturday, Mar 6 (at noon)."
+  })
+}
+
 test "a withdrawal is mailed, even if the server is killed straight after it" {
   play(() => {
     street = busy_street()

@@ -134,3 +134,20 @@ test "if a tick races a giving back, the share ends up one or the other" {
     }
   })
 }
+
+test "an offer can be closed on its pickup day, which isn't treated as over" with test_tabs {
+  play(() => {
+    street = busy_street()
+    wait(120h)
+    street.gus.send(closing(look(street.gus, street.id)))
+    bos = street.bo.open_tab("/offers/{street.id}")
+    expect bos.is_visible("Collect it on Saturday, Mar 6, from:")
+    bos.close()
+
+    is_next_day = each(false, true)
+    if is_next_day { wait(24h) }
+    tab = street.gus.open_tab("/offers/{street.id}")
+    tab.click("Release Bo's share")
+    expect tab.has_text(css("dialog"), "The pickup day isn't over yet.") != is_next_day
+  })
+}
