@@ -194,7 +194,7 @@ test "a grower revives an overdue offer with a new day and a recount" with test_
     wait(144h)
     tab = gus.open_tab("/offers/{id}")
     tab.click("Choose a new day")
-    expect tab.value("Pickup address") == porch
+    expect tab.value("Pickup address") == porch and tab.is_disabled("Produce")
     tab.type("How many", "20")
     tab.type("Pickup day", "2027-03-05")
     tab.click("Save")
@@ -206,10 +206,13 @@ test "a grower revives an overdue offer with a new day and a recount" with test_
   })
 }
 
-test "a closed offer's pickup can move, but its produce and count can't" {
+test "a closed offer's pickup can move, but its produce and count can't" with test_tabs {
   play(() => {
     Street { id, gus, ann, .. } = closed_street()
-    revise(gus, id, details => { details.address = "By the shed" })
+    tab = gus.open_tab("/offers/{id}/edit")
+    expect tab.is_disabled("Produce") and tab.is_disabled("How many")
+    tab.type("Pickup address", "By the shed")
+    tab.click("Save")
     expect look(ann, id).address == "By the shed"
     expect revise(gus, id, details => { details.listing.pile = 3 }) fails e
       and e.message == "The shares are fixed, so the count has to stay 11."

@@ -54,12 +54,14 @@ pub view Shell(children: view()) in Layout {
           <Icon name={icons.sprout}/>"My garden"
         </a>
       </nav>
-      <menus.Menu class="ghost icon" aria-label="Your account">
-        view label() { <Avatar name={@name}/> }
-        <menus.MenuLink href="/account">"Password"</menus.MenuLink>
-        if @is_staff { <menus.MenuLink href="/people">"People"</menus.MenuLink> }
-        <menus.MenuItem on.click={Server.sign_out("/")}>"Sign out"</menus.MenuItem>
-      </menus.Menu>
+      <div class="row">
+        <menus.Menu class="ghost icon" aria-label="Your account">
+          view label() { <Avatar name={@name}/> }
+          <menus.MenuLink href="/account">"Password"</menus.MenuLink>
+          if @is_staff { <menus.MenuLink href="/people">"People"</menus.MenuLink> }
+          <menus.MenuItem on.click={Server.sign_out("/")}>"Sign out"</menus.MenuItem>
+        </menus.Menu>
+      </div>
     </header>
     children()
   </div>

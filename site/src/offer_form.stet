@@ -48,8 +48,8 @@ view EditScreen(id: Text) at "/offers/{id}/edit" in NarrowShell {
   >
     <PileFields
       draft={edit @draft}
-      is_asked_for={not @offer.portions.is_empty()}
-      is_fixed={@offer.status is :closed | :finished}
+      fixed_produce={if not @offer.portions.is_empty() { @offer.listing.produce } else { none }}
+      fixed_pile={if @offer.status is :closed | :finished { @offer.listing.pile } else { none }}
     />
     <PickupFields draft={edit @draft}/>
     <footer>
@@ -59,26 +59,30 @@ view EditScreen(id: Text) at "/offers/{id}/edit" in NarrowShell {
   </form>
 }
 
-view PileFields(edit draft: Draft<Details>, is_asked_for: Bool = false, is_fixed: Bool = false) {
+// A field is only locked while it has its fixed value. Otherwise a request that came in while the
+// grower was typing would leave them with a form that they could neither save nor correct.
+view PileFields(edit draft: Draft<Details>, fixed_produce: Text? = none, fixed_pile: Int? = none) {
   <h2>"The pile"</h2>
   <div class="pair">
     <Field
       label="Produce"
       value={edit @draft.listing.produce}
+      disabled={fixed_produce == @draft.listing.produce.text()}
       placeholder="Zucchini, or bunches of kale"
       required
     />
     <Field
       label="How many"
       value={edit @draft.listing.pile}
+      disabled={fixed_pile is some(pile) and @draft.listing.pile.text() == "{pile}"}
       inputmode="numeric"
       placeholder="Pieces, bunches or bags"
       required
     />
   </div>
-  if is_fixed {
+  if fixed_pile is not none {
     <small class="muted">"The shares are fixed, so the produce and the count can't change."</small>
-  } else if is_asked_for {
+  } else if fixed_produce is not none {
     <small class="muted">"Neighbors have asked for this, so the produce can't change."</small>
   }
   <fieldset class="crops">
