@@ -1,0 +1,85 @@
+#!/usr/bin/env python3
+# Starts the built server with no data, and shares out the largest pile from a board of 500 offers
+# whose texts are all as long as they may be.
+import http.client
+import json
+import os
+import re
+import socket
+import subprocess
+import time
+from pathlib import Path
+
+
+def eventually(find):
+    for _ in range(600):
+        if found := find():
+            return found
+        time.sleep(0.1)
+    raise TimeoutError(log.read_text())
+
+
+def is_listening():
+    with socket.socket() as probe:
+        return probe.connect_ex(("127.0.0.1", port)) == 0
+
+
+class Person:
+    def __init__(self, name):
+        self.cookie = ""
+        details = dict(name=name, email=f"{name}@example.com", password="a-long-password")
+        self.call("account/join", **details, code=None)
+        mailed = rf'"{name}@example.com": "Your code to join"\n.* (\S+)\n'
+        code = eventually(lambda: re.search(mailed, log.read_text()))[1]
+        self.call("account/join", **details, code=code)
+
+    def call(self, export, **arguments):
+        connection = http.client.HTTPConnection("127.0.0.1", port, timeout=30)
+        headers = {
+            "content-type": "application/json",
+            "origin": f"http://127.0.0.1:{port}",
+            "cookie": self.cookie,
+        }
+        connection.request("POST", f"/_calls/{export}", json.dumps(arguments), headers)
+        reply = connection.getresponse()
+        body = reply.read()
+        assert reply.status == 200, (export, reply.status, body)
+        if cookies := reply.headers.get_all("set-cookie"):
+            self.cookie = "; ".join(cookie.split(";")[0] for cookie in cookies)
+        return json.loads(body)
+
+
+def share_out():
+    gus, ann, bo = Person("gus"), Person("ann"), Person("bo")
+    day = time.strftime("%F", time.gmtime(time.time() + 7 * 86400))
+    listing = dict(
+        produce="é" * 60, crop="plum", pile=999, note="é" * 500, day=day, hours="é" * 60, area="é" * 60
+    )
+    for _ in range(500):
+        offer = gus.call("growing/post", details=dict(listing=listing, address="é" * 300))
+        terms = ann.call("offer_page/get", id=offer)["terms"]
+        ann.call("asking/ask", seen=terms, wanted=999)
+    assert len(bo.call("board/list")["cards"]) == 500
+
+    bo.call("asking/ask", seen=terms, wanted=999)
+    gus.call("growing/close", seen=gus.call("offer_page/get", id=offer)["deal"])
+    closed = bo.call("offer_page/get", id=offer)
+    assert [portion["pieces"] for portion in closed["portions"]] == [500, 499]
+    assert closed["address"] == "é" * 300
+
+
+# `stet test --scripts` starts this in an empty folder.
+port = int(os.environ["PORT"])
+log = Path("server.log")
+server = subprocess.Popen(
+    [os.environ["PROGRAM"]],
+    env={"PORT": str(port), "SMTP": "log"},
+    stdout=log.open("w"),
+    stderr=subprocess.STDOUT,
+)
+try:
+    eventually(is_listening)
+    share_out()
+finally:
+    server.terminate()
+    server.wait()
