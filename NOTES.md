@@ -4,6 +4,7 @@
 
 - **What becomes of a released share?** The brief doesn't say. Here its pieces become spare, and the grower may put them on the board as a new offer. They aren't added to the other shares, since those are fixed, and their owners may have been and gone.
 - **What is a "later request"?** Here a closed offer refuses requests, and a latecomer asks for its leftovers. So "differ by at most one piece" is about the shares of one offer, as they were fixed.
+- **Should a grower be able to turn a request down?** Here they can't, since that would let them steer the deal, and a disabled member's request stays in line too. They can withdraw the offer, or release that share after closing.
 
 ## Rules that always hold
 
@@ -13,7 +14,7 @@ Everyone who is signed in can be both a grower and a neighbor.
 - The shares never add up to more than the pile, and nobody gets more than they asked for.
 - Two people who both wanted more differ by at most one piece, and the odd piece goes to whoever asked first.
 - No piece is left over while someone still wants one.
-- However much the others ask for, I get an even split of the pile, or all that I asked for if that's less.
+- However much the others ask for, I get at least an even split of the pile, rounded down, or all that I asked for if that's less.
 
 **Offers**
 - Nobody posts an offer in my name, and nobody else edits mine.
@@ -32,7 +33,7 @@ Everyone who is signed in can be both a grower and a neighbor.
 - No piece is promised twice: the shares that are held and the leftovers that are offered again never exceed the pile.
 
 **Who sees what**
-- A visitor sees nothing but the welcome page.
+- A visitor sees no offers and no members.
 - Everyone who is signed in sees each offer, who asked for how many, their shares, and whether those were collected.
 - The pickup address is seen only by the grower and by neighbors who hold a fixed share of at least one piece. Staff don't see it.
 - Only staff see email addresses.
