@@ -26,6 +26,7 @@ Everyone who is signed in can be both a grower and a neighbor.
 **Requests**
 - Only I can make, change or cancel my request.
 - I have at most one request for an offer, and none for my own.
+- Nobody gets ahead of me in line. A new request goes to the back, and one that's changed keeps its place.
 
 **Pickups**
 - Only the grower ticks off a pickup. Only the grower or its owner releases a share.
@@ -43,7 +44,7 @@ Everyone who is signed in can be both a grower and a neighbor.
 - A pile or a request is 1 to 999 pieces. Small things are counted by the bag or the bunch.
 - A pickup day is from today to 90 days ahead, by the server's time zone.
 - An open offer leaves the board and stops taking requests when its pickup day ends.
-- A request may be larger than the pile. Changing it keeps its place in line, and canceling it gives that up.
+- A request may be larger than the pile. Canceling it gives up its place in line.
 - An offer can't be closed with no requests, or once its pickup day has passed. The grower can choose a new day first.
 - A share is kept past its pickup day until it's released. The grower may release one early, after a warning, and may undo a tick or a release.
 - The produce's name can't be edited while anyone is asking for it. The count can until the offer is closed, and the pickup's day, hours and place can even after that.

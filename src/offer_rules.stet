@@ -31,6 +31,19 @@ fn places_held(saved: Offer?, user_id: Str) -> Int {
   offer.requests.count(request => request.neighbor_id == user_id)
 }
 
+// The odd piece goes to whoever is earlier in line. So a new request goes behind all the others,
+// and one that's changed stays where it was.
+pub fn waits_their_turn(was: Offer?, now: Offer?, user_id: Str) -> Bool {
+  place = place_in_line(now, user_id) else return true
+  back_of_line = was?.requests.size else 0
+  place == (place_in_line(was, user_id) else back_of_line)
+}
+
+// This doesn't call `Offer.place_of`, or a mistake there would be in the rule too.
+fn place_in_line(saved: Offer?, user_id: Str) -> Size? {
+  (try saved).requests.find_where(request => request.neighbor_id == user_id)
+}
+
 pub fn only_grower_closes(was: Offer?, now: Offer?, user_id: Str) -> Bool {
   now?.stage != :closed or was?.stage == :closed or was?.grower_id == user_id
 }

@@ -88,6 +88,13 @@ pub State is saved_state.Stored {
     kept_one_place = tx.keeps_rule("nobody asks twice, or for their own produce", one_place)
     proved require kept_one_place
 
+    in_turn = offers.all_changes(before.offers, (_, was, now) => {
+      offer_rules.waits_their_turn(was, now, tx.user_id)
+    })
+
+    kept_in_turn = tx.keeps_rule("the line stays in order of arrival", in_turn)
+    proved require kept_in_turn
+
     own_closing = offers.all_changes(before.offers, (_, was, now) => {
       offer_rules.only_grower_closes(was, now, tx.user_id)
     })

@@ -73,6 +73,25 @@ test "nobody asks twice, or for their own produce" {
   expect not may_change(asked_for(), "gus", offer => offer.ask("gus", 1))
 }
 
+test "a new request goes to the back of the line" {
+  (cys, place) = (Request { neighbor_id: "cy", wanted: 5 }, each(0..=2))
+  expect may_change(asked_for(), "cy", :admin, offer => offer.requests.insert(place, cys))
+    == (place == 2)
+}
+
+test "a request stays in its place until it's canceled" {
+  var line = asked_for()
+  line.ask("cy", 5)
+  (bos, place) = (Request { neighbor_id: "bo", wanted: each(3, 4) }, each(0..=2))
+  may_move = may_change(line, "bo", :admin, offer => {
+    offer.cancel("bo")
+    offer.requests.insert(place, bos)
+  })
+
+  expect may_move == (place == 1)
+  expect may_change(line, "bo", offer => offer.cancel("bo"))
+}
+
 test "only its grower closes an offer" {
   expect may_change(asked_for(), "gus", offer => { offer = offer.closed() })
   expect not may_change(asked_for(), "ann", :admin, offer => { offer = offer.closed() })
