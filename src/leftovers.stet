@@ -20,6 +20,16 @@ export mutation offer_again(
   seen_spare: Seen<Int>,
   day: time.Date,
 ) -> Text {
+  // The new offer has all the pieces that were spare, and the old one's shares are untouched.
+  claim if succeeds {
+    (old db).offers.row(id) is some(was)
+      and db.offers.row(id) is some(now)
+      and db.offers.row(result) is some(leftovers)
+      and now.shares == was.shares
+      and now.offered_again == was.offered_again + leftovers.listing.pile
+      and now.offered_again + now.shares.sum(share => share.held()) == was.listing.pile
+  }
+
   offer = access.offer(db, user, id, :offer_again)
   spare = Count.of(offer.spare()) else fail calls.invalid("There's nothing spare to offer.")
   seen_spare.check_unchanged(

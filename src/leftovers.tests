@@ -4,7 +4,9 @@ import test_tabs { css }
 import server/scenarios
 import ./account { joined }
 import ./board
-import ./fixtures { Street, ask, closed_street, closing, look, march, porch, share_id, shares }
+import ./fixtures {
+  Street, ask, closed_street, closing, look, march, porch, revise, share_id, shares,
+}
 import ./main { play }
 import ./pickups
 
@@ -62,6 +64,22 @@ test "a share can't be restored once its pieces have been offered again" with te
   })
 }
 
+test "recounting or withdrawing the leftovers gives nothing back to the first offer" {
+  play(() => {
+    street = street_with_four_spare()
+    id = street.gus.send(offering(street, 4))
+    pile = each(1, 9)
+    revise(street.gus, id, details => { details.listing.pile = pile })
+    expect piles_on_board(street) == [pile]
+    street.gus.send(Server.growing.withdraw(id))
+
+    first = look(street.gus, street.id)
+    expect first.offered_again == 4 and first.spare == 0
+    expect street.gus.send(Server.pickups.restore(share_id(street, "Cy"))) fails e
+      and e.message.starts_with("Those pieces have been offered again")
+  })
+}
+
 test "only the grower offers leftovers, for a day to come and as many as they saw" {
   play(() => {
     street = street_with_four_spare()
@@ -78,6 +96,29 @@ test "leftovers that are offered from three devices at once reach the board once
     street = street_with_four_spare()
     _ = simulate(only: [], () => tasks.map_index(3, _ => street.gus.post_call(offering(street, 4))))
     expect piles_on_board(street) == [4]
+  })
+}
+
+test "if restoring a share races offering it again, its pieces go to just one of them" {
+  play(() => {
+    street = street_with_four_spare()
+    restoring = Server.pickups.restore(share_id(street, "Cy"))
+    replies = simulate(only: [], () => tasks.map_index(2, i => {
+      if i == 0 {
+        street.gus.post_call(restoring)
+      } else {
+        street.gus.post_call(offering(street, 4))
+      }
+    }))
+
+    (is_restored, is_offered) = (replies[0].status() == 200, replies[1].status() == 200)
+    expect is_restored != is_offered
+    cys = look(street.gus, street.id).portions[2].pickup
+    if is_restored {
+      expect cys == :waiting and piles_on_board(street).is_empty()
+    } else {
+      expect cys == :released and piles_on_board(street) == [4]
+    }
   })
 }
 

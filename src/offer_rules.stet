@@ -99,3 +99,17 @@ pub fn stays_within_pile(was: Offer?, now: Offer?) -> Bool {
   after = now else return true
   after.spare() >= 0 or (was is some(before) and before.spare() < 0)
 }
+
+// `stays_within_pile` trusts `offered_again`, so that count only moves when a new offer takes the
+// pieces. `posted` is the offer that `now` names as its leftovers, if this same change added it.
+pub fn records_its_leftovers(was: Offer?, now: Offer?, posted: Offer?, user_id: Str) -> Bool {
+  after = now else return false
+  rise = after.offered_again - (was?.offered_again else 0)
+  if rise == 0 and after.leftovers_id == was?.leftovers_id { return true }
+
+  leftovers = posted else return false
+  after.grower_id == user_id
+    and leftovers.grower_id == user_id
+    and leftovers.listing.produce == after.listing.produce
+    and leftovers.listing.pile == rise
+}

@@ -128,6 +128,14 @@ pub State is saved_state.Stored {
     kept_within_pile = tx.keeps_rule("no piece is promised twice", within_pile)
     proved require kept_within_pile
 
+    true_leftovers = offers.all_changes(before.offers, (_, was, now) => {
+      offer_rules.records_its_leftovers(was, now, new_leftovers(before, after, now), tx.user_id)
+    })
+
+    kept_true_leftovers =
+      tx.keeps_rule("pieces are offered again for good, in an offer of that size", true_leftovers)
+    proved require kept_true_leftovers
+
     own_withdrawal = offers.all_changes(before.offers, (_, was, now) => {
       offer_rules.only_grower_or_staff_withdraw(was, now, tx.user_id, is_staff)
     })
@@ -143,4 +151,10 @@ pub State is saved_state.Stored {
     kept_own_addresses = tx.keeps_rule("only its grower sets an offer's address", own_addresses)
     proved require kept_own_addresses
   }
+}
+
+// The offer that `source` names as its leftovers, if this change posted it.
+fn new_leftovers(before: State, after: State, source: Offer?) -> Offer? {
+  id = try source?.leftovers_id
+  if before.offers.has(id) { none } else { after.offers.get(id) }
 }

@@ -1,5 +1,6 @@
 // These tests break each rule in `State.rules` on purpose. The mutations never do, so nothing else
 // would notice if a rule were weakened or removed.
+import ../share/listing { Count, Listing }
 import ./fixtures { zucchini }
 import ./offer { Pickup, Request, Share }
 
@@ -22,7 +23,7 @@ fn may_change(offer: Offer, user_id: Str, role: Role = :member, change: fn(edit 
   is_allowed(holding(offer), user_id, role, db => db.offers.put("1", changed))
 }
 
-fn posted() -> Offer { Offer { grower_id: "gus", listing: zucchini(10) } }
+fn posted(pile: Count = 10) -> Offer { Offer { grower_id: "gus", listing: zucchini(pile) } }
 
 test "only staff can set someone else's name" {
   expect is_allowed(State {}, "ann", db => db.names.put("ann", "Ann"))
@@ -143,10 +144,57 @@ test "only its grower or staff withdraw an offer, and only while it's open" {
   expect not may_change(asked_for().closed(), "gus", :admin, offer => { offer = withdrawn })
 }
 
+// Adds `count` to what `source` has offered again, and saves `leftovers` as the offer that has
+// them.
+fn may_offer_again(source: Offer, user_id: Str, count: Size, leftovers: Offer) -> Bool {
+  offered_again = source.offered_again + count
+  is_allowed(holding(source), user_id, :admin, db => {
+    db.offers.put("1", Offer { ..source, offered_again, leftovers_id: "2" })
+    db.offers.put("2", leftovers)
+  })
+}
+
 test "no piece is promised twice" {
   released = with_anns_share(:released)
-  expect may_change(released, "gus", offer => { offer.offered_again = 7 })
-  expect not may_change(released, "gus", offer => { offer.offered_again = 8 })
+  expect may_offer_again(released, "gus", 7, posted(pile: 7))
+  expect not may_offer_again(released, "gus", 8, posted(pile: 8))
   passed_on = Offer { ..released, offered_again: 1 }
   expect not may_change(passed_on, "gus", offer => { offer.shares[0].pickup = :waiting })
+}
+
+// Ann's seven have been released, and Gus has offered two of them again.
+fn partly_passed_on() -> Offer {
+  Offer { ..with_anns_share(:released), offered_again: 2, leftovers_id: "0" }
+}
+
+test "pieces that were offered again are never taken back" {
+  expect not may_change(partly_passed_on(), each("gus", "ann"), :admin, offer => {
+    offer.offered_again = 1
+  })
+
+  expect not may_change(partly_passed_on(), "gus", offer => {
+    offer.offered_again = 0
+    offer.shares[0].pickup = :waiting
+  })
+}
+
+test "pieces that are offered again go into an offer of just that many" {
+  (count, pile) = (each(0..=5), each(1..=7))
+  expect may_offer_again(partly_passed_on(), "gus", count, posted(pile: pile)) == (count == pile)
+}
+
+test "an offer of leftovers is the same grower's, and of the same produce" {
+  (source, three) = (partly_passed_on(), posted(pile: 3))
+  expect not may_offer_again(source, "ann", 3, Offer { ..three, grower_id: each("ann", "gus") })
+  turnips = Offer { ..three, listing: Listing { ..three.listing, produce: "Turnips" } }
+  expect not may_offer_again(source, "gus", 3, turnips)
+}
+
+test "leftovers aren't recorded without a new offer" {
+  var before = holding(partly_passed_on())
+  before.offers.insert("2", posted(pile: 3))
+  leftovers_id: Text? = each(some("2"), some("no such offer"), none)
+  changed = Offer { ..partly_passed_on(), offered_again: each(2, 5), leftovers_id }
+  expect not is_allowed(before, "gus", db => db.offers.put("1", changed))
+  expect not may_change(partly_passed_on(), "gus", offer => { offer.offered_again = 5 })
 }
