@@ -5,7 +5,7 @@ import server/private_rows { Private }
 import ../share/listing { Address, Listing }
 import ./access
 import ./notices
-import ./offer { Offer }
+import ./offer { Offer, Share }
 import ./offer_page { Deal }
 import ./pickup_day
 import ./state { PickupSpot, State }
@@ -94,6 +94,16 @@ export mutation withdraw(user: User, edit db: State, edit tx: Tx, id: Text) {
 }
 
 export mutation close(user: User, edit db: State, edit tx: Tx, zone: ServerZone, seen: Seen<Deal>) {
+  // It fixes the shares that the grower was looking at, for the same people.
+  claim if succeeds {
+    db.offers.row(seen.value.id) is some(closed)
+      and closed.stage is :closed
+      and closed.requests.map(request => request.neighbor_id) == seen.value.neighbor_ids
+      and closed.shares == seen.value.pieces.map(pieces => Share { pieces, pickup: :waiting })
+  }
+
+  claim db.offers.differs_only_at(old db.offers, seen.value.id)
+
   id = seen.value.id
   offer = access.offer(db, user, id, :close)
   if offer.listing.day < pickup_day.today(tx.now, zone) {

@@ -122,6 +122,18 @@ test "a request that comes while the grower is deciding stops the closing" with 
   })
 }
 
+test "a closing is stopped if the same shares would go to other people" {
+  play(() => {
+    Street { id, gus, cy, .. } = busy_street()
+    outdated = look(gus, id)
+    cy.send(Server.asking.cancel(id))
+    ask(joined("Di"), id, 6)
+    expect shares(gus, id) == outdated.deal.pieces
+    expect gus.send(closing(outdated)) fails e
+      and e.message.starts_with("The shares have just changed.")
+  })
+}
+
 test "the grower's summary leaves out unwanted pieces, and neighbors who'd get none"
     with test_tabs {
   play(() => {

@@ -23,6 +23,24 @@ pub data Portion {
   is_mine: Bool,
 }
 
+// Whether `portion` tells the viewer the truth about the request at `place`. It has the fixed share
+// if the offer is closed, and otherwise what the deal would give.
+pub spec fn is_true_portion(portion: Portion, offer: Offer, place: Size, viewer_id: Str) -> Bool {
+  request = offer.requests.get(place) else return false
+  has_right_share = if offer.stage is :closed {
+    share = offer.shares[place]
+    portion.pieces == share.pieces
+      and portion.pickup == (if share.pieces > 0 { some(share.pickup) } else { none })
+  } else {
+    portion.pieces == offer.preview()[place] and portion.pickup is none
+  }
+
+  has_right_share
+    and portion.neighbor_id == request.neighbor_id
+    and portion.wanted == request.wanted
+    and portion.is_mine == (request.neighbor_id == viewer_id)
+}
+
 // What a neighbor agrees to when they ask.
 pub data Terms { id: Text, produce: Text, day: time.Date, hours: Text, area: Text }
 
@@ -57,6 +75,26 @@ pub data OfferPage {
 }
 
 export query get(user: User, db: State, now: Now, zone: ServerZone, id: Text) -> OfferPage {
+  claim succeeds == (db.offers.row(id) is not none)
+  claim if succeeds and db.offers.row(id) is some(offer) {
+    result.id == id
+      and result.listing == offer.listing
+      and result.portions.size == offer.requests.size
+      and (every place in 0..offer.requests.size {
+        is_true_portion(result.portions[place], offer, place, user.id)
+      })
+      and result.offered_again == offer.offered_again
+      and result.spare + offer.offered_again + offer.shares.sum(share => share.held())
+        == offer.listing.pile
+  }
+
+  // The deal that the grower sends back to close the offer is the one that their screen draws.
+  claim if succeeds and db.offers.row(id)?.stage == :open {
+    result.deal.id == id
+      and result.deal.neighbor_ids == result.portions.map(portion => portion.neighbor_id)
+      and result.deal.pieces == result.portions.map(portion => portion.pieces)
+  }
+
   describe(db, user, id, access.offer(db, user, id, :read), pickup_day.today(now, zone))
 }
 

@@ -57,9 +57,15 @@ pub fn only_grower_or_staff_withdraw(
   now?.stage != :withdrawn or was?.stage == :withdrawn or was?.grower_id == user_id or is_staff
 }
 
+// A closing can't also change the pile or the requests, or it would fix a deal that nobody had seen.
 pub fn closes_with_the_deal(was: Offer?, now: Offer?) -> Bool {
   after = now else return true
-  after.stage != :closed or was?.stage == :closed or after.fixed_pieces() == after.preview()
+  if after.stage != :closed or was?.stage == :closed { return true }
+
+  before = was else return false
+  after.listing.pile == before.listing.pile
+    and after.requests == before.requests
+    and after.fixed_pieces() == after.preview()
 }
 
 pub fn stays_fixed(was: Offer?, now: Offer?) -> Bool {

@@ -108,6 +108,12 @@ test "closing fixes the shares as they are dealt" {
     == (anns == 7 and bos == 3)
 }
 
+test "a closing can't recount the pile" {
+  var recounted = asked_for()
+  recounted.listing.pile = 4
+  expect not may_change(asked_for(), "gus", offer => { offer = recounted.closed() })
+}
+
 test "a fixed share never changes" {
   closed = asked_for().closed()
   expect not may_change(closed, "gus", offer => { offer = closed_with(6, 3) })
