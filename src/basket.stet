@@ -28,9 +28,30 @@ pub data Basket {
 
 const most_earlier = 20
 
+// Whether `entry` has the viewer's own share of the offer that it names.
+spec fn is_true_entry(entry: Entry, db: State, viewer_id: Str) -> Bool {
+  offer = db.offers.row(entry.id) else return false
+  entry.listing == offer.listing
+    and entry.portion.neighbor_id == viewer_id
+    and (any place in 0..offer.requests.size {
+      offer_page.is_true_portion(entry.portion, offer, place, viewer_id)
+    })
+}
+
 export query mine(user: User, db: State, now: Now, zone: ServerZone) -> Basket {
+  claim succeeds and (every entry in result.to_collect { is_true_entry(entry, db, user.id) })
+  claim succeeds and (every entry in result.asked_for { is_true_entry(entry, db, user.id) })
+  claim succeeds and (every entry in result.earlier { is_true_entry(entry, db, user.id) })
+
+  // Nobody is sent to collect a share that isn't being kept for them.
+  claim succeeds and (every entry in result.to_collect { entry.portion.pickup == :waiting })
+
   var basket = Basket { today: pickup_day.today(now, zone) }
   for (id, offer) in access.asked_for_by(db, user) {
+    invariant every listed in basket.to_collect { is_true_entry(listed, db, user.id) }
+    invariant every listed in basket.asked_for { is_true_entry(listed, db, user.id) }
+    invariant every listed in basket.earlier { is_true_entry(listed, db, user.id) }
+
     entry = describe(db, user, id, offer, basket.today)
     if entry.portion.pickup == :waiting {
       basket.to_collect.push(entry)
@@ -51,6 +72,9 @@ export query count_to_collect(user: User, db: State) -> Int {
 }
 
 fn describe(db: State, user: User, id: Str, offer: Offer, today: time.Date) -> Entry {
+  claim result.id == id
+  claim if db.offers.row(id) == some(offer) { is_true_entry(result, db, user.id) }
+
   portions = offer_page.portions_of(db, user, offer)
   Entry {
     id,

@@ -59,3 +59,23 @@ test "the share that has to be collected soonest comes first" {
     expect tab.texts(css(".to-collect")) == ["2"]
   })
 }
+
+test "a basket keeps every live request, and the 20 newest of the rest" {
+  play(() => {
+    street = closed_street()
+    var ids = List<Text>()
+    for _ in 0..22 {
+      id = post(street.gus, zucchini(3))
+      ask(street.cy, id, 1)
+      ids.push(id)
+    }
+
+    expect street.cy.send(Server.basket.mine()).asked_for.size == 22
+    for id in ids[1..] { street.gus.send(Server.growing.withdraw(id)) }
+
+    cys = street.cy.send(Server.basket.mine())
+    expect cys.to_collect.map(entry => entry.id) == [street.id]
+    expect cys.asked_for.map(entry => entry.id) == ids[..1]
+    expect cys.earlier.map(entry => entry.id) == ids[2..].reversed()
+  })
+}

@@ -15,7 +15,25 @@ pub type Prospect = own_offer | asked(pieces: Size, wanted: Size) | could_get(pi
 pub data Card { key id: Text, listing: Listing, grower: Text, askers: Size, prospect: Prospect }
 pub data Board { today: time.Date, cards: List<Card> }
 
+// Whether `card` tells a viewer who has asked what the deal would give them.
+spec fn is_true_card(card: Card, db: State, viewer_id: Str) -> Bool {
+  offer = db.offers.row(card.id) else return false
+  if card.listing != offer.listing { return false }
+
+  :asked(pieces, wanted) = card.prospect
+    else return offer.grower_id == viewer_id
+      or (every request in offer.requests { request.neighbor_id != viewer_id })
+
+  any place, request in offer.requests {
+    request.neighbor_id == viewer_id
+      and wanted == request.wanted
+      and pieces == offer.preview()[place]
+  }
+}
+
 export query list(user: User, db: State, now: Now, zone: ServerZone) -> Board {
+  claim succeeds and (every card in result.cards { is_true_card(card, db, user.id) })
+
   today = pickup_day.today(now, zone)
   cards = access.board(db, today).map(((id, offer)) => Card {
     id,

@@ -126,6 +126,9 @@ pub fn status_of(offer: Offer, today: time.Date) -> Status {
 }
 
 pub fn portions_of(db: State, user: User, offer: Offer) -> List<Portion> {
+  claim result.size == offer.requests.size
+  claim every place in 0..result.size { is_true_portion(result[place], offer, place, user.id) }
+
   pieces = if offer.stage is :closed { offer.fixed_pieces() } else { offer.preview() }
   var portions = List<Portion>()
   for place, request in offer.requests {

@@ -57,7 +57,8 @@ pub fn only_grower_or_staff_withdraw(
   now?.stage != :withdrawn or was?.stage == :withdrawn or was?.grower_id == user_id or is_staff
 }
 
-// A closing can't also change the pile or the requests, or it would fix a deal that nobody had seen.
+// A closing can't also change the pile or the requests, or it would fix a deal that nobody had
+// seen.
 pub fn closes_with_the_deal(was: Offer?, now: Offer?) -> Bool {
   after = now else return true
   if after.stage != :closed or was?.stage == :closed { return true }
