@@ -73,19 +73,20 @@ pub fn offer(db: State, user: User, id: Str, action: Action) -> Offer {
   saved
 }
 
-// Returns the offer's pickup address, if this person may know it.
-pub fn address(db: State, user_id: Str, id: Str) -> Text? {
+// Returns the offer's pickup address, if `user` may know it. Only the server library can make a
+// User, so a caller can't ask on behalf of someone else, and a job that sends mail can't ask at all.
+pub fn address(db: State, user: User, id: Str) -> Text? {
   claim if result is not none {
     db.offers.row(id) is some(row)
-      and (row.grower_id == user_id
+      and (row.grower_id == user.id
         or (any place in 0..row.shares.size {
-          row.requests[place].neighbor_id == user_id and row.shares[place].held() > 0
+          row.requests[place].neighbor_id == user.id and row.shares[place].held() > 0
         }))
   }
 
   saved = try db.offers.get(id)
-  has_share = saved.share_of(user_id) is some(share) and share.held() > 0
-  if saved.grower_id != user_id and not has_share { return none }
+  has_share = saved.share_of(user.id) is some(share) and share.held() > 0
+  if saved.grower_id != user.id and not has_share { return none }
 
   stored = try db.addresses.get(id)
   Text((try stored.read(private_rows.read_as(saved.grower_id))).address)

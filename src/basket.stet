@@ -82,6 +82,6 @@ fn describe(db: State, user: User, id: Str, offer: Offer, today: time.Date) -> E
     grower: account.name_of(db, offer.grower_id),
     status: offer_page.status_of(offer, today),
     portion: portions.first_where(portion => portion.is_mine) else panic("they asked for this"),
-    address: access.address(db, user.id, id),
+    address: access.address(db, user, id),
   }
 }

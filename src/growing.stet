@@ -37,7 +37,7 @@ export query details_of(user: User, db: State, id: Text) -> Details {
 }
 
 pub fn saved_details(db: State, user: User, id: Str, offer: Offer) -> Details {
-  address = access.address(db, user.id, id) else panic("every offer has an address")
+  address = access.address(db, user, id) else panic("every offer has an address")
   Details { listing: offer.listing, address }
 }
 

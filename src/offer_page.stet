@@ -113,7 +113,7 @@ fn describe(db: State, user: User, id: Str, offer: Offer, today: time.Date) -> O
     spare: offer.spare(),
     offered_again: offer.offered_again,
     leftovers_id: offer.leftovers_id,
-    address: access.address(db, user.id, id),
+    address: access.address(db, user, id),
   }
 }
 
