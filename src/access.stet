@@ -74,7 +74,8 @@ pub fn offer(db: State, user: User, id: Str, action: Action) -> Offer {
 }
 
 // Returns the offer's pickup address, if `user` may know it. Only the server library can make a
-// User, so a caller can't ask on behalf of someone else, and a job that sends mail can't ask at all.
+// User, so a caller can't ask on behalf of someone else, and a job that sends mail can't ask at
+// all.
 pub fn address(db: State, user: User, id: Str) -> Text? {
   claim if result is not none {
     db.offers.row(id) is some(row)

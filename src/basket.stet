@@ -46,16 +46,22 @@ export query mine(user: User, db: State, now: Now, zone: ServerZone) -> Basket {
   // Nobody is sent to collect a share that isn't being kept for them.
   claim succeeds and (every entry in result.to_collect { entry.portion.pickup == :waiting })
 
-  var basket = Basket { today: pickup_day.today(now, zone) }
-  for (id, offer) in access.asked_for_by(db, user) {
-    invariant every listed in basket.to_collect { is_true_entry(listed, db, user.id) }
-    invariant every listed in basket.asked_for { is_true_entry(listed, db, user.id) }
-    invariant every listed in basket.earlier { is_true_entry(listed, db, user.id) }
+  today = pickup_day.today(now, zone)
+  entries = access.asked_for_by(db, user).map(((id, offer)) => describe(db, user, id, offer, today))
+  prove every entry in entries { is_true_entry(entry, db, user.id) }
+  arrange(entries, today)
+}
 
-    entry = describe(db, user, id, offer, basket.today)
+fn arrange(take entries: List<Entry>, today: time.Date) -> Basket {
+  claim every entry in result.to_collect { entries.has(entry) and entry.portion.pickup == :waiting }
+  claim every entry in result.asked_for { entries.has(entry) }
+  claim every entry in result.earlier { entries.has(entry) }
+
+  var basket = Basket { today }
+  for entry in take entries {
     if entry.portion.pickup == :waiting {
       basket.to_collect.push(entry)
-    } else if offer.stage is :open {
+    } else if entry.status is :open | :overdue {
       basket.asked_for.push(entry)
     } else if basket.earlier.size < most_earlier {
       basket.earlier.push(entry)

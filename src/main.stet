@@ -13,12 +13,26 @@ import server/http
 import server/private_rows
 import server/saved_state
 import ./access
+import ./basket
+import ./growing
+import ./leftovers
+import ./offer_page
 import ./people
+import ./privacy  // so that its claims are proved
 import ./routes
 import ./state { database }
 
 // Only access.address can look at a saved pickup address.
 claim never uses private_rows.read_as except [access.address]
+
+// Before you add an export here, prove in privacy.stet that it hides the address from outsiders.
+claim never uses access.address except [
+  basket.mine,
+  growing.details_of,
+  growing.update,
+  leftovers.offer_again,
+  offer_page.get,
+]
 
 fn main() {
   system.private_file_modes()  // so that this machine's other users can't read what it saves
