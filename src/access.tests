@@ -1,15 +1,17 @@
-import calls { Seen }
+import calls { Edit, Seen }
 import server/access_test { Customer }
-import server/scenarios { TestClient, anonymous }
+import server/scenarios { Reply, TestClient, anonymous }
 import server/two_worlds
 import ./account { joined, signed_in }
 import ./board
-import ./fixtures { ask, closing, look, march, post, zucchini }
+import ./fixtures { Street, ask, closed_street, closing, look, march, post, share_id, zucchini }
 import ./growing { Details }
 import ./leftovers
 import ./main { play }
+import ./offer_page
 import ./people { invited }
 import ./pickups { ShareId }
+import ./reset
 
 // This fails if a user can see or change what's another's, or use what's only for staff. It finds
 // each export by itself. What the app is meant to share is listed here.
@@ -60,6 +62,66 @@ test "nobody without a share can tell what a pickup address is" with scenarios {
     ask(ann, id, 1)
     ask(unlucky, id, 1)
     gus.send(closing(look(gus, id)))
+  })
+}
+
+fn move_pickup(grower: TestClient, id: Str, address: Str) -> Reply {
+  saved = grower.send(Server.growing.details_of(id))
+  grower.post_call(Server.growing.update(id, Edit.of(saved, Details { ..saved, address })))
+}
+
+// The two worlds differ in the address that the grower gives this offer now.
+fn move_secretly(
+  edit worlds: two_worlds.Worlds,
+  grower: TestClient,
+  id: Str,
+  outsiders: [TestClient],
+) {
+  _ = worlds.secretly_either(
+    owner: grower,
+    outsiders: outsiders,
+    () => move_pickup(grower, id, "1 Ash Way"),
+    () => move_pickup(grower, id, "2 Oak Row, behind the shed"),
+  )
+}
+
+test "a released share doesn't reveal a later address, and nor do its leftovers" with scenarios {
+  set_time_limit(5m)
+  two_worlds.run(play, worlds => {
+    street = closed_street()
+    Street { id, gus, bo, cy, .. } = street
+    gus.send(Server.pickups.release(share_id(street, "Bo")))
+    cy.send(Server.pickups.give_back(id))
+    move_secretly(edit worlds, gus, id, [copy bo, copy cy, signed_in("admin"), anonymous()])
+
+    leftovers_id = gus.send(Server.leftovers.offer_again(id, Seen.of(6), march(8)))
+    ask(bo, leftovers_id, 1)
+  })
+}
+
+test "a share of an offer or of its leftovers doesn't reveal where the other has moved"
+    with scenarios {
+  set_time_limit(5m)
+  do_leftovers_move = each(false, true)
+  two_worlds.run(play, worlds => {
+    Street { id, gus, ann, cy, .. } = closed_street()
+    cy.send(Server.pickups.give_back(id))
+    leftovers_id = gus.send(Server.leftovers.offer_again(id, Seen.of(4), march(8)))
+    ask(cy, leftovers_id, 4)
+    gus.send(closing(look(gus, leftovers_id)))
+    if do_leftovers_move {
+      move_secretly(edit worlds, gus, leftovers_id, [ann])
+    } else {
+      move_secretly(edit worlds, gus, id, [cy])
+    }
+  })
+}
+
+test "a visitor can't read an offer, or tell whether it exists" with scenarios {
+  play(() => {
+    for id in [post(joined("gus"), zucchini(5)), "nothing"] {
+      expect look(anonymous(), id) fails e and e.kind is :signed_out
+    }
   })
 }
 

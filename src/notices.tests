@@ -114,3 +114,24 @@ test "a grower whom neighbors are waiting for is reminded until they close" {
     expect news_for("Gus", since).size == (if has_closed { 1 } else { 2 })
   })
 }
+
+test "no mail has the pickup address, as it was or as it is" {
+  play(() => {
+    street = busy_street()
+    since = quiet_moment()
+    wait(96h)  // until Gus has been reminded
+    street.gus.send(closing(look(street.gus, street.id)))
+    wait(1m)
+    street.gus.send(Server.pickups.release(share_id(street, "Bo")))
+    wait(1m)
+    revise(street.gus, street.id, details => { details.address = "By the shed" })
+    street.gus.send(Server.pickups.restore(share_id(street, "Bo")))
+
+    for (name, count) in [("Gus", 1), ("Ann", 2), ("Bo", 3)] {
+      expect news_for(name, since).size == count
+      for sent in since.outgoing_calls("MAIL {name}@example.com") {
+        expect not sent.body.contains("porch") and not sent.body.contains("shed")
+      }
+    }
+  })
+}
