@@ -8,10 +8,8 @@ import ./fixtures { Street, ask, closed_street, closing, look, march, post, shar
 import ./growing { Details }
 import ./leftovers
 import ./main { play }
-import ./offer_page
 import ./people { invited }
 import ./pickups { ShareId }
-import ./reset
 
 // This fails if a user can see or change what's another's, or use what's only for staff. It finds
 // each export by itself. What the app is meant to share is listed here.

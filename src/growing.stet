@@ -21,6 +21,11 @@ export mutation post(
   zone: ServerZone,
   details: Details,
 ) -> Text {
+  // Everyone sees the offer, so it has just the listing that was typed, and none of the address.
+  claim if succeeds {
+    db.offers.row(result) == some(Offer { grower_id: user.id, listing: details.listing })
+  }
+
   pickup_day.check(details.listing.day, pickup_day.today(tx.now, zone), "listing.day")
   add_offer(edit db, edit tx, user, details)
 }
@@ -94,6 +99,14 @@ export mutation withdraw(user: User, edit db: State, edit tx: Tx, id: Text) {
 }
 
 export mutation close(user: User, edit db: State, edit tx: Tx, zone: ServerZone, seen: Seen<Deal>) {
+  claim succeeds
+    == ((old db).offers.row(seen.value.id) is some(was)
+      and was.stage is :open
+      and was.grower_id == user.id
+      and was.listing.day >= zone.to_local(old tx.now).date
+      and not was.requests.is_empty()
+      and seen.value == Deal(seen.value.id, was))
+
   // It fixes the shares that the grower was looking at, for the same people.
   claim if succeeds {
     db.offers.row(seen.value.id) is some(closed)

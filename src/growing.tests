@@ -243,6 +243,22 @@ test "nobody asks for a pickup day that they haven't seen" {
   })
 }
 
+test "nobody asks for produce, hours or an area that they haven't seen" {
+  play(() => {
+    (gus, ann) = (joined("Gus"), joined("Ann"))
+    outdated = look(ann, post(gus, zucchini(5)))
+    edited = each(
+      Listing { ..outdated.listing, produce: "Turnips" },
+      Listing { ..outdated.listing, hours: "At dawn" },
+      Listing { ..outdated.listing, area: "Mill Lane" },
+    )
+
+    revise(gus, outdated.id, details => { details.listing = edited })
+    expect ann.send(asking_for(outdated, 3)) fails e
+      and e.message.starts_with("The grower has changed this offer.")
+  })
+}
+
 test "nobody else can edit an offer, or open its form" {
   play(() => {
     id = post(joined("Gus"), zucchini(5))

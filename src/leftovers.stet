@@ -3,7 +3,7 @@
 import calls { Seen }
 import time
 import server/backend { ServerZone, Tx, User }
-import ../share/listing { Count }
+import ../share/listing { Count, Listing }
 import ./access
 import ./growing
 import ./offer { Offer }
@@ -25,6 +25,7 @@ export mutation offer_again(
     (old db).offers.row(id) is some(was)
       and db.offers.row(id) is some(now)
       and db.offers.row(result) is some(leftovers)
+      and leftovers.listing == Listing { ..was.listing, pile: leftovers.listing.pile, day }
       and now.shares == was.shares
       and now.offered_again == was.offered_again + leftovers.listing.pile
       and now.offered_again + now.shares.sum(share => share.held()) == was.listing.pile

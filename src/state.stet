@@ -65,7 +65,9 @@ pub State is saved_state.Stored {
     is_staff = tx.role >= Role.staff.rank()
 
     only_own_name = names.all_changes(before.names, (member_id, _, _) => member_id == tx.user_id)
-    tx.guard_rule("only staff can set someone else's name", only_own_name or is_staff)
+    kept_own_name =
+      tx.keeps_rule("only staff can set someone else's name", only_own_name or is_staff)
+    proved require kept_own_name
 
     own_listings = offers.all_changes(before.offers, (_, was, now) => {
       offer_rules.only_grower_lists(was, now, tx.user_id)
