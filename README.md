@@ -15,25 +15,44 @@ For every pile and every list of requests (share/dealing.stet):
 - Two people who both wanted more differ by at most one piece, in favor of the one who is earlier in line.
 - However much the others ask for, each person gets all that they asked for, or at least an even split rounded down.
 
-For every change that the server can save (src/state.stet and src/offer_rules.stet):
-- Only the grower closes an offer, and the shares that are fixed are those of that deal.
+For every change that the server can save (src/state.stet and src/offer_rules.stet). Each of these is also checked as the change is saved:
+- Only the grower closes an offer, and the shares that are fixed are those of the deal as it stood.
 - After that its pile, its requests and the size of each share never change, and it isn't reopened or deleted.
-- Only the grower posts or edits their offer, and only they or staff withdraw it.
+- Only the grower posts or edits their offer or its address, and only they or staff withdraw it.
 - Nobody changes someone else's request, asks twice from one account, or asks for their own produce.
+- A new request goes to the back of the line, and one that's changed keeps its place.
 - Only the grower ticks off a share. Only they or its owner release it, and not while it's ticked off.
-- The shares that are held, plus the pieces that are recorded as offered again, never exceed the pile.
+- The shares that are held, plus the pieces that have been offered again, never exceed the pile.
+- The count of pieces offered again never goes down. It only goes up as the grower posts a new offer of just that many of the same produce. This stops at the posting, since they can recount the new offer like any other (see NOTES.md).
+- Only staff set someone else's name.
 
-One function can read a saved pickup address, and it's proved to answer only for the grower or someone who holds a share. That its callers ask for the right person is only tested.
+For what's sent to the page, and what a call does (the claims on the exports in src/):
+- An offer's screen is sent every request, in order, with its previewed share, or once the offer is closed, its fixed share and pickup.
+- Each entry in a basket has that same share, and it's the reader's own. So does a card on the board for an offer that they've asked for. That those two lists have the right offers is only tested.
+- A closing names the people and shares that the screen was sent, and fixes exactly those. That the page draws them and sends them back is only tested.
+- A request is saved as it was asked, and a canceled one is gone. An offer of leftovers starts with all the spare pieces.
+- A neighbor's request is accepted if the offer is open, its pickup day hasn't passed, and it's as they saw it. So is the grower's closing, if anyone has asked. That other valid changes are accepted is only tested.
 
-The proofs take Stet's store and accounts on trust, and don't show that a call succeeds.
+For pickup addresses (src/privacy.stet and src/main.stet). An outsider is anyone, even an admin, who isn't the offer's grower and doesn't hold a share of at least one piece in it. A released share isn't held.
+- An address makes no difference to what an outsider is sent for an offer's screen, its form, the board, their basket or their garden, including any refusal.
+- Nor does it when they try to edit an offer or to offer leftovers. No other export or job can read a saved address.
+- Posting an offer or its leftovers puts none of the address in the listing.
+
+That leaves some ways out of the proofs: mail, a grower's edit copying the address to where others see it, and another export comparing a saved address with an exact guess. The tests look for the first two. Nothing checks what a reply's timing gives away.
+
+All of the proofs are about calls that don't panic, and take Stet's store and accounts on trust. Those about saved changes don't vouch for rows that another release saved.
 
 ## What's only tested
 
-Everything else. That includes all that the page shows, that the line is in order of arrival, that a closing fixes the shares that the grower was looking at, that an offer of leftovers has the right pile, pickup days, mail, and who sees email addresses. The tests also cover screens that are out of date, races, lost replies and crashes.
+Everything else. That includes all that the page shows, the forecast of what a newcomer would get, that someone who holds a share is given the address, pickup days, mail, what a visitor sees, and who sees email addresses.
+- src/routes.tests takes generated steps on the server and on a plain model, and compares what each accepts and shows.
+- src/access.tests plays scenes twice with different addresses, and compares all that outsiders are sent. They include a released share, an address that's edited after that, and leftovers.
+- src/state.tests breaks each rule for a saved change on purpose, so that a weakened rule is noticed.
+- Other tests cover screens that are out of date, races, lost replies and crashes.
 
 ## Finding your way
 
-NOTES.md has the rules in a user's words, and the open questions. Then read share/dealing.stet, src/offer.stet, src/offer_rules.stet and src/access.stet. The other files in src/ export what the screens in site/src/ call.
+NOTES.md has the rules in a user's words, and the open questions. Then read share/dealing.stet, src/offer.stet, src/offer_rules.stet and src/access.stet. Most other files in src/ export what the screens in site/src/ call.
 
 The page uses Stet's look, data table, dialog, toasts, menus, avatars and icons. An offer's shares are a list and not a data table, since their order is part of the deal and mustn't be sorted. The basket has no tabs, so that a share to collect is never hidden. The picture is chosen by radio buttons and not a combobox, since all fourteen fit on the screen, and those drawings stand in for uploads.
 
