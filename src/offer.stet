@@ -66,6 +66,8 @@ pub fn Offer.share_of(self, neighbor_id: Str) -> Share? { @shares.get(try @place
 pub fn Offer.ask(edit self, neighbor_id: Str, wanted: Count) {
   require @stage is :open
   claim @requests.has(Request { neighbor_id, wanted })
+  claim @requests.filter(request => request.neighbor_id != neighbor_id)
+    == (old @requests).filter(request => request.neighbor_id != neighbor_id)
   claim every place in 0..(old @requests).size {
     @requests[place].neighbor_id == (old @requests)[place].neighbor_id
   }
