@@ -64,6 +64,20 @@ test "a share can't be restored once its pieces have been offered again" with te
   })
 }
 
+test "a grower who counts the whole crate can't promise the fixed shares again" with test_tabs {
+  play(() => {
+    street = street_with_four_spare()
+    id = street.gus.send(offering(street, 4))
+    tab = street.gus.open_tab("/offers/{id}/edit")
+    tab.type("How many", "11")
+    tab.click("Save")
+
+    ask(joined("Di"), id, 99)
+    expect shares(street.gus, id) == [4]
+    expect tab.is_visible("The leftovers came to 4 pieces. Post any more as a new offer.")
+  })
+}
+
 test "recounting or withdrawing the leftovers gives nothing back to the first offer" {
   play(() => {
     street = street_with_four_spare()
