@@ -2,7 +2,7 @@
 import calls { Edit, Seen }
 import server/backend { ServerZone, Tx, User }
 import server/private_rows { Private }
-import ../share/listing { Address, Listing }
+import ../share/listing { Address, Count, Listing }
 import ./access
 import ./notices
 import ./offer { Offer, Share }
@@ -30,9 +30,9 @@ export mutation post(
   add_offer(edit db, edit tx, user, details)
 }
 
-pub fn add_offer(edit db: State, edit tx: Tx, grower: User, details: Details) -> Text {
+pub fn add_offer(edit db: State, edit tx: Tx, grower: User, details: Details, inherited: Count? = none) -> Text {
   id = tx.new_id()
-  db.offers.insert(id, Offer { grower_id: grower.id, listing: details.listing })
+  db.offers.insert(id, Offer { grower_id: grower.id, listing: details.listing, inherited })
   db.addresses.insert(id, Private(grower.id, PickupSpot { address: details.address }))
   id
 }

@@ -42,7 +42,7 @@ export mutation offer_again(
   var details = growing.saved_details(db, user, id, offer)
   details.listing.pile = spare
   details.listing.day = day
-  leftovers_id = growing.add_offer(edit db, edit tx, user, details)
+  leftovers_id = growing.add_offer(edit db, edit tx, user, details, inherited: spare)
   db.offers.put(id, Offer { ..offer, offered_again: offer.offered_again + spare, leftovers_id })
   leftovers_id
 }

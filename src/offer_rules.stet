@@ -119,4 +119,15 @@ pub fn records_its_leftovers(was: Offer?, now: Offer?, posted: Offer?, user_id: 
     and leftovers.grower_id == user_id
     and leftovers.listing.produce == after.listing.produce
     and leftovers.listing.pile == rise
+    and leftovers.inherited == leftovers.listing.pile
+}
+
+// Any more than they were given would be pieces that the earlier offer is keeping for someone. They
+// start with just that many, and no change takes them over it.
+pub fn leftovers_never_grow(was: Offer?, now: Offer?) -> Bool {
+  before = was else return true
+  inherited = before.inherited else return true
+  now is some(after)
+    and after.inherited == inherited
+    and after.listing.pile <= max(inherited, before.listing.pile)
 }

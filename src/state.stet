@@ -138,6 +138,14 @@ pub State is saved_state.Stored {
       tx.keeps_rule("pieces are offered again for good, in an offer of that size", true_leftovers)
     proved require kept_true_leftovers
 
+    bounded_leftovers = offers.all_changes(before.offers, (_, was, now) => {
+      offer_rules.leftovers_never_grow(was, now)
+    })
+
+    kept_bounded_leftovers =
+      tx.keeps_rule("leftovers never have more pieces than they were given", bounded_leftovers)
+    proved require kept_bounded_leftovers
+
     own_withdrawal = offers.all_changes(before.offers, (_, was, now) => {
       offer_rules.only_grower_or_staff_withdraw(was, now, tx.user_id, is_staff)
     })

@@ -150,6 +150,8 @@ test "only its grower or staff withdraw an offer, and only while it's open" {
   expect not may_change(asked_for().closed(), "gus", :admin, offer => { offer = withdrawn })
 }
 
+fn leftovers_of(pile: Count) -> Offer { Offer { ..posted(pile: pile), inherited: pile } }
+
 // Adds `count` to what `source` has offered again, and saves `leftovers` as the offer that has
 // them.
 fn may_offer_again(source: Offer, user_id: Str, count: Size, leftovers: Offer) -> Bool {
@@ -162,8 +164,8 @@ fn may_offer_again(source: Offer, user_id: Str, count: Size, leftovers: Offer) -
 
 test "no piece is promised twice" {
   released = with_anns_share(:released)
-  expect may_offer_again(released, "gus", 7, posted(pile: 7))
-  expect not may_offer_again(released, "gus", 8, posted(pile: 8))
+  expect may_offer_again(released, "gus", 7, leftovers_of(7))
+  expect not may_offer_again(released, "gus", 8, leftovers_of(8))
   passed_on = Offer { ..released, offered_again: 1 }
   expect not may_change(passed_on, "gus", offer => { offer.shares[0].pickup = :waiting })
 }
@@ -186,11 +188,11 @@ test "pieces that were offered again are never taken back" {
 
 test "pieces that are offered again go into an offer of just that many" {
   (count, pile) = (each(0..=5), each(1..=7))
-  expect may_offer_again(partly_passed_on(), "gus", count, posted(pile: pile)) == (count == pile)
+  expect may_offer_again(partly_passed_on(), "gus", count, leftovers_of(pile)) == (count == pile)
 }
 
 test "an offer of leftovers is the same grower's, and of the same produce" {
-  (source, three) = (partly_passed_on(), posted(pile: 3))
+  (source, three) = (partly_passed_on(), leftovers_of(3))
   expect not may_offer_again(source, "ann", 3, Offer { ..three, grower_id: each("ann", "gus") })
   turnips = Offer { ..three, listing: Listing { ..three.listing, produce: "Turnips" } }
   expect not may_offer_again(source, "gus", 3, turnips)
@@ -198,9 +200,23 @@ test "an offer of leftovers is the same grower's, and of the same produce" {
 
 test "leftovers aren't recorded without a new offer" {
   var before = holding(partly_passed_on())
-  before.offers.insert("2", posted(pile: 3))
+  before.offers.insert("2", leftovers_of(3))
   leftovers_id: Text? = each(some("2"), some("no such offer"), none)
   changed = Offer { ..partly_passed_on(), offered_again: each(2, 5), leftovers_id }
   expect not is_allowed(before, "gus", db => db.offers.put("1", changed))
   expect not may_change(partly_passed_on(), "gus", offer => { offer.offered_again = 5 })
+}
+
+test "leftovers record how many pieces they were given, for good" {
+  inherited: Count? = each(none, some(2), some(4))
+  misrecorded = Offer { ..leftovers_of(3), inherited }
+  expect not may_offer_again(partly_passed_on(), "gus", 3, misrecorded)
+  expect not may_change(leftovers_of(3), "gus", offer => { offer = misrecorded })
+}
+
+test "leftovers never have more pieces than they were given" {
+  var recounted = leftovers_of(4)
+  recounted.listing.pile = each(1, 4)
+  pile = each(1..=6)
+  expect may_change(recounted, "gus", offer => { offer.listing.pile = pile }) == (pile <= 4)
 }
