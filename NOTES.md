@@ -2,7 +2,7 @@
 
 ## Open questions
 
-- **May a grower raise the count of an offer of leftovers?** Here they may, as for any open offer, and the extra pieces are taken to be newly picked. So 4 leftovers can be recounted as 9, and the two offers then promise more than the first pile had. Refusing that would mean saving, with each offer of leftovers, how many pieces it began with.
+- **May a grower raise the count of an offer of leftovers?** Here it can't go above the pieces that it was given, since the rest of the first pile is being kept for others. Newly picked pieces go in an offer of their own. The alternative is to trust the grower's count.
 - **What becomes of a released share?** The brief doesn't say. Here its pieces become spare, and the grower may put them on the board as a new offer. They aren't added to the other shares, since those are fixed, and their owners may have been and gone.
 - **What is a "later request"?** Here a closed offer refuses requests, and a latecomer asks for its leftovers. So "differ by at most one piece" is about the shares of one offer, as they were fixed.
 - **Should a grower be able to turn a request down?** Here they can't, since that would let them steer the deal, and a disabled member's request stays in line too. They can withdraw the offer, or release that share after closing.
@@ -33,7 +33,7 @@ Everyone who is signed in can be both a grower and a neighbor.
 - Only the grower ticks off a pickup. Only the grower or its owner releases a share.
 - A share that has been collected can't be released.
 - No piece is promised twice: the shares that are held and the leftovers that are offered again never exceed the pile.
-- Only the grower offers pieces again. They go into a new offer of theirs, which starts with just that many of the same produce, and they never come back.
+- Only the grower offers pieces again. They go into a new offer of theirs, which starts with just that many of the same produce and never has more, and they never come back.
 
 **Who sees what**
 - A visitor sees no offers and no members.

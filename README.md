@@ -23,7 +23,7 @@ For every change that the server can save (src/state.stet and src/offer_rules.st
 - A new request goes to the back of the line, and one that's changed keeps its place.
 - Only the grower ticks off a share. Only they or its owner release it, and not while it's ticked off.
 - The shares that are held, plus the pieces that have been offered again, never exceed the pile.
-- The count of pieces offered again never goes down. It only goes up as the grower posts a new offer of just that many of the same produce. This stops at the posting, since they can recount the new offer like any other (see NOTES.md).
+- The count of pieces offered again never goes down. It only goes up as the grower posts a new offer of just that many of the same produce. That offer's count never goes above those pieces.
 - Only staff set someone else's name.
 
 For what's sent to the page, and what a call does (the claims on the exports in src/):

@@ -3,6 +3,7 @@ import calls { Edit, Seen }
 import server/backend { ServerZone, Tx, User }
 import server/private_rows { Private }
 import ../share/listing { Address, Count, Listing }
+import ../share/wording
 import ./access
 import ./notices
 import ./offer { Offer, Share }
@@ -87,6 +88,13 @@ fn check_commitments(offer: Offer, edited: Listing) {
   if edited.pile != offer.listing.pile and offer.stage is :closed {
     fail calls.invalid(
       "The shares are fixed, so the count has to stay {offer.listing.pile}.",
+      field: "listing.pile",
+    )
+  }
+
+  if offer.inherited is some(inherited) and edited.pile > inherited {
+    fail calls.invalid(
+      "The leftovers came to {wording.pieces(inherited)}. Post any more as a new offer.",
       field: "listing.pile",
     )
   }

@@ -82,9 +82,11 @@ test "recounting or withdrawing the leftovers gives nothing back to the first of
   play(() => {
     street = street_with_four_spare()
     id = street.gus.send(offering(street, 4))
-    pile = each(1, 9)
-    revise(street.gus, id, details => { details.listing.pile = pile })
-    expect piles_on_board(street) == [pile]
+    for pile in [1, 4, 3] {
+      revise(street.gus, id, details => { details.listing.pile = pile })
+      expect piles_on_board(street) == [pile]
+    }
+
     street.gus.send(Server.growing.withdraw(id))
 
     first = look(street.gus, street.id)

@@ -34,7 +34,7 @@ data Place { person: Person, wanted: Size, pieces: Size = 0, pickup: Pickup? = n
 
 fn Place.is_held(self) -> Bool { @pickup == :waiting or @pickup == :collected }
 
-data Model { pile: Int, stage: Stage = :open, line: List<Place> = [], passed_on: Int = 0 }
+data Model { pile: Int, stage: Stage = :open, line: List<Place> = [], passed_on: Int = 0, largest_pile: Int = 999 }
 
 fn Model.spare(self) -> Int {
   @pile - @passed_on - @line.filter(place => place.is_held()).sum(place => place.pieces)
@@ -71,7 +71,7 @@ fn Model.act_as_grower(edit self, person: Person, action: GrowerAction) -> Bool 
   if person is not :gus and not (person is :admin and action is :withdraw) { return false }
 
   match (@stage, action) {
-    (:open, :recount(pile)) => {
+    (:open, :recount(pile)) if pile <= @largest_pile => {
       @pile = pile
       @deal()
     }
@@ -178,7 +178,7 @@ fn Town.take_step(edit self, step: Step) {
       expect_verdict(reply, is_accepted)
       if is_accepted and action is :offer_again {
         leftovers_id = look(@client(:gus), id).leftovers_id else panic("they weren't linked")
-        @offers.push((leftovers_id, Model { pile: spare }))
+        @offers.push((leftovers_id, Model { pile: spare, largest_pile: spare }))
       }
     }
     :next_offer => @in_view = (@in_view + 1) % @offers.size
@@ -268,5 +268,15 @@ test "any two markings of one share agree with the model" with scenarios {
     town.follow([:neighbor(:ann, :ask(3)), :grower(:close), :grower(:mark(:ann, first))])
     if is_offered_between { town.follow([:grower(:offer_again)]) }
     town.follow([:grower(:mark(:ann, second))])
+  })
+}
+
+test "any two recounts of leftovers agree with the model" with scenarios {
+  set_time_limit(5m)
+  (first, second) = (each(1..=3), each(1..=3))
+  play(() => {
+    var town = Town(5)
+    town.follow([:neighbor(:ann, :ask(3)), :grower(:close), :grower(:offer_again), :next_offer])
+    town.follow([:grower(:recount(first)), :grower(:recount(second))])
   })
 }
