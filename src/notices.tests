@@ -1,4 +1,4 @@
-import server/scenarios { Checkpoint, checkpoint, kill, start, wait }
+import server/scenarios { Checkpoint, checkpoint, kill, set_peer, start, wait }
 import ../share/listing { Listing }
 import ./account { joined }
 import ./fixtures {
@@ -7,6 +7,7 @@ import ./fixtures {
 import ./growing
 import ./main { play }
 import ./pickups
+import ./asking
 
 with scenarios
 
@@ -133,5 +134,21 @@ test "no mail has the pickup address, as it was or as it is" {
         expect not sent.body.contains("porch") and not sent.body.contains("shed")
       }
     }
+  })
+}
+
+// ## Mail that's held up
+
+test "someone who has canceled isn't then told when to come" {
+  play(() => {
+    street = busy_street()
+    since = quiet_moment()
+    set_peer("smtp", :down)
+    revise(street.gus, street.id, details => { details.listing.day = march(7) })
+    street.bo.send(Server.asking.cancel(street.id))
+    set_peer("smtp", :ok)
+    wait(30m)
+    expect news_for("Ann", since).size == 1
+    expect news_for("Bo", since) == []
   })
 }
