@@ -2,7 +2,8 @@ import server/scenarios { Checkpoint, checkpoint, kill, set_peer, start, wait }
 import ../share/listing { Listing }
 import ./account { joined }
 import ./fixtures {
-  ask, busy_street, closed_street, closing, look, march, porch, post, revise, share_id, zucchini,
+  Street, ask, busy_street, closed_street, closing, look, march, porch, post, revise, share_id,
+  zucchini,
 }
 import ./growing
 import ./main { play }
@@ -150,5 +151,49 @@ test "someone who has canceled isn't then told when to come" {
     wait(30m)
     expect news_for("Ann", since).size == 1
     expect news_for("Bo", since) == []
+  })
+}
+
+type Meanwhile =
+  | nothing
+  | canceled
+  | withdrawn
+  | postponed
+  | day_over
+  | closed
+  | collected
+  | released
+
+fn let_happen(street: Street, meanwhile: Meanwhile) {
+  Street { id, gus, ann, bo, cy } = street
+  if meanwhile is :closed | :collected | :released { gus.send(closing(look(gus, id))) }
+  match meanwhile {
+    :nothing | :closed => {}
+    :canceled => for neighbor in [ann, bo, cy] { neighbor.send(Server.asking.cancel(id)) }
+    :withdrawn => gus.send(Server.growing.withdraw(id))
+    :postponed => revise(gus, id, details => { details.listing.day = march(20) })
+    :day_over => wait(48h)
+    :collected => gus.send(Server.pickups.set_collected(share_id(street, "Bo"), true))
+    :released => bo.send(Server.pickups.give_back(id))
+  }
+}
+
+test "a held-up reminder or change of pickup is sent only if it still calls for action" {
+  meanwhile = each(Meanwhile.all)
+  play(() => {
+    street = busy_street()
+    wait(94h)  // until an hour before Gus is reminded
+    since = quiet_moment()
+    set_peer("smtp", :down)
+    revise(street.gus, street.id, details => { details.address = "By the shed" })
+    wait(2h)
+    let_happen(street, meanwhile)
+    set_peer("smtp", :ok)
+    wait(30m)
+
+    expect news_for("Gus", since).any(news => news.contains("Close the offer"))
+      == (meanwhile is :nothing)
+    expect news_for("Bo", since).any(news => news.contains("has changed"))
+      == (meanwhile is :nothing | :postponed | :closed)
   })
 }
