@@ -59,13 +59,15 @@ export mutation update(
   saved = saved_details(db, user, id, offer)
   details = change.over(saved)
   check_commitments(offer, details.listing)
+  today = pickup_day.today(tx.now, zone)
   if details.listing.day != offer.listing.day {
-    pickup_day.check(details.listing.day, pickup_day.today(tx.now, zone), "listing.day")
+    pickup_day.check(details.listing.day, today, "listing.day")
   }
 
-  db.offers.put(id, Offer { ..offer, listing: details.listing })
+  edited = Offer { ..offer, listing: details.listing }
+  db.offers.put(id, edited)
   db.addresses.put(id, Private(user.id, PickupSpot { address: details.address }))
-  if has_pickup_moved(saved, details) { notices.tell_of_pickup_change(edit tx, id, offer) }
+  if has_pickup_moved(saved, details) { notices.tell_of_pickup_change(edit tx, id, edited, today) }
   details
 }
 

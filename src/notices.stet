@@ -2,7 +2,8 @@
 // job is saved in the same change as the news, so that a crash can't lose it.
 import json { Json }
 import smtp
-import server/backend { Tx }
+import time
+import server/backend { ServerZone, Tx }
 import server/jobs
 import server/mail
 import ../share/wording
@@ -20,6 +21,18 @@ Topic is Json { is_saved = true }
 data Notice { offer_id: Text, recipient_id: Text, topic: Topic }
 Notice is Json { is_saved = true }
 
+// This is asked again when it's sent, since the offer may have moved on by then.
+fn Notice.applies(self, offer: Offer, today: time.Date) -> Bool {
+  days_left = offer.listing.day.day_number() - today.day_number()
+  match (@topic, offer.stage) {
+    (:share, _) => true
+    (:pickup_change, :open) => offer.place_of(@recipient_id) is not none and days_left >= 0
+    (:pickup_change, :closed) => offer.share_of(@recipient_id)?.is_waiting() == true
+    (:time_to_close, :open) => not offer.requests.is_empty() and days_left is 0 | 1
+    else => false
+  }
+}
+
 data Notices {}
 
 Notices is jobs.Queue {
@@ -35,12 +48,10 @@ pub fn tell_everyone(edit tx: Tx, offer_id: Str, offer: Offer) {
   for request in offer.requests { tell(edit tx, offer_id, request.neighbor_id) }
 }
 
-// This goes only to those who may yet come.
-pub fn tell_of_pickup_change(edit tx: Tx, offer_id: Str, offer: Offer) {
-  for place, request in offer.requests {
-    if offer.stage is :closed and not offer.shares[place].is_waiting() { continue }
+pub fn tell_of_pickup_change(edit tx: Tx, offer_id: Str, offer: Offer, today: time.Date) {
+  for request in offer.requests {
     notice = Notice { offer_id, recipient_id: request.neighbor_id, topic: :pickup_change }
-    Notices {}.add(edit tx, offer_id, notice)
+    if notice.applies(offer, today) { Notices {}.add(edit tx, offer_id, notice) }
   }
 }
 
@@ -51,12 +62,8 @@ pub fn remind_growers() {
   jobs.daily(database, "reminders", zone, (db, tx) => {
     today = pickup_day.today(tx.now, zone)
     for (offer_id, offer) in access.board(db, today) {
-      if offer.requests.is_empty() or offer.listing.day.day_number() > today.day_number() + 1 {
-        continue
-      }
-
       notice = Notice { offer_id, recipient_id: offer.grower_id, topic: :time_to_close }
-      Notices {}.add(edit tx, offer_id, notice)
+      if notice.applies(offer, today) { Notices {}.add(edit tx, offer_id, notice) }
     }
   }, hour: 8)
 }
@@ -64,16 +71,17 @@ pub fn remind_growers() {
 // Sends notices until the server stops. account_mail logs what's wrong with the settings.
 pub fn send_all() {
   (mailer, site_url) = (mail_settings.mailer(), mail_settings.site_url()) catch _ { return }
-  Notices {}.run_calls(database, :one_peer, job => send(mailer, site_url, job.value))
+  zone = backend.server_zone() catch _ { return }
+  Notices {}.run_calls(database, :one_peer, job => send(mailer, site_url, zone, job.value))
 }
 
 // The pickup address stays out of the mail, and behind the link.
-fn send(mailer: Mailer, site_url: Href, notice: Notice) {
+fn send(mailer: Mailer, site_url: Href, zone: ServerZone, notice: Notice) {
   member = database.members().get(notice.recipient_id) else return
   if member.disabled { return }
   address = smtp.Address.parse_international(member.name) else return
   offer = database.state().offers.get(notice.offer_id) else panic("offers are never deleted")
-  if notice.topic is :time_to_close and offer.stage is not :open { return }
+  if not notice.applies(offer, pickup_day.today(Clock.now(), zone)) { return }
 
   grower = account.name_of(database.state(), offer.grower_id)
   link: Href = "{site_url}/offers/{notice.offer_id}"
