@@ -197,3 +197,19 @@ test "a held-up reminder or change of pickup is sent only if it still calls for 
       == (meanwhile is :nothing | :postponed | :closed)
   })
 }
+
+// ## Too much mail
+
+test "a grower can't flood a neighbor by restoring and releasing their share" {
+  play(() => {
+    street = closed_street()
+    street.bo.send(Server.pickups.give_back(street.id))
+    (bos, since) = (share_id(street, "Bo"), quiet_moment())
+    for _ in 0..20 {
+      street.gus.send(Server.pickups.restore(bos))
+      street.gus.send(Server.pickups.release(bos))
+    }
+
+    expect news_for("Bo", since).size == 5
+  })
+}
