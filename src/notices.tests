@@ -213,3 +213,44 @@ test "a grower can't flood a neighbor by restoring and releasing their share" {
     expect news_for("Bo", since).size == 5
   })
 }
+
+type Fuss = release | restore | new_day | new_hours | new_area | new_address | pause
+type Fussing = List<Fuss> where it.size <= 4
+
+fn make_fuss(street: Street, fuss: Fuss, round: Int) {
+  Street { id, gus, .. } = street
+  match fuss {
+    :release => gus.send(Server.pickups.release(share_id(street, "Bo")))
+    :restore => gus.send(Server.pickups.restore(share_id(street, "Bo")))
+    :new_day => revise(gus, id, details => { details.listing.day = march(10 + round) })
+    :new_hours => revise(gus, id, details => { details.listing.hours = "from {round}" })
+    :new_area => revise(gus, id, details => { details.listing.area = "Plot {round}" })
+    :new_address => revise(gus, id, details => { details.address = "{round} Mill Lane" })
+    :pause => wait(1m)
+  }
+}
+
+test "whatever a grower keeps doing, a neighbor gets a few mails, which end with the latest news" (
+  fussing: Fussing,
+) {
+  set_time_limit(5m)
+  play(() => {
+    street = closed_street()
+    since = quiet_moment()
+    for round in 0..15 {
+      for fuss in fussing { make_fuss(street, fuss, round) }
+    }
+
+    revise(street.gus, street.id, details => { details.listing.day = march(31) })
+    make_fuss(street, :release, 0)
+    expect news_for("Ann", since).size <= 5 and news_for("Bo", since).size <= 10
+
+    // What had to wait comes as one mail, and not as a backlog.
+    wait(70m)
+    (anns, bos) = (news_for("Ann", since), news_for("Bo", since))
+    expect anns.size <= 6 and anns[anns.size - 1].contains("It's on Wednesday, Mar 31")
+    expect bos.size <= 11 and bos[bos.size - 1].starts_with("Your share has been released")
+    wait(3h)
+    expect news_for("Ann", since) == anns and news_for("Bo", since) == bos
+  })
+}
