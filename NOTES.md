@@ -54,4 +54,5 @@ Everyone who is signed in can be both a grower and a neighbor.
 - A basket lists every request that's still live, and the 20 newest of the rest.
 - A neighbor is emailed when an offer that they asked for is closed or withdrawn, when the grower releases or restores their share, and when a pickup that they may yet make is moved. The mail never has the address.
 - If an offer with requests is still open, its grower is emailed at 8 am on the day before the pickup, and on the day.
+- For one offer, a neighbor gets up to five mails at once about their share, and five about the pickup. After that they get one of each an hour, with the latest news. A restart resets those counts.
 - A reminder or a change of pickup that was held up isn't sent if it no longer applies.

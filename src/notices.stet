@@ -6,6 +6,7 @@ import time
 import server/backend { ServerZone, Tx }
 import server/jobs
 import server/mail
+import server/rate
 import ../share/wording
 import ./access
 import ./account
@@ -33,6 +34,12 @@ fn Notice.applies(self, offer: Offer, today: time.Date) -> Bool {
   }
 }
 
+// Names what one person is told about one topic of one offer.
+fn Notice.thread(self) -> Text { "{@offer_id}/{@recipient_id}/{@topic.name}" }
+
+// A grower's changes cause mail, so without this they could flood anyone who had asked them.
+const mail_per_thread = rate.Rate { name: "notices", n: 1, per: 1h, burst: 5 }
+
 data Notices {}
 
 Notices is jobs.Queue {
@@ -40,8 +47,14 @@ Notices is jobs.Queue {
   Value = Notice
 }
 
+// This replaces any that's waiting in its thread, since they would say the same thing.
+fn enqueue(edit tx: Tx, notice: Notice) {
+  Notices {}.remove_for(edit tx, notice.thread())
+  Notices {}.add(edit tx, notice.thread(), notice)
+}
+
 pub fn tell(edit tx: Tx, offer_id: Str, neighbor_id: Str) {
-  Notices {}.add(edit tx, offer_id, Notice { offer_id, recipient_id: neighbor_id, topic: :share })
+  enqueue(edit tx, Notice { offer_id, recipient_id: neighbor_id, topic: :share })
 }
 
 pub fn tell_everyone(edit tx: Tx, offer_id: Str, offer: Offer) {
@@ -51,7 +64,7 @@ pub fn tell_everyone(edit tx: Tx, offer_id: Str, offer: Offer) {
 pub fn tell_of_pickup_change(edit tx: Tx, offer_id: Str, offer: Offer, today: time.Date) {
   for request in offer.requests {
     notice = Notice { offer_id, recipient_id: request.neighbor_id, topic: :pickup_change }
-    if notice.applies(offer, today) { Notices {}.add(edit tx, offer_id, notice) }
+    if notice.applies(offer, today) { enqueue(edit tx, notice) }
   }
 }
 
@@ -63,7 +76,7 @@ pub fn remind_growers() {
     today = pickup_day.today(tx.now, zone)
     for (offer_id, offer) in access.board(db, today) {
       notice = Notice { offer_id, recipient_id: offer.grower_id, topic: :time_to_close }
-      if notice.applies(offer, today) { Notices {}.add(edit tx, offer_id, notice) }
+      if notice.applies(offer, today) { enqueue(edit tx, notice) }
     }
   }, hour: 8)
 }
@@ -92,7 +105,15 @@ fn send(mailer: Mailer, site_url: Href, zone: ServerZone, notice: Notice) {
     text: "{news(offer, notice)}\n\nThe details are here:\n{link}\n",
   }
 
-  with mail.Transport = mailer.relay { jobs.require_sent(mail.try_send("", message)) }
+  receipt = rate.try_charge(mail_per_thread, notice.thread(), 1) else fail jobs.again_in(5m)
+  with mail.Transport = mailer.relay {
+    jobs.require_sent(mail.try_send("", message)) catch failure {
+      rate.refund(mail_per_thread, take receipt)
+      fail failure
+    }
+  }
+
+  rate.commit(take receipt)
 }
 
 // A subject can't have a line break or any other control character.

@@ -210,7 +210,7 @@ test "a grower can't flood a neighbor by restoring and releasing their share" {
       street.gus.send(Server.pickups.release(bos))
     }
 
-    expect news_for("Bo", since).size == 5
+    expect news_for("Bo", since).size == 4  // The closing was the first of their five.
   })
 }
 
@@ -252,5 +252,21 @@ test "whatever a grower keeps doing, a neighbor gets a few mails, which end with
     expect bos.size <= 11 and bos[bos.size - 1].starts_with("Your share has been released")
     wait(3h)
     expect news_for("Ann", since) == anns and news_for("Bo", since) == bos
+  })
+}
+
+test "tries that the relay refuses don't count as mail" {
+  play(() => {
+    street = closed_street()
+    since = quiet_moment()
+    set_peer("smtp", :down)
+    make_fuss(street, :new_hours, 0)
+    wait(20m)
+    set_peer("smtp", :ok)
+    wait(15m)
+    for round in 1..=5 {
+      expect news_for("Bo", since).size == round
+      make_fuss(street, :new_hours, round)
+    }
   })
 }
