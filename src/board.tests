@@ -90,3 +90,13 @@ test "a visitor who follows a link sees the idea, and the offer once they've joi
     expect tab.is_visible("7 to share, from Gus")
   })
 }
+
+test "one member can't bury the board" with scenarios {
+  play(() => {
+    (eve, gus) = (joined("Eve"), joined("Gus"))
+    for _ in 0..100 { _ = post(eve, zucchini(1)) }
+    expect post(eve, zucchini(1)) fails e and e.message.starts_with("You already have 100 offers")
+    _ = post(gus, zucchini(5))
+    expect gus.send(Server.board.list()).cards.size == 101
+  })
+}
