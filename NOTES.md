@@ -45,6 +45,7 @@ Everyone who is signed in can be both a grower and a neighbor.
 
 - A pile or a request is 1 to 999 pieces. Small things are counted by the bag or the bunch.
 - A pickup day is from today to 90 days ahead, by the server's time zone.
+- A grower can have up to 100 offers whose pickup day hasn't passed, counting closed and withdrawn ones. At that limit they can't post, offer leftovers or give a new day to an offer whose day has passed.
 - An open offer leaves the board and stops taking requests when its pickup day ends.
 - A request may be larger than the pile. Canceling it gives up its place in line.
 - An offer can't be closed with no requests, or once its pickup day has passed. The grower can choose a new day first.

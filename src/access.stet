@@ -23,6 +23,11 @@ pub fn grown_by(db: State, user: User) -> List<(Text, Offer)> {
   db.offers.all_with_key(it => it.grower, user.id).reversed().to_list()
 }
 
+// How many of the user's offers, at any stage, have a pickup day of today or later.
+pub fn count_upcoming(db: State, user: User, today: time.Date) -> Int {
+  db.offers.all_by(it => it.grower_and_day).under(user.id).from((user.id, today)).count()
+}
+
 pub type Action = read | ask | update | withdraw | close | hand_out | give_back | offer_again
 
 // Returns why `user` may not do this to the offer, or none if they may.

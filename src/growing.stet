@@ -27,7 +27,7 @@ export mutation post(
     db.offers.row(result) == some(Offer { grower_id: user.id, listing: details.listing })
   }
 
-  pickup_day.check(details.listing.day, pickup_day.today(tx.now, zone), "listing.day")
+  pickup_day.check(db, user, details.listing.day, pickup_day.today(tx.now, zone), "listing.day")
   add_offer(edit db, edit tx, user, details)
 }
 
@@ -61,7 +61,7 @@ export mutation update(
   check_commitments(offer, details.listing)
   today = pickup_day.today(tx.now, zone)
   if details.listing.day != offer.listing.day {
-    pickup_day.check(details.listing.day, today, "listing.day")
+    pickup_day.check(db, user, details.listing.day, today, "listing.day", moved_from: offer.listing.day)
   }
 
   edited = Offer { ..offer, listing: details.listing }

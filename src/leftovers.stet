@@ -37,7 +37,7 @@ export mutation offer_again(
     spare,
     message: "You now have {spare} spare. Check that, and try again.",
   )
-  pickup_day.check(day, pickup_day.today(tx.now, zone), "day")
+  pickup_day.check(db, user, day, pickup_day.today(tx.now, zone), "day")
 
   var details = growing.saved_details(db, user, id, offer)
   details.listing.pile = spare

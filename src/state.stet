@@ -17,6 +17,7 @@ pub type UserName = Text
 pub data OfferIndexes {
   open_until: store.Index<time.Date>,
   grower: store.Index<Text>,
+  grower_and_day: store.Index<(Text, time.Date)>,
   neighbor: store.Index<Text>,
 }
 
@@ -24,6 +25,7 @@ pub OfferIndexes is store.Indexes<Text, Offer> {
   fn add_keys(edit self, _id: Text, offer: Offer) {
     if offer.stage is :open { @open_until.add(offer.listing.day) }
     @grower.add(offer.grower_id)
+    @grower_and_day.add((offer.grower_id, offer.listing.day))
     for request in offer.requests { @neighbor.add(request.neighbor_id) }
   }
 }

@@ -1,6 +1,6 @@
 #!/usr/bin/env python3
 # Starts the built server with no data, and shares out the largest pile from a board of 500 offers
-# whose texts are all as long as they may be.
+# whose texts are all as long as they may be, and whose growers have as many as they may.
 import http.client
 import json
 import os
@@ -50,12 +50,13 @@ class Person:
 
 
 def share_out():
-    gus, ann, bo = Person("gus"), Person("ann"), Person("bo")
+    ann, bo = Person("ann"), Person("bo")
+    growers = [Person(f"gus{number}") for number in range(5)]
     day = time.strftime("%F", time.gmtime(time.time() + 7 * 86400))
     listing = dict(
         produce="é" * 60, crop="plum", pile=999, note="é" * 500, day=day, hours="é" * 60, area="é" * 60
     )
-    for _ in range(500):
+    for gus in growers * 100:
         offer = gus.call("growing/post", details=dict(listing=listing, address="é" * 300))
         terms = ann.call("offer_page/get", id=offer)["terms"]
         ann.call("asking/ask", seen=terms, wanted=999)
