@@ -35,10 +35,10 @@ For what's sent to the page, and what a call does (the claims on the exports in 
 
 For pickup addresses (src/privacy.stet and src/main.stet). An outsider is anyone, even an admin, who isn't the offer's grower and doesn't hold a share of at least one piece in it. A released share isn't held.
 - An address makes no difference to what an outsider is sent for an offer's screen, its form, the board, their basket or their garden, including any refusal.
-- Nor does it when they try to edit an offer or to offer leftovers. No other export or job can read a saved address.
-- Posting an offer or its leftovers puts none of the address in the listing.
+- Nor does it when they post, edit an offer or offer leftovers. No other export or job can read a saved address, or build one to compare with it.
+- Posting an offer, editing it or offering its leftovers puts none of the address in the listing.
 
-That leaves some ways out of the proofs: mail, a grower's edit copying the address to where others see it, and another export comparing a saved address with an exact guess. The tests look for the first two. Nothing checks what a reply's timing gives away.
+That leaves some ways out of the proofs. Mail is only tested, and so is a grower's own change copying the address to somewhere other than that offer. Nothing stops a new export from telling whether two saved addresses are the same, and nothing checks what a reply's timing gives away.
 
 All of the proofs are about calls that don't panic, and take Stet's store and accounts on trust. Those about saved changes don't vouch for rows that another release saved.
 

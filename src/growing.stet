@@ -31,7 +31,13 @@ export mutation post(
   add_offer(edit db, edit tx, user, details)
 }
 
-pub fn add_offer(edit db: State, edit tx: Tx, grower: User, details: Details, inherited: Count? = none) -> Text {
+pub fn add_offer(
+  edit db: State,
+  edit tx: Tx,
+  grower: User,
+  details: Details,
+  inherited: Count? = none,
+) -> Text {
   id = tx.new_id()
   db.offers.insert(id, Offer { grower_id: grower.id, listing: details.listing, inherited })
   db.addresses.insert(id, Private(grower.id, PickupSpot { address: details.address }))
@@ -55,13 +61,32 @@ export mutation update(
   id: Text,
   change: Edit<Details>,
 ) -> Details {
+  // Everyone sees the offer, so it gets just the listing that was typed, and none of the address.
+  claim if succeeds {
+    (old db).offers.row(id) is some(was)
+      and db.offers.row(id) == some(Offer { ..was, listing: result.listing })
+  }
+
+  claim every seen: Details {
+    every typed: Details {
+      if succeeds and identical(change, Edit.of(seen, typed)) { result == typed }
+    }
+  }
+
   offer = access.offer(db, user, id, :update)
   saved = saved_details(db, user, id, offer)
   details = change.over(saved)
   check_commitments(offer, details.listing)
   today = pickup_day.today(tx.now, zone)
   if details.listing.day != offer.listing.day {
-    pickup_day.check(db, user, details.listing.day, today, "listing.day", moved_from: offer.listing.day)
+    pickup_day.check(
+      db,
+      user,
+      details.listing.day,
+      today,
+      "listing.day",
+      moved_from: offer.listing.day,
+    )
   }
 
   edited = Offer { ..offer, listing: details.listing }

@@ -34,6 +34,13 @@ claim never uses access.address except [
   offer_page.get,
 ]
 
+// Code that can wrap an address can test a guess with `==`, so these need that proof too.
+claim never uses private_rows.Private.new except [
+  growing.post,
+  growing.update,
+  leftovers.offer_again,
+]
+
 fn main() {
   system.private_file_modes()  // so that this machine's other users can't read what it saves
   host = settings.host("HOST") else "127.0.0.1"

@@ -28,7 +28,7 @@ pub data Offer {
   shares: List<Share> = [],      // one for each request, from when the offer is closed
   offered_again: Size = 0,       // how many spare pieces have gone into later offers
   leftovers_id: Text? = none,    // the latest of those offers
-  inherited: Count? = none,       // if this is such an offer, how many pieces it was given
+  inherited: Count? = none,      // if this is such an offer, how many pieces it was given
 }
   where if stage is :closed {
     shares.size == requests.size

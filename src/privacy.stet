@@ -1,5 +1,5 @@
 // Proves that no export tells an outsider anything about a pickup address. Nothing calls this code.
-// Add a function here for each new query of offers, and for each mutation that reads an address.
+// Add a function here for each new query of offers, and for each mutation that handles an address.
 import calls { Edit, Seen }
 import time
 import server/backend { Now, ServerZone, Tx, User }
@@ -118,7 +118,26 @@ pub fn garden_hides(
   is_hidden(secret, user, edit db, world => garden.mine(user, world, now, zone))
 }
 
-// These two mutations read an address, so the offers that they save are compared too.
+// These mutations handle an address, so the offers that they save are compared too.
+pub fn posting_hides(
+  secret: Secret,
+  user: User,
+  edit db: State,
+  tx: Tx,
+  zone: ServerZone,
+  details: Details,
+) -> ProofOnly<Bool> fails nothing {
+  claim result
+
+  is_hidden(secret, user, edit db, world => {
+    var saved = copy world, own_tx = copy tx
+
+    // allow(lost-edit): this is a dry run.
+    reply = growing.post(user, edit saved, edit own_tx, zone, details)
+    (reply, saved.offers)
+  })
+}
+
 pub fn editing_hides(
   secret: Secret,
   user: User,

@@ -34,7 +34,13 @@ data Place { person: Person, wanted: Size, pieces: Size = 0, pickup: Pickup? = n
 
 fn Place.is_held(self) -> Bool { @pickup == :waiting or @pickup == :collected }
 
-data Model { pile: Int, stage: Stage = :open, line: List<Place> = [], passed_on: Int = 0, largest_pile: Int = 999 }
+data Model {
+  pile: Int,
+  stage: Stage = :open,
+  line: List<Place> = [],
+  passed_on: Int = 0,
+  largest_pile: Int = 999,
+}
 
 fn Model.spare(self) -> Int {
   @pile - @passed_on - @line.filter(place => place.is_held()).sum(place => place.pieces)
