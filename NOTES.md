@@ -2,6 +2,10 @@
 
 ## Open questions
 
+- **Should anyone be able to join?** Here they can, and ann+2@example.com counts as a new person. So one mailbox can take most of a pile, or get around the limits on offers and mail, and a stranger who asks for one piece learns the address at the closing. The alternative is invitations only, in share/joining.stet.
+- **Should disabling a member withdraw their open offers?** Here they stay on the board and take requests, though nobody can close them, until their day passes or staff withdraw each one. Withdrawing them all would tell the neighbors at once, but enabling the member couldn't undo it.
+- **May two members have the same name?** Here they may, and a grower's checklist then can't tell them apart. The alternative is to refuse a name that's taken.
+- **Are the limits right?** The brief has none. The 100 offers and five mails below are meant to stop only abuse.
 - **May a grower raise the count of an offer of leftovers?** Here it can't go above the pieces that it was given, since the rest of the first pile is being kept for others. Newly picked pieces go in an offer of their own. The alternative is to trust the grower's count.
 - **What becomes of a released share?** The brief doesn't say. Here its pieces become spare, and the grower may put them on the board as a new offer. They aren't added to the other shares, since those are fixed, and their owners may have been and gone.
 - **What is a "later request"?** Here a closed offer refuses requests, and a latecomer asks for its leftovers. So "differ by at most one piece" is about the shares of one offer, as they were fixed.

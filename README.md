@@ -44,7 +44,7 @@ All of the proofs are about calls that don't panic, and take Stet's store and ac
 
 ## What's only tested
 
-Everything else. That includes all that the page shows, the forecast of what a newcomer would get, that someone who holds a share is given the address, pickup days, mail, what a visitor sees, and who sees email addresses.
+Everything else. That includes all that the page shows, the forecast of what a newcomer would get, that someone who holds a share is given the address, pickup days, the limit on a grower's offers, mail and its pacing, that produce isn't renamed once it's asked for, what a visitor sees, and who sees email addresses.
 - src/routes.tests takes generated steps on the server and on a plain model, and compares what each accepts and shows.
 - src/access.tests plays scenes twice with different addresses, and compares all that outsiders are sent. They include a released share, an address that's edited after that, and leftovers.
 - src/state.tests breaks each rule for a saved change on purpose, so that a weakened rule is noticed.
@@ -58,7 +58,7 @@ The page uses Stet's look, data table, dialog, toasts, menus, avatars and icons.
 
 ## Accounts
 
-Anyone can join, with a code that's mailed to them. Someone with two email addresses could get two shares, so a board that needs to prevent that should be made invitation-only, in share/joining.stet. Staff can invite members, disable them and withdraw open offers. Admins also give roles, and can demote or disable each other.
+Anyone can join, with a code that's mailed to them. Someone with two email addresses, even ann@ and ann+2@ at one mailbox, could get two shares, so a board that needs to prevent that should be made invitation-only, in share/joining.stet. Staff can invite members, disable them and withdraw open offers. Admins also give roles, and can demote or disable each other.
 
 ## Putting it online
 Stet's pages are experimental, and `stet doc KNOWN.pages` lists their known bugs.
