@@ -13,13 +13,13 @@ import ./asking
 with scenarios
 
 // Lets earlier mail go out first.
-fn quiet_moment() -> Checkpoint {
+pub fn quiet_moment() -> Checkpoint {
   wait(1m)
   checkpoint()
 }
 
 // The first line of each mail that they've been sent.
-fn news_for(name: Str, since: Checkpoint) -> List<Text> {
+pub fn news_for(name: Str, since: Checkpoint) -> List<Text> {
   wait(1m)
   since.outgoing_calls("MAIL {name}@example.com").map(sent => Text(sent.body.lines()[0]))
 }
