@@ -19,12 +19,13 @@ type NeighborAction = ask(Few) | cancel | give_back
 type ShareAction = tick | untick | release | restore
 type GrowerAction = recount(Few) | close | withdraw | offer_again | mark(Person, ShareAction)
 
-// Each of these is about the offer that's in view, which is the first until someone turns to
-// another.
+// The first three are about the offer that's in view, which is the first until someone turns to
+// another. To suspend someone is to disable them and then enable them.
 type Step =
   | neighbor(Person, NeighborAction)
   | grower(GrowerAction)
   | meddler(Person, GrowerAction)
+  | suspend(Person)
   | next_offer
   | crash
 
@@ -54,6 +55,13 @@ fn Model.deal(edit self) {
     turn = hungry.min_by(i => (@line[i].pieces, i)) else return
     @line[turn].pieces += 1
   }
+}
+
+fn Model.disable(edit self, person: Person) {
+  if @stage is not :open { return }
+  if person is :gus { @stage = :withdrawn }
+  @line.retain(place => place.person != person)
+  @deal()
 }
 
 // These return whether the action is accepted.
@@ -187,12 +195,25 @@ fn Town.take_step(edit self, step: Step) {
         @offers.push((leftovers_id, Model { pile: spare, largest_pile: spare }))
       }
     }
+    :suspend(person) => @suspend(person)
     :next_offer => @in_view = (@in_view + 1) % @offers.size
     :crash => {
       kill()
       start([])
     }
   }
+}
+
+// The admin does this, and can't do it to themselves.
+fn Town.suspend(edit self, person: Person) {
+  for is_disabled in [true, false] {
+    call = Server.people.set_disabled(@members[Int(person)].id, is_disabled)
+    expect_verdict(@client(:admin).post_call(call), person is not :admin)
+  }
+
+  if person is :admin { return }
+  @members[Int(person)].client = signed_in(person.name)
+  for edit offer in @offers { offer.1.disable(person) }
 }
 
 // A 500 isn't a refusal, but a panic or a change that only `State.rules` stopped.
@@ -284,5 +305,15 @@ test "any two recounts of leftovers agree with the model" with scenarios {
     var town = Town(5)
     town.follow([:neighbor(:ann, :ask(3)), :grower(:close), :grower(:offer_again), :next_offer])
     town.follow([:grower(:recount(first)), :grower(:recount(second))])
+  })
+}
+
+test "disabling anyone in a line, or its grower, agrees with the model" with scenarios {
+  set_time_limit(5m)
+  (person, next) = (each(Person.all), each(GrowerAction.recount(6), :close, :withdraw))
+  play(() => {
+    var town = Town(5)
+    for asker in [Person.ann, :admin, :bo] { town.take_step(:neighbor(asker, :ask(3))) }
+    town.follow([:grower(next), :suspend(person), :neighbor(:ann, :ask(2))])
   })
 }
