@@ -3,13 +3,12 @@
 ## Open questions
 
 - **Should anyone be able to join?** Here they can, and ann+2@example.com counts as a new person. So one mailbox can take most of a pile, or get around the limits on offers and mail, and a stranger who asks for one piece learns the address at the closing. The alternative is invitations only, in share/joining.stet.
-- **Should disabling a member withdraw their open offers?** Here they stay on the board and take requests, though nobody can close them, until their day passes or staff withdraw each one. Withdrawing them all would tell the neighbors at once, but enabling the member couldn't undo it.
 - **May two members have the same name?** Here they may, and a grower's checklist then can't tell them apart. The alternative is to refuse a name that's taken.
 - **Are the limits right?** The brief has none. The 100 offers and five mails below are meant to stop only abuse.
 - **May a grower raise the count of an offer of leftovers?** Here it can't go above the pieces that it was given, since the rest of the first pile is being kept for others. Newly picked pieces go in an offer of their own. The alternative is to trust the grower's count.
 - **What becomes of a released share?** The brief doesn't say. Here its pieces become spare, and the grower may put them on the board as a new offer. They aren't added to the other shares, since those are fixed, and their owners may have been and gone.
 - **What is a "later request"?** Here a closed offer refuses requests, and a latecomer asks for its leftovers. So "differ by at most one piece" is about the shares of one offer, as they were fixed.
-- **Should a grower be able to turn a request down?** Here they can't, since that would let them steer the deal, and a disabled member's request stays in line too. They can withdraw the offer, or release that share after closing.
+- **Should a grower be able to turn a request down?** Here they can't, since that would let them steer the deal. They can withdraw the offer, or release that share after closing.
 
 ## Rules that always hold
 
@@ -27,9 +26,10 @@ Everyone who is signed in can be both a grower and a neighbor.
 - Closing fixes the shares that the grower was looking at, and no others.
 - Once an offer is closed, its pile, its requests and its shares never change, and it's never reopened or deleted.
 - Only its grower or staff can withdraw an offer, and only while it's open.
+- Disabling someone never changes a fixed share.
 
 **Requests**
-- Only I can make, change or cancel my request.
+- Only I can make, change or cancel my request, except that disabling my account takes it out of open offers. Staff can change it in no other way.
 - I have at most one request for an offer, and none for my own.
 - Nobody gets ahead of me in line. A new request goes to the back, and one that's changed keeps its place.
 
@@ -52,6 +52,7 @@ Everyone who is signed in can be both a grower and a neighbor.
 - A grower can have up to 100 offers whose pickup day hasn't passed, counting closed and withdrawn ones. At that limit they can't post, offer leftovers or give a new day to an offer whose day has passed.
 - An open offer leaves the board and stops taking requests when its pickup day ends.
 - A request may be larger than the pile. Canceling it gives up its place in line.
+- Disabling a member withdraws their open offers, with the usual mail, and takes their requests out of all other open offers, even those whose day has passed. Enabling them brings nothing back.
 - An offer can't be closed with no requests, or once its pickup day has passed. The grower can choose a new day first.
 - A share is kept past its pickup day until it's released. The grower may release one early, after a warning, and may undo a tick or a release.
 - The produce's name can't be edited while anyone is asking for it. The count can until the offer is closed, and the pickup's day, hours and place can even after that.

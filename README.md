@@ -19,7 +19,7 @@ For every change that the server can save (src/state.stet and src/offer_rules.st
 - Only the grower closes an offer, and the shares that are fixed are those of the deal as it stood.
 - After that its pile, its requests and the size of each share never change, and it isn't reopened or deleted.
 - Only the grower posts or edits their offer or its address, and only they or staff withdraw it.
-- Nobody changes someone else's request, asks twice from one account, or asks for their own produce.
+- Nobody changes someone else's request, except that staff take a disabled member's out of an open offer, and the rest keep their order. Nobody asks twice from one account, or asks for their own produce.
 - A new request goes to the back of the line, and one that's changed keeps its place.
 - Only the grower ticks off a share. Only they or its owner release it, and not while it's ticked off.
 - The shares that are held, plus the pieces that have been offered again, never exceed the pile.
@@ -31,6 +31,7 @@ For what's sent to the page, and what a call does (the claims on the exports in 
 - Each entry in a basket has that same share, and it's the reader's own. So does a card on the board for an offer that they've asked for. That those two lists have the right offers is only tested.
 - A closing names the people and shares that the screen was sent, and fixes exactly those. That the page draws them and sends them back is only tested.
 - A request is saved as it was asked, and a canceled one is gone. An offer of leftovers starts with all the spare pieces.
+- Disabling a member withdraws every open offer of theirs, and takes their request out of every other. It changes nothing else about any offer, and enabling changes no offer at all. That a disabled member can't then ask or post is only tested.
 - A neighbor's request is accepted if the offer is open, its pickup day hasn't passed, and it's as they saw it. So is the grower's closing, if anyone has asked. That other valid changes are accepted is only tested.
 
 For pickup addresses (src/privacy.stet and src/main.stet). An outsider is anyone, even an admin, who isn't the offer's grower and doesn't hold a share of at least one piece in it. A released share isn't held.
@@ -58,7 +59,7 @@ The page uses Stet's look, data table, dialog, toasts, menus, avatars and icons.
 
 ## Accounts
 
-Anyone can join, with a code that's mailed to them. Someone with two email addresses, even ann@ and ann+2@ at one mailbox, could get two shares, so a board that needs to prevent that should be made invitation-only, in share/joining.stet. Staff can invite members, disable them and withdraw open offers. Admins also give roles, and can demote or disable each other.
+Anyone can join, with a code that's mailed to them. Someone with two email addresses, even ann@ and ann+2@ at one mailbox, could get two shares, so a board that needs to prevent that should be made invitation-only, in share/joining.stet. Staff can invite members, disable them and withdraw open offers. If a disabled member still has open offers or requests from an older release, enable them and disable them again. Admins also give roles, and can demote or disable each other.
 
 ## Putting it online
 Stet's pages are experimental, and `stet doc KNOWN.pages` lists their known bugs.

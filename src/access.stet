@@ -23,6 +23,19 @@ pub fn grown_by(db: State, user: User) -> List<(Text, Offer)> {
   db.offers.all_with_key(it => it.grower, user.id).reversed().to_list()
 }
 
+// The ids of every offer that a member has posted or asked for, for staff who are disabling them.
+pub fn ids_involving(db: State, member_id: Str) -> List<Text> {
+  claim every id: Text {
+    if db.offers.row(id) is some(row)
+        and (row.grower_id == member_id or row.place_of(member_id) is not none) {
+      result.has(id)
+    }
+  }
+
+  db.offers.all_with_key(it => it.grower, member_id).keys()
+    + db.offers.all_with_key(it => it.neighbor, member_id).keys()
+}
+
 // How many of the user's offers, at any stage, have a pickup day of today or later.
 pub fn count_upcoming(db: State, user: User, today: time.Date) -> Int {
   db.offers.all_by(it => it.grower_and_day).under(user.id).from((user.id, today)).count()

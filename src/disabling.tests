@@ -1,12 +1,15 @@
 // What disabling a member does to the offers that they posted or asked for.
+import tasks
 import test_tabs
-import server/scenarios
+import server/scenarios { wait }
+import ../share/listing { Listing }
 import ./account { joined, signed_in }
 import ./board
-import ./fixtures { ask, asking_for, closing, division, look, porch, post, zucchini }
+import ./fixtures { ask, asking_for, closing, division, look, march, porch, post, shares, zucchini }
+import ./growing { Details }
 import ./main { play }
 import ./notices { news_for, quiet_moment }
-import ./people { id_of }
+import ./people { id_of, invited }
 import ./pickups { ShareId }
 
 with scenarios
@@ -77,5 +80,64 @@ test "disabling a member changes no fixed share" {
     cy_id = copy before[0].portions[0].neighbor_id
     gus.send(Server.pickups.release(ShareId { offer_id: guss, neighbor_id: cy_id }))
     expect look(gus, guss).spare == 4
+  })
+}
+
+test "disabling reaches every open offer, even one whose day has passed" {
+  play(() => {
+    (gus, cy, ann) = (joined("gus"), joined("cy"), joined("ann"))
+    days = [march(1), march(6)]
+    guss = days.map(day => post(gus, Listing { ..zucchini(4), day }))
+    cys = days.map(day => post(cy, Listing { ..zucchini(4), day }))
+    for id in guss { ask(cy, id, 4) }
+    for id in guss + cys { ask(ann, id, 4) }
+    wait(24h)
+    expect look(ann, guss[0]).status is :overdue and look(ann, cys[0]).status is :overdue
+
+    since = quiet_moment()
+    set_disabled("cy", true)
+    expect guss.all(id => shares(ann, id) == [4])
+    expect cys.all(id => look(ann, id).status is :withdrawn)
+    expect news_for("ann", since) == [withdrawal, withdrawal]
+  })
+}
+
+test "staff who can't disable someone can't touch their offers or requests by trying" {
+  play(() => {
+    ((ann, _), (cy, cy_id), gus) = (invited("ann", :staff), invited("cy", :staff), joined("gus"))
+    (guss, cys) = (post(gus, zucchini(4)), post(cy, zucchini(4)))
+    ask(cy, guss, 3)
+    expect ann.send(Server.people.set_disabled(cy_id, true)) fails e and e.kind is :forbidden
+    expect shares(gus, guss) == [3] and look(gus, cys).status is :open
+  })
+}
+
+test "nothing that a member sends while they're being disabled stays on the board" {
+  play(() => {
+    (gus, cy, admin) = (joined("gus"), joined("cy"), signed_in("admin"))
+    id = post(gus, zucchini(9))
+    asking = asking_for(look(cy, id), 9)
+    disabling = Server.people.set_disabled(id_of(admin, "cy"), true)
+    posting = Server.growing.post(Details { listing: zucchini(5), address: porch })
+    _ = simulate(only: [], () => tasks.map_index(3, i => match i {
+      0 => cy.post_call(asking)
+      1 => admin.post_call(disabling)
+      else => cy.post_call(posting)
+    }))
+
+    expect gus.send(Server.board.list()).cards.map(card => (card.id, card.askers)) == [(id, 0)]
+  })
+}
+
+test "a member is disabled and leaves the board together, even if the server crashes" {
+  play(() => {
+    (gus, cy, admin) = (joined("gus"), joined("cy"), signed_in("admin"))
+    (guss, cys, cy_id) = (post(gus, zucchini(4)), post(cy, zucchini(4)), id_of(admin, "cy"))
+    ask(cy, guss, 3)
+    _ = simulate(() => admin.post_call(Server.people.set_disabled(cy_id, true)))
+
+    is_disabled = admin.send(Server.people.list()).any(person => person.is_disabled)
+    expect shares(gus, guss).is_empty() == is_disabled
+    expect (look(gus, cys).status is :withdrawn) == is_disabled
   })
 }

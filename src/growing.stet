@@ -128,7 +128,10 @@ fn check_commitments(offer: Offer, edited: Listing) {
 }
 
 export mutation withdraw(user: User, edit db: State, edit tx: Tx, id: Text) {
-  offer = access.offer(db, user, id, :withdraw)
+  withdraw_offer(edit db, edit tx, id, access.offer(db, user, id, :withdraw))
+}
+
+pub fn withdraw_offer(edit db: State, edit tx: Tx, id: Str, offer: Offer) {
   db.offers.put(id, Offer { ..offer, stage: :withdrawn })
   notices.tell_everyone(edit tx, id, offer)
 }

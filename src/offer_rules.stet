@@ -1,5 +1,6 @@
 // How an offer may change, whichever mutation changes it. `State.rules` holds every change to
 // these. `was` is none for an offer that's being posted, and `now` for one that's being deleted.
+import server/members { Members }
 import ./offer { Offer, Pickup, Request }
 
 // An offer never changes hands and is never deleted.
@@ -18,6 +19,17 @@ pub fn only_own_request_changes(was: Offer?, now: Offer?, user_id: Str) -> Bool 
 fn requests_of_others(saved: Offer?, user_id: Str) -> List<Request> {
   offer = saved else return []
   offer.requests.filter(request => request.neighbor_id != user_id)
+}
+
+// The one exception to that, and to `waits_their_turn`: a disabled member's request is taken out,
+// and the rest keep their order.
+pub fn drops_disabled_member(was: Offer?, now: Offer?, accounts: Members) -> Bool {
+  before = was else return false
+  after = now else return false
+  before.requests.any(request => {
+    accounts.get(request.neighbor_id)?.disabled == true
+      and after.requests == requests_of_others(was, request.neighbor_id)
+  })
 }
 
 // A second place in line would get a second share, and a grower's would take from the neighbors'.

@@ -7,9 +7,11 @@
 import server/backend { After, Staff, Tx }
 import server/members
 import server/password_reset
+import ./access
 import ./account
 import ./account { UserName }
 import ./account_mail
+import ./growing
 import ./offer { Offer }
 import ./roles
 import ./roles { Role }
@@ -86,7 +88,8 @@ spec fn once_disabled(offer: Offer, member_id: Str) -> Offer {
   Offer { ..offer, requests: offer.requests.filter(request => request.neighbor_id != member_id) }
 }
 
-// For someone who has left. They're signed out and can't sign in, and their rows stay.
+// For someone who has left. They're signed out and can't sign in, their open offers are withdrawn,
+// and their requests come out of other open offers.
 export mutation set_disabled(
   staff: Staff,
   edit db: State,
@@ -109,8 +112,32 @@ export mutation set_disabled(
   }
 
   if is_disabled {
+    leave_open_offers(edit db, edit tx, id)
     members.disable(edit tx, id, members.as_staff(staff), database)
+
+    // The proofs of `State.rules` need this, and the library doesn't claim it.
+    if tx.members.get(id)?.disabled != true { panic("they've just been disabled") }
   } else {
     members.enable(edit tx, id, members.as_staff(staff), database)
+  }
+}
+
+fn leave_open_offers(edit db: State, edit tx: Tx, member_id: Str) {
+  ids = access.ids_involving(db, member_id)
+  for done, id in ids {
+    invariant every key: Text {
+      db.offers.row(key) == (old db).offers.row(key)
+        .map(was => if ids[..done].has(key) { once_disabled(was, member_id) } else { was })
+    }
+
+    var offer = db.offers.get(id) else panic("offers are never deleted")
+    if offer.stage is not :open { continue }
+
+    if offer.grower_id == member_id {
+      growing.withdraw_offer(edit db, edit tx, id, offer)
+    } else {
+      offer.cancel(member_id)
+      db.offers.put(id, offer)
+    }
   }
 }

@@ -23,6 +23,9 @@ pub data OfferIndexes {
 
 pub OfferIndexes is store.Indexes<Text, Offer> {
   fn add_keys(edit self, _id: Text, offer: Offer) {
+    claim @grower.has(offer.grower_id)
+    claim every request in offer.requests { @neighbor.has(request.neighbor_id) }
+
     if offer.stage is :open { @open_until.add(offer.listing.day) }
     @grower.add(offer.grower_id)
     @grower_and_day.add((offer.grower_id, offer.listing.day))
@@ -80,6 +83,7 @@ pub State is saved_state.Stored {
 
     own_requests = offers.all_changes(before.offers, (_, was, now) => {
       offer_rules.only_own_request_changes(was, now, tx.user_id)
+        or (is_staff and offer_rules.drops_disabled_member(was, now, tx.members))
     })
 
     kept_own_requests = tx.keeps_rule("nobody changes someone else's request", own_requests)
@@ -94,6 +98,7 @@ pub State is saved_state.Stored {
 
     in_turn = offers.all_changes(before.offers, (_, was, now) => {
       offer_rules.waits_their_turn(was, now, tx.user_id)
+        or (is_staff and offer_rules.drops_disabled_member(was, now, tx.members))
     })
 
     kept_in_turn = tx.keeps_rule("the line stays in order of arrival", in_turn)

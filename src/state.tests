@@ -2,7 +2,7 @@
 // would notice if a rule were weakened or removed.
 import ../share/listing { Count, Listing }
 import ./fixtures { zucchini }
-import ./offer { Pickup, Request, Share }
+import ./offer { Pickup, Request, Share, Stage }
 
 fn is_allowed(before: State, user_id: Str, role: Role = :member, change: fn(edit State)) -> Bool {
   var after = copy before, tx = saved_state.fake_tx(user_id, Moment.epoch(), role.rank())
@@ -65,6 +65,43 @@ test "nobody changes someone else's request" {
   expect not may_change(asked_for(), meddler, :admin, offer => offer.cancel("ann"))
   expect not may_change(asked_for(), meddler, :admin, offer => offer.ask("cy", 1))
   expect not may_change(asked_for(), "gus", offer => offer.requests.reverse())
+}
+
+// Ann, Bo and Cy are in line, and Bo's account is disabled. `change` is given their line.
+fn may_change_line(role: Role, stage: Stage = :open, change: fn(edit List<Request>)) -> Bool {
+  var tx = saved_state.fake_tx("clerk", Moment.epoch(), role.rank()), offer = posted()
+  for name in ["ann", "bo", "cy"] {
+    member = members.add_account(edit tx, name, members.no_password(), database)
+    offer.ask(member.id, 5)
+    if name == "bo" {
+      members.disable(edit tx, member.id, members.allowed_by_app(), database)
+    }
+  }
+
+  offer = if stage is :closed { offer.closed() } else { Offer { ..offer, stage } }
+  var line = copy offer.requests
+  change(edit line)
+  changed = Offer {
+    ..offer,
+    requests: line,
+    shares: offer.shares[..min(line.size, offer.shares.size)],
+  }
+
+  saved_state.run_rules(holding(offer), holding(changed), edit tx)
+  tx.broken_rule is none
+}
+
+test "only staff take a request out, only a disabled member's, and only from an open offer" {
+  (role, stage, place) = (each(Role.all), each(Stage.all), each(0..3))
+  expect may_change_line(role, stage: stage, line => { _ = line.remove(place) })
+    == (role is not :member and stage is :open and place == 1)
+}
+
+test "staff do nothing else to a disabled member's request, or to the rest of the line" {
+  expect not may_change_line(:admin, line => { line[1].wanted = 1 })
+  expect not may_change_line(:admin, line => line.swap(1, 2))
+  expect not may_change_line(:admin, line => line.truncate(1))
+  expect not may_change_line(:admin, line => { line = [line[2], line[0]] })
 }
 
 test "nobody asks twice, or for their own produce" {
