@@ -1,6 +1,6 @@
 // What disabling a member does to the offers that they posted or asked for.
 import tasks
-import test_tabs
+import test_tabs { css }
 import server/scenarios { wait }
 import ../share/listing { Listing }
 import ./account { joined, signed_in }
@@ -139,5 +139,26 @@ test "a member is disabled and leaves the board together, even if the server cra
     is_disabled = admin.send(Server.people.list()).any(person => person.is_disabled)
     expect shares(gus, guss).is_empty() == is_disabled
     expect (look(gus, cys).status is :withdrawn) == is_disabled
+  })
+}
+
+test "the People screen says what disabling will do, and asks first" with test_tabs {
+  play(() => {
+    (gus, cy) = (joined("gus"), joined("cy"))
+    (id, office) = (post(cy, zucchini(4)), signed_in("admin").open_tab("/people"))
+    office.click("Disable cy@example.com")
+    expect office.is_visible("Disable cy (cy@example.com)?")
+    for warning in ["open offers are withdrawn", "requests come out", "brings none of those back"] {
+      expect office.has_text(css("dialog"), warning)
+    }
+
+    office.click("Cancel")
+    expect look(cy, id).status is :open
+
+    office.click("Disable cy@example.com")
+    office.click("Disable")
+    expect look(gus, id).status is :withdrawn
+    office.click("Enable cy@example.com")
+    expect look(signed_in("cy"), id).status is :withdrawn
   })
 }

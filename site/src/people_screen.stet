@@ -1,4 +1,5 @@
 // The staff's list of accounts. For anyone else the query is refused, and they get the error page.
+import widgets/dialog
 import ../../src/account
 import ../../src/people { Person }
 import ../../src/roles { Role }
@@ -39,6 +40,20 @@ view PeopleScreen() at "/people" in NarrowShell {
 }
 
 view PersonRow(person: Person, is_admin: Bool) {
+  action disable() {
+    skip if running
+
+    detail = "They won't be able to sign in. Their open offers are withdrawn, and anyone who asked is told. Their requests come out of all open offers. Enabling them again brings none of those back. Fixed shares stay as they are."
+    if await dialog.confirm(
+      "Disable {person.name} ({person.email})?",
+      detail: detail,
+      accept: "Disable",
+      is_destructive: true,
+    ) {
+      await Server.people.set_disabled(person.id, true)
+    }
+  }
+
   <li tabindex="-1">
     <div>
       "{person.name} ({person.email})"
@@ -59,7 +74,7 @@ view PersonRow(person: Person, is_admin: Bool) {
       verb = if person.is_disabled { "Enable" } else { "Disable" }
       <button
         aria-label="{verb} {person.email}"
-        on.click={await Server.people.set_disabled(person.id, not person.is_disabled)}
+        on.click={if person.is_disabled { await Server.people.set_disabled(person.id, false) } else { disable() }}
       >
         {verb}
       </button>
