@@ -2,7 +2,6 @@
 
 ## Open questions
 
-- **Should anyone be able to join?** Here they can, and ann+2@example.com counts as a new person. So one mailbox can take most of a pile, or get around the limits on offers and mail, and a stranger who asks for one piece learns the address at the closing. The alternative is invitations only, in share/joining.stet.
 - **May two members have the same name?** Here they may, and a grower's checklist then can't tell them apart. The alternative is to refuse a name that's taken.
 - **Are the limits right?** The brief has none. The 100 offers and five mails below are meant to stop only abuse.
 - **May a grower raise the count of an offer of leftovers?** Here it can't go above the pieces that it was given, since the rest of the first pile is being kept for others. Newly picked pieces go in an offer of their own. The alternative is to trust the grower's count.
@@ -39,6 +38,9 @@ Everyone who is signed in can be both a grower and a neighbor.
 - No piece is promised twice: the shares that are held and the leftovers that are offered again never exceed the pile.
 - Only the grower offers pieces again. They go into a new offer of theirs, which starts with just that many of the same produce and never has more, and they never come back.
 
+**Accounts**
+- Only an admin chooses whether anyone can join. While it's by invitation, nobody joins by code, even one that was already mailed.
+
 **Who sees what**
 - A visitor sees no offers and no members.
 - Everyone who is signed in sees each offer, who asked for how many, their shares, and whether those were collected.
@@ -47,6 +49,7 @@ Everyone who is signed in can be both a grower and a neighbor.
 
 ## Other rules
 
+- While joining is by invitation, no code to join is mailed, even one that was held up. The visitor's screens say so.
 - A pile or a request is 1 to 999 pieces. Small things are counted by the bag or the bunch.
 - A pickup day is from today to 90 days ahead, by the server's time zone.
 - A grower can have up to 100 offers whose pickup day hasn't passed, counting closed and withdrawn ones. At that limit they can't post, offer leftovers or give a new day to an offer whose day has passed.

@@ -25,6 +25,7 @@ For every change that the server can save (src/state.stet and src/offer_rules.st
 - The shares that are held, plus the pieces that have been offered again, never exceed the pile.
 - The count of pieces offered again never goes down. It only goes up as the grower posts a new offer of just that many of the same produce. That offer's count never goes above those pieces.
 - Only staff set someone else's name.
+- Only an admin chooses who may join. While it's by invitation, nobody but staff adds a named member. That joining always saves a name is only tested.
 
 For what's sent to the page, and what a call does (the claims on the exports in src/):
 - An offer's screen is sent every request, in order, with its previewed share, or once the offer is closed, its fixed share and pickup.
@@ -59,10 +60,14 @@ The page uses Stet's look, data table, dialog, toasts, menus, avatars and icons.
 
 ## Accounts
 
-Anyone can join, with a code that's mailed to them. Someone with two email addresses, even ann@ and ann+2@ at one mailbox, could get two shares, so a board that needs to prevent that should be made invitation-only, in share/joining.stet. Staff can invite members, disable them and withdraw open offers. If a disabled member still has open offers or requests from an older release, enable them and disable them again. Admins also give roles, and can demote or disable each other.
+A board starts with "Anyone can join", by a code that's mailed to them. An admin can change that to "By invitation only" on the People screen.
+
+Staff can invite members, disable them and withdraw open offers. If a disabled member still has open offers or requests from an older release, enable them and disable them again. Admins also give roles, and can demote or disable each other.
 
 ## Putting it online
 Stet's pages are experimental, and `stet doc KNOWN.pages` lists their known bugs.
+
+**Before you go online, sign in as an admin and choose "By invitation only" on the People screen.** Otherwise any stranger can join, ask for one piece and learn a grower's home address.
 
 For a hosting service, run `stet release --verify --target x86_64-linux-gnu` and then `stet deploy docker`, which adds a Dockerfile and out/backup. Ship everything in out/, and give it these settings. `stet doc DEPLOY BACKUPS` has the rest.
 - HOST=0.0.0.0 serves other machines, and PORT is 8080 by default. HOSTS lists the names that people call it by, separated by commas, such as notes.example.com or a router's nas.lan or nas.fritz.box. The server refuses any other, apart from an address or a local name such as localhost.

@@ -1,12 +1,17 @@
 // Who may see and do what. Queries and mutations get their rows from these functions, and don't
 // test the user themselves.
 import calls
+import error
 import time
 import server/backend { User }
 import server/private_rows
 import ./offer { Offer, Stage }
 import ./roles { Role }
 import ./state { State }
+
+pub fn check_may_join(db: State) {
+  if not db.anyone_may_join { fail error.forbidden("Joining is by invitation only.") }
+}
 
 // The offers that every member may ask for, with their ids. The soonest pickup comes first.
 pub fn board(db: State, today: time.Date) -> List<(Text, Offer)> {

@@ -17,6 +17,7 @@ test "each route keeps users apart" with scenarios {
   set_time_limit(5m)
   access_test.run(play, set_up_users, [
     :shared("/_calls/account/join"),
+    :shared("/_calls/account/anyone_may_join"),
     :shared("/_calls/reset/*"),
     :shared("/_calls/board/list"),
     :shared("/_calls/offer_page/get"),

@@ -82,6 +82,11 @@ export mutation set_role(staff: Staff, edit _db: State, edit tx: Tx, id: Text, r
   members.set_role(edit tx, id, role.rank(), members.as_staff(staff), database)
 }
 
+export mutation set_anyone_may_join(staff: Staff, edit db: State, is_allowed: Bool) {
+  roles.check_at_least(staff.role, :admin)
+  db.anyone_may_join = is_allowed
+}
+
 spec fn once_disabled(offer: Offer, member_id: Str) -> Offer {
   if offer.stage is not :open { return offer }
   if offer.grower_id == member_id { return Offer { ..offer, stage: :withdrawn } }

@@ -41,6 +41,7 @@ pub type State {
   pub offers: store.Table<Text, Offer, store.InMemory, OfferIndexes> = store.Table(),  // by id
   // By offer id. Each is owned by the offer's grower.
   pub addresses: store.Table<Text, Private<PickupSpot>> = store.Table(),
+  pub anyone_may_join: Bool = true,  // If not, staff have to invite each member.
 }
 
 pub State is store.Tables
@@ -66,13 +67,24 @@ pub State is saved_state.Stored {
   // This runs after every change, and nothing is saved if a rule is broken. Each `proved require`
   // also proves that no mutation ever breaks its rule.
   fn rules(before: State, after: State, edit tx: saved_state.Tx) {
-    State { names, offers, addresses } = after
+    State { names, offers, addresses, anyone_may_join } = after
     is_staff = tx.role >= Role.staff.rank()
 
     only_own_name = names.all_changes(before.names, (member_id, _, _) => member_id == tx.user_id)
     kept_own_name =
       tx.keeps_rule("only staff can set someone else's name", only_own_name or is_staff)
     proved require kept_own_name
+
+    admins_choice = anyone_may_join == before.anyone_may_join or tx.role >= Role.admin.rank()
+    kept_admins_choice = tx.keeps_rule("only an admin chooses who may join", admins_choice)
+    proved require kept_admins_choice
+
+    // Every account gets its name as it's made, so a new name is a new member.
+    is_let_in = before.anyone_may_join
+      or is_staff
+      or names.all_changes(before.names, (_, was, _) => was is not none)
+    kept_let_in = tx.keeps_rule("nobody joins uninvited while it's by invitation", is_let_in)
+    proved require kept_let_in
 
     own_listings = offers.all_changes(before.offers, (_, was, now) => {
       offer_rules.only_grower_lists(was, now, tx.user_id)

@@ -31,6 +31,19 @@ test "only staff can set someone else's name" {
   expect is_allowed(State {}, "bo", :staff, db => db.names.put("ann", "Ann"))
 }
 
+test "only an admin chooses who may join" {
+  (role, was_allowed) = (each(Role.all), each(false, true))
+  before = State { anyone_may_join: was_allowed }
+  expect is_allowed(before, "ann", role, db => { db.anyone_may_join = not was_allowed })
+    == (role is :admin)
+}
+
+test "nobody joins uninvited while it's by invitation" {
+  by_invitation = State { anyone_may_join: false }
+  expect not is_allowed(by_invitation, "ann", db => db.names.put("ann", "Ann"))
+  expect is_allowed(by_invitation, "bo", :staff, db => db.names.put("ann", "Ann"))
+}
+
 test "only its grower posts or edits an offer" {
   expect is_allowed(State {}, "gus", db => db.offers.put("1", posted()))
   expect not is_allowed(State {}, "ann", :admin, db => db.offers.put("1", posted()))

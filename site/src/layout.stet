@@ -7,7 +7,7 @@ import widgets/menus
 import widgets/toasts
 import ../../src/account
 import ../../src/basket
-import ./sign_in { SignInAgain }
+import ./sign_in { InvitationNote, SignInAgain }
 
 // Goes around every screen.
 pub view Layout(children: view()) {
@@ -22,7 +22,12 @@ pub view Layout(children: view()) {
 }
 
 // Goes around the forms that a visitor can use.
-pub view VisitorLayout(children: view()) in Layout { <main class="flow narrow">children()</main> }
+pub view VisitorLayout(children: view()) in Layout {
+  <main class="flow narrow">
+    children()
+    <InvitationNote/>
+  </main>
+}
 
 // Goes around the screens that need an account.
 pub view Shell(children: view()) in Layout {

@@ -8,12 +8,14 @@ import ./layout { Field, NarrowShell }
 view PeopleScreen() at "/people" in NarrowShell {
   live everyone = await Server.people.list()
   live is_admin = await Server.account.is_admin()
+  live anyone_may_join = await Server.account.anyone_may_join()
 
   <title>"People"</title>
   <h1>"People"</h1>
   <ul class="list">
     for person in @everyone { <PersonRow person={person} is_admin={@is_admin}/> }
   </ul>
+  if @is_admin { <JoiningChoice anyone_may_join={@anyone_may_join}/> }
   <h2>"Invite someone"</h2>
   <form
     class="card"
@@ -37,6 +39,19 @@ view PeopleScreen() at "/people" in NarrowShell {
     }
     <button class="primary">"Invite"</button>
   </form>
+}
+
+view JoiningChoice(anyone_may_join: Bool) {
+  <h2>"Who can join"</h2>
+  <div class="segmented" role="group" aria-label="Who can join">
+    <button aria-pressed={anyone_may_join} on.click={await Server.people.set_anyone_may_join(true)}>
+      "Anyone can join"
+    </button>
+    <button aria-pressed={not anyone_may_join} on.click={await Server.people.set_anyone_may_join(false)}>
+      "By invitation only"
+    </button>
+  </div>
+  <p class="muted">"Anyone who joins can ask for a share, and so learn a grower's address."</p>
 }
 
 view PersonRow(person: Person, is_admin: Bool) {

@@ -1,11 +1,11 @@
 // Signing in and joining. Either one loads the page afresh, at the same address.
 import calls
-import ../../share/joining { anyone_may_join }
 import ../../src/account
 import ./layout { Field }
 
 pub view SignInForm() {
   var is_joining = false
+  live anyone_may_join = Server.account.anyone_may_join()
 
   <div class="card stack sign-in">
     <h2>
@@ -28,12 +28,19 @@ pub view SignInForm() {
         <a href="/forgot-password" rel="external">"Forgot your password?"</a>
       </form>
     }
-    if anyone_may_join {
+    if @is_joining or @anyone_may_join == true {
       <button on.click={@is_joining = not @is_joining}>
         if @is_joining { "Back" } else { "Create an account" }
       </button>
     }
+    <InvitationNote/>
   </div>
+}
+
+pub view InvitationNote() {
+  live anyone_may_join = Server.account.anyone_may_join()
+
+  if @anyone_may_join == false { <p class="muted">"Joining is by invitation only."</p> }
 }
 
 // The server first answers by mailing a code. The form is then sent again with that.

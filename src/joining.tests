@@ -1,0 +1,128 @@
+// Who gets an account.
+import tasks
+import test_tabs { open_tab }
+import server/scenarios { anonymous, checkpoint, kill, set_peer, start, wait }
+import ./account { join_by_form, joined, mailed_code, post_join, signed_in }
+import ./main { play }
+import ./notices { news_for, quiet_moment }
+import ./people { invited }
+import ./reset
+
+with scenarios
+
+const by_invitation = "Joining is by invitation only."
+
+fn allow_anyone(is_allowed: Bool) {
+  signed_in("admin").send(Server.people.set_anyone_may_join(is_allowed))
+}
+
+fn code_for(name: Str) -> Text {
+  since = checkpoint()
+  _ = post_join(name, none)
+  mailed_code(name, since)
+}
+
+test "an admin makes joining by invitation, at once and until they undo it" with test_tabs {
+  play(() => {
+    ((clerk, _), code) = (invited("clerk", :staff), code_for("di"))
+    expect clerk.send(Server.people.set_anyone_may_join(false)) fails e and e.kind is :forbidden
+    expect not clerk.open_tab("/people").is_visible("By invitation only")
+
+    office = signed_in("admin").open_tab("/people")
+    expect office.attribute("Anyone can join", "aria-pressed") == "true"
+    office.click("By invitation only")
+    expect office.attribute("By invitation only", "aria-pressed") == "true"
+    expect office.attribute("Anyone can join", "aria-pressed") == "false"
+
+    for is_restarted in [false, true] {
+      if is_restarted {
+        kill()
+        start([])
+      }
+
+      since = quiet_moment()
+      expect post_join("di", code).contains(by_invitation)
+      expect post_join("ed", none).contains(by_invitation) and news_for("ed", since).is_empty()
+      visitor = open_tab("/", browser: "visitor")
+      expect visitor.is_visible(by_invitation) and not visitor.is_visible("Create an account")
+      visitor.click("Forgot your password?")
+      expect visitor.is_visible(by_invitation)
+    }
+
+    expect invited("di").0.send(Server.account.my_name()) == "di"
+
+    office.click("Anyone can join")
+    ed = open_tab("/", browser: "ed")
+    expect not ed.is_visible(by_invitation)
+    join_by_form(ed, "ed")
+    expect ed.is_visible("Your account")
+  })
+}
+
+test "a password can still be reset while joining is by invitation" {
+  play(() => {
+    _ = joined("ann")
+    allow_anyone(false)
+    since = checkpoint()
+    anonymous().send(Server.reset.send_link("ann@example.com"))
+    anonymous().send(Server.reset.set_password(mailed_code("ann", since), "another-password"))
+    anonymous().send(Server.account.sign_in("ann@example.com", "another-password"))
+  })
+}
+
+test "someone who is halfway through the form is told that joining is by invitation"
+    with test_tabs {
+  play(() => {
+    tab = open_tab("/")
+    tab.click("Create an account")
+    tab.type("Email", "di@example.com")
+    tab.type("Name", "di")
+    tab.type("Password", "a-password")
+    allow_anyone(false)
+    tab.click("Join")
+    expect tab.is_visible(by_invitation) and not tab.is_visible("Code")
+    tab.click("Back")
+    expect tab.is_visible("Sign in")
+  })
+}
+
+test "the form for a session that has ended says who may join" with test_tabs {
+  is_allowed = each(false, true)
+  play(() => {
+    (ann, ann_id) = invited("ann")
+    tab = ann.open_tab("/")
+    allow_anyone(is_allowed)
+    signed_in("admin").send(Server.people.set_disabled(ann_id, true))
+    wait(1m)
+    expect tab.is_visible("Your session has ended.")
+    expect tab.is_visible("Create an account") == is_allowed
+    expect tab.is_visible(by_invitation) != is_allowed
+  })
+}
+
+test "a code that was held up isn't mailed once joining is by invitation" {
+  is_allowed = each(false, true)
+  play(() => {
+    set_peer("smtp", :down)
+    _ = post_join("di", none)
+    wait(1m)
+    allow_anyone(is_allowed)
+    since = checkpoint()
+    set_peer("smtp", :ok)
+    wait(30m)
+    expect news_for("di", since).size == (if is_allowed { 1 } else { 0 })
+  })
+}
+
+test "nobody joins after the admin's choice, even if their call was under way" {
+  play(() => {
+    (admin, code) = (signed_in("admin"), code_for("di"))
+    outcomes = simulate(only: [], () => tasks.map_index(2, i => {
+      if i == 0 { return Int(post_join("di", code).status()) }
+      admin.send(Server.people.set_anyone_may_join(false))
+      admin.send(Server.people.list()).size
+    }))
+
+    expect outcomes == [200, 2] or outcomes == [403, 1]
+  })
+}
