@@ -1,11 +1,11 @@
 // Who gets an account.
 import tasks
 import test_tabs { open_tab }
-import server/scenarios { anonymous, checkpoint, kill, set_peer, start, wait }
-import ./account { join_by_form, joined, mailed_code, post_join, signed_in }
+import server/scenarios { Reply, anonymous, checkpoint, kill, set_peer, start, wait }
+import ./account { code_mailed_to, join_by_form, joined, mailed_code, post_join, signed_in }
 import ./main { play }
 import ./notices { news_for, quiet_moment }
-import ./people { invited }
+import ./people { id_of, invited }
 import ./reset
 
 with scenarios
@@ -124,5 +124,48 @@ test "nobody joins after the admin's choice, even if their call was under way" {
     }))
 
     expect outcomes == [200, 2] or outcomes == [403, 1]
+  })
+}
+
+// ## Mailboxes
+
+fn send_form(name: Str, email: Str, code: Text?) -> Reply {
+  anonymous().post_call(Server.account.join(name, email, "a-password", code))
+}
+
+// Takes both steps, with the right code. The first has to work, whatever is taken.
+fn join_as(name: Str, email: Str) -> Reply {
+  since = checkpoint()
+  expect send_form(name, email, none).status() == 200
+  send_form(name, email, code_mailed_to(email, since))
+}
+
+fn everyones_names() -> List<Text> {
+  signed_in("admin").send(Server.people.list()).map(person => person.name)
+}
+
+const mailbox_taken = "That mailbox already has an account."
+
+test "one mailbox can't join twice, though staff can invite a second person at it" {
+  is_disabled = each(false, true)
+  play(() => {
+    (_, admin) = (joined("ann"), signed_in("admin"))
+    admin.send(Server.people.set_disabled(id_of(admin, "ann"), is_disabled))
+    expect join_as("Nan", "Ann+2@example.com").contains(mailbox_taken)
+    expect everyones_names() == ["Admin", "ann"]
+
+    expect join_as("Annie", "ann2@example.com").status() == 200
+    expect join_as("Anna", "ann@example.org").status() == 200
+    since = checkpoint()
+    admin.send(Server.people.invite("Joe", "ann+joe@example.com", :member))
+    anonymous().send(Server.reset.set_password(mailed_code("ann+joe", since), "a-password"))
+    expect signed_in("ann+joe").send(Server.account.my_name()) == "Joe"
+  })
+}
+
+test "a plain address can't join once a tagged one at its mailbox has" {
+  play(() => {
+    expect join_as("Bo", "bo+veg@example.com").status() == 200
+    expect join_as("Bob", "bo@example.com").contains(mailbox_taken)
   })
 }
