@@ -169,3 +169,61 @@ test "a plain address can't join once a tagged one at its mailbox has" {
     expect join_as("Bob", "bo@example.com").contains(mailbox_taken)
   })
 }
+
+// An address is built from its parts, so the test knows its mailbox without parsing it.
+table Owner | local: Str {
+  ann       | "ann"
+  annie     | "annie"
+  dotted    | "a.nn"
+  dashed    | "ann-2"
+}
+
+table Tag  | text: Str {
+  plain    | ""
+  bare     | "+"
+  numbered | "+2"
+  double   | "+veg+ann"
+}
+
+table Host | domain: Str {
+  com      | "example.com"
+  org      | "example.org"
+  sub      | "mail.example.com"
+}
+
+data Email { owner: Owner, tag: Tag, host: Host, is_shouted: Bool }
+
+fn Email.text(self) -> Text {
+  text: Text = "{@owner.local}{@tag.text}@{@host.domain}"
+  if @is_shouted { text.upper_ascii() } else { text }
+}
+
+type Standing = member | invited | disabled
+
+fn add_account(name: Str, email: Str, standing: Standing) {
+  admin = signed_in("admin")
+  if standing is :invited {
+    return admin.send(Server.people.invite(name, email, :member))
+  }
+
+  expect join_as(name, email).status() == 200
+  newest = admin.send(Server.people.list()).last() else never
+  admin.send(Server.people.set_disabled(newest.id, standing is :disabled))
+}
+
+// Two drawn addresses seldom share a mailbox, so each draw also tries one that does.
+test "joining works just when the mailbox has no account" (
+  first: Email,
+  drawn: Email,
+  standing: Standing,
+) {
+  set_time_limit(5m)
+  second = each(drawn, Email { ..drawn, owner: first.owner, host: first.host })
+  play(() => {
+    add_account("Ann", first.text(), standing)
+    is_free = (second.owner, second.host) != (first.owner, first.host)
+    status = join_as("Nan", second.text()).status()
+    if is_free { expect status == 200 } else { expect 400 <= status < 500 }
+    expect everyones_names().has("Nan") == is_free
+  })
+}
