@@ -40,6 +40,7 @@ Everyone who is signed in can be both a grower and a neighbor.
 
 **Accounts**
 - Only an admin chooses whether anyone can join. While it's by invitation, nobody joins by code, even one that was already mailed.
+- Nobody joins by code if another account has the same mailbox, even one that's invited or disabled. Staff may still invite such an address.
 
 **Who sees what**
 - A visitor sees no offers and no members.

@@ -62,6 +62,8 @@ The page uses Stet's look, data table, dialog, toasts, menus, avatars and icons.
 
 A board starts with "Anyone can join", by a code that's mailed to them. An admin can change that to "By invitation only" on the People screen.
 
+Joining by code is refused if another account has the same mailbox, even one that's invited or disabled. Two addresses are one mailbox if they match when case, and everything from the first + up to the @, are ignored. It guesses no further, so someone with two mailboxes or any other kind of alias, such as a.nn@ for ann@, can still join twice and get two shares. Staff can invite a second person who shares a mailbox.
+
 Staff can invite members, disable them and withdraw open offers. If a disabled member still has open offers or requests from an older release, enable them and disable them again. Admins also give roles, and can demote or disable each other.
 
 ## Putting it online

@@ -1,6 +1,8 @@
 // Joining, signing in, and a user's own account.
-import calls
+import error
+import unicode
 import server/backend { Password, Session, User }
+import server/members { Members }
 import ./access
 import ./account_mail
 import ./roles { Role }
@@ -19,8 +21,8 @@ export query anyone_may_join(_: User?, db: State) -> Bool by anyone { db.anyone_
 
 // The page calls this twice: the first call mails a code, and the second brings it. Without that, a
 // stranger could take someone's address, and be given their records by staff who go by it. The
-// function that's passed last runs in the transaction that adds the user. It can refuse them or
-// save rows.
+// function that's passed last runs in the transaction that adds the user, once their code is known
+// to be right. Test what's taken only there, or any visitor could find out who is a member.
 export mutation join(
   edit session: Session,
   name: UserName,
@@ -34,8 +36,25 @@ export mutation join(
   account_mail.check_can_send()
   backend.sign_up_with_code(edit session, email, password, code, database, (draft, user) => {
     access.check_may_join(draft.state)  // An admin may have chosen while the password was hashed.
+    check_mailbox_is_free(draft.tx.members, user.id, user.name)
     draft.state.names.insert(user.id, name)
   })
+}
+
+// Invited and disabled accounts count too, or a member who was disabled could just join again.
+fn check_mailbox_is_free(accounts: Members, new_id: Str, email: Str) {
+  mailbox = mailbox_of(email)
+  if accounts.list().items.any(other => other.id != new_id and mailbox_of(other.name) == mailbox) {
+    message: error.Sentence =
+      "That mailbox already has an account. If you share it with someone, ask to be invited."
+    fail error.with_field(error.conflict(message), "email")
+  }
+}
+
+// Mail to Ann+2@example.com goes to ann@example.com. Other aliases depend on the provider.
+fn mailbox_of(email: Str) -> Text {
+  (local, domain) = email.cut('@')
+  unicode.fold_simple("{local.cut('+').0}@{domain else ""}")
 }
 
 export mutation sign_in(edit session: Session, email: Text, password: Password) by anyone {

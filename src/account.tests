@@ -19,7 +19,9 @@ pub fn post_join(name: Str, code: Text?) -> Reply {
 
 // Returns the code in the newest mail to them, which starts with that or with a link that ends in
 // it.
-pub fn mailed_code(name: Str, since: Checkpoint) -> Text { code_mailed_to("{name}@example.com", since) }
+pub fn mailed_code(name: Str, since: Checkpoint) -> Text {
+  code_mailed_to("{name}@example.com", since)
+}
 
 pub fn code_mailed_to(email: Str, since: Checkpoint) -> Text {
   to_them: Text = "MAIL {email.lower_ascii()}"
@@ -73,3 +75,6 @@ test "nobody joins without the code that was mailed to their address" with scena
     expect anonymous().send(Server.account.sign_in("bo@example.com", "a-password")) fails _
   })
 }
+
+expect mailbox_of("Ann+2+x@Example.COM") == "ann@example.com"
+expect mailbox_of("ÉLISE+veg@example.com") == mailbox_of("élise@example.com")

@@ -227,3 +227,12 @@ test "joining works just when the mailbox has no account" (
     expect everyones_names().has("Nan") == is_free
   })
 }
+
+test "of three addresses at one mailbox that join at once, one gets in" {
+  play(() => {
+    names = ["ann", "ann+2", "ann+3"]
+    codes = names.map(name => code_for(name))
+    replies = simulate(only: [], () => tasks.map_index(3, i => post_join(names[i], codes[i])))
+    expect replies.count(reply => reply.status() == 200) == 1 and everyones_names().size == 2
+  })
+}
