@@ -236,3 +236,50 @@ test "of three addresses at one mailbox that join at once, one gets in" {
     expect replies.count(reply => reply.status() == 200) == 1 and everyones_names().size == 2
   })
 }
+
+// ## Names
+
+const name_taken = "That name is taken. Try adding a surname or a street."
+
+test "someone whose name is taken is told once they give their code, and can finish"
+    with test_tabs {
+  play(() => {
+    expect join_as("Ann Lee", "ann@example.com").status() == 200
+    (tab, since) = (open_tab("/"), checkpoint())
+    tab.click("Create an account")
+    tab.type("Email", "lee@example.com")
+    tab.type("Name", " ann  LEE ")
+    tab.type("Password", "a-password")
+    tab.click("Join")
+    tab.type("Code", "a-wrong-code")
+    tab.click("Join")
+    expect tab.screen().contains("That code is wrong") and not tab.is_visible(name_taken)
+
+    tab.type("Code", mailed_code("lee", since))
+    tab.click("Join")
+    expect tab.is_visible(name_taken)
+    tab.type("Name", "Ann Lee (Oak St)")
+    tab.click("Join")
+    expect tab.is_visible("Your account")
+    expect everyones_names() == ["Admin", "Ann Lee", "Ann Lee (Oak St)"]
+  })
+}
+
+test "an invitation holds its name until it's deleted, and can be sent again" {
+  play(() => {
+    (admin, since) = (signed_in("admin"), checkpoint())
+    for _ in 0..2 {
+      admin.send(Server.people.invite("Bo", "bo@example.com", :member))
+      wait(1m)
+    }
+
+    expect news_for("bo", since).size == 2
+    inviting = Server.people.invite("bo", "other@example.com", :member)
+    expect admin.send(inviting) fails e and e.message == name_taken and e.field == "name"
+    expect news_for("other", since).is_empty() and everyones_names() == ["Admin", "Bo"]
+
+    admin.send(Server.people.withdraw(id_of(admin, "bo")))
+    admin.send(inviting)
+    expect news_for("other", since).size == 1 and everyones_names() == ["Admin", "bo"]
+  })
+}
