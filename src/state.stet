@@ -1,6 +1,7 @@
 // What the server saves, and the rules that it follows. Rows are held in memory, and each change is
 // synced to a log on disk before the reply is sent.
 import time
+import unicode
 import server/members
 import server/private_rows { Private }
 import server/saved_state
@@ -13,6 +14,16 @@ import ./roles { Role }
 // A form shows the message that follows each `where`.
 pub type UserName = Text
   where not it.is_blank() and it.char_count() <= 100, "Enter a name of up to 100 characters."
+
+// Two names that have the same key are one name, since a grower couldn't tell them apart.
+pub fn name_key(name: Str) -> Text { unicode.name_key(unicode.words(name).join(" ")) }
+
+// This isn't a unique index, since accounts from older releases may share a name.
+pub data NameIndexes { name_key: store.Index<Text> }
+
+pub NameIndexes is store.Indexes<Text, UserName> {
+  fn add_keys(edit self, _id: Text, name: UserName) { @name_key.add(name_key(name)) }
+}
 
 pub data OfferIndexes {
   open_until: store.Index<time.Date>,
@@ -37,7 +48,7 @@ pub data PickupSpot { address: Address }
 
 pub type State {
   // By user id. Show these to others, and not email addresses.
-  pub names: store.Table<Text, UserName> = store.Table(),
+  pub names: store.Table<Text, UserName, store.InMemory, NameIndexes> = store.Table(),
   pub offers: store.Table<Text, Offer, store.InMemory, OfferIndexes> = store.Table(),  // by id
   // By offer id. Each is owned by the offer's grower.
   pub addresses: store.Table<Text, Private<PickupSpot>> = store.Table(),
@@ -74,6 +85,15 @@ pub State is saved_state.Stored {
     kept_own_name =
       tx.keeps_rule("only staff can set someone else's name", only_own_name or is_staff)
     proved require kept_own_name
+
+    distinct_names = names.all_new_values(
+      before.names,
+      name => name_key(name),
+      key => { names.count_by(it => it.name_key, key) <= 1 },
+    )
+
+    kept_distinct_names = tx.keeps_rule("nobody is given a name that's taken", distinct_names)
+    proved require kept_distinct_names
 
     admins_choice = anyone_may_join == before.anyone_may_join or tx.role >= Role.admin.rank()
     kept_admins_choice = tx.keeps_rule("only an admin chooses who may join", admins_choice)

@@ -31,6 +31,20 @@ test "only staff can set someone else's name" {
   expect is_allowed(State {}, "bo", :staff, db => db.names.put("ann", "Ann"))
 }
 
+test "nobody is given a name that's taken" {
+  var before = State {}
+  before.names.put("ann", "Ann Lée")
+  before.names.put("bo", "Bo")
+  id = each("bo", "newcomer")
+  for name in ["Ann Lée", " ann  LÉE ", "Ann\u{a0}Lée\t", "Ann Le\u{301}e"] {
+    expect not is_allowed(before, id, :admin, db => db.names.put(id, name))
+  }
+
+  for name in ["Ann", "AnnLée", "Ann Lee", "Ann Lée (Oak St)"] {
+    expect is_allowed(before, id, db => db.names.put(id, name))
+  }
+}
+
 test "only an admin chooses who may join" {
   (role, was_allowed) = (each(Role.all), each(false, true))
   before = State { anyone_may_join: was_allowed }
