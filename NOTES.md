@@ -2,7 +2,6 @@
 
 ## Open questions
 
-- **May two members have the same name?** Here they may, and a grower's checklist then can't tell them apart. The alternative is to refuse a name that's taken.
 - **Are the limits right?** The brief has none. The 100 offers and five mails below are meant to stop only abuse.
 - **May a grower raise the count of an offer of leftovers?** Here it can't go above the pieces that it was given, since the rest of the first pile is being kept for others. Newly picked pieces go in an offer of their own. The alternative is to trust the grower's count.
 - **What becomes of a released share?** The brief doesn't say. Here its pieces become spare, and the grower may put them on the board as a new offer. They aren't added to the other shares, since those are fixed, and their owners may have been and gone.
@@ -41,9 +40,11 @@ Everyone who is signed in can be both a grower and a neighbor.
 **Accounts**
 - Only an admin chooses whether anyone can join. While it's by invitation, nobody joins by code, even one that was already mailed.
 - Nobody joins by code if another account has the same mailbox, even one that's invited or disabled. Staff may still invite such an address.
+- Nobody is given a name that another account has, even one that's invited or disabled. Case and spaces at the ends are ignored, and a run of spaces counts as one.
 
 **Who sees what**
 - A visitor sees no offers and no members.
+- A visitor can't find out whether a name or a mailbox is taken without first giving the right code from their own mail.
 - Everyone who is signed in sees each offer, who asked for how many, their shares, and whether those were collected.
 - The pickup address is seen only by the grower and by neighbors who hold a fixed share of at least one piece. Staff don't see it.
 - Only staff see email addresses.
@@ -51,6 +52,9 @@ Everyone who is signed in can be both a grower and a neighbor.
 ## Other rules
 
 - While joining is by invitation, no code to join is mailed, even one that was held up. The visitor's screens say so.
+- Someone whose name is taken can choose another and finish joining with the same code. An invitation can be sent again under its own name, and deleting it frees the name.
+- An admin who is added by the settings is called "Admin", or if that's taken, "Admin 2" and so on.
+- Accounts from an older release that share a name or a mailbox stay as they are.
 - A pile or a request is 1 to 999 pieces. Small things are counted by the bag or the bunch.
 - A pickup day is from today to 90 days ahead, by the server's time zone.
 - A grower can have up to 100 offers whose pickup day hasn't passed, counting closed and withdrawn ones. At that limit they can't post, offer leftovers or give a new day to an offer whose day has passed.

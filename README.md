@@ -25,6 +25,7 @@ For every change that the server can save (src/state.stet and src/offer_rules.st
 - The shares that are held, plus the pieces that have been offered again, never exceed the pile.
 - The count of pieces offered again never goes down. It only goes up as the grower posts a new offer of just that many of the same produce. That offer's count never goes above those pieces.
 - Only staff set someone else's name.
+- Nobody is given a name that another account has. Which spellings count as one name is only tested.
 - Only an admin chooses who may join. While it's by invitation, nobody but staff adds a named member. That joining always saves a name is only tested.
 
 For what's sent to the page, and what a call does (the claims on the exports in src/):
@@ -46,7 +47,7 @@ All of the proofs are about calls that don't panic, and take Stet's store and ac
 
 ## What's only tested
 
-Everything else. That includes all that the page shows, the forecast of what a newcomer would get, that someone who holds a share is given the address, pickup days, the limit on a grower's offers, mail and its pacing, that produce isn't renamed once it's asked for, what a visitor sees, and who sees email addresses.
+Everything else. That includes all that the page shows, the forecast of what a newcomer would get, that someone who holds a share is given the address, pickup days, the limit on a grower's offers, mail and its pacing, that produce isn't renamed once it's asked for, that a mailbox joins only once, what a visitor sees or can find out, and who sees email addresses.
 - src/routes.tests takes generated steps on the server and on a plain model, and compares what each accepts and shows.
 - src/access.tests plays scenes twice with different addresses, and compares all that outsiders are sent. They include a released share, an address that's edited after that, and leftovers.
 - src/state.tests breaks each rule for a saved change on purpose, so that a weakened rule is noticed.
@@ -63,6 +64,8 @@ The page uses Stet's look, data table, dialog, toasts, menus, avatars and icons.
 A board starts with "Anyone can join", by a code that's mailed to them. An admin can change that to "By invitation only" on the People screen.
 
 Joining by code is refused if another account has the same mailbox, even one that's invited or disabled. Two addresses are one mailbox if they match when case, and everything from the first + up to the @, are ignored. It guesses no further, so someone with two mailboxes or any other kind of alias, such as a.nn@ for ann@, can still join twice and get two shares. Staff can invite a second person who shares a mailbox.
+
+Joining and inviting refuse a name that another account has, whatever its case and spacing. Names that only look alike, such as Ann and Änn, are different names.
 
 Staff can invite members, disable them and withdraw open offers. If a disabled member still has open offers or requests from an older release, enable them and disable them again. Admins also give roles, and can demote or disable each other.
 

@@ -12,6 +12,21 @@ pub type UserName = state.UserName
 
 pub fn name_of(db: State, user_id: Str) -> Text { db.names.get(user_id) else "" }
 
+pub fn is_name_taken(db: State, name: Str) -> Bool {
+  db.names.count_by(it => it.name_key, state.name_key(name)) > 0
+}
+
+// Someone who is invited again may keep their own name.
+pub fn set_name(edit db: State, user_id: Str, name: UserName) {
+  is_own = db.names.get(user_id) is some(own) and state.name_key(own) == state.name_key(name)
+  if not is_own and is_name_taken(db, name) {
+    taken = error.conflict("That name is taken. Try adding a surname or a street.")
+    fail error.with_field(taken, "name")
+  }
+
+  db.names.put(user_id, name)
+}
+
 export query my_name(user: User, db: State) -> Text { name_of(db, user.id) }
 
 export query is_staff(user: User) -> Bool { user.role >= Role.staff.rank() }
@@ -37,7 +52,7 @@ export mutation join(
   backend.sign_up_with_code(edit session, email, password, code, database, (draft, user) => {
     access.check_may_join(draft.state)  // An admin may have chosen while the password was hashed.
     check_mailbox_is_free(draft.tx.members, user.id, user.name)
-    draft.state.names.insert(user.id, name)
+    set_name(edit draft.state, user.id, name)
   })
 }
 

@@ -1,5 +1,6 @@
 // Scenes get their users from `joined`, `signed_in` and `join_by_form`, and from people.tests.
 import test_tabs { BrowserTab, open_tab }
+import server/saved_state
 import server/scenarios {
   Checkpoint, Reply, TestClient, anonymous, as_user, becomes_true, checkpoint, last_as_reply,
 }
@@ -78,3 +79,14 @@ test "nobody joins without the code that was mailed to their address" with scena
 
 expect mailbox_of("Ann+2+x@Example.COM") == "ann@example.com"
 expect mailbox_of("ÉLISE+veg@example.com") == mailbox_of("élise@example.com")
+
+test "accounts that already share a name keep it, even if one is invited again" {
+  var before = State {}
+  before.names.put("1", "Bo")
+  before.names.put("2", "bo")
+  var after = copy before, tx = saved_state.fake_tx("clerk", Moment.epoch(), Role.staff.rank())
+  set_name(edit after, "2", "BO")
+  saved_state.run_rules(before, after, edit tx)
+  expect tx.broken_rule is none and [name_of(after, "1"), name_of(after, "2")] == ["Bo", "BO"]
+  expect set_name(edit after, "3", "Bo") fails _
+}

@@ -283,3 +283,61 @@ test "an invitation holds its name until it's deleted, and can be sent again" {
     expect news_for("other", since).size == 1 and everyones_names() == ["Admin", "bo"]
   })
 }
+
+test "neither joining nor inviting takes the name of any kind of account" {
+  standing = each(Standing.all)
+  play(() => {
+    add_account("Ann Lee", "ann@example.com", standing)
+    add_account("Bo", "bo@example.com", :invited)
+    expect join_as(" ann  LEE ", "nan@example.com").contains(name_taken)
+    for email in ["nan@example.com", "bo@example.com"] {
+      inviting = Server.people.invite(" ann  LEE ", email, :member)
+      expect signed_in("admin").send(inviting) fails e and e.message == name_taken
+    }
+
+    expect everyones_names() == ["Admin", "Ann Lee", "Bo"]
+  })
+}
+
+test "of those who join or are invited under one name at once, one gets it" {
+  play(() => {
+    (admin, codes) = (signed_in("admin"), [code_for("ann"), code_for("nan")])
+    replies = simulate(only: [], () => tasks.map_index(3, i => match i {
+      0 => send_form("Ann", "ann@example.com", codes[0])
+      1 => send_form("ann", "nan@example.com", codes[1])
+      else => admin.post_call(Server.people.invite("ANN", "annie@example.com", :member))
+    }))
+
+    expect replies.map(reply => reply.status()).sorted() == [200, 409, 409]
+    expect everyones_names().size == 2
+  })
+}
+
+test "the settings add another admin, whatever is taken and whoever may join" {
+  play(() => {
+    expect join_as("admin 2", "ann@example.com").status() == 200
+    allow_anyone(false)
+    start(["ADMIN_EMAIL=admin+new@example.com"])
+    expect signed_in("admin+new").send(Server.account.is_admin())
+    expect everyones_names() == ["Admin", "admin 2", "Admin 3"]
+  })
+}
+
+// ## What a visitor can find out
+
+test "without the right code, nothing tells a visitor what's taken" {
+  standing = each(Standing.all)
+  play(() => {
+    add_account("Ann Lee", "ann@example.com", standing)
+    codes: List<Text?> = [none, "", "k7qm-2x9d-ht4b", code_for("eve")]
+    for code in codes {
+      free = send_form("Nan", "nan@example.com", code)
+      for name in ["Nan", "Ann Lee", " ann  LEE "] {
+        for email in ["nan@example.com", "ann@example.com", "Ann+2@example.com"] {
+          reply = send_form(name, email, code)
+          expect (reply.status(), reply.body) == (free.status(), free.body)
+        }
+      }
+    }
+  })
+}
