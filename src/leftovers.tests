@@ -5,7 +5,7 @@ import server/scenarios
 import ./account { joined }
 import ./board
 import ./fixtures {
-  Street, ask, closed_street, closing, look, march, porch, revise, share_id, shares,
+  Street, ask, closed_street, closing, look, march, porch, post, revise, share_id, shares, zucchini,
 }
 import ./main { play }
 import ./pickups
@@ -47,6 +47,26 @@ test "a latecomer gets a released share, and the fixed ones stay as they were" w
     street.gus.send(closing(look(street.gus, id)))
     expect shares(di, id) == [4] and look(di, id).address == porch
     expect shares(di, street.id) == [5, 2, 4]
+  })
+}
+
+test "an offer leads to each offer of its leftovers, oldest first" with test_tabs {
+  play(() => {
+    (gus, ann, bo) = (joined("Gus"), joined("Ann"), joined("Bo"))
+    id = post(gus, zucchini(6))
+    ask(ann, id, 2)
+    ask(bo, id, 1)
+    gus.send(closing(look(gus, id)))
+    three = gus.send(Server.leftovers.offer_again(id, Seen.of(3), march(8)))
+    bo.send(Server.pickups.give_back(id))
+    one = gus.send(Server.leftovers.offer_again(id, Seen.of(1), march(7)))
+
+    tab = ann.open_tab("/offers/{id}")
+    expect tab.has_text(css("main"), "4 pieces went back on the board.")
+    expect tab.texts(css("main a[href^='/offers/']"))
+      == ["See the offer of 3", "See the offer of 1"]
+    expect tab.attribute("See the offer of 3", "href") == "/offers/{three}"
+    expect tab.attribute("See the offer of 1", "href") == "/offers/{one}"
   })
 }
 
