@@ -27,6 +27,7 @@ export mutation offer_again(
       and db.offers.row(result) is some(leftovers)
       and leftovers.listing == Listing { ..was.listing, pile: leftovers.listing.pile, day }
       and now.shares == was.shares
+      and now.leftovers_ids == was.leftovers_ids + [result]
       and now.offered_again == was.offered_again + leftovers.listing.pile
       and now.offered_again + now.shares.sum(share => share.held()) == was.listing.pile
   }
@@ -43,6 +44,7 @@ export mutation offer_again(
   details.listing.pile = spare
   details.listing.day = day
   leftovers_id = growing.add_offer(edit db, edit tx, user, details, inherited: spare)
-  db.offers.put(id, Offer { ..offer, offered_again: offer.offered_again + spare, leftovers_id })
+  leftovers_ids: List<Text> = [leftovers_id]
+  db.offers.put(id, Offer { ..offer, offered_again: offer.offered_again + spare, leftovers_ids })
   leftovers_id
 }

@@ -40,7 +40,7 @@ test "a latecomer gets a released share, and the fixed ones stay as they were" w
     expect late.has_text(css("main"), "4 pieces went back on the board.")
     expect late.texts(css(".stats dd")) == ["0", "7", "0"]
     late.click("See the leftovers")
-    id = look(di, street.id).leftovers_id else never
+    id = copy look(di, street.id).leftovers[0].id
     expect late.address() == "/offers/{id}"
 
     ask(di, id, 99)

@@ -1,4 +1,5 @@
 // An offer as it's saved, and the steps that it can take. access.stet says who may take them.
+import server/store
 import ../share/dealing
 import ../share/listing { Count, Listing }
 
@@ -27,7 +28,7 @@ pub data Offer {
   requests: List<Request> = [],  // in the order that they were made
   shares: List<Share> = [],      // one for each request, from when the offer is closed
   offered_again: Size = 0,       // how many spare pieces have gone into later offers
-  leftovers_id: Text? = none,    // the latest of those offers
+  leftovers_ids: List<Text> = [],  // those offers, oldest first
   inherited: Count? = none,      // if this is such an offer, how many pieces it was given
 }
   where if stage is :closed {
@@ -35,6 +36,42 @@ pub data Offer {
   } else {
     shares.is_empty() and offered_again == 0
   }
+
+pub Offer is store.Row {
+  version = 2
+
+  fn upgrade(take old: OfferV1) -> Offer {
+    Offer {
+      grower_id: old.grower_id,
+      listing: old.listing,
+      stage: old.stage,
+      requests: old.requests,
+      shares: old.shares,
+      offered_again: old.offered_again,
+      leftovers_ids: if old.leftovers_id is some(id) { [id] } else { [] },
+      inherited: old.inherited,
+    }
+  }
+}
+
+// As older releases saved it, with only the latest offer of its leftovers.
+data OfferV1 {
+  grower_id: Text,
+  listing: Listing,
+  stage: Stage = :open,
+  requests: List<Request> = [],
+  shares: List<Share> = [],
+  offered_again: Size = 0,
+  leftovers_id: Text? = none,
+  inherited: Count? = none,
+}
+  where if stage is :closed {
+    shares.size == requests.size
+  } else {
+    shares.is_empty() and offered_again == 0
+  }
+
+pub OfferV1 is store.Row
 
 pub fn Offer.place_of(self, neighbor_id: Str) -> Size? {
   @requests.find_where(request => request.neighbor_id == neighbor_id)

@@ -1,7 +1,7 @@
 // One offer, as its screen shows it to one person.
 import time
 import server/backend { Now, ServerZone, User }
-import ../share/listing { Listing }
+import ../share/listing { Count, Listing }
 import ./access
 import ./account
 import ./offer { Offer, Pickup }
@@ -57,6 +57,9 @@ pub fn Deal.new(id: Str, offer: Offer) -> Deal {
   Deal { id, neighbor_ids, pieces: offer.preview() }
 }
 
+// A later offer that some of this one's spare pieces went into.
+pub data Leftovers { key id: Text, pile: Count }
+
 pub data OfferPage {
   key id: Text,
   listing: Listing,
@@ -70,7 +73,7 @@ pub data OfferPage {
   deal: Deal,
   spare: Int,
   offered_again: Size,
-  leftovers_id: Text?,
+  leftovers: List<Leftovers>,  // oldest first
   address: Text?,
 }
 
@@ -84,6 +87,7 @@ export query get(user: User, db: State, now: Now, zone: ServerZone, id: Text) ->
         is_true_portion(result.portions[place], offer, place, user.id)
       })
       and result.offered_again == offer.offered_again
+      and result.leftovers.map(leftovers => leftovers.id) == offer.leftovers_ids
       and result.spare + offer.offered_again + offer.shares.sum(share => share.held())
         == offer.listing.pile
   }
@@ -112,7 +116,10 @@ fn describe(db: State, user: User, id: Str, offer: Offer, today: time.Date) -> O
     deal: Deal(id, offer),
     spare: offer.spare(),
     offered_again: offer.offered_again,
-    leftovers_id: offer.leftovers_id,
+    leftovers: offer.leftovers_ids.map(leftovers_id => Leftovers {
+      id: leftovers_id,
+      pile: db.offers.get(leftovers_id)?.listing.pile else panic("offers are never deleted"),
+    }),
     address: access.address(db, user, id),
   }
 }

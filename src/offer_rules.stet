@@ -120,14 +120,18 @@ pub fn stays_within_pile(was: Offer?, now: Offer?) -> Bool {
 }
 
 // `stays_within_pile` trusts `offered_again`, so that count only moves when a new offer takes the
-// pieces. `posted` is the offer that `now` names as its leftovers, if this same change added it.
+// pieces. Each such offer is listed after the earlier ones, for good. `posted` is the last that `now`
+// lists, if this same change added it.
 pub fn records_its_leftovers(was: Offer?, now: Offer?, posted: Offer?, user_id: Str) -> Bool {
   after = now else return false
   rise = after.offered_again - (was?.offered_again else 0)
-  if rise == 0 and after.leftovers_id == was?.leftovers_id { return true }
+  earlier_ids = was?.leftovers_ids else []
+  if rise == 0 and after.leftovers_ids == earlier_ids { return true }
 
   leftovers = posted else return false
-  after.grower_id == user_id
+  after.leftovers_ids.size == earlier_ids.size + 1
+    and after.leftovers_ids[..earlier_ids.size] == earlier_ids
+    and after.grower_id == user_id
     and leftovers.grower_id == user_id
     and leftovers.listing.produce == after.listing.produce
     and leftovers.listing.pile == rise

@@ -41,6 +41,7 @@ data Model {
   line: List<Place> = [],
   passed_on: Int = 0,
   largest_pile: Int = 999,
+  leftovers: List<Size> = [],  // their places in `Town.offers`
 }
 
 fn Model.spare(self) -> Int {
@@ -191,7 +192,8 @@ fn Town.take_step(edit self, step: Step) {
       is_accepted = @offers[@in_view].1.act_as_grower(person, action)
       expect_verdict(reply, is_accepted)
       if is_accepted and action is :offer_again {
-        leftovers_id = look(@client(:gus), id).leftovers_id else panic("they weren't linked")
+        leftovers_id = copy @client(:gus).send(Server.garden.mine())[0].id
+        @offers[@in_view].1.leftovers.push(@offers.size)
         @offers.push((leftovers_id, Model { pile: spare, largest_pile: spare }))
       }
     }
@@ -243,6 +245,8 @@ fn Town.expect_same_view(self, viewer: Person) {
     expect page.portions == model.line.map(place => @portion(place, viewer))
     expect page.listing.pile == model.pile and page.spare == model.spare()
     expect page.address == address
+    expect page.leftovers.map(link => (link.id, Int(link.pile)))
+      == model.leftovers.map(i => (@offers[i].0, @offers[i].1.pile))
     expect cards.any(card => card.id == id) == (model.stage is :open)
 
     expect entries.filter(entry => entry.id == id).map(entry => (entry.portion, entry.address))
@@ -305,6 +309,19 @@ test "any two recounts of leftovers agree with the model" with scenarios {
     var town = Town(5)
     town.follow([:neighbor(:ann, :ask(3)), :grower(:close), :grower(:offer_again), :next_offer])
     town.follow([:grower(:recount(first)), :grower(:recount(second))])
+  })
+}
+
+test "leftovers that are offered several times agree with the model" with scenarios {
+  play(() => {
+    var town = Town(6)
+    for asker in [Person.ann, :bo] { town.take_step(:neighbor(asker, :ask(2))) }
+    town.follow([:grower(:close), :grower(:offer_again)])
+    for asker in [Person.ann, :bo] {
+      town.follow([:neighbor(asker, :give_back), :grower(:offer_again)])
+    }
+
+    town.follow([:next_offer, :grower(:recount(1)), :grower(:withdraw), :crash])
   })
 }
 

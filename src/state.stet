@@ -202,8 +202,8 @@ pub State is saved_state.Stored {
   }
 }
 
-// The offer that `source` names as its leftovers, if this change posted it.
+// The last offer that `source` lists as its leftovers, if this change posted it.
 fn new_leftovers(before: State, after: State, source: Offer?) -> Offer? {
-  id = try source?.leftovers_id
+  id = try (try source).leftovers_ids.last()
   if before.offers.has(id) { none } else { after.offers.get(id) }
 }

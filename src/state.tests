@@ -221,7 +221,12 @@ fn leftovers_of(pile: Count) -> Offer { Offer { ..posted(pile: pile), inherited:
 fn may_offer_again(source: Offer, user_id: Str, count: Size, leftovers: Offer) -> Bool {
   offered_again = source.offered_again + count
   is_allowed(holding(source), user_id, :admin, db => {
-    db.offers.put("1", Offer { ..source, offered_again, leftovers_id: "2" })
+    db.offers.put("1", Offer {
+      ..source,
+      offered_again,
+      leftovers_ids: source.leftovers_ids + ["2"],
+    })
+
     db.offers.put("2", leftovers)
   })
 }
@@ -236,7 +241,7 @@ test "no piece is promised twice" {
 
 // Ann's seven have been released, and Gus has offered two of them again.
 fn partly_passed_on() -> Offer {
-  Offer { ..with_anns_share(:released), offered_again: 2, leftovers_id: "0" }
+  Offer { ..with_anns_share(:released), offered_again: 2, leftovers_ids: ["0"] }
 }
 
 test "pieces that were offered again are never taken back" {
@@ -265,10 +270,20 @@ test "an offer of leftovers is the same grower's, and of the same produce" {
 test "leftovers aren't recorded without a new offer" {
   var before = holding(partly_passed_on())
   before.offers.insert("2", leftovers_of(3))
-  leftovers_id: Text? = each(some("2"), some("no such offer"), none)
-  changed = Offer { ..partly_passed_on(), offered_again: each(2, 5), leftovers_id }
+  leftovers_ids: List<Text> = each(["0", "2"], ["0", "no such offer"], [])
+  changed = Offer { ..partly_passed_on(), offered_again: each(2, 5), leftovers_ids }
   expect not is_allowed(before, "gus", db => db.offers.put("1", changed))
   expect not may_change(partly_passed_on(), "gus", offer => { offer.offered_again = 5 })
+}
+
+test "new leftovers are listed after the earlier ones, which all stay" {
+  leftovers_ids: List<Text> = each(["0", "2"], ["2"], ["2", "0"], ["9", "2"], ["0", "9", "2"])
+  may_list = is_allowed(holding(partly_passed_on()), "gus", db => {
+    db.offers.put("1", Offer { ..partly_passed_on(), offered_again: 5, leftovers_ids })
+    db.offers.put("2", leftovers_of(3))
+  })
+
+  expect may_list == (leftovers_ids == ["0", "2"])
 }
 
 test "leftovers record how many pieces they were given, for good" {

@@ -29,7 +29,7 @@ pub view LeftoversForm(offer: OfferPage) {
 }
 
 pub view LeftoversLink(offer: OfferPage) {
-  id = offer.leftovers_id else return
+  id = offer.leftovers.last()?.id else return
 
   <p>
     "{wording.pieces(offer.offered_again)} went back on the board. "
