@@ -65,6 +65,7 @@ Everyone who is signed in can be both a grower and a neighbor.
 - A share is kept past its pickup day until it's released. The grower may release one early, after a warning, and may undo a tick or a release.
 - The produce's name can't be edited while anyone is asking for it. The count can until the offer is closed, and the pickup's day, hours and place can even after that.
 - Offering the leftovers takes all the spare pieces for good, even if that offer is later withdrawn. A released share can be restored only while enough pieces are spare.
+- An offer's screen leads to each offer of its leftovers, oldest first. Of those from an older release, it has only the latest.
 - A basket lists every request that's still live, and the 20 newest of the rest.
 - A neighbor is emailed when an offer that they asked for is closed or withdrawn, when the grower releases or restores their share, and when a pickup that they may yet make is moved. The mail never has the address.
 - If an offer with requests is still open, its grower is emailed at 8 am on the day before the pickup, and on the day.

@@ -23,13 +23,13 @@ For every change that the server can save (src/state.stet and src/offer_rules.st
 - A new request goes to the back of the line, and one that's changed keeps its place.
 - Only the grower ticks off a share. Only they or its owner release it, and not while it's ticked off.
 - The shares that are held, plus the pieces that have been offered again, never exceed the pile.
-- The count of pieces offered again never goes down. It only goes up as the grower posts a new offer of just that many of the same produce. That offer's count never goes above those pieces.
+- The count of pieces offered again never goes down. It only goes up as the grower posts a new offer of just that many of the same produce. That offer's count never goes above those pieces, and it's listed for good after any earlier leftovers.
 - Only staff set someone else's name.
 - Nobody is given a name that another account has. Which spellings count as one name is only tested.
 - Only an admin chooses who may join. While it's by invitation, nobody but staff adds a named member. That joining always saves a name is only tested.
 
 For what's sent to the page, and what a call does (the claims on the exports in src/):
-- An offer's screen is sent every request, in order, with its previewed share, or once the offer is closed, its fixed share and pickup.
+- An offer's screen is sent every request, in order, with its previewed share, or once the offer is closed, its fixed share and pickup. It's also sent each offer that's listed as its leftovers, in that order.
 - Each entry in a basket has that same share, and it's the reader's own. So does a card on the board for an offer that they've asked for. That those two lists have the right offers is only tested.
 - A closing names the people and shares that the screen was sent, and fixes exactly those. That the page draws them and sends them back is only tested.
 - A request is saved as it was asked, and a canceled one is gone. An offer of leftovers starts with all the spare pieces.

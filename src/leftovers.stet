@@ -44,7 +44,7 @@ export mutation offer_again(
   details.listing.pile = spare
   details.listing.day = day
   leftovers_id = growing.add_offer(edit db, edit tx, user, details, inherited: spare)
-  leftovers_ids: List<Text> = [leftovers_id]
+  leftovers_ids = offer.leftovers_ids + [leftovers_id]
   db.offers.put(id, Offer { ..offer, offered_again: offer.offered_again + spare, leftovers_ids })
   leftovers_id
 }

@@ -4,7 +4,7 @@ import icons { Icon }
 import ../../share/dealing
 import ../../share/listing { Crop }
 import ../../src/offer_page { OfferPage, Portion }
-import ./leftovers_parts { LeftoversLink }
+import ./leftovers_parts { LeftoversLinks }
 import ./listing_parts { Picture }
 import ./pickup_parts { PickupBadge, PickupControls, PickupTotals }
 
@@ -56,7 +56,7 @@ pub view Division(offer: OfferPage) {
         <div><dt>"Still in the pile"</dt><dd>{offer.listing.pile - @shown.sum()}</dd></div>
       </dl>
     }
-    <LeftoversLink offer={offer}/>
+    <LeftoversLinks offer={offer}/>
     if offer.portions.is_empty() { <p class="empty">"Nobody has asked yet."</p> }
     <ol class="portions">
       for place, portion in offer.portions {

@@ -28,11 +28,16 @@ pub view LeftoversForm(offer: OfferPage) {
   </form>
 }
 
-pub view LeftoversLink(offer: OfferPage) {
-  id = offer.leftovers.last()?.id else return
+pub view LeftoversLinks(offer: OfferPage) {
+  if offer.leftovers.is_empty() { return }
 
   <p>
     "{wording.pieces(offer.offered_again)} went back on the board. "
-    <a href="/offers/{id}">"See the leftovers"</a>
+    for place, leftovers in offer.leftovers {
+      if place > 0 { " · " }
+      <a href="/offers/{leftovers.id}">
+        if offer.leftovers.size == 1 { "See the leftovers" } else { "See the offer of {leftovers.pile}" }
+      </a>
+    }
   </p>
 }
