@@ -2,11 +2,7 @@
 
 ## Open questions
 
-- **Are the limits right?** The brief has none. The 100 offers and five mails below are meant to stop only abuse.
-- **May a grower raise the count of an offer of leftovers?** Here it can't go above the pieces that it was given, since the rest of the first pile is being kept for others. Newly picked pieces go in an offer of their own. The alternative is to trust the grower's count.
-- **What becomes of a released share?** The brief doesn't say. Here its pieces become spare, and the grower may put them on the board as a new offer. They aren't added to the other shares, since those are fixed, and their owners may have been and gone.
-- **What is a "later request"?** Here a closed offer refuses requests, and a latecomer asks for its leftovers. So "differ by at most one piece" is about the shares of one offer, as they were fixed.
-- **Should a grower be able to turn a request down?** Here they can't, since that would let them steer the deal. They can withdraw the offer, or release that share after closing.
+There are none.
 
 ## Rules that always hold
 
@@ -59,10 +55,12 @@ Everyone who is signed in can be both a grower and a neighbor.
 - A pickup day is from today to 90 days ahead, by the server's time zone.
 - A grower can have up to 100 offers whose pickup day hasn't passed, counting closed and withdrawn ones. At that limit they can't post, offer leftovers or give a new day to an offer whose day has passed.
 - An open offer leaves the board and stops taking requests when its pickup day ends.
-- A request may be larger than the pile. Canceling it gives up its place in line.
+- A request may be larger than the pile. Canceling it gives up its place in line. A grower can't turn one down.
+- A closed offer refuses requests. A latecomer asks for its leftovers, which have a deal of their own.
 - Disabling a member withdraws their open offers, with the usual mail, and takes their requests out of all other open offers, even those whose day has passed. Enabling them brings nothing back.
 - An offer can't be closed with no requests, or once its pickup day has passed. The grower can choose a new day first.
 - A share is kept past its pickup day until it's released. The grower may release one early, after a warning, and may undo a tick or a release.
+- A released share's pieces become spare, and aren't added to the other shares.
 - The produce's name can't be edited while anyone is asking for it. The count can until the offer is closed, and the pickup's day, hours and place can even after that.
 - Offering the leftovers takes all the spare pieces for good, even if that offer is later withdrawn. A released share can be restored only while enough pieces are spare.
 - An offer's screen leads to each offer of its leftovers, oldest first. Of those from an older release, it has only the latest.

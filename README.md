@@ -55,7 +55,7 @@ Everything else. That includes all that the page shows, the forecast of what a n
 
 ## Finding your way
 
-NOTES.md has the rules in a user's words, and the open questions. Then read share/dealing.stet, src/offer.stet, src/offer_rules.stet and src/access.stet. Most other files in src/ export what the screens in site/src/ call.
+NOTES.md has the rules in a user's words, and any open questions. Then read share/dealing.stet, src/offer.stet, src/offer_rules.stet and src/access.stet. Most other files in src/ export what the screens in site/src/ call.
 
 The page uses Stet's look, data table, dialog, toasts, menus, avatars and icons. An offer's shares are a list and not a data table, since their order is part of the deal and mustn't be sorted. The basket has no tabs, so that a share to collect is never hidden. The picture is chosen by radio buttons and not a combobox, since all fourteen fit on the screen, and those drawings stand in for uploads.
 
