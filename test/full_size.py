@@ -1,6 +1,7 @@
 #!/usr/bin/env python3
 # Starts the built server with no data, and shares out the largest pile from a board of 500 offers
-# whose texts are all as long as they may be, and whose growers have as many as they may.
+# whose texts are all as long as they may be, and whose growers have as many as they may. Then
+# it disables a grower, and a neighbor who is in every line.
 import http.client
 import json
 import os
@@ -27,6 +28,9 @@ def is_listening():
 class Person:
     def __init__(self, name):
         self.cookie = ""
+        if name == "admin":
+            self.call("account/sign_in", email="admin@example.com", password="a-long-password")
+            return
         details = dict(name=name, email=f"{name}@example.com", password="a-long-password")
         self.call("account/join", **details, code=None)
         mailed = rf'"{name}@example.com": "Your code to join"\n.* (\S+)\n'
@@ -68,13 +72,26 @@ def share_out():
     assert [portion["pieces"] for portion in closed["portions"]] == [500, 499]
     assert closed["address"] == "é" * 300
 
+    admin = Person("admin")
+    ids = {person["name"]: person["id"] for person in admin.call("people/list")}
+    admin.call("people/set_disabled", id=ids["gus4"], is_disabled=True)
+    assert [card["askers"] for card in bo.call("board/list")["cards"]] == [1] * 400
+    admin.call("people/set_disabled", id=ids["ann"], is_disabled=True)
+    assert [card["askers"] for card in bo.call("board/list")["cards"]] == [0] * 400
+    assert bo.call("offer_page/get", id=offer) == closed
+
 
 # `stet test --scripts` starts this in an empty folder.
 port = int(os.environ["PORT"])
 log = Path("server.log")
 server = subprocess.Popen(
     [os.environ["PROGRAM"]],
-    env={"PORT": str(port), "SMTP": "log"},
+    env={
+        "PORT": str(port),
+        "SMTP": "log",
+        "ADMIN_EMAIL": "admin@example.com",
+        "ADMIN_PASSWORD": "a-long-password",
+    },
     stdout=log.open("w"),
     stderr=subprocess.STDOUT,
 )
