@@ -19,14 +19,15 @@ For every change that the server can save (src/state.stet and src/offer_rules.st
 - Only the grower closes an offer, and the shares that are fixed are those of the deal as it stood.
 - After that its pile, its requests and the size of each share never change, and it isn't reopened or deleted.
 - Only the grower posts or edits their offer or its address, and only they or staff withdraw it.
-- Nobody changes someone else's request, except that staff take a disabled member's out of an open offer, and the rest keep their order. Nobody asks twice from one account, or asks for their own produce.
+- Nobody changes someone else's request, except that staff take a disabled member's out of an open offer, and the rest keep their order. That the member is disabled is checked on every call.
+- Nobody asks twice from one account, or asks for their own produce.
 - A new request goes to the back of the line, and one that's changed keeps its place.
 - Only the grower ticks off a share. Only they or its owner release it, and not while it's ticked off.
 - The shares that are held, plus the pieces that have been offered again, never exceed the pile.
 - The count of pieces offered again never goes down. It only goes up as the grower posts a new offer of just that many of the same produce. That offer's count never goes above those pieces, and it's listed for good after any earlier leftovers.
 - Only staff set someone else's name.
 - Nobody is given a name that another account has. Which spellings count as one name is only tested.
-- Only an admin chooses who may join. While it's by invitation, nobody but staff adds a named member. That joining always saves a name is only tested.
+- Only an admin chooses who may join. While it's by invitation, only staff can give a new account its name. That nobody joins without a name is only tested.
 
 For what's sent to the page, and what a call does (the claims on the exports in src/):
 - An offer's screen is sent every request, in order, with its previewed share, or once the offer is closed, its fixed share and pickup. It's also sent each offer that's listed as its leftovers, in that order.

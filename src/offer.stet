@@ -25,11 +25,11 @@ pub data Offer {
   grower_id: Text,
   listing: Listing,
   stage: Stage = :open,
-  requests: List<Request> = [],  // in the order that they were made
-  shares: List<Share> = [],      // one for each request, from when the offer is closed
-  offered_again: Size = 0,       // how many spare pieces have gone into later offers
+  requests: List<Request> = [],    // in the order that they were made
+  shares: List<Share> = [],        // one for each request, from when the offer is closed
+  offered_again: Size = 0,         // how many spare pieces have gone into later offers
   leftovers_ids: List<Text> = [],  // those offers, oldest first
-  inherited: Count? = none,      // if this is such an offer, how many pieces it was given
+  inherited: Count? = none,        // if this is such an offer, how many pieces it was given
 }
   where if stage is :closed {
     shares.size == requests.size

@@ -120,8 +120,8 @@ pub fn stays_within_pile(was: Offer?, now: Offer?) -> Bool {
 }
 
 // `stays_within_pile` trusts `offered_again`, so that count only moves when a new offer takes the
-// pieces. Each such offer is listed after the earlier ones, for good. `posted` is the last that `now`
-// lists, if this same change added it.
+// pieces. Each such offer is listed after the earlier ones, for good. `posted` is the last that
+// `now` lists, if this same change added it.
 pub fn records_its_leftovers(was: Offer?, now: Offer?, posted: Offer?, user_id: Str) -> Bool {
   after = now else return false
   rise = after.offered_again - (was?.offered_again else 0)

@@ -130,7 +130,7 @@ export mutation set_disabled(
   }
 
   if is_disabled {
-    leave_open_offers(edit db, edit tx, id)
+    leave_open_offers(edit db, edit tx, id)  // This isn't saved if the next line refuses.
     members.disable(edit tx, id, members.as_staff(staff), database)
 
     // The proofs of `State.rules` need this, and the library doesn't claim it.

@@ -36,7 +36,11 @@ pub view LeftoversLinks(offer: OfferPage) {
     for place, leftovers in offer.leftovers {
       if place > 0 { " · " }
       <a href="/offers/{leftovers.id}">
-        if offer.leftovers.size == 1 { "See the leftovers" } else { "See the offer of {leftovers.pile}" }
+        if offer.leftovers.size == 1 {
+          "See the leftovers"
+        } else {
+          "See the offer of {leftovers.pile}"
+        }
       </a>
     }
   </p>

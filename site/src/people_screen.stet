@@ -47,7 +47,10 @@ view JoiningChoice(anyone_may_join: Bool) {
     <button aria-pressed={anyone_may_join} on.click={await Server.people.set_anyone_may_join(true)}>
       "Anyone can join"
     </button>
-    <button aria-pressed={not anyone_may_join} on.click={await Server.people.set_anyone_may_join(false)}>
+    <button
+      aria-pressed={not anyone_may_join}
+      on.click={await Server.people.set_anyone_may_join(false)}
+    >
       "By invitation only"
     </button>
   </div>
@@ -89,7 +92,13 @@ view PersonRow(person: Person, is_admin: Bool) {
       verb = if person.is_disabled { "Enable" } else { "Disable" }
       <button
         aria-label="{verb} {person.email}"
-        on.click={if person.is_disabled { await Server.people.set_disabled(person.id, false) } else { disable() }}
+        on.click={
+          if person.is_disabled {
+            await Server.people.set_disabled(person.id, false)
+          } else {
+            disable()
+          }
+        }
       >
         {verb}
       </button>
