@@ -8,7 +8,7 @@ There are none.
 
 Everyone who is signed in can be both a grower and a neighbor.
 
-**Dividing**
+**Dividing, at closing**
 - The shares never add up to more than the pile, and nobody gets more than they asked for.
 - Two people who both wanted more differ by at most one piece, and the odd piece goes to whoever asked first.
 - No piece is left over while someone still wants one.
@@ -18,7 +18,7 @@ Everyone who is signed in can be both a grower and a neighbor.
 - Nobody posts an offer in my name, and nobody else edits mine.
 - Only the grower can close an offer. Staff can't, and nor can an admin.
 - Closing fixes the shares that the grower was looking at, and no others.
-- Once an offer is closed, its pile, its requests and its shares never change, and it's never reopened or deleted.
+- Once an offer is closed, its pile and its requests never change, the shares that were fixed stay on record, and it's never reopened or deleted.
 - Only its grower or staff can withdraw an offer, and only while it's open.
 - Disabling someone never changes a fixed share.
 
@@ -29,9 +29,18 @@ Everyone who is signed in can be both a grower and a neighbor.
 
 **Pickups**
 - Only the grower ticks off a pickup. Only the grower or its owner releases a share.
-- A share that has been collected can't be released.
-- No piece is promised twice: the shares that are held and the leftovers that are offered again never exceed the pile.
+- A pickup that has been collected can't be released. Once a further pickup follows it, its pieces stay collected for good.
+- A tick or a release only counts for the pickup, and the number of pieces, that the screen showed.
+- No piece is promised twice: the pieces collected, waiting and offered again never exceed the pile.
 - Only the grower offers pieces again. They go into a new offer of theirs, which starts with just that many of the same produce and never has more, and they never come back.
+
+**Passing on**
+- Only the grower passes spare pieces on, only on a closed offer, and only with the result that their screen showed.
+- It skips anyone who has all that they asked for, whose latest pickup is released, who is disabled, or who has said "No more for me".
+- It never gives a piece to someone while another who isn't skipped has fewer, counting those collected. A tie goes to whoever is earlier in line.
+- It never takes anyone above their request, takes no piece from anyone, and is never undone.
+- It leaves no piece spare while someone who isn't skipped wants one.
+- Only I can say "No more for me" or take it back, and that leaves my pieces alone.
 
 **Accounts**
 - Only an admin chooses whether anyone can join. While it's by invitation, nobody joins by code, even one that was already mailed.
@@ -41,8 +50,8 @@ Everyone who is signed in can be both a grower and a neighbor.
 **Who sees what**
 - A visitor sees no offers and no members.
 - A visitor can't find out whether a name or a mailbox is taken without first giving the right code from their own mail.
-- Everyone who is signed in sees each offer, who asked for how many, their shares, and whether those were collected.
-- The pickup address is seen only by the grower and by neighbors who hold a fixed share of at least one piece. Staff don't see it.
+- Everyone who is signed in sees each offer, who asked for how many, their shares, what was passed on to them, what they've collected, and who wants no more.
+- The pickup address is seen only by the grower and by neighbors who have at least one piece of a closed offer, waiting or collected. Staff don't see it.
 - Only staff see email addresses.
 
 ## Other rules
@@ -60,12 +69,20 @@ Everyone who is signed in can be both a grower and a neighbor.
 - Disabling a member withdraws their open offers, with the usual mail, and takes their requests out of all other open offers, even those whose day has passed. Enabling them brings nothing back.
 - An offer can't be closed with no requests, or once its pickup day has passed. The grower can choose a new day first.
 - A share is kept past its pickup day until it's released. The grower may release one early, after a warning, and may undo a tick or a release.
-- A released share's pieces become spare, and aren't added to the other shares.
+- A released pickup's pieces become spare, and stay so until the grower passes them on or offers them again.
+- Passing on is refused if nobody would get a piece, or once the pickup day has passed. The grower can choose a new day first.
+- Pieces that are passed on join a pickup that's waiting. Someone who has collected gets a further pickup of just the new ones.
+- Unticking, giving back and restoring are refused from a screen that shows another pickup or another number of pieces, as a tick is.
+- "No more for me" is for anyone in a closed offer's line who has fewer than they asked for, and released pieces don't count as theirs. It can always be taken back.
+- A row's total leaves out a further pickup that was released. If all of someone's pieces were released, it shows them struck out.
+- "Watch the deal" plays the deal as it was closed, and then goes back to the shares as they are now.
 - The produce's name can't be edited while anyone is asking for it. The count can until the offer is closed, and the pickup's day, hours and place can even after that.
-- Offering the leftovers takes all the spare pieces for good, even if that offer is later withdrawn. A released share can be restored only while enough pieces are spare.
+- Offering the leftovers takes all the spare pieces for good, even if that offer is later withdrawn. A released pickup can be restored only while enough pieces are spare.
 - An offer's screen leads to each offer of its leftovers, oldest first. Of those from an older release, it has only the latest.
 - A basket lists every request that's still live, and the 20 newest of the rest.
-- A neighbor is emailed when an offer that they asked for is closed or withdrawn, when the grower releases or restores their share, and when a pickup that they may yet make is moved. The mail never has the address.
+- A neighbor is emailed when an offer that they asked for is closed or withdrawn, when the grower releases or restores their share or passes pieces on to them, and when a pickup that they may yet make is moved. The mail never has the address.
+- Someone who gets none at closing is told that pieces may yet be passed on to them.
+- A grower is emailed when a neighbor gives pieces back, with how many are spare as the mail is sent, even if that's none.
 - If an offer with requests is still open, its grower is emailed at 8 am on the day before the pickup, and on the day.
-- For one offer, a neighbor gets up to five mails at once about their share, and five about the pickup. After that they get one of each an hour, with the latest news. A restart resets those counts.
+- For one offer, a neighbor gets up to five mails at once about their share, and five about the pickup, and the grower five about pieces given back. After that they get one of each an hour, with the latest news. A restart resets those counts.
 - A reminder or a change of pickup that was held up isn't sent if it no longer applies.
