@@ -78,3 +78,61 @@ pub proof fn those_who_wanted_more_are_within_one(
   require is_fair(pile, wants, shares) and a < wants.size and b < wants.size
   claim if shares[a] < wants[a] and shares[b] < wants[b] { -1 <= shares[a] - shares[b] <= 1 }
 }
+
+// Hands out spare pieces one at a time, each to whoever has the fewest and wants more, or on a tie,
+// to the earliest of them. The result is what each then has. To skip someone, say that they want 0.
+pub fn pass_on(spare: Size, had: [Size], wants: [Size]) -> List<Size> {
+  require had.size == wants.size
+  claim is_passed_fairly(spare, had, wants, result)
+
+  var totals: List<Size> = had
+  for given in 0..spare {
+    invariant totals.size == had.size and totals.sum() == had.sum() + given
+    invariant every i in 0..had.size { had[i] <= totals[i] <= max(had[i], wants[i]) }
+    invariant gains_are_even(had, wants, totals)
+
+    turn = next_turn(totals, wants) else break
+    totals[turn] += 1
+  }
+
+  totals
+}
+
+fn next_turn(totals: [Size], wants: [Size]) -> Size? {
+  claim if result is some(next) { next < totals.size and totals[next] < wants[next] }
+  claim every i in 0..totals.size {
+    totals[i] >= wants[i]
+      or (result is some(next) and totals[next] + (if i < next { 1 } else { 0 }) <= totals[i])
+  }
+
+  var turn: Size? = none
+  for place, total in totals {
+    if total >= wants[place] { continue }
+    if turn is some(earlier) and totals[earlier] <= total { continue }
+    turn = place
+  }
+
+  turn
+}
+
+// What passing on promises, without saying how to get there. Only one outcome passes.
+pub spec fn is_passed_fairly(spare: Size, had: [Size], wants: [Size], totals: [Size]) -> Bool {
+  totals.size == had.size
+    and wants.size == had.size
+    and (every i in 0..had.size { had[i] <= totals[i] <= max(had[i], wants[i]) })
+    and totals.sum() <= had.sum() + spare
+    and (totals.sum() == had.sum() + spare or (every i in 0..had.size { totals[i] >= wants[i] }))
+    and gains_are_even(had, wants, totals)
+}
+
+// Someone who still wants more is at most one piece behind a gainer who asked earlier, and isn't
+// behind a gainer who asked later.
+spec fn gains_are_even(had: [Size], wants: [Size], totals: [Size]) -> Bool {
+  every me in 0..had.size {
+    every other in 0..had.size {
+      totals[me] >= wants[me]
+        or totals[other] == had[other]
+        or totals[other] <= totals[me] + (if other < me { 1 } else { 0 })
+    }
+  }
+}

@@ -36,3 +36,37 @@ test "asking for more than I can use never gets me more that I can use" (
   greedy = deal(pile, rest + [Size(Int(need) + extra)])[rest.size]
   expect min(greedy, need) == honest
 }
+
+test "spare pieces go to whoever has the fewest, and on a tie to the earliest" {
+  expect pass_on(1, [1, 1, 0], [3, 3, 3]) == [1, 1, 1]
+  expect pass_on(3, [4, 4], [9, 9]) == [6, 5]
+  expect pass_on(4, [5, 1, 4], [9, 9, 9]) == [5, 5, 4]
+}
+
+test "passing on stops when the takers run out, and takes nothing from those whom it skips" {
+  expect pass_on(999, [4, 3, 3], [4, 0, 4]) == [4, 3, 4]
+  expect pass_on(5, [], []).is_empty()
+}
+
+test "of all the ways to pass a few pieces on, only one is fair" {
+  spare: Size = each(0..=4)
+  had: List<Size> = [each(0, 2), each(0, 1), each(0, 1)]
+  wants: List<Size> = [each(0, 3), each(0, 1, 3), each(2, 3)]
+  for a in 0..=4 {
+    for b in 0..=4 {
+      for c in 0..=4 {
+        totals: List<Size> = [a, b, c]
+        claim is_passed_fairly(spare, had, wants, totals) == (totals == pass_on(spare, had, wants))
+      }
+    }
+  }
+}
+
+test "passing on with nobody skipped is like having dealt a larger pile" (
+  pile: u8,
+  spare: u8,
+  asked: List<u8>,
+) {
+  wants = asked.map(wanted => Size(wanted))
+  expect pass_on(spare, deal(pile, wants), wants) == deal(Int(pile) + spare, wants)
+}
