@@ -1,4 +1,5 @@
 // An offer as it's saved, and the steps that it can take. access.stet says who may take them.
+import server/members { Members }
 import server/store
 import ../share/dealing
 import ../share/listing { Count, Listing }
@@ -7,16 +8,37 @@ pub data Request { neighbor_id: Text, wanted: Count }
 
 pub type Pickup = waiting | collected | released
 
-// A released share keeps its `pieces`, so that the deal stays on record and can be restored.
-pub data Share { pieces: Size, pickup: Pickup = :waiting }
+// A released pickup keeps its pieces, so that they stay on record and it can be restored.
+pub data Share {
+  pieces: Size,                // as they were fixed at closing
+  pickup: Pickup = :waiting,   // what has become of the latest pickup
+  passed_on: Size = 0,         // all that have been added since the closing
+  collected_before: Size = 0,  // in earlier pickups, which can't be unticked
+} where collected_before <= pieces + passed_on
 
-pub fn Share.is_waiting(self) -> Bool { @pieces > 0 and @pickup is :waiting }
+pub fn Share.total(self) -> Size { @pieces + @passed_on }
+
+// How many pieces the latest pickup has.
+pub fn Share.latest(self) -> Size { @total() - @collected_before }
+
+pub fn Share.is_waiting(self) -> Bool { @latest() > 0 and @pickup is :waiting }
+
+pub fn Share.collected(self) -> Size {
+  if @pickup is :collected { @total() } else { @collected_before }
+}
 
 // How much of the pile this share takes up.
 pub fn Share.held(self) -> Size {
-  claim result == (if @pickup is :waiting | :collected { @pieces } else { 0 })
+  claim result
+    == (if @pickup is :waiting | :collected { @pieces + @passed_on } else { @collected_before })
 
-  if @pickup is :released { 0 } else { @pieces }
+  if @pickup is :released { @collected_before } else { @total() }
+}
+
+// New pieces join a pickup that's waiting, and otherwise start a further one.
+fn Share.plus(self, gain: Size) -> Share {
+  if gain == 0 { return self }
+  Share { ..self, pickup: :waiting, passed_on: @passed_on + gain, collected_before: @collected() }
 }
 
 pub type Stage = open | closed | withdrawn
@@ -134,4 +156,30 @@ pub fn Offer.spare(self) -> Int {
   claim result + @offered_again + @shares.sum(share => share.held()) == @listing.pile
 
   @listing.pile - @shares.sum(share => share.held()) - @offered_again
+}
+
+// The most that passing on may bring each person up to. It's 0 for those who sit it out.
+fn Offer.limits(self, accounts: Members) -> List<Size> {
+  require @stage is :closed
+
+  List.filled_by(@shares.size, place => {
+    Request { neighbor_id, wanted } = @requests[place]
+    is_out = @shares[place].pickup is :released or accounts.get(neighbor_id)?.disabled == true
+    if is_out { 0 } else { Size(wanted) }
+  })
+}
+
+// How many pieces each request would gain if the spare ones were passed on now.
+pub fn Offer.gains(self, accounts: Members) -> List<Size> {
+  require @stage is :closed
+
+  had = @shares.map(share => share.held())
+  totals = dealing.pass_on(@spare(), had, @limits(accounts))
+  List.filled_by(had.size, place => totals[place] - had[place])
+}
+
+pub fn Offer.with_gains(self, gains: [Size]) -> Offer {
+  require gains.size == @shares.size
+
+  Offer { ..self, shares: List.filled_by(gains.size, place => @shares[place].plus(gains[place])) }
 }

@@ -1,7 +1,7 @@
 // How an offer may change, whichever mutation changes it. `State.rules` holds every change to
 // these. `was` is none for an offer that's being posted, and `now` for one that's being deleted.
 import server/members { Members }
-import ./offer { Offer, Pickup, Request }
+import ./offer { Offer, Pickup, Request, Share }
 
 // An offer never changes hands and is never deleted.
 pub fn only_grower_lists(was: Offer?, now: Offer?, user_id: Str) -> Bool {
@@ -79,6 +79,7 @@ pub fn closes_with_the_deal(was: Offer?, now: Offer?) -> Bool {
   after.listing.pile == before.listing.pile
     and after.requests == before.requests
     and after.fixed_pieces() == after.preview()
+    and after.shares.all(share => share.passed_on == 0 and share.collected_before == 0)
 }
 
 pub fn stays_fixed(was: Offer?, now: Offer?) -> Bool {
@@ -111,6 +112,49 @@ fn may_move(from: Pickup, to: Pickup, by_grower: Bool, by_owner: Bool) -> Bool {
     (:collected, :released) => false
     else => from == to or by_grower
   }
+}
+
+// What was passed on to someone stays theirs, and so do their earlier pickups.
+pub fn takes_no_piece_back(was: Offer?, now: Offer?) -> Bool {
+  before = was else return true
+  after = now else return false
+  every place, share in before.shares {
+    after.shares.get(place) is some(later) and only_grows(share, later)
+  }
+}
+
+// New pieces are left waiting, and those that had been collected are then collected for good.
+fn only_grows(was: Share, now: Share) -> Bool {
+  if now.passed_on == was.passed_on { return now.collected_before == was.collected_before }
+
+  collected = if was.pickup is :collected { was.total() } else { was.collected_before }
+  now.passed_on > was.passed_on and now.pickup is :waiting and now.collected_before == collected
+}
+
+// This doesn't call `Offer.gains`, or a mistake there would be in the rule too.
+pub fn passes_on_fairly(was: Offer?, now: Offer?, user_id: Str, accounts: Members) -> Bool {
+  before = was else return true
+  if before.stage is not :closed { return true }
+
+  after = now else return false
+  if after.shares.size != before.shares.size { return false }
+
+  every gainer, share in after.shares {
+    share.passed_on == before.shares[gainer].passed_on
+      or (before.grower_id == user_id
+        and not sits_out(before, gainer, accounts)
+        and share.total() <= before.requests[gainer].wanted
+        and (every other, theirs in after.shares {
+          share.total() <= theirs.total() + (if gainer < other { 1 } else { 0 })
+            or theirs.total() >= before.requests[other].wanted
+            or sits_out(before, other, accounts)
+        }))
+  }
+}
+
+fn sits_out(offer: Offer, place: Size, accounts: Members) -> Bool {
+  offer.shares[place].pickup is :released
+    or accounts.get(offer.requests[place].neighbor_id)?.disabled == true
 }
 
 // Every offer starts within its pile, and no change takes it over.

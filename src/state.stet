@@ -162,6 +162,22 @@ pub State is saved_state.Stored {
     kept_proper_pickups = tx.keeps_rule("only the right person marks a pickup", proper_pickups)
     proved require kept_proper_pickups
 
+    growing_shares = offers.all_changes(before.offers, (_, was, now) => {
+      offer_rules.takes_no_piece_back(was, now)
+    })
+
+    kept_growing_shares =
+      tx.keeps_rule("what was passed on or collected earlier stays so", growing_shares)
+    proved require kept_growing_shares
+
+    fair_passing = offers.all_changes(before.offers, (_, was, now) => {
+      offer_rules.passes_on_fairly(was, now, tx.user_id, tx.members)
+    })
+
+    kept_fair_passing =
+      tx.keeps_rule("only its grower passes pieces on, to those with the fewest", fair_passing)
+    proved require kept_fair_passing
+
     within_pile = offers.all_changes(before.offers, (_, was, now) => {
       offer_rules.stays_within_pile(was, now)
     })

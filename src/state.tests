@@ -235,21 +235,21 @@ test "no piece is promised twice" {
   released = with_anns_share(:released)
   expect may_offer_again(released, "gus", 7, leftovers_of(7))
   expect not may_offer_again(released, "gus", 8, leftovers_of(8))
-  passed_on = Offer { ..released, offered_again: 1 }
-  expect not may_change(passed_on, "gus", offer => { offer.shares[0].pickup = :waiting })
+  offered_again = Offer { ..released, offered_again: 1 }
+  expect not may_change(offered_again, "gus", offer => { offer.shares[0].pickup = :waiting })
 }
 
 // Ann's seven have been released, and Gus has offered two of them again.
-fn partly_passed_on() -> Offer {
+fn partly_offered_again() -> Offer {
   Offer { ..with_anns_share(:released), offered_again: 2, leftovers_ids: ["0"] }
 }
 
 test "pieces that were offered again are never taken back" {
-  expect not may_change(partly_passed_on(), each("gus", "ann"), :admin, offer => {
+  expect not may_change(partly_offered_again(), each("gus", "ann"), :admin, offer => {
     offer.offered_again = 1
   })
 
-  expect not may_change(partly_passed_on(), "gus", offer => {
+  expect not may_change(partly_offered_again(), "gus", offer => {
     offer.offered_again = 0
     offer.shares[0].pickup = :waiting
   })
@@ -257,29 +257,30 @@ test "pieces that were offered again are never taken back" {
 
 test "pieces that are offered again go into an offer of just that many" {
   (count, pile) = (each(0..=5), each(1..=7))
-  expect may_offer_again(partly_passed_on(), "gus", count, leftovers_of(pile)) == (count == pile)
+  expect may_offer_again(partly_offered_again(), "gus", count, leftovers_of(pile))
+    == (count == pile)
 }
 
 test "an offer of leftovers is the same grower's, and of the same produce" {
-  (source, three) = (partly_passed_on(), leftovers_of(3))
+  (source, three) = (partly_offered_again(), leftovers_of(3))
   expect not may_offer_again(source, "ann", 3, Offer { ..three, grower_id: each("ann", "gus") })
   turnips = Offer { ..three, listing: Listing { ..three.listing, produce: "Turnips" } }
   expect not may_offer_again(source, "gus", 3, turnips)
 }
 
 test "leftovers aren't recorded without a new offer" {
-  var before = holding(partly_passed_on())
+  var before = holding(partly_offered_again())
   before.offers.insert("2", leftovers_of(3))
   leftovers_ids: List<Text> = each(["0", "2"], ["0", "no such offer"], [])
-  changed = Offer { ..partly_passed_on(), offered_again: each(2, 5), leftovers_ids }
+  changed = Offer { ..partly_offered_again(), offered_again: each(2, 5), leftovers_ids }
   expect not is_allowed(before, "gus", db => db.offers.put("1", changed))
-  expect not may_change(partly_passed_on(), "gus", offer => { offer.offered_again = 5 })
+  expect not may_change(partly_offered_again(), "gus", offer => { offer.offered_again = 5 })
 }
 
 test "new leftovers are listed after the earlier ones, which all stay" {
   leftovers_ids: List<Text> = each(["0", "2"], ["2"], ["2", "0"], ["9", "2"], ["0", "9", "2"])
-  may_list = is_allowed(holding(partly_passed_on()), "gus", db => {
-    db.offers.put("1", Offer { ..partly_passed_on(), offered_again: 5, leftovers_ids })
+  may_list = is_allowed(holding(partly_offered_again()), "gus", db => {
+    db.offers.put("1", Offer { ..partly_offered_again(), offered_again: 5, leftovers_ids })
     db.offers.put("2", leftovers_of(3))
   })
 
@@ -289,7 +290,7 @@ test "new leftovers are listed after the earlier ones, which all stay" {
 test "leftovers record how many pieces they were given, for good" {
   inherited: Count? = each(none, some(2), some(4))
   misrecorded = Offer { ..leftovers_of(3), inherited }
-  expect not may_offer_again(partly_passed_on(), "gus", 3, misrecorded)
+  expect not may_offer_again(partly_offered_again(), "gus", 3, misrecorded)
   expect not may_change(leftovers_of(3), "gus", offer => { offer = misrecorded })
 }
 
@@ -298,4 +299,93 @@ test "leftovers never have more pieces than they were given" {
   recounted.listing.pile = each(1, 4)
   pile = each(1..=6)
   expect may_change(recounted, "gus", offer => { offer.listing.pile = pile }) == (pile <= 4)
+}
+
+// ## Passing on
+
+// Of Gus's 14, Ann and Bo have four each and Cy three. Di's three have been released. Bo asked for
+// five, and the others for nine.
+fn with_three_spare(ids: [Text] = ["ann", "bo", "cy", "di"]) -> Offer {
+  var offer = posted(pile: 14)
+  for place, id in ids {
+    offer.ask(id, if place == 1 { 5 } else { 9 })
+  }
+
+  offer = offer.closed()
+  offer.shares[3].pickup = :released
+  offer
+}
+
+fn may_pass_on(offer: Offer, gains: [Size], user_id: Str = "gus") -> Bool {
+  may_change(offer, user_id, :admin, changed => { changed = offer.with_gains(gains) })
+}
+
+test "only its grower passes pieces on" {
+  user_id = each("gus", "cy", "clerk")
+  expect may_pass_on(with_three_spare(), [0, 0, 1, 0], user_id: user_id) == (user_id == "gus")
+}
+
+test "spare pieces go to whoever has the fewest, and on a tie to the earliest" {
+  gains: List<Size> = [each(0..=2), each(0..=2), each(0..=2), each(0, 1)]
+  in_turn: List<List<Size>> = [[0, 0, 0, 0], [0, 0, 1, 0], [1, 0, 1, 0], [1, 1, 1, 0]]
+  expect may_pass_on(with_three_spare(), gains) == in_turn.has(gains)
+}
+
+test "passing on takes nobody above their request, and nothing from a released pickup" {
+  var offer = with_three_spare()
+  for place in [0, 2] { offer.shares[place].pickup = :released }
+  expect may_pass_on(offer, [0, 1, 0, 0])
+  expect not may_pass_on(offer, [0, 2, 0, 0])
+  expect not may_pass_on(offer, [0, 1, 1, 0])
+}
+
+test "passing on skips a disabled member" {
+  var tx = saved_state.fake_tx("gus", Moment.epoch(), Role.member.rank()), ids = List<Text>()
+  for name in ["ann", "bo", "cy", "di"] {
+    ids.push(members.add_account(edit tx, name, members.no_password(), database).id)
+  }
+
+  members.disable(edit tx, ids[2], members.allowed_by_app(), database)
+  (offer, gainer) = (with_three_spare(ids: ids), each(0..=2))
+  changed = offer.with_gains(List.filled_by(4, place => if place == gainer { 1 } else { 0 }))
+  saved_state.run_rules(holding(offer), holding(changed), edit tx)
+  expect (tx.broken_rule is none) == (gainer == 0)
+}
+
+test "a closing passes nothing on, and has no earlier pickups" {
+  anns = each(Share { pieces: 4, passed_on: 1 }, Share { pieces: 4, collected_before: 4 })
+  var open = posted()
+  open.ask("ann", 4)
+  expect not may_change(open, "gus", offer => {
+    offer = Offer { ..open, stage: :closed, shares: [anns] }
+  })
+}
+
+test "new pieces join a waiting pickup, or start a further one after a collected one" {
+  (was, now, collected_before) = (each(Pickup.waiting, :collected), each(Pickup.all), each(0..=4))
+  var before = with_three_spare()
+  before.shares[2].pickup = was
+  may_gain = may_change(before, "gus", offer => {
+    offer.shares[2] = Share { pieces: 3, pickup: now, passed_on: 1, collected_before }
+  })
+
+  expect may_gain == (now is :waiting and collected_before == (if was is :waiting { 0 } else { 3 }))
+}
+
+test "what was passed on or collected earlier stays so" {
+  var before = with_three_spare()
+  before.shares[2] = Share { pieces: 3, passed_on: 1, collected_before: 3 }
+  user_id = each("gus", "cy")
+  expect may_change(before, user_id, offer => { offer.shares[2].pickup = :released })
+  expect not may_change(before, user_id, offer => { offer.shares[2].passed_on = 0 })
+  for count in [0, 2, 4] {
+    expect not may_change(before, user_id, offer => { offer.shares[2].collected_before = count })
+  }
+}
+
+test "pieces that were passed on aren't also restored or offered again" {
+  offer = with_three_spare().with_gains([0, 0, 1, 0])
+  expect not may_change(offer, "gus", changed => { changed.shares[3].pickup = :waiting })
+  expect may_offer_again(offer, "gus", 2, leftovers_of(2))
+  expect not may_offer_again(offer, "gus", 3, leftovers_of(3))
 }
