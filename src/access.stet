@@ -46,7 +46,16 @@ pub fn count_upcoming(db: State, user: User, today: time.Date) -> Int {
   db.offers.all_by(it => it.grower_and_day).under(user.id).from((user.id, today)).count()
 }
 
-pub type Action = read | ask | update | withdraw | close | hand_out | give_back | offer_again
+pub type Action =
+  | read
+  | ask
+  | update
+  | withdraw
+  | close
+  | hand_out
+  | give_back
+  | pass_on
+  | offer_again
 
 // Returns why `user` may not do this to the offer, or none if they may.
 fn refusal(user: User, saved: Offer, action: Action) -> Str? {
@@ -70,17 +79,18 @@ table refusal_by_person(action: Action, is_grower: Bool, is_staff: Bool) -> Str?
   :update             | false | _     => "Only the grower can edit an offer."
   :close              | false | _     => "Only the grower can close an offer."
   :hand_out           | false | _     => "Only the grower can mark pickups."
+  :pass_on            | false | _     => "Only the grower can pass pieces on."
   :offer_again        | false | _     => "Only the grower can offer the leftovers."
 }
 
 table refusal_by_stage(action: Action, stage: Stage) -> Str? {
-  :read                                   | _          => none
-  _                                       | :withdrawn => "This offer has been withdrawn."
-  :update                                 | _          => none
-  :hand_out or :give_back or :offer_again | :open      => "This offer hasn't been closed yet."
-  :hand_out or :give_back or :offer_again | :closed    => none
-  _                                       | :open      => none
-  _                                       | :closed    => "This offer has been closed, and its shares are fixed."
+  :read   | _          => none
+  _       | :withdrawn => "This offer has been withdrawn."
+  :update | _          => none
+  :hand_out or :give_back or :pass_on or :offer_again | :open => "This offer hasn't been closed yet."
+  :hand_out or :give_back or :pass_on or :offer_again | :closed => none
+  _       | :open      => none
+  _       | :closed    => "This offer has been closed, and its shares are fixed."
 }
 
 pub fn may(user: User, saved: Offer, action: Action) -> Bool {

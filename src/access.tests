@@ -4,7 +4,9 @@ import server/scenarios { Reply, TestClient, anonymous }
 import server/two_worlds
 import ./account { joined, signed_in }
 import ./board
-import ./fixtures { Street, ask, closed_street, closing, look, march, post, share_id, zucchini }
+import ./fixtures {
+  Street, ask, closed_street, closing, look, march, passing, post, share_id, zucchini,
+}
 import ./growing { Details }
 import ./leftovers
 import ./main { play }
@@ -140,9 +142,11 @@ fn set_up_users(name: Str) -> Customer {
 
   (neighbor, neighbor_id) = invited("next-to-{name}")
   share_some_out(name, user, neighbor, neighbor_id)
+  unlucky = joined("behind-{name}")
+  pass_one_on(name, user, neighbor, unlucky)
 
   Customer {
-    people: [user, neighbor],
+    people: [user, neighbor, unlucky],
     staff: [copy admin, copy clerk],  // They may see every user's data.
     staff_only: ["/_calls/people/*"],
     refused: [(signed_out, "/_calls/account/my_name"), (clerk, only_for_admins)],
@@ -162,4 +166,12 @@ fn share_some_out(name: Str, grower: TestClient, neighbor: TestClient, neighbor_
   grower.send(Server.pickups.restore(share))
   grower.send(Server.pickups.set_collected(share, false))
   _ = grower.send(Server.leftovers.offer_again(id, Seen.of(3), march(8)))
+}
+
+fn pass_one_on(name: Str, grower: TestClient, first: TestClient, second: TestClient) {
+  id = grower.send(Server.growing.post(Details { listing: zucchini(1), address: "{name} shed" }))
+  for neighbor in [first, second] { ask(neighbor, id, 1) }
+  grower.send(closing(look(grower, id)))
+  first.send(Server.pickups.give_back(id))
+  grower.send(passing(grower, id))
 }

@@ -8,6 +8,7 @@ import ./account { joined }
 import ./asking
 import ./growing { Details }
 import ./offer_page { OfferPage }
+import ./passing_on
 import ./pickups { ShareId }
 
 pub fn march(day: Int) -> time.Date { time.Date.of(2027, 3, day) else panic("not a day in March") }
@@ -65,9 +66,12 @@ pub fn shares(person: TestClient, id: Str) -> List<Size> {
 }
 
 pub fn share_id(street: Street, name: Str) -> ShareId {
-  seen = look(street.gus, street.id)
+  share_on(look(street.gus, street.id), name)
+}
+
+fn share_on(seen: OfferPage, name: Str) -> ShareId {
   portion = seen.portions.first_where(it => it.name == name) else panic("they didn't ask")
-  ShareId { offer_id: street.id, neighbor_id: portion.neighbor_id }
+  ShareId { offer_id: seen.id, neighbor_id: portion.neighbor_id }
 }
 
 pub fn revise(grower: TestClient, id: Str, change: fn(edit Details)) {
@@ -76,3 +80,31 @@ pub fn revise(grower: TestClient, id: Str, change: fn(edit Details)) {
   change(edit edited)
   _ = grower.send(Server.growing.update(id, Edit.of(saved, edited)))
 }
+
+const line_names: List<Text> = ["Ann", "Bo", "Cy", "Di"]
+
+pub data Line { id: Text, gus: TestClient, neighbors: List<TestClient> }
+
+// Ann, Bo, Cy and Di ask for `wants` in that order, and then Gus closes the offer.
+pub fn closed_line(pile: Count, wants: [Count]) -> Line {
+  (gus, neighbors) = (joined("Gus"), line_names[..wants.size].map(name => joined(name)))
+  id = post(gus, zucchini(pile))
+  for place, wanted in wants { ask(neighbors[place], id, wanted) }
+  gus.send(closing(look(gus, id)))
+  Line { id, gus, neighbors }
+}
+
+pub fn Line.who(self, name: Str) -> TestClient {
+  @neighbors[line_names.find(name) else panic("they aren't in line")]
+}
+
+pub fn Line.share(self, name: Str) -> ShareId { share_on(look(@gus, @id), name) }
+pub fn Line.release(self, name: Str) { @gus.send(Server.pickups.release(@share(name))) }
+pub fn Line.give_back(self, name: Str) { @who(name).send(Server.pickups.give_back(@id)) }
+
+// The call that the grower's screen would make as things stand.
+pub fn passing(grower: TestClient, id: Str) -> ExportCall<()> {
+  Server.passing_on.pass_on(Seen.of(grower.send(Server.passing_on.preview(id))))
+}
+
+pub fn pass_spare_on(line: Line) { line.gus.send(passing(line.gus, line.id)) }

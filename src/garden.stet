@@ -33,8 +33,6 @@ export query mine(user: User, db: State, now: Now, zone: ServerZone) -> List<Har
     pile: offer.listing.pile,
     requests: offer.requests.size,
     pickups_to_go: offer.shares.count(share => share.is_waiting()),
-    pieces_collected: offer.shares
-      .filter(share => share.pickup is :collected)
-      .sum(share => share.pieces),
+    pieces_collected: offer.shares.sum(share => share.collected()),
   })
 }

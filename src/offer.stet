@@ -41,6 +41,13 @@ fn Share.plus(self, gain: Size) -> Share {
   Share { ..self, pickup: :waiting, passed_on: @passed_on + gain, collected_before: @collected() }
 }
 
+// The pieces of one pickup. No two pickups of a share have the same `collected_before`.
+pub data Batch { collected_before: Size = 0, pieces: Size = 0 }
+
+pub fn Share.batch(self) -> Batch {
+  Batch { collected_before: @collected_before, pieces: @latest() }
+}
+
 pub type Stage = open | closed | withdrawn
 
 pub data Offer {

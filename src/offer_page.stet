@@ -4,7 +4,7 @@ import server/backend { Now, ServerZone, User }
 import ../share/listing { Count, Listing }
 import ./access
 import ./account
-import ./offer { Offer, Pickup }
+import ./offer { Batch, Offer, Pickup, Share }
 import ./pickup_day
 import ./state { State }
 
@@ -12,14 +12,16 @@ import ./state { State }
 // share is waiting to be collected.
 pub type Status = open | overdue | closed | finished | withdrawn
 
-// What one neighbor asked for, and what they get. Only a fixed share with pieces in it has a
-// `pickup`.
+// What one neighbor asked for, and what they get. `pickup` and `batch` are about their latest
+// pickup. They only have one once the offer is closed, and only if they've been given a piece.
 pub data Portion {
   key neighbor_id: Text,
   name: Text,
   wanted: Size,
-  pieces: Size,
-  pickup: Pickup?,
+  dealt: Size,
+  pieces: Size,  // with those passed on, but without a further pickup that was released
+  pickup: Pickup? = none,
+  batch: Batch = Batch {},
   is_mine: Bool,
 }
 
@@ -29,10 +31,18 @@ pub spec fn is_true_portion(portion: Portion, offer: Offer, place: Size, viewer_
   request = offer.requests.get(place) else return false
   has_right_share = if offer.stage is :closed {
     share = offer.shares[place]
-    portion.pieces == share.pieces
-      and portion.pickup == (if share.pieces > 0 { some(share.pickup) } else { none })
+    total = share.pieces + share.passed_on
+    is_partly_released = share.pickup is :released and share.collected_before > 0
+    portion.dealt == share.pieces
+      and portion.pieces == (if is_partly_released { share.collected_before } else { total })
+      and portion.pickup == (if total > 0 { some(share.pickup) } else { none })
+      and portion.batch.collected_before == share.collected_before
+      and portion.batch.pieces == total - share.collected_before
   } else {
-    portion.pieces == offer.preview()[place] and portion.pickup is none
+    portion.dealt == offer.preview()[place]
+      and portion.pieces == portion.dealt
+      and portion.pickup is none
+      and portion.batch == Batch {}
   }
 
   has_right_share
@@ -136,18 +146,32 @@ pub fn portions_of(db: State, user: User, offer: Offer) -> List<Portion> {
   claim result.size == offer.requests.size
   claim every place in 0..result.size { is_true_portion(result[place], offer, place, user.id) }
 
-  pieces = if offer.stage is :closed { offer.fixed_pieces() } else { offer.preview() }
+  dealt = if offer.stage is :closed { offer.fixed_pieces() } else { offer.preview() }
   var portions = List<Portion>()
   for place, request in offer.requests {
-    portions.push(Portion {
+    portion = Portion {
       neighbor_id: request.neighbor_id,
       name: account.name_of(db, request.neighbor_id),
       wanted: request.wanted,
-      pieces: pieces[place],
-      pickup: if pieces[place] > 0 { offer.shares.get(place)?.pickup } else { none },
+      dealt: dealt[place],
+      pieces: dealt[place],
       is_mine: request.neighbor_id == user.id,
-    })
+    }
+
+    portions.push(
+      if offer.stage is :closed { portion.with_share(offer.shares[place]) } else { portion }
+    )
   }
 
   portions
+}
+
+// Someone who holds nothing is still shown the pieces that were released.
+fn Portion.with_share(self, share: Share) -> Portion {
+  Portion {
+    ..self,
+    pieces: if share.held() > 0 { share.held() } else { share.total() },
+    pickup: if share.total() > 0 { some(share.pickup) } else { none },
+    batch: share.batch(),
+  }
 }

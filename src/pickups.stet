@@ -41,8 +41,10 @@ export mutation restore(user: User, edit db: State, edit tx: Tx, share: ShareId)
   var offer = access.offer(db, user, share.offer_id, :hand_out)
   place = find_share(offer, share.neighbor_id)
   if offer.shares[place].pickup is not :released { return }
-  if offer.shares[place].pieces > offer.spare() {
-    fail calls.invalid("Those pieces have been offered again, so the share can't be restored.")
+  if offer.shares[place].latest() > offer.spare() {
+    fail calls.invalid(
+      "Those pieces have been offered again or passed on, so the share can't be restored."
+    )
   }
 
   offer.shares[place].pickup = :waiting
@@ -60,6 +62,6 @@ fn release_share(edit offer: Offer, neighbor_id: Str) {
 }
 
 fn find_share(offer: Offer, neighbor_id: Str) -> Size {
-  if offer.place_of(neighbor_id) is some(place) and offer.shares[place].pieces > 0 { return place }
+  if offer.place_of(neighbor_id) is some(place) and offer.shares[place].total() > 0 { return place }
   fail calls.not_found("There's no such share in this offer.")
 }

@@ -3,6 +3,7 @@
 import calls { Edit, Seen }
 import time
 import server/backend { Now, ServerZone, Tx, User }
+import server/members { Members }
 import server/private_rows { Private }
 import ./access
 import ./basket
@@ -12,13 +13,16 @@ import ./growing { Details }
 import ./leftovers
 import ./offer { Offer }
 import ./offer_page
+import ./passing_on
 import ./state { PickupSpot, State }
 
 // This doesn't call access.stet, or a mistake there would change the rule along with the code.
 fn is_outsider(offer: Offer, user_id: Str) -> Bool {
   offer.grower_id != user_id
     and (every place, share in offer.shares {
-      offer.requests[place].neighbor_id != user_id or share.pieces == 0 or share.pickup is :released
+      offer.requests[place].neighbor_id != user_id
+        or (share.pieces == 0 and share.passed_on == 0)
+        or (share.pickup is :released and share.collected_before == 0)
     })
 }
 
@@ -66,6 +70,18 @@ pub fn offer_page_hides(
   claim result
 
   is_hidden(secret, user, edit db, world => offer_page.get(user, world, now, zone, id))
+}
+
+pub fn passing_preview_hides(
+  secret: Secret,
+  user: User,
+  edit db: State,
+  accounts: Members,
+  id: Text,
+) -> ProofOnly<Bool> fails nothing {
+  claim result
+
+  is_hidden(secret, user, edit db, world => passing_on.preview_for(user, world, accounts, id))
 }
 
 pub fn edit_form_hides(secret: Secret, user: User, edit db: State, id: Text) -> ProofOnly<Bool>

@@ -11,6 +11,7 @@ import ./growing
 import ./leftovers
 import ./notices
 import ./offer_page
+import ./passing_on
 import ./people
 import ./pickups
 import ./reset
@@ -33,6 +34,7 @@ pub fn add(edit router: backend.Router) {
   growing.add_routes(edit router)
   leftovers.add_routes(edit router)
   offer_page.add_routes(edit router)
+  passing_on.add_routes(edit router)
   people.add_routes(edit router)
   pickups.add_routes(edit router)
   reset.add_routes(edit router)

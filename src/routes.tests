@@ -7,7 +7,7 @@ import ./account { joined, signed_in }
 import ./fixtures { asking_for, closing, look, march, porch, post, zucchini }
 import ./growing { Details }
 import ./main { play }
-import ./offer { Pickup, Stage }
+import ./offer { Batch, Pickup, Stage }
 import ./offer_page { Portion }
 import ./pickups { ShareId }
 
@@ -226,7 +226,9 @@ fn expect_verdict(reply: Reply, is_accepted: Bool) {
 fn Town.portion(self, place: Place, viewer: Person) -> Portion {
   Member { id, name, .. } = @members[Int(place.person)]
   Place { wanted, pieces, pickup, .. } = place
-  Portion { neighbor_id: id, name, wanted, pieces, pickup, is_mine: place.person == viewer }
+  batch = Batch { pieces: if pickup is none { 0 } else { pieces } }
+  is_mine = place.person == viewer
+  Portion { neighbor_id: id, name, wanted, dealt: pieces, pieces, pickup, batch, is_mine }
 }
 
 fn Town.expect_same_view(self, viewer: Person) {
