@@ -5,11 +5,12 @@ import server/two_worlds
 import ./account { joined, signed_in }
 import ./board
 import ./fixtures {
-  Street, ask, closed_street, closing, look, march, passing, post, share_id, zucchini,
+  Street, ask, closed_street, closing, giving_back, look, march, passing, post, share_id, zucchini,
 }
 import ./growing { Details }
 import ./leftovers
 import ./main { play }
+import ./offer { Batch }
 import ./people { invited }
 import ./pickups { ShareId }
 
@@ -92,7 +93,7 @@ test "a released share doesn't reveal a later address, and nor do its leftovers"
     street = closed_street()
     Street { id, gus, bo, cy, .. } = street
     gus.send(Server.pickups.release(share_id(street, "Bo")))
-    cy.send(Server.pickups.give_back(id))
+    cy.send(giving_back(look(cy, id)))
     move_secretly(edit worlds, gus, id, [copy bo, copy cy, signed_in("admin"), anonymous()])
 
     leftovers_id = gus.send(Server.leftovers.offer_again(id, Seen.of(6), march(8)))
@@ -106,7 +107,7 @@ test "a share of an offer or of its leftovers doesn't reveal where the other has
   do_leftovers_move = each(false, true)
   two_worlds.run(play, worlds => {
     Street { id, gus, ann, cy, .. } = closed_street()
-    cy.send(Server.pickups.give_back(id))
+    cy.send(giving_back(look(cy, id)))
     leftovers_id = gus.send(Server.leftovers.offer_again(id, Seen.of(4), march(8)))
     ask(cy, leftovers_id, 4)
     gus.send(closing(look(gus, leftovers_id)))
@@ -160,8 +161,8 @@ fn share_some_out(name: Str, grower: TestClient, neighbor: TestClient, neighbor_
   ask(neighbor, id, 2)
   grower.send(closing(look(grower, id)))
 
-  share = ShareId { offer_id: id, neighbor_id }
-  neighbor.send(Server.pickups.give_back(id))
+  share = ShareId { offer_id: id, neighbor_id, batch: Batch { pieces: 2 } }
+  neighbor.send(giving_back(look(neighbor, id)))
   grower.send(Server.pickups.release(share))
   grower.send(Server.pickups.restore(share))
   grower.send(Server.pickups.set_collected(share, false))
@@ -172,6 +173,6 @@ fn pass_one_on(name: Str, grower: TestClient, first: TestClient, second: TestCli
   id = grower.send(Server.growing.post(Details { listing: zucchini(1), address: "{name} shed" }))
   for neighbor in [first, second] { ask(neighbor, id, 1) }
   grower.send(closing(look(grower, id)))
-  first.send(Server.pickups.give_back(id))
+  first.send(giving_back(look(first, id)))
   grower.send(passing(grower, id))
 }

@@ -1,7 +1,9 @@
 import test_tabs { css }
 import server/scenarios { wait }
 import ./account { joined }
-import ./fixtures { ask, closed_street, closing, look, march, porch, post, share_id, zucchini }
+import ./fixtures {
+  ask, closed_street, closing, giving_back, look, march, porch, post, share_id, zucchini,
+}
 import ./growing
 import ./main { play }
 import ./pickups
@@ -32,7 +34,7 @@ test "a share that's collected or released is no longer there to collect" {
   play(() => {
     street = closed_street()
     street.gus.send(Server.pickups.set_collected(share_id(street, "Ann"), true))
-    street.bo.send(Server.pickups.give_back(street.id))
+    street.bo.send(giving_back(look(street.bo, street.id)))
     (anns, bos) = (street.ann.open_tab("/basket"), street.bo.open_tab("/basket"))
     expect anns.texts(css("#earlier .badge")) == ["Collected 5"]
     expect bos.texts(css("#earlier .badge")) == ["Released"]

@@ -9,6 +9,7 @@ import ./fixtures { ask, asking_for, closing, division, look, march, porch, post
 import ./growing { Details }
 import ./main { play }
 import ./notices { news_for, quiet_moment }
+import ./offer_page { Portion }
 import ./people { id_of, invited }
 import ./pickups { ShareId }
 
@@ -77,8 +78,8 @@ test "disabling a member changes no fixed share" {
     expect [look(ann, guss), look(ann, cys)] == before
     expect before.all(page => page.address == porch)
 
-    cy_id = copy before[0].portions[0].neighbor_id
-    gus.send(Server.pickups.release(ShareId { offer_id: guss, neighbor_id: cy_id }))
+    Portion { neighbor_id, batch, .. } = before[0].portions[0]
+    gus.send(Server.pickups.release(ShareId { offer_id: guss, neighbor_id, batch }))
     expect look(gus, guss).spare == 4
   })
 }

@@ -7,6 +7,7 @@ import ../share/listing { Count, Listing }
 import ./account { joined }
 import ./asking
 import ./growing { Details }
+import ./offer { Batch }
 import ./offer_page { OfferPage }
 import ./passing_on
 import ./pickups { ShareId }
@@ -71,7 +72,14 @@ pub fn share_id(street: Street, name: Str) -> ShareId {
 
 fn share_on(seen: OfferPage, name: Str) -> ShareId {
   portion = seen.portions.first_where(it => it.name == name) else panic("they didn't ask")
-  ShareId { offer_id: seen.id, neighbor_id: portion.neighbor_id }
+  ShareId { offer_id: seen.id, neighbor_id: portion.neighbor_id, batch: portion.batch }
+}
+
+pub fn giving_back(seen: OfferPage) -> ExportCall<()> {
+  Server.pickups.give_back(
+    seen.id,
+    seen.portions.first_where(it => it.is_mine)?.batch else Batch {},
+  )
 }
 
 pub fn revise(grower: TestClient, id: Str, change: fn(edit Details)) {
@@ -100,7 +108,11 @@ pub fn Line.who(self, name: Str) -> TestClient {
 
 pub fn Line.share(self, name: Str) -> ShareId { share_on(look(@gus, @id), name) }
 pub fn Line.release(self, name: Str) { @gus.send(Server.pickups.release(@share(name))) }
-pub fn Line.give_back(self, name: Str) { @who(name).send(Server.pickups.give_back(@id)) }
+pub fn Line.give_back(self, name: Str) { @who(name).send(giving_back(look(@who(name), @id))) }
+
+pub fn Line.tick(self, name: Str, is_collected: Bool = true) {
+  @gus.send(Server.pickups.set_collected(@share(name), is_collected))
+}
 
 // The call that the grower's screen would make as things stand.
 pub fn passing(grower: TestClient, id: Str) -> ExportCall<()> {

@@ -1,6 +1,6 @@
 import test_tabs { css }
 import server/scenarios
-import ./fixtures { ask, closed_street, march, post, share_id, zucchini }
+import ./fixtures { ask, closed_street, giving_back, look, march, post, share_id, zucchini }
 import ./main { play }
 import ./pickups
 
@@ -10,7 +10,7 @@ test "a garden lists its grower's offers, newest first, and adds them up" {
   play(() => {
     street = closed_street()
     street.gus.send(Server.pickups.set_collected(share_id(street, "Ann"), true))
-    street.bo.send(Server.pickups.give_back(street.id))
+    street.bo.send(giving_back(look(street.bo, street.id)))
     for produce in ["Figs", "Pears"] {
       ask(
         street.ann,

@@ -5,7 +5,8 @@ import server/scenarios
 import ./account { joined }
 import ./board
 import ./fixtures {
-  Street, ask, closed_street, closing, look, march, porch, post, revise, share_id, shares, zucchini,
+  Street, ask, closed_street, closing, giving_back, look, march, porch, post, revise, share_id,
+  shares, zucchini,
 }
 import ./main { play }
 import ./pickups
@@ -14,7 +15,7 @@ with scenarios
 
 fn street_with_four_spare() -> Street {
   street = closed_street()
-  street.cy.send(Server.pickups.give_back(street.id))
+  street.cy.send(giving_back(look(street.cy, street.id)))
   street
 }
 
@@ -58,7 +59,7 @@ test "an offer leads to each offer of its leftovers, oldest first" with test_tab
     ask(bo, id, 1)
     gus.send(closing(look(gus, id)))
     three = gus.send(Server.leftovers.offer_again(id, Seen.of(3), march(8)))
-    bo.send(Server.pickups.give_back(id))
+    bo.send(giving_back(look(bo, id)))
     one = gus.send(Server.leftovers.offer_again(id, Seen.of(1), march(7)))
 
     tab = ann.open_tab("/offers/{id}")
@@ -78,7 +79,7 @@ test "a share can't be restored once its pieces have been offered again" with te
       and e.message.starts_with("Those pieces have been offered again")
     expect not street.gus.open_tab("/offers/{street.id}").is_visible("Restore Cy's share")
 
-    street.bo.send(Server.pickups.give_back(street.id))
+    street.bo.send(giving_back(look(street.bo, street.id)))
     _ = street.gus.send(offering(street, 2))
     expect piles_on_board(street) == [4, 2] and look(street.gus, street.id).spare == 0
   })

@@ -2,8 +2,8 @@ import server/scenarios { Checkpoint, checkpoint, kill, set_peer, start, wait }
 import ../share/listing { Listing }
 import ./account { joined }
 import ./fixtures {
-  Street, ask, busy_street, closed_street, closing, look, march, porch, post, revise, share_id,
-  zucchini,
+  Street, ask, busy_street, closed_street, closing, giving_back, look, march, porch, post, revise,
+  share_id, zucchini,
 }
 import ./growing
 import ./main { play }
@@ -174,7 +174,7 @@ fn let_happen(street: Street, meanwhile: Meanwhile) {
     :postponed => revise(gus, id, details => { details.listing.day = march(20) })
     :day_over => wait(48h)
     :collected => gus.send(Server.pickups.set_collected(share_id(street, "Bo"), true))
-    :released => bo.send(Server.pickups.give_back(id))
+    :released => bo.send(giving_back(look(bo, id)))
   }
 }
 
@@ -203,7 +203,7 @@ test "a held-up reminder or change of pickup is sent only if it still calls for 
 test "a grower can't flood a neighbor by restoring and releasing their share" {
   play(() => {
     street = closed_street()
-    street.bo.send(Server.pickups.give_back(street.id))
+    street.bo.send(giving_back(look(street.bo, street.id)))
     (bos, since) = (share_id(street, "Bo"), quiet_moment())
     for _ in 0..20 {
       street.gus.send(Server.pickups.restore(bos))

@@ -1,12 +1,11 @@
 import calls { Seen }
 import server/scenarios { move_clock }
 import ../share/listing { Listing }
-import ./fixtures { Street, closed_street, look, march, post, revise, zucchini }
+import ./fixtures { Street, closed_street, giving_back, look, march, post, revise, zucchini }
 import ./garden
 import ./growing
 import ./leftovers
 import ./main { play }
-import ./pickups
 
 // Each way that a grower can set a pickup day.
 type Way = post | post_and_withdraw | offer_leftovers | move_closed | move_overdue | move_open
@@ -18,7 +17,7 @@ data Garden { street: Street, overdue_id: Text, open_id: Text }
 // It's March 7. Two of Gus's offers were for yesterday, and `upcoming` more are for today.
 fn Garden.new(upcoming: Int) -> Garden {
   street = closed_street()
-  street.cy.send(Server.pickups.give_back(street.id))
+  street.cy.send(giving_back(look(street.cy, street.id)))
   overdue_id = post(street.gus, zucchini(1))
   move_clock(144h)
   ids = List.filled_by(upcoming, _ => post(street.gus, Listing { ..zucchini(1), day: march(7) }))

@@ -1,17 +1,18 @@
 // What becomes of each share once an offer is closed. Each call names the outcome and not a toggle,
-// so it's harmless to repeat from a screen that's out of date.
-import calls
+// so it's harmless to repeat. It also names the pickup as the screen showed it, since pieces may
+// have been passed on since.
+import calls { Seen }
 import server/backend { Tx, User }
 import ./access
 import ./notices
-import ./offer { Offer }
+import ./offer { Batch, Offer }
 import ./state { State }
 
-pub data ShareId { offer_id: Text, neighbor_id: Text }
+pub data ShareId { offer_id: Text, neighbor_id: Text, batch: Batch }
 
 export mutation set_collected(user: User, edit db: State, share: ShareId, is_collected: Bool) {
   var offer = access.offer(db, user, share.offer_id, :hand_out)
-  place = find_share(offer, share.neighbor_id)
+  place = find_share(offer, share)
   if offer.shares[place].pickup is :released {
     fail calls.invalid("That share has been released. Restore it first.")
   }
@@ -22,24 +23,30 @@ export mutation set_collected(user: User, edit db: State, share: ShareId, is_col
 
 export mutation release(user: User, edit db: State, edit tx: Tx, share: ShareId) {
   var offer = access.offer(db, user, share.offer_id, :hand_out)
-  if offer.share_of(share.neighbor_id)?.pickup == :released { return }
+  place = find_share(offer, share)
+  if offer.shares[place].pickup is :released { return }
 
-  release_share(edit offer, share.neighbor_id)
+  release_share(edit offer, place)
   db.offers.put(share.offer_id, offer)
   notices.tell(edit tx, share.offer_id, share.neighbor_id)
 }
 
 // A neighbor who can't come releases their own share.
-export mutation give_back(user: User, edit db: State, id: Text) {
+export mutation give_back(user: User, edit db: State, id: Text, batch: Batch) {
   var offer = access.offer(db, user, id, :give_back)
-  release_share(edit offer, user.id)
+  release_share(edit offer, find_share(offer, ShareId {
+    offer_id: id,
+    neighbor_id: user.id,
+    batch,
+  }))
+
   db.offers.put(id, offer)
 }
 
 // Undoes a release, for someone who turns up after all.
 export mutation restore(user: User, edit db: State, edit tx: Tx, share: ShareId) {
   var offer = access.offer(db, user, share.offer_id, :hand_out)
-  place = find_share(offer, share.neighbor_id)
+  place = find_share(offer, share)
   if offer.shares[place].pickup is not :released { return }
   if offer.shares[place].latest() > offer.spare() {
     fail calls.invalid(
@@ -52,8 +59,7 @@ export mutation restore(user: User, edit db: State, edit tx: Tx, share: ShareId)
   notices.tell(edit tx, share.offer_id, share.neighbor_id)
 }
 
-fn release_share(edit offer: Offer, neighbor_id: Str) {
-  place = find_share(offer, neighbor_id)
+fn release_share(edit offer: Offer, place: Size) {
   if offer.shares[place].pickup is :collected {
     fail calls.invalid("That share has already been collected.")
   }
@@ -61,7 +67,14 @@ fn release_share(edit offer: Offer, neighbor_id: Str) {
   offer.shares[place].pickup = :released
 }
 
-fn find_share(offer: Offer, neighbor_id: Str) -> Size {
-  if offer.place_of(neighbor_id) is some(place) and offer.shares[place].total() > 0 { return place }
+fn find_share(offer: Offer, seen: ShareId) -> Size {
+  if offer.place_of(seen.neighbor_id) is some(place) and offer.shares[place].total() > 0 {
+    Seen.of(seen.batch).check_unchanged(
+      offer.shares[place].batch(),
+      message: "Pieces have just been passed on, so that pickup has changed. Look at it again.",
+    )
+    return place
+  }
+
   fail calls.not_found("There's no such share in this offer.")
 }

@@ -3,7 +3,8 @@ import test_tabs { css }
 import server/scenarios { wait }
 import ./account { joined, signed_in }
 import ./fixtures {
-  ask, busy_street, closed_street, closing, look, porch, post, share_id, shares, zucchini,
+  ask, busy_street, closed_line, closed_street, closing, pass_spare_on, passing, giving_back, look,
+  porch, post, share_id, shares, zucchini,
 }
 import ./main { play }
 
@@ -86,7 +87,8 @@ test "nobody but the grower marks a pickup, even their own" {
       }
     }
 
-    expect joined("Di").send(Server.pickups.give_back(street.id)) fails e and e.kind is :not_found
+    di = joined("Di")
+    expect di.send(giving_back(look(di, street.id))) fails e and e.kind is :not_found
   })
 }
 
@@ -95,7 +97,8 @@ test "there's nothing to pick up before the closing" {
     street = busy_street()
     expect street.gus.send(Server.pickups.set_collected(share_id(street, "Ann"), true)) fails e
       and e.message == "This offer hasn't been closed yet."
-    expect street.ann.send(Server.pickups.give_back(street.id)) fails e and e.kind is :forbidden
+    expect street.ann.send(giving_back(look(street.ann, street.id))) fails e
+      and e.kind is :forbidden
   })
 }
 
@@ -108,8 +111,8 @@ test "someone whom the pile didn't reach has no pickup, and no address" with tes
     gus.send(closing(look(gus, id)))
     expect bo.open_tab("/offers/{id}").is_visible("None for you this time")
     expect look(bo, id).address is none
-    expect bo.send(Server.pickups.give_back(id)) fails e and e.kind is :not_found
-    ann.send(Server.pickups.give_back(id))
+    expect bo.send(giving_back(look(bo, id))) fails e and e.kind is :not_found
+    ann.send(giving_back(look(ann, id)))
     expect look(gus, id).status is :finished
   })
 }
@@ -118,12 +121,9 @@ test "if a tick races a giving back, the share ends up one or the other" {
   play(() => {
     street = closed_street()
     ticking = Server.pickups.set_collected(share_id(street, "Ann"), true)
+    giving = giving_back(look(street.ann, street.id))
     replies = simulate(only: [], () => tasks.map_index(2, i => {
-      if i == 0 {
-        street.gus.post_call(ticking)
-      } else {
-        street.ann.post_call(Server.pickups.give_back(street.id))
-      }
+      if i == 0 { street.gus.post_call(ticking) } else { street.ann.post_call(giving) }
     }))
 
     after = look(street.gus, street.id)
@@ -149,5 +149,66 @@ test "an offer can be closed on its pickup day, which isn't treated as over" wit
     tab = street.gus.open_tab("/offers/{street.id}")
     tab.click("Release Bo's share")
     expect tab.has_text(css("dialog"), "The pickup day isn't over yet.") != is_next_day
+  })
+}
+
+// ## Screens from before pieces were passed on
+
+const changed = "Pieces have just been passed on, so that pickup has changed. Look at it again."
+
+test "nothing is marked from a screen that shows another pickup, or another number of pieces" {
+  has_collected = each(false, true)
+  play(() => {
+    line = closed_line(2, [2, 2])
+    if has_collected { line.tick("Ann") }  // Her further pickup is then of one piece too.
+    (stale, anns) = (line.share("Ann"), look(line.who("Ann"), line.id))
+    line.release("Bo")
+    pass_spare_on(line)
+
+    before = look(line.gus, line.id)
+    for call in [
+      Server.pickups.set_collected(stale, true),
+      Server.pickups.set_collected(stale, false),
+      Server.pickups.release(stale),
+      Server.pickups.restore(stale),
+    ] {
+      expect line.gus.send(call) fails e and e.message == changed
+    }
+
+    expect line.who("Ann").send(giving_back(anns)) fails e and e.message == changed
+    expect look(line.gus, line.id) == before
+  })
+}
+
+test "a release is refused if pieces are passed on while its dialog is open" with test_tabs {
+  is_grower = each(false, true)
+  play(() => {
+    line = closed_line(2, [2, 2])
+    line.release("Bo")
+    person = if is_grower { line.gus } else { line.who("Ann") }
+    tab = person.open_tab("/offers/{line.id}")
+    tab.click(if is_grower { "Release Ann's share" } else { "I can't make it" })
+    pass_spare_on(line)
+    wait(5s)
+    expect tab.texts(css(".gets"))[0] == "2 of 2"
+    tab.click(if is_grower { "Release it" } else { "Give it back" })
+    expect tab.screen().contains(changed) and look(line.gus, line.id).spare == 0
+  })
+}
+
+test "if a tick races passing on, only the piece that was handed over counts as collected" {
+  play(() => {
+    line = closed_line(2, [2, 2])
+    line.release("Bo")
+    racing = [Server.pickups.set_collected(line.share("Ann"), true), passing(line.gus, line.id)]
+    replies = simulate(only: [], () => tasks.map_index(2, i => line.gus.post_call(racing[i])))
+
+    anns = copy look(line.gus, line.id).portions[0]
+    expect replies[1].status() == 200 and anns.pickup == :waiting
+    if replies[0].status() == 200 {
+      expect anns.batch == Batch { collected_before: 1, pieces: 1 }
+    } else {
+      expect replies[0].contains(changed) and anns.batch == Batch { pieces: 2 }
+    }
   })
 }

@@ -4,7 +4,7 @@
 import calls { Edit, Seen }
 import server/scenarios { Reply, TestClient, kill, start }
 import ./account { joined, signed_in }
-import ./fixtures { asking_for, closing, look, march, porch, post, zucchini }
+import ./fixtures { asking_for, closing, giving_back, look, march, porch, post, zucchini }
 import ./growing { Details }
 import ./main { play }
 import ./offer { Batch, Pickup, Stage }
@@ -147,7 +147,7 @@ fn Town.call_as_neighbor(self, person: Person, id: Str, action: NeighborAction) 
   match action {
     :ask(wanted) => client.post_call(asking_for(look(client, id), wanted))
     :cancel => client.post_call(Server.asking.cancel(id))
-    :give_back => client.post_call(Server.pickups.give_back(id))
+    :give_back => client.post_call(giving_back(look(client, id)))
   }
 }
 
@@ -166,7 +166,9 @@ fn Town.call_as_grower(self, person: Person, id: Str, action: GrowerAction) -> R
     :offer_again =>
       client.post_call(Server.leftovers.offer_again(id, Seen.of(seen.spare), march(8)))
     :mark(owner, marking) => {
-      share = ShareId { offer_id: id, neighbor_id: @members[Int(owner)].id }
+      neighbor_id = @members[Int(owner)].id
+      batch = seen.portions.first_where(it => it.neighbor_id == neighbor_id)?.batch else Batch {}
+      share = ShareId { offer_id: id, neighbor_id, batch }
       client.post_call(match marking {
         :tick => Server.pickups.set_collected(share, true)
         :untick => Server.pickups.set_collected(share, false)

@@ -35,6 +35,7 @@ view MyShare(offer: OfferPage, portion: Portion) {
   action give_back() {
     skip if running
 
+    asked_about = copy portion.batch  // It may change while the dialog is open.
     detail = "{offer.grower} can then offer it to someone else."
     if await dialog.confirm(
       "Give your share back?",
@@ -42,7 +43,7 @@ view MyShare(offer: OfferPage, portion: Portion) {
       accept: "Give it back",
       decline: "Keep it",
     ) {
-      await Server.pickups.give_back(offer.id)
+      await Server.pickups.give_back(offer.id, asked_about)
     }
   }
 

@@ -25,7 +25,11 @@ pub view PickupBadge(pickup: Pickup) {
 }
 
 pub view PickupControls(offer: OfferPage, portion: Portion) {
-  live share = ShareId { offer_id: offer.id, neighbor_id: portion.neighbor_id }
+  live share = ShareId {
+    offer_id: offer.id,
+    neighbor_id: portion.neighbor_id,
+    batch: portion.batch,
+  }
 
   // A tick shows at once, and goes back if the server refuses it.
   live is_collected = Server.pickups.set_collected.pending_for(@share)?.is_collected
@@ -34,6 +38,7 @@ pub view PickupControls(offer: OfferPage, portion: Portion) {
   action release() {
     skip if running
 
+    asked_about = copy @share  // It may change while the dialog is open.
     early = if offer.today <= offer.listing.day { "The pickup day isn't over yet. " } else { "" }
     detail = "{early}Their pieces become spare, and you can offer them again."
     if await dialog.confirm(
@@ -42,7 +47,7 @@ pub view PickupControls(offer: OfferPage, portion: Portion) {
       accept: "Release it",
       decline: "Keep it",
     ) {
-      await Server.pickups.release(@share)
+      await Server.pickups.release(asked_about)
     }
   }
 
