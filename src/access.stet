@@ -54,6 +54,7 @@ pub type Action =
   | close
   | hand_out
   | give_back
+  | decline_more
   | pass_on
   | offer_again
 
@@ -70,27 +71,27 @@ fn refusal(user: User, saved: Offer, action: Action) -> Str? {
 
 // In these tables, the first row that matches wins.
 table refusal_by_person(action: Action, is_grower: Bool, is_staff: Bool) -> Str? {
-  :read or :give_back | _     | _     => none
-  :ask                | false | _     => none
-  :ask                | true  | _     => "You can't ask for your own produce."
-  _                   | true  | _     => none
-  :withdraw           | false | true  => none
-  :withdraw           | false | false => "Only the grower or staff can withdraw an offer."
-  :update             | false | _     => "Only the grower can edit an offer."
-  :close              | false | _     => "Only the grower can close an offer."
-  :hand_out           | false | _     => "Only the grower can mark pickups."
-  :pass_on            | false | _     => "Only the grower can pass pieces on."
-  :offer_again        | false | _     => "Only the grower can offer the leftovers."
+  :read or :give_back or :decline_more | _     | _     => none
+  :ask                                 | false | _     => none
+  :ask                                 | true  | _     => "You can't ask for your own produce."
+  _                                    | true  | _     => none
+  :withdraw                            | false | true  => none
+  :withdraw                            | false | false => "Only the grower or staff can withdraw an offer."
+  :update                              | false | _     => "Only the grower can edit an offer."
+  :close                               | false | _     => "Only the grower can close an offer."
+  :hand_out                            | false | _     => "Only the grower can mark pickups."
+  :pass_on                             | false | _     => "Only the grower can pass pieces on."
+  :offer_again                         | false | _     => "Only the grower can offer the leftovers."
 }
 
 table refusal_by_stage(action: Action, stage: Stage) -> Str? {
-  :read   | _          => none
-  _       | :withdrawn => "This offer has been withdrawn."
-  :update | _          => none
-  :hand_out or :give_back or :pass_on or :offer_again | :open => "This offer hasn't been closed yet."
-  :hand_out or :give_back or :pass_on or :offer_again | :closed => none
-  _       | :open      => none
-  _       | :closed    => "This offer has been closed, and its shares are fixed."
+  :read                       | _          => none
+  _                           | :withdrawn => "This offer has been withdrawn."
+  :update                     | _          => none
+  :ask or :withdraw or :close | :open      => none
+  :ask or :withdraw or :close | :closed    => "This offer has been closed, and its shares are fixed."
+  _                           | :open      => "This offer hasn't been closed yet."
+  _                           | :closed    => none
 }
 
 pub fn may(user: User, saved: Offer, action: Action) -> Bool {

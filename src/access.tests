@@ -13,6 +13,7 @@ import ./main { play }
 import ./offer { Batch }
 import ./people { invited }
 import ./pickups { ShareId }
+import ./passing_on
 
 // This fails if a user can see or change what's another's, or use what's only for staff. It finds
 // each export by itself. What the app is meant to share is listed here.
@@ -174,5 +175,6 @@ fn pass_one_on(name: Str, grower: TestClient, first: TestClient, second: TestCli
   for neighbor in [first, second] { ask(neighbor, id, 1) }
   grower.send(closing(look(grower, id)))
   first.send(giving_back(look(first, id)))
+  second.send(Server.passing_on.set_wants_no_more(id, false))
   grower.send(passing(grower, id))
 }

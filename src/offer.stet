@@ -10,10 +10,11 @@ pub type Pickup = waiting | collected | released
 
 // A released pickup keeps its pieces, so that they stay on record and it can be restored.
 pub data Share {
-  pieces: Size,                // as they were fixed at closing
-  pickup: Pickup = :waiting,   // what has become of the latest pickup
-  passed_on: Size = 0,         // all that have been added since the closing
-  collected_before: Size = 0,  // in earlier pickups, which can't be unticked
+  pieces: Size,                 // as they were fixed at closing
+  pickup: Pickup = :waiting,    // what has become of the latest pickup
+  passed_on: Size = 0,          // all that have been added since the closing
+  collected_before: Size = 0,   // in earlier pickups, which can't be unticked
+  wants_no_more: Bool = false,  // whether its owner has said "No more for me"
 } where collected_before <= pieces + passed_on
 
 pub fn Share.total(self) -> Size { @pieces + @passed_on }
@@ -171,7 +172,10 @@ fn Offer.limits(self, accounts: Members) -> List<Size> {
 
   List.filled_by(@shares.size, place => {
     Request { neighbor_id, wanted } = @requests[place]
-    is_out = @shares[place].pickup is :released or accounts.get(neighbor_id)?.disabled == true
+    share = @shares[place]
+    is_out = share.pickup is :released
+      or share.wants_no_more
+      or accounts.get(neighbor_id)?.disabled == true
     if is_out { 0 } else { Size(wanted) }
   })
 }

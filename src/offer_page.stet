@@ -22,6 +22,7 @@ pub data Portion {
   pieces: Size,  // with those passed on, but without a further pickup that was released
   pickup: Pickup? = none,
   batch: Batch = Batch {},
+  wants_no_more: Bool = false,
   is_mine: Bool,
 }
 
@@ -38,11 +39,13 @@ pub spec fn is_true_portion(portion: Portion, offer: Offer, place: Size, viewer_
       and portion.pickup == (if total > 0 { some(share.pickup) } else { none })
       and portion.batch.collected_before == share.collected_before
       and portion.batch.pieces == total - share.collected_before
+      and portion.wants_no_more == share.wants_no_more
   } else {
     portion.dealt == offer.preview()[place]
       and portion.pieces == portion.dealt
       and portion.pickup is none
       and portion.batch == Batch {}
+      and not portion.wants_no_more
   }
 
   has_right_share
@@ -173,5 +176,6 @@ fn Portion.with_share(self, share: Share) -> Portion {
     pieces: if share.held() > 0 { share.held() } else { share.total() },
     pickup: if share.total() > 0 { some(share.pickup) } else { none },
     batch: share.batch(),
+    wants_no_more: share.wants_no_more,
   }
 }

@@ -154,7 +154,16 @@ pub fn passes_on_fairly(was: Offer?, now: Offer?, user_id: Str, accounts: Member
 
 fn sits_out(offer: Offer, place: Size, accounts: Members) -> Bool {
   offer.shares[place].pickup is :released
+    or offer.shares[place].wants_no_more
     or accounts.get(offer.requests[place].neighbor_id)?.disabled == true
+}
+
+pub fn only_owner_declines_more(was: Offer?, now: Offer?, user_id: Str) -> Bool {
+  after = now else return false
+  every place, share in after.shares {
+    share.wants_no_more == (was?.shares.get(place)?.wants_no_more else false)
+      or after.requests[place].neighbor_id == user_id
+  }
 }
 
 // Every offer starts within its pile, and no change takes it over.

@@ -59,3 +59,15 @@ export mutation pass_on(
   db.offers.put(id, offer.with_gains(gains))
   for gain in passing.gains { notices.tell(edit tx, id, gain.neighbor_id) }
 }
+
+// "No more for me", and taking that back.
+export mutation set_wants_no_more(user: User, edit db: State, id: Text, wants_no_more: Bool) {
+  var offer = access.offer(db, user, id, :decline_more)
+  place = offer.place_of(user.id) else fail calls.not_found("You aren't in line for this offer.")
+  if wants_no_more and offer.shares[place].held() >= offer.requests[place].wanted {
+    fail calls.invalid("You already have all that you asked for.")
+  }
+
+  offer.shares[place].wants_no_more = wants_no_more
+  db.offers.put(id, offer)
+}

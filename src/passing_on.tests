@@ -1,10 +1,12 @@
 import calls { ExportCall }
 import tasks
+import test_tabs { css }
 import server/scenarios { wait }
 import ./account { signed_in }
 import ./board
 import ./fixtures {
-  Line, busy_street, closed_line, look, march, pass_spare_on, passing, porch, revise, shares,
+  Line, ask, busy_street, closed_line, look, march, pass_spare_on, passing, porch, post, revise,
+  shares, zucchini,
 }
 import ./growing
 import ./leftovers
@@ -149,5 +151,98 @@ test "pieces are passed on once, even if the server crashes or its disk fails" {
     _ = simulate(() => same_call.post_call(call))
     same_call.send(call)
     expect shares(line.gus, line.id) == [1, 1, 1, 1] and look(line.gus, line.id).spare == 0
+  })
+}
+
+// ## No more for me
+
+fn declining(line: Line) -> ExportCall<()> { Server.passing_on.set_wants_no_more(line.id, true) }
+
+test "someone who wants no more is skipped, and catches up once they take that back"
+    with test_tabs {
+  play(() => {
+    (line, admin) = (closed_line(8, [8, 8, 8, 8]), signed_in("admin"))
+    for meddler in [line.gus, admin] {
+      expect meddler.send(declining(line)) fails e and e.kind is :not_found
+      expect not meddler.open_tab("/offers/{line.id}").is_visible("No more for me")
+    }
+
+    anns = line.who("Ann").open_tab("/offers/{line.id}")
+    anns.click("No more for me")
+    expect anns.texts(css(".notes")) == ["No more for me"]
+      and anns.has_text(css(".mine"), "No more")
+    admin.send(Server.people.set_disabled(id_of(admin, "Bo"), true))
+    line.give_back("Cy")
+    pass_spare_on(line)
+    expect shares(line.gus, line.id) == [2, 2, 2, 4]
+
+    anns.click("I'd take more after all")
+    expect not anns.has_text(css(".mine"), "No more")
+    line.release("Bo")
+    pass_spare_on(line)
+    expect shares(line.gus, line.id) == [4, 2, 2, 4] and look(line.gus, line.id).spare == 0
+  })
+}
+
+test "a screen that's out of date neither passes pieces on nor ticks them off" {
+  play(() => {
+    line = line_with_one_spare()
+    (stale, anns) = (passing(line.gus, line.id), line.share("Ann"))
+    line.who("Di").send(declining(line))
+    expect line.gus.send(stale) fails e and e.message.starts_with("Who would get what has just")
+    expect previewed(line) == ["Ann 1"]
+
+    wait(144h)
+    expect pass_spare_on(line) fails e and e.message.starts_with("The pickup day has passed.")
+    revise(line.gus, line.id, details => { details.listing.day = march(9) })
+    pass_spare_on(line)
+    expect line.gus.send(Server.pickups.set_collected(anns, true)) fails e
+      and e.message.contains("that pickup has changed")
+    expect look(line.gus, line.id).portions[0].pickup == :waiting
+    expect line.share("Ann").batch.pieces == 2
+  })
+}
+
+test "only someone who has fewer than they asked for can say that they want no more"
+    with test_tabs {
+  play(() => {
+    line = closed_line(3, [1, 5])
+    (ann, anns) = (line.who("Ann"), line.who("Ann").open_tab("/offers/{line.id}"))
+    expect ann.send(declining(line)) fails e and e.message.starts_with("You already have all")
+    expect not anns.is_visible("No more for me")
+
+    line.release("Ann")
+    anns.reload()
+    anns.click("No more for me")
+    line.gus.send(Server.pickups.restore(line.share("Ann")))
+    anns.reload()
+    anns.click("I'd take more after all")
+    expect not anns.is_visible("No more for me")
+
+    open_id = post(line.gus, zucchini(1))
+    ask(ann, open_id, 5)
+    expect ann.send(Server.passing_on.set_wants_no_more(open_id, true)) fails e
+      and e.message == "This offer hasn't been closed yet."
+  })
+}
+
+test "if wanting no more races passing on, the piece never goes to someone who wasn't shown" {
+  play(() => {
+    line = line_with_one_spare()
+    passing_it = passing(line.gus, line.id)
+    replies = simulate(only: [], () => tasks.map_index(2, i => {
+      if i == 0 {
+        line.gus.post_call(passing_it)
+      } else {
+        line.who("Di").post_call(declining(line))
+      }
+    }))
+
+    expect replies[1].status() == 200
+    if replies[0].status() == 200 {
+      expect shares(line.gus, line.id) == [1, 1, 1, 1]
+    } else {
+      expect replies[0].contains("has just changed") and shares(line.gus, line.id) == [1, 1, 1, 0]
+    }
   })
 }

@@ -3,7 +3,7 @@ import test_tabs { css }
 import server/scenarios { wait }
 import ./account { joined, signed_in }
 import ./fixtures {
-  ask, busy_street, closed_line, closed_street, closing, pass_spare_on, passing, giving_back, look,
+  ask, busy_street, closed_line, closed_street, closing, giving_back, look, pass_spare_on, passing,
   porch, post, share_id, shares, zucchini,
 }
 import ./main { play }

@@ -178,6 +178,13 @@ pub State is saved_state.Stored {
       tx.keeps_rule("only its grower passes pieces on, to those with the fewest", fair_passing)
     proved require kept_fair_passing
 
+    own_declining = offers.all_changes(before.offers, (_, was, now) => {
+      offer_rules.only_owner_declines_more(was, now, tx.user_id)
+    })
+
+    kept_own_declining = tx.keeps_rule("nobody declines more for someone else", own_declining)
+    proved require kept_own_declining
+
     within_pile = offers.all_changes(before.offers, (_, was, now) => {
       offer_rules.stays_within_pile(was, now)
     })

@@ -352,8 +352,29 @@ test "passing on skips a disabled member" {
   expect (tx.broken_rule is none) == (gainer == 0)
 }
 
-test "a closing passes nothing on, and has no earlier pickups" {
-  anns = each(Share { pieces: 4, passed_on: 1 }, Share { pieces: 4, collected_before: 4 })
+test "passing on skips someone who wants no more" {
+  var offer = with_three_spare()
+  offer.shares[2].wants_no_more = true
+  expect may_pass_on(offer, [1, 0, 0, 0]) and not may_pass_on(offer, [0, 0, 1, 0])
+}
+
+test "nobody declines more for someone else, or takes that back" {
+  (user_id, had_declined) = (each("ann", "bo", "gus", "clerk"), each(false, true))
+  var before = with_three_spare()
+  before.shares[0].wants_no_more = had_declined
+  may_say = may_change(before, user_id, :admin, offer => {
+    offer.shares[0].wants_no_more = not had_declined
+  })
+
+  expect may_say == (user_id == "ann")
+}
+
+test "a closing passes nothing on, has no earlier pickups, and declines nothing" {
+  anns = each(
+    Share { pieces: 4, passed_on: 1 },
+    Share { pieces: 4, collected_before: 4 },
+    Share { pieces: 4, wants_no_more: true },
+  )
   var open = posted()
   open.ask("ann", 4)
   expect not may_change(open, "gus", offer => {

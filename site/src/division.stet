@@ -81,6 +81,7 @@ view PortionRow(offer: OfferPage, portion: Portion, pieces: Size, largest: Size)
       {portion.name} if portion.is_mine { " (you)" }
     </p>
     <p class="gets"><strong>{pieces}</strong>" of {portion.wanted}"</p>
+    if portion.wants_no_more { <small class="notes muted">"No more for me"</small> }
     <div class="below">
       <Drawing crop={offer.listing.crop} pieces={pieces} wanted={portion.wanted} largest={largest}/>
       if portion.pickup is some(pickup) {

@@ -3,6 +3,7 @@ import widgets/dialog
 import ../../share/wording
 import ../../src/asking
 import ../../src/offer_page { OfferPage, Portion }
+import ../../src/passing_on
 import ../../src/pickups
 import ./listing_parts { PickupAddress }
 import ./request_form { RequestForm }
@@ -18,6 +19,7 @@ pub view NeighborPanel(offer: OfferPage) {
     }
     :closed | :finished => if @mine is some(portion) {
       <MyShare offer={offer} portion={portion}/>
+      <NoMoreForMe offer={offer} portion={portion}/>
     } else {
       <h2>"This one has been shared out"</h2>
       <a href="/">"See what else is going spare"</a>
@@ -70,5 +72,26 @@ view MyShare(offer: OfferPage, portion: Portion) {
       <h2>"Your share was released"</h2>
       <p>"It's no longer being kept for you."</p>
     }
+  }
+}
+
+view NoMoreForMe(offer: OfferPage, portion: Portion) {
+  live is_released = portion.pickup == :released
+
+  if portion.wants_no_more {
+    <hr/>
+    <p>"You've said “No more for me”, so spare pieces won't be passed on to you."</p>
+    <button on.click={await Server.passing_on.set_wants_no_more(offer.id, false)}>
+      "I'd take more after all"
+    </button>
+  } else if portion.pieces < portion.wanted or @is_released {
+    <hr/>
+    <p>
+      if @is_released { "If {offer.grower} restores your pickup, spare" } else { "Spare" }
+      " pieces may yet be passed on to you. Saying no to more doesn't change what you have."
+    </p>
+    <button on.click={await Server.passing_on.set_wants_no_more(offer.id, true)}>
+      "No more for me"
+    </button>
   }
 }
