@@ -1,12 +1,12 @@
 import calls { ExportCall }
 import tasks
-import test_tabs { css }
-import server/scenarios { wait }
+import test_tabs { BrowserTab, css }
+import server/scenarios { TestClient, kill, start, wait }
 import ./account { signed_in }
 import ./board
 import ./fixtures {
-  Line, ask, busy_street, closed_line, look, march, pass_spare_on, passing, porch, post, revise,
-  shares, zucchini,
+  Line, ask, busy_street, closed_line, division, look, march, pass_spare_on, passing, porch, post,
+  revise, shares, zucchini,
 }
 import ./growing
 import ./leftovers
@@ -244,5 +244,104 @@ test "if wanting no more races passing on, the piece never goes to someone who w
     } else {
       expect replies[0].contains("has just changed") and shares(line.gus, line.id) == [1, 1, 1, 0]
     }
+  })
+}
+
+// ## What the screens then show
+
+fn offer_tab(line: Line, person: TestClient) -> BrowserTab { person.open_tab("/offers/{line.id}") }
+
+fn basket_badges(person: TestClient) -> List<Text> {
+  person.open_tab("/basket").texts(css(".badge"))
+}
+
+fn totals(tab: BrowserTab) -> List<Text> { tab.texts(css(".stats dd")) }
+
+test "someone who had none has a share like any other" with test_tabs {
+  play(() => {
+    line = line_with_one_spare()
+    expect basket_badges(line.who("Di")) == ["The pile ran out"]
+    pass_spare_on(line)
+
+    dis = line.who("Di").open_tab("/basket")
+    expect dis.texts(css("#to-collect .badge")) == ["1 for you"]
+    expect dis.texts(css(".to-collect")) == ["1"] and dis.texts(css(".address")) == [porch]
+    dis.click("Zucchini from Gus")
+    expect dis.is_visible("Your share is 1 piece") and dis.texts(css(".address")) == [porch]
+    expect dis.texts(css(".notes")) == ["1 passed on"] and totals(dis) == ["0", "3", "0"]
+    expect not offer_tab(line, line.gus).is_visible("Restore Bo's share")
+  })
+}
+
+test "new pieces join a waiting pickup, and the deal is still replayed as it was closed"
+    with test_tabs {
+  play(() => {
+    line = closed_line(15, [9, 2, 9, 9])
+    line.release("Bo")
+    pass_spare_on(line)
+    for name in ["Ann", "Cy", "Di"] { expect basket_badges(line.who(name)) == ["5 for you"] }
+    line.give_back("Di")
+    expect look(line.gus, line.id).spare == 5
+    pass_spare_on(line)
+    offer_tab(line, line.gus).click("Collected by Ann")
+    kill()
+    start([])
+
+    tab = offer_tab(line, line.gus)
+    rows: List<Text> = ["Ann: 8 of 9", "Bo: 2 of 2", "Cy: 7 of 9", "Di: 5 of 9"]
+    expect division(tab) == rows and totals(tab) == ["8", "7", "0"]
+    expect tab.texts(css(".notes")) == ["3 passed on", "3 passed on", "1 passed on"]
+    expect tab.texts(css(".released .who")) == ["Bo", "Di"]
+
+    tab.click("Watch the deal")
+    wait(5s)
+    expect division(tab) == ["Ann: 5 of 9", "Bo: 2 of 2", "Cy: 4 of 9", "Di: 4 of 9"]
+    expect tab.is_visible("As it was closed") and totals(tab) == ["29", "15", "0"]
+    wait(2s)
+    expect division(tab) == rows
+  })
+}
+
+fn pickups_and_pieces_given(line: Line) -> List<Text> { totals(line.gus.open_tab("/garden"))[1..] }
+
+test "someone who has collected gets a further pickup of just the new pieces" with test_tabs {
+  play(() => {
+    line = closed_line(9, [9, 9, 9])
+    for name in ["Ann", "Bo"] { line.tick(name) }
+    line.release("Cy")
+    expect look(line.gus, line.id).status is :finished
+    pass_spare_on(line)
+
+    tab = offer_tab(line, line.gus)
+    expect division(tab)[..2] == ["Ann: 5 of 9", "Bo: 4 of 9"] and totals(tab) == ["6", "3", "0"]
+    expect tab.texts(css(".notes")) == ["2 passed on · 2 to collect", "1 passed on · 1 to collect"]
+    expect tab.is_visible("Shares fixed") and tab.is_visible("2 pickups to go")
+    expect basket_badges(line.who("Ann")) == ["2 more for you"]
+    expect pickups_and_pieces_given(line) == ["2", "6"]
+    for (pickups, given) in [("1", "8"), ("2", "6"), ("1", "8")] {
+      tab.click("Collected by Ann")
+      expect pickups_and_pieces_given(line) == [pickups, given]
+    }
+
+    bos = offer_tab(line, line.who("Bo"))
+    expect bos.is_visible("1 more piece to collect")
+    bos.click("I can't make it")
+    bos.click("Give it back")
+    expect bos.is_visible("You collected 3 pieces") and bos.texts(css(".address")) == [porch]
+    expect division(bos)[1] == "Bo (you): 3 of 9" and totals(bos) == ["8", "0", "1"]
+    expect bos.texts(css(".notes")) == ["2 passed on", "3 collected, and 1 more released"]
+    expect bos.texts(css(".released .who")) == ["Cy"]
+    expect basket_badges(line.who("Bo")) == ["Collected 3"]
+
+    tab.reload()
+    expect tab.is_visible("Your neighbors took home 8 pieces.")
+    tab.click("Restore Bo's share")
+    expect totals(tab) == ["8", "1", "0"]
+    tab.click("Release Bo's share")
+    tab.click("Release it")
+    pass_spare_on(line)
+    tab.reload()
+    expect division(tab)[0] == "Ann: 6 of 9" and totals(tab) == ["8", "1", "0"]
+    expect tab.texts(css(".notes"))[0] == "3 passed on · 1 to collect"
   })
 }

@@ -3,6 +3,7 @@ import time
 import ../../src/basket { Entry }
 import ./layout { NarrowShell }
 import ./listing_parts { PickupAddress, Picture, WhenAndWhere }
+import ./pickup_parts { is_further }
 
 view BasketScreen() at "/basket" in NarrowShell {
   live mine = await Server.basket.mine()
@@ -56,8 +57,10 @@ fn outcome(entry: Entry) -> Text {
     (:open, _) => "You'd get {pieces} of {entry.portion.wanted}"
     (:overdue, _) => "Pickup day passed"
     (:withdrawn, _) => "Withdrawn"
+    (_, some(:waiting)) if is_further(entry.portion) => "{entry.portion.batch.pieces} more for you"
     (_, some(:waiting)) => "{pieces} for you"
     (_, some(:collected)) => "Collected {pieces}"
+    (_, some(:released)) if is_further(entry.portion) => "Collected {pieces}"
     (_, some(:released)) => "Released"
     (_, none) => "The pile ran out"
   }

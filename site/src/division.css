@@ -16,6 +16,7 @@
 .gets strong { color: var(--foreground); font: 700 1.4rem var(--font-heading) }
 
 .notes { grid-column: 2 / -1 }
+.notes.replayed { visibility: hidden }
 .below { display: flex; flex-wrap: wrap; grid-column: 2 / -1; gap: .25rem 1rem; align-items: center }
 .pickup { justify-content: end; min-width: 6rem; margin-inline-start: auto }
 .pickup:has(:global(button)) { min-width: 13rem }

@@ -6,7 +6,7 @@ import ../../share/listing { Crop }
 import ../../src/offer_page { OfferPage, Portion }
 import ./leftovers_parts { LeftoversLinks }
 import ./listing_parts { Picture }
-import ./pickup_parts { PickupBadge, PickupControls, PickupTotals }
+import ./pickup_parts { is_further, PickupBadge, PickupControls, PickupTotals }
 
 // More pieces than this are hard to count, so then every row has a bar instead.
 const most_drawn = 24
@@ -19,18 +19,25 @@ pub view Division(offer: OfferPage) {
   var replayed: Size? = none  // how many pieces a replay has dealt so far
   live is_fixed = offer.status is :closed | :finished
   live wants = offer.portions.map(portion => portion.wanted)
+  live dealt = offer.portions.map(portion => portion.dealt)
   live final = offer.portions.map(portion => portion.pieces)
   live shown = if @replayed is some(count) { dealing.deal(count, @wants) } else { @final }
 
-  // A large pile goes several pieces at a time, so that no replay takes over eight seconds.
+  // A large pile goes several pieces at a time, so that no deal takes over eight seconds.
   action replay() {
     restart if running
 
-    total = @final.sum()
+    total = @dealt.sum()
     steps = min(total, 32)
     for step in 0..steps {
       @replayed = Size(total * step / steps)
       await sleep(250ms)
+    }
+
+    // Without this pause, the end of the deal would never be seen.
+    if @dealt != @final {
+      @replayed = Size(total)
+      await sleep(3s)
     }
 
     @replayed = none
@@ -39,7 +46,13 @@ pub view Division(offer: OfferPage) {
   <section class="stack">
     <header class="row">
       <h2>
-        if @is_fixed { "The shares" } else { "If it closed now" }
+        if not @is_fixed {
+          "If it closed now"
+        } else if @replayed is not none and @dealt != @final {
+          "As it was closed"
+        } else {
+          "The shares"
+        }
       </h2>
       if not offer.portions.is_empty() {
         <button class="ghost small end" on.click={replay()}>
@@ -65,6 +78,7 @@ pub view Division(offer: OfferPage) {
           portion={portion}
           pieces={@shown[place]}
           largest={@final.max() else 0}
+          is_replayed={@replayed is not none}
         />
       }
     </ol>
@@ -74,14 +88,27 @@ pub view Division(offer: OfferPage) {
   </section>
 }
 
-view PortionRow(offer: OfferPage, portion: Portion, pieces: Size, largest: Size) {
-  <li class.mine={portion.is_mine} class.released={portion.pickup == :released}>
+view PortionRow(
+  offer: OfferPage,
+  portion: Portion,
+  pieces: Size,
+  largest: Size,
+  is_replayed: Bool,
+) {
+  live notes = notes_on(portion).join(" · ")
+
+  <li
+    class.mine={portion.is_mine}
+    class.released={portion.pickup == :released and not is_further(portion)}
+  >
     <Avatar name={portion.name}/>
     <p class="who">
       {portion.name} if portion.is_mine { " (you)" }
     </p>
     <p class="gets"><strong>{pieces}</strong>" of {portion.wanted}"</p>
-    if portion.wants_no_more { <small class="notes muted">"No more for me"</small> }
+    if not @notes.is_empty() {
+      <small class="notes muted" class.replayed={is_replayed}>{@notes}</small>
+    }
     <div class="below">
       <Drawing crop={offer.listing.crop} pieces={pieces} wanted={portion.wanted} largest={largest}/>
       if portion.pickup is some(pickup) {
@@ -95,6 +122,20 @@ view PortionRow(offer: OfferPage, portion: Portion, pieces: Size, largest: Size)
       }
     </div>
   </li>
+}
+
+fn notes_on(portion: Portion) -> List<Text> {
+  var notes = List<Text>()
+  if portion.pieces > portion.dealt { notes.push("{portion.pieces - portion.dealt} passed on") }
+  if is_further(portion) {
+    if portion.pickup == :waiting { notes.push("{portion.batch.pieces} to collect") }
+    if portion.pickup == :released {
+      notes.push("{portion.pieces} collected, and {portion.batch.pieces} more released")
+    }
+  }
+
+  if portion.wants_no_more { notes.push("No more for me") }
+  notes
 }
 
 view Drawing(crop: Crop, pieces: Size, wanted: Size, largest: Size) {

@@ -6,6 +6,7 @@ import ../../src/offer_page { OfferPage, Portion }
 import ../../src/passing_on
 import ../../src/pickups
 import ./listing_parts { PickupAddress }
+import ./pickup_parts { is_further }
 import ./request_form { RequestForm }
 
 pub view NeighborPanel(offer: OfferPage) {
@@ -38,9 +39,10 @@ view MyShare(offer: OfferPage, portion: Portion) {
     skip if running
 
     asked_about = copy portion.batch  // It may change while the dialog is open.
-    detail = "{offer.grower} can then offer it to someone else."
+    kept = if is_further(portion) { "You keep what you've collected. " } else { "" }
+    detail = "{kept}{offer.grower} can then offer it to someone else."
     if await dialog.confirm(
-      "Give your share back?",
+      if is_further(portion) { "Give this pickup back?" } else { "Give your share back?" },
       detail: detail,
       accept: "Give it back",
       decline: "Keep it",
@@ -55,7 +57,11 @@ view MyShare(offer: OfferPage, portion: Portion) {
       <p>"The pile ran out before your turn."</p>
     }
     some(:waiting) => {
-      <h2>"Your share is {wording.pieces(portion.pieces)}"</h2>
+      if is_further(portion) {
+        <h2>"{portion.batch.pieces.with_noun("more piece", "more pieces")} to collect"</h2>
+      } else {
+        <h2>"Your share is {wording.pieces(portion.pieces)}"</h2>
+      }
       if offer.listing.day < offer.today {
         <p class="warning">"The pickup day has passed, so {offer.grower} may release it soon."</p>
       } else {
@@ -67,6 +73,14 @@ view MyShare(offer: OfferPage, portion: Portion) {
     some(:collected) => {
       <h2>"You collected {wording.pieces(portion.pieces)}"</h2>
       <p>"Thanks for helping {offer.grower} out."</p>
+      if is_further(portion) and offer.address is some(address) {
+        <PickupAddress address={address}/>
+      }
+    }
+    some(:released) if is_further(portion) => {
+      <h2>"You collected {wording.pieces(portion.pieces)}"</h2>
+      <p>"Your further pickup of {wording.pieces(portion.batch.pieces)} was released."</p>
+      if offer.address is some(address) { <PickupAddress address={address}/> }
     }
     some(:released) => {
       <h2>"Your share was released"</h2>

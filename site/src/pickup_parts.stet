@@ -5,8 +5,14 @@ import ../../src/offer_page { OfferPage, Portion }
 import ../../src/pickups { ShareId }
 
 pub fn pieces_that_are(pickup: Pickup, offer: OfferPage) -> Int {
-  offer.portions.filter(portion => portion.pickup == pickup).sum(portion => portion.pieces)
+  offer.portions.sum(portion => {
+    latest = if portion.pickup == pickup { portion.batch.pieces } else { 0 }
+    if pickup is :collected { latest + portion.batch.collected_before } else { latest }
+  })
 }
+
+// Whether their latest pickup follows one that they've collected.
+pub fn is_further(portion: Portion) -> Bool { portion.batch.collected_before > 0 }
 
 pub view PickupTotals(offer: OfferPage) {
   <dl class="stats">
@@ -40,7 +46,13 @@ pub view PickupControls(offer: OfferPage, portion: Portion) {
 
     asked_about = copy @share  // It may change while the dialog is open.
     early = if offer.today <= offer.listing.day { "The pickup day isn't over yet. " } else { "" }
-    detail = "{early}Their pieces become spare, and you can offer them again."
+    pieces = if is_further(portion) {
+      "The pieces that they haven't collected"
+    } else {
+      "Their pieces"
+    }
+
+    detail = "{early}{pieces} become spare, and you can pass them on or offer them again."
     if await dialog.confirm(
       "Release {portion.name}'s share?",
       detail: detail,
@@ -53,7 +65,7 @@ pub view PickupControls(offer: OfferPage, portion: Portion) {
 
   if portion.pickup == :released {
     <PickupBadge pickup={:released}/>
-    if portion.pieces <= offer.spare {
+    if portion.batch.pieces <= offer.spare {
       <button
         class="ghost small"
         aria-label="Restore {portion.name}'s share"
