@@ -345,3 +345,91 @@ test "someone who has collected gets a further pickup of just the new pieces" wi
     expect tab.texts(css(".notes"))[0] == "3 passed on · 1 to collect"
   })
 }
+
+// ## The grower's screen
+
+// Each row of the preview, as in "Di +1".
+fn gains_shown(tab: BrowserTab) -> List<Text> {
+  (names, amounts) = (tab.texts(css(".gains li div")), tab.texts(css(".gains strong")))
+  List.filled_by(names.size, i => "{names[i]} {amounts[i]}")
+}
+
+test "the grower sees who would get how many above the leftovers, and is warned" with test_tabs {
+  play(() => {
+    line = closed_line(15, [9, 2, 9, 9])
+    tab = offer_tab(line, line.gus)
+    expect not tab.is_visible("Pass spare pieces on")
+    tab.click("Release Di's share")
+    tab.click("Release it")
+    expect gains_shown(tab) == ["Ann +2", "Cy +2"]
+    expect tab.texts(css("aside h2"))
+      == ["3 pickups to go", "Pass spare pieces on", "4 pieces to spare"]
+    expect not offer_tab(line, line.who("Ann")).is_visible("Pass spare pieces on")
+
+    tab.click("Pass on 4 pieces")
+    expect tab.is_visible("Pass 4 pieces on to 2 neighbors?")
+    expect tab.has_text(css("dialog"), "This can't be undone.")
+    tab.click("Not yet")
+    expect shares(line.gus, line.id) == [5, 2, 4, 4]
+
+    tab.click("Pass on 4 pieces")
+    tab.click("Yes, pass on")
+    expect division(tab) == ["Ann: 7 of 9", "Bo: 2 of 2", "Cy: 6 of 9", "Di: 4 of 9"]
+    expect tab.texts(css("aside h2")) == ["3 pickups to go"]
+    expect tab.is_visible("Passed on. Everyone who gained will get an email.")
+    tab.click("Collected by Ann")
+    expect totals(tab) == ["7", "8", "0"]
+  })
+}
+
+test "once nobody can take more, the grower is left with the leftovers" with test_tabs {
+  play(() => {
+    line = closed_line(10, [4, 9, 4])
+    line.release("Bo")
+    tab = offer_tab(line, line.gus)
+    expect gains_shown(tab) == ["Cy +1"]
+    tab.click("Pass on 1 piece")
+    tab.click("Yes, pass on")
+    expect tab.is_visible("Nobody in line can take more just now.") and gains_shown(tab).is_empty()
+    tab.click("Offer the leftovers")
+    expect tab.is_visible("2 to share, from Gus")
+  })
+}
+
+test "if the takers change while the grower is being asked, nothing is passed on" with test_tabs {
+  is_disabled = each(false, true)
+  play(() => {
+    (line, admin) = (line_with_one_spare(), signed_in("admin"))
+    tab = offer_tab(line, line.gus)
+    expect gains_shown(tab) == ["Di +1"]
+    tab.click("Pass on 1 piece")
+    if is_disabled {
+      admin.send(Server.people.set_disabled(id_of(admin, "Di"), true))
+    } else {
+      line.who("Di").send(declining(line))
+    }
+
+    wait(5s)
+    tab.click("Yes, pass on")
+    expect gains_shown(tab) == ["Ann +1"] and shares(line.gus, line.id) == [1, 1, 1, 0]
+
+    tab.click("Pass on 1 piece")
+    tab.click("Yes, pass on")
+    expect shares(line.gus, line.id) == [2, 1, 1, 0]
+  })
+}
+
+test "after the pickup day, the grower is led to choose a new one first" with test_tabs {
+  play(() => {
+    line = line_with_one_spare()
+    wait(144h)
+    tab = offer_tab(line, line.gus)
+    expect gains_shown(tab) == ["Di +1"] and not tab.is_visible("Pass on 1 piece")
+    tab.click("Choose a new day")
+    tab.type("Pickup day", "2027-03-09")
+    tab.click("Save")
+    tab.click("Pass on 1 piece")
+    tab.click("Yes, pass on")
+    expect division(tab)[3] == "Di: 1 of 3"
+  })
+}

@@ -7,6 +7,7 @@ import ../../src/growing
 import ../../src/offer_page { OfferPage }
 import ./leftovers_parts { LeftoversForm }
 import ./listing_parts { PickupAddress }
+import ./passing_parts { PassingOn }
 import ./pickup_parts { pieces_that_are }
 
 pub view GrowerPanel(offer: OfferPage) {
@@ -27,11 +28,14 @@ pub view GrowerPanel(offer: OfferPage) {
     }
     :withdrawn => {}
   }
-  if offer.status is :closed | :finished and offer.spare > 0 { <LeftoversForm offer={offer}/> }
+  if offer.status is :closed | :finished and offer.spare > 0 {
+    <PassingOn offer={offer}/>
+    <LeftoversForm offer={offer}/>
+  }
   if offer.address is some(address) {
     <hr/>
     <PickupAddress address={address}/>
-    <small class="muted">"Only you and those with a fixed share can see this address."</small>
+    <small class="muted">"Only you and those with a share can see this address."</small>
   }
   <a class="button" class.primary={offer.status is :overdue} href="/offers/{offer.id}/edit">
     if offer.status is :overdue { "Choose a new day" } else { "Edit the details" }

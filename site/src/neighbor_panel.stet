@@ -65,7 +65,8 @@ view MyShare(offer: OfferPage, portion: Portion) {
       if offer.listing.day < offer.today {
         <p class="warning">"The pickup day has passed, so {offer.grower} may release it soon."</p>
       } else {
-        <p>"Collect it on {wording.day(offer.listing.day)}, from:"</p>
+        them = if is_further(portion) and portion.batch.pieces > 1 { "them" } else { "it" }
+        <p>"Collect {them} on {wording.day(offer.listing.day)}, from:"</p>
       }
       if offer.address is some(address) { <PickupAddress address={address}/> }
       <button on.click={give_back()}>"I can't make it"</button>
