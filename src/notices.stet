@@ -1,5 +1,6 @@
-// The email that tells a neighbor what has become of their request, or reminds a grower to close. A
-// job is saved in the same change as the news, so that a crash can't lose it.
+// The email that tells a neighbor what has become of their request, or a grower that it's time to
+// close or that pieces have come back. A job is saved in the same change as the news, so that a
+// crash can't lose it.
 import json { Json }
 import smtp
 import time
@@ -15,7 +16,7 @@ import ./offer { Offer }
 import ./pickup_day
 import ./state { database }
 
-type Topic = share | pickup_change | time_to_close
+type Topic = share | pickup_change | time_to_close | given_back
 Topic is Json { is_saved = true }
 
 // The words are chosen when it's sent, so a mail that was held up never gives old news.
@@ -26,7 +27,7 @@ Notice is Json { is_saved = true }
 fn Notice.applies(self, offer: Offer, today: time.Date) -> Bool {
   days_left = offer.listing.day.day_number() - today.day_number()
   match (@topic, offer.stage) {
-    (:share, _) => true
+    (:share | :given_back, _) => true
     (:pickup_change, :open) => offer.place_of(@recipient_id) is not none and days_left >= 0
     (:pickup_change, :closed) => offer.share_of(@recipient_id)?.is_waiting() == true
     (:time_to_close, :open) => not offer.requests.is_empty() and days_left is 0 | 1
@@ -59,6 +60,10 @@ pub fn tell(edit tx: Tx, offer_id: Str, neighbor_id: Str) {
 
 pub fn tell_everyone(edit tx: Tx, offer_id: Str, offer: Offer) {
   for request in offer.requests { tell(edit tx, offer_id, request.neighbor_id) }
+}
+
+pub fn tell_of_giving_back(edit tx: Tx, offer_id: Str, offer: Offer) {
+  enqueue(edit tx, Notice { offer_id, recipient_id: offer.grower_id, topic: :given_back })
 }
 
 pub fn tell_of_pickup_change(edit tx: Tx, offer_id: Str, offer: Offer, today: time.Date) {
@@ -131,6 +136,10 @@ fn news(offer: Offer, notice: Notice) -> Text {
     return "This offer has been withdrawn, so there's nothing to collect."
   }
 
+  if notice.topic is :given_back {
+    return "A neighbor has given pieces back. You now have {wording.pieces(offer.spare())} to spare."
+  }
+
   lead = if notice.topic is :pickup_change {
     "The pickup's time or place has changed. It's"
   } else {
@@ -144,13 +153,18 @@ fn news(offer: Offer, notice: Notice) -> Text {
   }
 
   share = offer.share_of(notice.recipient_id) else return pickup
-  if share.pieces == 0 {
-    return "The pile ran out before your turn, so there's nothing to collect."
+  if share.total() == 0 {
+    return "The pile ran out before your turn, so there's nothing to collect. If pieces become spare, they may yet be passed on to you."
   }
 
+  latest = wording.pieces(share.latest())
   match share.pickup {
-    :waiting => "Your share is {wording.pieces(share.pieces)}. {pickup}"
-    :collected => "You've collected your share of {wording.pieces(share.pieces)}."
+    :waiting if share.passed_on > 0 =>
+      "Spare pieces have been passed on to you, and you now have {latest} waiting. {pickup}"
+    :waiting => "Your share is {latest}. {pickup}"
+    :collected => "You've collected your share of {wording.pieces(share.total())}."
+    :released if share.collected_before > 0 =>
+      "Your further pickup of {latest} has been released, so it's no longer being kept for you."
     :released => "Your share has been released, so it's no longer being kept for you."
   }
 }

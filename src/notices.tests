@@ -2,8 +2,8 @@ import server/scenarios { Checkpoint, checkpoint, kill, set_peer, start, wait }
 import ../share/listing { Listing }
 import ./account { joined }
 import ./fixtures {
-  Street, ask, busy_street, closed_street, closing, giving_back, look, march, porch, post, revise,
-  share_id, zucchini,
+  Street, ask, busy_street, closed_line, closed_street, closing, giving_back, look, march,
+  pass_spare_on, porch, post, revise, share_id, zucchini,
 }
 import ./growing
 import ./main { play }
@@ -92,8 +92,9 @@ test "someone who misses out is told, whatever the produce is called" {
     for name in ["Ann", "Bo"] { ask(joined(name), id, 1) }
     since = quiet_moment()
     gus.send(closing(look(gus, id)))
-    expect news_for("Bo", since)
-      == ["The pile ran out before your turn, so there's nothing to collect."]
+    expect news_for("Bo", since) == [
+      "The pile ran out before your turn, so there's nothing to collect. If pieces become spare, they may yet be passed on to you.",
+    ]
     expect news_for("eve", since).is_empty()
   })
 }
@@ -135,6 +136,71 @@ test "no mail has the pickup address, as it was or as it is" {
         expect not sent.body.contains("porch") and not sent.body.contains("shed")
       }
     }
+  })
+}
+
+// ## Spare pieces
+
+fn given_back(spare: Str) -> Text {
+  "A neighbor has given pieces back. You now have {spare} to spare."
+}
+
+fn passed_on(waiting: Str) -> Text {
+  "Spare pieces have been passed on to you, and you now have {waiting} waiting. Pickup is on Saturday, Mar 6."
+}
+
+test "the grower hears of a piece that's given back, and only its gainer that it's passed on" {
+  play(() => {
+    line = closed_line(3, [3, 3, 3, 3])
+    since = quiet_moment()
+    for _ in 0..2 {
+      line.give_back("Bo")
+      expect news_for("Gus", since) == [given_back("1 piece")]
+    }
+
+    pass_spare_on(line)
+    expect news_for("Di", since) == [passed_on("1 piece")] and news_for("Gus", since).size == 1
+    for name in ["Ann", "Bo", "Cy"] { expect news_for(name, since).is_empty() }
+    for name in ["Gus", "Di"] {
+      expect not since.outgoing_calls("MAIL {name}@example.com")[0].body.contains("porch")
+    }
+  })
+}
+
+test "a gainer is told all that's waiting, and not what they've collected" {
+  play(() => {
+    line = closed_line(9, [9, 9, 9])
+    line.tick("Ann")
+    since = quiet_moment()
+    line.release("Cy")
+    pass_spare_on(line)
+    expect news_for("Ann", since) == [passed_on("2 pieces")]
+    expect news_for("Bo", since) == [passed_on("4 pieces")] and news_for("Gus", since).is_empty()
+
+    revise(line.gus, line.id, details => { details.listing.day = march(7) })
+    expect news_for("Ann", since)[1].ends_with("has changed. It's on Sunday, Mar 7.")
+    line.release("Ann")
+    expect news_for("Ann", since).last()
+      == "Your further pickup of 2 pieces has been released, so it's no longer being kept for you."
+    line.give_back("Bo")
+    expect news_for("Gus", since) == [given_back("6 pieces")]
+  })
+}
+
+test "mail about pieces that are given back is paced, and ends with the latest count" {
+  play(() => {
+    line = closed_line(4, [1, 3])
+    since = quiet_moment()
+    for _ in 0..10 {
+      line.give_back("Ann")
+      wait(1m)
+      line.gus.send(Server.pickups.restore(line.share("Ann")))
+    }
+
+    line.give_back("Bo")
+    expect news_for("Gus", since) == List.filled(5, given_back("1 piece"))
+    wait(3h)
+    expect news_for("Gus", since)[5..] == [given_back("3 pieces")]
   })
 }
 

@@ -32,15 +32,14 @@ export mutation release(user: User, edit db: State, edit tx: Tx, share: ShareId)
 }
 
 // A neighbor who can't come releases their own share.
-export mutation give_back(user: User, edit db: State, id: Text, batch: Batch) {
+export mutation give_back(user: User, edit db: State, edit tx: Tx, id: Text, batch: Batch) {
   var offer = access.offer(db, user, id, :give_back)
-  release_share(edit offer, find_share(offer, ShareId {
-    offer_id: id,
-    neighbor_id: user.id,
-    batch,
-  }))
+  place = find_share(offer, ShareId { offer_id: id, neighbor_id: user.id, batch })
+  if offer.shares[place].pickup is :released { return }
 
+  release_share(edit offer, place)
   db.offers.put(id, offer)
+  notices.tell_of_giving_back(edit tx, id, offer)
 }
 
 // Undoes a release, for someone who turns up after all.
