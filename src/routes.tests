@@ -4,49 +4,71 @@
 import calls { Edit, Seen }
 import server/scenarios { Reply, TestClient, kill, start }
 import ./account { joined, signed_in }
-import ./fixtures { asking_for, closing, giving_back, look, march, porch, post, zucchini }
+import ./fixtures { asking_for, closing, giving_back, look, march, passing, porch, post, zucchini }
 import ./growing { Details }
 import ./main { play }
 import ./offer { Batch, Pickup, Stage }
 import ./offer_page { Portion }
+import ./passing_on { Passing }
 import ./pickups { ShareId }
 
 // Gus grows everything.
 type Person = gus | ann | bo | admin
 type Few = Int where 1 <= it <= 6
 
-type NeighborAction = ask(Few) | cancel | give_back
+type NeighborAction = ask(Few) | cancel | give_back | no_more(Bool)
 type ShareAction = tick | untick | release | restore
-type GrowerAction = recount(Few) | close | withdraw | offer_again | mark(Person, ShareAction)
 
-// The first three are about the offer that's in view, which is the first until someone turns to
+type GrowerAction =
+  | recount(Few)
+  | close
+  | withdraw
+  | pass_on
+  | offer_again
+  | mark(Person, ShareAction)
+
+// The first four are about the offer that's in view, which is the first until someone turns to
 // another. To suspend someone is to disable them and then enable them.
 type Step =
   | neighbor(Person, NeighborAction)
   | grower(GrowerAction)
   | meddler(Person, GrowerAction)
+  | pass_on_while_suspended(Person)
   | suspend(Person)
   | next_offer
   | crash
 
 // ## The model
 
-data Place { person: Person, wanted: Size, pieces: Size = 0, pickup: Pickup? = none }
+data Trip { pieces: Size, pickup: Pickup = :waiting }
 
-fn Place.is_held(self) -> Bool { @pickup == :waiting or @pickup == :collected }
+// `pieces` is what the deal gives. `trips` has each of their pickups, and ends with the latest.
+data Place {
+  person: Person,
+  wanted: Size,
+  pieces: Size = 0,
+  trips: List<Trip> = [],
+  wants_no_more: Bool = false,
+}
+
+fn Place.pickup(self) -> Pickup? { @trips.last()?.pickup }
+
+fn Place.count(self, pickup: Pickup) -> Int {
+  @trips.filter(trip => trip.pickup == pickup).sum(trip => trip.pieces)
+}
+
+fn Place.has(self) -> Int { @count(:waiting) + @count(:collected) }
 
 data Model {
   pile: Int,
   stage: Stage = :open,
   line: List<Place> = [],
-  passed_on: Int = 0,
+  offered_again: Int = 0,
   largest_pile: Int = 999,
   leftovers: List<Size> = [],  // their places in `Town.offers`
 }
 
-fn Model.spare(self) -> Int {
-  @pile - @passed_on - @line.filter(place => place.is_held()).sum(place => place.pieces)
-}
+fn Model.spare(self) -> Int { @pile - @offered_again - @line.sum(place => place.has()) }
 
 // Each piece goes to whoever has the fewest and wants more, or on a tie, to the earliest of them.
 fn Model.deal(edit self) {
@@ -66,8 +88,38 @@ fn Model.disable(edit self, person: Person) {
 }
 
 // These return whether the action is accepted.
+fn Model.pass_on(edit self, disabled: Person?) -> Bool {
+  if @stage is not :closed { return false }
+
+  spare = @spare()
+  for _ in 0..spare {
+    takers = List.filled_by(@line.size, i => i).filter(i => {
+      place = @line[i]
+      place.has() < place.wanted
+        and place.pickup() != :released
+        and disabled != place.person
+        and not place.wants_no_more
+    })
+
+    turn = takers.min_by(i => (@line[i].has(), i)) else break
+    edit taker = @line[turn]
+    if taker.pickup() != :waiting { taker.trips.push(Trip { pieces: 0 }) }
+    taker.trips[taker.trips.size - 1].pieces += 1
+  }
+
+  @spare() < spare
+}
+
+fn Model.set_no_more(edit self, person: Person, wants_no_more: Bool) -> Bool {
+  i = @line.find_where(place => place.person == person) else return false
+  if @stage is not :closed or (wants_no_more and @line[i].has() == @line[i].wanted) { return false }
+  @line[i].wants_no_more = wants_no_more
+  true
+}
+
 fn Model.act_as_neighbor(edit self, person: Person, action: NeighborAction) -> Bool {
   if action is :give_back { return @mark(person, :release) }
+  if action is :no_more(is_said) { return @set_no_more(person, is_said) }
   if person is :gus or @stage is not :open { return false }
 
   if action is not :ask(wanted) {
@@ -94,11 +146,12 @@ fn Model.act_as_grower(edit self, person: Person, action: GrowerAction) -> Bool 
     (:open, :close) if not @line.is_empty() => {
       @stage = :closed
       for edit place in @line {
-        if place.pieces > 0 { place.pickup = :waiting }
+        if place.pieces > 0 { place.trips.push(Trip { pieces: place.pieces }) }
       }
     }
     (:closed, :recount(pile)) => return pile == @pile
-    (:closed, :offer_again) if @spare() > 0 => @passed_on += @spare()
+    (:closed, :offer_again) if @spare() > 0 => @offered_again += @spare()
+    (:closed, :pass_on) => return @pass_on(none)
     (:closed, :mark(owner, marking)) => return @mark(owner, marking)
     else => return false
   }
@@ -108,17 +161,17 @@ fn Model.act_as_grower(edit self, person: Person, action: GrowerAction) -> Bool 
 
 fn Model.mark(edit self, owner: Person, action: ShareAction) -> Bool {
   i = @line.find_where(place => place.person == owner) else return false
-  pickup = @line[i].pickup else return false
+  Trip { pieces, pickup } = @line[i].trips.last() else return false
   next: Pickup = match (action, pickup) {
     (:tick | :untick, :released) | (:release, :collected) => return false
     (:tick, _) => :collected
     (:untick, _) => :waiting
     (:release, _) => :released
-    (:restore, :released) => if @line[i].pieces <= @spare() { :waiting } else { return false }
+    (:restore, :released) => if pieces <= @spare() { :waiting } else { return false }
     (:restore, _) => pickup
   }
 
-  @line[i].pickup = next
+  @line[i].trips[@line[i].trips.size - 1].pickup = next
   true
 }
 
@@ -148,6 +201,7 @@ fn Town.call_as_neighbor(self, person: Person, id: Str, action: NeighborAction) 
     :ask(wanted) => client.post_call(asking_for(look(client, id), wanted))
     :cancel => client.post_call(Server.asking.cancel(id))
     :give_back => client.post_call(giving_back(look(client, id)))
+    :no_more(is_said) => client.post_call(Server.passing_on.set_wants_no_more(id, is_said))
   }
 }
 
@@ -163,6 +217,13 @@ fn Town.call_as_grower(self, person: Person, id: Str, action: GrowerAction) -> R
     }
     :close => client.post_call(closing(seen))
     :withdraw => client.post_call(Server.growing.withdraw(id))
+    :pass_on => client.post_call(
+      if seen.status is :closed | :finished {
+        passing(@client(:gus), id)
+      } else {
+        Server.passing_on.pass_on(Seen.of(Passing { id, gains: [] }))
+      }
+    )
     :offer_again =>
       client.post_call(Server.leftovers.offer_again(id, Seen.of(seen.spare), march(8)))
     :mark(owner, marking) => {
@@ -199,7 +260,16 @@ fn Town.take_step(edit self, step: Step) {
         @offers.push((leftovers_id, Model { pile: spare, largest_pile: spare }))
       }
     }
-    :suspend(person) => @suspend(person)
+    :pass_on_while_suspended(person) => {
+      @set_disabled(person, true)
+      if person is :ann | :bo {
+        reply = @call_as_grower(:gus, id, :pass_on)
+        expect_verdict(reply, @offers[@in_view].1.pass_on(person))
+      }
+
+      @set_disabled(person, false)
+    }
+    :suspend(person) => for is_disabled in [true, false] { @set_disabled(person, is_disabled) }
     :next_offer => @in_view = (@in_view + 1) % @offers.size
     :crash => {
       kill()
@@ -209,15 +279,16 @@ fn Town.take_step(edit self, step: Step) {
 }
 
 // The admin does this, and can't do it to themselves.
-fn Town.suspend(edit self, person: Person) {
-  for is_disabled in [true, false] {
-    call = Server.people.set_disabled(@members[Int(person)].id, is_disabled)
-    expect_verdict(@client(:admin).post_call(call), person is not :admin)
-  }
-
+fn Town.set_disabled(edit self, person: Person, is_disabled: Bool) {
+  call = Server.people.set_disabled(@members[Int(person)].id, is_disabled)
+  expect_verdict(@client(:admin).post_call(call), person is not :admin)
   if person is :admin { return }
-  @members[Int(person)].client = signed_in(person.name)
-  for edit offer in @offers { offer.1.disable(person) }
+
+  if is_disabled {
+    for edit offer in @offers { offer.1.disable(person) }
+  } else {
+    @members[Int(person)].client = signed_in(person.name)
+  }
 }
 
 // A 500 isn't a refusal, but a panic or a change that only `State.rules` stopped.
@@ -227,10 +298,17 @@ fn expect_verdict(reply: Reply, is_accepted: Bool) {
 
 fn Town.portion(self, place: Place, viewer: Person) -> Portion {
   Member { id, name, .. } = @members[Int(place.person)]
-  Place { wanted, pieces, pickup, .. } = place
-  batch = Batch { pieces: if pickup is none { 0 } else { pieces } }
+  Place { wanted, pieces, wants_no_more, .. } = place
   is_mine = place.person == viewer
-  Portion { neighbor_id: id, name, wanted, dealt: pieces, pieces, pickup, batch, is_mine }
+  dealt = Portion { neighbor_id: id, name, wanted, dealt: pieces, pieces, wants_no_more, is_mine }
+  latest = place.trips.last() else return dealt
+  collected_before = place.trips[..place.trips.size - 1].sum(trip => trip.pieces)
+  Portion {
+    ..dealt,
+    pieces: if place.trips.size == 1 { latest.pieces } else { place.has() },
+    pickup: latest.pickup,
+    batch: Batch { collected_before, pieces: latest.pieces },
+  }
 }
 
 fn Town.expect_same_view(self, viewer: Person) {
@@ -242,7 +320,7 @@ fn Town.expect_same_view(self, viewer: Person) {
 
   for (id, model) in @offers {
     own = model.line.filter(place => place.person == viewer)
-    may_know = viewer is :gus or own.any(place => place.is_held())
+    may_know = viewer is :gus or own.any(place => place.has() > 0)
     address: Text? = if may_know { porch } else { none }
 
     page = look(client, id)
@@ -256,8 +334,17 @@ fn Town.expect_same_view(self, viewer: Person) {
     expect entries.filter(entry => entry.id == id).map(entry => (entry.portion, entry.address))
       == own.map(place => (@portion(place, viewer), address))
     expect mine.to_collect.any(entry => entry.id == id)
-      == own.any(place => place.pickup == :waiting)
+      == own.any(place => place.pickup() == :waiting)
     expect mine.asked_for.any(entry => entry.id == id) == (model.stage is :open and own.size > 0)
+  }
+}
+
+fn Town.expect_same_garden(self) {
+  harvests = @client(:gus).send(Server.garden.mine()).reversed()
+  for i, (_, model) in @offers {
+    to_go = model.line.count(place => place.count(:waiting) > 0)
+    expect harvests[i].pickups_to_go == to_go and (harvests[i].status is :closed) == (to_go > 0)
+    expect harvests[i].pieces_collected == model.line.sum(place => place.count(:collected))
   }
 }
 
@@ -265,6 +352,7 @@ fn Town.follow(edit self, steps: [Step]) {
   for step in steps {
     @take_step(step)
     for viewer in Person.all { @expect_same_view(viewer) }
+    @expect_same_garden()
   }
 }
 
@@ -291,6 +379,50 @@ test "from a released share, the server agrees with a plain model" (
     for person in [Person.ann, :bo, :admin] { town.take_step(:neighbor(person, :ask(wanted))) }
     town.follow([:grower(:close), :neighbor(:ann, :give_back)])
     town.follow(steps)
+  })
+}
+
+// Only the steps that move a closed offer's pieces, so that they're passed on several times.
+type Asker = ann | bo | admin
+type Handling = mark(Asker, ShareAction) | no_more(Asker, Bool) | pass_on | pass_on_without(Asker)
+type Handlings = List<Handling> where it.size <= 12
+
+fn Asker.person(self) -> Person {
+  Person.from_name(@name) else panic("every asker is a person")
+}
+
+fn Handling.step(self) -> Step {
+  match self {
+    :mark(asker, action) => :grower(:mark(asker.person(), action))
+    :no_more(asker, is_said) => :neighbor(asker.person(), :no_more(is_said))
+    :pass_on => :grower(:pass_on)
+    :pass_on_without(asker) => :pass_on_while_suspended(asker.person())
+  }
+}
+
+test "from pieces that can be passed on, the server agrees with a plain model" (
+  pile: Few,
+  wants: [Few; 3],
+  handlings: Handlings,
+) with scenarios {
+  set_time_limit(5m)
+  play(() => {
+    var town = Town(pile)
+    for i, asker in Asker.all { town.take_step(:neighbor(asker.person(), :ask(wants[i]))) }
+    town.follow([:grower(:close), :grower(:mark(:bo, :tick)), :neighbor(:ann, :give_back)])
+    town.follow(handlings.map(handling => handling.step()))
+  })
+}
+
+test "any two markings of a further pickup agree with the model" with scenarios {
+  set_time_limit(5m)
+  (first, second) = (each(ShareAction.all), each(ShareAction.all))
+  play(() => {
+    var town = Town(6)
+    for asker in Asker.all { town.take_step(:neighbor(asker.person(), :ask(6))) }
+    town.follow([:grower(:close), :grower(:mark(:ann, :tick)), :neighbor(:bo, :give_back)])
+    town.follow([:grower(:pass_on), :grower(:mark(:ann, first)), :neighbor(:admin, :give_back)])
+    town.follow([:grower(:pass_on), :grower(:mark(:ann, second)), :crash, :grower(:pass_on)])
   })
 }
 
