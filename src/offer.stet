@@ -17,19 +17,19 @@ pub data Share {
   wants_no_more: Bool = false,  // whether its owner has said "No more for me"
 } where collected_before <= pieces + passed_on
 
-pub fn Share.total(self) -> Size { @pieces + @passed_on }
+pub fn Share.total(self) -> Int { @pieces + @passed_on }
 
 // How many pieces the latest pickup has.
-pub fn Share.latest(self) -> Size { @total() - @collected_before }
+pub fn Share.latest(self) -> Int { @total() - @collected_before }
 
 pub fn Share.is_waiting(self) -> Bool { @latest() > 0 and @pickup is :waiting }
 
-pub fn Share.collected(self) -> Size {
+pub fn Share.collected(self) -> Int {
   if @pickup is :collected { @total() } else { @collected_before }
 }
 
 // How much of the pile this share takes up.
-pub fn Share.held(self) -> Size {
+pub fn Share.held(self) -> Int {
   claim result
     == (if @pickup is :waiting | :collected { @pieces + @passed_on } else { @collected_before })
 
@@ -183,14 +183,21 @@ fn Offer.limits(self, accounts: Members) -> List<Size> {
 // How many pieces each request would gain if the spare ones were passed on now.
 pub fn Offer.gains(self, accounts: Members) -> List<Size> {
   require @stage is :closed
+  claim result.size == @shares.size and result.sum() <= @spare()
+  claim every place, gain in result { gain == 0 or @shares[place].pickup is not :released }
+  claim result.sum() == @spare()
+    or (every place, gain in result { @shares[place].held() + gain >= @limits(accounts)[place] })
 
-  had = @shares.map(share => share.held())
+  had = @shares.map(share => Size(share.held()))
   totals = dealing.pass_on(@spare(), had, @limits(accounts))
   List.filled_by(had.size, place => totals[place] - had[place])
 }
 
 pub fn Offer.with_gains(self, gains: [Size]) -> Offer {
   require gains.size == @shares.size
+  claim if (every place, gain in gains { gain == 0 or @shares[place].pickup is not :released }) {
+    result.shares.sum(share => share.held()) == @shares.sum(share => share.held()) + gains.sum()
+  }
 
   Offer { ..self, shares: List.filled_by(gains.size, place => @shares[place].plus(gains[place])) }
 }

@@ -5,7 +5,7 @@ import server/members { Members }
 import ./access
 import ./account
 import ./notices
-import ./offer { Offer }
+import ./offer { Offer, Share }
 import ./pickup_day
 import ./state { database, State }
 
@@ -33,6 +33,33 @@ pub fn preview_for(user: User, db: State, accounts: Members, id: Str) -> Passing
   Passing(db, id, offer, offer.gains(accounts))
 }
 
+// Whether each person's share grew by just what `passing` lists for them.
+spec fn is_as_shown(passing: Passing, was: Offer, now: Offer) -> Bool {
+  now.shares.size == was.shares.size
+    and (every gain in passing.gains {
+      any place, share in was.shares {
+        was.requests[place].neighbor_id == gain.neighbor_id
+          and now.shares[place].passed_on == share.passed_on + gain.pieces
+      }
+    })
+    and (every place, share in was.shares {
+      now.shares[place] == share
+        or (any gain in passing.gains {
+          was.requests[place].neighbor_id == gain.neighbor_id
+            and now.shares[place].passed_on == share.passed_on + gain.pieces
+        })
+    })
+}
+
+spec fn has_taker(offer: Offer, accounts: Members) -> Bool {
+  any place, share in offer.shares {
+    share.pieces + share.passed_on < offer.requests[place].wanted
+      and share.pickup is not :released
+      and not share.wants_no_more
+      and accounts.get(offer.requests[place].neighbor_id)?.disabled != true
+  }
+}
+
 export mutation pass_on(
   user: User,
   edit db: State,
@@ -40,6 +67,25 @@ export mutation pass_on(
   zone: ServerZone,
   seen: Seen<Passing>,
 ) {
+  // It can't be refused for any other reason.
+  claim succeeds
+    == ((old db).offers.row(seen.value.id) is some(was)
+      and was.stage is :closed
+      and was.grower_id == user.id
+      and was.listing.day >= zone.to_local(old tx.now).date
+      and not seen.value.gains.is_empty()
+      and seen.value == Passing(old db, seen.value.id, was, was.gains(old tx.members)))
+
+  // It does what the grower was shown, and leaves no piece spare that someone would have taken.
+  claim if succeeds {
+    (old db).offers.row(seen.value.id) is some(was)
+      and db.offers.row(seen.value.id) is some(now)
+      and is_as_shown(seen.value, was, now)
+      and (now.spare() == 0 or not has_taker(now, old tx.members))
+  }
+
+  claim db.offers.differs_only_at(old db.offers, seen.value.id)
+
   id = seen.value.id
   offer = access.offer(db, user, id, :pass_on)
   if offer.listing.day < pickup_day.today(tx.now, zone) {
@@ -62,6 +108,16 @@ export mutation pass_on(
 
 // "No more for me", and taking that back.
 export mutation set_wants_no_more(user: User, edit db: State, id: Text, wants_no_more: Bool) {
+  // Everyone's pieces and pickups are left alone.
+  claim if succeeds {
+    (old db).offers.row(id) is some(was)
+      and db.offers.row(id) is some(now)
+      and now.share_of(user.id)?.wants_no_more == wants_no_more
+      and (every place, share in was.shares {
+        now.shares[place] == Share { ..share, wants_no_more: now.shares[place].wants_no_more }
+      })
+  }
+
   var offer = access.offer(db, user, id, :decline_more)
   place = offer.place_of(user.id) else fail calls.not_found("You aren't in line for this offer.")
   if wants_no_more and offer.shares[place].held() >= offer.requests[place].wanted {

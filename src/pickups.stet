@@ -10,7 +10,17 @@ import ./state { State }
 
 pub data ShareId { offer_id: Text, neighbor_id: Text, batch: Batch }
 
+// Whether that neighbor's latest pickup is the one that was shown, with as many pieces.
+spec fn is_current(seen: ShareId, db: State) -> Bool {
+  offer = db.offers.row(seen.offer_id) else return false
+  share = offer.share_of(seen.neighbor_id) else return false
+  share.collected_before == seen.batch.collected_before
+    and share.pieces + share.passed_on == seen.batch.collected_before + seen.batch.pieces
+}
+
 export mutation set_collected(user: User, edit db: State, share: ShareId, is_collected: Bool) {
+  claim if succeeds { is_current(share, old db) }
+
   var offer = access.offer(db, user, share.offer_id, :hand_out)
   place = find_share(offer, share)
   if offer.shares[place].pickup is :released {
@@ -22,6 +32,8 @@ export mutation set_collected(user: User, edit db: State, share: ShareId, is_col
 }
 
 export mutation release(user: User, edit db: State, edit tx: Tx, share: ShareId) {
+  claim if succeeds { is_current(share, old db) }
+
   var offer = access.offer(db, user, share.offer_id, :hand_out)
   place = find_share(offer, share)
   if offer.shares[place].pickup is :released { return }
@@ -33,6 +45,10 @@ export mutation release(user: User, edit db: State, edit tx: Tx, share: ShareId)
 
 // A neighbor who can't come releases their own share.
 export mutation give_back(user: User, edit db: State, edit tx: Tx, id: Text, batch: Batch) {
+  claim if succeeds {
+    is_current(ShareId { offer_id: id, neighbor_id: user.id, batch }, old db)
+  }
+
   var offer = access.offer(db, user, id, :give_back)
   place = find_share(offer, ShareId { offer_id: id, neighbor_id: user.id, batch })
   if offer.shares[place].pickup is :released { return }
@@ -44,6 +60,8 @@ export mutation give_back(user: User, edit db: State, edit tx: Tx, id: Text, bat
 
 // Undoes a release, for someone who turns up after all.
 export mutation restore(user: User, edit db: State, edit tx: Tx, share: ShareId) {
+  claim if succeeds { is_current(share, old db) }
+
   var offer = access.offer(db, user, share.offer_id, :hand_out)
   place = find_share(offer, share)
   if offer.shares[place].pickup is not :released { return }
