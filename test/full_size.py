@@ -1,7 +1,7 @@
 #!/usr/bin/env python3
 # Starts the built server with no data, and shares out the largest pile from a board of 500 offers
 # whose texts are all as long as they may be, and whose growers have as many as they may. Then
-# it disables a grower, and a neighbor who is in every line.
+# it passes half of that pile on, and disables a grower, and a neighbor who is in every line.
 import http.client
 import json
 import os
@@ -71,6 +71,15 @@ def share_out():
     closed = bo.call("offer_page/get", id=offer)
     assert [portion["pieces"] for portion in closed["portions"]] == [500, 499]
     assert closed["address"] == "é" * 300
+
+    anns, bos = closed["portions"]
+    share = dict(offer_id=offer, neighbor_id=bos["neighbor_id"], batch=bos["batch"])
+    gus.call("pickups/set_collected", share=share, is_collected=True)
+    ann.call("pickups/give_back", id=offer, batch=anns["batch"])
+    gus.call("passing_on/pass_on", seen=gus.call("passing_on/preview", id=offer))
+    closed = bo.call("offer_page/get", id=offer)
+    assert closed["portions"][1]["batch"] == dict(collected_before=499, pieces=500)
+    assert closed["spare"] == 0
 
     admin = Person("admin")
     ids = {person["name"]: person["id"] for person in admin.call("people/list")}
