@@ -1,6 +1,6 @@
 # Too Many Zucchini
 
-A neighborhood board for surplus produce. A grower posts a glut, and neighbors ask for the most they can use. The pile is dealt one piece at a time, so small requests are filled and the rest is split evenly. The grower closes the offer to fix the shares, ticks off each pickup, and can put what isn't collected back on the board.
+A neighborhood board for surplus produce. A grower posts a glut, and neighbors ask for the most they can use. The pile is dealt one piece at a time, so small requests are filled and the rest is split evenly. The grower closes the offer to fix the shares, ticks off each pickup, and can pass spare pieces on to those in line who wanted more, or put them back on the board.
 
     stet run --watch    # serves it at http://127.0.0.1:8081, and prints any mail, such as your code to join
     stet prove          # proves the claims
@@ -17,28 +17,35 @@ For every pile and every list of requests (share/dealing.stet):
 
 For every change that the server can save (src/state.stet and src/offer_rules.stet). Each of these is also checked as the change is saved:
 - Only the grower closes an offer, and the shares that are fixed are those of the deal as it stood.
-- After that its pile, its requests and the size of each share never change, and it isn't reopened or deleted.
+- After that its pile, its requests and the shares that were fixed stay as they were, and it isn't reopened or deleted.
 - Only the grower posts or edits their offer or its address, and only they or staff withdraw it.
 - Nobody changes someone else's request, except that staff take a disabled member's out of an open offer, and the rest keep their order. That the member is disabled is checked on every call.
 - Nobody asks twice from one account, or asks for their own produce.
 - A new request goes to the back of the line, and one that's changed keeps its place.
-- Only the grower ticks off a share. Only they or its owner release it, and not while it's ticked off.
-- The shares that are held, plus the pieces that have been offered again, never exceed the pile.
+- Only the grower ticks off a pickup. Only they or its owner release it, and not while it's ticked off.
+- Only the grower passes pieces on, and only once the offer is closed. It skips anyone who is disabled, who has said "No more for me" or whose latest pickup is released, and takes nobody above their request.
+- Nobody is passed a piece while another who wants more and isn't skipped has fewer, and a tie goes to whoever is earlier in line.
+- Pieces that are passed on start out waiting, and stay in that person's share, though they can be released with it. What the person had collected until then stays collected for good.
+- Nobody says "No more for me" for someone else, or takes it back for them.
+- The pieces collected, waiting and offered again never exceed the pile.
 - The count of pieces offered again never goes down. It only goes up as the grower posts a new offer of just that many of the same produce. That offer's count never goes above those pieces, and it's listed for good after any earlier leftovers.
 - Only staff set someone else's name.
 - Nobody is given a name that another account has. Which spellings count as one name is only tested.
 - Only an admin chooses who may join. While it's by invitation, only staff can give a new account its name. That nobody joins without a name is only tested.
 
 For what's sent to the page, and what a call does (the claims on the exports in src/):
-- An offer's screen is sent every request, in order, with its previewed share, or once the offer is closed, its fixed share and pickup. It's also sent each offer that's listed as its leftovers, in that order.
+- An offer's screen is sent every request, in order, with its previewed share, or once the offer is closed, its fixed share, its total, its latest pickup and whether its owner wants no more. It's also sent each offer that's listed as its leftovers, in that order.
 - Each entry in a basket has that same share, and it's the reader's own. So does a card on the board for an offer that they've asked for. That those two lists have the right offers is only tested.
 - A closing names the people and shares that the screen was sent, and fixes exactly those. That the page draws them and sends them back is only tested.
+- Passing on names who gains how many, and gives exactly those. It leaves no piece spare while someone who isn't skipped wants one. That the grower's screen shows that list and sends it back is only tested.
+- A tick, an untick, a release, a giving back or a restoring only works if it names the latest pickup and its number of pieces. That the page names the one that it showed is only tested.
+- Saying "No more for me", or taking it back, is saved, and changes nobody's pieces or pickup in that offer.
 - A request is saved as it was asked, and a canceled one is gone. An offer of leftovers starts with all the spare pieces.
 - Disabling a member withdraws every open offer of theirs, and takes their request out of every other. It changes nothing else about any offer, and enabling changes no offer at all. That a disabled member can't then ask or post is only tested.
-- A neighbor's request is accepted if the offer is open, its pickup day hasn't passed, and it's as they saw it. So is the grower's closing, if anyone has asked. That other valid changes are accepted is only tested.
+- A neighbor's request is accepted if the offer is open, its pickup day hasn't passed, and it's as they saw it. So is the grower's closing, if anyone has asked, and their passing on, if the pickup day hasn't passed, someone would gain, and it names the gains as they now stand. That other valid changes are accepted is only tested.
 
-For pickup addresses (src/privacy.stet and src/main.stet). An outsider is anyone, even an admin, who isn't the offer's grower and doesn't hold a share of at least one piece in it. A released share isn't held.
-- An address makes no difference to what an outsider is sent for an offer's screen, its form, the board, their basket or their garden, including any refusal.
+For pickup addresses (src/privacy.stet and src/main.stet). An outsider is anyone, even an admin, who isn't the offer's grower and doesn't hold a share of at least one piece in it. A released pickup isn't held, but pieces that were collected before it are.
+- An address makes no difference to what an outsider is sent for an offer's screen, its preview of passing on, its form, the board, their basket or their garden, including any refusal.
 - Nor does it when they post, edit an offer or offer leftovers. No other export or job can read a saved address, or build one to compare with it.
 - Posting an offer, editing it or offering its leftovers puts none of the address in the listing.
 
@@ -48,7 +55,7 @@ All of the proofs are about calls that don't panic, and take Stet's store and ac
 
 ## What's only tested
 
-Everything else. That includes all that the page shows, the forecast of what a newcomer would get, that someone who holds a share is given the address, pickup days, the limit on a grower's offers, mail and its pacing, that produce isn't renamed once it's asked for, that a mailbox joins only once, what a visitor sees or can find out, and who sees email addresses.
+Everything else. That includes all that the page shows, the forecast of what a newcomer would get, that someone who holds a share is given the address, who may say "No more for me", the garden's figures, pickup days, the limit on a grower's offers, mail and its pacing, that produce isn't renamed once it's asked for, that a mailbox joins only once, what a visitor sees or can find out, and who sees email addresses.
 - src/routes.tests takes generated steps on the server and on a plain model, and compares what each accepts and shows.
 - src/access.tests plays scenes twice with different addresses, and compares all that outsiders are sent. They include a released share, an address that's edited after that, and leftovers.
 - src/state.tests breaks each rule for a saved change on purpose, so that a weakened rule is noticed.
@@ -58,7 +65,7 @@ Everything else. That includes all that the page shows, the forecast of what a n
 
 NOTES.md has the rules in a user's words, and any open questions. Then read share/dealing.stet, src/offer.stet, src/offer_rules.stet and src/access.stet. Most other files in src/ export what the screens in site/src/ call.
 
-The page uses Stet's look, data table, dialog, toasts, menus, avatars and icons. An offer's shares are a list and not a data table, since their order is part of the deal and mustn't be sorted. The basket has no tabs, so that a share to collect is never hidden. The picture is chosen by radio buttons and not a combobox, since all fourteen fit on the screen, and those drawings stand in for uploads.
+The page uses Stet's look, data table, dialog, toasts, menus, avatars and icons. An offer's shares are a list and not a data table, since their order is part of the deal and mustn't be sorted. So is the preview of passing on, which is in that same order. The basket has no tabs, so that a share to collect is never hidden. The picture is chosen by radio buttons and not a combobox, since all fourteen fit on the screen, and those drawings stand in for uploads.
 
 ## Accounts
 
