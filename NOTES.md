@@ -2,7 +2,9 @@
 
 ## Open questions
 
-There are none.
+The count of a closed offer can be corrected "up or down", but in two cases that would break a rule that always holds. The rule is kept, and the correction is refused.
+- **Should a count be able to go below the pieces that are collected, waiting or offered again?** For now it can't, since no piece is promised twice. If waiting pieces have gone soft, the grower releases a pickup first, corrects the count, and can pass on the rest. The person who was released can't be given a smaller share.
+- **Should a closed offer of leftovers be able to go above the pieces that it was given?** For now it can't, since such an offer never has more. The grower can correct the earlier offer's count instead, or post the extra pieces as a new offer.
 
 ## Rules that always hold
 
@@ -18,7 +20,7 @@ Everyone who is signed in can be both a grower and a neighbor.
 - Nobody posts an offer in my name, and nobody else edits mine.
 - Only the grower can close an offer. Staff can't, and nor can an admin.
 - Closing fixes the shares that the grower was looking at, and no others.
-- Once an offer is closed, its pile and its requests never change, the shares that were fixed stay on record, and it's never reopened or deleted.
+- Once an offer is closed, its requests never change, its count at closing and the shares that were dealt from it stay on record, and it's never reopened or deleted.
 - Only its grower or staff can withdraw an offer, and only while it's open.
 - Disabling someone never changes a fixed share.
 
@@ -41,6 +43,12 @@ Everyone who is signed in can be both a grower and a neighbor.
 - It never takes anyone above their request, takes no piece from anyone, and is never undone.
 - It leaves no piece spare while someone who isn't skipped wants one.
 - Only I can say "No more for me" or take it back, and that leaves my pieces alone.
+
+**Correcting the count**
+- Only the grower corrects a closed offer's count. Staff can't, and nor can an admin.
+- The count is the whole pile, including pieces that have gone. The spare pieces go up or down by the difference.
+- A correction deals nothing, takes no piece from anyone, and mails nobody.
+- It's refused from a screen that still shows an earlier count.
 
 **Accounts**
 - Only an admin chooses whether anyone can join. While it's by invitation, nobody joins by code, even one that was already mailed.
@@ -75,8 +83,10 @@ Everyone who is signed in can be both a grower and a neighbor.
 - Unticking, giving back and restoring are refused from a screen that shows another pickup or another number of pieces, as a tick is.
 - "No more for me" is for anyone in a closed offer's line who has fewer than they asked for, and released pieces don't count as theirs. It can always be taken back.
 - A row's total leaves out a further pickup that was released. If all of someone's pieces were released, it shows them struck out.
-- "Watch the deal" plays the deal as it was closed, and then goes back to the shares as they are now.
+- "Watch the deal" plays the deal as it was closed, from the count at closing, and then goes back to the shares as they are now.
 - The produce's name can't be edited while anyone is asking for it. The count can until the offer is closed, and the pickup's day, hours and place can even after that.
+- A closed offer's count is corrected from the top of its screen, and not on the form for editing. That can be done any number of times, even after the pickup day, and doesn't change any offer of its leftovers.
+- The offer's screen and the garden show the corrected count. While that differs from the count at closing, the offer's screen gives both.
 - Offering the leftovers takes all the spare pieces for good, even if that offer is later withdrawn. A released pickup can be restored only while enough pieces are spare.
 - An offer's screen leads to each offer of its leftovers, oldest first. Of those from an older release, it has only the latest.
 - A basket lists every request that's still live, and the 20 newest of the rest.
