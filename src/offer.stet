@@ -60,11 +60,12 @@ pub data Offer {
   offered_again: Size = 0,         // how many spare pieces have gone into later offers
   leftovers_ids: List<Text> = [],  // those offers, oldest first
   inherited: Count? = none,        // if this is such an offer, how many pieces it was given
+  corrected_from: Count? = none,   // its count at closing, if that has ever been corrected
 }
   where if stage is :closed {
     shares.size == requests.size
   } else {
-    shares.is_empty() and offered_again == 0
+    shares.is_empty() and offered_again == 0 and corrected_from is none
   }
 
 pub Offer is store.Row {
@@ -157,6 +158,15 @@ pub fn Offer.closed(self) -> Offer {
   claim dealing.is_fair(@listing.pile, @wants(), result.fixed_pieces())
 
   Offer { ..self, stage: :closed, shares: @preview().map(pieces => Share { pieces }) }
+}
+
+// The count that the deal is made from. Until the offer is closed, that's the count as it stands.
+pub fn Offer.pile_at_closing(self) -> Count { @corrected_from else @listing.pile }
+
+pub fn Offer.with_count(self, pile: Count) -> Offer {
+  require @stage is :closed
+
+  Offer { ..self, listing: Listing { ..@listing, pile }, corrected_from: @pile_at_closing() }
 }
 
 // The pieces that nobody holds, and that haven't been offered again.

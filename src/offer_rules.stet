@@ -1,6 +1,7 @@
 // How an offer may change, whichever mutation changes it. `State.rules` holds every change to
 // these. `was` is none for an offer that's being posted, and `now` for one that's being deleted.
 import server/members { Members }
+import ../share/listing { Listing }
 import ./offer { Offer, Pickup, Request, Share }
 
 // An offer never changes hands and is never deleted.
@@ -77,6 +78,7 @@ pub fn closes_with_the_deal(was: Offer?, now: Offer?) -> Bool {
 
   before = was else return false
   after.listing.pile == before.listing.pile
+    and after.corrected_from is none
     and after.requests == before.requests
     and after.fixed_pieces() == after.preview()
     and after.shares.all(share => share.passed_on == 0 and share.collected_before == 0)
@@ -88,9 +90,24 @@ pub fn stays_fixed(was: Offer?, now: Offer?) -> Bool {
 
   after = now else return false
   after.stage == before.stage
-    and after.listing.pile == before.listing.pile
+    and count_on_record(after) == count_on_record(before)
     and after.requests == before.requests
     and after.fixed_pieces() == before.fixed_pieces()
+}
+
+// This doesn't call `Offer.pile_at_closing`, or a mistake there would be in the rule too.
+fn count_on_record(offer: Offer) -> Int { offer.corrected_from else offer.listing.pile }
+
+// A correction deals nothing, so the whole difference is in the spare pieces. `only_grower_lists`
+// says who may make one, and `stays_within_pile` and `leftovers_never_grow` how far it may go.
+pub fn corrects_only_the_count(was: Offer?, now: Offer?) -> Bool {
+  before = was else return true
+  after = now else return false
+  if before.stage is :open or after.listing.pile == before.listing.pile { return true }
+
+  after.listing == Listing { ..before.listing, pile: after.listing.pile }
+    and after.shares == before.shares
+    and after.offered_again == before.offered_again
 }
 
 pub fn pickups_move_properly(was: Offer?, now: Offer?, user_id: Str) -> Bool {

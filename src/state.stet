@@ -155,6 +155,14 @@ pub State is saved_state.Stored {
     kept_fixed_shares = tx.keeps_rule("a fixed share never changes", fixed_shares)
     proved require kept_fixed_shares
 
+    plain_corrections = offers.all_changes(before.offers, (_, was, now) => {
+      offer_rules.corrects_only_the_count(was, now)
+    })
+
+    kept_plain_corrections =
+      tx.keeps_rule("correcting the count changes nothing else", plain_corrections)
+    proved require kept_plain_corrections
+
     proper_pickups = offers.all_changes(before.offers, (_, was, now) => {
       offer_rules.pickups_move_properly(was, now, tx.user_id)
     })

@@ -410,3 +410,61 @@ test "pieces that were passed on aren't also restored or offered again" {
   expect may_offer_again(offer, "gus", 2, leftovers_of(2))
   expect not may_offer_again(offer, "gus", 3, leftovers_of(3))
 }
+
+// ## Correcting the count
+
+fn may_correct(offer: Offer, pile: Count, user_id: Str = "gus") -> Bool {
+  may_change(offer, user_id, :admin, changed => { changed = offer.with_count(pile) })
+}
+
+test "only its grower corrects the count" {
+  user_id = each("gus", "ann", "clerk")
+  expect may_correct(asked_for().closed(), 11, user_id: user_id) == (user_id == "gus")
+}
+
+test "the count at closing stays on record" {
+  corrected = asked_for().closed().with_count(12)
+  (pile, corrected_from) = (each(10, 12, 13), each(none, some(10), some(12)))
+  may_record = may_change(corrected, "gus", offer => {
+    offer.listing.pile = pile
+    offer.corrected_from = Count.of(corrected_from else 0)
+  })
+
+  expect may_record == (corrected_from == 10 or (corrected_from is none and pile == 10))
+}
+
+test "a closing records no other count, and a withdrawn offer's count stays as it was" {
+  expect not may_change(asked_for(), "gus", offer => {
+    offer = Offer { ..offer.closed(), corrected_from: 9 }
+  })
+
+  withdrawn = Offer { ..asked_for(), stage: :withdrawn }
+  expect not may_change(withdrawn, "gus", offer => { offer.listing.pile = 11 })
+}
+
+test "a correction changes nothing but the count" {
+  before = with_three_spare()
+  corrected = before.with_count(15)
+  expect may_correct(before, 15)
+  expect not may_change(before, "gus", offer => { offer = corrected.with_gains([0, 0, 1, 0]) })
+  expect not may_change(before, "gus", offer => {
+    offer = Offer { ..corrected, listing: Listing { ..corrected.listing, hours: "At dawn" } }
+  })
+
+  expect not is_allowed(holding(before), "gus", db => {
+    db.offers.put("1", Offer { ..corrected, offered_again: 4, leftovers_ids: ["2"] })
+    db.offers.put("2", leftovers_of(4))
+  })
+}
+
+test "a corrected count covers the pieces that are collected, waiting or offered again" {
+  var offer = partly_offered_again()
+  offer.shares[1].pickup = each(Pickup.waiting, :collected)
+  pile = each(1..=11)
+  expect may_correct(offer, pile) == (pile >= 5)
+}
+
+test "a correction doesn't take leftovers above what they were given" {
+  (leftovers, pile) = (Offer { ..with_anns_share(:released), inherited: 10 }, each(8..=12))
+  expect may_correct(leftovers.with_count(9), pile) == (pile <= 10)
+}
