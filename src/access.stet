@@ -57,6 +57,7 @@ pub type Action =
   | decline_more
   | pass_on
   | offer_again
+  | correct_count
 
 // Returns why `user` may not do this to the offer, or none if they may.
 fn refusal(user: User, saved: Offer, action: Action) -> Str? {
@@ -82,6 +83,7 @@ table refusal_by_person(action: Action, is_grower: Bool, is_staff: Bool) -> Str?
   :hand_out                            | false | _     => "Only the grower can mark pickups."
   :pass_on                             | false | _     => "Only the grower can pass pieces on."
   :offer_again                         | false | _     => "Only the grower can offer the leftovers."
+  :correct_count                       | false | _     => "Only the grower can correct the count."
 }
 
 table refusal_by_stage(action: Action, stage: Stage) -> Str? {

@@ -14,6 +14,7 @@ import ./offer { Batch }
 import ./people { invited }
 import ./pickups { ShareId }
 import ./passing_on
+import ./counting
 
 // This fails if a user can see or change what's another's, or use what's only for staff. It finds
 // each export by itself. What the app is meant to share is listed here.
@@ -168,6 +169,7 @@ fn share_some_out(name: Str, grower: TestClient, neighbor: TestClient, neighbor_
   grower.send(Server.pickups.restore(share))
   grower.send(Server.pickups.set_collected(share, false))
   _ = grower.send(Server.leftovers.offer_again(id, Seen.of(3), march(8)))
+  _ = grower.send(Server.counting.correct(id, Edit.of(5, 6)))
 }
 
 fn pass_one_on(name: Str, grower: TestClient, first: TestClient, second: TestClient) {

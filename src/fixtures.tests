@@ -120,3 +120,8 @@ pub fn passing(grower: TestClient, id: Str) -> ExportCall<()> {
 }
 
 pub fn pass_spare_on(line: Line) { line.gus.send(passing(line.gus, line.id)) }
+
+// Who would gain if the spare pieces were passed on, as in "Di 1".
+pub fn previewed(line: Line) -> List<Text> {
+  line.gus.send(Server.passing_on.preview(line.id)).gains.map(gain => "{gain.name} {gain.pieces}")
+}

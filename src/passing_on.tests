@@ -6,7 +6,7 @@ import ./account { signed_in }
 import ./board
 import ./fixtures {
   Line, ask, busy_street, closed_line, division, look, march, pass_spare_on, passing, porch, post,
-  revise, shares, zucchini,
+  previewed, revise, shares, zucchini,
 }
 import ./growing
 import ./leftovers
@@ -21,10 +21,6 @@ fn line_with_one_spare() -> Line {
   line = closed_line(3, [3, 3, 3, 3])
   line.give_back("Bo")
   line
-}
-
-fn previewed(line: Line) -> List<Text> {
-  line.gus.send(Server.passing_on.preview(line.id)).gains.map(gain => "{gain.name} {gain.pieces}")
 }
 
 fn offering(line: Line, spare: Int) -> ExportCall<Text> {
@@ -44,7 +40,7 @@ test "a piece that's given back goes to the neighbor who got none, and can't be 
     expect look(line.who("Di"), line.id).address == porch
     expect line.gus.send(Server.pickups.restore(line.share("Bo"))) fails e
       and e.message
-        == "Those pieces have been offered again or passed on, so the share can't be restored."
+        == "Those pieces have been offered again, passed on or taken off the count, so the share can't be restored."
   })
 }
 

@@ -67,7 +67,7 @@ export mutation restore(user: User, edit db: State, edit tx: Tx, share: ShareId)
   if offer.shares[place].pickup is not :released { return }
   if offer.shares[place].latest() > offer.spare() {
     fail calls.invalid(
-      "Those pieces have been offered again or passed on, so the share can't be restored."
+      "Those pieces have been offered again, passed on or taken off the count, so the share can't be restored."
     )
   }
 

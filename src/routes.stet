@@ -6,6 +6,7 @@ import ./account_mail
 import ./asking
 import ./basket
 import ./board
+import ./counting
 import ./garden
 import ./growing
 import ./leftovers
@@ -30,6 +31,7 @@ pub fn add(edit router: backend.Router) {
   asking.add_routes(edit router)
   basket.add_routes(edit router)
   board.add_routes(edit router)
+  counting.add_routes(edit router)
   garden.add_routes(edit router)
   growing.add_routes(edit router)
   leftovers.add_routes(edit router)

@@ -1,0 +1,201 @@
+import calls { ExportCall, Seen }
+import tasks
+import server/scenarios { kill, start, wait }
+import ./account { signed_in }
+import ./fixtures {
+  Line, ask, busy_street, closed_line, closing, look, march, pass_spare_on, passing, previewed,
+  revise, shares,
+}
+import ./garden
+import ./growing
+import ./leftovers
+import ./main { play }
+import ./notices { news_for, quiet_moment }
+import ./pickups
+
+with scenarios
+
+// Ann, Bo and Cy each asked for nine, and have four.
+fn line_of_twelve() -> Line { closed_line(12, [9, 9, 9]) }
+
+fn correcting(id: Str, seen: Count, count: Count) -> ExportCall<Count> {
+  Server.counting.correct(id, Edit.of(seen, count))
+}
+
+fn correct_to(line: Line, count: Count) {
+  _ = line.gus.send(correcting(line.id, look(line.gus, line.id).listing.pile, count))
+}
+
+fn count_and_spare(line: Line) -> (Int, Int) {
+  seen = look(line.gus, line.id)
+  (seen.listing.pile, seen.spare)
+}
+
+fn offer_leftovers(line: Line, spare: Int) -> Text {
+  line.gus.send(Server.leftovers.offer_again(line.id, Seen.of(spare), march(8)))
+}
+
+test "extra pieces are spare until they're passed on, and nobody is mailed before that" {
+  play(() => {
+    line = line_of_twelve()
+    since = quiet_moment()
+    correct_to(line, 15)
+    expect count_and_spare(line) == (15, 3) and shares(line.gus, line.id) == [4, 4, 4]
+    for name in ["Gus", "Ann", "Bo", "Cy"] { expect news_for(name, since).is_empty() }
+
+    pass_spare_on(line)
+    kill()
+    start([])
+    expect count_and_spare(line) == (15, 0) and shares(line.gus, line.id) == [5, 5, 5]
+  })
+}
+
+test "the leftovers have what's spare after a correction, and a later one leaves them alone" {
+  play(() => {
+    line = closed_line(10, [2, 3])
+    correct_to(line, 7)
+    expect count_and_spare(line) == (7, 2)
+    expect offer_leftovers(line, 5) fails e and e.message.starts_with("You now have 2 spare.")
+    leftovers = look(line.gus, offer_leftovers(line, 2))
+    expect leftovers.listing.pile == 2
+
+    correct_to(line, 8)
+    expect count_and_spare(line) == (8, 1) and look(line.gus, leftovers.id) == leftovers
+  })
+}
+
+test "a released share can be restored only while the count leaves enough spare" {
+  play(() => {
+    line = closed_line(9, [9, 9, 9])
+    line.release("Cy")
+    correct_to(line, 8)
+    expect count_and_spare(line) == (8, 2) and previewed(line) == ["Ann 1", "Bo 1"]
+    expect line.gus.send(Server.pickups.restore(line.share("Cy"))) fails e
+      and e.message.contains("or taken off the count")
+
+    correct_to(line, 9)
+    line.gus.send(Server.pickups.restore(line.share("Cy")))
+    expect count_and_spare(line) == (9, 0)
+      and look(line.gus, line.id).portions[2].pickup == :waiting
+  })
+}
+
+test "only the grower corrects the count, and only to 1 to 999" {
+  play(() => {
+    line = line_of_twelve()
+    for person in [line.who("Ann"), signed_in("admin")] {
+      expect person.send(correcting(line.id, 12, 15)) fails e
+        and e.message == "Only the grower can correct the count."
+    }
+
+    status_for = each((1000, 400), (0, 400), (999, 200))
+    body = "\{\"id\": \"{line.id}\", \"change\": \{\"was\": 12, \"now\": {status_for.0}}}"
+    expect line.gus.post("/_calls/counting/correct", body).status() == status_for.1
+    expect count_and_spare(line).0 == (if status_for.1 == 200 { 999 } else { 12 })
+  })
+}
+
+test "there's no count to correct before the closing, or after a withdrawal" {
+  play(() => {
+    street = busy_street()
+    call = correcting(street.id, 11, 15)
+    expect street.gus.send(call) fails e and e.message == "This offer hasn't been closed yet."
+    street.gus.send(Server.growing.withdraw(street.id))
+    expect street.gus.send(call) fails e and e.message == "This offer has been withdrawn."
+  })
+}
+
+test "a screen from before a correction neither corrects the count nor passes pieces on" {
+  play(() => {
+    line = line_of_twelve()
+    correct_to(line, 14)
+    expect line.gus.send(correcting(line.id, 12, each(12, 13, 14))) fails e
+      and e.message.starts_with("The count has just been corrected to 14.")
+    expect count_and_spare(line) == (14, 2) and previewed(line) == ["Ann 1", "Bo 1"]
+
+    stale = passing(line.gus, line.id)
+    correct_to(line, 15)
+    expect line.gus.send(stale) fails e and e.message.starts_with("Who would get what has just")
+    expect shares(line.gus, line.id) == [4, 4, 4]
+  })
+}
+
+test "the count can be corrected after the pickup day, but passing on needs a new one" {
+  play(() => {
+    line = closed_line(6, [5, 5])
+    for name in ["Ann", "Bo"] { line.tick(name) }
+    wait(144h)
+    correct_to(line, 8)
+    expect count_and_spare(line) == (8, 2)
+    expect line.gus.send(Server.garden.mine())[0].pieces_collected == 6
+    expect pass_spare_on(line) fails e and e.message.starts_with("The pickup day has passed.")
+
+    revise(line.gus, line.id, details => { details.listing.day = march(9) })
+    pass_spare_on(line)
+    expect look(line.gus, line.id).portions.map(it => (it.pieces, it.batch.pieces, it.pickup))
+      == [(4, 1, :waiting), (4, 1, :waiting)]
+  })
+}
+
+test "the count can't go below the pieces that are collected, waiting or offered again" {
+  play(() => {
+    line = closed_line(10, [2, 3])
+    line.tick("Ann")
+    _ = offer_leftovers(line, 5)
+    expect correct_to(line, 9) fails e
+      and e.message
+        == "10 pieces are collected, waiting or offered again, so the count can't be less. To go lower, release a pickup first."
+
+    line.release("Bo")
+    expect correct_to(line, 6) fails e
+      and e.message
+        == "7 pieces are collected, waiting or offered again, so the count can't be less."
+    correct_to(line, 7)
+    expect count_and_spare(line) == (7, 0)
+  })
+}
+
+test "a closed offer of leftovers can be corrected, up to what it was given" {
+  play(() => {
+    first = closed_line(6, [2])
+    line = Line { ..first, id: offer_leftovers(first, 4) }
+    ask(line.who("Ann"), line.id, 1)
+    line.gus.send(closing(look(line.gus, line.id)))
+    for count in [2, 4] { correct_to(line, count) }
+    expect correct_to(line, 5) fails e and e.message.starts_with("The leftovers came to 4 pieces.")
+    expect count_and_spare(line) == (4, 3) and count_and_spare(first) == (6, 0)
+  })
+}
+
+test "if lowering the count races another use of the spare pieces, just one of them works" {
+  rival = each(0..4)
+  play(() => {
+    line = closed_line(9, [9, 9, 9])
+    line.release("Cy")
+    (passing_them, cys) = (passing(line.gus, line.id), line.share("Cy"))
+    replies = simulate(only: [], () => tasks.map_index(2, i => match (i, rival) {
+      (0, _) => line.gus.post_call(correcting(line.id, 9, 7))
+      (_, 0) => line.gus.post_call(correcting(line.id, 9, 6))
+      (_, 1) => line.gus.post_call(passing_them)
+      (_, 2) => line.gus.post_call(Server.pickups.restore(cys))
+      else => line.gus.post_call(Server.leftovers.offer_again(line.id, Seen.of(3), march(8)))
+    }))
+
+    statuses = replies.map(reply => reply.status())
+    expect statuses.min() == 200 and 400 <= (statuses.max() else 0) < 500
+    if statuses[0] == 200 {
+      expect count_and_spare(line) == (7, 1)
+    } else {
+      expect count_and_spare(line) == (if rival == 0 { 6 } else { 9 }, 0)
+    }
+  })
+}
+
+test "a correction is made once, even if the server crashes or its disk fails" {
+  play(() => {
+    line = line_of_twelve()
+    same_call = line.gus.with_header("idempotency-key", "count")
+    _ = simulate(() => same_call.post_call(correcting(line.id, 12, 15)))
+    expect same_call.send(correcting(line.id, 12, 15)) == 15 and count_and_spare(line) == (15, 3)
+  })
+}
