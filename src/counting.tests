@@ -1,10 +1,11 @@
 import calls { ExportCall, Seen }
 import tasks
+import test_tabs { BrowserTab, css }
 import server/scenarios { kill, start, wait }
 import ./account { signed_in }
 import ./fixtures {
-  Line, ask, busy_street, closed_line, closing, look, march, pass_spare_on, passing, previewed,
-  revise, shares,
+  Line, ask, busy_street, closed_line, closing, division, look, march, offer_tab, pass_spare_on,
+  passing, previewed, revise, shares, totals,
 }
 import ./garden
 import ./growing
@@ -116,7 +117,9 @@ test "a screen from before a correction neither corrects the count nor passes pi
     stale = passing(line.gus, line.id)
     correct_to(line, 15)
     expect line.gus.send(stale) fails e and e.message.starts_with("Who would get what has just")
-    expect shares(line.gus, line.id) == [4, 4, 4]
+    seen = look(line.gus, line.id)
+    expect shares(line.gus, line.id) == [4, 4, 4] and seen.deal.pieces == [4, 4, 4]
+    expect seen.pile_at_closing == 12
   })
 }
 
@@ -197,5 +200,61 @@ test "a correction is made once, even if the server crashes or its disk fails" {
     same_call = line.gus.with_header("idempotency-key", "count")
     _ = simulate(() => same_call.post_call(correcting(line.id, 12, 15)))
     expect same_call.send(correcting(line.id, 12, 15)) == 15 and count_and_spare(line) == (15, 3)
+  })
+}
+
+// ## What the screens then show
+
+fn count_shown(tab: BrowserTab) -> Text { tab.texts(css(".banner hgroup p")).join("") }
+
+test "the offer's screen gives both counts while they differ, and the garden the new one"
+    with test_tabs {
+  play(() => {
+    line = line_of_twelve()
+    anns = offer_tab(line, line.who("Ann"))
+    correct_to(line, 15)
+    wait(5s)
+    expect count_shown(anns) == "15 to share (12 at closing), from Gus"
+    expect totals(anns) == ["0", "12", "3"]
+    expect line.gus.open_tab("/garden").texts(css("tbody td"))
+      == ["Zucchini", "Shares fixed", "Mar 6, 2027", "15", "3", "3", "0"]
+
+    correct_to(line, 12)
+    wait(5s)
+    expect count_shown(anns) == "12 to share, from Gus"
+  })
+}
+
+test "the deal is replayed from the count at closing, even after a restart" with test_tabs {
+  is_passed_on = each(false, true)
+  play(() => {
+    line = line_of_twelve()
+    correct_to(line, 15)
+    if is_passed_on { pass_spare_on(line) }
+    kill()
+    start([])
+
+    tab = offer_tab(line, line.gus)
+    expect count_shown(tab) == "15 to share (12 at closing), from Gus"
+    tab.click("Watch the deal")
+    expect tab.is_visible("As it was closed") and totals(tab) == ["27", "0", "12"]
+    wait(4s)
+    expect division(tab) == ["Ann: 4 of 9", "Bo: 4 of 9", "Cy: 4 of 9"]
+    expect totals(tab) == ["27", "12", "0"]
+    wait(3s)
+    expect totals(tab) == (if is_passed_on { ["0", "15", "0"] } else { ["0", "12", "3"] })
+  })
+}
+
+test "the whole deal is replayed, even if the count is now less than was dealt" with test_tabs {
+  play(() => {
+    line = line_of_twelve()
+    line.release("Cy")
+    correct_to(line, 8)
+    tab = offer_tab(line, line.gus)
+    expect count_shown(tab) == "8 to share (12 at closing), from Gus"
+    tab.click("Watch the deal")
+    wait(4s)
+    expect totals(tab) == ["27", "12", "0"]
   })
 }

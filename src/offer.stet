@@ -129,6 +129,11 @@ pub fn Offer.fixed_pieces(self) -> List<Size> {
   @shares.map(share => share.pieces)
 }
 
+// A closed offer's deal isn't worked out again, since its count may have been corrected.
+pub fn Offer.dealt(self) -> List<Size> {
+  if @stage is :closed { @fixed_pieces() } else { @preview() }
+}
+
 pub fn Offer.share_of(self, neighbor_id: Str) -> Share? { @shares.get(try @place_of(neighbor_id)) }
 
 // Someone who has already asked keeps their place in line.

@@ -67,7 +67,7 @@ pub data Deal { id: Text, neighbor_ids: List<Text>, pieces: List<Size> }
 
 pub fn Deal.new(id: Str, offer: Offer) -> Deal {
   neighbor_ids = offer.requests.map(request => request.neighbor_id)
-  Deal { id, neighbor_ids, pieces: offer.preview() }
+  Deal { id, neighbor_ids, pieces: offer.dealt() }
 }
 
 // A later offer that some of this one's spare pieces went into.
@@ -76,6 +76,7 @@ pub data Leftovers { key id: Text, pile: Count }
 pub data OfferPage {
   key id: Text,
   listing: Listing,
+  pile_at_closing: Count,  // Until the offer is closed, this is the listing's.
   grower: Text,
   is_mine: Bool,
   may_withdraw: Bool,
@@ -119,6 +120,7 @@ fn describe(db: State, user: User, id: Str, offer: Offer, today: time.Date) -> O
   OfferPage {
     id,
     listing: offer.listing,
+    pile_at_closing: offer.pile_at_closing(),
     grower: account.name_of(db, offer.grower_id),
     is_mine: access.is_grower(user, offer),
     may_withdraw: access.may(user, offer, :withdraw),
@@ -149,7 +151,7 @@ pub fn portions_of(db: State, user: User, offer: Offer) -> List<Portion> {
   claim result.size == offer.requests.size
   claim every place in 0..result.size { is_true_portion(result[place], offer, place, user.id) }
 
-  dealt = if offer.stage is :closed { offer.fixed_pieces() } else { offer.preview() }
+  dealt = offer.dealt()
   var portions = List<Portion>()
   for place, request in offer.requests {
     portion = Portion {

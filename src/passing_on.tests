@@ -5,8 +5,8 @@ import server/scenarios { TestClient, kill, start, wait }
 import ./account { signed_in }
 import ./board
 import ./fixtures {
-  Line, ask, busy_street, closed_line, division, look, march, pass_spare_on, passing, porch, post,
-  previewed, revise, shares, zucchini,
+  Line, ask, busy_street, closed_line, division, look, march, offer_tab, pass_spare_on, passing,
+  porch, post, previewed, revise, shares, totals, zucchini,
 }
 import ./growing
 import ./leftovers
@@ -245,13 +245,9 @@ test "if wanting no more races passing on, the piece never goes to someone who w
 
 // ## What the screens then show
 
-fn offer_tab(line: Line, person: TestClient) -> BrowserTab { person.open_tab("/offers/{line.id}") }
-
 fn basket_badges(person: TestClient) -> List<Text> {
   person.open_tab("/basket").texts(css(".badge"))
 }
-
-fn totals(tab: BrowserTab) -> List<Text> { tab.texts(css(".stats dd")) }
 
 test "someone who had none has a share like any other" with test_tabs {
   play(() => {

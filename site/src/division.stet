@@ -21,6 +21,7 @@ pub view Division(offer: OfferPage) {
   live wants = offer.portions.map(portion => portion.wanted)
   live dealt = offer.portions.map(portion => portion.dealt)
   live final = offer.portions.map(portion => portion.pieces)
+  live has_changed = @dealt != @final or offer.listing.pile != offer.pile_at_closing
   live shown = if @replayed is some(count) { dealing.deal(count, @wants) } else { @final }
 
   // A large pile goes several pieces at a time, so that no deal takes over eight seconds.
@@ -35,7 +36,7 @@ pub view Division(offer: OfferPage) {
     }
 
     // Without this pause, the end of the deal would never be seen.
-    if @dealt != @final {
+    if @has_changed {
       @replayed = Size(total)
       await sleep(3s)
     }
@@ -48,7 +49,7 @@ pub view Division(offer: OfferPage) {
       <h2>
         if not @is_fixed {
           "If it closed now"
-        } else if @replayed is not none and @dealt != @final {
+        } else if @replayed is not none and @has_changed {
           "As it was closed"
         } else {
           "The shares"
@@ -66,7 +67,7 @@ pub view Division(offer: OfferPage) {
       <dl class="stats">
         <div><dt>"Asked for"</dt><dd>{@wants.sum()}</dd></div>
         <div><dt>"Dealt"</dt><dd>{@shown.sum()}</dd></div>
-        <div><dt>"Still in the pile"</dt><dd>{offer.listing.pile - @shown.sum()}</dd></div>
+        <div><dt>"Still in the pile"</dt><dd>{offer.pile_at_closing - @shown.sum()}</dd></div>
       </dl>
     }
     <LeftoversLinks offer={offer}/>

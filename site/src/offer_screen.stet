@@ -62,7 +62,11 @@ view Banner(offer: OfferPage) {
       <div><StatusBadge status={offer.status}/></div>
       <hgroup>
         <h1>{offer.listing.produce}</h1>
-        <p>"{offer.listing.pile} to share, from {offer.grower}"</p>
+        <p>
+          "{offer.listing.pile} to share"
+          if offer.listing.pile != offer.pile_at_closing { " ({offer.pile_at_closing} at closing)" }
+          ", from {offer.grower}"
+        </p>
       </hgroup>
       <WhenAndWhere listing={offer.listing} today={offer.today}/>
       if not offer.listing.note.is_blank() { <p class="note">{offer.listing.note}</p> }
