@@ -4,8 +4,8 @@ import test_tabs { BrowserTab, css }
 import server/scenarios { kill, start, wait }
 import ./account { signed_in }
 import ./fixtures {
-  Line, ask, busy_street, closed_line, closing, division, look, march, offer_tab, pass_spare_on,
-  passing, previewed, revise, shares, totals,
+  Line, ask, busy_street, closed_line, closing, division, gains_shown, look, march, offer_tab,
+  pass_spare_on, passing, previewed, revise, shares, totals,
 }
 import ./garden
 import ./growing
@@ -256,5 +256,110 @@ test "the whole deal is replayed, even if the count is now less than was dealt" 
     tab.click("Watch the deal")
     wait(4s)
     expect totals(tab) == ["27", "12", "0"]
+  })
+}
+
+// ## The grower's screen
+
+fn save_count(tab: BrowserTab, typed: Str) {
+  tab.type("The whole pile", typed)
+  tab.click("Save the count")
+}
+
+test "the grower corrects the count from the top of the screen, and then passes pieces on"
+    with test_tabs {
+  play(() => {
+    line = line_of_twelve()
+    tab = offer_tab(line, line.gus)
+    expect tab.has_text(css(".banner"), "Correct the count")
+    tab.click("Correct the count")
+    expect tab.has_text(css("dialog"), "the whole pile, including pieces that have already gone.")
+    expect tab.has_text(css("dialog"), "It's now 12, with 0 spare.")
+    tab.type("The whole pile", "20")
+    tab.click("Cancel")
+
+    tab.click("Correct the count")
+    expect tab.value("The whole pile") == "12"
+    tab.set_network(each(:ok, :lost_reply(1)))
+    save_count(tab, "14")
+    wait(45s)
+    expect tab.count(css("dialog")) == 0 and gains_shown(tab) == ["Ann +1", "Bo +1"]
+
+    tab.click("Correct the count")
+    save_count(tab, "15")
+    expect count_shown(tab) == "15 to share (12 at closing), from Gus"
+    tab.click("Pass on 3 pieces")
+    tab.click("Yes, pass on")
+    expect division(tab) == ["Ann: 5 of 9", "Bo: 5 of 9", "Cy: 5 of 9"]
+  })
+}
+
+test "only the grower is shown the button, from the closing on" with test_tabs {
+  play(() => {
+    line = closed_line(6, [5])
+    for person in [line.who("Ann"), signed_in("admin")] {
+      expect not offer_tab(line, person).is_visible("Correct the count")
+    }
+
+    open_id = offer_leftovers(line, 1)
+    expect not line.gus.open_tab("/offers/{open_id}").is_visible("Correct the count")
+
+    line.tick("Ann")
+    wait(144h)
+    tab = offer_tab(line, line.gus)
+    expect tab.is_visible("Finished") and tab.is_visible("Correct the count")
+  })
+}
+
+test "a count that's refused stays in the form, with the reason" with test_tabs {
+  play(() => {
+    line = line_of_twelve()
+    tab = offer_tab(line, line.gus)
+    tab.click("Correct the count")
+    out_of_range = "Enter a whole number from 1 to 999."
+    for (typed, reason) in [
+      ("1000", out_of_range),
+      ("0", out_of_range),
+      ("10", "release a pickup"),
+    ] {
+      save_count(tab, typed)
+      expect tab.has_text(css("dialog"), reason) and tab.value("The whole pile") == typed
+    }
+
+    expect count_and_spare(line) == (12, 0)
+  })
+}
+
+test "a count that was typed before another screen's correction is stopped" with test_tabs {
+  has_heard = each(false, true)
+  play(() => {
+    line = line_of_twelve()
+    tab = offer_tab(line, line.gus)
+    tab.click("Correct the count")
+    tab.type("The whole pile", "13")
+    if not has_heard { tab.set_network(:offline) }
+    correct_to(line, 14)
+    wait(5s)
+    expect tab.has_text(css("dialog"), "It's now 14") == has_heard
+
+    tab.click("Save the count")
+    tab.set_network(:ok)
+    wait(45s)
+    expect count_and_spare(line) == (14, 2)
+    expect tab.has_text(css("dialog"), "It's now 14, with 2 spare.")
+  })
+}
+
+test "a form for editing that was open during a correction doesn't undo it" with test_tabs {
+  play(() => {
+    line = line_of_twelve()
+    tab = line.gus.open_tab("/offers/{line.id}/edit")
+    tab.type("Hours (optional)", "At dawn")
+    correct_to(line, 15)
+    wait(5s)
+    expect tab.value("How many") == "15" and tab.is_disabled("How many")
+    for _ in 0..2 { tab.click("Save") }  // The first press is stopped, to show the change.
+    expect count_shown(tab) == "15 to share (12 at closing), from Gus"
+    expect look(line.gus, line.id).listing.hours == "At dawn"
   })
 }

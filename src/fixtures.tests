@@ -129,3 +129,9 @@ pub fn previewed(line: Line) -> List<Text> {
 pub fn offer_tab(line: Line, person: TestClient) -> BrowserTab { person.open_tab("/offers/{line.id}") }
 
 pub fn totals(tab: BrowserTab) -> List<Text> { tab.texts(css(".stats dd")) }
+
+// Each row of the preview, as in "Di +1".
+pub fn gains_shown(tab: BrowserTab) -> List<Text> {
+  (names, amounts) = (tab.texts(css(".gains li div")), tab.texts(css(".gains strong")))
+  List.filled_by(names.size, i => "{names[i]} {amounts[i]}")
+}

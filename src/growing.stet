@@ -114,7 +114,7 @@ fn check_commitments(offer: Offer, edited: Listing) {
 
   if edited.pile != offer.listing.pile and offer.stage is :closed {
     fail calls.invalid(
-      "The shares are fixed, so the count has to stay {offer.listing.pile}.",
+      "The shares are fixed, so the count has to stay {offer.listing.pile} here. Correct it on the offer's screen.",
       field: "listing.pile",
     )
   }

@@ -218,7 +218,8 @@ test "a grower revives an overdue offer with a new day and a recount" with test_
   })
 }
 
-test "a closed offer's pickup can move, but its produce and count can't" with test_tabs {
+test "editing a closed offer can move its pickup, but not change its produce or count"
+    with test_tabs {
   play(() => {
     Street { id, gus, ann, .. } = closed_street()
     tab = gus.open_tab("/offers/{id}/edit")
@@ -227,7 +228,8 @@ test "a closed offer's pickup can move, but its produce and count can't" with te
     tab.click("Save")
     expect look(ann, id).address == "By the shed"
     expect revise(gus, id, details => { details.listing.pile = 3 }) fails e
-      and e.message == "The shares are fixed, so the count has to stay 11."
+      and e.message
+        == "The shares are fixed, so the count has to stay 11 here. Correct it on the offer's screen."
     expect revise(gus, id, details => { details.listing.produce = "Turnips" }) fails e
       and e.message == "Neighbors have asked for “Zucchini”, so it has to stay that."
   })

@@ -5,8 +5,8 @@ import server/scenarios { TestClient, kill, start, wait }
 import ./account { signed_in }
 import ./board
 import ./fixtures {
-  Line, ask, busy_street, closed_line, division, look, march, offer_tab, pass_spare_on, passing,
-  porch, post, previewed, revise, shares, totals, zucchini,
+  Line, ask, busy_street, closed_line, division, gains_shown, look, march, offer_tab, pass_spare_on,
+  passing, porch, post, previewed, revise, shares, totals, zucchini,
 }
 import ./growing
 import ./leftovers
@@ -339,12 +339,6 @@ test "someone who has collected gets a further pickup of just the new pieces" wi
 }
 
 // ## The grower's screen
-
-// Each row of the preview, as in "Di +1".
-fn gains_shown(tab: BrowserTab) -> List<Text> {
-  (names, amounts) = (tab.texts(css(".gains li div")), tab.texts(css(".gains strong")))
-  List.filled_by(names.size, i => "{names[i]} {amounts[i]}")
-}
 
 test "the grower sees who would get how many above the leftovers, and is warned" with test_tabs {
   play(() => {

@@ -11,7 +11,7 @@
   --picture-size: clamp(4rem, 14vw, 10rem);
 }
 
-.banner :global(.badge) { background: var(--card) }
+.banner :global(.badge), .banner :global(button.small) { background: var(--card) }
 .note { max-width: 42rem; font: italic 1.1rem/1.45 var(--font-heading); white-space: pre-line }
 .sides { display: grid; grid-template-columns: minmax(0, 1fr); gap: 2rem; align-items: start }
 aside { --gap: .85rem }

@@ -2,6 +2,7 @@
 import widgets/dialog
 import ../../src/growing
 import ../../src/offer_page { OfferPage }
+import ./count_parts { CorrectCount }
 import ./division { Division }
 import ./grower_panel { GrowerPanel }
 import ./layout { Shell }
@@ -68,6 +69,8 @@ view Banner(offer: OfferPage) {
           ", from {offer.grower}"
         </p>
       </hgroup>
+      // On a phone, the grower's panel comes after the whole checklist, so this isn't in it.
+      if offer.is_mine and offer.status is :closed | :finished { <CorrectCount offer={offer}/> }
       <WhenAndWhere listing={offer.listing} today={offer.today}/>
       if not offer.listing.note.is_blank() { <p class="note">{offer.listing.note}</p> }
     </div>
