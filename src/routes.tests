@@ -4,6 +4,7 @@
 import calls { Edit, Seen }
 import server/scenarios { Reply, TestClient, kill, start }
 import ./account { joined, signed_in }
+import ./counting
 import ./fixtures { asking_for, closing, giving_back, look, march, passing, porch, post, zucchini }
 import ./growing { Details }
 import ./main { play }
@@ -19,8 +20,10 @@ type Few = Int where 1 <= it <= 6
 type NeighborAction = ask(Few) | cancel | give_back | no_more(Bool)
 type ShareAction = tick | untick | release | restore
 
+// To recount is to change the count on the form for editing.
 type GrowerAction =
   | recount(Few)
+  | correct(Few)
   | close
   | withdraw
   | pass_on
@@ -61,6 +64,7 @@ fn Place.has(self) -> Int { @count(:waiting) + @count(:collected) }
 
 data Model {
   pile: Int,
+  pile_at_closing: Int? = none,
   stage: Stage = :open,
   line: List<Place> = [],
   offered_again: Int = 0,
@@ -145,11 +149,14 @@ fn Model.act_as_grower(edit self, person: Person, action: GrowerAction) -> Bool 
     (:open, :withdraw) => @stage = :withdrawn
     (:open, :close) if not @line.is_empty() => {
       @stage = :closed
+      @pile_at_closing = @pile
       for edit place in @line {
         if place.pieces > 0 { place.trips.push(Trip { pieces: place.pieces }) }
       }
     }
     (:closed, :recount(pile)) => return pile == @pile
+    (:closed, :correct(pile)) if pile <= @largest_pile and @spare() + pile - @pile >= 0 =>
+      @pile = pile
     (:closed, :offer_again) if @spare() > 0 => @offered_again += @spare()
     (:closed, :pass_on) => return @pass_on(none)
     (:closed, :mark(owner, marking)) => return @mark(owner, marking)
@@ -215,6 +222,8 @@ fn Town.call_as_grower(self, person: Person, id: Str, action: GrowerAction) -> R
       edited.listing.pile = pile
       client.post_call(Server.growing.update(id, Edit.of(saved, edited)))
     }
+    :correct(pile) =>
+      client.post_call(Server.counting.correct(id, Edit.of(seen.listing.pile, pile)))
     :close => client.post_call(closing(seen))
     :withdraw => client.post_call(Server.growing.withdraw(id))
     :pass_on => client.post_call(
@@ -326,6 +335,7 @@ fn Town.expect_same_view(self, viewer: Person) {
     page = look(client, id)
     expect page.portions == model.line.map(place => @portion(place, viewer))
     expect page.listing.pile == model.pile and page.spare == model.spare()
+    expect page.pile_at_closing == (model.pile_at_closing else model.pile)
     expect page.address == address
     expect page.leftovers.map(link => (link.id, Int(link.pile)))
       == model.leftovers.map(i => (@offers[i].0, @offers[i].1.pile))
@@ -344,6 +354,7 @@ fn Town.expect_same_garden(self) {
   for i, (_, model) in @offers {
     to_go = model.line.count(place => place.count(:waiting) > 0)
     expect harvests[i].pickups_to_go == to_go and (harvests[i].status is :closed) == (to_go > 0)
+    expect harvests[i].pile == model.pile
     expect harvests[i].pieces_collected == model.line.sum(place => place.count(:collected))
   }
 }
@@ -384,7 +395,14 @@ test "from a released share, the server agrees with a plain model" (
 
 // Only the steps that move a closed offer's pieces, so that they're passed on several times.
 type Asker = ann | bo | admin
-type Handling = mark(Asker, ShareAction) | no_more(Asker, Bool) | pass_on | pass_on_without(Asker)
+
+type Handling =
+  | mark(Asker, ShareAction)
+  | no_more(Asker, Bool)
+  | pass_on
+  | pass_on_without(Asker)
+  | correct(Few)
+
 type Handlings = List<Handling> where it.size <= 12
 
 fn Asker.person(self) -> Person {
@@ -396,6 +414,7 @@ fn Handling.step(self) -> Step {
     :mark(asker, action) => :grower(:mark(asker.person(), action))
     :no_more(asker, is_said) => :neighbor(asker.person(), :no_more(is_said))
     :pass_on => :grower(:pass_on)
+    :correct(pile) => :grower(:correct(pile))
     :pass_on_without(asker) => :pass_on_while_suspended(asker.person())
   }
 }
@@ -445,6 +464,20 @@ test "any two recounts of leftovers agree with the model" with scenarios {
     var town = Town(5)
     town.follow([:neighbor(:ann, :ask(3)), :grower(:close), :grower(:offer_again), :next_offer])
     town.follow([:grower(:recount(first)), :grower(:recount(second))])
+  })
+}
+
+test "any two corrections agree with the model, for an offer and for its leftovers" with scenarios {
+  set_time_limit(5m)
+  (first, second, is_leftovers) = (each(1, 2, 4), each(2, 3, 6), each(false, true))
+  play(() => {
+    var town = Town(5)
+    town.follow([:neighbor(:ann, :ask(2)), :grower(:close)])
+    if is_leftovers {
+      town.follow([:grower(:offer_again), :next_offer, :neighbor(:bo, :ask(2)), :grower(:close)])
+    }
+
+    town.follow([:grower(:correct(first)), :grower(:offer_again), :grower(:correct(second))])
   })
 }
 
