@@ -1,6 +1,6 @@
 # Too Many Zucchini
 
-A neighborhood board for surplus produce. A grower posts a glut, and neighbors ask for the most they can use. The pile is dealt one piece at a time, so small requests are filled and the rest is split evenly. The grower closes the offer to fix the shares, ticks off each pickup, and can pass spare pieces on to those in line who wanted more, or put them back on the board.
+A neighborhood board for surplus produce. A grower posts a glut, and neighbors ask for the most they can use. The pile is dealt one piece at a time, so small requests are filled and the rest is split evenly. The grower closes the offer to fix the shares, ticks off each pickup, and can pass spare pieces on to those in line who wanted more, or put them back on the board. If more turn up or some go soft, they can correct the count even after closing.
 
     stet run --watch    # serves it at http://127.0.0.1:8081, and prints any mail, such as your code to join
     stet prove          # proves the claims
@@ -11,13 +11,14 @@ It needs no settings to start. Running it that way needs Node 22.15 or later, an
 ## What's proved
 
 For every pile and every list of requests (share/dealing.stet):
-- The shares never exceed the pile or anyone's request, and no piece is left while someone wants one.
+- The shares that are dealt never exceed the pile or anyone's request, and no piece is left while someone wants one.
 - Two people who both wanted more differ by at most one piece, in favor of the one who is earlier in line.
 - However much the others ask for, each person gets all that they asked for, or at least an even split rounded down.
 
 For every change that the server can save (src/state.stet and src/offer_rules.stet). Each of these is also checked as the change is saved:
 - Only the grower closes an offer, and the shares that are fixed are those of the deal as it stood.
-- After that its pile, its requests and the shares that were fixed stay as they were, and it isn't reopened or deleted.
+- After that its count at closing, its requests and the shares that were fixed stay as they were, and it isn't reopened or deleted.
+- Only the grower corrects a closed offer's count, and that leaves its shares, its pickups and the pieces offered again as they were.
 - Only the grower posts or edits their offer or its address, and only they or staff withdraw it.
 - Nobody changes someone else's request, except that staff take a disabled member's out of an open offer, and the rest keep their order. That the member is disabled is checked on every call.
 - Nobody asks twice from one account, or asks for their own produce.
@@ -27,22 +28,23 @@ For every change that the server can save (src/state.stet and src/offer_rules.st
 - Nobody is passed a piece while another who wants more and isn't skipped has fewer, and a tie goes to whoever is earlier in line.
 - Pieces that are passed on start out waiting, and stay in that person's share, though they can be released with it. What the person had collected until then stays collected for good.
 - Nobody says "No more for me" for someone else, or takes it back for them.
-- The pieces collected, waiting and offered again never exceed the pile.
+- The pieces collected, waiting and offered again never exceed the pile, even once its count is corrected.
 - The count of pieces offered again never goes down. It only goes up as the grower posts a new offer of just that many of the same produce. That offer's count never goes above those pieces, and it's listed for good after any earlier leftovers.
 - Only staff set someone else's name.
 - Nobody is given a name that another account has. Which spellings count as one name is only tested.
 - Only an admin chooses who may join. While it's by invitation, only staff can give a new account its name. That nobody joins without a name is only tested.
 
 For what's sent to the page, and what a call does (the claims on the exports in src/):
-- An offer's screen is sent every request, in order, with its previewed share, or once the offer is closed, its fixed share, its total, its latest pickup and whether its owner wants no more. It's also sent each offer that's listed as its leftovers, in that order.
+- An offer's screen is sent every request, in order, with its previewed share, or once the offer is closed, its fixed share, its total, its latest pickup and whether its owner wants no more. It's also sent the count, the count at closing, and each offer that's listed as its leftovers, in that order.
 - Each entry in a basket has that same share, and it's the reader's own. So does a card on the board for an offer that they've asked for. That those two lists have the right offers is only tested.
 - A closing names the people and shares that the screen was sent, and fixes exactly those. That the page draws them and sends them back is only tested.
 - Passing on names who gains how many, and gives exactly those. It leaves no piece spare while someone who isn't skipped wants one. That the grower's screen shows that list and sends it back is only tested.
 - A tick, an untick, a release, a giving back or a restoring only works if it names the latest pickup and its number of pieces. That the page names the one that it showed is only tested.
+- A correction saves the count that was typed, moves the spare pieces by the difference, and changes no other offer. It only works if it names the count as it stands, and the form for editing can't make one. That the page names the count that it showed, and that nobody is mailed, are only tested.
 - Saying "No more for me", or taking it back, is saved, and changes nobody's pieces or pickup in that offer.
 - A request is saved as it was asked, and a canceled one is gone. An offer of leftovers starts with all the spare pieces.
 - Disabling a member withdraws every open offer of theirs, and takes their request out of every other. It changes nothing else about any offer, and enabling changes no offer at all. That a disabled member can't then ask or post is only tested.
-- A neighbor's request is accepted if the offer is open, its pickup day hasn't passed, and it's as they saw it. So is the grower's closing, if anyone has asked, and their passing on, if the pickup day hasn't passed, someone would gain, and it names the gains as they now stand. That other valid changes are accepted is only tested.
+- A neighbor's request is accepted if the offer is open, its pickup day hasn't passed, and it's as they saw it. So is the grower's closing, if anyone has asked, and their passing on, if the pickup day hasn't passed, someone would gain, and it names the gains as they now stand. So is their correction of a closed offer, on any day, if it names the current count, covers the pieces collected, waiting and offered again, and doesn't take leftovers above what they were given. That other valid changes are accepted is only tested.
 
 For pickup addresses (src/privacy.stet and src/main.stet). An outsider is anyone, even an admin, who isn't the offer's grower and doesn't hold a share of at least one piece in it. A released pickup isn't held, but pieces that were collected before it are.
 - An address makes no difference to what an outsider is sent for an offer's screen, its preview of passing on, its form, the board, their basket or their garden, including any refusal.

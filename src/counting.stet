@@ -9,6 +9,34 @@ import ./state { State }
 
 // This takes no Tx, so it can't queue any mail.
 export mutation correct(user: User, edit db: State, id: Text, change: Edit<Count>) -> Count {
+  // It's refused from a screen that shows another count, and for no reason but these.
+  claim every seen: Count {
+    every typed: Count {
+      if identical(change, Edit.of(seen, typed)) {
+        (fails or result == typed)
+          and succeeds
+            == ((old db).offers.row(id) is some(was)
+              and was.stage is :closed
+              and was.grower_id == user.id
+              and was.listing.pile == seen
+              and typed >= was.offered_again + was.shares.sum(share => share.held())
+              and typed <= (was.inherited else typed))
+      }
+    }
+  }
+
+  // Nobody gains or loses a piece, and there are still enough for all who were promised some.
+  claim if succeeds {
+    (old db).offers.row(id) is some(was)
+      and db.offers.row(id) is some(now)
+      and now.listing.pile == result
+      and now.shares == was.shares
+      and now.spare() == was.spare() + result - was.listing.pile
+      and now.spare() >= 0
+  }
+
+  claim db.offers.differs_only_at(old db.offers, id)
+
   offer = access.offer(db, user, id, :correct_count)
   count = change.over(
     offer.listing.pile,

@@ -126,7 +126,9 @@ pub fn previewed(line: Line) -> List<Text> {
   line.gus.send(Server.passing_on.preview(line.id)).gains.map(gain => "{gain.name} {gain.pieces}")
 }
 
-pub fn offer_tab(line: Line, person: TestClient) -> BrowserTab { person.open_tab("/offers/{line.id}") }
+pub fn offer_tab(line: Line, person: TestClient) -> BrowserTab {
+  person.open_tab("/offers/{line.id}")
+}
 
 pub fn totals(tab: BrowserTab) -> List<Text> { tab.texts(css(".stats dd")) }
 

@@ -67,6 +67,11 @@ export mutation update(
       and db.offers.row(id) == some(Offer { ..was, listing: result.listing })
   }
 
+  // A closed offer's count only changes by a correction.
+  claim if succeeds and (old db).offers.row(id) is some(was) and was.stage is :closed {
+    result.listing.pile == was.listing.pile
+  }
+
   claim every seen: Details {
     every typed: Details {
       if succeeds and identical(change, Edit.of(seen, typed)) { result == typed }

@@ -96,6 +96,7 @@ export query get(user: User, db: State, now: Now, zone: ServerZone, id: Text) ->
   claim if succeeds and db.offers.row(id) is some(offer) {
     result.id == id
       and result.listing == offer.listing
+      and result.pile_at_closing == (offer.corrected_from else offer.listing.pile)
       and result.portions.size == offer.requests.size
       and (every place in 0..offer.requests.size {
         is_true_portion(result.portions[place], offer, place, user.id)

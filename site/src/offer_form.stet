@@ -81,7 +81,9 @@ view PileFields(edit draft: Draft<Details>, fixed_produce: Text? = none, fixed_p
     />
   </div>
   if fixed_pile is not none {
-    <small class="muted">"The shares are fixed, so the produce can't change. Correct the count on the offer's screen."</small>
+    <small class="muted">
+      "The shares are fixed, so the produce can't change. Correct the count on the offer's screen."
+    </small>
   } else if fixed_produce is not none {
     <small class="muted">"Neighbors have asked for this, so the produce can't change."</small>
   }
