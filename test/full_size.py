@@ -1,7 +1,8 @@
 #!/usr/bin/env python3
 # Starts the built server with no data, and shares out the largest pile from a board of 500 offers
 # whose texts are all as long as they may be, and whose growers have as many as they may. Then
-# it passes half of that pile on, and disables a grower, and a neighbor who is in every line.
+# it corrects that pile's count and passes half of it on, and disables a grower, and a neighbor
+# who is in every line.
 import http.client
 import json
 import os
@@ -76,6 +77,10 @@ def share_out():
     share = dict(offer_id=offer, neighbor_id=bos["neighbor_id"], batch=bos["batch"])
     gus.call("pickups/set_collected", share=share, is_collected=True)
     ann.call("pickups/give_back", id=offer, batch=anns["batch"])
+    for was, now, spare in [(999, 499, 0), (499, 999, 500)]:
+        gus.call("counting/correct", id=offer, change=dict(was=was, now=now))
+        seen = bo.call("offer_page/get", id=offer)
+        assert (seen["listing"]["pile"], seen["pile_at_closing"], seen["spare"]) == (now, 999, spare)
     gus.call("passing_on/pass_on", seen=gus.call("passing_on/preview", id=offer))
     closed = bo.call("offer_page/get", id=offer)
     assert closed["portions"][1]["batch"] == dict(collected_before=499, pieces=500)
