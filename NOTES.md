@@ -77,7 +77,7 @@ Everyone who is signed in can be both a grower and a neighbor.
 - Disabling a member withdraws their open offers, with the usual mail, and takes their requests out of all other open offers, even those whose day has passed. Enabling them brings nothing back.
 - An offer can't be closed with no requests, or once its pickup day has passed. The grower can choose a new day first.
 - A share is kept past its pickup day until it's released. The grower may release one early, after a warning, and may undo a tick or a release.
-- A released pickup's pieces become spare, and stay so until the grower passes them on or offers them again.
+- A released pickup's pieces become spare, and stay so until the grower passes them on, offers them again or lowers the count.
 - Passing on is refused if nobody would get a piece, or once the pickup day has passed. The grower can choose a new day first.
 - Pieces that are passed on join a pickup that's waiting. Someone who has collected gets a further pickup of just the new ones.
 - Unticking, giving back and restoring are refused from a screen that shows another pickup or another number of pieces, as a tick is.
@@ -86,6 +86,8 @@ Everyone who is signed in can be both a grower and a neighbor.
 - "Watch the deal" plays the deal as it was closed, from the count at closing, and then goes back to the shares as they are now.
 - The produce's name can't be edited while anyone is asking for it. The count can until the offer is closed, and the pickup's day, hours and place can even after that.
 - A closed offer's count is corrected from the top of its screen, and not on the form for editing. That can be done any number of times, even after the pickup day, and doesn't change any offer of its leftovers.
+- If the count was corrected and then put back, a screen from before that shows the right count, so it isn't refused.
+- Leftovers that the first release posted have no record of how many they were given. Their count can be edited or corrected like any other offer's.
 - The offer's screen and the garden show the corrected count. While that differs from the count at closing, the offer's screen gives both.
 - Offering the leftovers takes all the spare pieces for good, even if that offer is later withdrawn. A released pickup can be restored only while enough pieces are spare.
 - An offer's screen leads to each offer of its leftovers, oldest first. Of those from an older release, it has only the latest.
