@@ -10,54 +10,84 @@ It needs no settings to start. Running it that way needs Node 22.15 or later, an
 
 ## What's proved
 
+These hold for every input. They're about what the server saves and sends. **The page itself is only tested:** that it shows what it's sent, and that its buttons send back what it showed. So are all mail, and which name is shown beside a share.
+
+### The deal at closing
 For every pile and every list of requests (share/dealing.stet):
-- The shares that are dealt never exceed the pile or anyone's request, and no piece is left while someone wants one.
-- Two people who both wanted more differ by at most one piece, in favor of the one who is earlier in line.
+- The shares never exceed the pile or anyone's request, and no piece is left while someone wants one.
+- Two people who both wanted more differ by at most one piece, in favor of whoever is earlier in line. Releasing, passing on and restoring can widen that gap later.
 - However much the others ask for, each person gets all that they asked for, or at least an even split rounded down.
 
-For every change that the server can save (src/state.stet and src/offer_rules.stet). Each of these is also checked as the change is saved:
-- Only the grower closes an offer, and the shares that are fixed are those of the deal as it stood.
-- After that its count at closing, its requests and the shares that were fixed stay as they were, and it isn't reopened or deleted.
-- Only the grower corrects a closed offer's count, and that leaves its shares, its pickups and the pieces offered again as they were.
-- Only the grower posts or edits their offer or its address, and only they or staff withdraw it.
-- Nobody changes someone else's request, except that staff take a disabled member's out of an open offer, and the rest keep their order. That the member is disabled is checked on every call.
+### What no change can break
+Each of these is also checked whenever a change is saved (src/state.stet and src/offer_rules.stet).
+
+Offers:
+- Only the grower posts or edits their offer or its address. Only they or staff withdraw it.
+- Only the grower closes it, and that fixes the deal as it stood.
+- A closed offer keeps its requests, its count at closing and the shares that were fixed. It's never reopened or deleted.
+- Only the grower corrects its count, and that changes no share or pickup.
+- The pieces collected, waiting and offered again never exceed the count, even once that's corrected.
+
+Requests:
+- Nobody changes someone else's request, except that staff take a disabled member's out of an open offer. That the member is disabled is checked on every call.
 - Nobody asks twice from one account, or asks for their own produce.
-- A new request goes to the back of the line, and one that's changed keeps its place.
-- Only the grower ticks off a pickup. Only they or its owner release it, and not while it's ticked off.
-- Only the grower passes pieces on, and only once the offer is closed. It skips anyone who is disabled, who has said "No more for me" or whose latest pickup is released, and takes nobody above their request.
-- Nobody is passed a piece while another who wants more and isn't skipped has fewer, and a tie goes to whoever is earlier in line.
-- Pieces that are passed on start out waiting, and stay in that person's share, though they can be released with it. What the person had collected until then stays collected for good.
+- A new request goes to the back of the line, and the others keep their order, even when one is changed.
+
+Pickups:
+- Only the grower ticks off a pickup, unticks it or restores it.
+- Only the grower or its owner releases it, and not while it's ticked off.
+
+Passing on:
+- Only the grower passes pieces on, and only once the offer is closed.
+- It skips anyone who is disabled, who has said "No more for me" or whose latest pickup is released. It takes nobody above their request.
+- Nobody is passed a piece while another who wants more and isn't skipped has fewer. A tie goes to whoever is earlier in line.
+- Passed pieces start out waiting, and only a release gives them up. Whatever that person had already collected can no longer be unticked.
 - Nobody says "No more for me" for someone else, or takes it back for them.
-- The pieces collected, waiting and offered again never exceed the pile, even once its count is corrected.
-- The count of pieces offered again never goes down. It only goes up as the grower posts a new offer of just that many of the same produce. That offer's count never goes above those pieces, and it's listed for good after any earlier leftovers.
+
+Leftovers:
+- Pieces that are offered again go into a new offer by the same grower, of just that many of the same produce. They never come back.
+- The earlier offer lists each such offer for good, oldest first.
+- An offer of leftovers never has more than it was given. Leftovers that the app's first release posted have no such limit.
+
+Accounts:
 - Only staff set someone else's name.
 - Nobody is given a name that another account has. Which spellings count as one name is only tested.
 - Only an admin chooses who may join. While it's by invitation, only staff can give a new account its name. That nobody joins without a name is only tested.
 
-For what's sent to the page, and what a call does (the claims on the exports in src/):
-- An offer's screen is sent every request, in order, with its previewed share, or once the offer is closed, its fixed share, its total, its latest pickup and whether its owner wants no more. It's also sent the count, the count at closing, and each offer that's listed as its leftovers, in that order.
-- Each entry in a basket has that same share, and it's the reader's own. So does a card on the board for an offer that they've asked for. That those two lists have the right offers is only tested.
-- A closing names the people and shares that the screen was sent, and fixes exactly those. That the page draws them and sends them back is only tested.
-- Passing on names who gains how many, and gives exactly those. It leaves no piece spare while someone who isn't skipped wants one. That the grower's screen shows that list and sends it back is only tested.
-- A tick, an untick, a release, a giving back or a restoring only works if it names the latest pickup and its number of pieces. That the page names the one that it showed is only tested.
-- A correction saves the count that was typed, moves the spare pieces by the difference, and changes no other offer. It only works if it names the count as it stands, and the form for editing can't make one. That the page names the count that it showed, and that nobody is mailed, are only tested.
-- Saying "No more for me", or taking it back, is saved, and changes nobody's pieces or pickup in that offer.
-- A request is saved as it was asked, and a canceled one is gone. An offer of leftovers starts with all the spare pieces.
-- Disabling a member withdraws every open offer of theirs, and takes their request out of every other. It changes nothing else about any offer, and enabling changes no offer at all. That a disabled member can't then ask or post is only tested.
-- A neighbor's request is accepted if the offer is open, its pickup day hasn't passed, and it's as they saw it. So is the grower's closing, if anyone has asked, and their passing on, if the pickup day hasn't passed, someone would gain, and it names the gains as they now stand. So is their correction of a closed offer, on any day, if it names the current count, covers the pieces collected, waiting and offered again, and doesn't take leftovers above what they were given. That other valid changes are accepted is only tested.
+### What each screen is sent
+These and the next list are the claims on the exports in src/.
+- An offer's screen is sent the count, the count at closing, and which offers are its leftovers.
+- It's sent every request, in order, with the share that it would get. Once the offer is closed, each has its fixed share, its total, its latest pickup and whether its owner wants no more.
+- The basket and the board give the reader their own share, the same as on the offer's screen. That they list the right offers is only tested.
 
-For pickup addresses (src/privacy.stet and src/main.stet). An outsider is anyone, even an admin, who isn't the offer's grower and doesn't hold a share of at least one piece in it. A released pickup isn't held, but pieces that were collected before it are.
-- An address makes no difference to what an outsider is sent for an offer's screen, its preview of passing on, its form, the board, their basket or their garden, including any refusal.
-- Nor does it when they post, edit an offer or offer leftovers. No other export or job can read a saved address, or build one to compare with it.
-- Posting an offer, editing it or offering its leftovers puts none of the address in the listing.
+### What each action does
+- **Asking** saves the request as it was made, and canceling removes it. A neighbor can always ask while the offer is open and its pickup day hasn't passed, unless the produce, day, hours or area has changed since they looked.
+- **Closing** fixes just the people and shares that the grower's screen was sent. The grower can always close if those still stand, someone has asked, and the pickup day hasn't passed.
+- **Ticking, unticking, releasing, giving back and restoring** are refused unless they name the person's latest pickup and its number of pieces. That they then change that pickup, and no other, is only tested.
+- **Passing on** gives just the gains that the grower agreed to, and leaves no piece spare while someone who isn't skipped wants one. That it's on offer whenever someone could gain is only tested.
+- **"No more for me"** is saved, as is taking it back. Neither changes anyone's pieces or pickup in that offer.
+- **Offering the leftovers** takes all the spare pieces.
+- **Correcting the count** saves the number that was typed, moves the spare pieces by the difference, and changes no other offer. The grower can do it on any day. It's refused only from a screen that shows another count, or if it would break a limit above. The form for editing can't change a closed offer's count.
+- **Disabling a member** withdraws their open offers, and takes their request out of every other open one. It changes nothing else about any offer, and enabling changes none. That a disabled member can't then ask or post is only tested.
 
-That leaves some ways out of the proofs. Mail is only tested, and so is a grower's own change copying the address to somewhere other than that offer. Nothing stops a new export from telling whether two saved addresses are the same, and nothing checks what a reply's timing gives away.
+Except where that list says so, it's only tested that a valid action is accepted. So is sending a screen the right details to ask with.
 
-All of the proofs are about calls that don't panic, and take Stet's store and accounts on trust. Those about saved changes don't vouch for rows that another release saved.
+### Who learns a pickup address
+An outsider to an offer is anyone, even an admin, who isn't its grower and has no piece of it waiting or collected (src/privacy.stet and src/main.stet).
+- An offer's address makes no difference to what an outsider is sent, even in a refusal. That covers an offer's screen, its form, its preview of passing on, the board, the basket and the garden. It also covers posting, editing and offering leftovers.
+- Those are the only ways for any code to get at a saved address.
+- Posting, editing and offering leftovers put none of the address in the listing, which everyone sees.
+
+Leftovers start with a copy of the earlier offer's address, so a share of them reveals that address too.
+
+It's only tested that the server doesn't copy an address anywhere else, such as into a mail, while it acts for someone who may see it. Nothing stops new code from telling whether two addresses are the same, and nothing checks what a reply's timing gives away.
+
+### What the proofs take for granted
+They're about calls that don't panic, and they trust Stet's store and accounts. Who gets to be staff or an admin is only tested. They don't show that what an older release saved follows today's rules.
 
 ## What's only tested
 
-Everything else. That includes all that the page shows, the forecast of what a newcomer would get, that someone who holds a share is given the address, who may say "No more for me", the garden's figures, pickup days, the limit on a grower's offers, mail and its pacing, that produce isn't renamed once it's asked for, that a mailbox joins only once, what a visitor sees or can find out, and who sees email addresses.
+Everything else. Besides the gaps named above, that includes the forecast of what a newcomer would get, that someone who holds a share is given the address, who may say "No more for me", the garden's figures, pickup days, the limit on a grower's offers, that produce isn't renamed once it's asked for, that a mailbox joins only once, what a visitor sees or can find out, and who sees email addresses.
 - src/routes.tests takes generated steps on the server and on a plain model, and compares what each accepts and shows.
 - src/access.tests plays scenes twice with different addresses, and compares all that outsiders are sent. They include a released share, an address that's edited after that, and leftovers.
 - src/state.tests breaks each rule for a saved change on purpose, so that a weakened rule is noticed.
