@@ -31,7 +31,7 @@ Offers:
 Requests:
 - Nobody changes someone else's request, except that staff take a disabled member's out of an open offer. That the member is disabled is checked on every call.
 - Nobody asks twice from one account, or asks for their own produce.
-- A new request goes to the back of the line, and the others keep their order, even when one is changed.
+- A new request goes to the back of the line, and one that's changed keeps its place. Nobody is reordered.
 
 Pickups:
 - Only the grower ticks off a pickup, unticks it or restores it.
@@ -67,10 +67,10 @@ These and the next list are the claims on the exports in src/.
 - **Passing on** gives just the gains that the grower agreed to, and leaves no piece spare while someone who isn't skipped wants one. That it's on offer whenever someone could gain is only tested.
 - **"No more for me"** is saved, as is taking it back. Neither changes anyone's pieces or pickup in that offer.
 - **Offering the leftovers** takes all the spare pieces.
-- **Correcting the count** saves the number that was typed, moves the spare pieces by the difference, and changes no other offer. The grower can do it on any day. It's refused only from a screen that shows another count, or if it would break a limit above. The form for editing can't change a closed offer's count.
+- **Correcting the count** saves the number that was typed, moves the spare pieces by the difference, and changes no other offer. The grower can do it on any day. It's refused if their screen showed another count, or if it would break a limit above, and for no other reason. The form for editing can't change a closed offer's count.
 - **Disabling a member** withdraws their open offers, and takes their request out of every other open one. It changes nothing else about any offer, and enabling changes none. That a disabled member can't then ask or post is only tested.
 
-Except where that list says so, it's only tested that a valid action is accepted. So is sending a screen the right details to ask with.
+Asking, closing and correcting are proved to be accepted when they should be. For the other actions that's only tested, and so is that a neighbor's screen is sent the details that it needs to ask.
 
 ### Who learns a pickup address
 An outsider to an offer is anyone, even an admin, who isn't its grower and has no piece of it waiting or collected (src/privacy.stet and src/main.stet).
