@@ -31,3 +31,31 @@ I planted these slips in a copy, all at once, and `stet prove` still passed. REA
 - Every share, and every gain in the preview of passing on, has the grower's name beside it.
 - The offer's screen is sent terms with which no request is accepted.
 - A new export takes the address from a neighbor's own view of an offer, and saves it as their name, which everyone sees.
+
+## 2027-01-08, a second review, of commit ae52332
+
+**No bug found.**
+
+What I tried, where the first review hadn't looked:
+- **The built page, in Chromium.** Double clicks, Back, reloading with text half typed, nine tabs at once, a tick while offline, and a 70-second outage. Odd numbers and dates typed by key, joining across a reload, and someone else signing in after a session ends. The forecast against the server's deal on 25 random offers.
+- **A large board.** 400 neighbors in each of 100 lines. The board, the basket, closing and passing on each took under 0.1 s. Disabling the grower took 0.9 s, and all 39,103 mails arrived.
+- **The saved data.** A log that was cut short, damaged, emptied or removed, a folder reached by a link, two servers on one folder, and writes that fail. It never lost data without saying so.
+- **Upgrades** from three later releases (939d0cd, d62f8e1 and fa713d2), each with an old tab left open.
+- **Accounts.** Reset links and invitations after disabling, inviting an address that has an account, and an ADMIN_EMAIL that's a member's.
+- **Mail and time.** A slow relay, `kill -9` during a mail, text that looks like mail headers or SMTP, and reminders on the day that the clocks change.
+
+I couldn't try `stet deploy docker`, out/backup or the `--verify` of a release, since this copy of Stet lacks their tools.
+
+### For the owner to decide
+
+I saw each of these, and none is in the list above. The worst is first.
+
+1. **A grower can't keep their address from one neighbor.** Di, whom Gus doesn't want at his door, asks for 1 of 12. He can't turn her down, or release her before he closes, and closing gives her the address at once. He can only withdraw the offer from everyone, or have staff disable her.
+2. **Mail about leftovers reads as if it were about the first offer.** Ann has 3 waiting, and also asks for the leftovers. Gus withdraws those, and she's mailed "This offer has been withdrawn, so there's nothing to collect." Its subject is "Zucchini from Gus", like the mail about her 3, and only the link differs. If she gets none of the leftovers, she's also told that "there's nothing to collect".
+3. **Correcting an address doesn't reach the leftovers.** Gus types 41 Elm Street, closes, and offers the leftovers, of which Di gets 1. He corrects the first offer to 14 Elm Street. Di is still sent to number 41, and nothing tells Gus so.
+4. **Leftovers can pass over someone who got nothing.** Ann, Bo and Cy each ask for 1 of 2, and Cy is mailed that pieces may yet be passed on. Gus releases Ann and offers the leftovers. Cy isn't told, and Bo asks and gets a second piece.
+5. **With a slow relay, old news can arrive last.** Gus releases Ann's share, and the relay takes 8 seconds over that mail. He restores it after 3. The last mail to reach her says "Your share has been released", while 4 are waiting. Two moves of the pickup cross in the same way, so that the last mail has the wrong day. The mails' Date lines are in the right order.
+6. **An offer for today can lapse with no mail to anyone.** Gus posts at 9 am for that day, after the 8 am reminder, and Ann asks for 2. He's never told that she asked, and she's never told that the day passed.
+7. **Dots in an address get one person several shares.** Where a provider ignores dots, Ann joins again as a.nn@ and an.n@, named "Änn" and "Аnn" with a Cyrillic А. When all three and Bo ask for all of 12, she gets 9 and he gets 3. README.md names this gap.
+8. **A grower isn't told what staff have done.** When staff withdraw Gus's offer, only those who asked are mailed. When they disable Cy, who has 4 waiting, her row on his checklist looks like any other, though she can no longer sign in to see the address.
+9. **A long outage of the relay loses mail for good.** Gus closes on March 1 for a pickup on March 20, and the relay is down for 80 hours. Ann is never mailed her share.
