@@ -1,11 +1,5 @@
 # Notes
 
-## Open questions
-
-The count of a closed offer can be corrected "up or down", but in two cases that would break a rule that always holds. The rule is kept, and the correction is refused.
-- **Should a count be able to go below the pieces that are collected, waiting or offered again?** For now it can't, since no piece is promised twice. If waiting pieces have gone soft, the grower releases a pickup first, corrects the count, and can pass on the rest. The person who was released can't be given a smaller share.
-- **Should a closed offer of leftovers be able to go above the pieces that it was given?** For now it can't, since such an offer never has more. The grower can correct the earlier offer's count instead, or post the extra pieces as a new offer.
-
 ## Rules that always hold
 
 Everyone who is signed in can be both a grower and a neighbor.
@@ -86,6 +80,7 @@ Everyone who is signed in can be both a grower and a neighbor.
 - "Watch the deal" plays the deal as it was closed, from the count at closing, and then goes back to the shares as they are now.
 - The produce's name can't be edited while anyone is asking for it. The count can until the offer is closed, and the pickup's day, hours and place can even after that.
 - A closed offer's count is corrected from the top of its screen, and not on the form for editing. That can be done any number of times, even after the pickup day, and doesn't change any offer of its leftovers.
+- A count can't be corrected to below the pieces that are collected, waiting or offered again, or for leftovers, to above the pieces that they were given.
 - If the count was corrected and then put back, a screen from before that shows the right count, so it isn't refused.
 - Leftovers that the first release posted have no record of how many they were given. Their count can be edited or corrected like any other offer's.
 - The offer's screen and the garden show the corrected count. While that differs from the count at closing, the offer's screen gives both.

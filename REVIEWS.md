@@ -13,7 +13,7 @@ What I tried:
 
 I saw each of these. They follow the rules as written, but could hurt someone. The worst is first.
 
-1. **When promised pieces go soft, one person bears the whole loss.** Ann, Bo and Cy each ask for 9 of 12, and get 4. Two go soft, and a count of 10 is refused. Gus releases Cy and corrects it to 10, and now can't restore her. Passing on gives 5, 5 and 0, where a fresh deal would give 4, 3 and 3. This is the first open question in NOTES.md.
+1. **When promised pieces go soft, one person bears the whole loss.** Ann, Bo and Cy each ask for 9 of 12, and get 4. Two go soft, and a count of 10 is refused. Gus releases Cy and corrects it to 10, and now can't restore her. Passing on gives 5, 5 and 0, where a fresh deal would give 4, 3 and 3. The owner has since decided that this stays.
 2. **Passing on makes a mistaken tick permanent.** Ann has 2 waiting, and Gus ticks her off by mistake. He then passes 1 on to her. The tick can't be undone, and she's mailed that she has 1 waiting, when she's owed 3. The confirmation doesn't mention ticks.
 3. **A disabled grower's closed offer still sends people to their door.** After Gus is disabled, Ann gets no mail, and her screen still says "Collect it on Saturday, Mar 6, from:" with his address. Staff can't withdraw a closed offer, or release its shares.
 4. **An invisible character gets round "That name is taken".** With a second mailbox, "Ann" followed by a zero-width space (U+200B) joins beside Ann, and gets a share of its own. "Ann" with a soft hyphen in it can join too. The grower can't tell their rows apart.
