@@ -17,6 +17,12 @@ import ./pickups { ShareId }
 type Person = gus | ann | bo | admin
 type Few = Int where 1 <= it <= 6
 
+table House | address: Str {
+  elm       | porch
+  oak       | "7 Oak"
+  small_oak | "7 oak"
+}
+
 type NeighborAction = ask(Few) | cancel | give_back | no_more(Bool)
 type ShareAction = tick | untick | release | restore
 
@@ -24,6 +30,7 @@ type ShareAction = tick | untick | release | restore
 type GrowerAction =
   | recount(Few)
   | correct(Few)
+  | readdress(House)
   | close
   | withdraw
   | pass_on
@@ -64,6 +71,7 @@ fn Place.has(self) -> Int { @count(:waiting) + @count(:collected) }
 
 data Model {
   pile: Int,
+  house: House = :elm,
   pile_at_closing: Int? = none,
   stage: Stage = :open,
   line: List<Place> = [],
@@ -146,6 +154,7 @@ fn Model.act_as_grower(edit self, person: Person, action: GrowerAction) -> Bool 
       @pile = pile
       @deal()
     }
+    (:open | :closed, :readdress(house)) => @house = house
     (:open, :withdraw) => @stage = :withdrawn
     (:open, :close) if not @line.is_empty() => {
       @stage = :closed
@@ -200,6 +209,15 @@ fn Town.new(pile: Few) -> Town {
   Town { members, offers: [(post(clients[0], zucchini(pile)), Model { pile })] }
 }
 
+// What a new address does to the leftovers of the offer at `source`, and to theirs.
+fn Town.readdress_leftovers(edit self, source: Size, from: House, to: House) {
+  for i in copy @offers[source].1.leftovers {
+    edit model = @offers[i].1
+    if model.house == from and model.stage is not :withdrawn { model.house = to }
+    @readdress_leftovers(i, from, to)
+  }
+}
+
 fn Town.client(self, person: Person) -> TestClient { @members[Int(person)].client }
 
 fn Town.call_as_neighbor(self, person: Person, id: Str, action: NeighborAction) -> Reply {
@@ -215,12 +233,16 @@ fn Town.call_as_neighbor(self, person: Person, id: Str, action: NeighborAction) 
 fn Town.call_as_grower(self, person: Person, id: Str, action: GrowerAction) -> Reply {
   client = @client(person)
   seen = look(client, id)
+  saved = Details { listing: seen.listing, address: look(@client(:gus), id).address else never }
   match action {
     :recount(pile) => {
-      saved = Details { listing: seen.listing, address: porch }
       var edited = copy saved
       edited.listing.pile = pile
       client.post_call(Server.growing.update(id, Edit.of(saved, edited)))
+    }
+    :readdress(house) => {
+      change = Edit.of(saved, Details { ..saved, address: house.address })
+      client.post_call(Server.growing.update(id, change))
     }
     :correct(pile) =>
       client.post_call(Server.counting.correct(id, Edit.of(seen.listing.pile, pile)))
@@ -261,12 +283,14 @@ fn Town.take_step(edit self, step: Step) {
     :grower(action) => @take_step(:meddler(:gus, action))
     :meddler(person, action) => {
       (reply, spare) = (@call_as_grower(person, id, action), @offers[@in_view].1.spare())
+      house = copy @offers[@in_view].1.house
       is_accepted = @offers[@in_view].1.act_as_grower(person, action)
       expect_verdict(reply, is_accepted)
+      if is_accepted and action is :readdress(to) { @readdress_leftovers(@in_view, house, to) }
       if is_accepted and action is :offer_again {
         leftovers_id = copy @client(:gus).send(Server.garden.mine())[0].id
         @offers[@in_view].1.leftovers.push(@offers.size)
-        @offers.push((leftovers_id, Model { pile: spare, largest_pile: spare }))
+        @offers.push((leftovers_id, Model { pile: spare, house, largest_pile: spare }))
       }
     }
     :pass_on_while_suspended(person) => {
@@ -330,7 +354,7 @@ fn Town.expect_same_view(self, viewer: Person) {
   for (id, model) in @offers {
     own = model.line.filter(place => place.person == viewer)
     may_know = viewer is :gus or own.any(place => place.has() > 0)
-    address: Text? = if may_know { porch } else { none }
+    address: Text? = if may_know { model.house.address } else { none }
 
     page = look(client, id)
     expect page.portions == model.line.map(place => @portion(place, viewer))
@@ -491,6 +515,39 @@ test "leftovers that are offered several times agree with the model" with scenar
     }
 
     town.follow([:next_offer, :grower(:recount(1)), :grower(:withdraw), :crash])
+  })
+}
+
+// The first offer has three of leftovers. One is withdrawn, one is open, and one is closed and has
+// its own. The sixth offer has the same address, but is nobody's leftovers.
+fn town_of_six_offers() -> Town {
+  var town = Town(6)
+  for asker in [Person.ann, :bo] { town.take_step(:neighbor(asker, :ask(2))) }
+  steps: List<Step> = [
+    :grower(:close), :grower(:offer_again), :neighbor(:ann, :give_back), :grower(:offer_again),
+    :neighbor(:bo, :give_back), :grower(:offer_again),
+    :next_offer, :neighbor(:ann, :ask(1)), :grower(:close), :grower(:offer_again),
+    :next_offer, :grower(:withdraw),
+  ]
+
+  for step in steps { town.take_step(step) }
+  town.offers.push((post(town.client(:gus), zucchini(2)), Model { pile: 2 }))
+  town
+}
+
+type OneOfSix = Size where it < 6
+type Readdressings = List<(OneOfSix, House)> where it.size <= 6
+
+test "however a family of offers is readdressed, the server agrees with a plain model" (
+  readdressings: Readdressings,
+) with scenarios {
+  set_time_limit(5m)
+  play(() => {
+    var town = town_of_six_offers()
+    for (offer, house) in readdressings {
+      town.in_view = offer
+      town.follow([:grower(:readdress(house))])
+    }
   })
 }
 
