@@ -11,7 +11,7 @@ Everyone who is signed in can be both a grower and a neighbor.
 - However much the others ask for, I get at least an even split of the pile, rounded down, or all that I asked for if that's less.
 
 **Offers**
-- Nobody posts an offer in my name, and nobody else edits mine.
+- Nobody posts an offer in my name, and nobody else edits mine or changes its address.
 - Only the grower can close an offer. Staff can't, and nor can an admin.
 - Closing fixes the shares that the grower was looking at, and no others.
 - Once an offer is closed, its requests never change, its count at closing and the shares that were dealt from it stay on record, and it's never reopened or deleted.
@@ -85,7 +85,8 @@ Everyone who is signed in can be both a grower and a neighbor.
 - Leftovers that the first release posted have no record of how many they were given. Their count can be edited or corrected like any other offer's.
 - The offer's screen and the garden show the corrected count. While that differs from the count at closing, the offer's screen gives both.
 - Offering the leftovers takes all the spare pieces for good, even if that offer is later withdrawn. A released pickup can be restored only while enough pieces are spare.
-- An offer's screen leads to each offer of its leftovers, oldest first. Of those from an older release, it has only the latest.
+- If an offer has leftovers, its form has a box, ticked at first: "Change the leftovers' address too". A new address then also goes to each offer of its leftovers, and of theirs, that had exactly the old one and isn't withdrawn. That's a move of their pickups, and changes nothing else about them. Editing leftovers never changes an earlier offer.
+- An offer's screen leads to each offer of its leftovers, oldest first. Of those from an older release, it has only the latest, and a new address reaches only that one.
 - A basket lists every request that's still live, and the 20 newest of the rest.
 - A neighbor is emailed when an offer that they asked for is closed or withdrawn, when the grower releases or restores their share or passes pieces on to them, and when a pickup that they may yet make is moved. The mail never has the address.
 - Someone who gets none at closing is told that pieces may yet be passed on to them.

@@ -41,6 +41,18 @@ pub fn ids_involving(db: State, member_id: Str) -> List<Text> {
     + db.offers.all_with_key(it => it.neighbor, member_id).keys()
 }
 
+// The ids of each offer of this one's leftovers, and of theirs, however far that goes.
+pub fn leftovers_ids_under(db: State, id: Str) -> List<Text> {
+  var family: List<Text> = [id], done = 0
+  while done < family.size {
+    source = db.offers.get(family[done]) else panic("offers are never deleted")
+    family.extend(source.leftovers_ids)
+    done += 1
+  }
+
+  family[1..]
+}
+
 // How many of the user's offers, at any stage, have a pickup day of today or later.
 pub fn count_upcoming(db: State, user: User, today: time.Date) -> Int {
   db.offers.all_by(it => it.grower_and_day).under(user.id).from((user.id, today)).count()

@@ -69,9 +69,10 @@ test "nobody without a share can tell what a pickup address is" with scenarios {
   })
 }
 
-fn move_pickup(grower: TestClient, id: Str, address: Str) -> Reply {
+fn move_pickup(grower: TestClient, id: Str, address: Str, moves_leftovers: Bool) -> Reply {
   saved = grower.send(Server.growing.details_of(id))
-  grower.post_call(Server.growing.update(id, Edit.of(saved, Details { ..saved, address })))
+  change = Edit.of(saved, Details { ..saved, address })
+  grower.post_call(Server.growing.update(id, change, moves_leftovers))
 }
 
 // The two worlds differ in the address that the grower gives this offer now.
@@ -80,12 +81,13 @@ fn move_secretly(
   grower: TestClient,
   id: Str,
   outsiders: [TestClient],
+  moves_leftovers: Bool = false,
 ) {
   _ = worlds.secretly_either(
     owner: grower,
     outsiders: outsiders,
-    () => move_pickup(grower, id, "1 Ash Way"),
-    () => move_pickup(grower, id, "2 Oak Row, behind the shed"),
+    () => move_pickup(grower, id, "1 Ash Way", moves_leftovers),
+    () => move_pickup(grower, id, "2 Oak Row, behind the shed", moves_leftovers),
   )
 }
 
@@ -118,6 +120,16 @@ test "a share of an offer or of its leftovers doesn't reveal where the other has
     } else {
       move_secretly(edit worlds, gus, id, [cy])
     }
+  })
+}
+
+test "asking for the leftovers doesn't reveal an address that has reached them" with scenarios {
+  set_time_limit(5m)
+  two_worlds.run(play, worlds => {
+    Street { id, gus, cy, .. } = closed_street()
+    cy.send(giving_back(look(cy, id)))
+    ask(cy, gus.send(Server.leftovers.offer_again(id, Seen.of(4), march(8))), 4)
+    move_secretly(edit worlds, gus, id, [cy], moves_leftovers: true)
   })
 }
 

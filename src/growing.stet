@@ -53,6 +53,7 @@ pub fn saved_details(db: State, user: User, id: Str, offer: Offer) -> Details {
   Details { listing: offer.listing, address }
 }
 
+// With `moves_leftovers`, a new address also goes to the leftovers that had the old one.
 export mutation update(
   user: User,
   edit db: State,
@@ -60,6 +61,7 @@ export mutation update(
   zone: ServerZone,
   id: Text,
   change: Edit<Details>,
+  moves_leftovers: Bool = false,
 ) -> Details {
   // Everyone sees the offer, so it gets just the listing that was typed, and none of the address.
   claim if succeeds {
@@ -94,11 +96,32 @@ export mutation update(
     )
   }
 
+  if moves_leftovers and details.address != saved.address {
+    for leftovers_id in leftovers_at(db, user, id, saved.address) {
+      leftovers = access.offer(db, user, leftovers_id, :update)
+      save_address(edit db, user, leftovers_id, details.address)
+      notices.tell_of_pickup_change(edit tx, leftovers_id, leftovers, today)
+    }
+  }
+
   edited = Offer { ..offer, listing: details.listing }
   db.offers.put(id, edited)
-  db.addresses.put(id, Private(user.id, PickupSpot { address: details.address }))
+  save_address(edit db, user, id, details.address)
   if has_pickup_moved(saved, details) { notices.tell_of_pickup_change(edit tx, id, edited, today) }
   details
+}
+
+// The ids of an offer's leftovers, and of theirs, that are at `address` and can still be edited.
+fn leftovers_at(db: State, grower: User, id: Str, address: Str) -> List<Text> {
+  access.leftovers_ids_under(db, id).filter(leftovers_id => {
+    db.offers.get(leftovers_id) is some(leftovers)
+      and access.may(grower, leftovers, :update)
+      and access.address(db, grower, leftovers_id) == address
+  })
+}
+
+fn save_address(edit db: State, grower: User, id: Str, address: Address) {
+  db.addresses.put(id, Private(grower.id, PickupSpot { address }))
 }
 
 fn has_pickup_moved(was: Details, now: Details) -> Bool {

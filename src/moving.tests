@@ -1,6 +1,6 @@
 // Whom a move of the pickup reaches.
-import calls { Seen }
-import test_tabs
+import calls { Edit, Seen }
+import test_tabs { BrowserTab }
 import server/scenarios { TestClient }
 import ./account { joined }
 import ./fixtures { ask, closing, look, march, zucchini }
@@ -30,13 +30,16 @@ fn chain_at_41_elm() -> Chain {
 }
 
 fn Chain.addresses(self) -> List<Text> { @ids.map(id => look(@gus, id).address else "") }
+fn Chain.form(self, place: Size) -> BrowserTab { @gus.open_tab("/offers/{@ids[place]}/edit") }
 
+const box = "Change the leftovers' address too"
 const moved = "The pickup's time or place has changed. It's on Saturday, Mar 6."
 
 test "a corrected address reaches the leftovers, and theirs" {
   play(() => {
     chain = chain_at_41_elm()
-    (tab, since) = (chain.gus.open_tab("/offers/{chain.ids[0]}/edit"), quiet_moment())
+    (tab, since) = (chain.form(0), quiet_moment())
+    expect tab.is_checked(box)
     tab.type("Pickup address", "14 Elm")
     tab.click("Save")
 
@@ -50,5 +53,51 @@ test "a corrected address reaches the leftovers, and theirs" {
 
     chain.gus.send(closing(look(chain.gus, chain.ids[2])))
     expect look(chain.neighbors[2], chain.ids[2]).address == "14 Elm"
+  })
+}
+
+test "a correction skips leftovers that are somewhere else, and still reaches theirs" {
+  play(() => {
+    chain = chain_at_41_elm()
+    (dis, since) = (chain.form(1), quiet_moment())
+    dis.type("Pickup address", "7 Oak")
+    dis.click(box)
+    dis.click("Save")
+    expect chain.addresses() == ["41 Elm", "7 Oak", "41 Elm"]
+    expect ["Ann", "Di", "Bo"].map(name => news_for(name, since).size) == [0, 1, 0]
+
+    anns = chain.form(0)
+    anns.type("Pickup address", "14 Elm")
+    anns.click("Save")
+    expect chain.addresses() == ["14 Elm", "7 Oak", "14 Elm"]
+    expect ["Ann", "Di", "Bo"].map(name => news_for(name, since).size) == [1, 1, 1]
+    expect not chain.form(2).is_visible(box)
+  })
+}
+
+test "the leftovers get only the address, and hear of nothing else" {
+  is_readdressed = each(false, true)
+  play(() => {
+    chain = chain_at_41_elm()
+    before = chain.ids[1..].map(id => look(chain.neighbors[0], id))
+    (tab, since) = (chain.form(0), quiet_moment())
+    tab.type("Pickup day", "2027-03-09")
+    tab.type("Street or area", "Mill Lane")
+    if is_readdressed { tab.type("Pickup address", "2 Mill Lane") }
+    tab.click("Save")
+
+    expect news_for("Ann", since).size == 1
+    expect chain.ids[1..].map(id => look(chain.neighbors[0], id)) == before
+    expect news_for("Bo", since) == (if is_readdressed { [moved] } else { [] })
+  })
+}
+
+test "an offer and its leftovers move together, even if the server crashes" {
+  play(() => {
+    chain = chain_at_41_elm()
+    saved = chain.gus.send(Server.growing.details_of(chain.ids[0]))
+    change = Edit.of(saved, Details { ..saved, address: "14 Elm" })
+    _ = simulate(() => chain.gus.post_call(Server.growing.update(chain.ids[0], change, true)))
+    expect chain.addresses() == List.filled(3, chain.addresses()[0])
   })
 }

@@ -162,6 +162,7 @@ pub fn editing_hides(
   zone: ServerZone,
   id: Text,
   change: Edit<Details>,
+  moves_leftovers: Bool,
 ) -> ProofOnly<Bool> fails nothing {
   claim result
 
@@ -169,7 +170,7 @@ pub fn editing_hides(
     var saved = copy world, own_tx = copy tx
 
     // allow(lost-edit): this is a dry run, and the mail that it queues is only tested.
-    reply = growing.update(user, edit saved, edit own_tx, zone, id, change)
+    reply = growing.update(user, edit saved, edit own_tx, zone, id, change, moves_leftovers)
     (reply, saved.offers)
   })
 }

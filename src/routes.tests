@@ -30,7 +30,7 @@ type ShareAction = tick | untick | release | restore
 type GrowerAction =
   | recount(Few)
   | correct(Few)
-  | readdress(House)
+  | readdress(House, with_leftovers: Bool)
   | close
   | withdraw
   | pass_on
@@ -154,7 +154,7 @@ fn Model.act_as_grower(edit self, person: Person, action: GrowerAction) -> Bool 
       @pile = pile
       @deal()
     }
-    (:open | :closed, :readdress(house)) => @house = house
+    (:open | :closed, :readdress(house, _)) => @house = house
     (:open, :withdraw) => @stage = :withdrawn
     (:open, :close) if not @line.is_empty() => {
       @stage = :closed
@@ -240,9 +240,9 @@ fn Town.call_as_grower(self, person: Person, id: Str, action: GrowerAction) -> R
       edited.listing.pile = pile
       client.post_call(Server.growing.update(id, Edit.of(saved, edited)))
     }
-    :readdress(house) => {
+    :readdress(house, with_leftovers) => {
       change = Edit.of(saved, Details { ..saved, address: house.address })
-      client.post_call(Server.growing.update(id, change))
+      client.post_call(Server.growing.update(id, change, with_leftovers))
     }
     :correct(pile) =>
       client.post_call(Server.counting.correct(id, Edit.of(seen.listing.pile, pile)))
@@ -286,7 +286,10 @@ fn Town.take_step(edit self, step: Step) {
       house = copy @offers[@in_view].1.house
       is_accepted = @offers[@in_view].1.act_as_grower(person, action)
       expect_verdict(reply, is_accepted)
-      if is_accepted and action is :readdress(to) { @readdress_leftovers(@in_view, house, to) }
+      if is_accepted and action is :readdress(to, true) {
+        @readdress_leftovers(@in_view, house, to)
+      }
+
       if is_accepted and action is :offer_again {
         leftovers_id = copy @client(:gus).send(Server.garden.mine())[0].id
         @offers[@in_view].1.leftovers.push(@offers.size)
@@ -536,7 +539,7 @@ fn town_of_six_offers() -> Town {
 }
 
 type OneOfSix = Size where it < 6
-type Readdressings = List<(OneOfSix, House)> where it.size <= 6
+type Readdressings = List<(OneOfSix, House, Bool)> where it.size <= 6
 
 test "however a family of offers is readdressed, the server agrees with a plain model" (
   readdressings: Readdressings,
@@ -544,9 +547,9 @@ test "however a family of offers is readdressed, the server agrees with a plain 
   set_time_limit(5m)
   play(() => {
     var town = town_of_six_offers()
-    for (offer, house) in readdressings {
+    for (offer, house, with_leftovers) in readdressings {
       town.in_view = offer
-      town.follow([:grower(:readdress(house))])
+      town.follow([:grower(:readdress(house, with_leftovers))])
     }
   })
 }

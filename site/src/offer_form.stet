@@ -52,6 +52,12 @@ view EditScreen(id: Text) at "/offers/{id}/edit" in NarrowShell {
       fixed_pile={if @offer.status is :closed | :finished { @offer.listing.pile } else { none }}
     />
     <PickupFields draft={edit @draft}/>
+    if not @offer.leftovers.is_empty() {
+      <label>
+        <input type="checkbox" name="moves_leftovers" checked/>
+        "Change the leftovers' address too"
+      </label>
+    }
     <footer>
       <button type="button" on.click={router.return_to("/offers/{id}")}>"Cancel"</button>
       <button class="primary">"Save"</button>
