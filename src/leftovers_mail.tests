@@ -1,8 +1,11 @@
 // Mail about one of a grower's offers mustn't read as if it were about another.
 import calls { Seen }
-import server/scenarios { Checkpoint, checkpoint, wait }
+import server/scenarios { Checkpoint, TestClient, checkpoint, wait }
+import ../share/listing { Listing }
 import ./account { joined }
-import ./fixtures { Line, ask, closed_line, closing, look, march }
+import ./fixtures {
+  Line, ask, closed_line, closing, look, march, pass_spare_on, post, revise, zucchini,
+}
 import ./growing
 import ./leftovers
 import ./main { play }
@@ -55,5 +58,71 @@ test "someone who gets none of the leftovers is told that their other share is w
     expect news_for("Ann", since) == [
       "The pile ran out before your turn, so there's nothing to collect from this offer. If pieces become spare, they may yet be passed on to you. {still_waiting}",
     ]
+  })
+}
+
+// What Ann has of an earlier offer.
+type OtherShare = waiting | overdue | further | collected | released | unlucky | undealt
+
+fn set_up(grower: TestClient, ann: TestClient, bo: TestClient, other: OtherShare) {
+  day = march(if other is :overdue { 1 } else { 6 })
+  id = post(grower, Listing { ..zucchini(if other is :unlucky { 1 } else { 4 }), day })
+  for neighbor in [bo, ann] { ask(neighbor, id, 4) }
+  if other is :undealt { return }
+
+  line = Line { id, gus: grower, neighbors: [ann, bo] }
+  grower.send(closing(look(grower, id)))
+  if other is :collected | :further { line.tick("Ann") }
+  if other is :released { line.release("Ann") }
+  if other is :overdue { wait(24h, jumps: 10) }
+  if other is :further {
+    line.release("Bo")
+    pass_spare_on(line)
+  }
+}
+
+test "whatever else someone has, they're told of another share just if that grower keeps one" {
+  set_time_limit(5m)
+  (other, is_guss, is_withdrawn) = (each(OtherShare.all), each(true, false), each(true, false))
+  play(() => {
+    (gus, ann, bo) = (joined("Gus"), joined("Ann"), joined("Bo"))
+    set_up(if is_guss { copy gus } else { joined("Hal") }, ann, bo, other)
+    id = post(gus, zucchini(1))
+    for neighbor in [bo, ann] { ask(neighbor, id, 1) }
+    since = quiet_moment()
+    gus.send(if is_withdrawn { Server.growing.withdraw(id) } else { closing(look(gus, id)) })
+
+    mails = news_for("Ann", since)
+    expect mails.size == 1 and mails[0].contains("nothing to collect from this offer")
+    expect mails[0].ends_with(still_waiting)
+      == (is_guss and other is :waiting | :overdue | :further)
+  })
+}
+
+test "every kind of mail says in its subject whether it's about leftovers" {
+  set_time_limit(5m)
+  depth = each(0..3)
+  play(() => {
+    (gus, ann, bo, cy) = (joined("Gus"), joined("Ann"), joined("Bo"), joined("Cy"))
+    var line = Line { id: post(gus, zucchini(9)), gus, neighbors: [ann, bo] }
+    for _ in 0..depth {
+      ask(cy, line.id, 1)
+      gus.send(closing(look(gus, line.id)))
+      line.id = offer_leftovers(line)
+    }
+
+    for neighbor in [ann, bo] { ask(neighbor, line.id, 9) }
+    since = quiet_moment()
+    wait(96h)  // until Gus has been reminded
+    gus.send(closing(look(gus, line.id)))
+    revise(gus, line.id, details => { details.listing.day = march(7) })
+    wait(1m)
+    line.give_back("Bo")
+    pass_spare_on(line)
+
+    subject = if depth == 0 { "Zucchini from Gus" } else { "Leftovers: Zucchini from Gus" }
+    for (name, count) in [("Gus", 2), ("Ann", 3), ("Bo", 2)] {
+      expect subjects_for(name, since) == List.filled(count, Text(subject))
+    }
   })
 }
