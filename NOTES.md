@@ -90,6 +90,8 @@ Everyone who is signed in can be both a grower and a neighbor.
 - A basket lists every request that's still live, and the 20 newest of the rest.
 - A neighbor is emailed when an offer that they asked for is closed or withdrawn, when the grower releases or restores their share or passes pieces on to them, and when a pickup that they may yet make is moved. The mail never has the address.
 - Someone who gets none at closing is told that pieces may yet be passed on to them.
+- A mail that there's "nothing to collect from this offer" adds "Your other share from Gus is still waiting." if the reader has a pickup waiting in any other offer of that grower's, even past its day.
+- The subject of every mail about leftovers begins with "Leftovers: ", unless the first release posted them.
 - A grower is emailed when a neighbor gives pieces back, with how many are spare as the mail is sent, even if that's none.
 - If an offer with requests is still open, its grower is emailed at 8 am on the day before the pickup, and on the day.
 - For one offer, a neighbor gets up to five mails at once about their share, and five about the pickup, and the grower five about pieces given back. After that they get one of each an hour, with the latest news. A restart resets those counts.

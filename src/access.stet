@@ -41,6 +41,13 @@ pub fn ids_involving(db: State, member_id: Str) -> List<Text> {
     + db.offers.all_with_key(it => it.neighbor, member_id).keys()
 }
 
+// Whether any of that grower's offers has a pickup waiting for the neighbor, for their mail.
+pub fn has_pickup_from(db: State, neighbor_id: Str, grower_id: Str) -> Bool {
+  db.offers.all_with_key(it => it.neighbor, neighbor_id).any(row => {
+    row.value().grower_id == grower_id and row.value().share_of(neighbor_id)?.is_waiting() == true
+  })
+}
+
 // The ids of each offer of this one's leftovers, and of theirs, however far that goes.
 pub fn leftovers_ids_under(db: State, id: Str) -> List<Text> {
   var family: List<Text> = [id], done = 0

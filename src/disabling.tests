@@ -43,7 +43,7 @@ test "a disabled member leaves the line, and starts at the back if they return" 
   })
 }
 
-const withdrawal = "This offer has been withdrawn, so there's nothing to collect."
+const withdrawal = "This offer has been withdrawn, so there's nothing to collect from this offer."
 
 test "a disabled member's open offer is withdrawn for good, with the usual mail" {
   play(() => {

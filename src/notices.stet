@@ -14,7 +14,7 @@ import ./account
 import ./mail_settings { Mailer }
 import ./offer { Offer }
 import ./pickup_day
-import ./state { database }
+import ./state { database, State }
 
 type Topic = share | pickup_change | time_to_close | given_back
 Topic is Json { is_saved = true }
@@ -102,12 +102,13 @@ fn send(mailer: Mailer, site_url: Href, zone: ServerZone, notice: Notice) {
   if not notice.applies(offer, pickup_day.today(Clock.now(), zone)) { return }
 
   grower = account.name_of(database.state(), offer.grower_id)
+  prefix = if offer.inherited is none { "" } else { "Leftovers: " }
   link: Href = "{site_url}/offers/{notice.offer_id}"
   message = smtp.Mail {
     sender: smtp.Mailbox { name: "Too Many Zucchini", address: mailer.sender },
     to: [smtp.Mailbox { name: "", address }],
-    subject: on_one_line("{offer.listing.produce} from {grower}"),
-    text: "{news(offer, notice)}\n\nThe details are here:\n{link}\n",
+    subject: on_one_line("{prefix}{offer.listing.produce} from {grower}"),
+    text: "{news(database.state(), offer, notice)}\n\nThe details are here:\n{link}\n",
   }
 
   receipt = rate.try_charge(mail_per_thread, notice.thread(), 1) else fail jobs.again_in(5m)
@@ -131,9 +132,10 @@ fn on_one_line(text: Str) -> Text {
   line
 }
 
-fn news(offer: Offer, notice: Notice) -> Text {
+fn news(db: State, offer: Offer, notice: Notice) -> Text {
   if offer.stage is :withdrawn {
-    return "This offer has been withdrawn, so there's nothing to collect."
+    other = other_share(db, offer, notice)
+    return "This offer has been withdrawn, so there's nothing to collect from this offer.{other}"
   }
 
   if notice.topic is :given_back {
@@ -154,7 +156,8 @@ fn news(offer: Offer, notice: Notice) -> Text {
 
   share = offer.share_of(notice.recipient_id) else return pickup
   if share.total() == 0 {
-    return "The pile ran out before your turn, so there's nothing to collect. If pieces become spare, they may yet be passed on to you."
+    other = other_share(db, offer, notice)
+    return "The pile ran out before your turn, so there's nothing to collect from this offer. If pieces become spare, they may yet be passed on to you.{other}"
   }
 
   latest = wording.pieces(share.latest())
@@ -167,4 +170,10 @@ fn news(offer: Offer, notice: Notice) -> Text {
       "Your further pickup of {latest} has been released, so it's no longer being kept for you."
     :released => "Your share has been released, so it's no longer being kept for you."
   }
+}
+
+// What's added for someone who gets nothing from `offer`, so that they still come for the rest.
+fn other_share(db: State, offer: Offer, notice: Notice) -> Text {
+  if not access.has_pickup_from(db, notice.recipient_id, offer.grower_id) { return "" }
+  " Your other share from {account.name_of(db, offer.grower_id)} is still waiting."
 }

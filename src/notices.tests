@@ -81,7 +81,7 @@ test "a withdrawal is mailed, even if the server is killed straight after it" {
     kill()
     start([])
     expect news_for("Cy", since).last()
-      == "This offer has been withdrawn, so there's nothing to collect."
+      == "This offer has been withdrawn, so there's nothing to collect from this offer."
   })
 }
 
@@ -93,7 +93,7 @@ test "someone who misses out is told, whatever the produce is called" {
     since = quiet_moment()
     gus.send(closing(look(gus, id)))
     expect news_for("Bo", since) == [
-      "The pile ran out before your turn, so there's nothing to collect. If pieces become spare, they may yet be passed on to you.",
+      "The pile ran out before your turn, so there's nothing to collect from this offer. If pieces become spare, they may yet be passed on to you.",
     ]
     expect news_for("eve", since).is_empty()
   })
