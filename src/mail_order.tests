@@ -1,0 +1,74 @@
+// The last mail that someone gets about an offer has its latest news, however slow the relay is.
+import server/scenarios { Checkpoint, set_peer, wait }
+import ./fixtures { Line, closed_line, march, revise }
+import ./main { play }
+import ./notices { quiet_moment }
+import ./pickups
+
+with scenarios
+
+// A scene lists a mail as soon as the relay starts on it. This notes how long each then took, to
+// work out the order that they arrived in.
+data Relay { since: Checkpoint, delay: Duration = 0s, delays: List<Duration> = [] }
+
+fn Relay.set_delay(edit self, delay: Duration) {
+  while @delays.size < @since.outgoing_calls("MAIL").size { @delays.push(@delay) }
+  @delay = delay
+  set_peer("smtp", if delay == 0s { :ok } else { :slow(delay) }, optional: true)
+}
+
+// The first line of each mail that they've been sent, in order of arrival.
+fn Relay.arrivals(edit self, name: Str) -> List<Text> {
+  @set_delay(@delay)
+  var arrivals = List<(Int, Text)>()
+  for i, sent in @since.outgoing_calls("MAIL") {
+    if sent.header("to").contains("{name}@example.com") {
+      arrivals.push((sent.at + @delays[i].ms(), sent.body.lines()[0]))
+    }
+  }
+
+  arrivals.sorted_by(arrival => arrival.0).map(arrival => arrival.1)
+}
+
+// The relay takes 8 seconds over the mail that `change` causes. This returns after 3 of them.
+fn slow_over(change: fn()) -> Relay {
+  var relay = Relay { since: quiet_moment() }
+  relay.set_delay(8s)
+  change()
+  wait(3s)
+  relay.set_delay(0s)
+  relay
+}
+
+fn move_to(line: Line, day: Int) {
+  revise(line.gus, line.id, details => { details.listing.day = march(day) })
+}
+
+const released = "Your share has been released, so it's no longer being kept for you."
+
+test "a slow release doesn't arrive after the restoring, or hold up someone else's mail" {
+  play(() => {
+    line = closed_line(8, [4, 4])
+    var relay = slow_over(() => line.release("Ann"))
+    line.gus.send(Server.pickups.restore(line.share("Ann")))
+    line.release("Bo")
+    wait(1s)
+    expect relay.arrivals("Bo") == [released]
+    wait(1m)
+    expect relay.arrivals("Ann")
+      == [released, "Your share is 4 pieces. Pickup is on Saturday, Mar 6."]
+  })
+}
+
+test "a slow move doesn't arrive after a later move, or a release" {
+  is_released = each(false, true)
+  play(() => {
+    line = closed_line(8, [4, 4])
+    var relay = slow_over(() => move_to(line, 7))
+    if is_released { line.release("Ann") } else { move_to(line, 8) }
+    wait(1m)
+    moved = "Your share is 4 pieces. The pickup's time or place has changed. It's on"
+    expect relay.arrivals("Ann")
+      == ["{moved} Sunday, Mar 7.", if is_released { released } else { "{moved} Monday, Mar 8." }]
+  })
+}
