@@ -1,8 +1,9 @@
 // The last mail that someone gets about an offer has its latest news, however slow the relay is.
-import server/scenarios { Checkpoint, set_peer, wait }
-import ./fixtures { Line, closed_line, march, revise }
+import server/scenarios { Checkpoint, checkpoint, set_peer, wait }
+import ../share/wording
+import ./fixtures { Line, closed_line, look, march, revise }
 import ./main { play }
-import ./notices { quiet_moment }
+import ./notices { news_for, quiet_moment }
 import ./pickups
 
 with scenarios
@@ -70,5 +71,55 @@ test "a slow move doesn't arrive after a later move, or a release" {
     moved = "Your share is 4 pieces. The pickup's time or place has changed. It's on"
     expect relay.arrivals("Ann")
       == ["{moved} Sunday, Mar 7.", if is_released { released } else { "{moved} Monday, Mar 8." }]
+  })
+}
+
+// Bo's giving back is mailed to Gus, and the rest to the neighbors.
+type News = release | restore | move | bo_gives_back
+
+table Delay | time: Duration {
+  instant   | 0s
+  slow      | 8s
+  very_slow | 90s
+}
+
+type Pause = Int where 0 <= it <= 9
+
+// Each has the relay's delay from then on, and the seconds until the next. With the mail about the
+// closing, these are too few to be paced.
+type Flurry = [(News, Delay, Pause); 4]
+
+test "whatever happens, and however slow each mail is, none overtakes an earlier one" (
+  flurry: Flurry,
+) {
+  set_time_limit(5m)
+  play(() => {
+    var relay = Relay { since: checkpoint() }
+    line = closed_line(8, [4, 4])
+    for round, (news, delay, pause) in flurry {
+      relay.set_delay(delay.time)
+      match news {
+        :release => line.release("Ann")
+        :restore => line.gus.send(Server.pickups.restore(line.share("Ann")))
+        :move => move_to(line, 7 + round)
+        :bo_gives_back => {
+          line.gus.send(Server.pickups.restore(line.share("Bo")))
+          line.give_back("Bo")
+        }
+      }
+
+      wait(1s * pause)
+    }
+
+    relay.set_delay(0s)
+    wait(100s)
+    for name in ["Ann", "Bo", "Gus"] { expect relay.arrivals(name) == news_for(name, relay.since) }
+
+    (last, page) = (relay.arrivals("Ann").last() else never, look(line.gus, line.id))
+    if page.portions[0].pickup == :released {
+      expect last == released
+    } else {
+      expect last.starts_with("Your share is 4") and last.contains(wording.day(page.listing.day))
+    }
   })
 }
