@@ -44,6 +44,10 @@ Everyone who is signed in can be both a grower and a neighbor.
 - A correction deals nothing, takes no piece from anyone, and mails nobody.
 - It's refused from a screen that still shows an earlier count.
 
+**Mail**
+- Once the mail has all gone out, the last that I got about an offer isn't older news than an earlier one.
+- No mail has a pickup address.
+
 **Accounts**
 - Only an admin chooses whether anyone can join. While it's by invitation, nobody joins by code, even one that was already mailed.
 - Nobody joins by code if another account has the same mailbox, even one that's invited or disabled. Staff may still invite such an address.
@@ -88,11 +92,12 @@ Everyone who is signed in can be both a grower and a neighbor.
 - If an offer has leftovers, its form has a box, ticked at first: "Change the leftovers' address too". A new address then also goes to each offer of its leftovers, and of theirs, that had exactly the old one and isn't withdrawn. That's a move of their pickups, and changes nothing else about them. Editing leftovers never changes an earlier offer.
 - An offer's screen leads to each offer of its leftovers, oldest first. Of those from an older release, it has only the latest, and a new address reaches only that one.
 - A basket lists every request that's still live, and the 20 newest of the rest.
-- A neighbor is emailed when an offer that they asked for is closed or withdrawn, when the grower releases or restores their share or passes pieces on to them, and when a pickup that they may yet make is moved. The mail never has the address.
+- A neighbor is emailed when an offer that they asked for is closed or withdrawn, when the grower releases or restores their share or passes pieces on to them, and when a pickup that they may yet make is moved.
 - Someone who gets none at closing is told that pieces may yet be passed on to them.
 - A mail that there's "nothing to collect from this offer" adds "Your other share from Gus is still waiting." if the reader has a pickup waiting in any other offer of that grower's, even past its day.
 - The subject of every mail about leftovers begins with "Leftovers: ", unless the first release posted them.
 - A grower is emailed when a neighbor gives pieces back, with how many are spare as the mail is sent, even if that's none.
 - If an offer with requests is still open, its grower is emailed at 8 am on the day before the pickup, and on the day.
 - For one offer, a neighbor gets up to five mails at once about their share, and five about the pickup, and the grower five about pieces given back. After that they get one of each an hour, with the latest news. A restart resets those counts.
+- One person's mails about an offer are worded and handed to the relay one at a time, whatever each is about. A slow one doesn't hold up other people's.
 - A reminder or a change of pickup that was held up isn't sent if it no longer applies.

@@ -74,6 +74,27 @@ test "a slow move doesn't arrive after a later move, or a release" {
   })
 }
 
+test "mail that waits for a slow one holds up nobody else's, and isn't counted until it's sent" {
+  play(() => {
+    line = closed_line(8, [4, 4])
+    var relay = Relay { since: quiet_moment() }
+    relay.set_delay(90s)
+    line.release("Ann")
+    wait(1s)
+    relay.set_delay(0s)
+    for _ in 0..10 {
+      line.gus.send(Server.pickups.restore(line.share("Ann")))
+      line.release("Ann")
+    }
+
+    line.release("Bo")
+    wait(1s)
+    expect relay.arrivals("Bo") == [released]
+    wait(2m)
+    expect relay.arrivals("Ann") == [released, released]
+  })
+}
+
 // Bo's giving back is mailed to Gus, and the rest to the neighbors.
 type News = release | restore | move | bo_gives_back
 

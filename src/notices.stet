@@ -1,6 +1,7 @@
 // The email that tells a neighbor what has become of their request, or a grower that it's time to
 // close or that pieces have come back. A job is saved in the same change as the news, so that a
 // crash can't lose it.
+import error
 import json { Json }
 import smtp
 import time
@@ -8,6 +9,7 @@ import server/backend { ServerZone, Tx }
 import server/jobs
 import server/mail
 import server/rate
+import server/slots
 import ../share/wording
 import ./access
 import ./account
@@ -90,7 +92,19 @@ pub fn remind_growers() {
 pub fn send_all() {
   (mailer, site_url) = (mail_settings.mailer(), mail_settings.site_url()) catch _ { return }
   zone = backend.server_zone() catch _ { return }
-  Notices {}.run_calls(database, :one_peer, job => send(mailer, site_url, zone, job.value))
+  Notices {}.run_calls(database, :one_peer, job => {
+    in_turn(job.value, () => send(mailer, site_url, zone, job.value))
+  })
+}
+
+const mail_in_flight = slots.Limit { name: "notices", max_per_key: 1 }
+
+// One person's mails about an offer are worded and sent one at a time, so that none overtakes an
+// earlier one. A job doesn't wait here for its turn, since it would take up one of the few tries
+// that the queue makes at once.
+fn in_turn(notice: Notice, word_and_send: fn() fails error.Error) {
+  key = "{notice.offer_id}/{notice.recipient_id}"
+  if slots.try_run(mail_in_flight, key, word_and_send) is none { fail jobs.again_in(1s) }
 }
 
 // The pickup address stays out of the mail, and behind the link.
