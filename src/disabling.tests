@@ -15,7 +15,7 @@ import ./pickups { ShareId }
 
 with scenarios
 
-fn set_disabled(name: Str, is_disabled: Bool) {
+pub fn set_disabled(name: Str, is_disabled: Bool) {
   admin = signed_in("admin")
   admin.send(Server.people.set_disabled(id_of(admin, name), is_disabled))
 }
