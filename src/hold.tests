@@ -1,10 +1,15 @@
 // While a grower is disabled, their waiting pickups are on hold.
 import test_tabs { css }
-import server/scenarios { kill, start, wait }
+import server/scenarios { kill, set_peer, start, wait }
+import ../share/wording
 import ./disabling { set_disabled }
-import ./fixtures { closed_line, offer_tab, porch, shares }
+import ./fixtures {
+  Line, ask, closed_line, closing, look, march, offer_tab, pass_spare_on, porch, post, revise,
+  shares, zucchini,
+}
 import ./main { play }
 import ./notices { news_for, quiet_moment }
+import ./pickups
 
 with scenarios, test_tabs
 
@@ -44,5 +49,52 @@ test "disabling a grower puts a waiting pickup on hold, and enabling them ends t
     expect not screen.is_visible(on_hold) and screen.is_visible(come) != is_late
     expect not basket.is_visible(on_hold) and basket.texts(css(".to-collect")) == ["1"]
     expect basket.texts(css("#to-collect h3")) == ["Zucchini from Gus"]
+  })
+}
+
+// What Ann hasn't been mailed yet when Gus is disabled.
+type Unsent = closing | restoring | passing_on | move | withdrawal | missing_out
+
+fn let_happen(line: Line, unsent: Unsent) {
+  (gus, ann, bo) = (line.gus, line.who("Ann"), line.who("Bo"))
+  match unsent {
+    :restoring => {
+      line.release("Ann")
+      gus.send(Server.pickups.restore(line.share("Ann")))
+    }
+    :passing_on => {
+      line.release("Bo")
+      pass_spare_on(line)
+    }
+    :move => revise(gus, line.id, details => { details.listing.day = march(7) })
+    :closing | :withdrawal | :missing_out => {
+      id = post(gus, zucchini(if unsent is :missing_out { 1 } else { 2 }))
+      for neighbor in [bo, ann] { ask(neighbor, id, 1) }
+      if unsent is not :withdrawal { gus.send(closing(look(gus, id))) }  // Disabling withdraws it.
+    }
+  }
+}
+
+test "whatever mail was held up, none that's worded during the hold tells anyone to come" {
+  set_time_limit(5m)
+  unsent = each(Unsent.all)
+  play(() => {
+    line = closed_line(6, [6, 6])
+    since = quiet_moment()
+    set_peer("smtp", :down)
+    let_happen(line, unsent)
+    set_disabled("Gus", true)
+    wait(1m)
+    set_peer("smtp", :ok)
+    wait(5m)
+
+    mails = news_for("Ann", since)
+    expect mails.all(news => not news.contains("Mar ") and not news.contains("waiting"))
+    expect mails.has(on_hold)
+    expect mails.any(news => news.contains("has changed")) == (unsent is :move)
+
+    set_disabled("Gus", false)
+    day = wording.day(look(line.who("Ann"), line.id).listing.day)
+    expect news_for("Ann", since).last()?.ends_with("Pickup is on {day}.") == true
   })
 }

@@ -15,6 +15,7 @@ import ./pickups { ShareId }
 
 // Gus grows everything.
 type Person = gus | ann | bo | admin
+type Asker = ann | bo | admin
 type Few = Int where 1 <= it <= 6
 
 table House | address: Str {
@@ -37,13 +38,14 @@ type GrowerAction =
   | offer_again
   | mark(Person, ShareAction)
 
-// The first four are about the offer that's in view, which is the first until someone turns to
+// The first five are about the offer that's in view, which is the first until someone turns to
 // another. To suspend someone is to disable them and then enable them.
 type Step =
   | neighbor(Person, NeighborAction)
   | grower(GrowerAction)
   | meddler(Person, GrowerAction)
   | pass_on_while_suspended(Person)
+  | while_gus_is_suspended(Asker, NeighborAction)
   | suspend(Person)
   | next_offer
   | crash
@@ -196,7 +198,12 @@ fn Model.mark(edit self, owner: Person, action: ShareAction) -> Bool {
 data Member { client: TestClient, id: Text, name: Text }
 
 // `members` is in the order of `Person.all`, and `offers` starts with the oldest.
-data Town { members: List<Member>, offers: List<(Text, Model)>, in_view: Size = 0 }
+data Town {
+  members: List<Member>,
+  offers: List<(Text, Model)>,
+  in_view: Size = 0,
+  disabled: Person? = none,
+}
 
 fn Town.new(pile: Few) -> Town {
   clients = [joined("gus"), joined("ann"), joined("bo"), signed_in("admin")]
@@ -305,6 +312,12 @@ fn Town.take_step(edit self, step: Step) {
 
       @set_disabled(person, false)
     }
+    :while_gus_is_suspended(asker, action) => {
+      @set_disabled(:gus, true)
+      @take_step(:neighbor(asker.person(), action))
+      @expect_same_view(asker.person())
+      @set_disabled(:gus, false)
+    }
     :suspend(person) => for is_disabled in [true, false] { @set_disabled(person, is_disabled) }
     :next_offer => @in_view = (@in_view + 1) % @offers.size
     :crash => {
@@ -320,8 +333,10 @@ fn Town.set_disabled(edit self, person: Person, is_disabled: Bool) {
   expect_verdict(@client(:admin).post_call(call), person is not :admin)
   if person is :admin { return }
 
+  @disabled = if is_disabled { person } else { none }
   if is_disabled {
     for edit offer in @offers { offer.1.disable(person) }
+    for viewer in Person.all.filter(other => other != person) { @expect_same_view(viewer) }
   } else {
     @members[Int(person)].client = signed_in(person.name)
   }
@@ -370,8 +385,9 @@ fn Town.expect_same_view(self, viewer: Person) {
 
     expect entries.filter(entry => entry.id == id).map(entry => (entry.portion, entry.address))
       == own.map(place => (@portion(place, viewer), address))
-    expect mine.to_collect.any(entry => entry.id == id)
-      == own.any(place => place.pickup() == :waiting)
+    is_waiting = own.any(place => place.pickup() == :waiting)
+    is_on_hold = is_waiting and @disabled == :gus
+    expect mine.to_collect.any(entry => entry.id == id) == (is_waiting and not is_on_hold)
     expect mine.asked_for.any(entry => entry.id == id) == (model.stage is :open and own.size > 0)
   }
 }
@@ -421,8 +437,6 @@ test "from a released share, the server agrees with a plain model" (
 }
 
 // Only the steps that move a closed offer's pieces, so that they're passed on several times.
-type Asker = ann | bo | admin
-
 type Handling =
   | mark(Asker, ShareAction)
   | no_more(Asker, Bool)
