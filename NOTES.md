@@ -16,7 +16,7 @@ Everyone who is signed in can be both a grower and a neighbor.
 - Closing fixes the shares that the grower was looking at, and no others.
 - Once an offer is closed, its requests never change, its count at closing and the shares that were dealt from it stay on record, and it's never reopened or deleted.
 - Only its grower or staff can withdraw an offer, and only while it's open.
-- Disabling someone never changes a fixed share.
+- Disabling or enabling someone never changes a fixed share.
 
 **Requests**
 - Only I can make, change or cancel my request, except that disabling my account takes it out of open offers. Staff can change it in no other way.
@@ -94,10 +94,12 @@ Everyone who is signed in can be both a grower and a neighbor.
 - A basket lists every request that's still live, and the 20 newest of the rest.
 - A neighbor is emailed when an offer that they asked for is closed or withdrawn, when the grower releases or restores their share or passes pieces on to them, and when a pickup that they may yet make is moved.
 - Someone who gets none at closing is told that pieces may yet be passed on to them.
-- A mail that there's "nothing to collect from this offer" adds "Your other share from Gus is still waiting." if the reader has a pickup waiting in any other offer of that grower's, even past its day.
+- A mail that there's "nothing to collect from this offer" adds "Your other share from Gus is still waiting." if the reader has a pickup waiting in any other offer of that grower's, even past its day, and it isn't on hold.
 - The subject of every mail about leftovers begins with "Leftovers: ", unless the first release posted them.
+- Disabling a grower mails the hold to each neighbor with a pickup waiting, and enabling them mails those still waiting their share and its day. Neither is sent once the pickup day has passed, or if the account was already that way.
+- No mail that's worded during a hold tells anyone to come. One that was held up gives the hold instead of the share and the day.
 - A grower is emailed when a neighbor gives pieces back, with how many are spare as the mail is sent, even if that's none.
 - If an offer with requests is still open, its grower is emailed at 8 am on the day before the pickup, and on the day.
-- For one offer, a neighbor gets up to five mails at once about their share, and five about the pickup, and the grower five about pieces given back. After that they get one of each an hour, with the latest news. A restart resets those counts.
+- For one offer, a neighbor gets up to five mails at once about their share, five about the pickup and five about a hold, and the grower five about pieces given back. After that they get one of each an hour, with the latest news. A restart resets those counts.
 - One person's mails about an offer are worded and handed to the relay one at a time, whatever each is about. A slow one doesn't hold up other people's.
-- A reminder or a change of pickup that was held up isn't sent if it no longer applies.
+- A reminder, a change of pickup or news of a hold that was held up isn't sent if it no longer applies.

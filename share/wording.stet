@@ -1,4 +1,4 @@
-// How days and counts are written.
+// How days, counts and holds are written.
 import time
 import zone
 
@@ -16,3 +16,5 @@ pub fn day_from(date: time.Date, today: time.Date) -> Text {
 }
 
 pub fn pieces(count: Int) -> Text { count.with_noun("piece", "pieces") }
+
+pub fn hold(grower: Str) -> Text { "This pickup is on hold, since {grower}'s account is disabled." }

@@ -44,7 +44,7 @@ pub fn ids_involving(db: State, member_id: Str) -> List<Text> {
 // Whether any of that grower's offers has a pickup waiting for the neighbor, for their mail.
 pub fn has_pickup_from(db: State, neighbor_id: Str, grower_id: Str) -> Bool {
   db.offers.all_with_key(it => it.neighbor, neighbor_id).any(row => {
-    row.value().grower_id == grower_id and row.value().share_of(neighbor_id)?.is_waiting() == true
+    row.value().grower_id == grower_id and row.value().is_waiting_for(neighbor_id)
   })
 }
 

@@ -2,6 +2,8 @@
 import test_tabs { css }
 import server/scenarios { kill, set_peer, start, wait }
 import ../share/wording
+import ./account { signed_in }
+import ./people { id_of, invited }
 import ./disabling { set_disabled }
 import ./fixtures {
   Line, ask, closed_line, closing, look, march, offer_tab, pass_spare_on, porch, post, revise,
@@ -96,5 +98,40 @@ test "whatever mail was held up, none that's worded during the hold tells anyone
     set_disabled("Gus", false)
     day = wording.day(look(line.who("Ann"), line.id).listing.day)
     expect news_for("Ann", since).last()?.ends_with("Pickup is on {day}.") == true
+  })
+}
+
+test "only a change of the grower's own account is mailed, and only once" {
+  play(() => {
+    line = closed_line(6, [3, 3])
+    since = quiet_moment()
+    set_disabled("Gus", false)
+    for is_disabled in [true, false] { set_disabled("Bo", is_disabled) }
+    (clerk, _) = invited("clerk", :staff)
+    admin = signed_in("admin")
+    admin.send(Server.people.set_role(id_of(admin, "Gus"), :staff))
+    expect clerk.send(Server.people.set_disabled(id_of(admin, "Gus"), true)) fails e
+      and e.kind is :forbidden
+    expect news_for("Ann", since).is_empty() and news_for("Bo", since).is_empty()
+
+    for _ in 0..2 {
+      set_disabled("Gus", true)
+      expect news_for("Ann", since) == [on_hold]
+    }
+  })
+}
+
+test "a hold is mailed on the pickup day, even if the grower has used up their mail" {
+  play(() => {
+    line = closed_line(6, [3, 3])
+    wait(120h)  // until March 6
+    for round in 0..6 {
+      let_happen(line, :restoring)
+      revise(line.gus, line.id, details => { details.listing.hours = "from {round}" })
+    }
+
+    since = quiet_moment()
+    set_disabled("Gus", true)
+    expect news_for("Ann", since) == [on_hold]
   })
 }

@@ -18,7 +18,8 @@ import ./offer { Offer }
 import ./pickup_day
 import ./state { database, State }
 
-type Topic = share | pickup_change | time_to_close | given_back
+// `hold` is for both the start and the end of one.
+type Topic = share | pickup_change | time_to_close | given_back | hold
 Topic is Json { is_saved = true }
 
 // The words are chosen when it's sent, so a mail that was held up never gives old news.
@@ -31,7 +32,8 @@ fn Notice.applies(self, offer: Offer, today: time.Date) -> Bool {
   match (@topic, offer.stage) {
     (:share | :given_back, _) => true
     (:pickup_change, :open) => offer.place_of(@recipient_id) is not none and days_left >= 0
-    (:pickup_change, :closed) => offer.share_of(@recipient_id)?.is_waiting() == true
+    (:pickup_change, :closed) => offer.is_waiting_for(@recipient_id)
+    (:hold, :closed) => offer.is_waiting_for(@recipient_id) and days_left >= 0
     (:time_to_close, :open) => not offer.requests.is_empty() and days_left is 0 | 1
     else => false
   }
@@ -69,8 +71,16 @@ pub fn tell_of_giving_back(edit tx: Tx, offer_id: Str, offer: Offer) {
 }
 
 pub fn tell_of_pickup_change(edit tx: Tx, offer_id: Str, offer: Offer, today: time.Date) {
+  tell_those_affected(edit tx, offer_id, offer, :pickup_change, today)
+}
+
+pub fn tell_of_hold(edit tx: Tx, offer_id: Str, offer: Offer, today: time.Date) {
+  tell_those_affected(edit tx, offer_id, offer, :hold, today)
+}
+
+fn tell_those_affected(edit tx: Tx, offer_id: Str, offer: Offer, topic: Topic, today: time.Date) {
   for request in offer.requests {
-    notice = Notice { offer_id, recipient_id: request.neighbor_id, topic: :pickup_change }
+    notice = Notice { offer_id, recipient_id: request.neighbor_id, topic }
     if notice.applies(offer, today) { enqueue(edit tx, notice) }
   }
 }
@@ -118,11 +128,12 @@ fn send(mailer: Mailer, site_url: Href, zone: ServerZone, notice: Notice) {
   grower = account.name_of(database.state(), offer.grower_id)
   prefix = if offer.inherited is none { "" } else { "Leftovers: " }
   link: Href = "{site_url}/offers/{notice.offer_id}"
+  words = news(database.state(), offer, notice, offer.is_on_hold(database.members()))
   message = smtp.Mail {
     sender: smtp.Mailbox { name: "Too Many Zucchini", address: mailer.sender },
     to: [smtp.Mailbox { name: "", address }],
     subject: on_one_line("{prefix}{offer.listing.produce} from {grower}"),
-    text: "{news(database.state(), offer, notice)}\n\nThe details are here:\n{link}\n",
+    text: "{words}\n\nThe details are here:\n{link}\n",
   }
 
   receipt = rate.try_charge(mail_per_thread, notice.thread(), 1) else fail jobs.again_in(5m)
@@ -146,9 +157,11 @@ fn on_one_line(text: Str) -> Text {
   line
 }
 
-fn news(db: State, offer: Offer, notice: Notice) -> Text {
+const moved = "The pickup's time or place has changed."
+
+fn news(db: State, offer: Offer, notice: Notice, is_on_hold: Bool) -> Text {
   if offer.stage is :withdrawn {
-    other = other_share(db, offer, notice)
+    other = other_share(db, offer, notice, is_on_hold)
     return "This offer has been withdrawn, so there's nothing to collect from this offer.{other}"
   }
 
@@ -156,12 +169,12 @@ fn news(db: State, offer: Offer, notice: Notice) -> Text {
     return "A neighbor has given pieces back. You now have {wording.pieces(offer.spare())} to spare."
   }
 
-  lead = if notice.topic is :pickup_change {
-    "The pickup's time or place has changed. It's"
-  } else {
-    "Pickup is"
+  if is_on_hold and offer.is_waiting_for(notice.recipient_id) {
+    hold = wording.hold(account.name_of(db, offer.grower_id))
+    return if notice.topic is :pickup_change { "{moved} {hold}" } else { hold }
   }
 
+  lead = if notice.topic is :pickup_change { "{moved} It's" } else { "Pickup is" }
   hours = if offer.listing.hours.is_blank() { "" } else { " ({offer.listing.hours})" }
   pickup = "{lead} on {wording.day(offer.listing.day)}{hours}."
   if notice.topic is :time_to_close {
@@ -170,7 +183,7 @@ fn news(db: State, offer: Offer, notice: Notice) -> Text {
 
   share = offer.share_of(notice.recipient_id) else return pickup
   if share.total() == 0 {
-    other = other_share(db, offer, notice)
+    other = other_share(db, offer, notice, is_on_hold)
     return "The pile ran out before your turn, so there's nothing to collect from this offer. If pieces become spare, they may yet be passed on to you.{other}"
   }
 
@@ -186,8 +199,9 @@ fn news(db: State, offer: Offer, notice: Notice) -> Text {
   }
 }
 
-// What's added for someone who gets nothing from `offer`, so that they still come for the rest.
-fn other_share(db: State, offer: Offer, notice: Notice) -> Text {
-  if not access.has_pickup_from(db, notice.recipient_id, offer.grower_id) { return "" }
+// What's added for someone who gets nothing from `offer`, so that they still come for the rest. A
+// hold covers all of a grower's offers.
+fn other_share(db: State, offer: Offer, notice: Notice, is_on_hold: Bool) -> Text {
+  if is_on_hold or not access.has_pickup_from(db, notice.recipient_id, offer.grower_id) { return "" }
   " Your other share from {account.name_of(db, offer.grower_id)} is still waiting."
 }

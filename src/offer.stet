@@ -136,6 +136,15 @@ pub fn Offer.dealt(self) -> List<Size> {
 
 pub fn Offer.share_of(self, neighbor_id: Str) -> Share? { @shares.get(try @place_of(neighbor_id)) }
 
+pub fn Offer.is_waiting_for(self, neighbor_id: Str) -> Bool {
+  @share_of(neighbor_id)?.is_waiting() == true
+}
+
+// Whether its waiting pickups are on hold. That isn't saved, but follows the grower's account.
+pub fn Offer.is_on_hold(self, accounts: Members) -> Bool {
+  accounts.get(@grower_id)?.disabled == true
+}
+
 // Someone who has already asked keeps their place in line.
 pub fn Offer.ask(edit self, neighbor_id: Str, wanted: Count) {
   require @stage is :open

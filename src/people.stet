@@ -4,7 +4,8 @@
 //
 // Nothing here sets a password or an address, since whoever can do that can sign in as anyone, and
 // read what's private to them. People choose their own passwords, by a link that's mailed to them.
-import server/backend { After, Staff, Tx }
+import time
+import server/backend { After, ServerZone, Staff, Tx }
 import server/members
 import server/password_reset
 import ./access
@@ -12,7 +13,9 @@ import ./account
 import ./account { UserName }
 import ./account_mail
 import ./growing
+import ./notices
 import ./offer { Offer }
+import ./pickup_day
 import ./roles
 import ./roles { Role }
 import ./state { database, State }
@@ -107,11 +110,12 @@ spec fn once_disabled(offer: Offer, member_id: Str) -> Offer {
 }
 
 // For someone who has left. They're signed out and can't sign in, their open offers are withdrawn,
-// and their requests come out of other open offers.
+// and their requests come out of other open offers. Pickups from them are on hold meanwhile.
 export mutation set_disabled(
   staff: Staff,
   edit db: State,
   edit tx: Tx,
+  zone: ServerZone,
   id: Text,
   is_disabled: Bool,
 ) {
@@ -129,14 +133,26 @@ export mutation set_disabled(
     }
   }
 
+  // Nothing is saved or mailed if `members` refuses below.
+  if tx.members.get(id)?.disabled != is_disabled {
+    tell_of_holds(db, edit tx, id, pickup_day.today(tx.now, zone))
+  }
+
   if is_disabled {
-    leave_open_offers(edit db, edit tx, id)  // This isn't saved if the next line refuses.
+    leave_open_offers(edit db, edit tx, id)
     members.disable(edit tx, id, members.as_staff(staff), database)
 
     // The proofs of `State.rules` need this, and the library doesn't claim it.
     if tx.members.get(id)?.disabled != true { panic("they've just been disabled") }
   } else {
     members.enable(edit tx, id, members.as_staff(staff), database)
+  }
+}
+
+fn tell_of_holds(db: State, edit tx: Tx, member_id: Str, today: time.Date) {
+  for id in access.ids_involving(db, member_id) {
+    offer = db.offers.get(id) else panic("offers are never deleted")
+    if offer.grower_id == member_id { notices.tell_of_hold(edit tx, id, offer, today) }
   }
 }
 
