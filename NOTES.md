@@ -73,6 +73,7 @@ Everyone who is signed in can be both a grower and a neighbor.
 - A request may be larger than the pile. Canceling it gives up its place in line. A grower can't turn one down.
 - A closed offer refuses requests. A latecomer asks for its leftovers, which have a deal of their own.
 - Disabling a member withdraws their open offers, with the usual mail, and takes their requests out of all other open offers, even those whose day has passed. Enabling them brings nothing back.
+- While a grower is disabled, their waiting pickups are on hold, even past the pickup day, and even if an older release disabled them. Those neighbors' screens say so and don't tell them to come, and the basket lists them apart and doesn't count them as ready. They still see the address, and can give their share back.
 - An offer can't be closed with no requests, or once its pickup day has passed. The grower can choose a new day first.
 - A share is kept past its pickup day until it's released. The grower may release one early, after a warning, and may undo a tick or a release.
 - A released pickup's pieces become spare, and stay so until the grower passes them on, offers them again or lowers the count.

@@ -17,4 +17,6 @@ pub fn day_from(date: time.Date, today: time.Date) -> Text {
 
 pub fn pieces(count: Int) -> Text { count.with_noun("piece", "pieces") }
 
-pub fn hold(grower: Str) -> Text { "This pickup is on hold, since {grower}'s account is disabled." }
+pub fn hold(grower: Str) -> Text {
+  "This pickup is on hold, since {grower}'s account is disabled."
+}

@@ -1,13 +1,14 @@
 // Everything that a neighbor has asked for.
 import time
-import server/backend { Now, ServerZone, User }
+import server/backend { Now, Request, ServerZone, User }
+import server/members { Members }
 import ../share/listing { Listing }
 import ./access
 import ./account
 import ./offer { Offer }
 import ./offer_page { Portion, Status }
 import ./pickup_day
-import ./state { State }
+import ./state { database, State }
 
 pub data Entry {
   key id: Text,
@@ -16,12 +17,14 @@ pub data Entry {
   status: Status,
   portion: Portion,
   address: Text?,
+  is_on_hold: Bool,
 }
 
-// The first two lists start with the soonest pickup, and `earlier` with the newest offer.
+// The first three lists start with the soonest pickup, and `earlier` with the newest offer.
 pub data Basket {
   today: time.Date,
   to_collect: List<Entry> = [],
+  on_hold: List<Entry> = [],
   asked_for: List<Entry> = [],
   earlier: List<Entry> = [],
 }
@@ -38,28 +41,43 @@ spec fn is_true_entry(entry: Entry, db: State, viewer_id: Str) -> Bool {
     })
 }
 
-export query mine(user: User, db: State, now: Now, zone: ServerZone) -> Basket {
+// These queries don't take `db`, since one that does can't see who is disabled.
+export query mine(user: User, request: Request, now: Now, zone: ServerZone) -> Basket {
+  accounts = database.members()
+  database.read(request, db => basket_for(user, db, accounts, pickup_day.today(now, zone)))
+}
+
+export query count_to_collect(user: User, request: Request) -> Int {
+  accounts = database.members()
+  database.read(request, db => count_for(user, db, accounts))
+}
+
+pub fn basket_for(user: User, db: State, accounts: Members, today: time.Date) -> Basket {
   claim succeeds and (every entry in result.to_collect { is_true_entry(entry, db, user.id) })
+  claim succeeds and (every entry in result.on_hold { is_true_entry(entry, db, user.id) })
   claim succeeds and (every entry in result.asked_for { is_true_entry(entry, db, user.id) })
   claim succeeds and (every entry in result.earlier { is_true_entry(entry, db, user.id) })
 
   // Nobody is sent to collect a share that isn't being kept for them.
   claim succeeds and (every entry in result.to_collect { entry.portion.pickup == :waiting })
 
-  today = pickup_day.today(now, zone)
-  entries = access.asked_for_by(db, user).map(((id, offer)) => describe(db, user, id, offer, today))
+  entries = access.asked_for_by(db, user)
+    .map(((id, offer)) => describe(db, accounts, user, id, offer, today))
   prove every entry in entries { is_true_entry(entry, db, user.id) }
   arrange(entries, today)
 }
 
 fn arrange(take entries: List<Entry>, today: time.Date) -> Basket {
   claim every entry in result.to_collect { entries.has(entry) and entry.portion.pickup == :waiting }
+  claim every entry in result.on_hold { entries.has(entry) }
   claim every entry in result.asked_for { entries.has(entry) }
   claim every entry in result.earlier { entries.has(entry) }
 
   var basket = Basket { today }
   for entry in take entries {
-    if entry.portion.pickup == :waiting {
+    if entry.is_on_hold {
+      basket.on_hold.push(entry)
+    } else if entry.portion.pickup == :waiting {
       basket.to_collect.push(entry)
     } else if entry.status is :open | :overdue {
       basket.asked_for.push(entry)
@@ -69,15 +87,24 @@ fn arrange(take entries: List<Entry>, today: time.Date) -> Basket {
   }
 
   basket.to_collect.sort_by(entry => entry.listing.day)
+  basket.on_hold.sort_by(entry => entry.listing.day)
   basket.asked_for.sort_by(entry => entry.listing.day)
   basket
 }
 
-export query count_to_collect(user: User, db: State) -> Int {
-  access.asked_for_by(db, user).count(((_, offer)) => offer.share_of(user.id)?.is_waiting() == true)
+pub fn count_for(user: User, db: State, accounts: Members) -> Int {
+  access.asked_for_by(db, user)
+    .count(((_, offer)) => offer.is_waiting_for(user.id) and not offer.is_on_hold(accounts))
 }
 
-fn describe(db: State, user: User, id: Str, offer: Offer, today: time.Date) -> Entry {
+fn describe(
+  db: State,
+  accounts: Members,
+  user: User,
+  id: Str,
+  offer: Offer,
+  today: time.Date,
+) -> Entry {
   claim result.id == id
   claim if db.offers.row(id) == some(offer) { is_true_entry(result, db, user.id) }
 
@@ -89,5 +116,6 @@ fn describe(db: State, user: User, id: Str, offer: Offer, today: time.Date) -> E
     status: offer_page.status_of(offer, today),
     portion: portions.first_where(portion => portion.is_mine) else panic("they asked for this"),
     address: access.address(db, user, id),
+    is_on_hold: offer.is_waiting_for(user.id) and offer.is_on_hold(accounts),
   }
 }

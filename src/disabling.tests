@@ -9,7 +9,7 @@ import ./fixtures { ask, asking_for, closing, division, look, march, porch, post
 import ./growing { Details }
 import ./main { play }
 import ./notices { news_for, quiet_moment }
-import ./offer_page { Portion }
+import ./offer_page { OfferPage, Portion }
 import ./people { id_of, invited }
 import ./pickups { ShareId }
 
@@ -75,7 +75,8 @@ test "disabling a member changes no fixed share" {
     expect before.flat_map(page => page.portions.map(portion => portion.pieces)) == [4, 3, 2]
 
     set_disabled("cy", true)
-    expect [look(ann, guss), look(ann, cys)] == before
+    expect [look(ann, guss), look(ann, cys)]
+      == [before[0], OfferPage { ..before[1], is_on_hold: true }]
     expect before.all(page => page.address == porch)
 
     Portion { neighbor_id, batch, .. } = before[0].portions[0]
@@ -149,7 +150,12 @@ test "the People screen says what disabling will do, and asks first" with test_t
     (id, office) = (post(cy, zucchini(4)), signed_in("admin").open_tab("/people"))
     office.click("Disable cy@example.com")
     expect office.is_visible("Disable cy (cy@example.com)?")
-    for warning in ["open offers are withdrawn", "requests come out", "brings none of those back"] {
+    for warning in [
+      "open offers are withdrawn",
+      "requests come out",
+      "brings none of those back",
+      "on hold",
+    ] {
       expect office.has_text(css("dialog"), warning)
     }
 

@@ -54,6 +54,30 @@ test "disabling a grower puts a waiting pickup on hold, and enabling them ends t
   })
 }
 
+test "open screens follow a hold, under which a further pickup can still be given back" {
+  play(() => {
+    line = closed_line(6, [6, 6])
+    line.tick("Ann")
+    let_happen(line, :passing_on)
+    (screen, basket) = (offer_tab(line, line.who("Ann")), line.who("Ann").open_tab("/basket"))
+    set_disabled("Gus", true)
+    wait(5s)
+    for tab in [screen, basket] {
+      expect tab.is_visible(on_hold) and not tab.screen().contains("to collect")
+    }
+
+    expect screen.is_visible("3 more pieces for you") and basket.is_visible("3 more for you")
+    expect not basket.is_visible("Your basket is empty")
+
+    screen.click("I can't make it")
+    screen.click("Give it back")
+    expect screen.is_visible("You collected 3 pieces") and not screen.is_visible(on_hold)
+    since = quiet_moment()
+    set_disabled("Gus", false)
+    expect news_for("Ann", since).is_empty()
+  })
+}
+
 // What Ann hasn't been mailed yet when Gus is disabled.
 type Unsent = closing | restoring | passing_on | move | withdrawal | missing_out
 

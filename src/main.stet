@@ -25,13 +25,13 @@ import ./state { database }
 // Only access.address can look at a saved pickup address.
 claim never uses private_rows.read_as except [access.address]
 
-// Before you add an export here, prove in privacy.stet that it hides the address from outsiders.
+// Before you add a function here, prove in privacy.stet that it hides the address from outsiders.
 claim never uses access.address except [
-  basket.mine,
+  basket.basket_for,
   growing.details_of,
   growing.update,
   leftovers.offer_again,
-  offer_page.get,
+  offer_page.page_for,
 ]
 
 // Code that can wrap an address can test a guess with `==`, so these need that proof too.

@@ -202,6 +202,9 @@ fn news(db: State, offer: Offer, notice: Notice, is_on_hold: Bool) -> Text {
 // What's added for someone who gets nothing from `offer`, so that they still come for the rest. A
 // hold covers all of a grower's offers.
 fn other_share(db: State, offer: Offer, notice: Notice, is_on_hold: Bool) -> Text {
-  if is_on_hold or not access.has_pickup_from(db, notice.recipient_id, offer.grower_id) { return "" }
+  if is_on_hold or not access.has_pickup_from(db, notice.recipient_id, offer.grower_id) {
+    return ""
+  }
+
   " Your other share from {account.name_of(db, offer.grower_id)} is still waiting."
 }

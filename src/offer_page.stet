@@ -1,12 +1,13 @@
 // One offer, as its screen shows it to one person.
 import time
-import server/backend { Now, ServerZone, User }
+import server/backend { Now, Request, ServerZone, User }
+import server/members { Members }
 import ../share/listing { Count, Listing }
 import ./access
 import ./account
 import ./offer { Batch, Offer, Pickup, Share }
 import ./pickup_day
-import ./state { State }
+import ./state { database, State }
 
 // An offer is overdue if its pickup day ended while it was still open, and finished once no
 // share is waiting to be collected.
@@ -89,9 +90,16 @@ pub data OfferPage {
   offered_again: Size,
   leftovers: List<Leftovers>,  // oldest first
   address: Text?,
+  is_on_hold: Bool,  // the viewer's own pickup
 }
 
-export query get(user: User, db: State, now: Now, zone: ServerZone, id: Text) -> OfferPage {
+// This doesn't take `db`, since a query that does can't see who is disabled.
+export query get(user: User, request: Request, now: Now, zone: ServerZone, id: Text) -> OfferPage {
+  accounts = database.members()
+  database.read(request, db => page_for(user, db, accounts, pickup_day.today(now, zone), id))
+}
+
+pub fn page_for(user: User, db: State, accounts: Members, today: time.Date, id: Str) -> OfferPage {
   claim succeeds == (db.offers.row(id) is not none)
   claim if succeeds and db.offers.row(id) is some(offer) {
     result.id == id
@@ -114,10 +122,7 @@ export query get(user: User, db: State, now: Now, zone: ServerZone, id: Text) ->
       and result.deal.pieces == result.portions.map(portion => portion.pieces)
   }
 
-  describe(db, user, id, access.offer(db, user, id, :read), pickup_day.today(now, zone))
-}
-
-fn describe(db: State, user: User, id: Str, offer: Offer, today: time.Date) -> OfferPage {
+  offer = access.offer(db, user, id, :read)
   OfferPage {
     id,
     listing: offer.listing,
@@ -137,6 +142,7 @@ fn describe(db: State, user: User, id: Str, offer: Offer, today: time.Date) -> O
       pile: db.offers.get(leftovers_id)?.listing.pile else panic("offers are never deleted"),
     }),
     address: access.address(db, user, id),
+    is_on_hold: offer.is_waiting_for(user.id) and offer.is_on_hold(accounts),
   }
 }
 

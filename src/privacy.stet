@@ -63,13 +63,13 @@ pub fn offer_page_hides(
   secret: Secret,
   user: User,
   edit db: State,
-  now: Now,
-  zone: ServerZone,
+  accounts: Members,
+  today: time.Date,
   id: Text,
 ) -> ProofOnly<Bool> fails nothing {
   claim result
 
-  is_hidden(secret, user, edit db, world => offer_page.get(user, world, now, zone, id))
+  is_hidden(secret, user, edit db, world => offer_page.page_for(user, world, accounts, today, id))
 }
 
 pub fn passing_preview_hides(
@@ -95,19 +95,23 @@ pub fn basket_hides(
   secret: Secret,
   user: User,
   edit db: State,
-  now: Now,
-  zone: ServerZone,
+  accounts: Members,
+  today: time.Date,
 ) -> ProofOnly<Bool> fails nothing {
   claim result
 
-  is_hidden(secret, user, edit db, world => basket.mine(user, world, now, zone))
+  is_hidden(secret, user, edit db, world => basket.basket_for(user, world, accounts, today))
 }
 
-pub fn basket_count_hides(secret: Secret, user: User, edit db: State) -> ProofOnly<Bool>
-    fails nothing {
+pub fn basket_count_hides(
+  secret: Secret,
+  user: User,
+  edit db: State,
+  accounts: Members,
+) -> ProofOnly<Bool> fails nothing {
   claim result
 
-  is_hidden(secret, user, edit db, world => basket.count_to_collect(user, world))
+  is_hidden(secret, user, edit db, world => basket.count_for(user, world, accounts))
 }
 
 pub fn board_hides(

@@ -365,7 +365,7 @@ fn Town.portion(self, place: Place, viewer: Person) -> Portion {
 fn Town.expect_same_view(self, viewer: Person) {
   client = @client(viewer)
   mine = client.send(Server.basket.mine())
-  entries = mine.to_collect + mine.asked_for + mine.earlier
+  entries = mine.to_collect + mine.on_hold + mine.asked_for + mine.earlier
   cards = client.send(Server.board.list()).cards
   expect client.send(Server.basket.count_to_collect()) == mine.to_collect.size
 
@@ -388,6 +388,7 @@ fn Town.expect_same_view(self, viewer: Person) {
     is_waiting = own.any(place => place.pickup() == :waiting)
     is_on_hold = is_waiting and @disabled == :gus
     expect mine.to_collect.any(entry => entry.id == id) == (is_waiting and not is_on_hold)
+    expect mine.on_hold.any(entry => entry.id == id) == is_on_hold and page.is_on_hold == is_on_hold
     expect mine.asked_for.any(entry => entry.id == id) == (model.stage is :open and own.size > 0)
   }
 }

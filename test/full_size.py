@@ -92,7 +92,7 @@ def share_out():
     assert [card["askers"] for card in bo.call("board/list")["cards"]] == [1] * 400
     admin.call("people/set_disabled", id=ids["ann"], is_disabled=True)
     assert [card["askers"] for card in bo.call("board/list")["cards"]] == [0] * 400
-    assert bo.call("offer_page/get", id=offer) == closed
+    assert bo.call("offer_page/get", id=offer) == {**closed, "is_on_hold": True}
 
 
 # `stet test --scripts` starts this in an empty folder.

@@ -1,5 +1,6 @@
 // What a neighbor has to collect, what they're waiting to hear about, and what came of the rest.
 import time
+import ../../share/wording
 import ../../src/basket { Entry }
 import ./layout { NarrowShell }
 import ./listing_parts { PickupAddress, Picture, WhenAndWhere }
@@ -10,7 +11,7 @@ view BasketScreen() at "/basket" in NarrowShell {
 
   <title>"My basket"</title>
   <h1>"My basket"</h1>
-  if @mine.to_collect.is_empty() and @mine.asked_for.is_empty() {
+  if @mine.to_collect.is_empty() and @mine.on_hold.is_empty() and @mine.asked_for.is_empty() {
     <div class="empty">
       <Picture crop={:other}/>
       <h2>"Your basket is empty"</h2>
@@ -18,6 +19,7 @@ view BasketScreen() at "/basket" in NarrowShell {
     </div>
   }
   <Shelf id="to-collect" heading="Ready to collect" entries={@mine.to_collect} today={@mine.today}/>
+  <Shelf id="on-hold" heading="On hold" entries={@mine.on_hold} today={@mine.today}/>
   <Shelf
     id="asked-for"
     heading="Waiting for the grower to close"
@@ -36,17 +38,20 @@ view Shelf(heading: Str, entries: [Entry], today: time.Date, ...section) {
 }
 
 view EntryCard(entry: Entry, today: time.Date) {
-  live is_ready = entry.portion.pickup == :waiting
+  live is_waiting = entry.portion.pickup == :waiting
 
   <article class="card entry crop-{entry.listing.crop.name}">
     <div class="tile"><Picture crop={entry.listing.crop}/></div>
     <div class="stack">
       <div class="row">
         <h3><a href="/offers/{entry.id}">"{entry.listing.produce} from {entry.grower}"</a></h3>
-        <span class="badge" class.success={@is_ready}>{outcome(entry)}</span>
+        <span class="badge" class.success={@is_waiting and not entry.is_on_hold}>
+          {outcome(entry)}
+        </span>
       </div>
       <WhenAndWhere listing={entry.listing} today={today}/>
-      if @is_ready and entry.address is some(address) { <PickupAddress address={address}/> }
+      if entry.is_on_hold { <p class="warning">{wording.hold(entry.grower)}</p> }
+      if @is_waiting and entry.address is some(address) { <PickupAddress address={address}/> }
     </div>
   </article>
 }

@@ -96,7 +96,7 @@ view PortionRow(
   largest: Size,
   is_replayed: Bool,
 ) {
-  live notes = notes_on(portion).join(" · ")
+  live notes = notes_on(portion, offer.is_on_hold).join(" · ")
 
   <li
     class.mine={portion.is_mine}
@@ -125,11 +125,14 @@ view PortionRow(
   </li>
 }
 
-fn notes_on(portion: Portion) -> List<Text> {
+fn notes_on(portion: Portion, is_on_hold: Bool) -> List<Text> {
   var notes = List<Text>()
   if portion.pieces > portion.dealt { notes.push("{portion.pieces - portion.dealt} passed on") }
   if is_further(portion) {
-    if portion.pickup == :waiting { notes.push("{portion.batch.pieces} to collect") }
+    if portion.pickup == :waiting {
+      notes.push("{portion.batch.pieces} {if is_on_hold { "on hold" } else { "to collect" }}")
+    }
+
     if portion.pickup == :released {
       notes.push("{portion.pieces} collected, and {portion.batch.pieces} more released")
     }

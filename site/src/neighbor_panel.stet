@@ -58,11 +58,16 @@ view MyShare(offer: OfferPage, portion: Portion) {
     }
     some(:waiting) => {
       if is_further(portion) {
-        <h2>"{portion.batch.pieces.with_noun("more piece", "more pieces")} to collect"</h2>
+        <h2>
+          {portion.batch.pieces.with_noun("more piece", "more pieces")}
+          if offer.is_on_hold { " for you" } else { " to collect" }
+        </h2>
       } else {
         <h2>"Your share is {wording.pieces(portion.pieces)}"</h2>
       }
-      if offer.listing.day < offer.today {
+      if offer.is_on_hold {
+        <p class="warning">{wording.hold(offer.grower)}</p>
+      } else if offer.listing.day < offer.today {
         <p class="warning">"The pickup day has passed, so {offer.grower} may release it soon."</p>
       } else {
         them = if is_further(portion) and portion.batch.pieces > 1 { "them" } else { "it" }

@@ -61,7 +61,7 @@ view PersonRow(person: Person, is_admin: Bool) {
   action disable() {
     skip if running
 
-    detail = "They won't be able to sign in. Their open offers are withdrawn, and anyone who asked is told. Their requests come out of all open offers. Enabling them again brings none of those back. Fixed shares stay as they are."
+    detail = "They won't be able to sign in. Their open offers are withdrawn, and anyone who asked is told. Their requests come out of all open offers. Enabling them again brings none of those back. Fixed shares stay as they are, but pickups from them are on hold while they're disabled."
     if await dialog.confirm(
       "Disable {person.name} ({person.email})?",
       detail: detail,
