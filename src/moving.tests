@@ -1,9 +1,9 @@
 // Whom a move of the pickup reaches.
 import calls { Edit, Seen }
 import test_tabs { BrowserTab }
-import server/scenarios { TestClient }
+import server/scenarios { TestClient, kill, start }
 import ./account { joined }
-import ./fixtures { ask, closing, look, march, zucchini }
+import ./fixtures { ask, closed_line, closing, look, march, revise, zucchini }
 import ./growing { Details }
 import ./leftovers
 import ./main { play }
@@ -99,5 +99,26 @@ test "an offer and its leftovers move together, even if the server crashes" {
     change = Edit.of(saved, Details { ..saved, address: "14 Elm" })
     _ = simulate(() => chain.gus.post_call(Server.growing.update(chain.ids[0], change, true)))
     expect chain.addresses() == List.filled(3, chain.addresses()[0])
+  })
+}
+
+// ## A move while a pickup is ticked off
+
+test "someone who was ticked off by mistake hears of a move once they're unticked" {
+  play(() => {
+    line = closed_line(6, [3, 3])
+    since = quiet_moment()
+    line.tick("Ann")
+    revise(line.gus, line.id, details => { details.listing.day = march(3) })
+    news =
+      "Your share is 3 pieces. The pickup's time or place has changed. It's on Wednesday, Mar 3."
+    expect news_for("Ann", since).is_empty() and news_for("Bo", since) == [news]
+
+    kill()
+    start([])
+    line.tick("Ann", is_collected: false)
+    expect news_for("Ann", since) == [news]
+    for is_collected in [true, false] { line.tick("Ann", is_collected) }
+    expect news_for("Ann", since) == [news] and news_for("Bo", since) == [news]
   })
 }
