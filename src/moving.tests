@@ -1,13 +1,16 @@
 // Whom a move of the pickup reaches.
 import calls { Edit, Seen }
 import test_tabs { BrowserTab }
-import server/scenarios { TestClient, kill, start }
+import server/scenarios { TestClient, checkpoint, kill, start, wait }
 import ./account { joined }
-import ./fixtures { ask, closed_line, closing, look, march, revise, zucchini }
+import ./fixtures { Line, ask, closed_line, closing, look, march, passing, revise, zucchini }
 import ./growing { Details }
 import ./leftovers
 import ./main { play }
+import ./offer_page { OfferPage }
 import ./notices { news_for, quiet_moment }
+import ./pickups
+import ./counting
 
 with scenarios, test_tabs
 
@@ -121,4 +124,95 @@ test "someone who was ticked off by mistake hears of a move once they're unticke
     for is_collected in [true, false] { line.tick("Ann", is_collected) }
     expect news_for("Ann", since) == [news] and news_for("Bo", since) == [news]
   })
+}
+
+// These are done to Ann's share of the leftovers. With `:first_address`, the new address is typed
+// for the first offer. `:note` moves nothing.
+type Handling =
+  | tick
+  | untick
+  | release
+  | restore
+  | pass_on
+  | day
+  | hours
+  | area
+  | address
+  | first_address
+  | note
+
+// Nothing that's refused changes anything, so the replies are ignored.
+fn handle(line: Line, first_id: Str, handling: Handling, round: Int) {
+  Line { id, gus, .. } = line
+  match handling {
+    :tick => _ = gus.post_call(Server.pickups.set_collected(line.share("Ann"), true))
+    :untick => _ = gus.post_call(Server.pickups.set_collected(line.share("Ann"), false))
+    :release => _ = gus.post_call(Server.pickups.release(line.share("Ann")))
+    :restore => _ = gus.post_call(Server.pickups.restore(line.share("Ann")))
+    :pass_on => {
+      pile = look(gus, id).listing.pile
+      _ = gus.post_call(Server.counting.correct(id, Edit.of(pile, pile + 1)))
+      _ = gus.post_call(passing(gus, id))
+    }
+    :day => revise(gus, id, details => { details.listing.day = march(7 + round) })
+    :hours => revise(gus, id, details => { details.listing.hours = "from {round}" })
+    :area => revise(gus, id, details => { details.listing.area = "Plot {round}" })
+    :address => revise(gus, id, details => { details.address = "{round} Mill Lane" })
+    :note => revise(gus, id, details => { details.listing.note = "Crate {round}" })
+    :first_address => {
+      saved = gus.send(Server.growing.details_of(first_id))
+      change = Edit.of(saved, Details { ..saved, address: "{round} Ash Way" })
+      _ = gus.send(Server.growing.update(first_id, change, true))
+    }
+  }
+}
+
+fn when_and_where(line: Line) -> List<Text> {
+  OfferPage { listing, address, .. } = look(line.gus, line.id)
+  ["{listing.day}", listing.hours, listing.area, address else never]
+}
+
+// Ann starts out ticked off, with 1 of the 9 leftovers that she wants.
+fn expect_ann_is_kept_informed(handlings: [Handling]) {
+  first = closed_line(10, [1])
+  id = first.gus.send(Server.leftovers.offer_again(first.id, Seen.of(9), march(6)))
+  line = Line { ..first, id }
+  revise(line.gus, id, details => { details.listing.pile = 1 })
+  ask(line.who("Ann"), id, 9)
+  line.gus.send(closing(look(line.gus, id)))
+  wait(1s)
+  line.tick("Ann")
+
+  var known = when_and_where(line)  // as it was when she was last told to come
+  for round, handling in handlings {
+    kill()  // This also resets the pacing.
+    start([])
+    since = checkpoint()
+    handle(line, first.id, handling, round)
+    wait(1s)
+
+    mails = since.outgoing_calls("MAIL Ann@example.com").filter(sent => sent.body.contains(id))
+    pickup = look(line.gus, id).portions[0].pickup
+    if handling is :untick {
+      expect mails.size == Int(pickup == :waiting and known != when_and_where(line))
+    }
+
+    if pickup == :waiting {
+      if not mails.is_empty() { known = when_and_where(line) }
+      expect known == when_and_where(line)
+    }
+  }
+}
+
+test "nobody is left waiting without word of a move, and unticking mails nothing else" (
+  handlings: [Handling; 8],
+) {
+  set_time_limit(5m)
+  play(() => expect_ann_is_kept_informed(handlings))
+}
+
+test "whatever happens while a pickup is ticked off, unticking it tells of just a move" {
+  set_time_limit(5m)
+  (first, second) = (each(Handling.all), each(Handling.tick, :pass_on))
+  play(() => expect_ann_is_kept_informed([first, second, :tick, :untick, :tick, :untick]))
 }
