@@ -1,5 +1,9 @@
 # Notes
 
+## Open questions
+
+- **Should unticking also send a mail that was held up until after the tick?** For now it doesn't, since the ticket says that only a move during the tick counts. Say that Gus moves the pickup while the relay is down or Ann's mail is being paced, and then ticks her off by mistake. If that mail's turn comes while she's ticked off, it's dropped, and she isn't told of the move when he unticks her.
+
 ## Rules that always hold
 
 Everyone who is signed in can be both a grower and a neighbor.
@@ -94,6 +98,7 @@ Everyone who is signed in can be both a grower and a neighbor.
 - An offer's screen leads to each offer of its leftovers, oldest first. Of those from an older release, it has only the latest, and a new address reaches only that one.
 - A basket lists every request that's still live, and the 20 newest of the rest.
 - A neighbor is emailed when an offer that they asked for is closed or withdrawn, when the grower releases or restores their share or passes pieces on to them, and when a pickup that they may yet make is moved.
+- If a pickup moved while it was ticked off, unticking it sends the mail about a move, even if it was moved back. Any other unticking mails nobody. Moves that an older release saved don't count.
 - Someone who gets none at closing is told that pieces may yet be passed on to them.
 - A mail that there's "nothing to collect from this offer" adds "Your other share from Gus is still waiting." if the reader has a pickup waiting in any other offer of that grower's, even past its day, and it isn't on hold.
 - The subject of every mail about leftovers begins with "Leftovers: ", unless the first release posted them.

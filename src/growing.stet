@@ -1,5 +1,6 @@
 // What a grower does with an offer.
 import calls { Edit, Seen }
+import time
 import server/backend { ServerZone, Tx, User }
 import server/private_rows { Private }
 import ../share/listing { Address, Count, Listing }
@@ -53,6 +54,15 @@ pub fn saved_details(db: State, user: User, id: Str, offer: Offer) -> Details {
   Details { listing: offer.listing, address }
 }
 
+// Whether the two differ at most in who has missed a move.
+spec fn is_same_offer(was: Offer, now: Offer) -> Bool {
+  now.shares.size == was.shares.size
+    and now == Offer { ..was, shares: now.shares }
+    and (every place, share in was.shares {
+      Share { ..now.shares[place], has_missed_move: false } == Share { ..share, has_missed_move: false }
+    })
+}
+
 // With `moves_leftovers`, a new address also goes to the leftovers that had the old one.
 export mutation update(
   user: User,
@@ -66,7 +76,8 @@ export mutation update(
   // Everyone sees the offer, so it gets just the listing that was typed, and none of the address.
   claim if succeeds {
     (old db).offers.row(id) is some(was)
-      and db.offers.row(id) == some(Offer { ..was, listing: result.listing })
+      and db.offers.row(id) is some(now)
+      and is_same_offer(Offer { ..was, listing: result.listing }, now)
   }
 
   // A closed offer's count only changes by a correction.
@@ -100,15 +111,24 @@ export mutation update(
     for leftovers_id in leftovers_at(db, user, id, saved.address) {
       leftovers = access.offer(db, user, leftovers_id, :update)
       save_address(edit db, user, leftovers_id, details.address)
-      notices.tell_of_pickup_change(edit tx, leftovers_id, leftovers, today)
+      move_pickup(edit db, edit tx, leftovers_id, leftovers, today)
     }
   }
 
   edited = Offer { ..offer, listing: details.listing }
-  db.offers.put(id, edited)
   save_address(edit db, user, id, details.address)
-  if has_pickup_moved(saved, details) { notices.tell_of_pickup_change(edit tx, id, edited, today) }
+  if has_pickup_moved(saved, details) {
+    move_pickup(edit db, edit tx, id, edited, today)
+  } else {
+    db.offers.put(id, edited)
+  }
+
   details
+}
+
+fn move_pickup(edit db: State, edit tx: Tx, id: Str, offer: Offer, today: time.Date) {
+  db.offers.put(id, offer.moved())
+  notices.tell_of_pickup_change(edit tx, id, offer, today)
 }
 
 // The ids of an offer's leftovers, and of theirs, that are at `address` and can still be edited.

@@ -74,6 +74,10 @@ pub fn tell_of_pickup_change(edit tx: Tx, offer_id: Str, offer: Offer, today: ti
   tell_those_affected(edit tx, offer_id, offer, :pickup_change, today)
 }
 
+pub fn tell_of_missed_move(edit tx: Tx, offer_id: Str, neighbor_id: Str) {
+  enqueue(edit tx, Notice { offer_id, recipient_id: neighbor_id, topic: :pickup_change })
+}
+
 pub fn tell_of_hold(edit tx: Tx, offer_id: Str, offer: Offer, today: time.Date) {
   tell_those_affected(edit tx, offer_id, offer, :hold, today)
 }

@@ -15,7 +15,8 @@ pub data Share {
   passed_on: Size = 0,          // all that have been added since the closing
   collected_before: Size = 0,   // in earlier pickups, which can't be unticked
   wants_no_more: Bool = false,  // whether its owner has said "No more for me"
-} where collected_before <= pieces + passed_on
+  has_missed_move: Bool = false,  // whether the latest pickup has moved since it was ticked off
+} where collected_before <= pieces + passed_on and (pickup is :collected or not has_missed_move)
 
 pub fn Share.total(self) -> Int { @pieces + @passed_on }
 
@@ -39,7 +40,7 @@ pub fn Share.held(self) -> Int {
 // New pieces join a pickup that's waiting, and otherwise start a further one.
 fn Share.plus(self, gain: Size) -> Share {
   if gain == 0 { return self }
-  Share { ..self, pickup: :waiting, passed_on: @passed_on + gain, collected_before: @collected() }
+  Share { ..self, pickup: :waiting, passed_on: @passed_on + gain, collected_before: @collected(), has_missed_move: false }
 }
 
 // The pieces of one pickup. No two pickups of a share have the same `collected_before`.
@@ -172,6 +173,12 @@ pub fn Offer.closed(self) -> Offer {
   claim dealing.is_fair(@listing.pile, @wants(), result.fixed_pieces())
 
   Offer { ..self, stage: :closed, shares: @preview().map(pieces => Share { pieces }) }
+}
+
+// Nobody who is ticked off is mailed about a move, so this notes it in case the tick is undone.
+pub fn Offer.moved(self) -> Offer {
+  shares = @shares.map(share => Share { ..share, has_missed_move: share.pickup is :collected })
+  Offer { ..self, shares }
 }
 
 // The count that the deal is made from. Until the offer is closed, that's the count as it stands.

@@ -18,13 +18,18 @@ spec fn is_current(seen: ShareId, db: State) -> Bool {
     and share.pieces + share.passed_on == seen.batch.collected_before + seen.batch.pieces
 }
 
-export mutation set_collected(user: User, edit db: State, share: ShareId, is_collected: Bool) {
+export mutation set_collected(user: User, edit db: State, edit tx: Tx, share: ShareId, is_collected: Bool) {
   claim if succeeds { is_current(share, old db) }
 
   var offer = access.offer(db, user, share.offer_id, :hand_out)
   place = find_share(offer, share)
   if offer.shares[place].pickup is :released {
     fail calls.invalid("That share has been released. Restore it first.")
+  }
+
+  if offer.shares[place].has_missed_move and not is_collected {
+    offer.shares[place].has_missed_move = false
+    notices.tell_of_missed_move(edit tx, share.offer_id, share.neighbor_id)
   }
 
   offer.shares[place].pickup = if is_collected { :collected } else { :waiting }
