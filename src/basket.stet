@@ -41,6 +41,10 @@ spec fn is_true_entry(entry: Entry, db: State, viewer_id: Str) -> Bool {
     })
 }
 
+spec fn is_from_disabled(entry: Entry, db: State, accounts: Members) -> Bool {
+  db.offers.row(entry.id) is some(offer) and accounts.get(offer.grower_id)?.disabled == true
+}
+
 // These queries don't take `db`, since one that does can't see who is disabled.
 export query mine(user: User, request: Request, now: Now, zone: ServerZone) -> Basket {
   accounts = database.members()
@@ -61,6 +65,11 @@ pub fn basket_for(user: User, db: State, accounts: Members, today: time.Date) ->
   // Nobody is sent to collect a share that isn't being kept for them.
   claim succeeds and (every entry in result.to_collect { entry.portion.pickup == :waiting })
 
+  // Nor to a disabled grower's door, and nobody is kept from any other.
+  claim succeeds
+    and (every entry in result.to_collect { not is_from_disabled(entry, db, accounts) })
+  claim succeeds and (every entry in result.on_hold { is_from_disabled(entry, db, accounts) })
+
   entries = access.asked_for_by(db, user)
     .map(((id, offer)) => describe(db, accounts, user, id, offer, today))
   prove every entry in entries { is_true_entry(entry, db, user.id) }
@@ -69,7 +78,8 @@ pub fn basket_for(user: User, db: State, accounts: Members, today: time.Date) ->
 
 fn arrange(take entries: List<Entry>, today: time.Date) -> Basket {
   claim every entry in result.to_collect { entries.has(entry) and entry.portion.pickup == :waiting }
-  claim every entry in result.on_hold { entries.has(entry) }
+  claim every entry in result.on_hold { entries.has(entry) and entry.is_on_hold }
+  claim every entry in result.to_collect { not entry.is_on_hold }
   claim every entry in result.asked_for { entries.has(entry) }
   claim every entry in result.earlier { entries.has(entry) }
 
@@ -108,14 +118,15 @@ fn describe(
   claim result.id == id
   claim if db.offers.row(id) == some(offer) { is_true_entry(result, db, user.id) }
 
-  portions = offer_page.portions_of(db, user, offer)
+  portion = offer_page.portions_of(db, user, offer).first_where(it => it.is_mine)
+    else panic("they asked for this")
   Entry {
     id,
     listing: offer.listing,
     grower: account.name_of(db, offer.grower_id),
     status: offer_page.status_of(offer, today),
-    portion: portions.first_where(portion => portion.is_mine) else panic("they asked for this"),
+    portion,
     address: access.address(db, user, id),
-    is_on_hold: offer.is_waiting_for(user.id) and offer.is_on_hold(accounts),
+    is_on_hold: portion.pickup == :waiting and offer.is_on_hold(accounts),
   }
 }

@@ -10,7 +10,7 @@ import ./notices
 import ./offer { Offer, Share }
 import ./offer_page { Deal }
 import ./pickup_day
-import ./state { PickupSpot, State }
+import ./state { Offers, PickupSpot, State }
 
 // All that a grower types about an offer.
 pub data Details { listing: Listing, address: Address }
@@ -59,7 +59,8 @@ spec fn is_same_offer(was: Offer, now: Offer) -> Bool {
   now.shares.size == was.shares.size
     and now == Offer { ..was, shares: now.shares }
     and (every place, share in was.shares {
-      Share { ..now.shares[place], has_missed_move: false } == Share { ..share, has_missed_move: false }
+      Share { ..now.shares[place], has_missed_move: false }
+        == Share { ..share, has_missed_move: false }
     })
 }
 
@@ -80,6 +81,25 @@ export mutation update(
       and is_same_offer(Offer { ..was, listing: result.listing }, now)
   }
 
+  claim if succeeds { access.address(db, user, id) == result.address }
+
+  // At most an address reaches any other offer.
+  claim every other: Text {
+    if succeeds and other != id and (old db).offers.row(other) is some(was) {
+      db.offers.row(other) is some(now) and is_same_offer(was, now)
+    }
+  }
+
+  // That takes the box, and an offer that had exactly the old address and isn't withdrawn.
+  claim every other: Text {
+    if succeeds and other != id and db.addresses.row(other) != (old db).addresses.row(other) {
+      moves_leftovers
+        and (old db).offers.row(other)?.stage != :withdrawn
+        and access.address(old db, user, other) == access.address(old db, user, id)
+        and db.addresses.row(other) == db.addresses.row(id)
+    }
+  }
+
   // A closed offer's count only changes by a correction.
   claim if succeeds and (old db).offers.row(id) is some(was) and was.stage is :closed {
     result.listing.pile == was.listing.pile
@@ -91,11 +111,25 @@ export mutation update(
     }
   }
 
+  today = pickup_day.today(tx.now, zone)
+  (details, moved_ids) = save_edit(user, edit db, today, id, change, moves_leftovers)
+  notices.tell_of_moves(edit tx, db.offers.get_all(moved_ids), today)
+  details
+}
+
+// Returns what was saved, and the ids of the offers whose pickup that has moved.
+pub fn save_edit(
+  user: User,
+  edit db: State,
+  today: time.Date,
+  id: Str,
+  change: Edit<Details>,
+  moves_leftovers: Bool,
+) -> (Details, List<Text>) {
   offer = access.offer(db, user, id, :update)
   saved = saved_details(db, user, id, offer)
   details = change.over(saved)
   check_commitments(offer, details.listing)
-  today = pickup_day.today(tx.now, zone)
   if details.listing.day != offer.listing.day {
     pickup_day.check(
       db,
@@ -107,41 +141,60 @@ export mutation update(
     )
   }
 
+  var moved_ids = List<Text>()
   if moves_leftovers and details.address != saved.address {
-    for leftovers_id in leftovers_at(db, user, id, saved.address) {
-      leftovers = access.offer(db, user, leftovers_id, :update)
-      save_address(edit db, user, leftovers_id, details.address)
-      move_pickup(edit db, edit tx, leftovers_id, leftovers, today)
-    }
+    moved_ids = leftovers_at(db, user, id, saved.address)
   }
 
-  edited = Offer { ..offer, listing: details.listing }
-  save_address(edit db, user, id, details.address)
-  if has_pickup_moved(saved, details) {
-    move_pickup(edit db, edit tx, id, edited, today)
-  } else {
-    db.offers.put(id, edited)
-  }
-
-  details
+  if has_pickup_moved(saved, details) { moved_ids.push(id) }  // A new address is a move.
+  db.offers.put(id, Offer { ..offer, listing: details.listing })
+  set_addresses(edit db, user, moved_ids, details.address)
+  note_moves(edit db.offers, moved_ids)
+  (details, moved_ids)
 }
 
-fn move_pickup(edit db: State, edit tx: Tx, id: Str, offer: Offer, today: time.Date) {
-  db.offers.put(id, offer.moved())
-  notices.tell_of_pickup_change(edit tx, id, offer, today)
+fn set_addresses(edit db: State, grower: User, ids: [Text], address: Address) {
+  claim identical(db, State { ..old db, addresses: db.addresses })
+
+  spot = Private(grower.id, PickupSpot { address })
+  for done, id in ids {
+    invariant every key: Text {
+      db.addresses.row(key)
+        == (if ids[..done].has(key) { some(spot) } else { (old db).addresses.row(key) })
+    }
+
+    db.addresses.put(id, spot)
+  }
+}
+
+fn note_moves(edit offers: Offers, ids: [Text]) {
+  for id in ids {
+    invariant every key: Text {
+      if (old offers).row(key) is some(was) {
+        offers.row(key) is some(now) and is_same_offer(was, now)
+      } else {
+        offers.row(key) is none
+      }
+    }
+
+    offer = offers.get(id) else panic("offers are never deleted")
+    offers.put(id, offer.moved())
+  }
 }
 
 // The ids of an offer's leftovers, and of theirs, that are at `address` and can still be edited.
 fn leftovers_at(db: State, grower: User, id: Str, address: Str) -> List<Text> {
-  access.leftovers_ids_under(db, id).filter(leftovers_id => {
-    db.offers.get(leftovers_id) is some(leftovers)
-      and access.may(grower, leftovers, :update)
-      and access.address(db, grower, leftovers_id) == address
-  })
-}
+  claim every key in result {
+    db.offers.row(key) is some(leftovers)
+      and leftovers.grower_id == grower.id
+      and leftovers.stage is not :withdrawn
+      and access.address(db, grower, key) == address
+  }
 
-fn save_address(edit db: State, grower: User, id: Str, address: Address) {
-  db.addresses.put(id, Private(grower.id, PickupSpot { address }))
+  access.editable_leftovers(db.offers, grower, id)
+    .map(key => (key, access.address(db, grower, key)))
+    .filter(((_, theirs)) => theirs == address)
+    .map(((key, _)) => key)
 }
 
 fn has_pickup_moved(was: Details, now: Details) -> Bool {

@@ -70,8 +70,10 @@ pub fn tell_of_giving_back(edit tx: Tx, offer_id: Str, offer: Offer) {
   enqueue(edit tx, Notice { offer_id, recipient_id: offer.grower_id, topic: :given_back })
 }
 
-pub fn tell_of_pickup_change(edit tx: Tx, offer_id: Str, offer: Offer, today: time.Date) {
-  tell_those_affected(edit tx, offer_id, offer, :pickup_change, today)
+pub fn tell_of_moves(edit tx: Tx, offers: [(Text, Offer)], today: time.Date) {
+  for (offer_id, offer) in offers {
+    tell_those_affected(edit tx, offer_id, offer, :pickup_change, today)
+  }
 }
 
 pub fn tell_of_missed_move(edit tx: Tx, offer_id: Str, neighbor_id: Str) {

@@ -10,11 +10,11 @@ pub type Pickup = waiting | collected | released
 
 // A released pickup keeps its pieces, so that they stay on record and it can be restored.
 pub data Share {
-  pieces: Size,                 // as they were fixed at closing
-  pickup: Pickup = :waiting,    // what has become of the latest pickup
-  passed_on: Size = 0,          // all that have been added since the closing
-  collected_before: Size = 0,   // in earlier pickups, which can't be unticked
-  wants_no_more: Bool = false,  // whether its owner has said "No more for me"
+  pieces: Size,                   // as they were fixed at closing
+  pickup: Pickup = :waiting,      // what has become of the latest pickup
+  passed_on: Size = 0,            // all that have been added since the closing
+  collected_before: Size = 0,     // in earlier pickups, which can't be unticked
+  wants_no_more: Bool = false,    // whether its owner has said "No more for me"
   has_missed_move: Bool = false,  // whether the latest pickup has moved since it was ticked off
 } where collected_before <= pieces + passed_on and (pickup is :collected or not has_missed_move)
 
@@ -40,7 +40,13 @@ pub fn Share.held(self) -> Int {
 // New pieces join a pickup that's waiting, and otherwise start a further one.
 fn Share.plus(self, gain: Size) -> Share {
   if gain == 0 { return self }
-  Share { ..self, pickup: :waiting, passed_on: @passed_on + gain, collected_before: @collected(), has_missed_move: false }
+  Share {
+    ..self,
+    pickup: :waiting,
+    passed_on: @passed_on + gain,
+    collected_before: @collected(),
+    has_missed_move: false,
+  }
 }
 
 // The pieces of one pickup. No two pickups of a share have the same `collected_before`.

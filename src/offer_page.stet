@@ -115,6 +115,14 @@ pub fn page_for(user: User, db: State, accounts: Members, today: time.Date, id: 
         == offer.listing.pile
   }
 
+  claim if succeeds and db.offers.row(id) is some(offer) {
+    result.is_on_hold
+      == (accounts.get(offer.grower_id)?.disabled == true
+        and offer.share_of(user.id) is some(share)
+        and share.pickup is :waiting
+        and share.pieces + share.passed_on > share.collected_before)
+  }
+
   // The deal that the grower sends back to close the offer is the one that their screen draws.
   claim if succeeds and db.offers.row(id)?.stage == :open {
     result.deal.id == id

@@ -157,6 +157,10 @@ fn tell_of_holds(db: State, edit tx: Tx, member_id: Str, today: time.Date) {
 }
 
 fn leave_open_offers(edit db: State, edit tx: Tx, member_id: Str) {
+  claim every key: Text {
+    db.offers.row(key) == (old db).offers.row(key).map(was => once_disabled(was, member_id))
+  }
+
   ids = access.ids_involving(db, member_id)
   for done, id in ids {
     invariant every key: Text {

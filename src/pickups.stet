@@ -18,7 +18,13 @@ spec fn is_current(seen: ShareId, db: State) -> Bool {
     and share.pieces + share.passed_on == seen.batch.collected_before + seen.batch.pieces
 }
 
-export mutation set_collected(user: User, edit db: State, edit tx: Tx, share: ShareId, is_collected: Bool) {
+export mutation set_collected(
+  user: User,
+  edit db: State,
+  edit tx: Tx,
+  share: ShareId,
+  is_collected: Bool,
+) {
   claim if succeeds { is_current(share, old db) }
 
   var offer = access.offer(db, user, share.offer_id, :hand_out)

@@ -162,8 +162,7 @@ pub fn editing_hides(
   secret: Secret,
   user: User,
   edit db: State,
-  tx: Tx,
-  zone: ServerZone,
+  today: time.Date,
   id: Text,
   change: Edit<Details>,
   moves_leftovers: Bool,
@@ -171,10 +170,8 @@ pub fn editing_hides(
   claim result
 
   is_hidden(secret, user, edit db, world => {
-    var saved = copy world, own_tx = copy tx
-
-    // allow(lost-edit): this is a dry run, and the mail that it queues is only tested.
-    reply = growing.update(user, edit saved, edit own_tx, zone, id, change, moves_leftovers)
+    var saved = copy world
+    reply = growing.save_edit(user, edit saved, today, id, change, moves_leftovers)
     (reply, saved.offers)
   })
 }

@@ -44,12 +44,14 @@ pub OfferIndexes is store.Indexes<Text, Offer> {
   }
 }
 
+pub type Offers = store.Table<Text, Offer, store.InMemory, OfferIndexes>
+
 pub data PickupSpot { address: Address }
 
 pub type State {
   // By user id. Show these to others, and not email addresses.
   pub names: store.Table<Text, UserName, store.InMemory, NameIndexes> = store.Table(),
-  pub offers: store.Table<Text, Offer, store.InMemory, OfferIndexes> = store.Table(),  // by id
+  pub offers: Offers = store.Table(),  // by id
   // By offer id. Each is owned by the offer's grower.
   pub addresses: store.Table<Text, Private<PickupSpot>> = store.Table(),
   pub anyone_may_join: Bool = true,  // If not, staff have to invite each member.
