@@ -15,6 +15,7 @@ import ./account_mail
 import ./growing
 import ./notices
 import ./offer { Offer }
+import ./offer_rules
 import ./pickup_day
 import ./roles
 import ./roles { Role }
@@ -144,6 +145,11 @@ export mutation set_disabled(
 
     // The proofs of `State.rules` need this, and the library doesn't claim it.
     if tx.members.get(id)?.disabled != true { panic("they've just been disabled") }
+    prove every key: Text {
+      if (old db).offers.row(key) is some(was) and db.offers.row(key) is some(now) {
+        now.requests == was.requests or offer_rules.drops_disabled_member(was, now, tx.members)
+      }
+    }
   } else {
     members.enable(edit tx, id, members.as_staff(staff), database)
   }
