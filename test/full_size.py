@@ -2,7 +2,7 @@
 # Starts the built server with no data, and shares out the largest pile from a board of 500 offers
 # whose texts are all as long as they may be, and whose growers have as many as they may. Then
 # it corrects that pile's count and passes half of it on, and disables a grower, and a neighbor
-# who is in every line.
+# who is in every line. Last, it moves the longest chain of leftovers, and puts that on hold.
 import http.client
 import json
 import os
@@ -93,6 +93,40 @@ def share_out():
     admin.call("people/set_disabled", id=ids["ann"], is_disabled=True)
     assert [card["askers"] for card in bo.call("board/list")["cards"]] == [0] * 400
     assert bo.call("offer_page/get", id=offer) == {**closed, "is_on_hold": True}
+    move_leftovers(bo, admin, listing)
+
+
+def move_leftovers(bo, admin, listing):
+    def expect_mails(words, count):
+        eventually(lambda: log.read_text()[start:].count(words) == count)
+
+    hal = Person("hal")
+    chain = [hal.call("growing/post", details=dict(listing=listing, address="é" * 300))]
+    for spare in range(998, 898, -1):
+        offer = chain[-1]
+        bo.call("asking/ask", seen=bo.call("offer_page/get", id=offer)["terms"], wanted=1)
+        hal.call("growing/close", seen=hal.call("offer_page/get", id=offer)["deal"])
+        if len(chain) < 100:
+            chain.append(hal.call("leftovers/offer_again", id=offer, seen_spare=spare, day=listing["day"]))
+
+    bos = bo.call("offer_page/get", id=offer)["portions"][0]
+    share = dict(offer_id=offer, neighbor_id=bos["neighbor_id"], batch=bos["batch"])
+    hal.call("pickups/set_collected", share=share, is_collected=True)
+    start = len(log.read_text())
+    was = hal.call("growing/details_of", id=chain[0])
+    now = {**was, "address": "ü" * 300}
+    hal.call("growing/update", id=chain[0], change=dict(was=was, now=now), moves_leftovers=True)
+    assert all(bo.call("offer_page/get", id=id)["address"] == "ü" * 300 for id in chain)
+    expect_mails("place has changed", 99)
+    hal.call("pickups/set_collected", share=share, is_collected=False)
+    expect_mails("place has changed", 100)
+
+    hal_id = next(person["id"] for person in admin.call("people/list") if person["name"] == "hal")
+    admin.call("people/set_disabled", id=hal_id, is_disabled=True)
+    expect_mails("since hal's account is disabled", 100)
+    assert bo.call("basket/count_to_collect") == 0
+    admin.call("people/set_disabled", id=hal_id, is_disabled=False)
+    assert len(bo.call("basket/mine")["to_collect"]) == 100
 
 
 # `stet test --scripts` starts this in an empty folder.
