@@ -55,10 +55,11 @@ Accounts:
 - Only an admin chooses who may join. While it's by invitation, only staff can give a new account its name. That nobody joins without a name is only tested.
 
 ### What each screen is sent
-These and the next list are the claims on the exports in src/.
+These and the next list are the claims on the exports in src/. For an offer's screen and the basket they're on the function that the export calls, and that it passes in the current data and accounts is only tested.
 - An offer's screen is sent the count, the count at closing, and which offers are its leftovers.
 - It's sent every request, in order, with the share that it would get. Once the offer is closed, each has its fixed share, its total, its latest pickup and whether its owner wants no more.
 - The basket and the board give the reader their own share, the same as on the offer's screen. That they list the right offers is only tested.
+- An offer's screen is told of a hold just when the reader has a pickup waiting and the grower is disabled. The basket never lists a disabled grower's pickup as ready to collect, or anyone else's as on hold. The count beside "My basket" is only tested.
 
 ### What each action does
 - **Asking** saves the request as it was made, and canceling removes it. A neighbor can always ask while the offer is open and its pickup day hasn't passed, unless the produce, day, hours or area has changed since they looked.
@@ -67,6 +68,7 @@ These and the next list are the claims on the exports in src/.
 - **Passing on** gives just the gains that the grower agreed to, and leaves no piece spare while someone who isn't skipped wants one. That it's on offer whenever someone could gain is only tested.
 - **"No more for me"** is saved, as is taking it back. Neither changes anyone's pieces or pickup in that offer.
 - **Offering the leftovers** takes all the spare pieces.
+- **Editing** saves the listing and the address that were typed. It changes nothing about any other offer but its address, and the note of who has missed a move. That address only changes with the box ticked, to the new one, and if the offer had exactly the old one and isn't withdrawn. That it reaches all such leftovers, and no offer that isn't among the leftovers, is only tested.
 - **Correcting the count** saves the number that was typed, moves the spare pieces by the difference, and changes no other offer. The grower can do it on any day. It's refused if their screen showed another count, or if it would break a limit above, and for no other reason. The form for editing can't change a closed offer's count.
 - **Disabling a member** withdraws their open offers, and takes their request out of every other open one. It changes nothing else about any offer, and enabling changes none. That a disabled member can't then ask or post is only tested.
 
@@ -78,7 +80,7 @@ An outsider to an offer is anyone, even an admin, who isn't its grower and has n
 - Those are the only ways for any code to get at a saved address.
 - Posting, editing and offering leftovers put none of the address in the listing, which everyone sees.
 
-Leftovers start with a copy of the earlier offer's address, so a share of them reveals that address too.
+Leftovers start with a copy of the earlier offer's address, and the box passes a new one on to them. So a share of them reveals that address too.
 
 It's only tested that the server doesn't copy an address anywhere else, such as into a mail, while it acts for someone who may see it. Nothing stops new code from telling whether two addresses are the same, and nothing checks what a reply's timing gives away.
 
@@ -90,6 +92,7 @@ They're about calls that don't panic, and they trust Stet's store and accounts. 
 Everything else. Besides the gaps named above, that includes the forecast of what a newcomer would get, that someone who holds a share is given the address, who may say "No more for me", the garden's figures, pickup days, the limit on a grower's offers, that produce isn't renamed once it's asked for, that a mailbox joins only once, what a visitor sees or can find out, and who sees email addresses.
 - src/routes.tests takes generated steps on the server and on a plain model, and compares what each accepts and shows.
 - src/access.tests plays scenes twice with different addresses, and compares all that outsiders are sent. They include a released share, an address that's edited after that, and leftovers.
+- src/mail_order.tests draws runs of news with a slow relay, and checks that no mail overtakes an earlier one. src/moving.tests draws ticks and moves, and checks that whoever is waiting has been told of the latest move. src/hold.tests and src/leftovers_mail.tests try each kind of mail under a hold, and for leftovers.
 - src/state.tests breaks each rule for a saved change on purpose, so that a weakened rule is noticed.
 - Other tests cover screens that are out of date, races, lost replies and crashes.
 
@@ -107,7 +110,7 @@ Joining by code is refused if another account has the same mailbox, even one tha
 
 Joining and inviting refuse a name that another account has, whatever its case and spacing. Names that only look alike, such as Ann and Änn, are different names.
 
-Staff can invite members, disable them and withdraw open offers. If a disabled member still has open offers or requests from an older release, enable them and disable them again. Admins also give roles, and can demote or disable each other.
+Staff can invite members, disable them and withdraw open offers. While a grower is disabled, their waiting pickups are on hold. If a disabled member still has open offers or requests from an older release, enable them and disable them again. Admins also give roles, and can demote or disable each other.
 
 ## Putting it online
 Stet's pages are experimental, and `stet doc KNOWN.pages` lists their known bugs.
