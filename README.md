@@ -76,7 +76,7 @@ Asking, closing and correcting are proved to be accepted when they should be. Fo
 
 ### Who learns a pickup address
 An outsider to an offer is anyone, even an admin, who isn't its grower and has no piece of it waiting or collected (src/privacy.stet and src/main.stet).
-- An offer's address makes no difference to what an outsider is sent, even in a refusal. That covers an offer's screen, its form, its preview of passing on, the board, the basket and the garden. It also covers posting, editing and offering leftovers.
+- An offer's address makes no difference to what an outsider is sent, even in a refusal. That covers an offer's screen, its form, its preview of passing on, the board, the basket and the garden. It also covers posting, editing and offering leftovers. For the offer's screen, the preview, the basket and editing, it's proved of the function that the export calls.
 - Those are the only ways for any code to get at a saved address.
 - Posting, editing and offering leftovers put none of the address in the listing, which everyone sees.
 
