@@ -8,6 +8,24 @@ A neighborhood board for surplus produce. A grower posts a glut, and neighbors a
 
 It needs no settings to start. Running it that way needs Node 22.15 or later, and the scripts need Python 3 and Chromium.
 
+## Limits to know about
+
+Pickups and leftovers:
+- Passing on makes a mistaken tick permanent. If the grower ticks someone off by mistake and then passes pieces on to them, the first pickup can't be unticked.
+- Leftovers never come back to the earlier offer, even if the grower withdraws them.
+- Nobody in the earlier offer's line is told of its leftovers, so someone who got nothing can miss them.
+
+Growers:
+- A grower can't turn one neighbor down. They can only withdraw the offer from everyone, or ask staff to disable that member.
+- Someone who has collected a share still sees the offer's address, even if the grower changes it later.
+- A grower isn't told what staff do, such as withdrawing their offer or disabling someone in their line.
+
+Mail:
+- The mail about a restored share can name a pickup day that has passed.
+- An offer that's posted after 8 am for that same day gets no reminder to close it.
+- If the mail about a move is held up, and the neighbor is ticked off when its turn comes, it's dropped. Unticking them doesn't send it, though their screen has the new details.
+- A mail is given up once the relay has been down for 72 hours.
+
 ## What's proved
 
 These hold for every input. They're about what the server saves and sends. **The page itself is only tested:** that it shows what it's sent, and that its buttons send back what it showed. So are all mail, and which name is shown beside a share.
@@ -98,7 +116,7 @@ Everything else. Besides the gaps named above, that includes the forecast of wha
 
 ## Finding your way
 
-NOTES.md has the rules in a user's words, and any open questions. Then read share/dealing.stet, src/offer.stet, src/offer_rules.stet and src/access.stet. Most other files in src/ export what the screens in site/src/ call.
+NOTES.md has the rules in a user's words. Then read share/dealing.stet, src/offer.stet, src/offer_rules.stet and src/access.stet. Most other files in src/ export what the screens in site/src/ call.
 
 The page uses Stet's look, data table, dialog, toasts, menus, avatars and icons. An offer's shares are a list and not a data table, since their order is part of the deal and mustn't be sorted. So is the preview of passing on, which is in that same order. The basket has no tabs, so that a share to collect is never hidden. The picture is chosen by radio buttons and not a combobox, since all fourteen fit on the screen, and those drawings stand in for uploads.
 
