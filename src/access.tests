@@ -1,14 +1,14 @@
-import calls { Edit, Seen }
+import calls { Edit }
 import server/access_test { Customer }
 import server/scenarios { Reply, TestClient, anonymous }
 import server/two_worlds
 import ./account { joined, signed_in }
 import ./board
 import ./fixtures {
-  Street, ask, closed_street, closing, giving_back, look, march, passing, post, share_id, zucchini,
+  Street, ask, closed_street, closing, giving_back, look, offering, passing, post, revising,
+  share_id, zucchini,
 }
 import ./growing { Details }
-import ./leftovers
 import ./main { play }
 import ./offer { Batch }
 import ./people { invited }
@@ -70,9 +70,7 @@ test "nobody without a share can tell what a pickup address is" with scenarios {
 }
 
 fn move_pickup(grower: TestClient, id: Str, address: Str, moves_leftovers: Bool) -> Reply {
-  saved = grower.send(Server.growing.details_of(id))
-  change = Edit.of(saved, Details { ..saved, address })
-  grower.post_call(Server.growing.update(id, change, moves_leftovers))
+  grower.post_call(revising(grower, id, moves_leftovers, details => { details.address = address }))
 }
 
 // The two worlds differ in the address that the grower gives this offer now.
@@ -100,7 +98,7 @@ test "a released share doesn't reveal a later address, and nor do its leftovers"
     cy.send(giving_back(look(cy, id)))
     move_secretly(edit worlds, gus, id, [copy bo, copy cy, signed_in("admin"), anonymous()])
 
-    leftovers_id = gus.send(Server.leftovers.offer_again(id, Seen.of(6), march(8)))
+    leftovers_id = gus.send(offering(id, 6))
     ask(bo, leftovers_id, 1)
   })
 }
@@ -112,7 +110,7 @@ test "a share of an offer or of its leftovers doesn't reveal where the other has
   two_worlds.run(play, worlds => {
     Street { id, gus, ann, cy, .. } = closed_street()
     cy.send(giving_back(look(cy, id)))
-    leftovers_id = gus.send(Server.leftovers.offer_again(id, Seen.of(4), march(8)))
+    leftovers_id = gus.send(offering(id, 4))
     ask(cy, leftovers_id, 4)
     gus.send(closing(look(gus, leftovers_id)))
     if do_leftovers_move {
@@ -128,7 +126,7 @@ test "asking for the leftovers doesn't reveal an address that has reached them" 
   two_worlds.run(play, worlds => {
     Street { id, gus, cy, .. } = closed_street()
     cy.send(giving_back(look(cy, id)))
-    ask(cy, gus.send(Server.leftovers.offer_again(id, Seen.of(4), march(8))), 4)
+    ask(cy, gus.send(offering(id, 4)), 4)
     move_secretly(edit worlds, gus, id, [cy], moves_leftovers: true)
   })
 }
@@ -180,7 +178,7 @@ fn share_some_out(name: Str, grower: TestClient, neighbor: TestClient, neighbor_
   grower.send(Server.pickups.release(share))
   grower.send(Server.pickups.restore(share))
   grower.send(Server.pickups.set_collected(share, false))
-  _ = grower.send(Server.leftovers.offer_again(id, Seen.of(3), march(8)))
+  _ = grower.send(offering(id, 3))
   _ = grower.send(Server.counting.correct(id, Edit.of(5, 6)))
 }
 

@@ -1,17 +1,15 @@
-import calls { ExportCall, Seen }
+import calls { ExportCall }
 import tasks
 import test_tabs { BrowserTab, css }
 import server/scenarios { kill, start, wait }
 import ./account { signed_in }
 import ./fixtures {
-  Line, ask, busy_street, closed_line, closing, division, gains_shown, look, march, offer_tab,
-  pass_spare_on, passing, previewed, revise, shares, totals,
+  Line, ask, busy_street, closed_line, closing, division, gains_shown, look, march, news_for,
+  offer_tab, offering, pass_spare_on, passing, previewed, quiet_moment, revise, shares, totals,
 }
 import ./garden
 import ./growing
-import ./leftovers
 import ./main { play }
-import ./notices { news_for, quiet_moment }
 import ./pickups
 
 with scenarios
@@ -30,10 +28,6 @@ fn correct_to(line: Line, count: Count) {
 fn count_and_spare(line: Line) -> (Int, Int) {
   seen = look(line.gus, line.id)
   (seen.listing.pile, seen.spare)
-}
-
-fn offer_leftovers(line: Line, spare: Int) -> Text {
-  line.gus.send(Server.leftovers.offer_again(line.id, Seen.of(spare), march(8)))
 }
 
 test "extra pieces are spare until they're passed on, and nobody is mailed before that" {
@@ -56,8 +50,9 @@ test "the leftovers have what's spare after a correction, and a later one leaves
     line = closed_line(10, [2, 3])
     correct_to(line, 7)
     expect count_and_spare(line) == (7, 2)
-    expect offer_leftovers(line, 5) fails e and e.message.starts_with("You now have 2 spare.")
-    leftovers = look(line.gus, offer_leftovers(line, 2))
+    expect line.gus.send(offering(line.id, 5)) fails e
+      and e.message.starts_with("You now have 2 spare.")
+    leftovers = look(line.gus, line.gus.send(offering(line.id, 2)))
     expect leftovers.listing.pile == 2
 
     correct_to(line, 8)
@@ -144,7 +139,7 @@ test "the count can't go below the pieces that are collected, waiting or offered
   play(() => {
     line = closed_line(10, [2, 3])
     line.tick("Ann")
-    _ = offer_leftovers(line, 5)
+    _ = line.gus.send(offering(line.id, 5))
     expect correct_to(line, 9) fails e
       and e.message
         == "10 pieces are collected, waiting or offered again, so the count can't be less. To go lower, release a pickup first."
@@ -161,7 +156,7 @@ test "the count can't go below the pieces that are collected, waiting or offered
 test "a closed offer of leftovers can be corrected, up to what it was given" {
   play(() => {
     first = closed_line(6, [2])
-    line = Line { ..first, id: offer_leftovers(first, 4) }
+    line = Line { ..first, id: first.gus.send(offering(first.id, 4)) }
     ask(line.who("Ann"), line.id, 1)
     line.gus.send(closing(look(line.gus, line.id)))
     for count in [2, 4] { correct_to(line, count) }
@@ -181,7 +176,7 @@ test "if lowering the count races another use of the spare pieces, just one of t
       (_, 0) => line.gus.post_call(correcting(line.id, 9, 6))
       (_, 1) => line.gus.post_call(passing_them)
       (_, 2) => line.gus.post_call(Server.pickups.restore(cys))
-      else => line.gus.post_call(Server.leftovers.offer_again(line.id, Seen.of(3), march(8)))
+      else => line.gus.post_call(offering(line.id, 3))
     }))
 
     statuses = replies.map(reply => reply.status())
@@ -301,7 +296,7 @@ test "only the grower is shown the button, from the closing on" with test_tabs {
       expect not offer_tab(line, person).is_visible("Correct the count")
     }
 
-    open_id = offer_leftovers(line, 1)
+    open_id = line.gus.send(offering(line.id, 1))
     expect not line.gus.open_tab("/offers/{open_id}").is_visible("Correct the count")
 
     line.tick("Ann")

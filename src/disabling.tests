@@ -5,20 +5,17 @@ import server/scenarios { wait }
 import ../share/listing { Listing }
 import ./account { joined, signed_in }
 import ./board
-import ./fixtures { ask, asking_for, closing, division, look, march, porch, post, shares, zucchini }
+import ./fixtures {
+  ask, asking_for, closing, division, look, march, news_for, porch, post, quiet_moment,
+  set_disabled, shares, zucchini,
+}
 import ./growing { Details }
 import ./main { play }
-import ./notices { news_for, quiet_moment }
 import ./offer_page { OfferPage, Portion }
 import ./people { id_of, invited }
 import ./pickups { ShareId }
 
 with scenarios
-
-pub fn set_disabled(name: Str, is_disabled: Bool) {
-  admin = signed_in("admin")
-  admin.send(Server.people.set_disabled(id_of(admin, name), is_disabled))
-}
 
 test "a disabled member leaves the line, and starts at the back if they return" with test_tabs {
   play(() => {

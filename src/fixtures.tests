@@ -2,14 +2,17 @@
 import calls { Edit, ExportCall, Seen }
 import test_tabs { BrowserTab, css }
 import time
-import server/scenarios { TestClient }
+import server/scenarios { Checkpoint, TestClient, checkpoint, wait }
 import ../share/listing { Count, Listing }
-import ./account { joined }
+import ./account { joined, signed_in }
 import ./asking
+import ./board
 import ./growing { Details }
+import ./leftovers
 import ./offer { Batch }
 import ./offer_page { OfferPage }
 import ./passing_on
+import ./people { id_of }
 import ./pickups { ShareId }
 
 pub fn march(day: Int) -> time.Date { time.Date.of(2027, 3, day) else panic("not a day in March") }
@@ -82,11 +85,52 @@ pub fn giving_back(seen: OfferPage) -> ExportCall<()> {
   )
 }
 
-pub fn revise(grower: TestClient, id: Str, change: fn(edit Details)) {
+// The call that the form for editing would make. `moves_leftovers` is its box.
+pub fn revising(
+  grower: TestClient,
+  id: Str,
+  moves_leftovers: Bool = false,
+  change: fn(edit Details),
+) -> ExportCall<Details> {
   saved = grower.send(Server.growing.details_of(id))
   var edited = copy saved
   change(edit edited)
-  _ = grower.send(Server.growing.update(id, Edit.of(saved, edited)))
+  Server.growing.update(id, Edit.of(saved, edited), moves_leftovers)
+}
+
+pub fn revise(
+  grower: TestClient,
+  id: Str,
+  moves_leftovers: Bool = false,
+  change: fn(edit Details),
+) {
+  _ = grower.send(revising(grower, id, moves_leftovers, change))
+}
+
+// The call that offers the leftovers, from a screen that shows `spare` pieces.
+pub fn offering(id: Str, spare: Int, day: time.Date = march(8)) -> ExportCall<Text> {
+  Server.leftovers.offer_again(id, Seen.of(spare), day)
+}
+
+pub fn piles_on_board(person: TestClient) -> List<Count> {
+  person.send(Server.board.list()).cards.map(card => card.listing.pile)
+}
+
+pub fn set_disabled(name: Str, is_disabled: Bool) {
+  admin = signed_in("admin")
+  admin.send(Server.people.set_disabled(id_of(admin, name), is_disabled))
+}
+
+// Lets earlier mail go out first.
+pub fn quiet_moment() -> Checkpoint {
+  wait(1m)
+  checkpoint()
+}
+
+// The first line of each mail that they've been sent.
+pub fn news_for(name: Str, since: Checkpoint) -> List<Text> {
+  wait(1m)
+  since.outgoing_calls("MAIL {name}@example.com").map(sent => Text(sent.body.lines()[0]))
 }
 
 const line_names: List<Text> = ["Ann", "Bo", "Cy", "Di"]

@@ -4,13 +4,11 @@ import server/scenarios { kill, set_peer, start, wait }
 import ../share/wording
 import ./account { signed_in }
 import ./people { id_of, invited }
-import ./disabling { set_disabled }
 import ./fixtures {
-  Line, ask, closed_line, closing, look, march, offer_tab, pass_spare_on, porch, post, revise,
-  shares, zucchini,
+  Line, ask, closed_line, closing, look, march, news_for, offer_tab, pass_spare_on, porch, post,
+  quiet_moment, revise, set_disabled, shares, zucchini,
 }
 import ./main { play }
-import ./notices { news_for, quiet_moment }
 import ./pickups
 
 with scenarios, test_tabs

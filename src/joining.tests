@@ -3,8 +3,8 @@ import tasks
 import test_tabs { open_tab }
 import server/scenarios { Reply, anonymous, checkpoint, kill, set_peer, start, wait }
 import ./account { code_mailed_to, join_by_form, joined, mailed_code, post_join, signed_in }
+import ./fixtures { news_for, quiet_moment }
 import ./main { play }
-import ./notices { news_for, quiet_moment }
 import ./people { id_of, invited }
 import ./reset
 

@@ -1,12 +1,10 @@
-import calls { ExportCall }
 import tasks
 import test_tabs { css }
 import server/scenarios
 import ./account { joined }
-import ./board
 import ./fixtures {
-  Street, ask, closed_street, closing, giving_back, look, march, porch, post, revise, share_id,
-  shares, zucchini,
+  Street, ask, closed_street, closing, giving_back, look, march, offering, piles_on_board, porch,
+  post, revise, share_id, shares, zucchini,
 }
 import ./main { play }
 import ./pickups
@@ -17,14 +15,6 @@ fn street_with_four_spare() -> Street {
   street = closed_street()
   street.cy.send(giving_back(look(street.cy, street.id)))
   street
-}
-
-fn offering(street: Street, spare: Int, day: time.Date = march(8)) -> ExportCall<Text> {
-  Server.leftovers.offer_again(street.id, Seen.of(spare), day)
-}
-
-fn piles_on_board(street: Street) -> List<Count> {
-  street.gus.send(Server.board.list()).cards.map(card => card.listing.pile)
 }
 
 test "a latecomer gets a released share, and the fixed ones stay as they were" with test_tabs {
@@ -58,9 +48,9 @@ test "an offer leads to each offer of its leftovers, oldest first" with test_tab
     ask(ann, id, 2)
     ask(bo, id, 1)
     gus.send(closing(look(gus, id)))
-    three = gus.send(Server.leftovers.offer_again(id, Seen.of(3), march(8)))
+    three = gus.send(offering(id, 3))
     bo.send(giving_back(look(bo, id)))
-    one = gus.send(Server.leftovers.offer_again(id, Seen.of(1), march(7)))
+    one = gus.send(offering(id, 1, march(7)))
 
     tab = ann.open_tab("/offers/{id}")
     expect tab.has_text(css("main"), "4 pieces went back on the board.")
@@ -74,21 +64,21 @@ test "an offer leads to each offer of its leftovers, oldest first" with test_tab
 test "a share can't be restored once its pieces have been offered again" with test_tabs {
   play(() => {
     street = street_with_four_spare()
-    _ = street.gus.send(offering(street, 4))
+    _ = street.gus.send(offering(street.id, 4))
     expect street.gus.send(Server.pickups.restore(share_id(street, "Cy"))) fails e
       and e.message.starts_with("Those pieces have been offered again")
     expect not street.gus.open_tab("/offers/{street.id}").is_visible("Restore Cy's share")
 
     street.bo.send(giving_back(look(street.bo, street.id)))
-    _ = street.gus.send(offering(street, 2))
-    expect piles_on_board(street) == [4, 2] and look(street.gus, street.id).spare == 0
+    _ = street.gus.send(offering(street.id, 2))
+    expect piles_on_board(street.gus) == [4, 2] and look(street.gus, street.id).spare == 0
   })
 }
 
 test "a grower who counts the whole crate can't promise the fixed shares again" with test_tabs {
   play(() => {
     street = street_with_four_spare()
-    id = street.gus.send(offering(street, 4))
+    id = street.gus.send(offering(street.id, 4))
     tab = street.gus.open_tab("/offers/{id}/edit")
     tab.type("How many", "11")
     tab.click("Save")
@@ -102,10 +92,10 @@ test "a grower who counts the whole crate can't promise the fixed shares again" 
 test "recounting or withdrawing the leftovers gives nothing back to the first offer" {
   play(() => {
     street = street_with_four_spare()
-    id = street.gus.send(offering(street, 4))
+    id = street.gus.send(offering(street.id, 4))
     for pile in [1, 4, 3] {
       revise(street.gus, id, details => { details.listing.pile = pile })
-      expect piles_on_board(street) == [pile]
+      expect piles_on_board(street.gus) == [pile]
     }
 
     street.gus.send(Server.growing.withdraw(id))
@@ -120,19 +110,22 @@ test "recounting or withdrawing the leftovers gives nothing back to the first of
 test "only the grower offers leftovers, for a day to come and as many as they saw" {
   play(() => {
     street = street_with_four_spare()
-    expect street.cy.send(offering(street, 4)) fails e and e.kind is :forbidden
-    expect street.gus.send(offering(street, 9)) fails e
+    expect street.cy.send(offering(street.id, 4)) fails e and e.kind is :forbidden
+    expect street.gus.send(offering(street.id, 9)) fails e
       and e.message.starts_with("You now have 4 spare.")
     yesterday = march(1).plus_days(-1) else never
-    expect street.gus.send(offering(street, 4, yesterday)) fails e and e.field == "day"
+    expect street.gus.send(offering(street.id, 4, yesterday)) fails e and e.field == "day"
   })
 }
 
 test "leftovers that are offered from three devices at once reach the board once" {
   play(() => {
     street = street_with_four_spare()
-    _ = simulate(only: [], () => tasks.map_index(3, _ => street.gus.post_call(offering(street, 4))))
-    expect piles_on_board(street) == [4]
+    _ = simulate(
+      only: [],
+      () => tasks.map_index(3, _ => street.gus.post_call(offering(street.id, 4))),
+    )
+    expect piles_on_board(street.gus) == [4]
   })
 }
 
@@ -144,7 +137,7 @@ test "if restoring a share races offering it again, its pieces go to just one of
       if i == 0 {
         street.gus.post_call(restoring)
       } else {
-        street.gus.post_call(offering(street, 4))
+        street.gus.post_call(offering(street.id, 4))
       }
     }))
 
@@ -152,9 +145,9 @@ test "if restoring a share races offering it again, its pieces go to just one of
     expect is_restored != is_offered
     cys = look(street.gus, street.id).portions[2].pickup
     if is_restored {
-      expect cys == :waiting and piles_on_board(street).is_empty()
+      expect cys == :waiting and piles_on_board(street.gus).is_empty()
     } else {
-      expect cys == :released and piles_on_board(street) == [4]
+      expect cys == :released and piles_on_board(street.gus) == [4]
     }
   })
 }
@@ -163,8 +156,8 @@ test "leftovers reach the board once, even if the server crashes or its disk fai
   play(() => {
     street = street_with_four_spare()
     same_call = street.gus.with_header("idempotency-key", "leftovers")
-    _ = simulate(() => same_call.post_call(offering(street, 4)))
-    _ = same_call.send(offering(street, 4))
-    expect piles_on_board(street) == [4] and look(street.gus, street.id).spare == 0
+    _ = simulate(() => same_call.post_call(offering(street.id, 4)))
+    _ = same_call.send(offering(street.id, 4))
+    expect piles_on_board(street.gus) == [4] and look(street.gus, street.id).spare == 0
   })
 }

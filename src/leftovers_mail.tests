@@ -1,26 +1,19 @@
 // Mail about one of a grower's offers mustn't read as if it were about another.
-import calls { Seen }
 import server/scenarios { Checkpoint, TestClient, checkpoint, wait }
 import ../share/listing { Listing }
 import ./account { joined }
 import ./fixtures {
-  Line, ask, closed_line, closing, look, march, pass_spare_on, post, revise, zucchini,
+  Line, ask, closed_line, closing, look, march, news_for, offering, pass_spare_on, post,
+  quiet_moment, revise, zucchini,
 }
 import ./growing
-import ./leftovers
 import ./main { play }
-import ./notices { news_for, quiet_moment }
 
 with scenarios
 
 fn subjects_for(name: Str, since: Checkpoint) -> List<Text> {
   wait(1m)
   since.outgoing_calls("MAIL {name}@example.com").map(sent => sent.header("subject"))
-}
-
-fn offer_leftovers(line: Line) -> Text {
-  spare = Seen.of(look(line.gus, line.id).spare)
-  line.gus.send(Server.leftovers.offer_again(line.id, spare, march(6)))
 }
 
 const withdrawn = "This offer has been withdrawn, so there's nothing to collect from this offer."
@@ -31,7 +24,7 @@ test "when leftovers are withdrawn, someone with a share waiting is told that it
   play(() => {
     since = checkpoint()
     line = closed_line(6, [3])
-    (id, bo) = (offer_leftovers(line), joined("Bo"))
+    (id, bo) = (line.gus.send(offering(line.id, 3, march(6))), joined("Bo"))
     for neighbor in [line.who("Ann"), bo] { ask(neighbor, id, 1) }
     expect subjects_for("Ann", since).last() == "Zucchini from Gus"
     if has_collected { line.tick("Ann") }
@@ -50,7 +43,7 @@ test "when leftovers are withdrawn, someone with a share waiting is told that it
 test "someone who gets none of the leftovers is told that their other share is waiting" {
   play(() => {
     line = closed_line(4, [3])
-    id = offer_leftovers(line)
+    id = line.gus.send(offering(line.id, 1, march(6)))
     for neighbor in [joined("Bo"), line.who("Ann")] { ask(neighbor, id, 1) }
     since = quiet_moment()
     line.gus.send(closing(look(line.gus, id)))
@@ -108,7 +101,7 @@ test "every kind of mail says in its subject whether it's about leftovers" {
     for _ in 0..depth {
       ask(cy, line.id, 1)
       gus.send(closing(look(gus, line.id)))
-      line.id = offer_leftovers(line)
+      line.id = gus.send(offering(line.id, look(gus, line.id).spare, march(6)))
     }
 
     for neighbor in [ann, bo] { ask(neighbor, line.id, 9) }

@@ -1,9 +1,8 @@
 // The last mail that someone gets about an offer has its latest news, however slow the relay is.
 import server/scenarios { Checkpoint, checkpoint, set_peer, wait }
 import ../share/wording
-import ./fixtures { Line, closed_line, look, march, revise }
+import ./fixtures { Line, closed_line, look, march, news_for, quiet_moment, revise }
 import ./main { play }
-import ./notices { news_for, quiet_moment }
 import ./pickups
 
 with scenarios

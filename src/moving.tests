@@ -1,14 +1,15 @@
 // Whom a move of the pickup reaches.
-import calls { Edit, Seen }
+import calls { Edit }
 import test_tabs { BrowserTab }
 import server/scenarios { TestClient, checkpoint, kill, start, wait }
 import ./account { joined }
-import ./fixtures { Line, ask, closed_line, closing, look, march, passing, revise, zucchini }
+import ./fixtures {
+  Line, ask, closed_line, closing, look, march, news_for, offering, passing, quiet_moment, revise,
+  revising, zucchini,
+}
 import ./growing { Details }
-import ./leftovers
 import ./main { play }
 import ./offer_page { OfferPage }
-import ./notices { news_for, quiet_moment }
 import ./pickups
 import ./counting
 
@@ -24,10 +25,10 @@ fn chain_at_41_elm() -> Chain {
   anns = gus.send(Server.growing.post(Details { listing: zucchini(6), address: "41 Elm" }))
   ask(ann, anns, 3)
   gus.send(closing(look(gus, anns)))
-  dis = gus.send(Server.leftovers.offer_again(anns, Seen.of(3), march(6)))
+  dis = gus.send(offering(anns, 3, march(6)))
   ask(di, dis, 1)
   gus.send(closing(look(gus, dis)))
-  bos = gus.send(Server.leftovers.offer_again(dis, Seen.of(2), march(6)))
+  bos = gus.send(offering(dis, 2, march(6)))
   ask(bo, bos, 1)
   Chain { gus, neighbors: [ann, di, bo], ids: [anns, dis, bos] }
 }
@@ -98,9 +99,11 @@ test "the leftovers get only the address, and hear of nothing else" {
 test "an offer and its leftovers move together, even if the server crashes" {
   play(() => {
     chain = chain_at_41_elm()
-    saved = chain.gus.send(Server.growing.details_of(chain.ids[0]))
-    change = Edit.of(saved, Details { ..saved, address: "14 Elm" })
-    _ = simulate(() => chain.gus.post_call(Server.growing.update(chain.ids[0], change, true)))
+    call = revising(chain.gus, chain.ids[0], moves_leftovers: true, details => {
+      details.address = "14 Elm"
+    })
+
+    _ = simulate(() => chain.gus.post_call(call))
     expect chain.addresses() == List.filled(3, chain.addresses()[0])
   })
 }
@@ -159,11 +162,9 @@ fn handle(line: Line, first_id: Str, handling: Handling, round: Int) {
     :area => revise(gus, id, details => { details.listing.area = "Plot {round}" })
     :address => revise(gus, id, details => { details.address = "{round} Mill Lane" })
     :note => revise(gus, id, details => { details.listing.note = "Crate {round}" })
-    :first_address => {
-      saved = gus.send(Server.growing.details_of(first_id))
-      change = Edit.of(saved, Details { ..saved, address: "{round} Ash Way" })
-      _ = gus.send(Server.growing.update(first_id, change, true))
-    }
+    :first_address => revise(gus, first_id, moves_leftovers: true, details => {
+      details.address = "{round} Ash Way"
+    })
   }
 }
 
@@ -175,7 +176,7 @@ fn when_and_where(line: Line) -> List<Text> {
 // Ann starts out ticked off, with 1 of the 9 leftovers that she wants.
 fn expect_ann_is_kept_informed(handlings: [Handling]) {
   first = closed_line(10, [1])
-  id = first.gus.send(Server.leftovers.offer_again(first.id, Seen.of(9), march(6)))
+  id = first.gus.send(offering(first.id, 9, march(6)))
   line = Line { ..first, id }
   revise(line.gus, id, details => { details.listing.pile = 1 })
   ask(line.who("Ann"), id, 9)

@@ -2,8 +2,8 @@ import server/scenarios { Checkpoint, checkpoint, kill, set_peer, start, wait }
 import ../share/listing { Listing }
 import ./account { joined }
 import ./fixtures {
-  Street, ask, busy_street, closed_line, closed_street, closing, giving_back, look, march,
-  pass_spare_on, porch, post, revise, share_id, zucchini,
+  Street, ask, busy_street, closed_line, closed_street, closing, giving_back, look, march, news_for,
+  pass_spare_on, porch, post, quiet_moment, revise, share_id, zucchini,
 }
 import ./growing
 import ./main { play }
@@ -11,18 +11,6 @@ import ./pickups
 import ./asking
 
 with scenarios
-
-// Lets earlier mail go out first.
-pub fn quiet_moment() -> Checkpoint {
-  wait(1m)
-  checkpoint()
-}
-
-// The first line of each mail that they've been sent.
-pub fn news_for(name: Str, since: Checkpoint) -> List<Text> {
-  wait(1m)
-  since.outgoing_calls("MAIL {name}@example.com").map(sent => Text(sent.body.lines()[0]))
-}
 
 test "closing mails each neighbor their share and a link, but not the address" {
   play(() => {

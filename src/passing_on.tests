@@ -3,15 +3,13 @@ import tasks
 import test_tabs { BrowserTab, css }
 import server/scenarios { TestClient, kill, start, wait }
 import ./account { signed_in }
-import ./board
 import ./fixtures {
-  Line, ask, busy_street, closed_line, division, gains_shown, look, march, offer_tab, pass_spare_on,
-  passing, porch, post, previewed, revise, shares, totals, zucchini,
+  Line, ask, busy_street, closed_line, division, gains_shown, look, march, offer_tab, offering,
+  pass_spare_on, passing, piles_on_board, porch, post, previewed, revise, set_disabled, shares,
+  totals, zucchini,
 }
 import ./growing
-import ./leftovers
 import ./main { play }
-import ./people { id_of }
 import ./pickups
 
 with scenarios
@@ -21,14 +19,6 @@ fn line_with_one_spare() -> Line {
   line = closed_line(3, [3, 3, 3, 3])
   line.give_back("Bo")
   line
-}
-
-fn offering(line: Line, spare: Int) -> ExportCall<Text> {
-  Server.leftovers.offer_again(line.id, Seen.of(spare), march(8))
-}
-
-fn piles_on_board(line: Line) -> List<Int> {
-  line.gus.send(Server.board.list()).cards.map(card => Int(card.listing.pile))
 }
 
 test "a piece that's given back goes to the neighbor who got none, and can't be restored" {
@@ -52,8 +42,8 @@ test "what nobody in line can use stays spare, and can be offered as leftovers" 
     expect shares(line.gus, line.id) == [4, 3, 4] and look(line.gus, line.id).spare == 2
     expect pass_spare_on(line) fails e and e.message.starts_with("Nobody would get a piece")
     expect line.gus.send(Server.pickups.restore(line.share("Bo"))) fails e and e.kind is :invalid
-    _ = line.gus.send(offering(line, 2))
-    expect piles_on_board(line) == [2]
+    _ = line.gus.send(offering(line.id, 2))
+    expect piles_on_board(line.gus) == [2]
   })
 }
 
@@ -94,13 +84,13 @@ test "there's nothing to pass on before the closing, or after a withdrawal" {
 
 test "a disabled neighbor is skipped, and a screen from before that is refused" {
   play(() => {
-    (line, admin) = (line_with_one_spare(), signed_in("admin"))
+    line = line_with_one_spare()
     stale = passing(line.gus, line.id)
-    admin.send(Server.people.set_disabled(id_of(admin, "Di"), true))
+    set_disabled("Di", true)
     expect line.gus.send(stale) fails e and e.message.starts_with("Who would get what has just")
     expect previewed(line) == ["Ann 1"]
 
-    admin.send(Server.people.set_disabled(id_of(admin, "Di"), false))
+    set_disabled("Di", false)
     line.gus.send(stale)
     expect shares(line.gus, line.id) == [1, 1, 1, 1]
   })
@@ -126,16 +116,16 @@ test "if passing a piece on races offering it again, just one of them works" {
     line = line_with_one_spare()
     passing_it = passing(line.gus, line.id)
     replies = simulate(only: [], () => tasks.map_index(2, i => {
-      if i == 0 { line.gus.post_call(passing_it) } else { line.gus.post_call(offering(line, 1)) }
+      if i == 0 { line.gus.post_call(passing_it) } else { line.gus.post_call(offering(line.id, 1)) }
     }))
 
     statuses = replies.map(reply => reply.status())
     if statuses[0] == 200 {
       expect 400 <= statuses[1] < 500
-      expect shares(line.gus, line.id)[3] == 1 and piles_on_board(line).is_empty()
+      expect shares(line.gus, line.id)[3] == 1 and piles_on_board(line.gus).is_empty()
     } else {
       expect 400 <= statuses[0] < 500 and statuses[1] == 200
-      expect shares(line.gus, line.id)[3] == 0 and piles_on_board(line) == [1]
+      expect shares(line.gus, line.id)[3] == 0 and piles_on_board(line.gus) == [1]
     }
   })
 }
@@ -167,7 +157,7 @@ test "someone who wants no more is skipped, and catches up once they take that b
     anns.click("No more for me")
     expect anns.texts(css(".notes")) == ["No more for me"]
       and anns.has_text(css(".mine"), "No more")
-    admin.send(Server.people.set_disabled(id_of(admin, "Bo"), true))
+    set_disabled("Bo", true)
     line.give_back("Cy")
     pass_spare_on(line)
     expect shares(line.gus, line.id) == [2, 2, 2, 4]
@@ -385,15 +375,11 @@ test "once nobody can take more, the grower is left with the leftovers" with tes
 test "if the takers change while the grower is being asked, nothing is passed on" with test_tabs {
   is_disabled = each(false, true)
   play(() => {
-    (line, admin) = (line_with_one_spare(), signed_in("admin"))
+    line = line_with_one_spare()
     tab = offer_tab(line, line.gus)
     expect gains_shown(tab) == ["Di +1"]
     tab.click("Pass on 1 piece")
-    if is_disabled {
-      admin.send(Server.people.set_disabled(id_of(admin, "Di"), true))
-    } else {
-      line.who("Di").send(declining(line))
-    }
+    if is_disabled { set_disabled("Di", true) } else { line.who("Di").send(declining(line)) }
 
     wait(5s)
     tab.click("Yes, pass on")

@@ -1,10 +1,10 @@
-import calls { Seen }
 import server/scenarios { move_clock }
 import ../share/listing { Listing }
-import ./fixtures { Street, closed_street, giving_back, look, march, post, revise, zucchini }
+import ./fixtures {
+  Street, closed_street, giving_back, look, march, offering, post, revise, zucchini,
+}
 import ./garden
 import ./growing
-import ./leftovers
 import ./main { play }
 
 // Each way that a grower can set a pickup day.
@@ -38,7 +38,7 @@ fn Garden.schedule(self, way: Way, day: time.Date) {
     :post => _ = post(gus, Listing { ..zucchini(1), day })
     :post_and_withdraw =>
       gus.send(Server.growing.withdraw(post(gus, Listing { ..zucchini(1), day })))
-    :offer_leftovers => _ = gus.send(Server.leftovers.offer_again(id, Seen.of(4), day))
+    :offer_leftovers => _ = gus.send(offering(id, 4, day))
     else => revise(gus, id, details => { details.listing.day = day })
   }
 }

@@ -5,7 +5,9 @@ import calls { Edit, Seen }
 import server/scenarios { Reply, TestClient, kill, start }
 import ./account { joined, signed_in }
 import ./counting
-import ./fixtures { asking_for, closing, giving_back, look, march, passing, porch, post, zucchini }
+import ./fixtures {
+  asking_for, closing, giving_back, look, offering, passing, porch, post, zucchini,
+}
 import ./growing { Details }
 import ./main { play }
 import ./offer { Batch, Pickup, Stage }
@@ -262,8 +264,7 @@ fn Town.call_as_grower(self, person: Person, id: Str, action: GrowerAction) -> R
         Server.passing_on.pass_on(Seen.of(Passing { id, gains: [] }))
       }
     )
-    :offer_again =>
-      client.post_call(Server.leftovers.offer_again(id, Seen.of(seen.spare), march(8)))
+    :offer_again => client.post_call(offering(id, seen.spare))
     :mark(owner, marking) => {
       neighbor_id = @members[Int(owner)].id
       batch = seen.portions.first_where(it => it.neighbor_id == neighbor_id)?.batch else Batch {}
