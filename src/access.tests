@@ -5,8 +5,7 @@ import server/two_worlds
 import ./account { joined, signed_in }
 import ./board
 import ./fixtures {
-  Street, ask, closed_street, closing, giving_back, look, offering, passing, post, revising,
-  share_id, zucchini,
+  ask, closed_busy_street, closing, giving_back, look, offering, passing, post, revising, zucchini,
 }
 import ./growing { Details }
 import ./main { play }
@@ -92,14 +91,15 @@ fn move_secretly(
 test "a released share doesn't reveal a later address, and nor do its leftovers" with scenarios {
   set_time_limit(5m)
   two_worlds.run(play, worlds => {
-    street = closed_street()
-    Street { id, gus, bo, cy, .. } = street
-    gus.send(Server.pickups.release(share_id(street, "Bo")))
-    cy.send(giving_back(look(cy, id)))
-    move_secretly(edit worlds, gus, id, [copy bo, copy cy, signed_in("admin"), anonymous()])
+    street = closed_busy_street()
+    street.release("Bo")
+    street.give_back("Cy")
+    move_secretly(edit worlds, street.gus, street.id, [
+      street.who("Bo"), street.who("Cy"), signed_in("admin"), anonymous(),
+    ])
 
-    leftovers_id = gus.send(offering(id, 6))
-    ask(bo, leftovers_id, 1)
+    leftovers_id = street.gus.send(offering(street.id, 6))
+    ask(street.who("Bo"), leftovers_id, 1)
   })
 }
 
@@ -108,15 +108,15 @@ test "a share of an offer or of its leftovers doesn't reveal where the other has
   set_time_limit(5m)
   do_leftovers_move = each(false, true)
   two_worlds.run(play, worlds => {
-    Street { id, gus, ann, cy, .. } = closed_street()
-    cy.send(giving_back(look(cy, id)))
-    leftovers_id = gus.send(offering(id, 4))
-    ask(cy, leftovers_id, 4)
-    gus.send(closing(look(gus, leftovers_id)))
+    street = closed_busy_street()
+    street.give_back("Cy")
+    leftovers_id = street.gus.send(offering(street.id, 4))
+    ask(street.who("Cy"), leftovers_id, 4)
+    street.gus.send(closing(look(street.gus, leftovers_id)))
     if do_leftovers_move {
-      move_secretly(edit worlds, gus, leftovers_id, [ann])
+      move_secretly(edit worlds, street.gus, leftovers_id, [street.who("Ann")])
     } else {
-      move_secretly(edit worlds, gus, id, [cy])
+      move_secretly(edit worlds, street.gus, street.id, [street.who("Cy")])
     }
   })
 }
@@ -124,10 +124,10 @@ test "a share of an offer or of its leftovers doesn't reveal where the other has
 test "asking for the leftovers doesn't reveal an address that has reached them" with scenarios {
   set_time_limit(5m)
   two_worlds.run(play, worlds => {
-    Street { id, gus, cy, .. } = closed_street()
-    cy.send(giving_back(look(cy, id)))
-    ask(cy, gus.send(offering(id, 4)), 4)
-    move_secretly(edit worlds, gus, id, [cy], moves_leftovers: true)
+    street = closed_busy_street()
+    street.give_back("Cy")
+    ask(street.who("Cy"), street.gus.send(offering(street.id, 4)), 4)
+    move_secretly(edit worlds, street.gus, street.id, [street.who("Cy")], moves_leftovers: true)
   })
 }
 

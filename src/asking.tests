@@ -27,8 +27,8 @@ test "a neighbor sees what they'd get before they ask, and everyone sees it afte
 
 test "changing a request keeps its place, and canceling it gives that up" with test_tabs {
   play(() => {
-    Street { id, ann, .. } = busy_street()
-    tab = ann.open_tab("/offers/{id}")
+    street = busy_street()
+    tab = street.tab("Ann")
     tab.type("The most you can use", "7")
     expect tab.is_visible("As things stand, you'd get 5 of the 7.")
     tab.click("Change my request")
@@ -71,14 +71,14 @@ test "five neighbors who each ask twice at the same moment get one place each" {
 
 test "nobody can ask for their own produce, or after the pickup day" with test_tabs {
   play(() => {
-    Street { id, gus, ann, .. } = busy_street()
-    expect fixtures.ask(gus, id, 1) fails e and e.message == "You can't ask for your own produce."
+    street = busy_street()
+    expect street.ask("Gus", 1) fails e and e.message == "You can't ask for your own produce."
     wait(134h)  // until 11 pm on the pickup day
-    fixtures.ask(ann, id, 3)
-    expect look(ann, id).status is :open
+    street.ask("Ann", 3)
+    expect street.page("Ann").status is :open
     wait(1h)
-    expect fixtures.ask(ann, id, 4) fails e and e.message.starts_with("The pickup day has passed")
-    tab = ann.open_tab("/offers/{id}")
+    expect street.ask("Ann", 4) fails e and e.message.starts_with("The pickup day has passed")
+    tab = street.tab("Ann")
     expect tab.is_visible("Pickup day passed") and not tab.is_visible("Change my request")
   })
 }

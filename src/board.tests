@@ -1,7 +1,7 @@
 import test_tabs { css, open_tab }
 import server/scenarios { anonymous, wait }
 import ./account { join_by_form, joined }
-import ./fixtures { Street, ask, busy_street, march, post, zucchini }
+import ./fixtures { ask, busy_street, march, post, zucchini }
 import ./main { play }
 
 test "a newcomer finds an empty board, and signing out clears every tab" with scenarios, test_tabs {
@@ -64,11 +64,11 @@ test "an offer stays on the board until its pickup day ends" with scenarios {
 
 test "a card says what the offer holds for whoever is looking" with scenarios, test_tabs {
   play(() => {
-    Street { gus, ann, cy, .. } = busy_street()
-    ask(ann, post(gus, Listing { ..zucchini(1), day: march(9) }), 1)
+    street = busy_street()
+    ask(street.who("Ann"), post(street.gus, Listing { ..zucchini(1), day: march(9) }), 1)
     badges = css(".offer-card .badge")
-    expect gus.open_tab("/").texts(badges) == ["Your offer", "Your offer"]
-    expect cy.open_tab("/").texts(badges) == ["You'd get 4 of 6", "All spoken for"]
+    expect street.gus.open_tab("/").texts(badges) == ["Your offer", "Your offer"]
+    expect street.who("Cy").open_tab("/").texts(badges) == ["You'd get 4 of 6", "All spoken for"]
     newcomer = joined("Di").open_tab("/")
     expect newcomer.texts(badges) == ["You could get 3", "All spoken for"]
     expect newcomer.texts(css(".askers")) == ["3 asking", "1 asking"]

@@ -1,19 +1,18 @@
 import test_tabs { css }
 import server/scenarios
-import ./fixtures { ask, closed_street, giving_back, look, march, post, share_id, zucchini }
+import ./fixtures { ask, closed_busy_street, march, post, zucchini }
 import ./main { play }
-import ./pickups
 
 with scenarios, test_tabs
 
 test "a garden lists its grower's offers, newest first, and adds them up" {
   play(() => {
-    street = closed_street()
-    street.gus.send(Server.pickups.set_collected(share_id(street, "Ann"), true))
-    street.bo.send(giving_back(look(street.bo, street.id)))
+    street = closed_busy_street()
+    street.tick("Ann")
+    street.give_back("Bo")
     for produce in ["Figs", "Pears"] {
       ask(
-        street.ann,
+        street.who("Ann"),
         post(street.gus, listing.Listing { ..zucchini(30), produce, day: march(9) }),
         4,
       )
@@ -28,6 +27,6 @@ test "a garden lists its grower's offers, newest first, and adds them up" {
     tab.click("Zucchini")
     expect tab.address() == "/offers/{street.id}"
 
-    expect street.ann.open_tab("/garden").is_visible("You haven't offered anything yet")
+    expect street.who("Ann").open_tab("/garden").is_visible("You haven't offered anything yet")
   })
 }

@@ -5,8 +5,8 @@ import ./account { joined, signed_in }
 import ./asking
 import ./board
 import ./fixtures {
-  Street, ask, asking_for, busy_street, closed_street, closing, division, look, march, porch, post,
-  revise, shares, zucchini,
+  Street, ask, asking_for, busy_street, closed_busy_street, closing, division, look, march, porch,
+  post, revise, shares, zucchini,
 }
 import ./main { play }
 
@@ -84,14 +84,14 @@ test "today is the day in the server's time zone" {
 
 test "closing fixes the previewed shares, and tells each neighbor where to come" with test_tabs {
   play(() => {
-    Street { id, gus, cy, .. } = busy_street()
-    (tab, neighbors) = (gus.open_tab("/offers/{id}"), cy.open_tab("/offers/{id}"))
+    street = busy_street()
+    (tab, neighbors) = (street.tab("Gus"), street.tab("Cy"))
     expect tab.is_visible("Closing now gives 11 pieces to 3 neighbors.")
     expect not neighbors.is_visible("Close the offer") and not neighbors.is_visible(porch)
 
     tab.click("Close the offer")
     tab.click("Not yet")
-    expect look(gus, id).status is :open
+    expect street.page("Gus").status is :open
     tab.click("Close the offer")
     tab.set_network(each(:ok, :lost_reply(1)))
     tab.click("Fix the shares")
@@ -99,7 +99,7 @@ test "closing fixes the previewed shares, and tells each neighbor where to come"
     expect tab.is_visible("Shares fixed")
     expect division(tab) == ["Ann: 5 of 50", "Bo: 2 of 2", "Cy: 4 of 6"]
     expect neighbors.is_visible("Your share is 4 pieces") and neighbors.is_visible(porch)
-    expect cy.send(Server.board.list()).cards.is_empty()
+    expect street.who("Cy").send(Server.board.list()).cards.is_empty()
   })
 }
 
@@ -124,12 +124,12 @@ test "a request that comes while the grower is deciding stops the closing" with 
 
 test "a closing is stopped if the same shares would go to other people" {
   play(() => {
-    Street { id, gus, cy, .. } = busy_street()
-    outdated = look(gus, id)
-    cy.send(Server.asking.cancel(id))
-    ask(joined("Di"), id, 6)
-    expect shares(gus, id) == outdated.deal.pieces
-    expect gus.send(closing(outdated)) fails e
+    street = busy_street()
+    outdated = street.page("Gus")
+    street.who("Cy").send(Server.asking.cancel(street.id))
+    ask(joined("Di"), street.id, 6)
+    expect shares(street.gus, street.id) == outdated.deal.pieces
+    expect street.gus.send(closing(outdated)) fails e
       and e.message.starts_with("The shares have just changed.")
   })
 }
@@ -147,9 +147,9 @@ test "the grower's summary leaves out unwanted pieces, and neighbors who'd get n
 
 test "only the grower can close" {
   play(() => {
-    Street { id, gus, ann, .. } = busy_street()
-    for person in [ann, signed_in("admin")] {
-      expect person.send(closing(look(gus, id))) fails e
+    street = busy_street()
+    for person in [street.who("Ann"), signed_in("admin")] {
+      expect person.send(closing(street.page("Gus"))) fails e
         and e.message == "Only the grower can close an offer."
     }
   })
@@ -168,15 +168,15 @@ test "an offer can't be closed with no requests, or for a day that has passed" {
 
 test "nothing that comes later changes a fixed share, and nor does a restart" {
   play(() => {
-    Street { id, gus, ann, bo, .. } = closed_street()
+    street = closed_busy_street()
     too_late = "This offer has been closed, and its shares are fixed."
-    expect ask(joined("Di"), id, 9) fails e and e.message == too_late
-    expect ask(bo, id, 9) fails e and e.message == too_late
-    expect ann.send(Server.asking.cancel(id)) fails e and e.message == too_late
-    expect gus.send(closing(look(gus, id))) fails e and e.message == too_late
+    expect ask(joined("Di"), street.id, 9) fails e and e.message == too_late
+    expect street.ask("Bo", 9) fails e and e.message == too_late
+    expect street.who("Ann").send(Server.asking.cancel(street.id)) fails e and e.message == too_late
+    expect street.close() fails e and e.message == too_late
     kill()
     start([])
-    expect look(gus, id).status is :closed and shares(gus, id) == [5, 2, 4]
+    expect street.page("Gus").status is :closed and shares(street.gus, street.id) == [5, 2, 4]
   })
 }
 
@@ -221,26 +221,26 @@ test "a grower revives an overdue offer with a new day and a recount" with test_
 test "editing a closed offer can move its pickup, but not change its produce or count"
     with test_tabs {
   play(() => {
-    Street { id, gus, ann, .. } = closed_street()
-    tab = gus.open_tab("/offers/{id}/edit")
+    street = closed_busy_street()
+    tab = street.gus.open_tab("/offers/{street.id}/edit")
     expect tab.is_disabled("Produce") and tab.is_disabled("How many")
     tab.type("Pickup address", "By the shed")
     tab.click("Save")
-    expect look(ann, id).address == "By the shed"
-    expect revise(gus, id, details => { details.listing.pile = 3 }) fails e
+    expect street.page("Ann").address == "By the shed"
+    expect revise(street.gus, street.id, details => { details.listing.pile = 3 }) fails e
       and e.message
         == "The shares are fixed, so the count has to stay 11 here. Correct it on the offer's screen."
-    expect revise(gus, id, details => { details.listing.produce = "Turnips" }) fails e
+    expect revise(street.gus, street.id, details => { details.listing.produce = "Turnips" }) fails e
       and e.message == "Neighbors have asked for “Zucchini”, so it has to stay that."
   })
 }
 
 test "nobody asks for a pickup day that they haven't seen" {
   play(() => {
-    Street { id, gus, ann, .. } = busy_street()
-    outdated = look(ann, id)
-    revise(gus, id, details => { details.listing.day = march(9) })
-    expect ann.send(asking_for(outdated, 3)) fails e
+    street = busy_street()
+    outdated = street.page("Ann")
+    street.move_to(march(9))
+    expect street.who("Ann").send(asking_for(outdated, 3)) fails e
       and e.message.starts_with("The grower has changed this offer.")
   })
 }
@@ -275,27 +275,29 @@ test "nobody else can edit an offer, or open its form" {
 
 test "the grower or staff withdraw an offer, and that's the end of it" with test_tabs {
   play(() => {
-    Street { id, gus, ann, .. } = busy_street()
+    street = busy_street()
     by_staff = each(false, true)
-    tab = (if by_staff { signed_in("admin") } else { copy gus }).open_tab("/offers/{id}")
+    tab = (if by_staff { signed_in("admin") } else { copy street.gus }).open_tab(
+      "/offers/{street.id}"
+    )
     tab.click(if by_staff { "Withdraw as staff" } else { "Withdraw the offer" })
     tab.click("Withdraw it")
-    expect ann.open_tab("/offers/{id}").is_visible("This offer was withdrawn")
-    expect ann.send(Server.board.list()).cards.is_empty()
-    expect ask(ann, id, 1) fails e and e.message == "This offer has been withdrawn."
-    expect gus.send(closing(look(gus, id))) fails e
-      and e.message == "This offer has been withdrawn."
+    expect street.tab("Ann").is_visible("This offer was withdrawn")
+    expect street.who("Ann").send(Server.board.list()).cards.is_empty()
+    expect street.ask("Ann", 1) fails e and e.message == "This offer has been withdrawn."
+    expect street.close() fails e and e.message == "This offer has been withdrawn."
   })
 }
 
 test "a neighbor can't withdraw an offer, and nobody can once it's closed" {
   play(() => {
-    Street { id, gus, ann, .. } = busy_street()
-    expect not look(ann, id).may_withdraw
-    expect ann.send(Server.growing.withdraw(id)) fails e and e.kind is :forbidden
-    gus.send(closing(look(gus, id)))
-    for person in [gus, signed_in("admin")] {
-      expect person.send(Server.growing.withdraw(id)) fails e and e.kind is :forbidden
+    street = busy_street()
+    expect not street.page("Ann").may_withdraw
+    expect street.who("Ann").send(Server.growing.withdraw(street.id)) fails e
+      and e.kind is :forbidden
+    street.close()
+    for person in [street.gus, signed_in("admin")] {
+      expect person.send(Server.growing.withdraw(street.id)) fails e and e.kind is :forbidden
     }
   })
 }

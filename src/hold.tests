@@ -5,11 +5,10 @@ import ../share/wording
 import ./account { signed_in }
 import ./people { id_of, invited }
 import ./fixtures {
-  Line, ask, closed_line, closing, look, march, news_for, offer_tab, pass_spare_on, porch, post,
-  quiet_moment, revise, set_disabled, shares, zucchini,
+  Street, ask, closed_street, closing, look, march, news_for, porch, post, quiet_moment, revise,
+  set_disabled, shares, zucchini,
 }
 import ./main { play }
-import ./pickups
 
 with scenarios, test_tabs
 
@@ -19,28 +18,26 @@ const come = "Collect it on Saturday, Mar 6, from:"
 test "disabling a grower puts a waiting pickup on hold, and enabling them ends that" {
   is_late = each(false, true)
   play(() => {
-    line = closed_line(9, [3, 3, 3])
-    line.tick("Bo")
-    line.release("Cy")
+    street = closed_street(9, [3, 3, 3])
+    street.tick("Bo")
+    street.release("Cy")
     if is_late { wait(144h) }  // until March 7
-    (ann, since) = (line.who("Ann"), quiet_moment())
+    (ann, since) = (street.who("Ann"), quiet_moment())
 
     set_disabled("Gus", true)
     expect news_for("Ann", since) == (if is_late { [] } else { [on_hold] })
     kill()
     start([])
-    (screen, basket) = (offer_tab(line, ann), ann.open_tab("/basket"))
+    (screen, basket) = (street.tab("Ann"), ann.open_tab("/basket"))
     for tab in [screen, basket] {
       expect tab.is_visible(on_hold) and tab.is_visible(porch)
       expect not tab.screen().lower_ascii().contains("collect it")
       expect tab.count(css("#to-collect, .to-collect")) == 0
     }
 
-    expect screen.is_visible("Your share is 3 pieces") and shares(ann, line.id) == [3, 3, 3]
+    expect screen.is_visible("Your share is 3 pieces") and shares(ann, street.id) == [3, 3, 3]
     expect not screen.screen().contains("may release it soon")
-    for name in ["Bo", "Cy"] {
-      expect not offer_tab(line, line.who(name)).is_visible(on_hold)
-    }
+    for name in ["Bo", "Cy"] { expect not street.tab(name).is_visible(on_hold) }
 
     set_disabled("Gus", false)
     share = "Your share is 3 pieces. Pickup is on Saturday, Mar 6."
@@ -54,10 +51,10 @@ test "disabling a grower puts a waiting pickup on hold, and enabling them ends t
 
 test "open screens follow a hold, under which a further pickup can still be given back" {
   play(() => {
-    line = closed_line(6, [6, 6])
-    line.tick("Ann")
-    let_happen(line, :passing_on)
-    (screen, basket) = (offer_tab(line, line.who("Ann")), line.who("Ann").open_tab("/basket"))
+    street = closed_street(6, [6, 6])
+    street.tick("Ann")
+    let_happen(street, :passing_on)
+    (screen, basket) = (street.tab("Ann"), street.who("Ann").open_tab("/basket"))
     set_disabled("Gus", true)
     wait(5s)
     for tab in [screen, basket] {
@@ -79,18 +76,18 @@ test "open screens follow a hold, under which a further pickup can still be give
 // What Ann hasn't been mailed yet when Gus is disabled.
 type Unsent = closing | restoring | passing_on | move | withdrawal | missing_out
 
-fn let_happen(line: Line, unsent: Unsent) {
-  (gus, ann, bo) = (line.gus, line.who("Ann"), line.who("Bo"))
+fn let_happen(street: Street, unsent: Unsent) {
+  (gus, ann, bo) = (street.gus, street.who("Ann"), street.who("Bo"))
   match unsent {
     :restoring => {
-      line.release("Ann")
-      gus.send(Server.pickups.restore(line.share("Ann")))
+      street.release("Ann")
+      street.restore("Ann")
     }
     :passing_on => {
-      line.release("Bo")
-      pass_spare_on(line)
+      street.release("Bo")
+      street.pass_on()
     }
-    :move => revise(gus, line.id, details => { details.listing.day = march(7) })
+    :move => street.move_to(march(7))
     :closing | :withdrawal | :missing_out => {
       id = post(gus, zucchini(if unsent is :missing_out { 1 } else { 2 }))
       for neighbor in [bo, ann] { ask(neighbor, id, 1) }
@@ -103,10 +100,10 @@ test "whatever mail was held up, none that's worded during the hold tells anyone
   set_time_limit(5m)
   unsent = each(Unsent.all)
   play(() => {
-    line = closed_line(6, [6, 6])
+    street = closed_street(6, [6, 6])
     since = quiet_moment()
     set_peer("smtp", :down)
-    let_happen(line, unsent)
+    let_happen(street, unsent)
     set_disabled("Gus", true)
     wait(1m)
     set_peer("smtp", :ok)
@@ -118,14 +115,14 @@ test "whatever mail was held up, none that's worded during the hold tells anyone
     expect mails.any(news => news.contains("has changed")) == (unsent is :move)
 
     set_disabled("Gus", false)
-    day = wording.day(look(line.who("Ann"), line.id).listing.day)
+    day = wording.day(street.page("Ann").listing.day)
     expect news_for("Ann", since).last()?.ends_with("Pickup is on {day}.") == true
   })
 }
 
 test "only a change of the grower's own account is mailed, and only once" {
   play(() => {
-    line = closed_line(6, [3, 3])
+    street = closed_street(6, [3, 3])
     since = quiet_moment()
     set_disabled("Gus", false)
     for is_disabled in [true, false] { set_disabled("Bo", is_disabled) }
@@ -145,11 +142,11 @@ test "only a change of the grower's own account is mailed, and only once" {
 
 test "a hold is mailed on the pickup day, even if the grower has used up their mail" {
   play(() => {
-    line = closed_line(6, [3, 3])
+    street = closed_street(6, [3, 3])
     wait(120h)  // until March 6
     for round in 0..6 {
-      let_happen(line, :restoring)
-      revise(line.gus, line.id, details => { details.listing.hours = "from {round}" })
+      let_happen(street, :restoring)
+      revise(street.gus, street.id, details => { details.listing.hours = "from {round}" })
     }
 
     since = quiet_moment()

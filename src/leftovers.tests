@@ -3,8 +3,8 @@ import test_tabs { css }
 import server/scenarios
 import ./account { joined }
 import ./fixtures {
-  Street, ask, closed_street, closing, giving_back, look, march, offering, piles_on_board, porch,
-  post, revise, share_id, shares, zucchini,
+  Street, ask, closed_busy_street, closing, giving_back, look, march, offering, piles_on_board,
+  porch, post, revise, shares, zucchini,
 }
 import ./main { play }
 import ./pickups
@@ -12,15 +12,15 @@ import ./pickups
 with scenarios
 
 fn street_with_four_spare() -> Street {
-  street = closed_street()
-  street.cy.send(giving_back(look(street.cy, street.id)))
+  street = closed_busy_street()
+  street.give_back("Cy")
   street
 }
 
 test "a latecomer gets a released share, and the fixed ones stay as they were" with test_tabs {
   play(() => {
     street = street_with_four_spare()
-    tab = street.gus.open_tab("/offers/{street.id}")
+    tab = street.tab("Gus")
     expect tab.is_visible("4 pieces to spare")
     tab.type("Pickup day for the leftovers", "2027-03-08")
     tab.click("Offer the leftovers")
@@ -65,13 +65,13 @@ test "a share can't be restored once its pieces have been offered again" with te
   play(() => {
     street = street_with_four_spare()
     _ = street.gus.send(offering(street.id, 4))
-    expect street.gus.send(Server.pickups.restore(share_id(street, "Cy"))) fails e
+    expect street.restore("Cy") fails e
       and e.message.starts_with("Those pieces have been offered again")
-    expect not street.gus.open_tab("/offers/{street.id}").is_visible("Restore Cy's share")
+    expect not street.tab("Gus").is_visible("Restore Cy's share")
 
-    street.bo.send(giving_back(look(street.bo, street.id)))
+    street.give_back("Bo")
     _ = street.gus.send(offering(street.id, 2))
-    expect piles_on_board(street.gus) == [4, 2] and look(street.gus, street.id).spare == 0
+    expect piles_on_board(street.gus) == [4, 2] and street.page("Gus").spare == 0
   })
 }
 
@@ -100,9 +100,9 @@ test "recounting or withdrawing the leftovers gives nothing back to the first of
 
     street.gus.send(Server.growing.withdraw(id))
 
-    first = look(street.gus, street.id)
+    first = street.page("Gus")
     expect first.offered_again == 4 and first.spare == 0
-    expect street.gus.send(Server.pickups.restore(share_id(street, "Cy"))) fails e
+    expect street.restore("Cy") fails e
       and e.message.starts_with("Those pieces have been offered again")
   })
 }
@@ -110,7 +110,7 @@ test "recounting or withdrawing the leftovers gives nothing back to the first of
 test "only the grower offers leftovers, for a day to come and as many as they saw" {
   play(() => {
     street = street_with_four_spare()
-    expect street.cy.send(offering(street.id, 4)) fails e and e.kind is :forbidden
+    expect street.who("Cy").send(offering(street.id, 4)) fails e and e.kind is :forbidden
     expect street.gus.send(offering(street.id, 9)) fails e
       and e.message.starts_with("You now have 4 spare.")
     yesterday = march(1).plus_days(-1) else never
@@ -132,7 +132,7 @@ test "leftovers that are offered from three devices at once reach the board once
 test "if restoring a share races offering it again, its pieces go to just one of them" {
   play(() => {
     street = street_with_four_spare()
-    restoring = Server.pickups.restore(share_id(street, "Cy"))
+    restoring = Server.pickups.restore(street.share("Cy"))
     replies = simulate(only: [], () => tasks.map_index(2, i => {
       if i == 0 {
         street.gus.post_call(restoring)
@@ -143,7 +143,7 @@ test "if restoring a share races offering it again, its pieces go to just one of
 
     (is_restored, is_offered) = (replies[0].status() == 200, replies[1].status() == 200)
     expect is_restored != is_offered
-    cys = look(street.gus, street.id).portions[2].pickup
+    cys = street.page("Gus").portions[2].pickup
     if is_restored {
       expect cys == :waiting and piles_on_board(street.gus).is_empty()
     } else {
@@ -158,6 +158,6 @@ test "leftovers reach the board once, even if the server crashes or its disk fai
     same_call = street.gus.with_header("idempotency-key", "leftovers")
     _ = simulate(() => same_call.post_call(offering(street.id, 4)))
     _ = same_call.send(offering(street.id, 4))
-    expect piles_on_board(street.gus) == [4] and look(street.gus, street.id).spare == 0
+    expect piles_on_board(street.gus) == [4] and street.page("Gus").spare == 0
   })
 }

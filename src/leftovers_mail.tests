@@ -3,8 +3,8 @@ import server/scenarios { Checkpoint, TestClient, checkpoint, wait }
 import ../share/listing { Listing }
 import ./account { joined }
 import ./fixtures {
-  Line, ask, closed_line, closing, look, march, news_for, offering, pass_spare_on, post,
-  quiet_moment, revise, zucchini,
+  Street, ask, closed_street, closing, look, march, news_for, offering, post, quiet_moment,
+  zucchini,
 }
 import ./growing
 import ./main { play }
@@ -23,14 +23,14 @@ test "when leftovers are withdrawn, someone with a share waiting is told that it
   has_collected = each(false, true)
   play(() => {
     since = checkpoint()
-    line = closed_line(6, [3])
-    (id, bo) = (line.gus.send(offering(line.id, 3, march(6))), joined("Bo"))
-    for neighbor in [line.who("Ann"), bo] { ask(neighbor, id, 1) }
+    street = closed_street(6, [3])
+    (id, bo) = (street.gus.send(offering(street.id, 3, march(6))), joined("Bo"))
+    for neighbor in [street.who("Ann"), bo] { ask(neighbor, id, 1) }
     expect subjects_for("Ann", since).last() == "Zucchini from Gus"
-    if has_collected { line.tick("Ann") }
+    if has_collected { street.tick("Ann") }
 
     later = quiet_moment()
-    line.gus.send(Server.growing.withdraw(id))
+    street.gus.send(Server.growing.withdraw(id))
     expect news_for("Ann", later)
       == [if has_collected { withdrawn } else { "{withdrawn} {still_waiting}" }]
     expect news_for("Bo", later) == [withdrawn]
@@ -42,11 +42,11 @@ test "when leftovers are withdrawn, someone with a share waiting is told that it
 
 test "someone who gets none of the leftovers is told that their other share is waiting" {
   play(() => {
-    line = closed_line(4, [3])
-    id = line.gus.send(offering(line.id, 1, march(6)))
-    for neighbor in [joined("Bo"), line.who("Ann")] { ask(neighbor, id, 1) }
+    street = closed_street(4, [3])
+    id = street.gus.send(offering(street.id, 1, march(6)))
+    for neighbor in [joined("Bo"), street.who("Ann")] { ask(neighbor, id, 1) }
     since = quiet_moment()
-    line.gus.send(closing(look(line.gus, id)))
+    street.gus.send(closing(look(street.gus, id)))
     expect news_for("Bo", since) == ["Your share is 1 piece. Pickup is on Saturday, Mar 6."]
     expect news_for("Ann", since) == [
       "The pile ran out before your turn, so there's nothing to collect from this offer. If pieces become spare, they may yet be passed on to you. {still_waiting}",
@@ -54,23 +54,24 @@ test "someone who gets none of the leftovers is told that their other share is w
   })
 }
 
-// What Ann has of an earlier offer.
+// What Ann has of another offer.
 type OtherShare = waiting | overdue | further | collected | released | unlucky | undealt
 
-fn set_up(grower: TestClient, ann: TestClient, bo: TestClient, other: OtherShare) {
+// `grower` plays Gus's part in that offer.
+fn set_up(street: Street, grower: TestClient, other: OtherShare) {
   day = march(if other is :overdue { 1 } else { 6 })
   id = post(grower, Listing { ..zucchini(if other is :unlucky { 1 } else { 4 }), day })
-  for neighbor in [bo, ann] { ask(neighbor, id, 4) }
+  theirs = Street { ..street, id, gus: grower }
+  for name in ["Bo", "Ann"] { theirs.ask(name, 4) }
   if other is :undealt { return }
 
-  line = Line { id, gus: grower, neighbors: [ann, bo] }
-  grower.send(closing(look(grower, id)))
-  if other is :collected | :further { line.tick("Ann") }
-  if other is :released { line.release("Ann") }
+  theirs.close()
+  if other is :collected | :further { theirs.tick("Ann") }
+  if other is :released { theirs.release("Ann") }
   if other is :overdue { wait(24h, jumps: 10) }
   if other is :further {
-    line.release("Bo")
-    pass_spare_on(line)
+    theirs.release("Bo")
+    theirs.pass_on()
   }
 }
 
@@ -78,12 +79,11 @@ test "whatever else someone has, they're told of another share just if that grow
   set_time_limit(5m)
   (other, is_guss, is_withdrawn) = (each(OtherShare.all), each(true, false), each(true, false))
   play(() => {
-    (gus, ann, bo) = (joined("Gus"), joined("Ann"), joined("Bo"))
-    set_up(if is_guss { copy gus } else { joined("Hal") }, ann, bo, other)
-    id = post(gus, zucchini(1))
-    for neighbor in [bo, ann] { ask(neighbor, id, 1) }
+    street = Street(zucchini(1), ["Ann", "Bo"])
+    set_up(street, if is_guss { copy street.gus } else { joined("Hal") }, other)
+    for name in ["Bo", "Ann"] { street.ask(name, 1) }
     since = quiet_moment()
-    gus.send(if is_withdrawn { Server.growing.withdraw(id) } else { closing(look(gus, id)) })
+    if is_withdrawn { street.gus.send(Server.growing.withdraw(street.id)) } else { street.close() }
 
     mails = news_for("Ann", since)
     expect mails.size == 1 and mails[0].contains("nothing to collect from this offer")
@@ -96,22 +96,21 @@ test "every kind of mail says in its subject whether it's about leftovers" {
   set_time_limit(5m)
   depth = each(0..3)
   play(() => {
-    (gus, ann, bo, cy) = (joined("Gus"), joined("Ann"), joined("Bo"), joined("Cy"))
-    var line = Line { id: post(gus, zucchini(9)), gus, neighbors: [ann, bo] }
+    var street = Street(zucchini(9), ["Ann", "Bo", "Cy"])
     for _ in 0..depth {
-      ask(cy, line.id, 1)
-      gus.send(closing(look(gus, line.id)))
-      line.id = gus.send(offering(line.id, look(gus, line.id).spare, march(6)))
+      street.ask("Cy", 1)
+      street.close()
+      street.id = street.gus.send(offering(street.id, street.page("Gus").spare, march(6)))
     }
 
-    for neighbor in [ann, bo] { ask(neighbor, line.id, 9) }
+    for name in ["Ann", "Bo"] { street.ask(name, 9) }
     since = quiet_moment()
     wait(96h)  // until Gus has been reminded
-    gus.send(closing(look(gus, line.id)))
-    revise(gus, line.id, details => { details.listing.day = march(7) })
+    street.close()
+    street.move_to(march(7))
     wait(1m)
-    line.give_back("Bo")
-    pass_spare_on(line)
+    street.give_back("Bo")
+    street.pass_on()
 
     subject = if depth == 0 { "Zucchini from Gus" } else { "Leftovers: Zucchini from Gus" }
     for (name, count) in [("Gus", 2), ("Ann", 3), ("Bo", 2)] {

@@ -1,9 +1,8 @@
 // The last mail that someone gets about an offer has its latest news, however slow the relay is.
 import server/scenarios { Checkpoint, checkpoint, set_peer, wait }
 import ../share/wording
-import ./fixtures { Line, closed_line, look, march, news_for, quiet_moment, revise }
+import ./fixtures { closed_street, march, news_for, quiet_moment }
 import ./main { play }
-import ./pickups
 
 with scenarios
 
@@ -40,18 +39,14 @@ fn slow_over(change: fn()) -> Relay {
   relay
 }
 
-fn move_to(line: Line, day: Int) {
-  revise(line.gus, line.id, details => { details.listing.day = march(day) })
-}
-
 const released = "Your share has been released, so it's no longer being kept for you."
 
 test "a slow release doesn't arrive after the restoring, or hold up someone else's mail" {
   play(() => {
-    line = closed_line(8, [4, 4])
-    var relay = slow_over(() => line.release("Ann"))
-    line.gus.send(Server.pickups.restore(line.share("Ann")))
-    line.release("Bo")
+    street = closed_street(8, [4, 4])
+    var relay = slow_over(() => street.release("Ann"))
+    street.restore("Ann")
+    street.release("Bo")
     wait(1s)
     expect relay.arrivals("Bo") == [released]
     wait(1m)
@@ -63,9 +58,9 @@ test "a slow release doesn't arrive after the restoring, or hold up someone else
 test "a slow move doesn't arrive after a later move, or a release" {
   is_released = each(false, true)
   play(() => {
-    line = closed_line(8, [4, 4])
-    var relay = slow_over(() => move_to(line, 7))
-    if is_released { line.release("Ann") } else { move_to(line, 8) }
+    street = closed_street(8, [4, 4])
+    var relay = slow_over(() => street.move_to(march(7)))
+    if is_released { street.release("Ann") } else { street.move_to(march(8)) }
     wait(1m)
     moved = "Your share is 4 pieces. The pickup's time or place has changed. It's on"
     expect relay.arrivals("Ann")
@@ -75,18 +70,18 @@ test "a slow move doesn't arrive after a later move, or a release" {
 
 test "mail that waits for a slow one holds up nobody else's, and isn't counted until it's sent" {
   play(() => {
-    line = closed_line(8, [4, 4])
+    street = closed_street(8, [4, 4])
     var relay = Relay { since: quiet_moment() }
     relay.set_delay(90s)
-    line.release("Ann")
+    street.release("Ann")
     wait(1s)
     relay.set_delay(0s)
     for _ in 0..10 {
-      line.gus.send(Server.pickups.restore(line.share("Ann")))
-      line.release("Ann")
+      street.restore("Ann")
+      street.release("Ann")
     }
 
-    line.release("Bo")
+    street.release("Bo")
     wait(1s)
     expect relay.arrivals("Bo") == [released]
     wait(2m)
@@ -115,16 +110,16 @@ test "whatever happens, and however slow each mail is, none overtakes an earlier
   set_time_limit(5m)
   play(() => {
     var relay = Relay { since: checkpoint() }
-    line = closed_line(8, [4, 4])
+    street = closed_street(8, [4, 4])
     for round, (news, delay, pause) in flurry {
       relay.set_delay(delay.time)
       match news {
-        :release => line.release("Ann")
-        :restore => line.gus.send(Server.pickups.restore(line.share("Ann")))
-        :move => move_to(line, 7 + round)
+        :release => street.release("Ann")
+        :restore => street.restore("Ann")
+        :move => street.move_to(march(7 + round))
         :bo_gives_back => {
-          line.gus.send(Server.pickups.restore(line.share("Bo")))
-          line.give_back("Bo")
+          street.restore("Bo")
+          street.give_back("Bo")
         }
       }
 
@@ -135,7 +130,7 @@ test "whatever happens, and however slow each mail is, none overtakes an earlier
     wait(100s)
     for name in ["Ann", "Bo", "Gus"] { expect relay.arrivals(name) == news_for(name, relay.since) }
 
-    (last, page) = (relay.arrivals("Ann").last() else never, look(line.gus, line.id))
+    (last, page) = (relay.arrivals("Ann").last() else never, street.page("Gus"))
     if page.portions[0].pickup == :released {
       expect last == released
     } else {

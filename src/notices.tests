@@ -2,8 +2,8 @@ import server/scenarios { Checkpoint, checkpoint, kill, set_peer, start, wait }
 import ../share/listing { Listing }
 import ./account { joined }
 import ./fixtures {
-  Street, ask, busy_street, closed_line, closed_street, closing, giving_back, look, march, news_for,
-  pass_spare_on, porch, post, quiet_moment, revise, share_id, zucchini,
+  Street, ask, busy_street, closed_busy_street, closed_street, closing, look, march, news_for,
+  porch, post, quiet_moment, revise, zucchini,
 }
 import ./growing
 import ./main { play }
@@ -16,7 +16,7 @@ test "closing mails each neighbor their share and a link, but not the address" {
   play(() => {
     street = busy_street()
     since = quiet_moment()
-    street.gus.send(closing(look(street.gus, street.id)))
+    street.close()
     expect news_for("Ann", since) == ["Your share is 5 pieces. Pickup is on Saturday, Mar 6."]
     expect news_for("Bo", since) == ["Your share is 2 pieces. Pickup is on Saturday, Mar 6."]
 
@@ -27,15 +27,13 @@ test "closing mails each neighbor their share and a link, but not the address" {
 
 test "a release, a restoring and a new day are mailed to just those whom they affect" {
   play(() => {
-    street = closed_street()
+    street = closed_busy_street()
     since = quiet_moment()
-    street.gus.send(Server.pickups.set_collected(share_id(street, "Ann"), true))
-    for _ in 0..2 {
-      street.gus.send(Server.pickups.release(share_id(street, "Bo")))
-    }
+    street.tick("Ann")
+    for _ in 0..2 { street.release("Bo") }
 
     revise(street.gus, street.id, details => { details.listing.note = "Bring a bag." })
-    revise(street.gus, street.id, details => { details.listing.day = march(7) })
+    street.move_to(march(7))
 
     expect news_for("Ann", since).is_empty()
     expect news_for("Bo", since)
@@ -43,7 +41,7 @@ test "a release, a restoring and a new day are mailed to just those whom they af
     expect news_for("Cy", since)
       == ["Your share is 4 pieces. The pickup's time or place has changed. It's on Sunday, Mar 7."]
 
-    street.gus.send(Server.pickups.restore(share_id(street, "Bo")))
+    street.restore("Bo")
     expect news_for("Bo", since).last() == "Your share is 2 pieces. Pickup is on Sunday, Mar 7."
   })
 }
@@ -100,7 +98,7 @@ test "a grower whom neighbors are waiting for is reminded until they close" {
     ]
 
     has_closed = each(false, true)
-    if has_closed { street.gus.send(closing(look(street.gus, street.id))) }
+    if has_closed { street.close() }
     wait(72h)
     expect news_for("Gus", since).size == (if has_closed { 1 } else { 2 })
   })
@@ -111,12 +109,12 @@ test "no mail has the pickup address, as it was or as it is" {
     street = busy_street()
     since = quiet_moment()
     wait(96h)  // until Gus has been reminded
-    street.gus.send(closing(look(street.gus, street.id)))
+    street.close()
     wait(1m)
-    street.gus.send(Server.pickups.release(share_id(street, "Bo")))
+    street.release("Bo")
     wait(1m)
     revise(street.gus, street.id, details => { details.address = "By the shed" })
-    street.gus.send(Server.pickups.restore(share_id(street, "Bo")))
+    street.restore("Bo")
 
     for (name, count) in [("Gus", 1), ("Ann", 2), ("Bo", 3)] {
       expect news_for(name, since).size == count
@@ -139,14 +137,14 @@ fn passed_on(waiting: Str) -> Text {
 
 test "the grower hears of a piece that's given back, and only its gainer that it's passed on" {
   play(() => {
-    line = closed_line(3, [3, 3, 3, 3])
+    street = closed_street(3, [3, 3, 3, 3])
     since = quiet_moment()
     for _ in 0..2 {
-      line.give_back("Bo")
+      street.give_back("Bo")
       expect news_for("Gus", since) == [given_back("1 piece")]
     }
 
-    pass_spare_on(line)
+    street.pass_on()
     expect news_for("Di", since) == [passed_on("1 piece")] and news_for("Gus", since).size == 1
     for name in ["Ann", "Bo", "Cy"] { expect news_for(name, since).is_empty() }
     for name in ["Gus", "Di"] {
@@ -157,35 +155,35 @@ test "the grower hears of a piece that's given back, and only its gainer that it
 
 test "a gainer is told all that's waiting, and not what they've collected" {
   play(() => {
-    line = closed_line(9, [9, 9, 9])
-    line.tick("Ann")
+    street = closed_street(9, [9, 9, 9])
+    street.tick("Ann")
     since = quiet_moment()
-    line.release("Cy")
-    pass_spare_on(line)
+    street.release("Cy")
+    street.pass_on()
     expect news_for("Ann", since) == [passed_on("2 pieces")]
     expect news_for("Bo", since) == [passed_on("4 pieces")] and news_for("Gus", since).is_empty()
 
-    revise(line.gus, line.id, details => { details.listing.day = march(7) })
+    street.move_to(march(7))
     expect news_for("Ann", since)[1].ends_with("has changed. It's on Sunday, Mar 7.")
-    line.release("Ann")
+    street.release("Ann")
     expect news_for("Ann", since).last()
       == "Your further pickup of 2 pieces has been released, so it's no longer being kept for you."
-    line.give_back("Bo")
+    street.give_back("Bo")
     expect news_for("Gus", since) == [given_back("6 pieces")]
   })
 }
 
 test "mail about pieces that are given back is paced, and ends with the latest count" {
   play(() => {
-    line = closed_line(4, [1, 3])
+    street = closed_street(4, [1, 3])
     since = quiet_moment()
     for _ in 0..10 {
-      line.give_back("Ann")
+      street.give_back("Ann")
       wait(1m)
-      line.gus.send(Server.pickups.restore(line.share("Ann")))
+      street.restore("Ann")
     }
 
-    line.give_back("Bo")
+    street.give_back("Bo")
     expect news_for("Gus", since) == List.filled(5, given_back("1 piece"))
     wait(3h)
     expect news_for("Gus", since)[5..] == [given_back("3 pieces")]
@@ -199,8 +197,8 @@ test "someone who has canceled isn't then told when to come" {
     street = busy_street()
     since = quiet_moment()
     set_peer("smtp", :down)
-    revise(street.gus, street.id, details => { details.listing.day = march(7) })
-    street.bo.send(Server.asking.cancel(street.id))
+    street.move_to(march(7))
+    street.who("Bo").send(Server.asking.cancel(street.id))
     set_peer("smtp", :ok)
     wait(30m)
     expect news_for("Ann", since).size == 1
@@ -219,16 +217,16 @@ type Meanwhile =
   | released
 
 fn let_happen(street: Street, meanwhile: Meanwhile) {
-  Street { id, gus, ann, bo, cy } = street
-  if meanwhile is :closed | :collected | :released { gus.send(closing(look(gus, id))) }
+  Street { id, gus, neighbors } = street
+  if meanwhile is :closed | :collected | :released { street.close() }
   match meanwhile {
     :nothing | :closed => {}
-    :canceled => for neighbor in [ann, bo, cy] { neighbor.send(Server.asking.cancel(id)) }
+    :canceled => for _, neighbor in neighbors { neighbor.send(Server.asking.cancel(id)) }
     :withdrawn => gus.send(Server.growing.withdraw(id))
-    :postponed => revise(gus, id, details => { details.listing.day = march(20) })
+    :postponed => street.move_to(march(20))
     :day_over => wait(48h)
-    :collected => gus.send(Server.pickups.set_collected(share_id(street, "Bo"), true))
-    :released => bo.send(giving_back(look(bo, id)))
+    :collected => street.tick("Bo")
+    :released => street.give_back("Bo")
   }
 }
 
@@ -256,9 +254,9 @@ test "a held-up reminder or change of pickup is sent only if it still calls for 
 
 test "a grower can't flood a neighbor by restoring and releasing their share" {
   play(() => {
-    street = closed_street()
-    street.bo.send(giving_back(look(street.bo, street.id)))
-    (bos, since) = (share_id(street, "Bo"), quiet_moment())
+    street = closed_busy_street()
+    street.give_back("Bo")
+    (bos, since) = (street.share("Bo"), quiet_moment())
     for _ in 0..20 {
       street.gus.send(Server.pickups.restore(bos))
       street.gus.send(Server.pickups.release(bos))
@@ -274,8 +272,8 @@ type Fussing = List<Fuss> where it.size <= 4
 fn make_fuss(street: Street, fuss: Fuss, round: Int) {
   Street { id, gus, .. } = street
   match fuss {
-    :release => gus.send(Server.pickups.release(share_id(street, "Bo")))
-    :restore => gus.send(Server.pickups.restore(share_id(street, "Bo")))
+    :release => street.release("Bo")
+    :restore => street.restore("Bo")
     :new_day => revise(gus, id, details => { details.listing.day = march(10 + round) })
     :new_hours => revise(gus, id, details => { details.listing.hours = "from {round}" })
     :new_area => revise(gus, id, details => { details.listing.area = "Plot {round}" })
@@ -289,13 +287,13 @@ test "whatever a grower keeps doing, a neighbor gets a few mails, which end with
 ) {
   set_time_limit(5m)
   play(() => {
-    street = closed_street()
+    street = closed_busy_street()
     since = quiet_moment()
     for round in 0..15 {
       for fuss in fussing { make_fuss(street, fuss, round) }
     }
 
-    revise(street.gus, street.id, details => { details.listing.day = march(31) })
+    street.move_to(march(31))
     make_fuss(street, :release, 0)
     expect news_for("Ann", since).size <= 5 and news_for("Bo", since).size <= 10
 
@@ -311,7 +309,7 @@ test "whatever a grower keeps doing, a neighbor gets a few mails, which end with
 
 test "tries that the relay refuses don't count as mail" {
   play(() => {
-    street = closed_street()
+    street = closed_busy_street()
     since = quiet_moment()
     set_peer("smtp", :down)
     make_fuss(street, :new_hours, 0)

@@ -22,8 +22,8 @@ test "each share is drawn in pieces, with rings for what's still wanted" {
 
 test "a replay deals one piece at a time, and skips whoever has enough" {
   play(() => {
-    Street { id, bo, .. } = busy_street()
-    tab = bo.open_tab("/offers/{id}")
+    street = busy_street()
+    tab = street.tab("Bo")
     tab.click("Watch the deal")
     wait(1100ms)
     expect drawn(tab, "img") == [2, 1, 1] and tab.texts(css(".stats dd")) == ["58", "4", "7"]

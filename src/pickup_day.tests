@@ -1,8 +1,6 @@
 import server/scenarios { move_clock }
 import ../share/listing { Listing }
-import ./fixtures {
-  Street, closed_street, giving_back, look, march, offering, post, revise, zucchini,
-}
+import ./fixtures { Street, closed_busy_street, look, march, offering, post, revise, zucchini }
 import ./garden
 import ./growing
 import ./main { play }
@@ -16,8 +14,8 @@ data Garden { street: Street, overdue_id: Text, open_id: Text }
 
 // It's March 7. Two of Gus's offers were for yesterday, and `upcoming` more are for today.
 fn Garden.new(upcoming: Int) -> Garden {
-  street = closed_street()
-  street.cy.send(giving_back(look(street.cy, street.id)))
+  street = closed_busy_street()
+  street.give_back("Cy")
   overdue_id = post(street.gus, zucchini(1))
   move_clock(144h)
   ids = List.filled_by(upcoming, _ => post(street.gus, Listing { ..zucchini(1), day: march(7) }))

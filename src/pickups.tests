@@ -3,8 +3,8 @@ import test_tabs { css }
 import server/scenarios { wait }
 import ./account { joined, signed_in }
 import ./fixtures {
-  ask, busy_street, closed_line, closed_street, closing, giving_back, look, pass_spare_on, passing,
-  porch, post, share_id, shares, zucchini,
+  ask, busy_street, closed_busy_street, closed_street, closing, giving_back, look, passing, porch,
+  post, shares, zucchini,
 }
 import ./main { play }
 
@@ -12,8 +12,8 @@ with scenarios
 
 test "the grower ticks off two pickups and releases the third" with test_tabs {
   play(() => {
-    street = closed_street()
-    tab = street.gus.open_tab("/offers/{street.id}")
+    street = closed_busy_street()
+    tab = street.tab("Gus")
     expect tab.is_visible("3 pickups to go") and tab.texts(css(".stats dd")) == ["0", "11", "0"]
 
     tab.click("Collected by Bo")
@@ -23,38 +23,38 @@ test "the grower ticks off two pickups and releases the third" with test_tabs {
     tab.click("Release it")
     expect tab.is_visible("1 pickup to go") and tab.texts(css(".stats dd")) == ["2", "5", "4"]
 
-    cys = street.cy.open_tab("/offers/{street.id}")
+    cys = street.tab("Cy")
     expect cys.texts(css(".pickup")) == ["Waiting", "Collected", "Released"]
-    expect cys.is_visible("Your share was released") and look(street.cy, street.id).address is none
+    expect cys.is_visible("Your share was released") and street.page("Cy").address is none
 
     tab.click("Collected by Ann")
     expect tab.is_visible("Finished") and tab.is_visible("Your neighbors took home 7 pieces.")
-    expect street.ann.open_tab("/offers/{street.id}").is_visible("You collected 5 pieces")
+    expect street.tab("Ann").is_visible("You collected 5 pieces")
     expect shares(street.gus, street.id) == [5, 2, 4]
   })
 }
 
 test "a neighbor gives their share back, and the grower can undo that or a tick" with test_tabs {
   play(() => {
-    street = closed_street()
-    anns = street.ann.open_tab("/offers/{street.id}")
+    street = closed_busy_street()
+    anns = street.tab("Ann")
     anns.click("I can't make it")
     anns.click("Give it back")
     expect anns.texts(css(".stats dd")) == ["0", "6", "5"]
 
-    tab = street.gus.open_tab("/offers/{street.id}")
+    tab = street.tab("Gus")
     tab.click("Restore Ann's share")
     tab.click("Collected by Ann")
     tab.click("Collected by Ann")
     expect tab.texts(css(".stats dd")) == ["0", "11", "0"]
-    expect look(street.ann, street.id).address == porch
+    expect street.page("Ann").address == porch
   })
 }
 
 test "a tick goes back if it can't be saved" with test_tabs {
   play(() => {
-    street = closed_street()
-    tab = street.gus.open_tab("/offers/{street.id}")
+    street = closed_busy_street()
+    tab = street.tab("Gus")
     tab.set_network(:offline)
     tab.click("Collected by Bo")
     expect tab.is_checked("Collected by Bo")
@@ -65,19 +65,19 @@ test "a tick goes back if it can't be saved" with test_tabs {
 
 test "a share outlasts its pickup day, until the grower releases it" with test_tabs {
   play(() => {
-    street = closed_street()
+    street = closed_busy_street()
     wait(144h)
-    tab = street.bo.open_tab("/offers/{street.id}")
+    tab = street.tab("Bo")
     expect tab.is_visible("The pickup day has passed, so Gus may release it soon.")
-    street.gus.send(Server.pickups.set_collected(share_id(street, "Bo"), true))
+    street.tick("Bo")
   })
 }
 
 test "nobody but the grower marks a pickup, even their own" {
   play(() => {
-    street = closed_street()
-    anns = share_id(street, "Ann")
-    for person in [street.ann, street.bo, signed_in("admin")] {
+    street = closed_busy_street()
+    anns = street.share("Ann")
+    for person in [street.who("Ann"), street.who("Bo"), signed_in("admin")] {
       for call in [
         Server.pickups.set_collected(anns, true),
         Server.pickups.release(anns),
@@ -95,10 +95,8 @@ test "nobody but the grower marks a pickup, even their own" {
 test "there's nothing to pick up before the closing" {
   play(() => {
     street = busy_street()
-    expect street.gus.send(Server.pickups.set_collected(share_id(street, "Ann"), true)) fails e
-      and e.message == "This offer hasn't been closed yet."
-    expect street.ann.send(giving_back(look(street.ann, street.id))) fails e
-      and e.kind is :forbidden
+    expect street.tick("Ann") fails e and e.message == "This offer hasn't been closed yet."
+    expect street.give_back("Ann") fails e and e.kind is :forbidden
   })
 }
 
@@ -119,14 +117,14 @@ test "someone whom the pile didn't reach has no pickup, and no address" with tes
 
 test "if a tick races a giving back, the share ends up one or the other" {
   play(() => {
-    street = closed_street()
-    ticking = Server.pickups.set_collected(share_id(street, "Ann"), true)
-    giving = giving_back(look(street.ann, street.id))
+    street = closed_busy_street()
+    ticking = Server.pickups.set_collected(street.share("Ann"), true)
+    giving = giving_back(street.page("Ann"))
     replies = simulate(only: [], () => tasks.map_index(2, i => {
-      if i == 0 { street.gus.post_call(ticking) } else { street.ann.post_call(giving) }
+      if i == 0 { street.gus.post_call(ticking) } else { street.who("Ann").post_call(giving) }
     }))
 
-    after = look(street.gus, street.id)
+    after = street.page("Gus")
     if replies[0].status() == 200 {
       expect replies[1].contains("That share has already been collected.") and after.spare == 0
     } else {
@@ -139,14 +137,14 @@ test "an offer can be closed on its pickup day, which isn't treated as over" wit
   play(() => {
     street = busy_street()
     wait(120h)
-    street.gus.send(closing(look(street.gus, street.id)))
-    bos = street.bo.open_tab("/offers/{street.id}")
+    street.close()
+    bos = street.tab("Bo")
     expect bos.is_visible("Collect it on Saturday, Mar 6, from:")
     bos.close()
 
     is_next_day = each(false, true)
     if is_next_day { wait(24h) }
-    tab = street.gus.open_tab("/offers/{street.id}")
+    tab = street.tab("Gus")
     tab.click("Release Bo's share")
     expect tab.has_text(css("dialog"), "The pickup day isn't over yet.") != is_next_day
   })
@@ -159,51 +157,54 @@ const changed = "Pieces have just been passed on, so that pickup has changed. Lo
 test "nothing is marked from a screen that shows another pickup, or another number of pieces" {
   has_collected = each(false, true)
   play(() => {
-    line = closed_line(2, [2, 2])
-    if has_collected { line.tick("Ann") }  // Her further pickup is then of one piece too.
-    (stale, anns) = (line.share("Ann"), look(line.who("Ann"), line.id))
-    line.release("Bo")
-    pass_spare_on(line)
+    street = closed_street(2, [2, 2])
+    if has_collected { street.tick("Ann") }  // Her further pickup is then of one piece too.
+    (stale, anns) = (street.share("Ann"), street.page("Ann"))
+    street.release("Bo")
+    street.pass_on()
 
-    before = look(line.gus, line.id)
+    before = street.page("Gus")
     for call in [
       Server.pickups.set_collected(stale, true),
       Server.pickups.set_collected(stale, false),
       Server.pickups.release(stale),
       Server.pickups.restore(stale),
     ] {
-      expect line.gus.send(call) fails e and e.message == changed
+      expect street.gus.send(call) fails e and e.message == changed
     }
 
-    expect line.who("Ann").send(giving_back(anns)) fails e and e.message == changed
-    expect look(line.gus, line.id) == before
+    expect street.who("Ann").send(giving_back(anns)) fails e and e.message == changed
+    expect street.page("Gus") == before
   })
 }
 
 test "a release is refused if pieces are passed on while its dialog is open" with test_tabs {
   is_grower = each(false, true)
   play(() => {
-    line = closed_line(2, [2, 2])
-    line.release("Bo")
-    person = if is_grower { line.gus } else { line.who("Ann") }
-    tab = person.open_tab("/offers/{line.id}")
+    street = closed_street(2, [2, 2])
+    street.release("Bo")
+    person = if is_grower { street.gus } else { street.who("Ann") }
+    tab = person.open_tab("/offers/{street.id}")
     tab.click(if is_grower { "Release Ann's share" } else { "I can't make it" })
-    pass_spare_on(line)
+    street.pass_on()
     wait(5s)
     expect tab.texts(css(".gets"))[0] == "2 of 2"
     tab.click(if is_grower { "Release it" } else { "Give it back" })
-    expect tab.screen().contains(changed) and look(line.gus, line.id).spare == 0
+    expect tab.screen().contains(changed) and street.page("Gus").spare == 0
   })
 }
 
 test "if a tick races passing on, only the piece that was handed over counts as collected" {
   play(() => {
-    line = closed_line(2, [2, 2])
-    line.release("Bo")
-    racing = [Server.pickups.set_collected(line.share("Ann"), true), passing(line.gus, line.id)]
-    replies = simulate(only: [], () => tasks.map_index(2, i => line.gus.post_call(racing[i])))
+    street = closed_street(2, [2, 2])
+    street.release("Bo")
+    racing = [
+      Server.pickups.set_collected(street.share("Ann"), true),
+      passing(street.gus, street.id),
+    ]
+    replies = simulate(only: [], () => tasks.map_index(2, i => street.gus.post_call(racing[i])))
 
-    anns = copy look(line.gus, line.id).portions[0]
+    anns = copy street.page("Gus").portions[0]
     expect replies[1].status() == 200 and anns.pickup == :waiting
     if replies[0].status() == 200 {
       expect anns.batch == Batch { collected_before: 1, pieces: 1 }
