@@ -1,5 +1,5 @@
 import tasks
-import test_tabs
+import test_tabs { css }
 import server/scenarios { becomes_true, wait }
 import ./account { joined }
 import ./fixtures { Street, asking_for, busy_street, division, look, post, zucchini }
@@ -80,5 +80,22 @@ test "nobody can ask for their own produce, or after the pickup day" with test_t
     expect street.ask("Ann", 4) fails e and e.message.starts_with("The pickup day has passed")
     tab = street.tab("Ann")
     expect tab.is_visible("Pickup day passed") and not tab.is_visible("Change my request")
+  })
+}
+
+test "an offer that's never closed keeps its requests, which can still be canceled" with test_tabs {
+  play(() => {
+    street = Street(zucchini(6), ["Bo"])
+    street.ask("Bo", 3)
+    wait(144h)  // until March 7
+    (screen, basket) = (street.tab("Bo"), street.who("Bo").open_tab("/basket"))
+    expect screen.is_visible("This offer is on hold until Gus chooses a new day or withdraws it.")
+    expect basket.texts(css("section > h2")) == ["Waiting for the grower to close"]
+    expect basket.texts(css("#asked-for h3")) == ["Zucchini from Gus"]
+    expect street.tab("Gus")
+      .is_visible("This is off the board until you choose a new day. Any requests are kept.")
+
+    screen.click("Cancel my request")
+    expect screen.is_visible("Nobody has asked yet.")
   })
 }

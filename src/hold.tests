@@ -1,8 +1,9 @@
 // While a grower is disabled, their waiting pickups are on hold.
 import test_tabs { css }
 import server/scenarios { kill, set_peer, start, wait }
+import ../share/listing { Listing }
 import ../share/wording
-import ./account { signed_in }
+import ./account { joined, signed_in }
 import ./people { id_of, invited }
 import ./fixtures {
   Street, ask, closed_street, closing, look, march, news_for, porch, post, quiet_moment, revise,
@@ -70,6 +71,24 @@ test "open screens follow a hold, under which a further pickup can still be give
     since = quiet_moment()
     set_disabled("Gus", false)
     expect news_for("Ann", since).is_empty()
+  })
+}
+
+test "a basket holds all of a disabled grower's pickups, soonest first, and nobody else's" {
+  play(() => {
+    (street, hal) = (closed_street(6, [3]), joined("Hal"))
+    figs = Listing { ..zucchini(1), produce: "Figs", day: march(9) }
+    for (grower, listing) in [(street.gus, figs), (hal, zucchini(2))] {
+      id = post(grower, listing)
+      ask(street.who("Ann"), id, listing.pile)
+      grower.send(closing(look(grower, id)))
+    }
+
+    set_disabled("Gus", true)
+    basket = street.who("Ann").open_tab("/basket")
+    expect basket.texts(css("#to-collect h3")) == ["Zucchini from Hal"]
+    expect basket.texts(css(".to-collect")) == ["1"]
+    expect basket.texts(css("#on-hold h3")) == ["Zucchini from Gus", "Figs from Gus"]
   })
 }
 

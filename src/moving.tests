@@ -1,7 +1,7 @@
 // Whom a move of the pickup reaches.
 import calls { Edit }
 import test_tabs { BrowserTab }
-import server/scenarios { checkpoint, kill, start, wait }
+import server/scenarios { checkpoint, kill, set_peer, start, wait }
 import ./fixtures {
   Street, ask, closed_street, closing, look, march, news_for, offering, passing, quiet_moment,
   revise, revising, zucchini,
@@ -127,6 +127,37 @@ test "someone who was ticked off by mistake hears of a move once they're unticke
     expect news_for("Ann", since) == [news]
     for is_collected in [true, false] { street.tick("Ann", is_collected) }
     expect news_for("Ann", since) == [news] and news_for("Bo", since) == [news]
+  })
+}
+
+test "a pickup that's moved there and back while it's ticked off has moved" {
+  play(() => {
+    street = closed_street(6, [3, 3])
+    since = quiet_moment()
+    street.tick("Ann")
+    for day in [3, 6] { street.move_to(march(day)) }
+    expect news_for("Ann", since).is_empty()
+    street.tick("Ann", is_collected: false)
+    expect news_for("Ann", since) == ["Your share is 3 pieces. {moved}"]
+  })
+}
+
+test "a held-up mail that's dropped during a tick isn't sent on unticking" {
+  play(() => {
+    street = closed_street(6, [3, 3])
+    wait(1m)
+    set_peer("smtp", :down)
+    street.move_to(march(3))
+    street.tick("Ann")
+    since = quiet_moment()
+    set_peer("smtp", :ok)
+    wait(30m)
+    expect news_for("Ann", since).is_empty() and news_for("Bo", since).size == 1
+
+    street.tick("Ann", is_collected: false)
+    wait(30m)
+    expect since.outgoing_calls("MAIL").size == 1
+    expect street.tab("Ann").is_visible("Collect it on Wednesday, Mar 3, from:")
   })
 }
 

@@ -3,7 +3,7 @@ import ../share/listing { Listing }
 import ./account { joined }
 import ./fixtures {
   Street, ask, busy_street, closed_busy_street, closed_street, closing, look, march, news_for,
-  porch, post, quiet_moment, revise, zucchini,
+  open_street, porch, post, quiet_moment, revise, zucchini,
 }
 import ./growing
 import ./main { play }
@@ -203,6 +203,20 @@ test "someone who has canceled isn't then told when to come" {
     wait(30m)
     expect news_for("Ann", since).size == 1
     expect news_for("Bo", since) == []
+  })
+}
+
+test "someone who collects before they've been mailed their share is told that they have" {
+  play(() => {
+    street = open_street(6, [3, 3])
+    set_peer("smtp", :down)
+    street.close()
+    street.tick("Ann")
+    since = quiet_moment()
+    set_peer("smtp", :ok)
+    wait(30m)
+    expect news_for("Ann", since) == ["You've collected your share of 3 pieces."]
+    expect news_for("Bo", since) == ["Your share is 3 pieces. Pickup is on Saturday, Mar 6."]
   })
 }
 

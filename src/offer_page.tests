@@ -1,7 +1,8 @@
+import json
 import test_tabs { BrowserTab, css }
 import server/scenarios { wait }
 import ./account { joined }
-import ./fixtures { Street, ask, busy_street, post, zucchini }
+import ./fixtures { Street, ask, busy_street, closed_street, post, zucchini }
 import ./main { play }
 
 with scenarios, test_tabs
@@ -43,6 +44,24 @@ test "large shares are drawn as bars, to one scale" {
     expect tab.texts(css(".stats dd")) == ["150", "150", "50"]
     widths = [1, 2].map(row => tab.attribute(css("li:nth-child({row}) .bar"), "style") else "")
     expect widths == ["width: 25%;", "width: 100%;"]
+  })
+}
+
+// A tab that was opened before a deploy goes on reading and sending these names.
+test "a portion and a pickup keep their names in JSON" {
+  play(() => {
+    street = closed_street(6, [3])
+    page = street.gus.post("/_calls/offer_page/get", json.fill(`{"id": ?}`, street.id))
+    expect page.int_at("portions.0.pieces") == 3 and page.text_at("portions.0.pickup") == "waiting"
+    batch = `{"collected_before":0,"pieces":3}`
+    expect page.json_at("portions.0.batch") == batch
+
+    neighbor_id = page.text_at("portions.0.neighbor_id")
+    share =
+      "\{\"offer_id\": \"{street.id}\", \"neighbor_id\": \"{neighbor_id}\", \"batch\": {batch}}"
+    expect street.gus.post("/_calls/pickups/release", "\{\"share\": {share}}").status() == 200
+    giving = "\{\"id\": \"{street.id}\", \"batch\": {batch}}"
+    expect street.who("Ann").post("/_calls/pickups/give_back", giving).status() == 200
   })
 }
 

@@ -3,8 +3,8 @@ import test_tabs { css }
 import server/scenarios { wait }
 import ./account { joined, signed_in }
 import ./fixtures {
-  ask, busy_street, closed_busy_street, closed_street, closing, giving_back, look, passing, porch,
-  post, shares, zucchini,
+  ask, busy_street, closed_busy_street, closed_street, closing, division, giving_back, look,
+  passing, porch, post, shares, zucchini,
 }
 import ./main { play }
 
@@ -48,6 +48,25 @@ test "a neighbor gives their share back, and the grower can undo that or a tick"
     tab.click("Collected by Ann")
     expect tab.texts(css(".stats dd")) == ["0", "11", "0"]
     expect street.page("Ann").address == porch
+  })
+}
+
+test "a latecomer sees just the shares, and someone who gives theirs back may yet get some"
+    with test_tabs {
+  play(() => {
+    street = closed_street(6, [3, 3])
+    dis = joined("Di").open_tab("/offers/{street.id}")
+    expect dis.is_visible("This one has been shared out")
+    expect division(dis) == ["Ann: 3 of 3", "Bo: 3 of 3"]
+    expect not dis.is_visible(porch) and not dis.is_visible("No more for me")
+
+    street.give_back("Bo")
+    bos = street.tab("Bo")
+    expect bos.is_visible("Your share was released")
+    expect bos.has_text(
+      css("aside"),
+      "If Gus restores your pickup, spare pieces may yet be passed on to you.",
+    )
   })
 }
 
