@@ -4,7 +4,9 @@ import server/scenarios { Reply, TestClient, anonymous }
 import server/two_worlds
 import ./account { joined, signed_in }
 import ./board
-import ./fixtures { ask, closed_busy_street, closing, giving_back, look, offering, passing, post, revising, zucchini }
+import ./fixtures {
+  ask, closed_busy_street, closing, giving_back, look, offering, passing, post, revising, zucchini,
+}
 import ./growing { Details }
 import ./main { play }
 import ./offer { Batch }

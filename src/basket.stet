@@ -17,7 +17,7 @@ pub data Entry {
   status: Status,
   portion: Portion,
   address: Text?,
-  is_on_hold: Bool,
+  is_on_hold: Bool,  // the viewer's own pickup
 }
 
 // The first three lists start with the soonest pickup, and `earlier` with the newest offer.
@@ -77,7 +77,7 @@ pub fn basket_for(user: User, db: State, accounts: Members, today: time.Date) ->
 }
 
 fn arrange(take entries: List<Entry>, today: time.Date) -> Basket {
-  claim every entry in result.to_collect { entries.has(entry) and entry.portion.pickup == :waiting }
+  claim every entry in result.to_collect { entries.has(entry) and entry.portion.is_waiting() }
   claim every entry in result.on_hold { entries.has(entry) and entry.is_on_hold }
   claim every entry in result.to_collect { not entry.is_on_hold }
   claim every entry in result.asked_for { entries.has(entry) }
@@ -87,7 +87,7 @@ fn arrange(take entries: List<Entry>, today: time.Date) -> Basket {
   for entry in take entries {
     if entry.is_on_hold {
       basket.on_hold.push(entry)
-    } else if entry.portion.pickup == :waiting {
+    } else if entry.portion.is_waiting() {
       basket.to_collect.push(entry)
     } else if entry.status is :open | :overdue {
       basket.asked_for.push(entry)
@@ -103,8 +103,7 @@ fn arrange(take entries: List<Entry>, today: time.Date) -> Basket {
 }
 
 pub fn count_for(user: User, db: State, accounts: Members) -> Int {
-  access.asked_for_by(db, user)
-    .count(((_, offer)) => offer.is_waiting_for(user.id) and not offer.is_on_hold(accounts))
+  access.asked_for_by(db, user).count(((_, offer)) => offer.is_ready_for(user.id, accounts))
 }
 
 fn describe(
@@ -118,15 +117,15 @@ fn describe(
   claim result.id == id
   claim if db.offers.row(id) == some(offer) { is_true_entry(result, db, user.id) }
 
-  portion = offer_page.portions_of(db, user, offer).first_where(it => it.is_mine)
-    else panic("they asked for this")
+  place = offer.place_of(user.id) else panic("they asked for this")
+  portions = offer_page.portions_of(db, user, offer)
   Entry {
     id,
     listing: offer.listing,
     grower: account.name_of(db, offer.grower_id),
     status: offer_page.status_of(offer, today),
-    portion,
+    portion: portions[place],
     address: access.address(db, user, id),
-    is_on_hold: portion.pickup == :waiting and offer.is_on_hold(accounts),
+    is_on_hold: offer.is_on_hold_for(user.id, accounts),
   }
 }

@@ -3,7 +3,10 @@ import tasks
 import test_tabs { BrowserTab, css }
 import server/scenarios { kill, start, wait }
 import ./account { signed_in }
-import ./fixtures { Street, busy_street, closed_street, division, gains_shown, look, march, news_for, offering, passing, quiet_moment, shares, totals }
+import ./fixtures {
+  Street, busy_street, closed_street, division, gains_shown, look, march, news_for, offering,
+  passing, quiet_moment, shares, totals,
+}
 import ./garden
 import ./growing
 import ./main { play }

@@ -5,7 +5,10 @@ import server/scenarios { wait }
 import ../share/listing { Listing }
 import ./account { joined, signed_in }
 import ./board
-import ./fixtures { ask, asking_for, closing, division, look, march, news_for, porch, post, quiet_moment, set_disabled, shares, zucchini }
+import ./fixtures {
+  ask, asking_for, closing, division, look, march, news_for, porch, post, quiet_moment,
+  set_disabled, shares, zucchini,
+}
 import ./growing { Details }
 import ./main { play }
 import ./offer_page { OfferPage, Portion }

@@ -4,7 +4,10 @@ import server/scenarios { kill, start, wait }
 import ./account { joined, signed_in }
 import ./asking
 import ./board
-import ./fixtures { Street, ask, asking_for, busy_street, closed_busy_street, closing, division, look, march, porch, post, revise, shares, zucchini }
+import ./fixtures {
+  Street, ask, asking_for, busy_street, closed_busy_street, closing, division, look, march, porch,
+  post, revise, shares, zucchini,
+}
 import ./main { play }
 
 with scenarios

@@ -2,7 +2,10 @@ import tasks
 import test_tabs { css }
 import server/scenarios
 import ./account { joined }
-import ./fixtures { Street, ask, closed_busy_street, closing, giving_back, look, march, offering, piles_on_board, porch, post, revise, shares, zucchini }
+import ./fixtures {
+  Street, ask, closed_busy_street, closing, giving_back, look, march, offering, piles_on_board,
+  porch, post, revise, shares, zucchini,
+}
 import ./main { play }
 import ./pickups
 

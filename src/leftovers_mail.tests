@@ -2,7 +2,10 @@
 import server/scenarios { Checkpoint, TestClient, checkpoint, wait }
 import ../share/listing { Listing }
 import ./account { joined }
-import ./fixtures { Street, ask, closed_street, closing, look, march, news_for, offering, post, quiet_moment, zucchini }
+import ./fixtures {
+  Street, ask, closed_street, closing, look, march, news_for, offering, post, quiet_moment,
+  zucchini,
+}
 import ./growing
 import ./main { play }
 

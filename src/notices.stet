@@ -8,6 +8,7 @@ import time
 import server/backend { ServerZone, Tx }
 import server/jobs
 import server/mail
+import server/members { Members }
 import server/rate
 import server/slots
 import ../share/wording
@@ -134,7 +135,7 @@ fn send(mailer: Mailer, site_url: Href, zone: ServerZone, notice: Notice) {
   grower = account.name_of(database.state(), offer.grower_id)
   prefix = if offer.inherited is none { "" } else { "Leftovers: " }
   link: Href = "{site_url}/offers/{notice.offer_id}"
-  words = news(database.state(), offer, notice, offer.is_on_hold(database.members()))
+  words = news(database.state(), database.members(), offer, notice)
   message = smtp.Mail {
     sender: smtp.Mailbox { name: "Too Many Zucchini", address: mailer.sender },
     to: [smtp.Mailbox { name: "", address }],
@@ -165,9 +166,9 @@ fn on_one_line(text: Str) -> Text {
 
 const moved = "The pickup's time or place has changed."
 
-fn news(db: State, offer: Offer, notice: Notice, is_on_hold: Bool) -> Text {
+fn news(db: State, accounts: Members, offer: Offer, notice: Notice) -> Text {
   if offer.stage is :withdrawn {
-    other = other_share(db, offer, notice, is_on_hold)
+    other = other_share(db, accounts, offer, notice)
     return "This offer has been withdrawn, so there's nothing to collect from this offer.{other}"
   }
 
@@ -175,7 +176,7 @@ fn news(db: State, offer: Offer, notice: Notice, is_on_hold: Bool) -> Text {
     return "A neighbor has given pieces back. You now have {wording.pieces(offer.spare())} to spare."
   }
 
-  if is_on_hold and offer.is_waiting_for(notice.recipient_id) {
+  if offer.is_on_hold_for(notice.recipient_id, accounts) {
     hold = wording.hold(account.name_of(db, offer.grower_id))
     return if notice.topic is :pickup_change { "{moved} {hold}" } else { hold }
   }
@@ -189,7 +190,7 @@ fn news(db: State, offer: Offer, notice: Notice, is_on_hold: Bool) -> Text {
 
   share = offer.share_of(notice.recipient_id) else return pickup
   if share.total() == 0 {
-    other = other_share(db, offer, notice, is_on_hold)
+    other = other_share(db, accounts, offer, notice)
     return "The pile ran out before your turn, so there's nothing to collect from this offer. If pieces become spare, they may yet be passed on to you.{other}"
   }
 
@@ -207,8 +208,9 @@ fn news(db: State, offer: Offer, notice: Notice, is_on_hold: Bool) -> Text {
 
 // What's added for someone who gets nothing from `offer`, so that they still come for the rest. A
 // hold covers all of a grower's offers.
-fn other_share(db: State, offer: Offer, notice: Notice, is_on_hold: Bool) -> Text {
-  if is_on_hold or not access.has_pickup_from(db, notice.recipient_id, offer.grower_id) {
+fn other_share(db: State, accounts: Members, offer: Offer, notice: Notice) -> Text {
+  if offer.has_disabled_grower(accounts)
+      or not access.has_pickup_from(db, notice.recipient_id, offer.grower_id) {
     return ""
   }
 

@@ -147,9 +147,18 @@ pub fn Offer.is_waiting_for(self, neighbor_id: Str) -> Bool {
   @share_of(neighbor_id)?.is_waiting() == true
 }
 
-// Whether its waiting pickups are on hold. That isn't saved, but follows the grower's account.
-pub fn Offer.is_on_hold(self, accounts: Members) -> Bool {
+pub fn Offer.has_disabled_grower(self, accounts: Members) -> Bool {
   accounts.get(@grower_id)?.disabled == true
+}
+
+// A waiting pickup is on hold while the grower is disabled, and is otherwise ready to collect. That
+// isn't saved, but follows the grower's account.
+pub fn Offer.is_on_hold_for(self, neighbor_id: Str, accounts: Members) -> Bool {
+  @has_disabled_grower(accounts) and @is_waiting_for(neighbor_id)
+}
+
+pub fn Offer.is_ready_for(self, neighbor_id: Str, accounts: Members) -> Bool {
+  @is_waiting_for(neighbor_id) and not @has_disabled_grower(accounts)
 }
 
 // Someone who has already asked keeps their place in line.

@@ -27,6 +27,8 @@ pub data Portion {
   is_mine: Bool,
 }
 
+pub fn Portion.is_waiting(self) -> Bool { @batch.pieces > 0 and @pickup == :waiting }
+
 // Whether `portion` tells the viewer the truth about the request at `place`. It has the fixed share
 // if the offer is closed, and otherwise what the deal would give.
 pub spec fn is_true_portion(portion: Portion, offer: Offer, place: Size, viewer_id: Str) -> Bool {
@@ -150,7 +152,7 @@ pub fn page_for(user: User, db: State, accounts: Members, today: time.Date, id: 
       pile: db.offers.get(leftovers_id)?.listing.pile else panic("offers are never deleted"),
     }),
     address: access.address(db, user, id),
-    is_on_hold: offer.is_waiting_for(user.id) and offer.is_on_hold(accounts),
+    is_on_hold: offer.is_on_hold_for(user.id, accounts),
   }
 }
 

@@ -3,7 +3,10 @@ import tasks
 import test_tabs { BrowserTab, css }
 import server/scenarios { TestClient, kill, start, wait }
 import ./account { signed_in }
-import ./fixtures { Street, ask, busy_street, closed_street, division, gains_shown, march, offering, passing, piles_on_board, porch, post, set_disabled, shares, totals, zucchini }
+import ./fixtures {
+  Street, ask, busy_street, closed_street, division, gains_shown, march, offering, passing,
+  piles_on_board, porch, post, set_disabled, shares, totals, zucchini,
+}
 import ./growing
 import ./main { play }
 import ./pickups

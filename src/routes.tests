@@ -5,7 +5,9 @@ import calls { Edit, Seen }
 import server/scenarios { Reply, TestClient, kill, start }
 import ./account { joined, signed_in }
 import ./counting
-import ./fixtures { asking_for, closing, giving_back, look, offering, passing, porch, post, zucchini }
+import ./fixtures {
+  asking_for, closing, giving_back, look, offering, passing, porch, post, zucchini,
+}
 import ./growing { Details }
 import ./main { play }
 import ./offer { Batch, Pickup, Stage }
