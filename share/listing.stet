@@ -42,6 +42,9 @@ pub data Listing {
   area: Area,
 }
 
+// The pickup day itself still counts as to come.
+pub fn Listing.has_day_passed(self, today: time.Date) -> Bool { @day < today }
+
 // Exactly where to come. This isn't in the Listing, since it's only for those who get a share.
 pub type Address = Text
   where not it.is_blank() and it.char_count() <= 300, "Say where to come, in up to 300 characters."

@@ -32,7 +32,7 @@ export mutation ask(
 
   id = seen.value.id
   var offer = access.offer(db, user, id, :ask)
-  if offer.listing.day < pickup_day.today(now, zone) {
+  if offer.listing.has_day_passed(pickup_day.today(now, zone)) {
     fail calls.invalid("The pickup day has passed, so this offer isn't taking requests.")
   }
 

@@ -258,7 +258,7 @@ export mutation close(user: User, edit db: State, edit tx: Tx, zone: ServerZone,
 
   id = seen.value.id
   offer = access.offer(db, user, id, :close)
-  if offer.listing.day < pickup_day.today(tx.now, zone) {
+  if offer.listing.has_day_passed(pickup_day.today(tx.now, zone)) {
     fail calls.invalid("The pickup day has passed. Choose a new one before you close.")
   }
 

@@ -32,9 +32,11 @@ fn Notice.applies(self, offer: Offer, today: time.Date) -> Bool {
   days_left = offer.listing.day.day_number() - today.day_number()
   match (@topic, offer.stage) {
     (:share | :given_back, _) => true
-    (:pickup_change, :open) => offer.place_of(@recipient_id) is not none and days_left >= 0
+    (:pickup_change, :open) =>
+      offer.place_of(@recipient_id) is not none and not offer.listing.has_day_passed(today)
     (:pickup_change, :closed) => offer.is_waiting_for(@recipient_id)
-    (:hold, :closed) => offer.is_waiting_for(@recipient_id) and days_left >= 0
+    (:hold, :closed) =>
+      offer.is_waiting_for(@recipient_id) and not offer.listing.has_day_passed(today)
     (:time_to_close, :open) => not offer.requests.is_empty() and days_left is 0 | 1
     else => false
   }

@@ -158,7 +158,7 @@ pub fn page_for(user: User, db: State, accounts: Members, today: time.Date, id: 
 
 pub fn status_of(offer: Offer, today: time.Date) -> Status {
   match offer.stage {
-    :open => if offer.listing.day < today { :overdue } else { :open }
+    :open => if offer.listing.has_day_passed(today) { :overdue } else { :open }
     :closed => if offer.shares.any(share => share.is_waiting()) { :closed } else { :finished }
     :withdrawn => :withdrawn
   }

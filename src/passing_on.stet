@@ -88,7 +88,7 @@ export mutation pass_on(
 
   id = seen.value.id
   offer = access.offer(db, user, id, :pass_on)
-  if offer.listing.day < pickup_day.today(tx.now, zone) {
+  if offer.listing.has_day_passed(pickup_day.today(tx.now, zone)) {
     fail calls.invalid("The pickup day has passed. Choose a new one before you pass pieces on.")
   }
 

@@ -67,7 +67,7 @@ view MyShare(offer: OfferPage, portion: Portion) {
       }
       if offer.is_on_hold {
         <p class="warning">{wording.hold(offer.grower)}</p>
-      } else if offer.listing.day < offer.today {
+      } else if offer.listing.has_day_passed(offer.today) {
         <p class="warning">"The pickup day has passed, so {offer.grower} may release it soon."</p>
       } else {
         them = if is_further(portion) and portion.batch.pieces > 1 { "them" } else { "it" }

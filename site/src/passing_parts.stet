@@ -47,7 +47,7 @@ view Proposal(offer: OfferPage, passing: Passing) {
       <li><div>{gain.name}</div><strong>"+{gain.pieces}"</strong></li>
     }
   </ul>
-  if offer.listing.day < offer.today {
+  if offer.listing.has_day_passed(offer.today) {
     <p class="warning">"The pickup day has passed. Choose a new one before you pass pieces on."</p>
     <a class="button" href="/offers/{offer.id}/edit">"Choose a new day"</a>
   } else {

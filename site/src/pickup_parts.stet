@@ -45,7 +45,12 @@ pub view PickupControls(offer: OfferPage, portion: Portion) {
     skip if running
 
     asked_about = copy @share  // It may change while the dialog is open.
-    early = if offer.today <= offer.listing.day { "The pickup day isn't over yet. " } else { "" }
+    early = if offer.listing.has_day_passed(offer.today) {
+      ""
+    } else {
+      "The pickup day isn't over yet. "
+    }
+
     pieces = if is_further(portion) {
       "The pieces that they haven't collected"
     } else {
