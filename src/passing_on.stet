@@ -103,7 +103,7 @@ export mutation pass_on(
     message: "Who would get what has just changed. Look it over, and try again.",
   )
   db.offers.put(id, offer.with_gains(gains))
-  for gain in passing.gains { notices.tell(edit tx, id, gain.neighbor_id) }
+  for gain in passing.gains { notices.tell_of_share(edit tx, id, gain.neighbor_id) }
 }
 
 // "No more for me", and taking that back.

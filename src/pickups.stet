@@ -51,7 +51,7 @@ export mutation release(user: User, edit db: State, edit tx: Tx, share: ShareId)
 
   release_share(edit offer, place)
   db.offers.put(share.offer_id, offer)
-  notices.tell(edit tx, share.offer_id, share.neighbor_id)
+  notices.tell_of_share(edit tx, share.offer_id, share.neighbor_id)
 }
 
 // A neighbor who can't come releases their own share.
@@ -84,7 +84,7 @@ export mutation restore(user: User, edit db: State, edit tx: Tx, share: ShareId)
 
   offer.shares[place].pickup = :waiting
   db.offers.put(share.offer_id, offer)
-  notices.tell(edit tx, share.offer_id, share.neighbor_id)
+  notices.tell_of_share(edit tx, share.offer_id, share.neighbor_id)
 }
 
 fn release_share(edit offer: Offer, place: Size) {

@@ -10,11 +10,12 @@ import ./counting
 import ./garden
 import ./growing
 import ./leftovers
-import ./notices
+import ./notice_mail
 import ./offer_page
 import ./passing_on
 import ./people
 import ./pickups
+import ./reminders
 import ./reset
 import ./state { database }
 
@@ -43,8 +44,8 @@ pub fn add(edit router: backend.Router) {
   backend.add_sign_out(edit router, database)
   router.background(() => account_mail.send_codes(database))
   router.background(() => account_mail.send_links(database))
-  router.background(() => notices.send_all())
-  router.background(() => notices.remind_growers())
+  router.background(() => notice_mail.send_all())
+  router.background(() => reminders.remind_growers())
 }
 
 // Says who sent each request.
