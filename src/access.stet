@@ -7,7 +7,7 @@ import server/backend { User }
 import server/private_rows
 import ./offer { Offer, Stage }
 import ./roles { Role }
-import ./state { Offers, State }
+import ./state { State }
 
 pub fn check_may_join(db: State) {
   if not db.anyone_may_join { fail error.forbidden("Joining is by invitation only.") }
@@ -46,18 +46,6 @@ pub fn has_pickup_from(db: State, neighbor_id: Str, grower_id: Str) -> Bool {
   db.offers.all_with_key(it => it.neighbor, neighbor_id).any(row => {
     row.value().grower_id == grower_id and row.value().is_waiting_for(neighbor_id)
   })
-}
-
-// The ids of each offer of this one's leftovers, and of theirs, that the user may edit.
-pub fn editable_leftovers(offers: Offers, user: User, id: Str) -> List<Text> {
-  var family: List<Text> = [id], done = 0
-  while done < family.size {
-    source = offers.get(family[done]) else panic("offers are never deleted")
-    family.extend(source.leftovers_ids)
-    done += 1
-  }
-
-  family[1..].filter(key => offers.get(key) is some(leftovers) and may(user, leftovers, :update))
 }
 
 // How many of the user's offers, at any stage, have a pickup day of today or later.

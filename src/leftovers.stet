@@ -8,7 +8,7 @@ import ./access
 import ./growing
 import ./offer { Offer }
 import ./pickup_day
-import ./state { State }
+import ./state { Offers, State }
 
 // Returns the new offer's id.
 export mutation offer_again(
@@ -47,4 +47,32 @@ export mutation offer_again(
   leftovers_ids = offer.leftovers_ids + [leftovers_id]
   db.offers.put(id, Offer { ..offer, offered_again: offer.offered_again + spare, leftovers_ids })
   leftovers_id
+}
+
+// The ids of an offer's leftovers, and of theirs, that are at `address` and can still be edited.
+pub fn ids_at(db: State, grower: User, id: Str, address: Str) -> List<Text> {
+  claim every key in result {
+    db.offers.row(key) is some(leftovers)
+      and leftovers.grower_id == grower.id
+      and leftovers.stage is not :withdrawn
+      and access.address(db, grower, key) == address
+  }
+
+  editable_ids(db.offers, grower, id)
+    .map(key => (key, access.address(db, grower, key)))
+    .filter(((_, theirs)) => theirs == address)
+    .map(((key, _)) => key)
+}
+
+// This isn't given the addresses, since the proof in privacy.stet can't follow a loop that has
+// them.
+fn editable_ids(offers: Offers, grower: User, id: Str) -> List<Text> {
+  var family: List<Text> = [id], done = 0
+  while done < family.size {
+    source = offers.get(family[done]) else panic("offers are never deleted")
+    family.extend(source.leftovers_ids)
+    done += 1
+  }
+
+  family[1..].filter(key => offers.get(key) is some(found) and access.may(grower, found, :update))
 }

@@ -29,7 +29,7 @@ claim never uses private_rows.read_as except [access.address]
 claim never uses access.address except [
   basket.basket_for,
   growing.details_of,
-  growing.save_edit,
+  growing.update,
   leftovers.offer_again,
   offer_page.page_for,
 ]
@@ -37,7 +37,7 @@ claim never uses access.address except [
 // Code that can wrap an address can test a guess with `==`, so these need that proof too.
 claim never uses private_rows.Private.new except [
   growing.post,
-  growing.save_edit,
+  growing.update,
   leftovers.offer_again,
 ]
 

@@ -35,6 +35,16 @@ fn change_if_hidden(secret: Secret, user: User, edit db: State) {
     identical(access.address(db, user, id), access.address(old db, user, id))
   }
 
+  // Editing goes on to loop over these, so its proof needs to know that they're the same list.
+  claim every id: Text {
+    every address: Text {
+      identical(
+        leftovers.ids_at(db, user, id, address),
+        leftovers.ids_at(old db, user, id, address),
+      )
+    }
+  }
+
   if db.offers.get(secret.offer_id) is some(offer) and not is_outsider(offer, user.id) { return }
   db.addresses.put(secret.offer_id, secret.spot)
 }
@@ -162,7 +172,8 @@ pub fn editing_hides(
   secret: Secret,
   user: User,
   edit db: State,
-  today: time.Date,
+  tx: Tx,
+  zone: ServerZone,
   id: Text,
   change: Edit<Details>,
   moves_leftovers: Bool,
@@ -170,8 +181,10 @@ pub fn editing_hides(
   claim result
 
   is_hidden(secret, user, edit db, world => {
-    var saved = copy world
-    reply = growing.save_edit(user, edit saved, today, id, change, moves_leftovers)
+    var saved = copy world, own_tx = copy tx
+
+    // allow(lost-edit): this is a dry run, and the mail that it queues is only tested.
+    reply = growing.update(user, edit saved, edit own_tx, zone, id, change, moves_leftovers)
     (reply, saved.offers)
   })
 }
@@ -191,7 +204,7 @@ pub fn offering_again_hides(
   is_hidden(secret, user, edit db, world => {
     var saved = copy world, own_tx = copy tx
 
-    // allow(lost-edit): this is a dry run, and the mail that it queues is only tested.
+    // allow(lost-edit): this is a dry run.
     reply = leftovers.offer_again(user, edit saved, edit own_tx, zone, id, spare, day)
     (reply, saved.offers)
   })
