@@ -45,31 +45,60 @@ spec fn is_from_disabled(entry: Entry, db: State, accounts: Members) -> Bool {
   db.offers.row(entry.id) is some(offer) and accounts.get(offer.grower_id)?.disabled == true
 }
 
-// These queries don't take `db`, since one that does can't see who is disabled.
+spec fn has_true_entries(basket: Basket, db: State, viewer_id: Str) -> Bool {
+  (every entry in basket.to_collect { is_true_entry(entry, db, viewer_id) })
+    and (every entry in basket.on_hold { is_true_entry(entry, db, viewer_id) })
+    and (every entry in basket.asked_for { is_true_entry(entry, db, viewer_id) })
+    and (every entry in basket.earlier { is_true_entry(entry, db, viewer_id) })
+}
+
+// Nobody is sent to collect a share that isn't being kept for them, nor to a disabled grower's
+// door. And nobody is kept from any other.
+spec fn has_true_shelves(basket: Basket, db: State, accounts: Members) -> Bool {
+  (every entry in basket.to_collect { entry.portion.pickup == :waiting })
+    and (every entry in basket.to_collect { not is_from_disabled(entry, db, accounts) })
+    and (every entry in basket.on_hold { is_from_disabled(entry, db, accounts) })
+}
+
+// These queries don't take `db`, since one that does can't see who is disabled. Each one's first
+// two claims carry its proof in privacy.stet over to the export.
 export query mine(user: User, request: Request, now: Now, zone: ServerZone) -> Basket {
+  claim before basket_for(viewer, db, accounts, _, _) {
+    identical(viewer, user) and state.are_from_store(db, accounts)
+  }
+
+  claim if succeeds {
+    any basket_for(_, _, _, _, _) returned basket { identical(result, basket) }
+  }
+
+  claim if succeeds {
+    any basket_for(_, db, accounts, _, _) returned _ {
+      has_true_entries(result, db, user.id) and has_true_shelves(result, db, accounts)
+    }
+  }
+
   accounts = database.members()
-  database.read(request, db => basket_for(user, db, accounts, pickup_day.today(now, zone)))
+  database.read(request, db => basket_for(user, db, accounts, now, zone))
 }
 
 export query count_to_collect(user: User, request: Request) -> Int {
+  claim before count_for(viewer, db, accounts) {
+    identical(viewer, user) and state.are_from_store(db, accounts)
+  }
+
+  claim if succeeds {
+    any count_for(_, _, _) returned count { result == count }
+  }
+
   accounts = database.members()
   database.read(request, db => count_for(user, db, accounts))
 }
 
-pub fn basket_for(user: User, db: State, accounts: Members, today: time.Date) -> Basket {
-  claim succeeds and (every entry in result.to_collect { is_true_entry(entry, db, user.id) })
-  claim succeeds and (every entry in result.on_hold { is_true_entry(entry, db, user.id) })
-  claim succeeds and (every entry in result.asked_for { is_true_entry(entry, db, user.id) })
-  claim succeeds and (every entry in result.earlier { is_true_entry(entry, db, user.id) })
+pub fn basket_for(user: User, db: State, accounts: Members, now: Now, zone: ServerZone) -> Basket {
+  claim succeeds and has_true_entries(result, db, user.id)
+  claim succeeds and has_true_shelves(result, db, accounts)
 
-  // Nobody is sent to collect a share that isn't being kept for them.
-  claim succeeds and (every entry in result.to_collect { entry.portion.pickup == :waiting })
-
-  // Nor to a disabled grower's door, and nobody is kept from any other.
-  claim succeeds
-    and (every entry in result.to_collect { not is_from_disabled(entry, db, accounts) })
-  claim succeeds and (every entry in result.on_hold { is_from_disabled(entry, db, accounts) })
-
+  today = pickup_day.today(now, zone)
   entries = access.asked_for_by(db, user)
     .map(((id, offer)) => describe(db, accounts, user, id, offer, today))
   prove every entry in entries { is_true_entry(entry, db, user.id) }

@@ -95,43 +95,81 @@ pub data OfferPage {
   is_on_hold: Bool,  // the viewer's own pickup
 }
 
-// This doesn't take `db`, since a query that does can't see who is disabled.
-export query get(user: User, request: Request, now: Now, zone: ServerZone, id: Text) -> OfferPage {
-  accounts = database.members()
-  database.read(request, db => page_for(user, db, accounts, pickup_day.today(now, zone), id))
+// Whether `page` has the offer's counts and leftovers, and a true portion for each request.
+spec fn has_true_shares(page: OfferPage, offer: Offer, viewer_id: Str) -> Bool {
+  page.listing == offer.listing
+    and page.pile_at_closing == (offer.corrected_from else offer.listing.pile)
+    and page.portions.size == offer.requests.size
+    and (every place in 0..offer.requests.size {
+      is_true_portion(page.portions[place], offer, place, viewer_id)
+    })
+    and page.offered_again == offer.offered_again
+    and page.leftovers.map(leftovers => leftovers.id) == offer.leftovers_ids
+    and page.spare + offer.offered_again + offer.shares.sum(share => share.held())
+      == offer.listing.pile
 }
 
-pub fn page_for(user: User, db: State, accounts: Members, today: time.Date, id: Str) -> OfferPage {
+spec fn has_true_hold(page: OfferPage, offer: Offer, accounts: Members, viewer_id: Str) -> Bool {
+  page.is_on_hold
+    == (accounts.get(offer.grower_id)?.disabled == true
+      and offer.share_of(viewer_id) is some(share)
+      and share.pickup is :waiting
+      and share.pieces + share.passed_on > share.collected_before)
+}
+
+// Whether the deal that the grower sends back to close the offer is the one that their screen
+// draws.
+spec fn has_drawn_deal(page: OfferPage) -> Bool {
+  page.deal.id == page.id
+    and page.deal.neighbor_ids == page.portions.map(portion => portion.neighbor_id)
+    and page.deal.pieces == page.portions.map(portion => portion.pieces)
+}
+
+// This doesn't take `db`, since a query that does can't see who is disabled.
+export query get(user: User, request: Request, now: Now, zone: ServerZone, id: Text) -> OfferPage {
+  // These two carry the proof in privacy.stet over to this export.
+  claim before page_for(viewer, db, accounts, _, _, _) {
+    identical(viewer, user) and state.are_from_store(db, accounts)
+  }
+
+  claim if succeeds {
+    any page_for(_, _, _, _, _, _) returned page { identical(result, page) }
+  }
+
+  claim if succeeds {
+    any page_for(_, db, accounts, _, _, _) returned _ {
+      db.offers.row(id) is some(offer)
+        and result.id == id
+        and has_true_shares(result, offer, user.id)
+        and has_true_hold(result, offer, accounts, user.id)
+        and (offer.stage is not :open or has_drawn_deal(result))
+    }
+  }
+
+  accounts = database.members()
+  database.read(request, db => page_for(user, db, accounts, now, zone, id))
+}
+
+pub fn page_for(
+  user: User,
+  db: State,
+  accounts: Members,
+  now: Now,
+  zone: ServerZone,
+  id: Str,
+) -> OfferPage {
   claim succeeds == (db.offers.row(id) is not none)
   claim if succeeds and db.offers.row(id) is some(offer) {
-    result.id == id
-      and result.listing == offer.listing
-      and result.pile_at_closing == (offer.corrected_from else offer.listing.pile)
-      and result.portions.size == offer.requests.size
-      and (every place in 0..offer.requests.size {
-        is_true_portion(result.portions[place], offer, place, user.id)
-      })
-      and result.offered_again == offer.offered_again
-      and result.leftovers.map(leftovers => leftovers.id) == offer.leftovers_ids
-      and result.spare + offer.offered_again + offer.shares.sum(share => share.held())
-        == offer.listing.pile
+    result.id == id and has_true_shares(result, offer, user.id)
   }
 
   claim if succeeds and db.offers.row(id) is some(offer) {
-    result.is_on_hold
-      == (accounts.get(offer.grower_id)?.disabled == true
-        and offer.share_of(user.id) is some(share)
-        and share.pickup is :waiting
-        and share.pieces + share.passed_on > share.collected_before)
+    has_true_hold(result, offer, accounts, user.id)
   }
 
-  // The deal that the grower sends back to close the offer is the one that their screen draws.
-  claim if succeeds and db.offers.row(id)?.stage == :open {
-    result.deal.id == id
-      and result.deal.neighbor_ids == result.portions.map(portion => portion.neighbor_id)
-      and result.deal.pieces == result.portions.map(portion => portion.pieces)
-  }
+  claim if succeeds and db.offers.row(id)?.stage == :open { has_drawn_deal(result) }
 
+  today = pickup_day.today(now, zone)
   offer = access.offer(db, user, id, :read)
   OfferPage {
     id,

@@ -25,6 +25,15 @@ fn Passing.new(db: State, id: Str, offer: Offer, gains: [Size]) -> Passing {
 
 // This isn't part of the offer's page, since a query that takes `db` can't see who is disabled.
 export query preview(user: User, id: Text) -> Passing {
+  // These two carry the proof in privacy.stet over to this export.
+  claim before preview_for(viewer, db, accounts, _) {
+    identical(viewer, user) and state.are_from_store(db, accounts)
+  }
+
+  claim if succeeds {
+    any preview_for(_, _, _, _) returned passing { identical(result, passing) }
+  }
+
   preview_for(user, database.state(), database.members(), id)
 }
 

@@ -69,17 +69,27 @@ fn is_hidden<T: Owned, E: Owned>(
   proof_only(identical(before, after))
 }
 
+// A query that has to see who is disabled reads the store through a port, so it can't be run here
+// on a changed State. For these four, the proof is of the function that the export calls. The
+// export claims that it calls that as the user, on what the store gave it, and returns the result
+// as it is.
 pub fn offer_page_hides(
   secret: Secret,
   user: User,
   edit db: State,
   accounts: Members,
-  today: time.Date,
+  now: Now,
+  zone: ServerZone,
   id: Text,
 ) -> ProofOnly<Bool> fails nothing {
   claim result
 
-  is_hidden(secret, user, edit db, world => offer_page.page_for(user, world, accounts, today, id))
+  is_hidden(
+    secret,
+    user,
+    edit db,
+    world => offer_page.page_for(user, world, accounts, now, zone, id),
+  )
 }
 
 pub fn passing_preview_hides(
@@ -94,23 +104,17 @@ pub fn passing_preview_hides(
   is_hidden(secret, user, edit db, world => passing_on.preview_for(user, world, accounts, id))
 }
 
-pub fn edit_form_hides(secret: Secret, user: User, edit db: State, id: Text) -> ProofOnly<Bool>
-    fails nothing {
-  claim result
-
-  is_hidden(secret, user, edit db, world => growing.details_of(user, world, id))
-}
-
 pub fn basket_hides(
   secret: Secret,
   user: User,
   edit db: State,
   accounts: Members,
-  today: time.Date,
+  now: Now,
+  zone: ServerZone,
 ) -> ProofOnly<Bool> fails nothing {
   claim result
 
-  is_hidden(secret, user, edit db, world => basket.basket_for(user, world, accounts, today))
+  is_hidden(secret, user, edit db, world => basket.basket_for(user, world, accounts, now, zone))
 }
 
 pub fn basket_count_hides(
@@ -122,6 +126,14 @@ pub fn basket_count_hides(
   claim result
 
   is_hidden(secret, user, edit db, world => basket.count_for(user, world, accounts))
+}
+
+// The rest run the exports themselves.
+pub fn edit_form_hides(secret: Secret, user: User, edit db: State, id: Text) -> ProofOnly<Bool>
+    fails nothing {
+  claim result
+
+  is_hidden(secret, user, edit db, world => growing.details_of(user, world, id))
 }
 
 pub fn board_hides(

@@ -61,6 +61,12 @@ pub State is store.Tables
 
 pub const database = saved_state.Database<State>.new()
 
+// For a claim on a query that reads the store itself: whether these are what the store gave it.
+pub spec fn are_from_store(db: State, accounts: members.Members) -> Bool {
+  (any saved_state.Store<State>.state returned saved { identical(db, saved.value) })
+    and (any saved_state.Store<State>.members returned saved { identical(accounts, saved.value) })
+}
+
 // Users sign in with an email address that they've shown is theirs. Their session is in a cookie.
 pub const store_options: saved_state.Options = saved_state.Options {
   members: members.Options {
