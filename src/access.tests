@@ -9,7 +9,7 @@ import ./fixtures {
 }
 import ./growing { Details }
 import ./main { play }
-import ./offer { Batch }
+import ./offer { Pickup }
 import ./people { invited }
 import ./pickups { ShareId }
 import ./passing_on
@@ -173,7 +173,7 @@ fn share_some_out(name: Str, grower: TestClient, neighbor: TestClient, neighbor_
   ask(neighbor, id, 2)
   grower.send(closing(look(grower, id)))
 
-  share = ShareId { offer_id: id, neighbor_id, batch: Batch { pieces: 2 } }
+  share = ShareId { offer_id: id, neighbor_id, latest_pickup: Pickup { pieces: 2 } }
   neighbor.send(giving_back(look(neighbor, id)))
   grower.send(Server.pickups.release(share))
   grower.send(Server.pickups.restore(share))

@@ -65,7 +65,7 @@ test "five neighbors who each ask twice at the same moment get one place each" {
       _ = tasks.map_index(10, i => neighbors[i % 5].post_call(asking_for(seen, 9)))
     })
 
-    expect look(gus, seen.id).portions.map(portion => portion.pieces) == [3, 3, 2, 2, 2]
+    expect look(gus, seen.id).portions.map(portion => portion.shown) == [3, 3, 2, 2, 2]
   })
 }
 

@@ -55,7 +55,7 @@ spec fn has_true_entries(basket: Basket, db: State, viewer_id: Str) -> Bool {
 // Nobody is sent to collect a share that isn't being kept for them, nor to a disabled grower's
 // door. And nobody is kept from any other.
 spec fn has_true_shelves(basket: Basket, db: State, accounts: Members) -> Bool {
-  (every entry in basket.to_collect { entry.portion.pickup == :waiting })
+  (every entry in basket.to_collect { entry.portion.pickup_state == :waiting })
     and (every entry in basket.to_collect { not is_from_disabled(entry, db, accounts) })
     and (every entry in basket.on_hold { is_from_disabled(entry, db, accounts) })
 }

@@ -70,7 +70,8 @@ test "a released share can be restored only while the count leaves enough spare"
 
     correct_to(street, 9)
     street.restore("Cy")
-    expect count_and_spare(street) == (9, 0) and street.page("Gus").portions[2].pickup == :waiting
+    expect count_and_spare(street) == (9, 0)
+      and street.page("Gus").portions[2].pickup_state == :waiting
   })
 }
 
@@ -128,7 +129,8 @@ test "the count can be corrected after the pickup day, but passing on needs a ne
 
     street.move_to(march(9))
     street.pass_on()
-    expect street.page("Gus").portions.map(it => (it.pieces, it.batch.pieces, it.pickup))
+    expect street.page("Gus").portions
+        .map(it => (it.shown, it.latest_pickup.pieces, it.pickup_state))
       == [(4, 1, :waiting), (4, 1, :waiting)]
   })
 }

@@ -69,15 +69,15 @@ test "disabling a member changes no fixed share" {
     gus.send(closing(look(gus, guss)))
     cy.send(closing(look(cy, cys)))
     before = [look(ann, guss), look(ann, cys)]
-    expect before.flat_map(page => page.portions.map(portion => portion.pieces)) == [4, 3, 2]
+    expect before.flat_map(page => page.portions.map(portion => portion.shown)) == [4, 3, 2]
 
     set_disabled("cy", true)
     expect [look(ann, guss), look(ann, cys)]
       == [before[0], OfferPage { ..before[1], is_on_hold: true }]
     expect before.all(page => page.address == porch)
 
-    Portion { neighbor_id, batch, .. } = before[0].portions[0]
-    gus.send(Server.pickups.release(ShareId { offer_id: guss, neighbor_id, batch }))
+    Portion { neighbor_id, latest_pickup, .. } = before[0].portions[0]
+    gus.send(Server.pickups.release(ShareId { offer_id: guss, neighbor_id, latest_pickup }))
     expect look(gus, guss).spare == 4
   })
 }

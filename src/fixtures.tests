@@ -9,7 +9,7 @@ import ./asking
 import ./board
 import ./growing { Details }
 import ./leftovers
-import ./offer { Batch }
+import ./offer { Pickup }
 import ./offer_page { OfferPage }
 import ./passing_on
 import ./people { id_of }
@@ -35,7 +35,7 @@ pub fn closing(seen: OfferPage) -> ExportCall<()> { Server.growing.close(Seen.of
 pub fn giving_back(seen: OfferPage) -> ExportCall<()> {
   Server.pickups.give_back(
     seen.id,
-    seen.portions.first_where(it => it.is_mine)?.batch else Batch {},
+    seen.portions.first_where(it => it.is_mine)?.latest_pickup else Pickup {},
   )
 }
 
@@ -89,7 +89,7 @@ pub fn set_disabled(name: Str, is_disabled: Bool) {
 pub fn look(person: TestClient, id: Str) -> OfferPage { person.send(Server.offer_page.get(id)) }
 
 pub fn shares(person: TestClient, id: Str) -> List<Size> {
-  look(person, id).portions.map(portion => portion.pieces)
+  look(person, id).portions.map(portion => portion.shown)
 }
 
 pub fn piles_on_board(person: TestClient) -> List<Count> {
@@ -148,7 +148,7 @@ pub fn Street.tab(self, name: Str) -> BrowserTab { @who(name).open_tab("/offers/
 pub fn Street.share(self, name: Str) -> ShareId {
   seen = @page("Gus")
   portion = seen.portions.first_where(it => it.name == name) else panic("they didn't ask")
-  ShareId { offer_id: @id, neighbor_id: portion.neighbor_id, batch: portion.batch }
+  ShareId { offer_id: @id, neighbor_id: portion.neighbor_id, latest_pickup: portion.latest_pickup }
 }
 
 pub fn Street.ask(self, name: Str, wanted: Count) { ask(@who(name), @id, wanted) }

@@ -71,7 +71,7 @@ export mutation close(user: User, edit db: State, edit tx: Tx, zone: ServerZone,
     db.offers.row(seen.value.id) is some(closed)
       and closed.stage is :closed
       and closed.requests.map(request => request.neighbor_id) == seen.value.neighbor_ids
-      and closed.shares == seen.value.pieces.map(pieces => Share { pieces, pickup: :waiting })
+      and closed.shares == seen.value.pieces.map(dealt => Share { dealt, pickup_state: :waiting })
   }
 
   claim db.offers.differs_only_at(old db.offers, seen.value.id)

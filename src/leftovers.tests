@@ -143,7 +143,7 @@ test "if restoring a share races offering it again, its pieces go to just one of
 
     (is_restored, is_offered) = (replies[0].status() == 200, replies[1].status() == 200)
     expect is_restored != is_offered
-    cys = street.page("Gus").portions[2].pickup
+    cys = street.page("Gus").portions[2].pickup_state
     if is_restored {
       expect cys == :waiting and piles_on_board(street.gus).is_empty()
     } else {

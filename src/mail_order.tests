@@ -131,7 +131,7 @@ test "whatever happens, and however slow each mail is, none overtakes an earlier
     for name in ["Ann", "Bo", "Gus"] { expect relay.arrivals(name) == news_for(name, relay.since) }
 
     (last, page) = (relay.arrivals("Ann").last() else never, street.page("Gus"))
-    if page.portions[0].pickup == :released {
+    if page.portions[0].pickup_state == :released {
       expect last == released
     } else {
       expect last.starts_with("Your share is 4") and last.contains(wording.day(page.listing.day))

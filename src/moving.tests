@@ -225,12 +225,12 @@ fn expect_ann_is_kept_informed(handlings: [Handling]) {
     wait(1s)
 
     mails = since.outgoing_calls("MAIL Ann@example.com").filter(sent => sent.body.contains(id))
-    pickup = look(street.gus, id).portions[0].pickup
+    state = look(street.gus, id).portions[0].pickup_state
     if handling is :untick {
-      expect mails.size == Int(pickup == :waiting and known != when_and_where(street))
+      expect mails.size == Int(state == :waiting and known != when_and_where(street))
     }
 
-    if pickup == :waiting {
+    if state == :waiting {
       if not mails.is_empty() { known = when_and_where(street) }
       expect known == when_and_where(street)
     }

@@ -43,7 +43,7 @@ fn standing_of(offer: Offer, reader_id: Str, accounts: Members) -> Standing {
   share = offer.share_of(reader_id) else return :undealt
   if share.total() == 0 { return :missed_out }
 
-  match share.pickup {
+  match share.pickup_state {
     :waiting => if offer.is_on_hold_for(reader_id, accounts) { :on_hold } else { :ready(share) }
     :collected => :collected(share)
     :released => :released(share)
@@ -87,7 +87,7 @@ fn day_and_hours(listing: Listing) -> Text {
 }
 
 fn waiting(share: Share) -> Text {
-  pieces = wording.pieces(share.latest())
+  pieces = wording.pieces(share.latest_pieces())
   if share.passed_on > 0 {
     "Spare pieces have been passed on to you, and you now have {pieces} waiting."
   } else {
@@ -97,7 +97,7 @@ fn waiting(share: Share) -> Text {
 
 fn released(share: Share) -> Text {
   pickup = if share.collected_before > 0 {
-    "further pickup of {wording.pieces(share.latest())}"
+    "further pickup of {wording.pieces(share.latest_pieces())}"
   } else {
     "share"
   }

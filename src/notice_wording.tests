@@ -7,12 +7,12 @@ import ./offer { Request, Stage }
 import ./state { database }
 
 const shares: List<Share> = [
-  Share { pieces: 0 },
-  Share { pieces: 3 },
-  Share { pieces: 3, pickup: :collected },
-  Share { pieces: 3, pickup: :released },
-  Share { pieces: 3, passed_on: 2, collected_before: 3 },
-  Share { pieces: 3, passed_on: 2, collected_before: 3, pickup: :released },
+  Share { dealt: 0 },
+  Share { dealt: 3 },
+  Share { dealt: 3, pickup_state: :collected },
+  Share { dealt: 3, pickup_state: :released },
+  Share { dealt: 3, passed_on: 2, collected_before: 3 },
+  Share { dealt: 3, passed_on: 2, collected_before: 3, pickup_state: :released },
 ]
 
 test "every notice to a neighbor has words, which give a day just if they may come" {
@@ -37,7 +37,7 @@ test "every notice to a neighbor has words, which give a day just if they may co
   if not is_queued or not notice.applies(offer, march(1)) { return }
 
   words = news(State {}, tx.members, offer, notice)
-  is_waiting = stage is :closed and share.pieces > 0 and share.pickup is :waiting
+  is_waiting = stage is :closed and share.dealt > 0 and share.pickup_state is :waiting
   expect words.contains("Saturday, Mar 6") == (stage is :open or (is_waiting and not is_disabled))
   expect words.contains("on hold") == (is_waiting and is_disabled)
   expect words.contains("has changed") == (topic is :pickup_change)

@@ -1,4 +1,15 @@
 // An offer as it's saved, and the steps that it can take. access.stet says who may take them.
+//
+// These are the words for a neighbor's pieces, here and everywhere else:
+// - A Request is the most that they can use.
+// - Closing gives each request a Share. Its `total` is the pieces that were `dealt` then, and any
+//   that have been `passed_on` since.
+// - A share is handed over in a Pickup. Pieces that are passed on after that's been collected make
+//   a further one. So every pickup but the latest has been collected, and a share keeps only their
+//   sum, `collected_before`.
+// - A PickupState is what has become of the latest pickup. If it's released, its pieces are still
+//   in the share's `total`, but are no longer `held`.
+// - A Portion, in offer_page.stet, is a request and its share as a screen shows them.
 import server/members { Members }
 import server/store
 import ../share/dealing
@@ -6,35 +17,53 @@ import ../share/listing { Count, Listing }
 
 pub data Request { neighbor_id: Text, wanted: Count }
 
-pub type Pickup = waiting | collected | released
+// No two pickups of a share have the same `collected_before`, so that tells them apart.
+pub data Pickup { collected_before: Size = 0, pieces: Size = 0 }
+
+pub type PickupState = waiting | collected | released
 
 // A released pickup keeps its pieces, so that they stay on record and it can be restored.
 pub data Share {
-  pieces: Size,                   // as they were fixed at closing
-  pickup: Pickup = :waiting,      // what has become of the latest pickup
-  passed_on: Size = 0,            // all that have been added since the closing
-  collected_before: Size = 0,     // in earlier pickups, which can't be unticked
+  dealt: Size,
+  pickup_state: PickupState = :waiting,
+  passed_on: Size = 0,
+  collected_before: Size = 0,     // These can't be unticked.
   wants_no_more: Bool = false,    // whether its owner has said "No more for me"
   has_missed_move: Bool = false,  // whether the latest pickup has moved since it was ticked off
-} where collected_before <= pieces + passed_on and (pickup is :collected or not has_missed_move)
+}
+  where collected_before <= dealt + passed_on
+    and (pickup_state is :collected or not has_missed_move)
 
-pub fn Share.total(self) -> Int { @pieces + @passed_on }
+// The names that these fields are saved under.
+pub Share is store.Row {
+  dealt as "pieces"
+  pickup_state as "pickup"
+}
 
-// How many pieces the latest pickup has.
-pub fn Share.latest(self) -> Int { @total() - @collected_before }
+pub fn Share.total(self) -> Int { @dealt + @passed_on }
 
-pub fn Share.is_waiting(self) -> Bool { @latest() > 0 and @pickup is :waiting }
+pub fn Share.latest_pieces(self) -> Int { @total() - @collected_before }
+
+pub fn Share.latest_pickup(self) -> Pickup {
+  Pickup { collected_before: @collected_before, pieces: @latest_pieces() }
+}
+
+pub fn Share.is_waiting(self) -> Bool { @latest_pieces() > 0 and @pickup_state is :waiting }
 
 pub fn Share.collected(self) -> Int {
-  if @pickup is :collected { @total() } else { @collected_before }
+  if @pickup_state is :collected { @total() } else { @collected_before }
 }
 
 // How much of the pile this share takes up.
 pub fn Share.held(self) -> Int {
   claim result
-    == (if @pickup is :waiting | :collected { @pieces + @passed_on } else { @collected_before })
+    == (if @pickup_state is :waiting | :collected {
+      @dealt + @passed_on
+    } else {
+      @collected_before
+    })
 
-  if @pickup is :released { @collected_before } else { @total() }
+  if @pickup_state is :released { @collected_before } else { @total() }
 }
 
 // New pieces join a pickup that's waiting, and otherwise start a further one.
@@ -42,18 +71,11 @@ fn Share.plus(self, gain: Size) -> Share {
   if gain == 0 { return self }
   Share {
     ..self,
-    pickup: :waiting,
+    pickup_state: :waiting,
     passed_on: @passed_on + gain,
     collected_before: @collected(),
     has_missed_move: false,
   }
-}
-
-// The pieces of one pickup. No two pickups of a share have the same `collected_before`.
-pub data Batch { collected_before: Size = 0, pieces: Size = 0 }
-
-pub fn Share.batch(self) -> Batch {
-  Batch { collected_before: @collected_before, pieces: @latest() }
 }
 
 pub type Stage = open | closed | withdrawn
@@ -131,9 +153,9 @@ pub fn Offer.preview(self) -> List<Size> {
 
 pub fn Offer.fixed_pieces(self) -> List<Size> {
   claim result.size == @shares.size
-  claim every place in 0..result.size { result[place] == @shares[place].pieces }
+  claim every place in 0..result.size { result[place] == @shares[place].dealt }
 
-  @shares.map(share => share.pieces)
+  @shares.map(share => share.dealt)
 }
 
 // A closed offer's deal isn't worked out again, since its count may have been corrected.
@@ -187,12 +209,13 @@ pub fn Offer.cancel(edit self, neighbor_id: Str) {
 pub fn Offer.closed(self) -> Offer {
   claim dealing.is_fair(@listing.pile, @wants(), result.fixed_pieces())
 
-  Offer { ..self, stage: :closed, shares: @preview().map(pieces => Share { pieces }) }
+  Offer { ..self, stage: :closed, shares: @preview().map(dealt => Share { dealt }) }
 }
 
 // Nobody who is ticked off is mailed about a move, so this notes it in case the tick is undone.
 pub fn Offer.moved(self) -> Offer {
-  shares = @shares.map(share => Share { ..share, has_missed_move: share.pickup is :collected })
+  shares =
+    @shares.map(share => Share { ..share, has_missed_move: share.pickup_state is :collected })
   Offer { ..self, shares }
 }
 
@@ -219,7 +242,7 @@ fn Offer.limits(self, accounts: Members) -> List<Size> {
   List.filled_by(@shares.size, place => {
     Request { neighbor_id, wanted } = @requests[place]
     share = @shares[place]
-    is_out = share.pickup is :released
+    is_out = share.pickup_state is :released
       or share.wants_no_more
       or accounts.get(neighbor_id)?.disabled == true
     if is_out { 0 } else { Size(wanted) }
@@ -230,7 +253,7 @@ fn Offer.limits(self, accounts: Members) -> List<Size> {
 pub fn Offer.gains(self, accounts: Members) -> List<Size> {
   require @stage is :closed
   claim result.size == @shares.size and result.sum() <= @spare()
-  claim every place, gain in result { gain == 0 or @shares[place].pickup is not :released }
+  claim every place, gain in result { gain == 0 or @shares[place].pickup_state is not :released }
   claim result.sum() == @spare()
     or (every place, gain in result { @shares[place].held() + gain >= @limits(accounts)[place] })
 
@@ -241,7 +264,9 @@ pub fn Offer.gains(self, accounts: Members) -> List<Size> {
 
 pub fn Offer.with_gains(self, gains: [Size]) -> Offer {
   require gains.size == @shares.size
-  claim if (every place, gain in gains { gain == 0 or @shares[place].pickup is not :released }) {
+  claim if (every place, gain in gains {
+    gain == 0 or @shares[place].pickup_state is not :released
+  }) {
     result.shares.sum(share => share.held()) == @shares.sum(share => share.held()) + gains.sum()
   }
 

@@ -3,7 +3,7 @@ import ./fixtures { zucchini }
 test "an offer from an older release keeps all that it had, with its one link if any" {
   leftovers_id: Text? = each(none, some("2"))
   (listing, requests) = (zucchini(6), [Request { neighbor_id: "ann", wanted: 2 }])
-  shares = [Share { pieces: 2, pickup: :collected }]
+  shares = [Share { dealt: 2, pickup_state: :collected }]
   saved = OfferV1 {
     grower_id: "gus",
     listing,

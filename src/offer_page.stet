@@ -1,11 +1,12 @@
 // One offer, as its screen shows it to one person.
+import json { Json }
 import time
 import server/backend { Now, Request, ServerZone, User }
 import server/members { Members }
 import ../share/listing { Count, Listing }
 import ./access
 import ./account
-import ./offer { Batch, Offer, Pickup, Share }
+import ./offer { Pickup, Offer, PickupState, Share }
 import ./pickup_day
 import ./state { database, State }
 
@@ -13,21 +14,29 @@ import ./state { database, State }
 // share is waiting to be collected.
 pub type Status = open | overdue | closed | finished | withdrawn
 
-// What one neighbor asked for, and what they get. `pickup` and `batch` are about their latest
-// pickup. They only have one once the offer is closed, and only if they've been given a piece.
+// One neighbor's request and share, in the words of offer.stet. Until the offer is closed, `dealt`
+// is what they would get. They only have a pickup once it's closed, and if they've been given a
+// piece.
 pub data Portion {
   key neighbor_id: Text,
   name: Text,
   wanted: Size,
   dealt: Size,
-  pieces: Size,  // with those passed on, but without a further pickup that was released
-  pickup: Pickup? = none,
-  batch: Batch = Batch {},
+  shown: Size,  // the number on their row: what they hold, or if that's none, what was released
+  pickup_state: PickupState? = none,
+  latest_pickup: Pickup = Pickup {},
   wants_no_more: Bool = false,
   is_mine: Bool,
 }
 
-pub fn Portion.is_waiting(self) -> Bool { @batch.pieces > 0 and @pickup == :waiting }
+// A tab that was opened before these fields were renamed still reads the old names.
+pub Portion is Json {
+  shown as "pieces"
+  pickup_state as "pickup"
+  latest_pickup as "batch"
+}
+
+pub fn Portion.is_waiting(self) -> Bool { @latest_pickup.pieces > 0 and @pickup_state == :waiting }
 
 // Whether `portion` tells the viewer the truth about the request at `place`. It has the fixed share
 // if the offer is closed, and otherwise what the deal would give.
@@ -35,19 +44,19 @@ pub spec fn is_true_portion(portion: Portion, offer: Offer, place: Size, viewer_
   request = offer.requests.get(place) else return false
   has_right_share = if offer.stage is :closed {
     share = offer.shares[place]
-    total = share.pieces + share.passed_on
-    is_partly_released = share.pickup is :released and share.collected_before > 0
-    portion.dealt == share.pieces
-      and portion.pieces == (if is_partly_released { share.collected_before } else { total })
-      and portion.pickup == (if total > 0 { some(share.pickup) } else { none })
-      and portion.batch.collected_before == share.collected_before
-      and portion.batch.pieces == total - share.collected_before
+    total = share.dealt + share.passed_on
+    is_partly_released = share.pickup_state is :released and share.collected_before > 0
+    portion.dealt == share.dealt
+      and portion.shown == (if is_partly_released { share.collected_before } else { total })
+      and portion.pickup_state == (if total > 0 { some(share.pickup_state) } else { none })
+      and portion.latest_pickup.collected_before == share.collected_before
+      and portion.latest_pickup.pieces == total - share.collected_before
       and portion.wants_no_more == share.wants_no_more
   } else {
     portion.dealt == offer.preview()[place]
-      and portion.pieces == portion.dealt
-      and portion.pickup is none
-      and portion.batch == Batch {}
+      and portion.shown == portion.dealt
+      and portion.pickup_state is none
+      and portion.latest_pickup == Pickup {}
       and not portion.wants_no_more
   }
 
@@ -113,8 +122,8 @@ spec fn has_true_hold(page: OfferPage, offer: Offer, accounts: Members, viewer_i
   page.is_on_hold
     == (accounts.get(offer.grower_id)?.disabled == true
       and offer.share_of(viewer_id) is some(share)
-      and share.pickup is :waiting
-      and share.pieces + share.passed_on > share.collected_before)
+      and share.pickup_state is :waiting
+      and share.dealt + share.passed_on > share.collected_before)
 }
 
 // Whether the deal that the grower sends back to close the offer is the one that their screen
@@ -122,7 +131,7 @@ spec fn has_true_hold(page: OfferPage, offer: Offer, accounts: Members, viewer_i
 spec fn has_drawn_deal(page: OfferPage) -> Bool {
   page.deal.id == page.id
     and page.deal.neighbor_ids == page.portions.map(portion => portion.neighbor_id)
-    and page.deal.pieces == page.portions.map(portion => portion.pieces)
+    and page.deal.pieces == page.portions.map(portion => portion.shown)
 }
 
 // This doesn't take `db`, since a query that does can't see who is disabled.
@@ -214,7 +223,7 @@ pub fn portions_of(db: State, user: User, offer: Offer) -> List<Portion> {
       name: account.name_of(db, request.neighbor_id),
       wanted: request.wanted,
       dealt: dealt[place],
-      pieces: dealt[place],
+      shown: dealt[place],
       is_mine: request.neighbor_id == user.id,
     }
 
@@ -226,13 +235,12 @@ pub fn portions_of(db: State, user: User, offer: Offer) -> List<Portion> {
   portions
 }
 
-// Someone who holds nothing is still shown the pieces that were released.
 fn Portion.with_share(self, share: Share) -> Portion {
   Portion {
     ..self,
-    pieces: if share.held() > 0 { share.held() } else { share.total() },
-    pickup: if share.total() > 0 { some(share.pickup) } else { none },
-    batch: share.batch(),
+    shown: if share.held() > 0 { share.held() } else { share.total() },
+    pickup_state: if share.total() > 0 { some(share.pickup_state) } else { none },
+    latest_pickup: share.latest_pickup(),
     wants_no_more: share.wants_no_more,
   }
 }

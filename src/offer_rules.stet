@@ -2,7 +2,7 @@
 // these. `was` is none for an offer that's being posted, and `now` for one that's being deleted.
 import server/members { Members }
 import ../share/listing { Listing }
-import ./offer { Offer, Pickup, Request, Share }
+import ./offer { Offer, PickupState, Request, Share }
 
 // An offer never changes hands and is never deleted.
 pub fn only_grower_lists(was: Offer?, now: Offer?, user_id: Str) -> Bool {
@@ -115,15 +115,15 @@ pub fn pickups_move_properly(was: Offer?, now: Offer?, user_id: Str) -> Bool {
   after = now else return false
   every place in 0..after.shares.size {
     may_move(
-      before.shares.get(place)?.pickup else :waiting,
-      after.shares[place].pickup,
+      before.shares.get(place)?.pickup_state else :waiting,
+      after.shares[place].pickup_state,
       by_grower: before.grower_id == user_id,
       by_owner: after.requests[place].neighbor_id == user_id,
     )
   }
 }
 
-fn may_move(from: Pickup, to: Pickup, by_grower: Bool, by_owner: Bool) -> Bool {
+fn may_move(from: PickupState, to: PickupState, by_grower: Bool, by_owner: Bool) -> Bool {
   match (from, to) {
     (:waiting, :released) => by_grower or by_owner
     (:collected, :released) => false
@@ -144,8 +144,10 @@ pub fn takes_no_piece_back(was: Offer?, now: Offer?) -> Bool {
 fn only_grows(was: Share, now: Share) -> Bool {
   if now.passed_on == was.passed_on { return now.collected_before == was.collected_before }
 
-  collected = if was.pickup is :collected { was.total() } else { was.collected_before }
-  now.passed_on > was.passed_on and now.pickup is :waiting and now.collected_before == collected
+  collected = if was.pickup_state is :collected { was.total() } else { was.collected_before }
+  now.passed_on > was.passed_on
+    and now.pickup_state is :waiting
+    and now.collected_before == collected
 }
 
 // This doesn't call `Offer.gains`, or a mistake there would be in the rule too.
@@ -170,7 +172,7 @@ pub fn passes_on_fairly(was: Offer?, now: Offer?, user_id: Str, accounts: Member
 }
 
 fn sits_out(offer: Offer, place: Size, accounts: Members) -> Bool {
-  offer.shares[place].pickup is :released
+  offer.shares[place].pickup_state is :released
     or offer.shares[place].wants_no_more
     or accounts.get(offer.requests[place].neighbor_id)?.disabled == true
 }

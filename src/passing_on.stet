@@ -62,8 +62,8 @@ spec fn is_as_shown(passing: Passing, was: Offer, now: Offer) -> Bool {
 
 spec fn has_taker(offer: Offer, accounts: Members) -> Bool {
   any place, share in offer.shares {
-    share.pieces + share.passed_on < offer.requests[place].wanted
-      and share.pickup is not :released
+    share.dealt + share.passed_on < offer.requests[place].wanted
+      and share.pickup_state is not :released
       and not share.wants_no_more
       and accounts.get(offer.requests[place].neighbor_id)?.disabled != true
   }

@@ -190,8 +190,8 @@ test "a screen that's out of date neither passes pieces on nor ticks them off" {
     street.pass_on()
     expect street.gus.send(Server.pickups.set_collected(anns, true)) fails e
       and e.message.contains("that pickup has changed")
-    expect street.page("Gus").portions[0].pickup == :waiting
-    expect street.share("Ann").batch.pieces == 2
+    expect street.page("Gus").portions[0].pickup_state == :waiting
+    expect street.share("Ann").latest_pickup.pieces == 2
   })
 }
 

@@ -224,11 +224,11 @@ test "if a tick races passing on, only the piece that was handed over counts as 
     replies = simulate(only: [], () => tasks.map_index(2, i => street.gus.post_call(racing[i])))
 
     anns = copy street.page("Gus").portions[0]
-    expect replies[1].status() == 200 and anns.pickup == :waiting
+    expect replies[1].status() == 200 and anns.pickup_state == :waiting
     if replies[0].status() == 200 {
-      expect anns.batch == Batch { collected_before: 1, pieces: 1 }
+      expect anns.latest_pickup == Pickup { collected_before: 1, pieces: 1 }
     } else {
-      expect replies[0].contains(changed) and anns.batch == Batch { pieces: 2 }
+      expect replies[0].contains(changed) and anns.latest_pickup == Pickup { pieces: 2 }
     }
   })
 }

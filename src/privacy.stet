@@ -21,8 +21,8 @@ fn is_outsider(offer: Offer, user_id: Str) -> Bool {
   offer.grower_id != user_id
     and (every place, share in offer.shares {
       offer.requests[place].neighbor_id != user_id
-        or (share.pieces == 0 and share.passed_on == 0)
-        or (share.pickup is :released and share.collected_before == 0)
+        or (share.dealt == 0 and share.passed_on == 0)
+        or (share.pickup_state is :released and share.collected_before == 0)
     })
 }
 

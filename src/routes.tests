@@ -10,7 +10,7 @@ import ./fixtures {
 }
 import ./growing { Details }
 import ./main { play }
-import ./offer { Batch, Pickup, Stage }
+import ./offer { Pickup, PickupState, Stage }
 import ./offer_page { Portion }
 import ./passing_on { Passing }
 import ./pickups { ShareId }
@@ -54,7 +54,7 @@ type Step =
 
 // ## The model
 
-data Trip { pieces: Size, pickup: Pickup = :waiting }
+data Trip { pieces: Size, state: PickupState = :waiting }
 
 // `pieces` is what the deal gives. `trips` has each of their pickups, and ends with the latest.
 data Place {
@@ -65,10 +65,10 @@ data Place {
   wants_no_more: Bool = false,
 }
 
-fn Place.pickup(self) -> Pickup? { @trips.last()?.pickup }
+fn Place.pickup_state(self) -> PickupState? { @trips.last()?.state }
 
-fn Place.count(self, pickup: Pickup) -> Int {
-  @trips.filter(trip => trip.pickup == pickup).sum(trip => trip.pieces)
+fn Place.count(self, state: PickupState) -> Int {
+  @trips.filter(trip => trip.state == state).sum(trip => trip.pieces)
 }
 
 fn Place.has(self) -> Int { @count(:waiting) + @count(:collected) }
@@ -112,14 +112,14 @@ fn Model.pass_on(edit self, disabled: Person?) -> Bool {
     takers = List.filled_by(@line.size, i => i).filter(i => {
       place = @line[i]
       place.has() < place.wanted
-        and place.pickup() != :released
+        and place.pickup_state() != :released
         and disabled != place.person
         and not place.wants_no_more
     })
 
     turn = takers.min_by(i => (@line[i].has(), i)) else break
     edit taker = @line[turn]
-    if taker.pickup() != :waiting { taker.trips.push(Trip { pieces: 0 }) }
+    if taker.pickup_state() != :waiting { taker.trips.push(Trip { pieces: 0 }) }
     taker.trips[taker.trips.size - 1].pieces += 1
   }
 
@@ -181,17 +181,17 @@ fn Model.act_as_grower(edit self, person: Person, action: GrowerAction) -> Bool 
 
 fn Model.mark(edit self, owner: Person, action: ShareAction) -> Bool {
   i = @line.find_where(place => place.person == owner) else return false
-  Trip { pieces, pickup } = @line[i].trips.last() else return false
-  next: Pickup = match (action, pickup) {
+  Trip { pieces, state } = @line[i].trips.last() else return false
+  next: PickupState = match (action, state) {
     (:tick | :untick, :released) | (:release, :collected) => return false
     (:tick, _) => :collected
     (:untick, _) => :waiting
     (:release, _) => :released
     (:restore, :released) => if pieces <= @spare() { :waiting } else { return false }
-    (:restore, _) => pickup
+    (:restore, _) => state
   }
 
-  @line[i].trips[@line[i].trips.size - 1].pickup = next
+  @line[i].trips[@line[i].trips.size - 1].state = next
   true
 }
 
@@ -267,8 +267,9 @@ fn Town.call_as_grower(self, person: Person, id: Str, action: GrowerAction) -> R
     :offer_again => client.post_call(offering(id, seen.spare))
     :mark(owner, marking) => {
       neighbor_id = @members[Int(owner)].id
-      batch = seen.portions.first_where(it => it.neighbor_id == neighbor_id)?.batch else Batch {}
-      share = ShareId { offer_id: id, neighbor_id, batch }
+      latest_pickup = seen.portions.first_where(it => it.neighbor_id == neighbor_id)?.latest_pickup
+        else Pickup {}
+      share = ShareId { offer_id: id, neighbor_id, latest_pickup }
       client.post_call(match marking {
         :tick => Server.pickups.set_collected(share, true)
         :untick => Server.pickups.set_collected(share, false)
@@ -352,14 +353,23 @@ fn Town.portion(self, place: Place, viewer: Person) -> Portion {
   Member { id, name, .. } = @members[Int(place.person)]
   Place { wanted, pieces, wants_no_more, .. } = place
   is_mine = place.person == viewer
-  dealt = Portion { neighbor_id: id, name, wanted, dealt: pieces, pieces, wants_no_more, is_mine }
+  dealt = Portion {
+    neighbor_id: id,
+    name,
+    wanted,
+    dealt: pieces,
+    shown: pieces,
+    wants_no_more,
+    is_mine,
+  }
+
   latest = place.trips.last() else return dealt
   collected_before = place.trips[..place.trips.size - 1].sum(trip => trip.pieces)
   Portion {
     ..dealt,
-    pieces: if place.trips.size == 1 { latest.pieces } else { place.has() },
-    pickup: latest.pickup,
-    batch: Batch { collected_before, pieces: latest.pieces },
+    shown: if place.trips.size == 1 { latest.pieces } else { place.has() },
+    pickup_state: latest.state,
+    latest_pickup: Pickup { collected_before, pieces: latest.pieces },
   }
 }
 
@@ -386,7 +396,7 @@ fn Town.expect_same_view(self, viewer: Person) {
 
     expect entries.filter(entry => entry.id == id).map(entry => (entry.portion, entry.address))
       == own.map(place => (@portion(place, viewer), address))
-    is_waiting = own.any(place => place.pickup() == :waiting)
+    is_waiting = own.any(place => place.pickup_state() == :waiting)
     is_on_hold = is_waiting and @disabled == :gus
     expect mine.to_collect.any(entry => entry.id == id) == (is_waiting and not is_on_hold)
     expect mine.on_hold.any(entry => entry.id == id) == is_on_hold and page.is_on_hold == is_on_hold

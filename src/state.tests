@@ -2,7 +2,7 @@
 // would notice if a rule were weakened or removed.
 import ../share/listing { Count, Listing }
 import ./fixtures { zucchini }
-import ./offer { Pickup, Request, Share, Stage }
+import ./offer { PickupState, Request, Share, Stage }
 
 fn is_allowed(before: State, user_id: Str, role: Role = :member, change: fn(edit State)) -> Bool {
   var after = copy before, tx = saved_state.fake_tx(user_id, Moment.epoch(), role.rank())
@@ -163,7 +163,7 @@ test "only its grower closes an offer" {
 }
 
 fn closed_with(anns: Size, bos: Size) -> Offer {
-  Offer { ..asked_for(), stage: :closed, shares: [Share { pieces: anns }, Share { pieces: bos }] }
+  Offer { ..asked_for(), stage: :closed, shares: [Share { dealt: anns }, Share { dealt: bos }] }
 }
 
 test "closing fixes the shares as they are dealt" {
@@ -186,13 +186,13 @@ test "a fixed share never changes" {
   expect not may_change(closed, "ann", offer => { offer.requests[0].wanted = 1 })
 }
 
-fn with_anns_share(pickup: Pickup) -> Offer {
+fn with_anns_share(pickup_state: PickupState) -> Offer {
   var offer = asked_for().closed()
-  offer.shares[0].pickup = pickup
+  offer.shares[0].pickup_state = pickup_state
   offer
 }
 
-fn who_may_move(from: Pickup, to: Pickup) -> List<Text> {
+fn who_may_move(from: PickupState, to: PickupState) -> List<Text> {
   everyone: List<Text> = ["gus", "ann", "bo"]
   everyone.filter(id => may_change(with_anns_share(from), id, :admin, offer => {
     offer = with_anns_share(to)
@@ -236,7 +236,7 @@ test "no piece is promised twice" {
   expect may_offer_again(released, "gus", 7, leftovers_of(7))
   expect not may_offer_again(released, "gus", 8, leftovers_of(8))
   offered_again = Offer { ..released, offered_again: 1 }
-  expect not may_change(offered_again, "gus", offer => { offer.shares[0].pickup = :waiting })
+  expect not may_change(offered_again, "gus", offer => { offer.shares[0].pickup_state = :waiting })
 }
 
 // Ann's seven have been released, and Gus has offered two of them again.
@@ -251,7 +251,7 @@ test "pieces that were offered again are never taken back" {
 
   expect not may_change(partly_offered_again(), "gus", offer => {
     offer.offered_again = 0
-    offer.shares[0].pickup = :waiting
+    offer.shares[0].pickup_state = :waiting
   })
 }
 
@@ -312,7 +312,7 @@ fn with_three_spare(ids: [Text] = ["ann", "bo", "cy", "di"]) -> Offer {
   }
 
   offer = offer.closed()
-  offer.shares[3].pickup = :released
+  offer.shares[3].pickup_state = :released
   offer
 }
 
@@ -333,7 +333,7 @@ test "spare pieces go to whoever has the fewest, and on a tie to the earliest" {
 
 test "passing on takes nobody above their request, and nothing from a released pickup" {
   var offer = with_three_spare()
-  for place in [0, 2] { offer.shares[place].pickup = :released }
+  for place in [0, 2] { offer.shares[place].pickup_state = :released }
   expect may_pass_on(offer, [0, 1, 0, 0])
   expect not may_pass_on(offer, [0, 2, 0, 0])
   expect not may_pass_on(offer, [0, 1, 1, 0])
@@ -371,9 +371,9 @@ test "nobody declines more for someone else, or takes that back" {
 
 test "a closing passes nothing on, has no earlier pickups, and declines nothing" {
   anns = each(
-    Share { pieces: 4, passed_on: 1 },
-    Share { pieces: 4, collected_before: 4 },
-    Share { pieces: 4, wants_no_more: true },
+    Share { dealt: 4, passed_on: 1 },
+    Share { dealt: 4, collected_before: 4 },
+    Share { dealt: 4, wants_no_more: true },
   )
   var open = posted()
   open.ask("ann", 4)
@@ -383,11 +383,12 @@ test "a closing passes nothing on, has no earlier pickups, and declines nothing"
 }
 
 test "new pieces join a waiting pickup, or start a further one after a collected one" {
-  (was, now, collected_before) = (each(Pickup.waiting, :collected), each(Pickup.all), each(0..=4))
+  (was, now, collected_before) =
+    (each(PickupState.waiting, :collected), each(PickupState.all), each(0..=4))
   var before = with_three_spare()
-  before.shares[2].pickup = was
+  before.shares[2].pickup_state = was
   may_gain = may_change(before, "gus", offer => {
-    offer.shares[2] = Share { pieces: 3, pickup: now, passed_on: 1, collected_before }
+    offer.shares[2] = Share { dealt: 3, pickup_state: now, passed_on: 1, collected_before }
   })
 
   expect may_gain == (now is :waiting and collected_before == (if was is :waiting { 0 } else { 3 }))
@@ -395,9 +396,9 @@ test "new pieces join a waiting pickup, or start a further one after a collected
 
 test "what was passed on or collected earlier stays so" {
   var before = with_three_spare()
-  before.shares[2] = Share { pieces: 3, passed_on: 1, collected_before: 3 }
+  before.shares[2] = Share { dealt: 3, passed_on: 1, collected_before: 3 }
   user_id = each("gus", "cy")
-  expect may_change(before, user_id, offer => { offer.shares[2].pickup = :released })
+  expect may_change(before, user_id, offer => { offer.shares[2].pickup_state = :released })
   expect not may_change(before, user_id, offer => { offer.shares[2].passed_on = 0 })
   for count in [0, 2, 4] {
     expect not may_change(before, user_id, offer => { offer.shares[2].collected_before = count })
@@ -406,7 +407,7 @@ test "what was passed on or collected earlier stays so" {
 
 test "pieces that were passed on aren't also restored or offered again" {
   offer = with_three_spare().with_gains([0, 0, 1, 0])
-  expect not may_change(offer, "gus", changed => { changed.shares[3].pickup = :waiting })
+  expect not may_change(offer, "gus", changed => { changed.shares[3].pickup_state = :waiting })
   expect may_offer_again(offer, "gus", 2, leftovers_of(2))
   expect not may_offer_again(offer, "gus", 3, leftovers_of(3))
 }
@@ -459,7 +460,7 @@ test "a correction changes nothing but the count" {
 
 test "a corrected count covers the pieces that are collected, waiting or offered again" {
   var offer = partly_offered_again()
-  offer.shares[1].pickup = each(Pickup.waiting, :collected)
+  offer.shares[1].pickup_state = each(PickupState.waiting, :collected)
   pile = each(1..=11)
   expect may_correct(offer, pile) == (pile >= 5)
 }

@@ -38,7 +38,7 @@ view Shelf(heading: Str, entries: [Entry], today: time.Date, ...section) {
 }
 
 view EntryCard(entry: Entry, today: time.Date) {
-  live is_waiting = entry.portion.pickup == :waiting
+  live is_waiting = entry.portion.pickup_state == :waiting
 
   <article class="card entry crop-{entry.listing.crop.name}">
     <div class="tile"><Picture crop={entry.listing.crop}/></div>
@@ -57,12 +57,13 @@ view EntryCard(entry: Entry, today: time.Date) {
 }
 
 fn outcome(entry: Entry) -> Text {
-  pieces = entry.portion.pieces
-  match (entry.status, entry.portion.pickup) {
+  pieces = entry.portion.shown
+  match (entry.status, entry.portion.pickup_state) {
     (:open, _) => "You'd get {pieces} of {entry.portion.wanted}"
     (:overdue, _) => "Pickup day passed"
     (:withdrawn, _) => "Withdrawn"
-    (_, some(:waiting)) if is_further(entry.portion) => "{entry.portion.batch.pieces} more for you"
+    (_, some(:waiting)) if is_further(entry.portion) =>
+      "{entry.portion.latest_pickup.pieces} more for you"
     (_, some(:waiting)) => "{pieces} for you"
     (_, some(:collected)) => "Collected {pieces}"
     (_, some(:released)) if is_further(entry.portion) => "Collected {pieces}"

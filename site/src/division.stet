@@ -20,7 +20,7 @@ pub view Division(offer: OfferPage) {
   live is_fixed = offer.status is :closed | :finished
   live wants = offer.portions.map(portion => portion.wanted)
   live dealt = offer.portions.map(portion => portion.dealt)
-  live final = offer.portions.map(portion => portion.pieces)
+  live final = offer.portions.map(portion => portion.shown)
   live has_changed = @dealt != @final or offer.listing.pile != offer.pile_at_closing
   live shown = if @replayed is some(count) { dealing.deal(count, @wants) } else { @final }
 
@@ -100,7 +100,7 @@ view PortionRow(
 
   <li
     class.mine={portion.is_mine}
-    class.released={portion.pickup == :released and not is_further(portion)}
+    class.released={portion.pickup_state == :released and not is_further(portion)}
   >
     <Avatar name={portion.name}/>
     <p class="who">
@@ -112,12 +112,12 @@ view PortionRow(
     }
     <div class="below">
       <Drawing crop={offer.listing.crop} pieces={pieces} wanted={portion.wanted} largest={largest}/>
-      if portion.pickup is some(pickup) {
+      if portion.pickup_state is some(state) {
         <div class="row pickup">
           if offer.is_mine {
             <PickupControls offer={offer} portion={portion}/>
           } else {
-            <PickupBadge pickup={pickup}/>
+            <PickupBadge state={state}/>
           }
         </div>
       }
@@ -127,14 +127,16 @@ view PortionRow(
 
 fn notes_on(portion: Portion, is_on_hold: Bool) -> List<Text> {
   var notes = List<Text>()
-  if portion.pieces > portion.dealt { notes.push("{portion.pieces - portion.dealt} passed on") }
+  if portion.shown > portion.dealt { notes.push("{portion.shown - portion.dealt} passed on") }
   if is_further(portion) {
-    if portion.pickup == :waiting {
-      notes.push("{portion.batch.pieces} {if is_on_hold { "on hold" } else { "to collect" }}")
+    if portion.pickup_state == :waiting {
+      notes.push(
+        "{portion.latest_pickup.pieces} {if is_on_hold { "on hold" } else { "to collect" }}"
+      )
     }
 
-    if portion.pickup == :released {
-      notes.push("{portion.pieces} collected, and {portion.batch.pieces} more released")
+    if portion.pickup_state == :released {
+      notes.push("{portion.shown} collected, and {portion.latest_pickup.pieces} more released")
     }
   }
 

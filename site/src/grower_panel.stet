@@ -18,7 +18,7 @@ pub view GrowerPanel(offer: OfferPage) {
       <p>"This is off the board until you choose a new day. Any requests are kept."</p>
     }
     :closed => {
-      waiting = offer.portions.count(portion => portion.pickup == :waiting)
+      waiting = offer.portions.count(portion => portion.pickup_state == :waiting)
       <h2>"{waiting.with_noun("pickup", "pickups")} to go"</h2>
       <p>"Tick off each share as it's collected. If someone doesn't come, release theirs."</p>
     }

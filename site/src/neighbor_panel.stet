@@ -38,7 +38,7 @@ view MyShare(offer: OfferPage, portion: Portion) {
   action give_back() {
     skip if running
 
-    asked_about = copy portion.batch  // It may change while the dialog is open.
+    asked_about = copy portion.latest_pickup  // It may change while the dialog is open.
     kept = if is_further(portion) { "You keep what you've collected. " } else { "" }
     detail = "{kept}{offer.grower} can then offer it to someone else."
     if await dialog.confirm(
@@ -51,7 +51,7 @@ view MyShare(offer: OfferPage, portion: Portion) {
     }
   }
 
-  match portion.pickup {
+  match portion.pickup_state {
     none => {
       <h2>"None for you this time"</h2>
       <p>"The pile ran out before your turn."</p>
@@ -59,33 +59,33 @@ view MyShare(offer: OfferPage, portion: Portion) {
     some(:waiting) => {
       if is_further(portion) {
         <h2>
-          {portion.batch.pieces.with_noun("more piece", "more pieces")}
+          {portion.latest_pickup.pieces.with_noun("more piece", "more pieces")}
           if offer.is_on_hold { " for you" } else { " to collect" }
         </h2>
       } else {
-        <h2>"Your share is {wording.pieces(portion.pieces)}"</h2>
+        <h2>"Your share is {wording.pieces(portion.shown)}"</h2>
       }
       if offer.is_on_hold {
         <p class="warning">{wording.hold(offer.grower)}</p>
       } else if offer.listing.has_day_passed(offer.today) {
         <p class="warning">"The pickup day has passed, so {offer.grower} may release it soon."</p>
       } else {
-        them = if is_further(portion) and portion.batch.pieces > 1 { "them" } else { "it" }
+        them = if is_further(portion) and portion.latest_pickup.pieces > 1 { "them" } else { "it" }
         <p>"Collect {them} on {wording.day(offer.listing.day)}, from:"</p>
       }
       if offer.address is some(address) { <PickupAddress address={address}/> }
       <button on.click={give_back()}>"I can't make it"</button>
     }
     some(:collected) => {
-      <h2>"You collected {wording.pieces(portion.pieces)}"</h2>
+      <h2>"You collected {wording.pieces(portion.shown)}"</h2>
       <p>"Thanks for helping {offer.grower} out."</p>
       if is_further(portion) and offer.address is some(address) {
         <PickupAddress address={address}/>
       }
     }
     some(:released) if is_further(portion) => {
-      <h2>"You collected {wording.pieces(portion.pieces)}"</h2>
-      <p>"Your further pickup of {wording.pieces(portion.batch.pieces)} was released."</p>
+      <h2>"You collected {wording.pieces(portion.shown)}"</h2>
+      <p>"Your further pickup of {wording.pieces(portion.latest_pickup.pieces)} was released."</p>
       if offer.address is some(address) { <PickupAddress address={address}/> }
     }
     some(:released) => {
@@ -96,7 +96,7 @@ view MyShare(offer: OfferPage, portion: Portion) {
 }
 
 view NoMoreForMe(offer: OfferPage, portion: Portion) {
-  live is_released = portion.pickup == :released
+  live is_released = portion.pickup_state == :released
 
   if portion.wants_no_more {
     <hr/>
@@ -104,7 +104,7 @@ view NoMoreForMe(offer: OfferPage, portion: Portion) {
     <button on.click={await Server.passing_on.set_wants_no_more(offer.id, false)}>
       "I'd take more after all"
     </button>
-  } else if portion.pieces < portion.wanted or @is_released {
+  } else if portion.shown < portion.wanted or @is_released {
     <hr/>
     <p>
       if @is_released { "If {offer.grower} restores your pickup, spare" } else { "Spare" }

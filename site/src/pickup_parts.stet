@@ -1,18 +1,18 @@
 // A closed offer's pickups: the grower's checklist, and what the neighbors see of it.
 import widgets/dialog
-import ../../src/offer { Pickup }
+import ../../src/offer { PickupState }
 import ../../src/offer_page { OfferPage, Portion }
 import ../../src/pickups { ShareId }
 
-pub fn pieces_that_are(pickup: Pickup, offer: OfferPage) -> Int {
+pub fn pieces_that_are(state: PickupState, offer: OfferPage) -> Int {
   offer.portions.sum(portion => {
-    latest = if portion.pickup == pickup { portion.batch.pieces } else { 0 }
-    if pickup is :collected { latest + portion.batch.collected_before } else { latest }
+    latest = if portion.pickup_state == state { portion.latest_pickup.pieces } else { 0 }
+    if state is :collected { latest + portion.latest_pickup.collected_before } else { latest }
   })
 }
 
 // Whether their latest pickup follows one that they've collected.
-pub fn is_further(portion: Portion) -> Bool { portion.batch.collected_before > 0 }
+pub fn is_further(portion: Portion) -> Bool { portion.latest_pickup.collected_before > 0 }
 
 pub view PickupTotals(offer: OfferPage) {
   <dl class="stats">
@@ -22,8 +22,8 @@ pub view PickupTotals(offer: OfferPage) {
   </dl>
 }
 
-pub view PickupBadge(pickup: Pickup) {
-  match pickup {
+pub view PickupBadge(state: PickupState) {
+  match state {
     :waiting => <span class="badge warning">"Waiting"</span>
     :collected => <span class="badge success">"Collected"</span>
     :released => <span class="badge">"Released"</span>
@@ -34,12 +34,12 @@ pub view PickupControls(offer: OfferPage, portion: Portion) {
   live share = ShareId {
     offer_id: offer.id,
     neighbor_id: portion.neighbor_id,
-    batch: portion.batch,
+    latest_pickup: portion.latest_pickup,
   }
 
   // A tick shows at once, and goes back if the server refuses it.
   live is_collected = Server.pickups.set_collected.pending_for(@share)?.is_collected
-    else (portion.pickup == :collected)
+    else (portion.pickup_state == :collected)
 
   action release() {
     skip if running
@@ -68,9 +68,9 @@ pub view PickupControls(offer: OfferPage, portion: Portion) {
     }
   }
 
-  if portion.pickup == :released {
-    <PickupBadge pickup={:released}/>
-    if portion.batch.pieces <= offer.spare {
+  if portion.pickup_state == :released {
+    <PickupBadge state={:released}/>
+    if portion.latest_pickup.pieces <= offer.spare {
       <button
         class="ghost small"
         aria-label="Restore {portion.name}'s share"
