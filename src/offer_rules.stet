@@ -4,6 +4,8 @@ import server/members { Members }
 import ../share/listing { Listing }
 import ./offer { Offer, PickupState, Request, Share }
 
+// ## Posting, editing and withdrawing
+
 // An offer never changes hands and is never deleted.
 pub fn only_grower_lists(was: Offer?, now: Offer?, user_id: Str) -> Bool {
   after = now else return false
@@ -11,6 +13,17 @@ pub fn only_grower_lists(was: Offer?, now: Offer?, user_id: Str) -> Bool {
   after.grower_id == before.grower_id
     and (after.listing == before.listing or user_id == before.grower_id)
 }
+
+pub fn only_grower_or_staff_withdraw(
+  was: Offer?,
+  now: Offer?,
+  user_id: Str,
+  is_staff: Bool,
+) -> Bool {
+  now?.stage != :withdrawn or was?.stage == :withdrawn or was?.grower_id == user_id or is_staff
+}
+
+// ## Requests
 
 // Everyone else's requests stay as they were, in the same order.
 pub fn only_own_request_changes(was: Offer?, now: Offer?, user_id: Str) -> Bool {
@@ -57,17 +70,10 @@ fn place_in_line(saved: Offer?, user_id: Str) -> Size? {
   (try saved).requests.find_where(request => request.neighbor_id == user_id)
 }
 
+// ## Closing
+
 pub fn only_grower_closes(was: Offer?, now: Offer?, user_id: Str) -> Bool {
   now?.stage != :closed or was?.stage == :closed or was?.grower_id == user_id
-}
-
-pub fn only_grower_or_staff_withdraw(
-  was: Offer?,
-  now: Offer?,
-  user_id: Str,
-  is_staff: Bool,
-) -> Bool {
-  now?.stage != :withdrawn or was?.stage == :withdrawn or was?.grower_id == user_id or is_staff
 }
 
 // A closing can't also change the pile or the requests, or it would fix a deal that nobody had
@@ -98,17 +104,7 @@ pub fn stays_fixed(was: Offer?, now: Offer?) -> Bool {
 // This doesn't call `Offer.pile_at_closing`, or a mistake there would be in the rule too.
 fn count_on_record(offer: Offer) -> Int { offer.corrected_from else offer.listing.pile }
 
-// A correction deals nothing, so the whole difference is in the spare pieces. `only_grower_lists`
-// says who may make one, and `stays_within_pile` and `leftovers_never_grow` how far it may go.
-pub fn corrects_only_the_count(was: Offer?, now: Offer?) -> Bool {
-  before = was else return true
-  after = now else return false
-  if before.stage is :open or after.listing.pile == before.listing.pile { return true }
-
-  after.listing == Listing { ..before.listing, pile: after.listing.pile }
-    and after.shares == before.shares
-    and after.offered_again == before.offered_again
-}
+// ## Pickups and passing on
 
 pub fn pickups_move_properly(was: Offer?, now: Offer?, user_id: Str) -> Bool {
   before = was else return true
@@ -183,6 +179,20 @@ pub fn only_owner_declines_more(was: Offer?, now: Offer?, user_id: Str) -> Bool 
     share.wants_no_more == (was?.shares.get(place)?.wants_no_more else false)
       or after.requests[place].neighbor_id == user_id
   }
+}
+
+// ## Counts and leftovers
+
+// A correction deals nothing, so the whole difference is in the spare pieces. `only_grower_lists`
+// says who may make one, and `stays_within_pile` and `leftovers_never_grow` how far it may go.
+pub fn corrects_only_the_count(was: Offer?, now: Offer?) -> Bool {
+  before = was else return true
+  after = now else return false
+  if before.stage is :open or after.listing.pile == before.listing.pile { return true }
+
+  after.listing == Listing { ..before.listing, pile: after.listing.pile }
+    and after.shares == before.shares
+    and after.offered_again == before.offered_again
 }
 
 // Every offer starts within its pile, and no change takes it over.

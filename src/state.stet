@@ -85,9 +85,14 @@ pub State is saved_state.Stored {
 
   // This runs after every change, and nothing is saved if a rule is broken. Each `proved require`
   // also proves that no mutation ever breaks its rule.
+  //
+  // The prover needs each rule written out. It only asks the mutations for a `proved require` that
+  // stands in this function. One in a helper, even an inline one, has to hold for any two States.
   fn rules(before: State, after: State, edit tx: saved_state.Tx) {
     State { names, offers, addresses, anyone_may_join } = after
     is_staff = tx.role >= Role.staff.rank()
+
+    // ## Accounts
 
     only_own_name = names.all_changes(before.names, (member_id, _, _) => member_id == tx.user_id)
     kept_own_name =
@@ -114,12 +119,31 @@ pub State is saved_state.Stored {
     kept_let_in = tx.keeps_rule("nobody joins uninvited while it's by invitation", is_let_in)
     proved require kept_let_in
 
+    // ## Posting, editing and withdrawing
+
     own_listings = offers.all_changes(before.offers, (_, was, now) => {
       offer_rules.only_grower_lists(was, now, tx.user_id)
     })
 
     kept_own_listings = tx.keeps_rule("only its grower posts or edits an offer", own_listings)
     proved require kept_own_listings
+
+    own_withdrawal = offers.all_changes(before.offers, (_, was, now) => {
+      offer_rules.only_grower_or_staff_withdraw(was, now, tx.user_id, is_staff)
+    })
+
+    kept_own_withdrawal =
+      tx.keeps_rule("only its grower or staff withdraw an offer", own_withdrawal)
+    proved require kept_own_withdrawal
+
+    own_addresses = addresses.all_changes(before.addresses, (id, _, now) => {
+      now?.owner == tx.user_id and offers.get(id)?.grower_id == tx.user_id
+    })
+
+    kept_own_addresses = tx.keeps_rule("only its grower sets an offer's address", own_addresses)
+    proved require kept_own_addresses
+
+    // ## Requests
 
     own_requests = offers.all_changes(before.offers, (_, was, now) => {
       offer_rules.only_own_request_changes(was, now, tx.user_id)
@@ -144,6 +168,8 @@ pub State is saved_state.Stored {
     kept_in_turn = tx.keeps_rule("the line stays in order of arrival", in_turn)
     proved require kept_in_turn
 
+    // ## Closing
+
     own_closing = offers.all_changes(before.offers, (_, was, now) => {
       offer_rules.only_grower_closes(was, now, tx.user_id)
     })
@@ -163,13 +189,7 @@ pub State is saved_state.Stored {
     kept_fixed_shares = tx.keeps_rule("a fixed share never changes", fixed_shares)
     proved require kept_fixed_shares
 
-    plain_corrections = offers.all_changes(before.offers, (_, was, now) => {
-      offer_rules.corrects_only_the_count(was, now)
-    })
-
-    kept_plain_corrections =
-      tx.keeps_rule("correcting the count changes nothing else", plain_corrections)
-    proved require kept_plain_corrections
+    // ## Pickups and passing on
 
     proper_pickups = offers.all_changes(before.offers, (_, was, now) => {
       offer_rules.pickups_move_properly(was, now, tx.user_id)
@@ -201,6 +221,16 @@ pub State is saved_state.Stored {
     kept_own_declining = tx.keeps_rule("nobody declines more for someone else", own_declining)
     proved require kept_own_declining
 
+    // ## Counts and leftovers
+
+    plain_corrections = offers.all_changes(before.offers, (_, was, now) => {
+      offer_rules.corrects_only_the_count(was, now)
+    })
+
+    kept_plain_corrections =
+      tx.keeps_rule("correcting the count changes nothing else", plain_corrections)
+    proved require kept_plain_corrections
+
     within_pile = offers.all_changes(before.offers, (_, was, now) => {
       offer_rules.stays_within_pile(was, now)
     })
@@ -223,21 +253,6 @@ pub State is saved_state.Stored {
     kept_bounded_leftovers =
       tx.keeps_rule("leftovers never have more pieces than they were given", bounded_leftovers)
     proved require kept_bounded_leftovers
-
-    own_withdrawal = offers.all_changes(before.offers, (_, was, now) => {
-      offer_rules.only_grower_or_staff_withdraw(was, now, tx.user_id, is_staff)
-    })
-
-    kept_own_withdrawal =
-      tx.keeps_rule("only its grower or staff withdraw an offer", own_withdrawal)
-    proved require kept_own_withdrawal
-
-    own_addresses = addresses.all_changes(before.addresses, (id, _, now) => {
-      now?.owner == tx.user_id and offers.get(id)?.grower_id == tx.user_id
-    })
-
-    kept_own_addresses = tx.keeps_rule("only its grower sets an offer's address", own_addresses)
-    proved require kept_own_addresses
   }
 }
 
