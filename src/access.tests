@@ -139,7 +139,7 @@ test "a visitor can't read an offer, or tell whether it exists" with scenarios {
   })
 }
 
-// List what a lower role may use after `except`, so that a route that's added later is refused too.
+// What staff may use is listed after `except`, so that a route that's added later is refused too.
 const only_for_admins = """
   /_calls/people/* except /_calls/people/list /_calls/people/invite /_calls/people/withdraw
   /_calls/people/set_disabled

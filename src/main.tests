@@ -4,7 +4,7 @@ import ./account { joined }  // so that stet eval has it
 import ./fixtures            // so that stet eval has it
 import ../share/listing      // so that stet eval has it
 
-// Starts the server and runs a scene. Put any settings that the server needs here, as in "LIMIT=5".
+// Starts the server and runs a scene. It has an admin, and a mail relay named "smtp".
 pub fn play(scene: fn()) {
   settings: [Str] = [
     "ADMIN_EMAIL=admin@example.com",

@@ -1,4 +1,4 @@
-import server/scenarios { Checkpoint, checkpoint, kill, set_peer, start, wait }
+import server/scenarios { kill, set_peer, start, wait }
 import ../share/listing { Listing }
 import ./account { joined }
 import ./fixtures {
