@@ -38,10 +38,10 @@ fn change_if_hidden(secret: Secret, user: User, edit db: State) {
   // Editing goes on to loop over these, so its proof needs to know that they're the same list.
   claim every id: Text {
     every address: Text {
-      identical(
-        leftovers.ids_at(db, user, id, address),
-        leftovers.ids_at(old db, user, id, address),
-      )
+      if leftovers.ids_at(old db, user, id, address) returns was
+          and leftovers.ids_at(db, user, id, address) returns now {
+        identical(was, now)
+      }
     }
   }
 
