@@ -66,7 +66,7 @@ Everyone who is signed in can be both a grower and a neighbor.
 - A pile or a request is 1 to 999 pieces, and small things are counted by the bag or the bunch. A request may be larger than the pile.
 - A pickup day is from today to 90 days ahead.
 - A grower can have up to 100 offers whose pickup day hasn't passed, counting closed and withdrawn ones. At that limit they can't post, offer leftovers or give a new day to an offer whose day has passed.
-- When its pickup day ends, an open offer leaves the board. Until the grower chooses a new day, nobody can ask for it, and the grower can't close it or pass a closed offer's pieces on.
+- When its pickup day ends, an open offer leaves the board. Asking, closing and passing on are then refused until the grower chooses a new day.
 - An offer can't be closed with no requests, and pieces can't be passed on if nobody would get one.
 - The produce's name can't be edited while anyone is asking for it. The pickup's day, hours and place can be, even after the closing.
 - A basket lists every request that's still live, and the 20 newest of the rest.
